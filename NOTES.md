@@ -1,0 +1,42 @@
+# Notes
+
+## Open questions
+The brief is silent on these. Each line says what the app does today.
+
+- **What if time is excused after a notice has gone out?** A tenant in hospital can only ask afterwards. If the notice then turns out to have come too soon, it's set aside, with any step that was built on it. The same goes for a winter break that's entered late.
+- **Does an inspection that's made on a winter or excused day count?** Yes. Those days only stop the grace period, so such an inspection can lead to a friendly word, or advance a warning whose time had already run out.
+- **What follows a final notice?** One more failed inspection after its deadline marks the plot "For the committee". The app never ends a tenancy by itself.
+- **Does one pass wipe the slate?** Yes. The next failure starts again at a friendly word.
+- **Who decides the secretary's own request for time?** Another secretary, so a site whose secretary has a plot needs two.
+
+## Rules that must always hold
+### Warnings
+1. Warnings go in order: a friendly word, a first notice, a final notice. None is skipped.
+2. Nobody is warned without a failed inspection.
+3. A warning advances only after a failed inspection made once its grace period has run out.
+4. Winter days and excused days never count towards a grace period.
+5. Two officers can't issue the same step twice.
+6. The deadline that a tenant is shown is the last day of their grace period.
+7. Excused time is never taken back, and nor is a winter day that has already begun.
+8. A plot's history is never rewritten. A mistaken inspection is marked as withdrawn, and stays in it.
+9. Nobody inspects their own plot, warns themselves or decides their own request.
+10. A plot has one tenant at a time.
+
+### Who may see and do what
+Each role includes those before it, and anyone may also rent a plot.
+
+| Role | Sees | Does |
+|-|-|-|
+| Tenant | Only their own inspections, warnings and requests, and not those of their plot's earlier tenants. The site's pass mark, grace periods and winter breaks | Asks for time to be excused, and cancels a request that's still waiting |
+| Volunteer | Which plots are let, when each was last inspected, and what they recorded themselves today. No tenants' names or warnings | Records inspections, and withdraws their own on the day that they recorded it |
+| Officer | Every plot's history and deadline, and which days are excused, but never why | Issues the step that's due, and withdraws a mistaken inspection |
+| Secretary | Why time was asked for, and email addresses | Decides requests, sets the winter break, the pass mark and the grace periods, lets plots, and invites people |
+
+## Other rules that a user would notice
+- A day is a day in England, whatever the clock on someone's device says.
+- A grace period starts on the day after its step is issued. The deadline day is the tenant's too, so only an inspection on a later day can advance the warning.
+- A plot passes if it's cultivated to the pass mark or more. An inspection keeps the pass mark that it was recorded under, and a step keeps the grace period that it was issued with.
+- An inspection can be typed up for 14 days. It has to be dated within the tenancy, and later than the plot's last one.
+- A pass can only be withdrawn on the day that it was recorded, and while nothing has followed it, since the tenant will rely on it.
+- Excused time covers all of a tenant's plots.
+- A request that's waiting stops no clock and holds up no step, or asking again and again would stall a warning for good. The officer is told if it could change the step.
