@@ -1,0 +1,33 @@
+// A tenancy's history is its inspections and notices, in the order that they were recorded.
+import ../share/calendar { Day, GraceDays }
+import ../share/findings { Findings, Note, Percent }
+import ../share/steps { Step }
+
+pub type Reason = Text
+  where not it.is_blank() and it.char_count() <= 1_000, "Give a reason, in up to 1,000 characters."
+
+pub data Withdrawal { by_id: Text, reason: Reason }
+
+pub data Inspection {
+  made_on: Day,
+  recorded_on: Day,
+  inspector_id: Text,
+  findings: Findings,
+  pass_mark: Percent,
+  withdrawal: Withdrawal? = none,
+}
+
+pub type Outcome = passed | failed | withdrawn
+
+pub fn Inspection.outcome(self) -> Outcome {
+  claim (result == :failed) == (@withdrawal is none and @findings.cultivated < @pass_mark)
+  claim (result == :passed) == (@withdrawal is none and @findings.cultivated >= @pass_mark)
+
+  if @withdrawal is not none { return :withdrawn }
+  if @findings.cultivated >= @pass_mark { :passed } else { :failed }
+}
+
+// Any step that has been issued, including a friendly word.
+pub data Notice { step: Step, issued_on: Day, grace: GraceDays, officer_id: Text, message: Note = "" }
+
+pub type Entry = inspection(Inspection) | notice(Notice)

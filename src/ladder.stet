@@ -1,0 +1,107 @@
+// Works out where a tenancy stands, and which step it's due.
+//
+// This is never saved, but replayed from the history against today's calendar. So when time is
+// excused after the event, or an inspection is withdrawn, a notice that no longer has grounds stops
+// counting by itself, and so does any that was built on it.
+import ../share/calendar { Calendar }
+import ../share/steps { Step }
+import ./history { Entry, Inspection, Notice }
+
+// `warning` is the notice in force, and `grounds` is the latest failure that justifies going
+// further.
+pub data Standing { warning: Notice? = none, grounds: Inspection? = none }
+
+// What an entry does to a Standing.
+pub type Effect = clears | gives_grounds | within_grace | withdrawn | warns | set_aside
+
+pub fn Standing.due(self) -> Step? {
+  claim (result == :friendly_word) == (@grounds is not none and @warning is none)
+  claim (result == :first_notice) == (@grounds is not none and @warning?.step == :friendly_word)
+  claim (result == :final_notice) == (@grounds is not none and @warning?.step == :first_notice)
+
+  if @grounds is none { return none }
+  if @warning is some(notice) { notice.step.next() } else { :friendly_word }
+}
+
+pub fn Standing.effect_of(self, entry: Entry, calendar: Calendar) -> Effect {
+  match entry {
+    :notice(notice) => if @due() == notice.step { :warns } else { :set_aside }
+    :inspection(inspection) => match inspection.outcome() {
+      :withdrawn => :withdrawn
+      :passed => :clears
+      :failed => if @is_within_grace(inspection, calendar) { :within_grace } else { :gives_grounds }
+    }
+  }
+}
+
+fn Standing.is_within_grace(self, inspection: Inspection, calendar: Calendar) -> Bool {
+  @warning is some(notice)
+    and not calendar.has_run_out(notice.issued_on, notice.grace, inspection.made_on)
+}
+
+pub fn Standing.after(self, entry: Entry, calendar: Calendar) -> Standing {
+  // Once the step that's due has been issued, it's in force, and nothing more is due.
+  claim if entry is :notice(notice) and @due() == notice.step {
+    result.warning == notice and result.due() is none
+  }
+
+  // A failure always counts once the time is up, so no plot is stuck on one step.
+  claim if entry is :inspection(inspection) and are_fair_grounds(inspection, @warning, calendar) {
+    result.grounds == inspection and result.warning == @warning
+  }
+
+  effect = @effect_of(entry, calendar)
+  match entry {
+    :notice(notice) if effect is :warns => Standing { warning: notice }
+    :inspection(inspection) if effect is :gives_grounds => Standing { ..self, grounds: inspection }
+    else => if effect is :clears { Standing {} } else { self }
+  }
+}
+
+pub fn standing(history: [Entry], calendar: Calendar) -> Standing {
+  claim is_fair(result, history, history.size, calendar)
+
+  var standing = Standing {}
+  for done, entry in history {
+    invariant is_fair(standing, history, done, calendar)
+
+    standing = standing.after(entry, calendar)
+  }
+
+  standing
+}
+
+// ## What a tenant can rely on
+
+// Whatever is held against a tenant is in their history, and they haven't passed since. And the
+// grounds for a step haven't been used for that step already.
+spec fn is_fair(standing: Standing, history: [Entry], end: Int, calendar: Calendar) -> Bool {
+  require 0 <= end <= history.size
+
+  (if standing.warning is some(notice) {
+    any i in 0..end {
+      history[i] == :notice(notice) and every j in i..end { not is_pass(history[j]) }
+    }
+  })
+    and (if standing.grounds is some(failure) {
+      are_fair_grounds(failure, standing.warning, calendar) and any i in 0..end {
+        history[i] == :inspection(failure) and every j in i..end {
+          not is_pass(history[j]) and not issues(history[j], standing.due())
+        }
+      }
+    })
+}
+
+// The plot failed, and by then the tenant had had every growing day that their warning gave them.
+spec fn are_fair_grounds(inspection: Inspection, warning: Notice?, calendar: Calendar) -> Bool {
+  inspection.outcome() == :failed
+    and if warning is some(notice) {
+      calendar.growing_between(notice.issued_on, inspection.made_on) >= notice.grace
+    }
+}
+
+spec fn is_pass(entry: Entry) -> Bool { entry is :inspection(found) and found.outcome() == :passed }
+
+spec fn issues(entry: Entry, step: Step?) -> Bool {
+  entry is :notice(notice) and step == notice.step
+}

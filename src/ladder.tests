@@ -1,0 +1,98 @@
+import ../share/calendar { Day, Period }
+import ../share/findings { Findings, Percent }
+import ./history { Withdrawal }
+
+pub fn inspection_on(day: Day, cultivated: Percent) -> Inspection {
+  findings = Findings { cultivated }
+  Inspection { made_on: day, recorded_on: day, inspector_id: "val", findings, pass_mark: 75 }
+}
+
+fn failed(day: Day) -> Entry { :inspection(inspection_on(day, 74)) }
+fn passed(day: Day) -> Entry { :inspection(inspection_on(day, 75)) }
+
+fn withdrawn(day: Day, cultivated: Percent) -> Entry {
+  withdrawal = Withdrawal { by_id: "val", reason: "Wrong plot" }
+  :inspection(Inspection { ..inspection_on(day, cultivated), withdrawal })
+}
+
+// Every step here gives ten days.
+fn issued(step: Step, day: Day) -> Entry {
+  :notice(Notice { step, issued_on: day, grace: 10, officer_id: "olive" })
+}
+
+fn due(history: [Entry], calendar: Calendar = Calendar {}) -> Step? {
+  standing(history, calendar).due()
+}
+
+test "a plot that keeps failing is due each step in turn, and then no more" {
+  history = [
+    failed(1), issued(:friendly_word, 2), failed(13), issued(:first_notice, 13), failed(24),
+    issued(:final_notice, 25), failed(36),
+  ]
+  expected: List<Step?> = [
+    none, :friendly_word, none, :first_notice, none, :final_notice, none, none,
+  ]
+  expect List.filled_by(8, size => due(history[..size])) == expected
+  expect standing(history, Calendar {}).grounds?.made_on == 36
+}
+
+test "a failure up to the deadline day advances nothing, even if it's dated before the warning" {
+  expect due([failed(1), issued(:friendly_word, 5), failed(each(2, 5, 15))]) is none
+}
+
+test "a pass wipes the slate, whenever it comes" {
+  history = [failed(1), issued(:friendly_word, 1), passed(each(2, 50)), failed(60)]
+  expect standing(history[..3], Calendar {}) == Standing {}
+  expect due(history) == :friendly_word
+}
+
+test "a withdrawn inspection counts neither way, and takes its notice with it" {
+  expect due([failed(1), withdrawn(2, 100)]) == :friendly_word
+  expect standing([withdrawn(1, 0), issued(:friendly_word, 1)], Calendar {}) == Standing {}
+}
+
+test "time that's excused afterwards sets aside every notice that came too soon" {
+  history = [
+    failed(1), issued(:friendly_word, 1), failed(12), issued(:first_notice, 12), failed(23),
+    issued(:final_notice, 23),
+  ]
+  one_day = Calendar { excused: [Period { first: 5, last: 5 }] }
+  expect standing(history, one_day).warning?.step == :friendly_word
+  expect due(history, one_day) == :first_notice
+  expect due(history, Calendar { winters: [Period { first: 5, last: 16 }] }) is none
+}
+
+type Happening = nothing | fails_inspection | passes | officer_calls
+
+// The model lives through the days one at a time with a countdown, and knows nothing of deadlines.
+test "the ladder agrees with a day-by-day countdown" (days: List<(Happening, Bool, Bool)>) {
+  var calendar = Calendar {}, history = List<Entry>()
+  for day, (_, is_winter, is_excused) in days {
+    if is_winter { calendar.winters.insert(0, Period { first: day, last: day }) }
+    if is_excused { calendar.excused.push(Period { first: day, last: day }) }
+  }
+
+  var steps_taken = 0, countdown = 0, is_due = false
+  for day, (happening, is_winter, is_excused) in days {
+    had_all_their_time = countdown == 0
+    if countdown > 0 and not is_winter and not is_excused { countdown -= 1 }
+    match happening {
+      :fails_inspection => {
+        history.push(failed(day))
+        is_due = is_due or had_all_their_time
+      }
+      :passes => {
+        history.push(passed(day))
+        (steps_taken, countdown, is_due) = (0, 0, false)
+      }
+      :officer_calls if is_due and steps_taken < 3 => {
+        step = Step.all[steps_taken]
+        history.push(:notice(Notice { step, issued_on: day, grace: 1, officer_id: "olive" }))
+        (steps_taken, countdown, is_due) = (steps_taken + 1, 1, false)
+      }
+      else => {}
+    }
+
+    expect due(history, calendar) == if is_due { Step.all.get(steps_taken) } else { none }
+  }
+}
