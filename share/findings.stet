@@ -5,10 +5,10 @@ pub type Note = Text where it.char_count() <= 1_000, "Keep it to 1,000 character
 
 // These tell the tenant what to work on. They don't decide whether the plot passes.
 pub table Concern | label: Str {
-  weeds | "Weeds going to seed"
-  brambles | "Brambles or long grass"
-  paths | "Paths not clear"
-  rubbish | "Rubbish on the plot"
+  weeds           | "Weeds going to seed"
+  brambles        | "Brambles or long grass"
+  paths           | "Paths not clear"
+  rubbish         | "Rubbish on the plot"
 }
 
 pub type Concerns = List<Concern> where it.size <= Concern.all.size, "Tick each one only once."

@@ -1,24 +1,27 @@
 // Joining, signing in, and a user's own account.
 import calls
-import server/backend { Password, Session, User }
+import server/backend { Now, Password, Session, User }
+import ../share/calendar { Day }
 import ../share/joining { anyone_may_join }
 import ./access { Duty }
 import ./account_mail
 import ./roles { Role }
 import ./state { database, State }
+import ./today { today }
 
 pub type UserName = state.UserName
 
 pub fn name_of(db: State, user_id: Str) -> Text { db.names.get(user_id) else "" }
 
 // The page offers the screens for these duties.
-pub data Me { name: Text, role: Role, duties: List<Duty> }
+pub data Me { name: Text, role: Role, duties: List<Duty>, today: Day }
 
-export query me(user: User, db: State) -> Me {
+export query me(user: User, db: State, now: Now) -> Me {
   Me {
     name: name_of(db, user.id),
     role: roles.with_rank(user.role),
     duties: Duty.all.filter(duty => access.may(user, duty)),
+    today: today(now),
   }
 }
 

@@ -28,6 +28,12 @@ pub fn Inspection.outcome(self) -> Outcome {
 }
 
 // Any step that has been issued, including a friendly word.
-pub data Notice { step: Step, issued_on: Day, grace: GraceDays, officer_id: Text, message: Note = "" }
+pub data Notice {
+  step: Step,
+  issued_on: Day,
+  grace: GraceDays,
+  officer_id: Text,
+  message: Note = "",
+}
 
 pub type Entry = inspection(Inspection) | notice(Notice)

@@ -2,6 +2,8 @@ import test_tabs { css }
 import server/scenarios
 import ./account { signed_in }
 import ./main { play }
+import ./people { invited }
+import ./scenes { date, refusal }
 
 test "the secretary adds plots, each of them once" with scenarios, test_tabs {
   play(() => {
@@ -16,5 +18,48 @@ test "the secretary adds plots, each of them once" with scenarios, test_tabs {
     tab.type("Plot numbers", "by the gate")
     tab.click("Add plots")
     expect tab.is_visible("Enter up to 500 plot numbers, such as 1-40, 41A, 41B.")
+  })
+}
+
+test "the secretary lets a plot, ends the tenancy, and removes a plot that was never let"
+    with scenarios, test_tabs {
+  play(() => {
+    (secretary, _) = (signed_in("sec"), invited("ann"))
+    _ = secretary.send(Server.plots.add("1-3"))
+    tab = secretary.open_tab("/plots")
+    tab.click("Let plot 2")
+    tab.type("Let to", "ann (ann@example.com)")
+    tab.click("Let the plot")
+    expect tab.is_visible("1 let, 2 vacant")
+      and tab.is_visible("ann")
+      and tab.is_visible("1 Mar 2027")
+
+    tab.click("End tenancy of plot 2")
+    tab.click("End it")
+    tab.click("Remove plot 3")
+    expect tab.is_visible("0 let, 2 vacant") and not tab.is_visible("Remove plot 2")
+    expect refusal(secretary, Server.plots.remove("2"))
+      == "A plot that has been let stays in the register."
+  })
+}
+
+test "a plot has one tenant at a time" with scenarios {
+  play(() => {
+    (secretary, (_, ann), (_, bo)) = (signed_in("sec"), invited("ann"), invited("bo"))
+    _ = secretary.send(Server.plots.add("1"))
+    anns = secretary.send(Server.plots.let_to("1", ann, date("2020-01-01")))
+    to_bo = Server.plots.let_to("1", bo, date("2027-03-01"))
+    expect refusal(secretary, to_bo) == "That plot has just been let."
+    expect refusal(secretary, Server.people.withdraw(ann))
+      == "They have a plot, so end that tenancy first."
+
+    secretary.send(Server.plots.end_tenancy(anns))
+    expect refusal(secretary, Server.plots.let_to("1", bo, date("2027-02-28")))
+      == "The last tenancy ran until 1 March 2027."
+    expect refusal(secretary, Server.plots.let_to("1", bo, date("2027-03-02")))
+      == "Let the plot once its tenancy has begun."
+    _ = secretary.send(to_bo)
+    expect refusal(secretary, Server.plots.end_tenancy(anns)) == "That tenancy has already ended."
+    expect secretary.send(Server.plots.register())[0].tenant == "bo"
   })
 }

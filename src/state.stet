@@ -3,19 +3,39 @@
 import server/members
 import server/saved_state
 import server/store
+import ../share/calendar { Day }
 import ./roles { Role }
 
 // A form shows the message that follows each `where`.
 pub type UserName = Text
   where not it.is_blank() and it.char_count() <= 100, "Enter a name of up to 100 characters."
 
-// `tenancy_id` is none while the plot is vacant.
-pub data Plot { tenancy_id: Text? = none }
+// A plot's number is its key, and all else belongs to its tenancies.
+pub data Plot {}
+
+// One person's time on one plot. Each has its own history, so a new tenant starts afresh.
+pub data Tenancy { plot: Text, tenant_id: Text, started_on: Day, ended_on: Day? = none }
+
+pub data TenancyIndexes {
+  current: store.Index<Text>,
+  plot: store.Index<Text>,
+  tenant: store.Index<Text>,
+}
+
+pub TenancyIndexes is store.Indexes<Text, Tenancy> {
+  fn add_keys(edit self, _id: Text, tenancy: Tenancy) {
+    // This is what keeps a plot to one tenant at a time.
+    if tenancy.ended_on is none { @current.add_unique(tenancy.plot) }
+    @plot.add(tenancy.plot)
+    @tenant.add(tenancy.tenant_id)
+  }
+}
 
 pub type State {
   // By user id. Show these to others, and not email addresses.
   pub names: store.Table<Text, UserName> = store.Table(),
   pub plots: store.Table<Text, Plot> = store.Table(),  // by number
+  pub tenancies: store.Table<Text, Tenancy, store.InMemory, TenancyIndexes> = store.Table(),
 }
 
 pub State is store.Tables
@@ -40,13 +60,14 @@ pub State is saved_state.Stored {
   // This runs after every change, whichever mutation, job or sign-up made it. If a rule is broken,
   // nothing is saved.
   fn rules(before: State, after: State, edit tx: saved_state.Tx) {
-    State { names, plots } = after
+    State { names, plots, tenancies } = after
     is_secretary = tx.role >= Role.secretary.rank()
 
     only_own_name = names.all_changes(before.names, (member_id, _, _) => member_id == tx.user_id)
     tx.guard_rule("only the secretary sets someone else's name", only_own_name or is_secretary)
 
     is_site_unchanged = plots.all_changes(before.plots, (_, _, _) => false)
+      and tenancies.all_changes(before.tenancies, (_, _, _) => false)
     kept_site = tx.keeps_rule("only the secretary runs the site", is_secretary or is_site_unchanged)
     proved require kept_site
   }
