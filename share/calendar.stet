@@ -1,4 +1,5 @@
 // Which days count towards a grace period, and so when one ends.
+import json { Json }
 import time
 
 // A date, as the number of days since 1970 began, so that the next day is `day + 1`.
@@ -6,6 +7,8 @@ pub type Day = time.DayNumber
 
 // Both ends are included.
 pub data Period { first: Day, last: Day }
+
+pub Period is Json
 
 pub fn Period.size(self) -> Int { @last - @first + 1 }
 

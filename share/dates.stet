@@ -4,6 +4,17 @@ import ./calendar { Day, Period }
 
 pub fn date_of(day: Day) -> Date { Date.from_day_number(day) }
 
+// A period as it's typed into a form.
+pub data Dates { first: Date, last: Date }
+
+pub fn Dates.of(period: Period) -> Dates {
+  Dates { first: date_of(period.first), last: date_of(period.last) }
+}
+
+pub fn Dates.period(self) -> Period {
+  Period { first: @first.day_number(), last: @last.day_number() }
+}
+
 pub fn month_name(date: Date) -> Str { time.month_names[date.month - 1] }
 
 pub fn long_date(day: Day) -> Text {

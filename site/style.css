@@ -4,6 +4,7 @@
 @palette { color: #3f7a34; gray: warm }
 
 :root {
+  --frost: light-dark(#2f6fa3, #9ccbf0);
   --radius: 10px;
   --font-size: 15px;
   --font-heading: "Iowan Old Style", "Palatino Linotype", Charter, Georgia, serif;
@@ -19,3 +20,14 @@
 .sign-in-again > .row { order: -1 }
 .sign-in-again::backdrop { background: var(--background) }
 fieldset[name=code] { display: contents }
+.pair { display: grid; grid-template-columns: repeat(auto-fit, minmax(9.5rem, 1fr)); gap: 1rem }
+.prose { max-width: 46rem }
+.frost { color: var(--frost) }
+
+/* Each step has a color, which warms as it gets more serious. */
+.friendly_word { --step: light-dark(#b08900, #e3c34f) }
+.first_notice { --step: light-dark(#cc5f10, #f59a52) }
+.final_notice { --step: var(--destructive) }
+
+.step-cards { --column-width: 14rem; --gap: 1rem; padding: 0; list-style: none; align-items: stretch }
+.step-cards > li { display: grid; gap: .5rem; border-top: 4px solid var(--step) }

@@ -13,6 +13,8 @@ test "each route keeps users apart" with scenarios {
   access_test.run(play, set_up_users, [
     :shared("/_calls/account/join"),
     :shared("/_calls/reset/*"),
+    :shared_reply("/_calls/site_rules/standard"),
+    :shared_reply("/_calls/site_rules/winters"),
   ])
 }
 
@@ -39,7 +41,11 @@ fn set_up_users(name: Str) -> Customer {
   Customer {
     people: [tenant],
     staff: [secretary],
-    staff_only: ["/_calls/people/*", "/_calls/plots/*"],
+    staff_only: [
+      "/_calls/people/*", "/_calls/plots/*", "/_calls/site_rules/set_standard",
+      "/_calls/site_rules/add_winter", "/_calls/site_rules/change_winter",
+      "/_calls/site_rules/remove_winter",
+    ],
     refused: [(signed_out, "/_calls/account/me")],
   }
 }

@@ -3,8 +3,10 @@
 import server/members
 import server/saved_state
 import server/store
-import ../share/calendar { Day }
+import ../share/calendar { Day, Period }
+import ../share/policy { Policy }
 import ./roles { Role }
+import ./today { today }
 
 // A form shows the message that follows each `where`.
 pub type UserName = Text
@@ -36,6 +38,8 @@ pub type State {
   pub names: store.Table<Text, UserName> = store.Table(),
   pub plots: store.Table<Text, Plot> = store.Table(),  // by number
   pub tenancies: store.Table<Text, Tenancy, store.InMemory, TenancyIndexes> = store.Table(),
+  pub policy: Policy = Policy {},
+  pub winters: store.Table<Text, Period> = store.Table(),
 }
 
 pub State is store.Tables
@@ -60,7 +64,7 @@ pub State is saved_state.Stored {
   // This runs after every change, whichever mutation, job or sign-up made it. If a rule is broken,
   // nothing is saved.
   fn rules(before: State, after: State, edit tx: saved_state.Tx) {
-    State { names, plots, tenancies } = after
+    State { names, plots, tenancies, policy, winters } = after
     is_secretary = tx.role >= Role.secretary.rank()
 
     only_own_name = names.all_changes(before.names, (member_id, _, _) => member_id == tx.user_id)
@@ -68,7 +72,30 @@ pub State is saved_state.Stored {
 
     is_site_unchanged = plots.all_changes(before.plots, (_, _, _) => false)
       and tenancies.all_changes(before.tenancies, (_, _, _) => false)
+      and winters.all_changes(before.winters, (_, _, _) => false)
+      and policy == before.policy
     kept_site = tx.keeps_rule("only the secretary runs the site", is_secretary or is_site_unchanged)
     proved require kept_site
+
+    is_winter_kept = winters.all_changes(before.winters, (_, was, now) => {
+      if was is some(saved) { keeps_past_days(saved, now, today(tx.now)) } else { true }
+    })
+
+    kept_winter = tx.keeps_rule("a winter day that has begun is never taken back", is_winter_kept)
+    proved require kept_winter
   }
+}
+
+// Whether every day of `saved`, up to and including `day`, is still in its replacement.
+pub fn keeps_past_days(saved: Period, replacement: Period?, day: Day) -> Bool {
+  claim if result {
+    every past in saved.first..=min(saved.last, day) {
+      replacement is some(kept) and kept.covers(past)
+    }
+  }
+
+  if saved.first > day { return true }
+  replacement is some(period)
+    and period.first <= saved.first
+    and period.last >= min(saved.last, day)
 }

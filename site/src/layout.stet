@@ -60,6 +60,9 @@ view Navigation(me: account.Me) {
         <Icon name={icons.users}/>"People"
       </a>
     }
+    <a href="/rules" aria-current={if @section == "rules" { "page" }}>
+      <Icon name={icons.scale}/>"Rules"
+    </a>
   </nav>
 }
 

@@ -89,6 +89,7 @@ view LetDialog(number: Str, people: [Person], today: Day, on.close) {
   <dialog.Dialog aria-label="New tenancy" on.close={on.close()}>
     <form
       on.submit={
+        // allow(unchecked-edit): the form only suggests today's date.
         _ = await Server.plots.let_to(number, form)
         on.close()
       }

@@ -1,0 +1,74 @@
+import test_tabs { css }
+import server/scenarios
+import ./account { joined, signed_in }
+import ./main { play }
+import ./scenes { between, refusal }
+
+test "the secretary sets the standard, and a tenant can only read it" with scenarios, test_tabs {
+  play(() => {
+    office = signed_in("sec").open_tab("/rules")
+    office.click("Change the standard")
+    office.type("Pass mark (%)", "60")
+    office.type("Growing days after a final notice", "0")
+    office.click("Save")
+    expect office.is_visible("Enter from 1 to 180 days.")
+    office.type("Growing days after a final notice", "40")
+    office.click("Save")
+
+    tab = joined("ann").open_tab("/rules")
+    expect tab.is_visible("A plot passes when at least 60% of it is cultivated.")
+    expect tab.texts(css(".step-cards b"))
+      == ["14 growing days", "28 growing days", "40 growing days"]
+    expect not tab.is_visible("Change the standard") and not tab.is_visible("Add a winter break")
+  })
+}
+
+test "the secretary adds, changes and removes a winter break" with scenarios, test_tabs {
+  play(() => {
+    tab = signed_in("sec").open_tab("/rules")
+    tab.click("Add a winter break")
+    tab.type("First day", "2027-11-01")
+    tab.type("Last day", "2027-02-28")
+    tab.click("Save")
+    expect tab.is_visible("The last day can't come before the first.")
+    tab.type("Last day", "2028-02-29")
+    tab.click("Save")
+    expect tab.is_visible("121 days")
+
+    tab.click("Change 1 Nov 2027 to 29 Feb 2028")
+    tab.type("First day", "2027-12-01")
+    tab.click("Save")
+    tab.click("Remove 1 Dec 2027 to 29 Feb 2028")
+    expect tab.is_visible("No winter break has been set yet.")
+  })
+}
+
+test "a mistyped winter is refused, and one that has begun keeps its past days" with scenarios {
+  play(() => {
+    (secretary, dates) = (signed_in("sec"), between("2026-12-01", "2027-03-15"))
+    secretary.send(Server.site_rules.add_winter(dates))
+    for (wrong, message) in [
+      (between("2027-11-01", "2029-02-28"), "Choose six months at most."),
+      (between("9999-11-01", "9999-12-31"), "Choose a first day within a year of today."),
+      (
+        between("2027-03-15", "2027-03-20"),
+        "That overlaps the break from 1 Dec 2026 to 15 Mar 2027.",
+      ),
+    ] {
+      expect refusal(secretary, Server.site_rules.add_winter(wrong)) == message
+    }
+
+    winter = copy secretary.send(Server.site_rules.winters())[0]
+    to_yesterday = Edit.of(dates, between("2026-12-01", "2027-02-28"))
+    expect refusal(secretary, Server.site_rules.change_winter(winter.id, to_yesterday))
+      .contains("have to stay")
+    expect refusal(secretary, Server.site_rules.remove_winter(Seen.of(winter)))
+      .contains("have to stay")
+    _ = secretary.send(
+      Server.site_rules.change_winter(
+        winter.id,
+        Edit.of(dates, between("2026-12-01", "2027-03-01")),
+      )
+    )
+  })
+}
