@@ -2,7 +2,11 @@
 // test the user themselves.
 import calls
 import server/backend { User }
+import server/private_rows
+import ../share/calendar { Day }
+import ./history { Inspection }
 import ./roles { Role }
+import ./state { State, Tenancy }
 
 pub type Duty = inspect | warn | run_site
 
@@ -22,4 +26,36 @@ pub fn may(user: User, duty: Duty) -> Bool { user.role >= least_role(duty).rank(
 
 pub fn permit(user: User, duty: Duty) {
   if not may(user, duty) { fail calls.forbidden(refusal(duty)) }
+}
+
+// ## Histories
+
+pub fn is_own(user: User, tenancy: Tenancy) -> Bool { tenancy.tenant_id == user.id }
+
+pub fn check_may_add_to(user: User, tenancy: Tenancy) {
+  if is_own(user, tenancy) {
+    fail calls.forbidden("That's your own plot, so leave it to someone else.")
+  }
+
+  if tenancy.ended_on is not none { fail calls.invalid("That tenancy has ended.") }
+}
+
+// What a volunteer's visit to a plot needs. It has nothing about warnings, so that they judge the
+// plot and not its record.
+pub data Visit { tenancy: Tenancy, last_inspected: Day?, own_record: Inspection? }
+
+pub fn visit(db: State, user: User, tenancy_id: Str, today: Day) -> Visit {
+  claim if succeeds { user.role >= Role.volunteer.rank() }
+  claim if succeeds and result.own_record is some(own) { own.inspector_id == user.id }
+
+  permit(user, :inspect)
+  tenancy = db.tenancies.get(tenancy_id) else fail calls.not_found()
+  latest =
+    history.latest_inspection(db.history(tenancy_id, private_rows.read_as(tenancy.tenant_id)))
+  is_theirs = latest is some(found) and found.inspector_id == user.id and found.recorded_on == today
+  Visit {
+    tenancy,
+    last_inspected: latest?.made_on,
+    own_record: if is_theirs { latest } else { none },
+  }
 }

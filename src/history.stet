@@ -37,3 +37,12 @@ pub data Notice {
 }
 
 pub type Entry = inspection(Inspection) | notice(Notice)
+
+// Returns the last inspection that hasn't been withdrawn.
+pub fn latest_inspection(entries: [Entry]) -> Inspection? {
+  for entry in reverse entries {
+    if entry is :inspection(inspection) and inspection.withdrawal is none { return inspection }
+  }
+
+  none
+}

@@ -1,8 +1,14 @@
 // What the scenes share.
 import calls { ExportCall }
 import time { Date }
-import server/scenarios { TestClient }
-import ../share/dates { Dates }
+import server/scenarios { TestClient, move_clock }
+import ../share/dates { Dates, date_of }
+import ../share/findings { Findings, Percent }
+import ./account { signed_in }
+import ./inspections
+import ./people { invited }
+import ./plots
+import ./roles { Role }
 
 pub fn date(text: Str) -> Date { Date.parse(text) else panic("that isn't a date") }
 
@@ -12,4 +18,40 @@ pub fn between(first: Str, last: Str) -> Dates { Dates { first: date(first), las
 pub fn refusal<T: Owned>(client: TestClient, call: ExportCall<T>) -> Text {
   _ = client.send(call) catch error { return error.message }
   "It wasn't refused."
+}
+
+// Ann and Bo are tenants, Val is a volunteer, and Olive is an officer. They rent plots 1 to 4, and
+// these are their tenancies' ids. The secretary, "sec", has no plot, and plot 5 is vacant.
+pub data Site { ann: Text, bo: Text, val: Text, olive: Text }
+
+pub fn open_site() -> Site {
+  _ = signed_in("sec").send(Server.plots.add("1-5"))
+  Site {
+    ann: new_tenant("ann", "1"),
+    bo: new_tenant("bo", "2"),
+    val: new_tenant("val", "3", :volunteer),
+    olive: new_tenant("olive", "4", :officer),
+  }
+}
+
+pub fn new_tenant(name: Str, plot: Str, role: Role = :tenant) -> Text {
+  (_, id) = invited(name, role)
+  signed_in("sec").send(Server.plots.let_to(plot, id, date("2027-02-20")))
+}
+
+// A scene starts on 1 March 2027. Sessions may end meanwhile, so sign in again afterwards.
+pub fn skip_to(day: Str) {
+  move_clock(24h * time.days_between(server_date(), date(day)))
+}
+
+fn server_date() -> Date { date_of(signed_in("sec").send(Server.account.me()).today) }
+
+pub fn recording(tenancy_id: Str, day: Str, cultivated: Percent) -> ExportCall<()> {
+  Server.inspections.record(tenancy_id, date(day), Findings { cultivated })
+}
+
+// Goes on to that day, and has Val inspect the plot.
+pub fn inspect(tenancy_id: Str, day: Str, cultivated: Percent) {
+  skip_to(day)
+  signed_in("val").send(recording(tenancy_id, day, cultivated))
 }

@@ -1,10 +1,14 @@
-// What the server saves, and the rules that it follows. Rows are held in memory, and each change is
-// synced to a log on disk before the reply is sent.
+// What the server saves. rules.stet says how it may change, and access.stet who may see it.
+part rules
+
 import server/members
-import server/saved_state
+import server/private_rows { Private, Reader }
+import server/saved_state { Tx }
 import server/store
-import ../share/calendar { Day, Period }
+import ../share/calendar { Calendar, Day, Period }
 import ../share/policy { Policy }
+import ./history { Entry, Inspection, Notice }
+import ./ladder
 import ./roles { Role }
 import ./today { today }
 
@@ -40,6 +44,9 @@ pub type State {
   pub tenancies: store.Table<Text, Tenancy, store.InMemory, TenancyIndexes> = store.Table(),
   pub policy: Policy = Policy {},
   pub winters: store.Table<Text, Period> = store.Table(),
+
+  // By tenancy, and position in its history. Each is private to the tenant.
+  pub entries: store.Table<(Text, Int), Private<Entry>> = store.Table(),
 }
 
 pub State is store.Tables
@@ -56,46 +63,20 @@ pub const store_options: saved_state.Options = saved_state.Options {
   },
 }
 
-pub State is saved_state.Stored {
-  keeps_members = true
-  keeps_jobs = true
-  staff_role = Role.secretary.rank()  // The lowest rank for an export that takes `Staff`.
+pub fn State.current_tenancy_ids(self) -> List<Text> { @tenancies.all_by(it => it.current).keys() }
 
-  // This runs after every change, whichever mutation, job or sign-up made it. If a rule is broken,
-  // nothing is saved.
-  fn rules(before: State, after: State, edit tx: saved_state.Tx) {
-    State { names, plots, tenancies, policy, winters } = after
-    is_secretary = tx.role >= Role.secretary.rank()
-
-    only_own_name = names.all_changes(before.names, (member_id, _, _) => member_id == tx.user_id)
-    tx.guard_rule("only the secretary sets someone else's name", only_own_name or is_secretary)
-
-    is_site_unchanged = plots.all_changes(before.plots, (_, _, _) => false)
-      and tenancies.all_changes(before.tenancies, (_, _, _) => false)
-      and winters.all_changes(before.winters, (_, _, _) => false)
-      and policy == before.policy
-    kept_site = tx.keeps_rule("only the secretary runs the site", is_secretary or is_site_unchanged)
-    proved require kept_site
-
-    is_winter_kept = winters.all_changes(before.winters, (_, was, now) => {
-      if was is some(saved) { keeps_past_days(saved, now, today(tx.now)) } else { true }
-    })
-
-    kept_winter = tx.keeps_rule("a winter day that has begun is never taken back", is_winter_kept)
-    proved require kept_winter
-  }
+pub fn State.history(self, tenancy_id: Str, tenant: Reader) -> List<Entry> {
+  @entries.all()
+    .under(tenancy_id)
+    .values()
+    .map(row => copy (row.read(tenant) else panic("a history belongs to its tenant")))
 }
 
-// Whether every day of `saved`, up to and including `day`, is still in its replacement.
-pub fn keeps_past_days(saved: Period, replacement: Period?, day: Day) -> Bool {
-  claim if result {
-    every past in saved.first..=min(saved.last, day) {
-      replacement is some(kept) and kept.covers(past)
-    }
-  }
+pub fn State.calendar(self, _tenant: Reader) -> Calendar {
+  Calendar { winters: @winters.all().values() }
+}
 
-  if saved.first > day { return true }
-  replacement is some(period)
-    and period.first <= saved.first
-    and period.last >= min(saved.last, day)
+pub fn State.add_entry(edit self, tenancy_id: Str, tenancy: Tenancy, take entry: Entry) {
+  position = @entries.count_under(tenancy_id)
+  @entries.insert((tenancy_id, position), Private(tenancy.tenant_id, entry))
 }

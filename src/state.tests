@@ -1,11 +1,32 @@
 // These tests break each rule in `State.rules` on purpose. The mutations never do, so nothing else
 // would notice if a rule were weakened or removed.
 
-// It's day 100, in the middle of a winter break.
+import ../share/steps { Step }
+import ./history { Withdrawal }
+import ./ladder { inspection_on }
+
+// It's day 100, in the middle of a winter break. Ann's friendly word ran out on day 89, and Bo's
+// would have on day 90. Both of their plots have just failed again.
 fn sample_state() -> State {
   var db = State {}
   db.winters.put("w", Period { first: 90, last: 110 })
+  for (tenant_id, warned_on) in [("ann", 75), ("bo", 76)] {
+    db.tenancies.put(tenant_id, Tenancy { plot: tenant_id, tenant_id, started_on: 1 })
+    add(edit db, tenant_id, :inspection(inspection_on(warned_on, 10)))
+    add(edit db, tenant_id, :notice(notice_of(:friendly_word, warned_on)))
+    add(edit db, tenant_id, :inspection(inspection_on(99, 10)))
+  }
+
   db
+}
+
+// Each tenancy here has its tenant's id.
+fn add(edit db: State, tenant_id: Str, entry: Entry) {
+  db.add_entry(tenant_id, db.tenancies.get(tenant_id) else panic("they have no plot"), entry)
+}
+
+fn notice_of(step: Step, issued_on: Day = 100) -> Notice {
+  Notice { step, issued_on, grace: Policy {}.grace_for(step), officer_id: "olive" }
 }
 
 // Returns whether the rules let `user_id` make this edit.
@@ -38,4 +59,59 @@ test "a winter day that has begun is never taken back" {
   shorter = each(Period { first: 91, last: 110 }, Period { first: 90, last: 99 })
   expect not is_allowed("sec", :secretary, db => db.winters.put("w", shorter))
   expect not is_allowed("sec", :secretary, db => db.winters.remove("w"))
+}
+
+fn may_issue(tenant_id: Str, notice: Notice, role: Role = :officer) -> Bool {
+  is_allowed(notice.officer_id, role, db => add(edit db, tenant_id, :notice(notice)))
+}
+
+test "only the step that's due is issued, today, with its full grace, by an officer who isn't the tenant" {
+  due = notice_of(:first_notice)
+  expect may_issue("ann", due)
+  expect not may_issue("bo", due)
+  expect not may_issue("ann", notice_of(each(:friendly_word, :final_notice)))
+  expect not may_issue("ann", Notice { ..due, issued_on: 99 })
+  expect not may_issue("ann", Notice { ..due, grace: 27 })
+  expect not may_issue("ann", Notice { ..due, officer_id: "ann" })
+  expect not may_issue("ann", due, :volunteer)
+  expect not is_allowed("olive", :officer, db => {
+    for _ in 0..2 { add(edit db, "ann", :notice(due)) }
+  })
+}
+
+test "an inspection is a volunteer's own, of someone else's plot, and isn't dated ahead" {
+  proper = inspection_on(100, 10)
+  expect is_allowed("val", :volunteer, db => add(edit db, "ann", :inspection(proper)))
+  expect not is_allowed("val", :tenant, db => add(edit db, "ann", :inspection(proper)))
+  expect not is_allowed(
+    "val",
+    :volunteer,
+    db => db.entries.put(("ann", 3), Private("bo", Entry.inspection(proper))),
+  )
+
+  wrong = each(
+    inspection_on(101, 10),
+    Inspection { ..proper, pass_mark: 99 },
+    Inspection { ..proper, inspector_id: "ann" },
+  )
+  expect not is_allowed(
+    each("val", "ann"),
+    :volunteer,
+    db => add(edit db, "ann", :inspection(wrong)),
+  )
+}
+
+fn may_replace(user_id: Str, role: Role, position: Int, inspection: Inspection) -> Bool {
+  withdrawal = Withdrawal { by_id: user_id, reason: "Wrong plot" }
+  entry: Entry = :inspection(Inspection { ..inspection, withdrawal })
+  is_allowed(user_id, role, db => db.entries.put(("ann", position), Private("ann", entry)))
+}
+
+test "an inspection can be marked as withdrawn, and nothing else in a history can change" {
+  saved = inspection_on(99, 10)
+  expect may_replace("olive", :officer, 2, saved) and may_replace("val", :volunteer, 2, saved)
+  expect not may_replace("vic", :volunteer, 2, saved) and not may_replace("ann", :officer, 2, saved)
+  expect not may_replace("olive", :officer, 2, inspection_on(99, 20))
+  expect not may_replace("olive", :officer, 1, saved)
+  expect not is_allowed("sec", :secretary, db => db.entries.remove(("ann", 2)))
 }

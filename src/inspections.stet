@@ -1,0 +1,88 @@
+// The volunteers' round of the site.
+import calls
+import time { Date }
+import server/backend { Now, Tx, User }
+import ../share/calendar { Day }
+import ../share/dates { long_date }
+import ../share/findings { Findings, Percent }
+import ./access { Visit }
+import ./history { Inspection }
+import ./plot_numbers
+import ./state { State }
+import ./today { today }
+
+const days_to_type_up = 14
+
+// `recorded` is what this volunteer put down today, if that's still the plot's latest inspection.
+pub data Stop {
+  key tenancy_id: Text,
+  plot: Text,
+  is_own: Bool,
+  last_inspected: Day?,
+  recorded: Percent?,
+}
+
+pub data Round { stops: List<Stop>, today: Day, pass_mark: Percent, is_winter: Bool }
+
+export query round(user: User, db: State, now: Now) -> Round {
+  access.permit(user, :inspect)
+  day = today(now)
+  stops = db.current_tenancy_ids().map(tenancy_id => {
+    visit = access.visit(db, user, tenancy_id, day)
+    Stop {
+      tenancy_id,
+      plot: visit.tenancy.plot,
+      is_own: access.is_own(user, visit.tenancy),
+      last_inspected: visit.last_inspected,
+      recorded: visit.own_record?.findings.cultivated,
+    }
+  })
+
+  Round {
+    stops: stops.sorted_by(stop => plot_numbers.sort_key(stop.plot)),
+    today: day,
+    pass_mark: db.policy.pass_mark,
+    is_winter: db.winters.all().values().any(winter => winter.covers(day)),
+  }
+}
+
+// The day is asked for because notes are often typed up later, perhaps after a deadline that the
+// visit itself came before.
+// allow(mass-assignment): the findings are all the volunteer's to give.
+export mutation record(
+  user: User,
+  edit db: State,
+  edit tx: Tx,
+  tenancy_id: Text,
+  made_on: Date,
+  findings: Findings,
+) {
+  (day, recorded_on) = (made_on.day_number(), today(tx.now))
+  visit = access.visit(db, user, tenancy_id, recorded_on)
+  access.check_may_add_to(user, visit.tenancy)
+  check_day(visit, day, recorded_on)
+
+  inspection = Inspection {
+    made_on: day,
+    recorded_on,
+    inspector_id: user.id,
+    findings,
+    pass_mark: db.policy.pass_mark,
+  }
+
+  db.add_entry(tenancy_id, visit.tenancy, :inspection(inspection))
+}
+
+fn check_day(visit: Visit, day: Day, recorded_on: Day) {
+  if day > recorded_on { fail wrong_day("That day hasn't come yet.") }
+  if recorded_on - day > days_to_type_up {
+    fail wrong_day("An inspection has to be recorded within {days_to_type_up} days.")
+  }
+
+  if day < visit.tenancy.started_on { fail wrong_day("That's before this tenancy began.") }
+  if visit.last_inspected is some(last) and day <= last {
+    fail wrong_day("Plot {visit.tenancy.plot} was already inspected on {long_date(last)}.")
+  }
+}
+
+fn wrong_day(message: Str) -> calls.CallError { calls.invalid(message, field: "made_on") }

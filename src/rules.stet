@@ -1,0 +1,106 @@
+// The rules that every change has to follow, whichever mutation, job or sign-up made it. If one is
+// broken, nothing is saved. Each `proved require` shows that no mutation can break its rule.
+part of state
+
+pub State is saved_state.Stored {
+  keeps_members = true
+  keeps_jobs = true
+  staff_role = Role.secretary.rank()  // The lowest rank for an export that takes `Staff`.
+
+  fn rules(before: State, after: State, edit tx: Tx) {
+    State { names, plots, tenancies, policy, winters, entries } = after
+    is_secretary = tx.role >= Role.secretary.rank()
+
+    only_own_name = names.all_changes(before.names, (member_id, _, _) => member_id == tx.user_id)
+    tx.guard_rule("only the secretary sets someone else's name", only_own_name or is_secretary)
+
+    is_site_unchanged = plots.all_changes(before.plots, (_, _, _) => false)
+      and tenancies.all_changes(before.tenancies, (_, _, _) => false)
+      and winters.all_changes(before.winters, (_, _, _) => false)
+      and policy == before.policy
+    kept_site = tx.keeps_rule("only the secretary runs the site", is_secretary or is_site_unchanged)
+    proved require kept_site
+
+    is_winter_kept = winters.all_changes(before.winters, (_, was, now) => {
+      if was is some(saved) { keeps_past_days(saved, now, today(tx.now)) } else { true }
+    })
+
+    kept_winter = tx.keeps_rule("a winter day that has begun is never taken back", is_winter_kept)
+    proved require kept_winter
+
+    is_history_kept = entries.all_changes(before.entries, (_, was, now) => {
+      old_row = was else return true
+      reader = private_rows.read_as(old_row.owner)
+      now is some(new_row)
+        and old_row.owner != tx.user_id
+        and old_row.read(reader) is some(:inspection(original))
+        and new_row.read(reader) is some(:inspection(marked))
+        and is_proper_withdrawal(tx, original, marked)
+    })
+
+    kept_history = tx.keeps_rule("a plot's history is never rewritten", is_history_kept)
+    proved require kept_history
+
+    are_entries_fair = entries.all_changes(before.entries, (key, was, now) => {
+      (none, some(row)) = (was, now) else return true
+      reader = private_rows.read_as(row.owner)
+      is_next_entry(before, tx, key, row.owner) and match row.read(reader) {
+        some(:inspection(inspection)) => is_proper_inspection(before, tx, inspection)
+        some(:notice(notice)) => is_proper_notice(before, tx, notice)
+          and ladder.standing(before.history(key.0, reader), before.calendar(reader)).due()
+            == notice.step
+        none => false
+      }
+    })
+
+    kept_fair =
+      tx.keeps_rule("only a real inspection, or the step that's due, is recorded", are_entries_fair)
+    proved require kept_fair
+  }
+}
+
+// A change adds at most one entry to a history, at its end. The tenancy has to be running, and to
+// be someone else's.
+fn is_next_entry(before: State, tx: Tx, key: (Text, Int), owner: Str) -> Bool {
+  (tenancy_id, position) = key
+  position == before.entries.count_under(tenancy_id)
+    and before.tenancies.get(tenancy_id) is some(tenancy)
+    and tenancy.ended_on is none
+    and tenancy.tenant_id == owner
+    and owner != tx.user_id
+}
+
+fn is_proper_inspection(before: State, tx: Tx, inspection: Inspection) -> Bool {
+  tx.role >= Role.volunteer.rank()
+    and inspection.inspector_id == tx.user_id
+    and inspection.made_on <= today(tx.now)
+    and inspection.pass_mark == before.policy.pass_mark
+}
+
+// A notice can't be backdated or given fewer days, since either would shorten the tenant's time.
+fn is_proper_notice(before: State, tx: Tx, notice: Notice) -> Bool {
+  tx.role >= Role.officer.rank()
+    and notice.officer_id == tx.user_id
+    and notice.issued_on == today(tx.now)
+    and notice.grace == before.policy.grace_for(notice.step)
+}
+
+fn is_proper_withdrawal(tx: Tx, original: Inspection, marked: Inspection) -> Bool {
+  (tx.role >= Role.officer.rank() or original.inspector_id == tx.user_id)
+    and marked.withdrawal?.by_id == tx.user_id
+    and original == Inspection { ..marked, withdrawal: none }
+}
+
+// Whether every day of `saved`, up to and including `day`, is still in its replacement.
+pub fn keeps_past_days(saved: Period, replacement: Period?, day: Day) -> Bool {
+  claim if result {
+    every past in saved.first..=min(saved.last, day) {
+      replacement is some(kept) and kept.covers(past)
+    }
+  }
+
+  if saved.first > day { return true }
+  replacement is some(period)
+    and period.first <= saved.first
+    and period.last >= min(saved.last, day)
+}
