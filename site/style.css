@@ -5,6 +5,7 @@
 
 :root {
   --frost: light-dark(#2f6fa3, #9ccbf0);
+  --scrub: light-dark(#d9cba6, #5a513a);
   --radius: 10px;
   --font-size: 15px;
   --font-heading: "Iowan Old Style", "Palatino Linotype", Charter, Georgia, serif;
@@ -21,6 +22,7 @@
 .sign-in-again::backdrop { background: var(--background) }
 fieldset[name=code] { display: contents }
 .pair { display: grid; grid-template-columns: repeat(auto-fit, minmax(9.5rem, 1fr)); gap: 1rem }
+.ticks { gap: .5rem 1rem }
 .prose { max-width: 46rem }
 .frost { color: var(--frost) }
 

@@ -1,8 +1,9 @@
 import tasks
-import server/scenarios
+import test_tabs { css }
+import server/scenarios { becomes_true, wait }
 import ./account { signed_in }
 import ./main { play }
-import ./scenes { inspect, open_site, recording, refusal }
+import ./scenes { inspect, open_site, recording, refusal, skip_to }
 import ./plots
 
 test "an inspection's date has to be believable" with scenarios {
@@ -46,5 +47,43 @@ test "of three people who record the same plot at once, one succeeds" with scena
       expect replies.count(reply => reply.status() == 200) == 1
       expect replies.count(reply => reply.contains("already inspected")) == 2
     })
+  })
+}
+
+// ## Through the page
+
+test "a volunteer walks the round, and sees what the others have done" with scenarios, test_tabs {
+  play(() => {
+    (site, olive) = (open_site(), signed_in("olive"))
+    olive.send(recording(site.ann, "2027-02-21", 90))
+    tab = signed_in("val").open_tab("/inspect")
+    tab.click(css(".tile:nth-child(1)"))
+    expect tab.is_visible("75% cultivated") and tab.is_visible("Passes")
+    tab.type("Cultivated", "70")
+    expect tab.is_visible("Below the 75% pass mark") and tab.count(css(".planted")) == 14
+    tab.click("Record")
+
+    olive.send(recording(site.bo, "2027-03-01", 20))
+    expect becomes_true(15s, () => tab.has_text(css(".round-progress"), "2 of 4 inspected today"))
+    expect tab.texts(css(".tile small"))
+      == ["You recorded 70%", "Done today", "Your own plot", "Not yet inspected"]
+    expect tab.is_disabled(css(".tile:nth-child(3)"))
+
+    skip_to("2027-03-02")
+    tab.reload()
+    expect tab.texts(css(".tile small"))[0] == "Last 1 Mar 2027"
+  })
+}
+
+test "an inspection is recorded once, whatever the signal does" with scenarios, test_tabs {
+  play(() => {
+    _ = open_site()
+    tab = signed_in("val").open_tab("/inspect")
+    tab.click(css(".tile:nth-child(1)"))
+    tab.set_network(each(:lost_request(1), :lost_reply(1), :repeat(5s)))
+    tab.click("Record")
+    wait(45s)
+    expect tab.is_visible("You recorded 75%") and not tab.is_visible("Record")
+    expect scenarios.stored_rows("entries").size == 1
   })
 }

@@ -8,6 +8,7 @@ import ./home_screen
 import ./people_screen
 import ./plots_screen
 import ./reset_screens
+import ./round_screen
 import ./rules_screen
 import ./sign_in { SignInForm }
 

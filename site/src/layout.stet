@@ -52,6 +52,11 @@ view Navigation(me: account.Me) {
     <a href="/" aria-current={if @section == "" { "page" }}>
       <Icon name={icons.carrot}/>"My plot"
     </a>
+    if me.duties.has(:inspect) {
+      <a href="/inspect" aria-current={if @section == "inspect" { "page" }}>
+        <Icon name={icons.clipboard_check}/>"Inspect"
+      </a>
+    }
     if me.duties.has(:run_site) {
       <a href="/plots" aria-current={if @section == "plots" { "page" }}>
         <Icon name={icons.fence}/>"Plots"

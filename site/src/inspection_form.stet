@@ -1,0 +1,64 @@
+// The form that a volunteer fills in while standing at a plot.
+import widgets/dialog
+import ../../share/calendar { Day }
+import ../../share/dates { date_of }
+import ../../share/findings { Concern, Percent }
+import ../../src/inspections { Stop }
+import ./beds { Beds }
+import ./layout { Field }
+
+pub view InspectionDialog(stop: Stop, today: Day, pass_mark: Percent, on.close) {
+  <dialog.AlertDialog aria-label="Inspection" on.close={on.close()}>
+    <form
+      on.submit={
+        // allow(unchecked-edit): the form only suggests today's date and the pass mark.
+        await Server.inspections.record(stop.tenancy_id, form)
+        on.close()
+      }
+    >
+      <h2>"Plot {stop.plot}"</h2>
+      <CultivatedField pass_mark={pass_mark}/>
+      <fieldset name="concerns">
+        <legend>"Anything to work on?"</legend>
+        <div class="pair ticks">
+          for concern in Concern.all {
+            <label>
+              <input type="checkbox" name="concerns" value={concern.name}/>{concern.label}
+            </label>
+          }
+        </div>
+      </fieldset>
+      <div><label>"Note for the tenant" <textarea name="note" rows="2"></textarea></label></div>
+      <Field label="Inspected on" name="made_on" type="date" value={date_of(today)} required/>
+      <footer>
+        <button type="button" on.click={on.close()}>"Cancel"</button>
+        <button class="primary">"Record"</button>
+      </footer>
+    </form>
+  </dialog.AlertDialog>
+}
+
+// The slider starts at the pass mark, so a plot never fails because it was left untouched.
+view CultivatedField(pass_mark: Percent) {
+  var cultivated: Int = pass_mark
+
+  <Beds cultivated={@cultivated}/>
+  <input
+    type="range"
+    name="cultivated"
+    aria-label="Cultivated"
+    min="0"
+    max="100"
+    step={if pass_mark % 5 == 0 { 5 } else { 1 }}
+    value={pass_mark}
+    on.input={@cultivated = value}
+  />
+  <p class="row verdict">
+    <b>"{@cultivated}% cultivated"</b>
+    if @cultivated >= pass_mark {
+      <span class="badge success end">"Passes"</span>
+    } else {
+      <span class="badge warning end">"Below the {pass_mark}% pass mark"</span>
+    }
+  </p>
+}

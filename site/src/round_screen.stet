@@ -1,0 +1,63 @@
+// The volunteers' round: a tile for each plot, in the order that they're walked.
+import icons { Icon }
+import ../../share/calendar { Day }
+import ../../share/dates { long_date, short_date }
+import ../../src/inspections { Stop }
+import ./inspection_form { InspectionDialog }
+import ./layout { Shell }
+
+view RoundScreen() at "/inspect" in Shell {
+  live round = await Server.inspections.round()
+  live done = @round.stops.count(stop => stop.last_inspected == @round.today)
+  var open_id: Text? = none
+
+  <title>"Inspection round"</title>
+  <header>
+    <hgroup><h1>"Inspection round"</h1><p>{long_date(@round.today)}</p></hgroup>
+    <label class="round-progress">
+      "{@done} of {@round.stops.size} inspected today"
+      <progress value={@done} max={@round.stops.size}></progress>
+    </label>
+  </header>
+  if @round.is_winter {
+    <p class="alert">
+      "It's the winter break, so bear the season in mind. Inspections still count."
+    </p>
+  }
+  if @round.stops.is_empty() { <p class="empty">"No plots have been let yet."</p> }
+  <div class="tiles">
+    for stop in @round.stops {
+      <Tile stop={stop} today={@round.today} on.click={@open_id = stop.tenancy_id}/>
+    }
+  </div>
+  for stop in @round.stops if @open_id == stop.tenancy_id {
+    <InspectionDialog
+      stop={stop}
+      today={@round.today}
+      pass_mark={@round.pass_mark}
+      on.close={@open_id = none}
+    />
+  }
+}
+
+view Tile(stop: Stop, today: Day, ...button) {
+  live is_done = stop.last_inspected == today
+
+  <button
+    class="plain tile"
+    class.done={@is_done or stop.recorded is not none}
+    disabled={stop.is_own or @is_done}
+    ...
+  >
+    <b><span class="sr-only">"Plot "</span>{stop.plot}</b>
+    <small>{caption(stop, today)}</small>
+    if @is_done or stop.recorded is not none { <Icon name={icons.check} class="tick"/> }
+  </button>
+}
+
+fn caption(stop: Stop, today: Day) -> Text {
+  if stop.is_own { return "Your own plot" }
+  if stop.recorded is some(cultivated) { return "You recorded {cultivated}%" }
+  last = stop.last_inspected else return "Not yet inspected"
+  if last == today { "Done today" } else { "Last {short_date(last)}" }
+}
