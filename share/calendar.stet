@@ -33,6 +33,15 @@ pub fn Calendar.kind_of(self, day: Day) -> DayKind {
   if @excused.any(period => period.covers(day)) { :excused } else { :growing }
 }
 
+pub fn Calendar.count(self, kind: DayKind, first: Day, last: Day) -> Int {
+  var total = 0
+  for day in first..=last {
+    if @kind_of(day) == kind { total += 1 }
+  }
+
+  total
+}
+
 // The last day of a grace period, which starts on the day after its step is issued.
 pub fn Calendar.deadline(self, issued_on: Day, grace: GraceDays) -> Day {
   claim result > issued_on and @is_growing(result)

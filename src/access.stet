@@ -3,8 +3,9 @@
 import calls
 import server/backend { User }
 import server/private_rows
-import ../share/calendar { Day }
-import ./history { Inspection }
+import ../share/calendar { Calendar, Day }
+import ./history { Entry, Inspection }
+import ./ladder { Standing }
 import ./roles { Role }
 import ./state { State, Tenancy }
 
@@ -31,6 +32,27 @@ pub fn permit(user: User, duty: Duty) {
 // ## Histories
 
 pub fn is_own(user: User, tenancy: Tenancy) -> Bool { tenancy.tenant_id == user.id }
+
+// On their own plot, an officer is just a tenant.
+pub fn oversees(user: User, tenancy: Tenancy) -> Bool {
+  may(user, :warn) and not is_own(user, tenancy)
+}
+
+// All that decides where a tenancy stands.
+pub data CaseFile { id: Text, tenancy: Tenancy, history: List<Entry>, calendar: Calendar }
+
+pub fn CaseFile.standing(self) -> Standing { ladder.standing(@history, @calendar) }
+
+pub fn case_file(db: State, user: User, id: Str) -> CaseFile {
+  claim if succeeds {
+    db.tenancies.row(id)?.tenant_id == user.id or user.role >= Role.officer.rank()
+  }
+
+  tenancy = db.tenancies.get(id) else fail calls.not_found()
+  if not is_own(user, tenancy) and not may(user, :warn) { fail calls.not_found() }
+  reader = private_rows.read_as(tenancy.tenant_id)
+  CaseFile { id, tenancy, history: db.history(id, reader), calendar: db.calendar(reader) }
+}
 
 pub fn check_may_add_to(user: User, tenancy: Tenancy) {
   if is_own(user, tenancy) {

@@ -42,6 +42,7 @@ fn set_up_users(name: Str) -> Customer {
     people: [tenant],
     staff: [secretary],
     staff_only: [
+      "/_calls/warnings/*",
       "/_calls/inspections/*",
       "/_calls/people/*", "/_calls/plots/*", "/_calls/site_rules/set_standard",
       "/_calls/site_rules/add_winter", "/_calls/site_rules/change_winter",

@@ -1,5 +1,5 @@
 // What the scenes share.
-import calls { ExportCall }
+import calls { ExportCall, Seen }
 import time { Date }
 import server/scenarios { TestClient, move_clock }
 import ../share/dates { Dates, date_of }
@@ -9,6 +9,7 @@ import ./inspections
 import ./people { invited }
 import ./plots
 import ./roles { Role }
+import ./warnings { BoardRow, Proposal }
 
 pub fn date(text: Str) -> Date { Date.parse(text) else panic("that isn't a date") }
 
@@ -54,4 +55,26 @@ pub fn recording(tenancy_id: Str, day: Str, cultivated: Percent) -> ExportCall<(
 pub fn inspect(tenancy_id: Str, day: Str, cultivated: Percent) {
   skip_to(day)
   signed_in("val").send(recording(tenancy_id, day, cultivated))
+}
+
+pub fn proposal(tenancy_id: Str) -> Proposal? {
+  signed_in("sec")
+    .send(Server.warnings.board()).proposals
+    .first_where(it => it.tenancy_id == tenancy_id)
+}
+
+pub fn board_row(tenancy_id: Str) -> BoardRow {
+  rows = signed_in("sec").send(Server.warnings.board()).rows
+  rows.first_where(row => row.tenancy_id == tenancy_id) else panic("it isn't on the board")
+}
+
+// The call that issues the step that's due now.
+pub fn issuing(tenancy_id: Str, message: Str = "") -> ExportCall<()> {
+  Server.warnings.issue(Seen.of(proposal(tenancy_id) else panic("nothing is due")), message)
+}
+
+// Goes on to that day, fails the plot, and has Olive issue its next step.
+pub fn warn(tenancy_id: Str, day: Str) {
+  inspect(tenancy_id, day, 40)
+  signed_in("olive").send(issuing(tenancy_id))
 }

@@ -1,0 +1,48 @@
+// Where a tenancy stands today, in the terms that the screens use.
+import ../share/calendar { Calendar, Day, GraceDays }
+import ../share/steps { Step }
+import ./access { CaseFile }
+import ./history { Notice }
+
+// The stages that need an officer come first.
+pub type Stage =
+  | step_due
+  | for_the_committee
+  | ready_to_inspect
+  | in_grace
+  | not_inspected
+  | in_good_order
+  | ended
+
+pub data Warning { step: Step, issued_on: Day, grace: GraceDays, deadline: Day, days_left: Int }
+
+pub data Status { stage: Stage, warning: Warning? = none, due: Step? = none }
+
+pub fn status_of(file: CaseFile, today: Day) -> Status {
+  if file.tenancy.ended_on is not none { return Status { stage: :ended } }
+
+  standing = file.standing()
+  warning = standing.warning.map(notice => warning_of(notice, file.calendar, today))
+  stage: Stage = if standing.grounds is not none {
+    if standing.due() is none { :for_the_committee } else { :step_due }
+  } else if warning is some(running) {
+    if today > running.deadline { :ready_to_inspect } else { :in_grace }
+  } else if history.latest_inspection(file.history) is none {
+    :not_inspected
+  } else {
+    :in_good_order
+  }
+
+  Status { stage, warning, due: standing.due() }
+}
+
+pub fn warning_of(notice: Notice, calendar: Calendar, today: Day) -> Warning {
+  // The deadline that's shown is the growing day that completes the grace period.
+  claim calendar.is_growing(result.deadline)
+    and calendar.growing_between(notice.issued_on, result.deadline + 1) == notice.grace
+
+  Notice { step, issued_on, grace, .. } = notice
+  deadline = calendar.deadline(issued_on, grace)
+  days_left = calendar.count(:growing, max(today, issued_on + 1), deadline)
+  Warning { step, issued_on, grace, deadline, days_left }
+}

@@ -1,0 +1,119 @@
+// The officers' view of the whole site, and issuing the step that a plot is due.
+import calls { Seen }
+import fields
+import server/backend { Now, Tx, User }
+import ../share/calendar { Day, GraceDays }
+import ../share/findings { Note, Percent }
+import ../share/steps { Step }
+import ./access { CaseFile }
+import ./account { name_of }
+import ./history { Notice }
+import ./plot_numbers
+import ./state { State }
+import ./status { Stage, status_of }
+import ./today { today }
+
+// A step that's due, with all that an officer's decision depends on.
+pub data Proposal {
+  key tenancy_id: Text,
+  plot: Text,
+  tenant: Text,
+  step: Step,
+  failed_on: Day,
+  cultivated: Percent,
+  grace: GraceDays,
+  deadline: Day,
+}
+
+pub data BoardRow {
+  key tenancy_id: Text,
+  plot: Text,
+  tenant: Text,
+  stage: Stage,
+  warning: Step?,
+  deadline: Day?,
+  inspected_on: Day?,
+  cultivated: Percent?,
+}
+
+pub BoardRow is fields.Fields
+
+// `rows` includes the tenancies that have ended.
+pub data Board { rows: List<BoardRow>, proposals: List<Proposal>, is_next_winter_set: Bool }
+
+export query board(user: User, db: State, now: Now) -> Board {
+  access.permit(user, :warn)
+  day = today(now)
+  var files = db.tenancies.all().keys().map(id => access.case_file(db, user, id))
+  files.sort_by(file => plot_numbers.sort_key(file.tenancy.plot))
+  Board {
+    rows: files.map(file => board_row(db, file, day)),
+    proposals: files.filter_map(file => proposal_for(db, user, file, day)),
+    is_next_winter_set: db.winters.all().values().any(winter => winter.last >= day),
+  }
+}
+
+fn board_row(db: State, file: CaseFile, day: Day) -> BoardRow {
+  (current, latest) = (status_of(file, day), history.latest_inspection(file.history))
+  BoardRow {
+    tenancy_id: file.id,
+    plot: file.tenancy.plot,
+    tenant: name_of(db, file.tenancy.tenant_id),
+    stage: current.stage,
+    warning: current.warning?.step,
+    deadline: current.warning?.deadline,
+    inspected_on: latest?.made_on,
+    cultivated: latest?.findings.cultivated,
+  }
+}
+
+// Returns the step that this user could issue today.
+pub fn proposal_for(db: State, user: User, file: CaseFile, day: Day) -> Proposal? {
+  if not access.oversees(user, file.tenancy) or file.tenancy.ended_on is not none { return none }
+  standing = file.standing()
+  (step, failure) = (try standing.due(), try standing.grounds)
+  grace = db.policy.grace_for(step)
+  Proposal {
+    tenancy_id: file.id,
+    plot: file.tenancy.plot,
+    tenant: name_of(db, file.tenancy.tenant_id),
+    step,
+    failed_on: failure.made_on,
+    cultivated: failure.findings.cultivated,
+    grace,
+    deadline: file.calendar.deadline(day, grace),
+  }
+}
+
+export mutation issue(
+  user: User,
+  edit db: State,
+  edit tx: Tx,
+  seen: Seen<Proposal>,
+  message: Note,
+) {
+  access.permit(user, :warn)
+  (file, day) = (access.case_file(db, user, seen.value.tenancy_id), today(tx.now))
+  access.check_may_add_to(user, file.tenancy)
+  proposal =
+    proposal_for(db, user, file, day) else fail calls.invalid(why_not(db, file, seen.value.step))
+  seen.check_unchanged(proposal)
+
+  notice = Notice {
+    step: proposal.step,
+    issued_on: day,
+    grace: proposal.grace,
+    officer_id: user.id,
+    message,
+  }
+
+  db.add_entry(file.id, file.tenancy, :notice(notice))
+}
+
+fn why_not(db: State, file: CaseFile, step: Step) -> Text {
+  if file.standing().warning is some(notice) and notice.step == step {
+    return "{name_of(db, notice.officer_id)} has already issued this {step.phrase}."
+  }
+
+  "Plot {file.tenancy.plot} isn't due a {step.phrase} now."
+}

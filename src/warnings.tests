@@ -1,0 +1,115 @@
+import calls { Edit }
+import tasks
+import server/scenarios { anonymous, kill, start }
+import ../share/calendar { on }
+import ../share/policy { Policy }
+import ./account { signed_in }
+import ./main { play }
+import ./plots
+import ./scenes {
+  between, inspect, issuing, open_site, proposal, recording, refusal, skip_to, warn,
+}
+import ./site_rules
+
+test "a neglected plot goes through each step, and never before its deadline" with scenarios {
+  play(() => {
+    ann = open_site().ann
+    warn(ann, "2027-03-01")
+    for (step, deadline, next_day) in [
+      (Step.friendly_word, "2027-03-15", "2027-03-16"),
+      (Step.first_notice, "2027-04-13", "2027-04-14"),
+      (Step.final_notice, "2027-05-12", "2027-05-13"),
+    ] {
+      inspect(ann, deadline, 40)
+      row = scenes.board_row(ann)
+      expect row.warning == step and row.deadline == on(deadline) and row.stage is :in_grace
+
+      skip_to(next_day)
+      expect scenes.board_row(ann).stage is :ready_to_inspect and proposal(ann) is none
+      inspect(ann, next_day, 40)
+      if step is not :final_notice { signed_in("olive").send(issuing(ann)) }
+    }
+
+    expect scenes.board_row(ann).stage is :for_the_committee and proposal(ann) is none
+  })
+}
+
+test "a visit before the deadline advances nothing by being typed up after it" with scenarios {
+  play(() => {
+    ann = open_site().ann
+    warn(ann, "2027-03-01")
+    skip_to("2027-03-20")
+    signed_in("val").send(recording(ann, "2027-03-15", 40))
+    expect proposal(ann) is none
+  })
+}
+
+test "a new standard doesn't touch past inspections or a running warning" with scenarios {
+  play(() => {
+    site = open_site()
+    warn(site.ann, "2027-03-01")
+    inspect(site.bo, "2027-03-01", 75)
+    stricter = Policy { pass_mark: 90, friendly_word_days: 1 }
+    _ = signed_in("sec").send(Server.site_rules.set_standard(Edit.of(Policy {}, stricter)))
+    expect scenes.board_row(site.ann).deadline == on("2027-03-15")
+    expect scenes.board_row(site.bo).stage is :in_good_order
+  })
+}
+
+test "of two officers who issue the same step at once, one succeeds" with scenarios {
+  play(() => {
+    ann = open_site().ann
+    inspect(ann, "2027-03-01", 40)
+    (officers, call) = (["olive", "sec"].map(name => signed_in(name)), issuing(ann))
+    simulate(only: [], () => {
+      replies = tasks.map_index(2, i => officers[i].post_call(call))
+      expect replies.count(reply => reply.status() == 200) == 1
+      expect replies.count(reply => reply.contains("has already issued this friendly word")) == 1
+    })
+  })
+}
+
+test "a screen that's out of date can't issue a step" with scenarios {
+  play(() => {
+    (ann, olive) = (open_site().ann, signed_in("olive"))
+    inspect(ann, "2027-03-01", 40)
+    stale = issuing(ann)
+    signed_in("sec").send(stale)
+    inspect(ann, "2027-03-16", 40)
+    expect olive.send(stale) fails e and e.code == "changed_elsewhere"
+
+    first_notice = issuing(ann)
+    inspect(ann, "2027-03-17", 80)
+    expect refusal(olive, first_notice) == "Plot 1 isn't due a first notice now."
+  })
+}
+
+test "only an officer issues a step, and only to someone else who still has the plot"
+    with scenarios {
+  play(() => {
+    (olives, secretary) = (open_site().olive, signed_in("sec"))
+    inspect(olives, "2027-03-01", 40)
+    (olive, call) = (signed_in("olive"), issuing(olives))
+    expect anonymous().send(call) fails e and e.kind is :signed_out
+    expect refusal(signed_in("val"), call) == "That's only for the committee's officers."
+    expect olive.send(Server.warnings.board()).proposals.is_empty()
+    expect refusal(olive, call) == "That's your own plot, so leave it to someone else."
+
+    secretary.send(Server.plots.end_tenancy(olives))
+    expect proposal(olives) is none and refusal(secretary, call) == "That tenancy has ended."
+  })
+}
+
+test "a step is saved once, even if the server crashes or its disk fails" with scenarios {
+  play(() => {
+    ann = open_site().ann
+    inspect(ann, "2027-03-01", 40)
+    (olive, call) = (signed_in("olive").with_header("idempotency-key", "once"), issuing(ann))
+    _ = simulate(() => olive.post_call(call))
+    olive.send(call)
+    kill()
+    start([])
+    expect scenes.board_row(ann).warning == :friendly_word
+      and scenarios.stored_rows("entries").size == 2
+  })
+}
