@@ -30,6 +30,8 @@ fieldset[name=code] { display: contents }
 .friendly_word { --step: light-dark(#b08900, #e3c34f) }
 .first_notice { --step: light-dark(#cc5f10, #f59a52) }
 .final_notice { --step: var(--destructive) }
+.badge.step { background: color-mix(in srgb, var(--step) 20%, var(--card)); color: var(--foreground) }
+.step-dot { width: .6rem; height: .6rem; border-radius: 50%; background: var(--step) }
 
 .step-cards { --column-width: 14rem; --gap: 1rem; padding: 0; list-style: none; align-items: stretch }
 .step-cards > li { display: grid; gap: .5rem; border-top: 4px solid var(--step) }

@@ -1,6 +1,7 @@
 import calls { Edit }
 import tasks
-import server/scenarios { anonymous, kill, start }
+import test_tabs { css }
+import server/scenarios { anonymous, becomes_true, kill, start }
 import ../share/calendar { on }
 import ../share/policy { Policy }
 import ./account { signed_in }
@@ -111,5 +112,65 @@ test "a step is saved once, even if the server crashes or its disk fails" with s
     start([])
     expect scenes.board_row(ann).warning == :friendly_word
       and scenarios.stored_rows("entries").size == 2
+  })
+}
+
+// ## Through the page
+
+test "the board shows where every plot stands, and an officer issues a step from it"
+    with scenarios, test_tabs {
+  play(() => {
+    site = open_site()
+    warn(site.ann, "2027-03-01")
+    warn(site.bo, "2027-03-02")
+    inspect(site.ann, "2027-03-20", 55)
+    inspect(site.olive, "2027-03-20", 90)
+    signed_in("sec").send(Server.plots.end_tenancy(site.val))
+
+    tab = signed_in("olive").open_tab("/notices")
+    expect tab.texts(css(".stats dd")) == ["1", "0", "1", "1", "0"]
+    expect tab.texts(css(".due small")) == ["55% cultivated on 20 Mar 2027"]
+    tab.click("Issue first notice for plot 1")
+    expect tab.has_text(css("dialog"), "ann will have 28 growing days, until 17 April 2027.")
+    tab.click("Issue it")
+    expect tab.is_visible("Plot 1 has its first notice.")
+      and tab.is_visible("There's no step for you to issue.")
+    expect tab.texts(css("tbody tr > *")).chunks(7).map(cells => cells.join("|")) == [
+      "Plot 1|ann|Has time left|First notice|17 Apr 2027|20 Mar 2027|55%",
+      "Plot 2|bo|Ready to inspect|Friendly word|16 Mar 2027|2 Mar 2027|40%",
+      "Plot 4|olive|In good order|||20 Mar 2027|90%",
+    ]
+
+    tab.click("Under a warning")
+    expect tab.texts(css(".row-link")) == ["Plot 1", "Plot 2"]
+    tab.click("Past tenancies")
+    expect tab.texts(css(".row-link")) == ["Plot 3"]
+  })
+}
+
+test "the board asks for a winter break until one lies ahead" with scenarios, test_tabs {
+  play(() => {
+    secretary = signed_in("sec")
+    secretary.send(Server.site_rules.add_winter(between("2026-11-01", "2027-02-28")))
+    expect secretary.open_tab("/notices").is_visible("sets the next winter break")
+    secretary.send(Server.site_rules.add_winter(between("2027-11-01", "2028-02-29")))
+    expect not secretary.open_tab("/notices").is_visible("sets the next winter break")
+  })
+}
+
+test "the slower of two officers is told who got there first" with scenarios, test_tabs {
+  play(() => {
+    ann = open_site().ann
+    inspect(ann, "2027-03-01", 40)
+    (tab, secretary, call) =
+      (signed_in("olive").open_tab("/notices"), signed_in("sec"), issuing(ann))
+    tab.click("Issue friendly word for plot 1")
+    tab.set_network(:late_request(2s))
+    tab.click("Issue it")
+    secretary.send(call)
+    expect becomes_true(
+      10s,
+      () => tab.has_text(css("body"), "Secretary has already issued this friendly word."),
+    )
   })
 }

@@ -57,6 +57,11 @@ view Navigation(me: account.Me) {
         <Icon name={icons.clipboard_check}/>"Inspect"
       </a>
     }
+    if me.duties.has(:warn) {
+      <a href="/notices" aria-current={if @section == "notices" { "page" }}>
+        <Icon name={icons.mail_warning}/>"Notices"
+      </a>
+    }
     if me.duties.has(:run_site) {
       <a href="/plots" aria-current={if @section == "plots" { "page" }}>
         <Icon name={icons.fence}/>"Plots"

@@ -1,0 +1,25 @@
+import ../../share/steps { Step }
+import ../../src/status { Stage }
+
+pub table stage_title(stage: Stage) -> Str {
+  :step_due          => "Step due"
+  :for_the_committee => "For the committee"
+  :ready_to_inspect  => "Ready to inspect"
+  :in_grace          => "Has time left"
+  :not_inspected     => "Not inspected"
+  :in_good_order     => "In good order"
+  :ended             => "Ended"
+}
+
+table tone(stage: Stage) -> Literal {
+  :step_due          => "warning"
+  :for_the_committee => "danger"
+  :in_good_order     => "success"
+  else               => ""
+}
+
+pub view StageBadge(stage: Stage) {
+  <span class="status {tone(stage)}">{stage_title(stage)}</span>
+}
+
+pub view StepBadge(step: Step) { <span class="badge step {step.name}">{step.title}</span> }
