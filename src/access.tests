@@ -1,9 +1,13 @@
 import server/access_test { Customer }
 import server/scenarios { anonymous }
 import server/two_worlds
+import ../share/findings { Findings }
 import ./account { joined, signed_in }
+import ./inspections
 import ./main { play }
 import ./people { invited }
+import ./plots
+import ./scenes { date }
 
 // This fails if a user can see or change what's another's, or use what's only for staff. It finds
 // each export by itself, so keep it when you replace the example. If the app is meant to share
@@ -36,8 +40,14 @@ test "only the secretary can tell what a tenant's email address is" with scenari
 
 // This is called for each of two tenants, on one server.
 fn set_up_users(name: Str) -> Customer {
-  (tenant, signed_out, secretary) = (joined(name), joined("old-{name}"), signed_in("sec"))
+  ((tenant, tenant_id), signed_out, secretary) =
+    (invited(name), joined("old-{name}"), signed_in("sec"))
   expect signed_out.post("/_calls/sign_out", "").status() == 204
+  plot = name.first_bytes(3).upper_ascii()
+  _ = secretary.send(Server.plots.add(plot))
+  tenancy_id = secretary.send(Server.plots.let_to(plot, tenant_id, date("2027-01-01")))
+  findings = Findings { cultivated: 40, note: "Bindweed on {name}'s plot" }
+  secretary.send(Server.inspections.record(tenancy_id, date("2027-02-26"), findings))
   Customer {
     people: [tenant],
     staff: [secretary],

@@ -6,6 +6,7 @@ import ./account_mail
 import ./inspections
 import ./people
 import ./plots
+import ./reports
 import ./reset
 import ./site_rules
 import ./state { database }
@@ -24,6 +25,7 @@ pub fn add(edit router: backend.Router) {
   inspections.add_routes(edit router)
   people.add_routes(edit router)
   plots.add_routes(edit router)
+  reports.add_routes(edit router)
   reset.add_routes(edit router)
   site_rules.add_routes(edit router)
   warnings.add_routes(edit router)

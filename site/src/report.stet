@@ -1,0 +1,60 @@
+// Where a plot stands and how it got there. A tenant and an officer read the same words.
+import ../../share/dates { long_date }
+import ../../share/steps { Step }
+import ../../src/reports { Report }
+import ../../src/status { Status }
+import ./timeline { Timeline }
+
+pub view PlotReport(report: Report) {
+  live step = report.status.warning?.step
+
+  <div class="card standing {@step?.name else report.status.stage.name}">
+    <div>
+      <h2>{headline(report.status)}</h2>
+      <p class="advice">{advice(report)}</p>
+    </div>
+    if @step is some(reached) { <Ladder reached={reached}/> }
+  </div>
+  <div class="columns">
+    <section class="wide"><h2>"History"</h2><Timeline report={report}/></section>
+  </div>
+}
+
+fn headline(status: Status) -> Text {
+  deadline = status.warning.map(warning => long_date(warning.deadline)) else ""
+  match status.stage {
+    :not_inspected => "Not inspected yet"
+    :in_good_order => "In good order"
+    :step_due => "A {status.due?.phrase else "step"} is due"
+    :in_grace => "The deadline is {deadline}"
+    :ready_to_inspect => "The deadline was {deadline}"
+    :for_the_committee => "This is now for the committee"
+    :ended => "This tenancy has ended"
+  }
+}
+
+fn advice(report: Report) -> Text {
+  match report.status.stage {
+    :not_inspected => "A plot passes when at least {report.pass_mark}% of it is cultivated."
+    :in_good_order => "The plot passed its last inspection, and has no warnings. Happy growing!"
+    :step_due => "The plot fell short at its last inspection. The time to put it right only starts when an officer issues this step."
+    :in_grace => "The plot needs to be at least {report.pass_mark}% cultivated by the end of that day. No inspection can take this warning further until then, and one pass clears it."
+    :ready_to_inspect => "Nothing changes until the next inspection. If the plot is at least {report.pass_mark}% cultivated then, the warning is cleared."
+    :for_the_committee => "The plot fell short again after the final notice's deadline, so the committee will decide what happens next. A pass would still clear the warning."
+    :ended => "Its history is kept, and doesn't count against the plot's next tenant."
+  }
+}
+
+view Ladder(reached: Step) {
+  <ol class="ladder" aria-label="Steps">
+    for step in Step.all {
+      <li
+        class={step.name}
+        class.reached={Int(step) <= Int(reached)}
+        aria-current={if step == reached { "step" }}
+      >
+        {step.title}
+      </li>
+    }
+  </ol>
+}

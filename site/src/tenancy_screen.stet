@@ -1,0 +1,20 @@
+// One tenancy, as an officer reaches it from the board.
+import ../../share/dates { long_date }
+import ../../src/reports
+import ./issue_button { IssueButton }
+import ./layout { Shell }
+import ./report { PlotReport }
+
+view TenancyScreen(id: Text) at "/notices/{id}" in Shell {
+  live shown = await Server.reports.one(id)
+
+  <title>"Plot {@shown.plot}"</title>
+  <header>
+    <hgroup>
+      <h1>"Plot {@shown.plot}"</h1>
+      <p>"Let to {@shown.tenant} from {long_date(@shown.started_on)}"</p>
+    </hgroup>
+    if @shown.proposal is some(proposal) { <IssueButton proposal={proposal}/> }
+  </header>
+  <PlotReport report={@shown}/>
+}

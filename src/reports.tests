@@ -1,0 +1,91 @@
+import test_tabs { BrowserTab, css }
+import server/scenarios
+import ./account { signed_in }
+import ./main { play }
+import ./people { invited }
+import ./plots
+import ./scenes { date, inspect, issuing, open_site, skip_to, warn }
+
+fn headline(name: Str) -> Text {
+  tab = signed_in(name).open_tab("/")
+  shown = tab.texts(css(".standing h2")).join(" / ")
+  tab.close()
+  shown
+}
+
+test "a tenant is told where they stand at each stage" with scenarios, test_tabs {
+  play(() => {
+    ann = open_site().ann
+    expect headline("ann") == "Not inspected yet"
+    inspect(ann, "2027-03-01", 40)
+    expect headline("ann") == "A friendly word is due"
+    warn(ann, "2027-03-03")
+    expect headline("ann") == "The deadline is 17 March 2027"
+    skip_to("2027-03-18")
+    expect headline("ann") == "The deadline was 17 March 2027"
+    for day in ["2027-03-18", "2027-05-01"] { warn(ann, day) }
+    inspect(ann, "2027-06-01", 40)
+    expect headline("ann") == "This is now for the committee"
+    inspect(ann, "2027-06-02", 75)
+    expect headline("ann") == "In good order"
+  })
+}
+
+test "what a volunteer and an officer write reaches the tenant, without the volunteer's name"
+    with scenarios, test_tabs {
+  play(() => {
+    ann = open_site().ann
+    round = signed_in("val").open_tab("/inspect")
+    round.click(css(".tile:nth-child(1)"))
+    round.type("Cultivated", "35")
+    round.click("Paths not clear")
+    round.click("Weeds going to seed")
+    round.type("Note for the tenant", "Lovely leeks.")
+    round.click("Record")
+
+    office = signed_in("olive").open_tab("/notices")
+    office.click("Plot 1, ann")
+    office.click("Issue friendly word for plot 1")
+    office.type("Message (optional)", "Can we help?")
+    office.click("Issue it")
+    expect office.texts(css(".timeline small"))
+      == ["1 March 2027, by olive", "1 March 2027, by val"]
+
+    inspect(ann, "2027-03-08", 60)
+    tab = signed_in("ann").open_tab("/")
+    expect tab.texts(css(".timeline h3")) == ["60% cultivated", "Friendly word", "35% cultivated"]
+    expect tab.texts(css(".timeline .badge"))
+      == ["Below, but still had time", "Issued", "Below the pass mark"]
+    expect tab.texts(css(".timeline small"))
+      == ["8 March 2027", "1 March 2027, by olive", "1 March 2027"]
+    expect tab.texts(css("q")) == ["Can we help?", "Lovely leeks."]
+    expect tab.is_visible("To work on: weeds going to seed, paths not clear.")
+    expect tab.texts(css(".ladder .reached")) == ["Friendly word"]
+    expect scenarios.holds(tab.attribute(css(".within_grace .grown"), "style"), "60%")
+    expect scenarios.holds(tab.attribute(css(".within_grace .mark"), "style"), "75%")
+  })
+}
+
+test "nobody but its tenant and the officers can open a tenancy" with scenarios {
+  play(() => {
+    ann = open_site().ann
+    expect signed_in(each("bo", "val")).send(Server.reports.one(ann)) fails e
+      and e.kind is :not_found
+  })
+}
+
+test "a new tenant starts afresh, and the old one keeps their own history" with scenarios {
+  play(() => {
+    (ann, secretary, (cy, cy_id)) = (open_site().ann, signed_in("sec"), invited("cy"))
+    warn(ann, "2027-03-01")
+    secretary.send(Server.plots.end_tenancy(ann))
+    cys = secretary.send(Server.plots.let_to("1", cy_id, date("2027-03-01")))
+
+    expect cy.send(Server.reports.mine()).map(it => (it.status.stage, it.events.size))
+      == [(:not_inspected, 0)]
+    expect cy.send(Server.reports.one(ann)) fails e and e.kind is :not_found
+    expect signed_in("ann").send(Server.reports.mine()).map(it => (it.status.stage, it.events.size))
+      == [(:ended, 2)]
+    expect signed_in("ann").send(Server.reports.one(cys)) fails e and e.kind is :not_found
+  })
+}
