@@ -42,3 +42,4 @@ Each role includes those before it, and anyone may also rent a plot.
 - A request that's waiting stops no clock and holds up no step, or asking again and again would stall a warning for good. The officer is told if it could change the step.
 - A winter break or an excused period lasts six months (184 days) at most, and starts within a year of today. Each winter is entered by its dates, and none repeats by itself.
 - A tenant isn't told which volunteer inspected their plot, even if that tenant is an officer.
+- A tenant can have three requests waiting, and none may overlap another that's waiting or approved. The secretary can also excuse time for a tenant who asked in person.

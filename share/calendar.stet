@@ -26,6 +26,10 @@ pub type DayKind = growing | winter | excused
 
 pub type GraceDays = Int where 1 <= it <= 180, "Enter from 1 to 180 days."
 
+pub fn Calendar.excusing(self, periods: [Period]) -> Calendar {
+  Calendar { winters: @winters, excused: @excused + periods }
+}
+
 pub fn Calendar.kind_of(self, day: Day) -> DayKind {
   claim (result == :growing) == @is_growing(day)
 

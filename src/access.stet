@@ -3,11 +3,11 @@
 import calls
 import server/backend { User }
 import server/private_rows
-import ../share/calendar { Calendar, Day }
+import ../share/calendar { Calendar, Day, Period }
 import ./history { Entry, Inspection }
 import ./ladder { Standing }
 import ./roles { Role }
-import ./state { State, Tenancy }
+import ./state { Excuse, State, Tenancy }
 
 pub type Duty = inspect | warn | run_site
 
@@ -38,8 +38,15 @@ pub fn oversees(user: User, tenancy: Tenancy) -> Bool {
   may(user, :warn) and not is_own(user, tenancy)
 }
 
-// All that decides where a tenancy stands.
-pub data CaseFile { id: Text, tenancy: Tenancy, history: List<Entry>, calendar: Calendar }
+// All that decides where a tenancy stands. `requested` is the time that's waiting for an answer.
+// Nothing here says why a day is excused.
+pub data CaseFile {
+  id: Text,
+  tenancy: Tenancy,
+  history: List<Entry>,
+  calendar: Calendar,
+  requested: List<Period>,
+}
 
 pub fn CaseFile.standing(self) -> Standing { ladder.standing(@history, @calendar) }
 
@@ -51,7 +58,13 @@ pub fn case_file(db: State, user: User, id: Str) -> CaseFile {
   tenancy = db.tenancies.get(id) else fail calls.not_found()
   if not is_own(user, tenancy) and not may(user, :warn) { fail calls.not_found() }
   reader = private_rows.read_as(tenancy.tenant_id)
-  CaseFile { id, tenancy, history: db.history(id, reader), calendar: db.calendar(reader) }
+  CaseFile {
+    id,
+    tenancy,
+    history: db.history(id, reader),
+    calendar: db.calendar(reader),
+    requested: db.periods_asked_by(reader, :waiting),
+  }
 }
 
 pub fn check_may_add_to(user: User, tenancy: Tenancy) {
@@ -79,5 +92,38 @@ pub fn visit(db: State, user: User, tenancy_id: Str, today: Day) -> Visit {
     tenancy,
     last_inspected: latest?.made_on,
     own_record: if is_theirs { latest } else { none },
+  }
+}
+
+// ## Requests for time
+
+// Returns a request, after its tenant's id.
+pub fn excuse(db: State, user: User, id: Str) -> (Text, Excuse) {
+  claim if succeeds {
+    db.excuses.row(id)?.owner == user.id or user.role >= Role.secretary.rank()
+  }
+
+  if db.excuses.get(id) is some(row)
+      and (row.owner == user.id or may(user, :run_site))
+      and row.read(private_rows.read_as(row.owner)) is some(found) {
+    return (row.owner, found)
+  }
+
+  fail calls.not_found("That request has been cancelled.")
+}
+
+pub fn own_excuse(db: State, user: User, id: Str) -> Excuse {
+  (tenant_id, found) = excuse(db, user, id)
+  if tenant_id != user.id { fail calls.forbidden("That isn't your request.") }
+  found
+}
+
+pub fn may_excuse(user: User, tenant_id: Str) -> Bool {
+  may(user, :run_site) and tenant_id != user.id
+}
+
+pub fn check_may_excuse(user: User, tenant_id: Str) {
+  if not may_excuse(user, tenant_id) {
+    fail calls.forbidden("Another secretary has to decide on your own time.")
   }
 }

@@ -7,7 +7,8 @@ import ./inspections
 import ./main { play }
 import ./people { invited }
 import ./plots
-import ./scenes { date }
+import ./scenes { between, date }
+import ./time_off
 
 // This fails if a user can see or change what's another's, or use what's only for staff. It finds
 // each export by itself, so keep it when you replace the example. If the app is meant to share
@@ -48,10 +49,12 @@ fn set_up_users(name: Str) -> Customer {
   tenancy_id = secretary.send(Server.plots.let_to(plot, tenant_id, date("2027-01-01")))
   findings = Findings { cultivated: 40, note: "Bindweed on {name}'s plot" }
   secretary.send(Server.inspections.record(tenancy_id, date("2027-02-26"), findings))
+  tenant.send(Server.time_off.ask(between("2027-04-01", "2027-04-10"), "{name} is in hospital"))
   Customer {
     people: [tenant],
     staff: [secretary],
     staff_only: [
+      "/_calls/time_off/decide", "/_calls/time_off/grant", "/_calls/time_off/inbox",
       "/_calls/warnings/*",
       "/_calls/inspections/*",
       "/_calls/people/*", "/_calls/plots/*", "/_calls/site_rules/set_standard",

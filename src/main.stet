@@ -19,7 +19,12 @@ import ./state { database }
 
 // Only these can look inside a private row, and each one in access.stet has a claim about whom it
 // does that for.
-claim never uses private_rows.read_as except [access.case_file, access.visit, state.State.rules]
+claim never uses private_rows.read_as except [
+  access.case_file,
+  access.excuse,
+  access.visit,
+  state.State.rules,
+]
 
 fn main() {
   system.private_file_modes()  // so that this machine's other users can't read what it saves

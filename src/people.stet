@@ -71,13 +71,12 @@ Invitation is backend.Change {
 
 // Removes someone who hasn't accepted, which ends their link and frees their address.
 export mutation withdraw(staff: Staff, edit db: State, edit tx: Tx, id: Text) {
-  tenancies = db.tenancies.all_with_key(it => it.tenant, id).values()
-  if tenancies.any(tenancy => tenancy.ended_on is none) {
+  if not db.tenancies_held_by(id).is_empty() {
     fail calls.invalid("They have a plot, so end that tenancy first.")
   }
 
   members.withdraw_invitation(edit tx, id, members.as_staff(staff), database)
-  if tenancies.is_empty() { db.names.remove(id) }
+  if db.tenancies.count_by(it => it.tenant, id) == 0 { db.names.remove(id) }
 }
 
 export mutation set_role(staff: Staff, edit _db: State, edit tx: Tx, id: Text, role: Role) {

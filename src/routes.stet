@@ -10,6 +10,7 @@ import ./reports
 import ./reset
 import ./site_rules
 import ./state { database }
+import ./time_off
 import ./warnings
 
 // To keep one user from filling the server, add `calls_per_tenant` (`stet doc OVERLOAD`).
@@ -28,6 +29,7 @@ pub fn add(edit router: backend.Router) {
   reports.add_routes(edit router)
   reset.add_routes(edit router)
   site_rules.add_routes(edit router)
+  time_off.add_routes(edit router)
   warnings.add_routes(edit router)
   backend.add_sign_out(edit router, database)
   router.background(() => account_mail.send_codes(database))

@@ -8,7 +8,7 @@ pub State is saved_state.Stored {
   staff_role = Role.secretary.rank()  // The lowest rank for an export that takes `Staff`.
 
   fn rules(before: State, after: State, edit tx: Tx) {
-    State { names, plots, tenancies, policy, winters, entries } = after
+    State { names, plots, tenancies, policy, winters, entries, excuses } = after
     is_secretary = tx.role >= Role.secretary.rank()
 
     only_own_name = names.all_changes(before.names, (member_id, _, _) => member_id == tx.user_id)
@@ -56,6 +56,25 @@ pub State is saved_state.Stored {
     kept_fair =
       tx.keeps_rule("only a real inspection, or the step that's due, is recorded", are_entries_fair)
     proved require kept_fair
+
+    are_answers_final = excuses.all_old_rows(before.excuses, row => {
+      row.read(private_rows.read_as(row.owner))?.answer == :waiting
+    })
+
+    kept_answers = tx.keeps_rule("excused time is never taken back", are_answers_final)
+    proved require kept_answers
+
+    are_answers_proper = excuses.all_changes(before.excuses, (_, was, now) => {
+      row = now else return was?.owner == tx.user_id
+      is_waiting = row.read(private_rows.read_as(row.owner))?.answer == :waiting
+      if row.owner == tx.user_id { is_waiting } else { is_secretary and not is_waiting }
+    })
+
+    kept_deciders = tx.keeps_rule(
+      "a tenant asks, and a secretary who isn't that tenant decides",
+      are_answers_proper,
+    )
+    proved require kept_deciders
   }
 }
 

@@ -9,6 +9,7 @@ import ./inspections
 import ./people { invited }
 import ./plots
 import ./roles { Role }
+import ./time_off
 import ./warnings { BoardRow, Proposal }
 
 pub fn date(text: Str) -> Date { Date.parse(text) else panic("that isn't a date") }
@@ -77,4 +78,19 @@ pub fn issuing(tenancy_id: Str, message: Str = "") -> ExportCall<()> {
 pub fn warn(tenancy_id: Str, day: Str) {
   inspect(tenancy_id, day, 40)
   signed_in("olive").send(issuing(tenancy_id))
+}
+
+pub fn asking(first: Str, last: Str) -> ExportCall<()> {
+  Server.time_off.ask(between(first, last), "Hip operation")
+}
+
+// The call that answers the request that has waited longest.
+pub fn deciding(is_approved: Bool) -> ExportCall<()> {
+  waiting = signed_in("sec").send(Server.time_off.inbox()).waiting
+  Server.time_off.decide(Seen.of(waiting[0]), is_approved, "")
+}
+
+pub fn excuse(name: Str, first: Str, last: Str) {
+  signed_in(name).send(asking(first, last))
+  signed_in("sec").send(deciding(true))
 }

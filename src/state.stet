@@ -6,8 +6,9 @@ import server/private_rows { Private, Reader }
 import server/saved_state { Tx }
 import server/store
 import ../share/calendar { Calendar, Day, Period }
+import ../share/findings { Note }
 import ../share/policy { Policy }
-import ./history { Entry, Inspection, Notice }
+import ./history { Entry, Inspection, Notice, Reason }
 import ./ladder
 import ./roles { Role }
 import ./today { today }
@@ -37,6 +38,17 @@ pub TenancyIndexes is store.Indexes<Text, Tenancy> {
   }
 }
 
+pub type Answer = waiting | approved | declined
+
+// A tenant's request for time. Its reason is often about their health.
+pub data Excuse { period: Period, reason: Reason, answer: Answer = :waiting, reply: Note = "" }
+
+pub data ExcuseIndexes { tenant: store.Index<Text> }
+
+pub ExcuseIndexes is store.Indexes<Text, Private<Excuse>> {
+  fn add_keys(edit self, _id: Text, row: Private<Excuse>) { @tenant.add(row.owner) }
+}
+
 pub type State {
   // By user id. Show these to others, and not email addresses.
   pub names: store.Table<Text, UserName> = store.Table(),
@@ -47,6 +59,7 @@ pub type State {
 
   // By tenancy, and position in its history. Each is private to the tenant.
   pub entries: store.Table<(Text, Int), Private<Entry>> = store.Table(),
+  pub excuses: store.Table<Text, Private<Excuse>, store.InMemory, ExcuseIndexes> = store.Table(),
 }
 
 pub State is store.Tables
@@ -65,6 +78,11 @@ pub const store_options: saved_state.Options = saved_state.Options {
 
 pub fn State.current_tenancy_ids(self) -> List<Text> { @tenancies.all_by(it => it.current).keys() }
 
+pub fn State.tenancies_held_by(self, tenant_id: Str) -> List<Text> {
+  ever_held = @tenancies.all_with_key(it => it.tenant, tenant_id).to_list()
+  ever_held.filter(((_, tenancy)) => tenancy.ended_on is none).map(((id, _)) => id)
+}
+
 pub fn State.history(self, tenancy_id: Str, tenant: Reader) -> List<Entry> {
   @entries.all()
     .under(tenancy_id)
@@ -72,8 +90,14 @@ pub fn State.history(self, tenancy_id: Str, tenant: Reader) -> List<Entry> {
     .map(row => copy (row.read(tenant) else panic("a history belongs to its tenant")))
 }
 
-pub fn State.calendar(self, _tenant: Reader) -> Calendar {
-  Calendar { winters: @winters.all().values() }
+pub fn State.calendar(self, tenant: Reader) -> Calendar {
+  Calendar { winters: @winters.all().values(), excused: @periods_asked_by(tenant, :approved) }
+}
+
+pub fn State.periods_asked_by(self, tenant: Reader, answer: Answer) -> List<Period> {
+  @excuses.all_with_key(it => it.tenant, tenant.owner).values().filter_map(row => {
+    if row.read(tenant) is some(excuse) and excuse.answer == answer { excuse.period } else { none }
+  })
 }
 
 pub fn State.add_entry(edit self, tenancy_id: Str, tenancy: Tenancy, take entry: Entry) {

@@ -10,6 +10,7 @@ import ./ladder { inspection_on }
 fn sample_state() -> State {
   var db = State {}
   db.winters.put("w", Period { first: 90, last: 110 })
+  for answer in Answer.all { put_excuse(edit db, answer.name, "ann", answer) }
   for (tenant_id, warned_on) in [("ann", 75), ("bo", 76)] {
     db.tenancies.put(tenant_id, Tenancy { plot: tenant_id, tenant_id, started_on: 1 })
     add(edit db, tenant_id, :inspection(inspection_on(warned_on, 10)))
@@ -23,6 +24,14 @@ fn sample_state() -> State {
 // Each tenancy here has its tenant's id.
 fn add(edit db: State, tenant_id: Str, entry: Entry) {
   db.add_entry(tenant_id, db.tenancies.get(tenant_id) else panic("they have no plot"), entry)
+}
+
+fn put_excuse(edit db: State, id: Str, tenant_id: Str, answer: Answer) {
+  db.excuses.put(id, Private(tenant_id, Excuse {
+    period: Period { first: 1, last: 2 },
+    reason: "Ill",
+    answer,
+  }))
 }
 
 fn notice_of(step: Step, issued_on: Day = 100) -> Notice {
@@ -114,4 +123,19 @@ test "an inspection can be marked as withdrawn, and nothing else in a history ca
   expect not may_replace("olive", :officer, 2, inspection_on(99, 20))
   expect not may_replace("olive", :officer, 1, saved)
   expect not is_allowed("sec", :secretary, db => db.entries.remove(("ann", 2)))
+}
+
+test "excused time is never taken back" {
+  expect not is_allowed("sec", :secretary, db => put_excuse(edit db, "approved", "ann", :declined))
+  expect not is_allowed(each("ann", "sec"), :secretary, db => db.excuses.remove("approved"))
+}
+
+test "a tenant asks, and a secretary who isn't that tenant decides" {
+  expect is_allowed("ann", :tenant, db => put_excuse(edit db, "new", "ann", :waiting))
+  expect is_allowed("ann", :tenant, db => db.excuses.remove("waiting"))
+  expect is_allowed("sec", :secretary, db => put_excuse(edit db, "waiting", "ann", :approved))
+  expect not is_allowed("bo", :tenant, db => put_excuse(edit db, "new", "ann", :waiting))
+  expect not is_allowed("sec", :secretary, db => db.excuses.remove("waiting"))
+  expect not is_allowed("olive", :officer, db => put_excuse(edit db, "waiting", "ann", :approved))
+  expect not is_allowed("ann", :secretary, db => put_excuse(edit db, "waiting", "ann", :approved))
 }

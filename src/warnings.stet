@@ -8,6 +8,7 @@ import ../share/steps { Step }
 import ./access { CaseFile }
 import ./account { name_of }
 import ./history { Notice }
+import ./ladder
 import ./plot_numbers
 import ./state { State }
 import ./status { Stage, status_of }
@@ -23,6 +24,7 @@ pub data Proposal {
   cultivated: Percent,
   grace: GraceDays,
   deadline: Day,
+  is_in_doubt: Bool,  // It wouldn't be due if the tenant's waiting requests were approved.
 }
 
 pub data BoardRow {
@@ -82,6 +84,8 @@ pub fn proposal_for(db: State, user: User, file: CaseFile, day: Day) -> Proposal
     cultivated: failure.findings.cultivated,
     grace,
     deadline: file.calendar.deadline(day, grace),
+    is_in_doubt: ladder.standing(file.history, file.calendar.excusing(file.requested)).due()
+      != step,
   }
 }
 

@@ -1,0 +1,159 @@
+// Tenants ask for days to be excused, and the secretary decides.
+import calls { Seen }
+import server/backend { Tx, User }
+import server/private_rows { Private }
+import ../share/calendar { Day, Period }
+import ../share/dates { Dates, period_text }
+import ../share/findings { Note }
+import ../share/steps { Step }
+import ./access { CaseFile }
+import ./account { name_of }
+import ./history { Reason }
+import ./ladder
+import ./periods
+import ./state { Answer, Excuse, State }
+import ./today { today }
+
+const most_waiting = 3
+
+pub data Request {
+  key id: Text,
+  tenant: Text,
+  period: Period,
+  reason: Text,
+  answer: Answer,
+  reply: Text,
+}
+
+// What approving a request would do to one warning. If the step differs, a notice is set aside.
+pub data Outlook { plot: Text, step: Step, deadline: Day, new_step: Step, new_deadline: Day }
+
+pub data Decision { request: Request, outlooks: List<Outlook> }
+
+// `waiting` has the oldest first, and `decided` the newest.
+pub data Inbox { waiting: List<Decision> = [], decided: List<Request> = [] }
+
+export query mine(user: User, db: State) -> List<Request> {
+  ids = db.excuses.all_with_key(it => it.tenant, user.id).reversed().keys()
+  ids.map(id => request_for(db, user, id))
+}
+
+// This leaves out the secretary's own requests.
+export query inbox(user: User, db: State) -> Inbox {
+  access.permit(user, :run_site)
+  var found = Inbox {}
+  for row in db.excuses.all() {
+    if not access.may_excuse(user, row.value().owner) { continue }
+    request = request_for(db, user, row.key())
+    if request.answer is :waiting {
+      found.waiting.push(decision_on(db, user, request.id))
+    } else {
+      found.decided.push(request)
+    }
+  }
+
+  found.decided.reverse()
+  found
+}
+
+export mutation ask(user: User, edit db: State, edit tx: Tx, dates: Dates, reason: Reason) {
+  held = db.tenancies_held_by(user.id)
+  if held.is_empty() {
+    fail calls.invalid("You have no plot, so there's no time to excuse.")
+  }
+
+  file = access.case_file(db, user, held[0])
+  if file.requested.size >= most_waiting {
+    fail calls.invalid("You have {most_waiting} requests waiting already.")
+  }
+
+  check_new_period(file, dates.period(), today(tx.now))
+  db.excuses.insert(tx.new_id(), Private(user.id, Excuse { period: dates.period(), reason }))
+}
+
+export mutation cancel(user: User, edit db: State, id: Text) {
+  check_is_waiting(access.own_excuse(db, user, id))
+  db.excuses.remove(id)
+}
+
+// allow(mass-assignment): what was seen is only compared.
+export mutation decide(
+  user: User,
+  edit db: State,
+  seen: Seen<Decision>,
+  is_approved: Bool,
+  reply: Note,
+) {
+  access.permit(user, :run_site)
+  id = seen.value.request.id
+  (tenant_id, excuse) = access.excuse(db, user, id)
+  access.check_may_excuse(user, tenant_id)
+  check_is_waiting(excuse)
+  seen.check_unchanged(decision_on(db, user, id))
+
+  answer: Answer = if is_approved { :approved } else { :declined }
+  db.excuses.put(id, Private(tenant_id, Excuse { ..excuse, answer, reply }))
+}
+
+// For a tenant who has asked in person or by phone.
+export mutation grant(
+  user: User,
+  edit db: State,
+  edit tx: Tx,
+  tenancy_id: Text,
+  dates: Dates,
+  reason: Reason,
+) {
+  access.permit(user, :run_site)
+  file = access.case_file(db, user, tenancy_id)
+  tenant_id = file.tenancy.tenant_id
+  access.check_may_excuse(user, tenant_id)
+  check_new_period(file, dates.period(), today(tx.now))
+  db.excuses.insert(
+    tx.new_id(),
+    Private(tenant_id, Excuse { period: dates.period(), reason, answer: :approved }),
+  )
+}
+
+fn check_new_period(file: CaseFile, period: Period, day: Day) {
+  periods.check(period, day)
+  if file.calendar.excused.first_where(it => it.overlaps(period)) is some(other) {
+    fail calls.invalid("That overlaps {period_text(other)}, which is already excused.")
+  }
+
+  if file.requested.first_where(it => it.overlaps(period)) is some(other) {
+    fail calls.invalid("That overlaps {period_text(other)}, which is waiting for an answer.")
+  }
+}
+
+fn check_is_waiting(excuse: Excuse) {
+  if excuse.answer is not :waiting {
+    fail calls.invalid("That request has already been {excuse.answer.name}.")
+  }
+}
+
+fn request_for(db: State, user: User, id: Str) -> Request {
+  (tenant_id, Excuse { period, reason, answer, reply }) = access.excuse(db, user, id)
+  Request { id, tenant: name_of(db, tenant_id), period, reason, answer, reply }
+}
+
+fn decision_on(db: State, user: User, id: Str) -> Decision {
+  (tenant_id, excuse) = access.excuse(db, user, id)
+  files = db.tenancies_held_by(tenant_id).map(held => access.case_file(db, user, held))
+  Decision {
+    request: request_for(db, user, id),
+    outlooks: files.filter_map(file => outlook(file, excuse.period)),
+  }
+}
+
+fn outlook(file: CaseFile, period: Period) -> Outlook? {
+  kinder = file.calendar.excusing([period])
+  (was, now) = (try file.standing().warning, try ladder.standing(file.history, kinder).warning)
+  Outlook {
+    plot: file.tenancy.plot,
+    step: was.step,
+    deadline: file.calendar.deadline(was.issued_on, was.grace),
+    new_step: now.step,
+    new_deadline: kinder.deadline(now.issued_on, now.grace),
+  }
+}

@@ -1,0 +1,113 @@
+import tasks
+import server/scenarios
+import ../share/calendar { on }
+import ./account { signed_in }
+import ./main { play }
+import ./scenes {
+  asking, between, board_row, date, deciding, excuse, inspect, new_tenant, open_site, proposal,
+  refusal, warn,
+}
+
+test "only approved days move a deadline, and only that tenant's" with scenarios {
+  play(() => {
+    site = open_site()
+    for id in [site.ann, site.bo] { warn(id, "2027-03-01") }
+    signed_in("ann").send(asking("2027-03-10", "2027-03-19"))
+    expect board_row(site.ann).deadline == on("2027-03-15")
+    signed_in("sec").send(deciding(false))
+    expect board_row(site.ann).deadline == on("2027-03-15")
+
+    excuse("ann", "2027-03-10", "2027-03-19")
+    expect board_row(site.ann).deadline == on("2027-03-25")
+    expect board_row(site.bo).deadline == on("2027-03-15")
+  })
+}
+
+test "an approval stops a step that an officer was about to issue" with scenarios {
+  play(() => {
+    ann = open_site().ann
+    warn(ann, "2027-03-01")
+    inspect(ann, "2027-03-16", 40)
+    stale = scenes.issuing(ann)
+    excuse("ann", "2027-03-05", "2027-03-05")
+    expect refusal(signed_in("olive"), stale) == "Plot 1 isn't due a first notice now."
+  })
+}
+
+test "whichever of an approval and a notice is saved first, the tenant gets their time"
+    with scenarios {
+  play(() => {
+    ann = open_site().ann
+    warn(ann, "2027-03-01")
+    inspect(ann, "2027-03-16", 40)
+    granting =
+      Server.time_off.grant(ann, between("2027-03-02", "2027-03-11"), "Phoned from hospital")
+    sent = [signed_in("olive").new_call(scenes.issuing(ann)), signed_in("sec").new_call(granting)]
+    first = each(0, 1)
+    simulate(only: [], () => { _ = tasks.map_index(2, i => sent[(first + i) % 2].send()) })
+    row = board_row(ann)
+    expect row.warning == :friendly_word
+      and row.deadline == on("2027-03-25")
+      and proposal(ann) is none
+  })
+}
+
+test "a request is answered once, and not if what it would do has changed" with scenarios {
+  play(() => {
+    (site, ann, secretary) = (open_site(), signed_in("ann"), signed_in("sec"))
+    ann.send(asking("2027-03-10", "2027-03-19"))
+    stale = deciding(true)
+    warn(site.ann, "2027-03-01")
+    expect secretary.send(stale) fails e and e.code == "changed_elsewhere"
+
+    (declining, cancelling) =
+      (deciding(false), Server.time_off.cancel(ann.send(Server.time_off.mine())[0].id))
+    expect refusal(secretary, cancelling) == "That isn't your request."
+    secretary.send(deciding(true))
+    expect refusal(secretary, declining) == "That request has already been approved."
+    expect refusal(ann, cancelling) == "That request has already been approved."
+  })
+}
+
+test "only a secretary excuses time, and never their own" with scenarios {
+  play(() => {
+    _ = open_site()
+    sams = new_tenant("sam", "5", :secretary)
+    sam = signed_in("sam")
+    sam.send(asking("2027-03-10", "2027-03-19"))
+    expect sam.send(Server.time_off.inbox()).waiting.is_empty()
+    for call in [
+      deciding(true),
+      Server.time_off.grant(sams, between("2027-05-01", "2027-05-02"), "Away"),
+    ] {
+      expect refusal(sam, call) == "Another secretary has to decide on your own time."
+      expect refusal(signed_in("olive"), call) == "That's only for the secretary."
+    }
+  })
+}
+
+test "a request that makes no sense is refused, with the reason" with scenarios {
+  play(() => {
+    (_, ann) = (open_site(), signed_in("ann"))
+    excuse("ann", "2027-03-01", "2027-03-05")
+    ann.send(asking("2027-04-01", "2027-04-01"))
+    for (first, last, message) in [
+      ("2027-05-02", "2027-05-01", "The last day can't come before the first."),
+      ("2027-05-01", "2027-11-01", "Choose six months at most."),
+      ("0027-05-01", "0027-05-02", "Choose a first day within a year of today."),
+      (
+        "2027-03-05",
+        "2027-03-06",
+        "That overlaps 1 Mar 2027 to 5 Mar 2027, which is already excused.",
+      ),
+      ("2027-03-20", "2027-04-01", "That overlaps 1 Apr 2027, which is waiting for an answer."),
+    ] {
+      expect refusal(ann, asking(first, last)) == message
+    }
+
+    for day in ["2027-06-01", "2027-06-02"] { ann.send(asking(day, day)) }
+    one_more = asking("2027-07-01", "2027-07-01")
+    expect refusal(ann, one_more) == "You have 3 requests waiting already."
+    expect refusal(signed_in("sec"), one_more) == "You have no plot, so there's no time to excuse."
+  })
+}
