@@ -1,4 +1,5 @@
 // Which days count towards a grace period, and so when one ends.
+import fields
 import json { Json }
 import time
 
@@ -8,7 +9,7 @@ pub type Day = time.DayNumber
 // Both ends are included.
 pub data Period { first: Day, last: Day }
 
-pub Period is Json
+pub Period is Json, fields.Fields
 
 pub fn Period.size(self) -> Int { @last - @first + 1 }
 

@@ -23,6 +23,9 @@
 fieldset[name=code] { display: contents }
 .pair { display: grid; grid-template-columns: repeat(auto-fit, minmax(9.5rem, 1fr)); gap: 1rem }
 .ticks { gap: .5rem 1rem }
+q { font-style: italic }
+q, .written { white-space: pre-line; overflow-wrap: anywhere }
+.decisions { display: grid; grid-template-columns: repeat(auto-fill, minmax(min(100%, 24rem), 1fr)); gap: 1rem; align-items: start }
 .prose { max-width: 46rem }
 .frost { color: var(--frost) }
 
@@ -35,3 +38,16 @@ fieldset[name=code] { display: contents }
 
 .step-cards { --column-width: 14rem; --gap: 1rem; padding: 0; list-style: none; align-items: stretch }
 .step-cards > li { display: grid; gap: .5rem; border-top: 4px solid var(--step) }
+
+nav > a:has(.count) { position: relative }
+
+.count {
+  position: absolute;
+  inset: 0 0 auto auto;
+  min-width: 1rem;
+  border-radius: 1rem;
+  background: var(--primary);
+  color: var(--primary-foreground);
+  font: 700 .7rem/1rem var(--font-sans);
+  text-align: center;
+}

@@ -122,6 +122,11 @@ pub fn may_excuse(user: User, tenant_id: Str) -> Bool {
   may(user, :run_site) and tenant_id != user.id
 }
 
+// The requests that are this user's to answer, whether or not they have.
+pub fn ids_to_decide(db: State, user: User) -> List<Text> {
+  db.excuses.all().to_list().filter(((_, row)) => may_excuse(user, row.owner)).map(((id, _)) => id)
+}
+
 pub fn check_may_excuse(user: User, tenant_id: Str) {
   if not may_excuse(user, tenant_id) {
     fail calls.forbidden("Another secretary has to decide on your own time.")

@@ -5,7 +5,6 @@ import ../share/calendar { Day }
 import ../share/joining { anyone_may_join }
 import ./access { Duty }
 import ./account_mail
-import ./roles { Role }
 import ./state { database, State }
 import ./today { today }
 
@@ -14,14 +13,16 @@ pub type UserName = state.UserName
 pub fn name_of(db: State, user_id: Str) -> Text { db.names.get(user_id) else "" }
 
 // The page offers the screens for these duties.
-pub data Me { name: Text, role: Role, duties: List<Duty>, today: Day }
+pub data Me { name: Text, duties: List<Duty>, today: Day, has_plot: Bool, requests_to_decide: Int }
 
 export query me(user: User, db: State, now: Now) -> Me {
   Me {
     name: name_of(db, user.id),
-    role: roles.with_rank(user.role),
     duties: Duty.all.filter(duty => access.may(user, duty)),
     today: today(now),
+    has_plot: not db.tenancies_held_by(user.id).is_empty(),
+    requests_to_decide: access.ids_to_decide(db, user)
+      .count(id => access.excuse(db, user, id).1.answer is :waiting),
   }
 }
 

@@ -39,6 +39,7 @@ pub data Report {
   calendar: Calendar,
   events: List<Event>,
   proposal: Proposal?,
+  may_excuse: Bool,
 }
 
 export query mine(user: User, db: State, now: Now) -> List<Report> {
@@ -63,6 +64,7 @@ fn report(db: State, user: User, file: CaseFile, day: Day) -> Report {
     calendar: file.calendar,
     events: events_in(db, user, file),
     proposal: warnings.proposal_for(db, user, file, day),
+    may_excuse: access.may_excuse(user, file.tenancy.tenant_id),
   }
 }
 

@@ -1,5 +1,6 @@
 // Tenants ask for days to be excused, and the secretary decides.
 import calls { Seen }
+import fields
 import server/backend { Tx, User }
 import server/private_rows { Private }
 import ../share/calendar { Day, Period }
@@ -25,6 +26,8 @@ pub data Request {
   reply: Text,
 }
 
+pub Request is fields.Fields
+
 // What approving a request would do to one warning. If the step differs, a notice is set aside.
 pub data Outlook { plot: Text, step: Step, deadline: Day, new_step: Step, new_deadline: Day }
 
@@ -42,11 +45,10 @@ export query mine(user: User, db: State) -> List<Request> {
 export query inbox(user: User, db: State) -> Inbox {
   access.permit(user, :run_site)
   var found = Inbox {}
-  for row in db.excuses.all() {
-    if not access.may_excuse(user, row.value().owner) { continue }
-    request = request_for(db, user, row.key())
+  for id in access.ids_to_decide(db, user) {
+    request = request_for(db, user, id)
     if request.answer is :waiting {
-      found.waiting.push(decision_on(db, user, request.id))
+      found.waiting.push(decision_on(db, user, id))
     } else {
       found.decided.push(request)
     }

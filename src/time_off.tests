@@ -1,5 +1,6 @@
 import tasks
-import server/scenarios
+import test_tabs { BrowserTab, css }
+import server/scenarios { becomes_true }
 import ../share/calendar { on }
 import ./account { signed_in }
 import ./main { play }
@@ -109,5 +110,94 @@ test "a request that makes no sense is refused, with the reason" with scenarios 
     one_more = asking("2027-07-01", "2027-07-01")
     expect refusal(ann, one_more) == "You have 3 requests waiting already."
     expect refusal(signed_in("sec"), one_more) == "You have no plot, so there's no time to excuse."
+  })
+}
+
+// ## Through the page
+
+fn fill_in(tab: BrowserTab, first: Str, last: Str) {
+  tab.type("First day", first)
+  tab.type("Last day", last)
+  tab.type("Reason", "New baby")
+}
+
+test "a tenant asks for time, and sees their deadline move when the secretary agrees"
+    with scenarios, test_tabs {
+  play(() => {
+    warn(open_site().ann, "2027-03-01")
+    tab = signed_in("ann").open_tab("/")
+    tab.click("Ask for time")
+    fill_in(tab, "2027-03-10", "2027-03-19")
+    tab.click("Send request")
+    expect tab.texts(css(".mine .badge")) == ["Waiting"]
+
+    office = signed_in("sec").open_tab("/time-off")
+    expect office.texts(css("nav .count")) == ["1"]
+      and office.is_visible("10 Mar 2027 to 19 Mar 2027 (10 days)")
+    expect office.is_visible(
+      "Approving moves plot 1's deadline from 15 March 2027 to 25 March 2027."
+    )
+    office.type("Reply (optional)", "Congratulations!")
+    office.click("Approve")
+    expect office.texts(css("tbody tr > *"))
+      == ["ann", "10 Mar 2027 to 19 Mar 2027", "New baby", "Excused"]
+    expect office.count(css("nav .count")) == 0
+
+    expect becomes_true(15s, () => tab.is_visible("Excused") and tab.is_visible("Congratulations!"))
+    tab.click("My plot")
+    expect tab.is_visible("The deadline is 25 March 2027")
+  })
+}
+
+test "one request is cancelled, and another is declined" with scenarios, test_tabs {
+  play(() => {
+    (_, ann) = (open_site(), signed_in("ann"))
+    for day in ["2027-06-01", "2027-06-02"] { ann.send(asking(day, day)) }
+    tab = ann.open_tab("/time-off")
+    tab.click("Cancel 1 Jun 2027")
+    signed_in("sec").open_tab("/time-off").click("Decline")
+    expect becomes_true(
+      15s,
+      () => tab.texts(css(".mine b, .mine .badge")) == ["2 Jun 2027", "Declined"],
+    )
+  })
+}
+
+test "everyone is told when a request would set a notice aside, and when it has"
+    with scenarios, test_tabs {
+  play(() => {
+    site = open_site()
+    for id in [site.ann, site.bo] { warn(id, "2027-03-01") }
+    for id in [site.ann, site.bo] { inspect(id, "2027-03-16", 40) }
+    signed_in("ann").send(asking("2027-03-02", "2027-03-11"))
+    signed_in("bo").send(asking("2027-04-02", "2027-04-11"))
+    board = signed_in("olive").open_tab("/notices")
+    expect board.texts(css(".due a, .due .badge"))
+      == ["Plot 1, ann", "Has asked for time", "Plot 2, bo"]
+    board.click("Issue first notice for plot 1")
+    expect board.has_text(css("dialog"), "you may want to wait")
+    board.click("Issue it")
+
+    expect signed_in("sec").open_tab("/time-off").texts(css(".outlook")) == [
+      "Approving sets aside plot 1's first notice. Its friendly word would run until 25 March 2027.",
+      "Plot 2's deadline would stay at 15 March 2027.",
+    ]
+    signed_in("sec").send(deciding(true))
+    tab = signed_in("ann").open_tab("/")
+    expect tab.texts(css(".timeline .badge"))
+      == ["Set aside", "Below, but still had time", "Issued", "Below the pass mark"]
+  })
+}
+
+test "the secretary excuses time for a tenant who phoned" with scenarios, test_tabs {
+  play(() => {
+    ann = open_site().ann
+    warn(ann, "2027-03-01")
+    expect not signed_in("olive").open_tab("/notices/{ann}").is_visible("Excuse time")
+    office = signed_in("sec").open_tab("/notices/{ann}")
+    office.click("Excuse time")
+    fill_in(office, "2027-02-25", "2027-03-03")
+    office.click("Excuse these days")
+    expect office.is_visible("The deadline is 17 March 2027")
   })
 }

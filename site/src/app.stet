@@ -13,6 +13,7 @@ import ./round_screen
 import ./rules_screen
 import ./sign_in { SignInForm }
 import ./tenancy_screen
+import ./time_off_screen
 
 // The page's settings, which an ordinary app leaves as they are.
 const config = site.Config {}

@@ -1,4 +1,5 @@
 import ../../share/steps { Step }
+import ../../src/state { Answer }
 import ../../src/status { Stage }
 
 pub table stage_title(stage: Stage) -> Str {
@@ -23,3 +24,11 @@ pub view StageBadge(stage: Stage) {
 }
 
 pub view StepBadge(step: Step) { <span class="badge step {step.name}">{step.title}</span> }
+
+pub view AnswerBadge(answer: Answer) {
+  match answer {
+    :waiting => <span class="badge warning">"Waiting"</span>
+    :approved => <span class="badge success">"Excused"</span>
+    :declined => <span class="badge">"Declined"</span>
+  }
+}

@@ -74,6 +74,7 @@ view DueRow(proposal: Proposal) {
       <a href="/notices/{proposal.tenancy_id}">"Plot {proposal.plot}, {proposal.tenant}"</a>
       <small>"{proposal.cultivated}% cultivated on {short_date(proposal.failed_on)}"</small>
     </div>
+    if proposal.is_in_doubt { <span class="badge warning">"Has asked for time"</span> }
     <IssueButton proposal={proposal}/>
   </li>
 }

@@ -4,6 +4,7 @@ import ../../src/account
 import ../../src/reports
 import ./layout { Shell }
 import ./report { PlotReport }
+import ./time_off_buttons { AskButton }
 
 view HomeScreen() at "/" in Shell {
   live me = await Server.account.me()
@@ -14,6 +15,7 @@ view HomeScreen() at "/" in Shell {
   for own in @mine if own.ended_on is none {
     <header>
       <hgroup><h1>"Plot {own.plot}"</h1><p>"Yours since {long_date(own.started_on)}"</p></hgroup>
+      <AskButton/>
     </header>
     <PlotReport report={own}/>
   }

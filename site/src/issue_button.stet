@@ -30,6 +30,11 @@ pub view IssueButton(proposal: Proposal) {
           "{proposal.tenant} will have {proposal.grace.with_noun("growing day", "growing days")}, until "
           <b>{long_date(proposal.deadline)}</b> "."
         </p>
+        if proposal.is_in_doubt {
+          <p class="alert warning">
+            "They've asked for time. If the secretary agrees, this step will be set aside, so you may want to wait."
+          </p>
+        }
         <div><label>"Message (optional)" <textarea name="message" rows="3"></textarea></label></div>
         <footer>
           <button type="button" on.click={@is_open = false}>"Cancel"</button>

@@ -52,6 +52,12 @@ view Navigation(me: account.Me) {
     <a href="/" aria-current={if @section == "" { "page" }}>
       <Icon name={icons.carrot}/>"My plot"
     </a>
+    <a href="/time-off" aria-current={if @section == "time-off" { "page" }}>
+      <Icon name={icons.calendar_off}/>"Time off"
+      if me.requests_to_decide > 0 {
+        <span class="count" title="Requests to decide">"{me.requests_to_decide}"</span>
+      }
+    </a>
     if me.duties.has(:inspect) {
       <a href="/inspect" aria-current={if @section == "inspect" { "page" }}>
         <Icon name={icons.clipboard_check}/>"Inspect"

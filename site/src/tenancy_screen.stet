@@ -4,6 +4,7 @@ import ../../src/reports
 import ./issue_button { IssueButton }
 import ./layout { Shell }
 import ./report { PlotReport }
+import ./time_off_buttons { GrantButton }
 
 view TenancyScreen(id: Text) at "/notices/{id}" in Shell {
   live shown = await Server.reports.one(id)
@@ -14,6 +15,7 @@ view TenancyScreen(id: Text) at "/notices/{id}" in Shell {
       <h1>"Plot {@shown.plot}"</h1>
       <p>"Let to {@shown.tenant} from {long_date(@shown.started_on)}"</p>
     </hgroup>
+    if @shown.may_excuse { <GrantButton tenancy_id={id} tenant={@shown.tenant}/> }
     if @shown.proposal is some(proposal) { <IssueButton proposal={proposal}/> }
   </header>
   <PlotReport report={@shown}/>

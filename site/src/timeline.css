@@ -25,7 +25,6 @@
 .warns .marker { background: var(--step); color: var(--background) }
 :is(.withdrawn, .set_aside) h3 { color: var(--muted-foreground); text-decoration: line-through }
 .withdrawn .gauge { opacity: .35 }
-q { font-style: italic; white-space: pre-line; overflow-wrap: anywhere }
 
 .gauge { position: relative; width: min(100%, 20rem); height: .6rem; border-radius: 3px; background: var(--scrub) }
 .grown { display: block; height: 100%; border-radius: 3px; background: var(--primary) }
