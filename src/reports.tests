@@ -4,7 +4,8 @@ import ./account { signed_in }
 import ./main { play }
 import ./people { invited }
 import ./plots
-import ./scenes { date, inspect, issuing, open_site, skip_to, warn }
+import ./scenes { between, date, excuse, inspect, issuing, open_site, skip_to, warn }
+import ./site_rules
 
 fn headline(name: Str) -> Text {
   tab = signed_in(name).open_tab("/")
@@ -87,5 +88,42 @@ test "a new tenant starts afresh, and the old one keeps their own history" with 
     expect signed_in("ann").send(Server.reports.mine()).map(it => (it.status.stage, it.events.size))
       == [(:ended, 2)]
     expect signed_in("ann").send(Server.reports.one(cys)) fails e and e.kind is :not_found
+  })
+}
+
+// The 14 days are 23 and 24 October, 28 to 31 October, and 3 to 10 March.
+test "a tenant's calendar shows which days counted, across a winter" with scenarios, test_tabs {
+  play(() => {
+    ann = open_site().ann
+    signed_in("sec").send(Server.site_rules.add_winter(between("2027-11-01", "2028-02-29")))
+    warn(ann, "2027-10-22")
+    excuse("ann", "2027-10-25", "2027-10-27")
+    excuse("ann", "2028-02-20", "2028-03-02")
+
+    tab = signed_in("ann").open_tab("/")
+    expect tab.is_visible("The deadline is 10 March 2028")
+    expect tab.texts(css(".tally dd")) == ["14", "121", "5"]
+    expect tab.texts(css(".month h3")) == ["October 2027", "March 2028"]
+      and tab.count(css(".paused")) == 4
+    expect tab.texts(css(".day.growing")).join(" ") == "23 24 28 29 30 31 3 4 5 6 7 8 9 10"
+    expect tab.texts(css(".day.excused")).join(" ") == "25 26 27 1 2"
+    expect tab.texts(css(".day[aria-current], .day.deadline")) == ["22", "10"]
+    expect tab.attribute(css(".day.deadline"), "data-tip") == "Growing day 14 of 14"
+
+    // Those months begin on a Friday and a Wednesday.
+    expect tab.count(css(".blank")) == 4 + 2
+  })
+}
+
+test "the days that are left include today, and stand still while they're excused" with scenarios {
+  play(() => {
+    warn(open_site().ann, "2027-03-01")
+    excuse("ann", "2027-03-04", "2027-03-05")
+    for (day, left) in [
+      (1, 14), (2, 14), (3, 13), (4, 12), (6, 12), (7, 11), (17, 1), (18, 0), (30, 0),
+    ] {
+      skip_to("2027-03-{day.zero_pad(2)}")
+      expect signed_in("ann").send(Server.reports.mine())[0].status.warning?.days_left == left
+    }
   })
 }

@@ -25,3 +25,5 @@
 
 .ladder .reached { border-color: var(--step) }
 .ladder [aria-current] { color: var(--foreground); font-weight: 700 }
+
+.details { --column-width: 22rem; --gap: 3rem }

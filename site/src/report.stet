@@ -3,6 +3,7 @@ import ../../share/dates { long_date }
 import ../../share/steps { Step }
 import ../../src/reports { Report }
 import ../../src/status { Status }
+import ./grace_calendar { GraceCalendar }
 import ./timeline { Timeline }
 
 pub view PlotReport(report: Report) {
@@ -15,8 +16,14 @@ pub view PlotReport(report: Report) {
     </div>
     if @step is some(reached) { <Ladder reached={reached}/> }
   </div>
-  <div class="columns">
-    <section class="wide"><h2>"History"</h2><Timeline report={report}/></section>
+  <div class="columns details">
+    if report.status.warning is some(warning) {
+      <section>
+        <h2>"How the days are counted"</h2>
+        <GraceCalendar warning={warning} days={report.calendar} today={report.today}/>
+      </section>
+    }
+    <section><h2>"History"</h2><Timeline report={report}/></section>
   </div>
 }
 

@@ -1,6 +1,7 @@
-.timeline { padding: 0; list-style: none }
+.timeline { padding: .5rem 0 0; list-style: none }
 .timeline > li { position: relative; display: flex; gap: 1rem; margin: 0; padding-bottom: 1.5rem }
 .timeline > li > div { flex: 1; min-width: 0; display: grid; gap: .5rem; justify-items: start }
+.timeline p { margin: 0 }
 
 /* This is the line that joins one marker to the next. */
 .timeline > li:not(:last-child)::before {
