@@ -67,7 +67,7 @@ pub fn case_file(db: State, user: User, id: Str) -> CaseFile {
   }
 }
 
-pub fn check_may_add_to(user: User, tenancy: Tenancy) {
+pub fn check_may_change(user: User, tenancy: Tenancy) {
   if is_own(user, tenancy) {
     fail calls.forbidden("That's your own plot, so leave it to someone else.")
   }
@@ -93,6 +93,54 @@ pub fn visit(db: State, user: User, tenancy_id: Str, today: Day) -> Visit {
     last_inspected: latest?.made_on,
     own_record: if is_theirs { latest } else { none },
   }
+}
+
+// Returns why this user may not withdraw the entry at `position`, or none if they may.
+pub fn withdrawal_refusal(
+  user: User,
+  tenancy: Tenancy,
+  entries: [Entry],
+  position: Size,
+  today: Day,
+) -> Str? {
+  :inspection(inspection) = entries[position] else return "Only an inspection can be withdrawn."
+  is_fresh = inspection.recorded_on == today
+  if tenancy.ended_on is not none { return "That tenancy has ended." }
+  if not oversees(user, tenancy) and not (inspection.inspector_id == user.id and is_fresh) {
+    return "Ask an officer to withdraw it."
+  }
+
+  match inspection.outcome() {
+    :withdrawn => "That inspection has been withdrawn already."
+    :passed if not is_fresh or position < entries.size - 1 => "It's too late to withdraw that pass."
+    else => none
+  }
+}
+
+// Returns the inspection of that day, after its position. A volunteer names it by its day, since
+// its position would tell them how many notices came before it.
+pub fn inspection_to_withdraw(
+  db: State,
+  user: User,
+  tenancy_id: Str,
+  made_on: Day,
+  today: Day,
+) -> (Int, Inspection) {
+  claim if succeeds {
+    result.1.inspector_id == user.id or user.role >= Role.officer.rank()
+  }
+
+  tenancy = db.tenancies.get(tenancy_id) else fail calls.not_found()
+  entries = db.history(tenancy_id, private_rows.read_as(tenancy.tenant_id))
+  position = entries.find_where(
+    entry => entry is :inspection(it) and it.made_on == made_on and it.withdrawal is none
+  ) else fail calls.not_found("That inspection has been withdrawn already.")
+  if withdrawal_refusal(user, tenancy, entries, position, today) is some(reason) {
+    fail calls.forbidden(reason)
+  }
+
+  :inspection(inspection) = entries[position] else never
+  (position, inspection)
 }
 
 // ## Requests for time

@@ -1,17 +1,23 @@
 // The volunteers' round of the site.
-import calls
+import calls { Seen }
 import time { Date }
 import server/backend { Now, Tx, User }
 import ../share/calendar { Day }
 import ../share/dates { long_date }
 import ../share/findings { Findings, Percent }
 import ./access { Visit }
-import ./history { Inspection }
+import ./history { Inspection, Reason, Withdrawal }
 import ./plot_numbers
 import ./state { State }
 import ./today { today }
 
 const days_to_type_up = 14
+
+pub data Recorded { tenancy_id: Text, made_on: Day, cultivated: Percent }
+
+pub fn Recorded.new(tenancy_id: Str, inspection: Inspection) -> Recorded {
+  Recorded { tenancy_id, made_on: inspection.made_on, cultivated: inspection.findings.cultivated }
+}
 
 // `recorded` is what this volunteer put down today, if that's still the plot's latest inspection.
 pub data Stop {
@@ -19,7 +25,7 @@ pub data Stop {
   plot: Text,
   is_own: Bool,
   last_inspected: Day?,
-  recorded: Percent?,
+  recorded: Recorded?,
 }
 
 pub data Round { stops: List<Stop>, today: Day, pass_mark: Percent, is_winter: Bool }
@@ -34,7 +40,7 @@ export query round(user: User, db: State, now: Now) -> Round {
       plot: visit.tenancy.plot,
       is_own: access.is_own(user, visit.tenancy),
       last_inspected: visit.last_inspected,
-      recorded: visit.own_record?.findings.cultivated,
+      recorded: visit.own_record.map(own => Recorded(tenancy_id, own)),
     }
   })
 
@@ -59,7 +65,7 @@ export mutation record(
 ) {
   (day, recorded_on) = (made_on.day_number(), today(tx.now))
   visit = access.visit(db, user, tenancy_id, recorded_on)
-  access.check_may_add_to(user, visit.tenancy)
+  access.check_may_change(user, visit.tenancy)
   check_day(visit, day, recorded_on)
 
   inspection = Inspection {
@@ -71,6 +77,22 @@ export mutation record(
   }
 
   db.add_entry(tenancy_id, visit.tenancy, :inspection(inspection))
+}
+
+export mutation withdraw(
+  user: User,
+  edit db: State,
+  edit tx: Tx,
+  seen: Seen<Recorded>,
+  reason: Reason,
+) {
+  (id, day) = (seen.value.tenancy_id, today(tx.now))
+  tenancy = access.visit(db, user, id, day).tenancy
+  access.check_may_change(user, tenancy)
+  (position, inspection) = access.inspection_to_withdraw(db, user, id, seen.value.made_on, day)
+  seen.check_unchanged(Recorded(id, inspection))
+
+  db.mark_withdrawn((id, position), tenancy, inspection, Withdrawal { by_id: user.id, reason })
 }
 
 fn check_day(visit: Visit, day: Day, recorded_on: Day) {

@@ -1,9 +1,10 @@
 import tasks
 import test_tabs { css }
 import server/scenarios { becomes_true, wait }
+import ../share/calendar { on }
 import ./account { signed_in }
 import ./main { play }
-import ./scenes { inspect, open_site, recording, refusal, skip_to }
+import ./scenes { inspect, open_site, recording, refusal, skip_to, warn }
 import ./plots
 
 test "an inspection's date has to be believable" with scenarios {
@@ -50,6 +51,43 @@ test "of three people who record the same plot at once, one succeeds" with scena
   })
 }
 
+fn withdrawing(tenancy_id: Str, day: Str, cultivated: Percent) -> calls.ExportCall<()> {
+  Server.inspections.withdraw(
+    Seen.of(Recorded { tenancy_id, made_on: on(day), cultivated }),
+    "Wrong plot",
+  )
+}
+
+test "after its first day, only an officer withdraws a failure, and not their own" with scenarios {
+  play(() => {
+    olives = open_site().olive
+    inspect(olives, "2027-03-01", 40)
+    skip_to("2027-03-02")
+    (call, secretary) = (withdrawing(olives, "2027-03-01", 40), signed_in("sec"))
+    expect refusal(signed_in("val"), call) == "Ask an officer to withdraw it."
+    expect refusal(signed_in("olive"), call) == "That's your own plot, so leave it to someone else."
+    expect secretary.send(withdrawing(olives, "2027-03-01", 45)) fails e
+      and e.code == "changed_elsewhere"
+    secretary.send(call)
+    expect refusal(secretary, call) == "That inspection has been withdrawn already."
+  })
+}
+
+test "a pass can only be withdrawn on its first day, while nothing has followed it" with scenarios {
+  play(() => {
+    (site, olive, too_late) =
+      (open_site(), signed_in("olive"), "It's too late to withdraw that pass.")
+    for id in [site.ann, site.bo, site.val] { olive.send(recording(id, "2027-02-28", 80)) }
+    expect refusal(signed_in("val"), withdrawing(site.ann, "2027-02-28", 80))
+      == "Ask an officer to withdraw it."
+    olive.send(withdrawing(site.ann, "2027-02-28", 80))
+    inspect(site.bo, "2027-03-01", 10)
+    expect refusal(olive, withdrawing(site.bo, "2027-02-28", 80)) == too_late
+    skip_to("2027-03-02")
+    expect refusal(olive, withdrawing(site.val, "2027-02-28", 80)) == too_late
+  })
+}
+
 // ## Through the page
 
 test "a volunteer walks the round, and sees what the others have done" with scenarios, test_tabs {
@@ -85,5 +123,51 @@ test "an inspection is recorded once, whatever the signal does" with scenarios, 
     wait(45s)
     expect tab.is_visible("You recorded 75%") and not tab.is_visible("Record")
     expect scenarios.stored_rows("entries").size == 1
+  })
+}
+
+test "a volunteer takes back a slip, and records the plot again" with scenarios, test_tabs {
+  play(() => {
+    inspect(open_site().ann, "2027-03-01", 10)
+    tab = signed_in("val").open_tab("/inspect")
+    tab.click(css(".tile:nth-child(1)"))
+    tab.type("Reason, which the tenant will see", "Wrong plot")
+    tab.click("Withdraw it")
+    tab.click(css(".tile:nth-child(1)"))
+    tab.click("Record")
+    expect signed_in("ann").open_tab("/").texts(css(".timeline .badge")) == ["Passed", "Withdrawn"]
+  })
+}
+
+test "an officer withdraws an inspection, which sets its notice aside" with scenarios, test_tabs {
+  play(() => {
+    ann = open_site().ann
+    warn(ann, "2027-03-01")
+    (office, tab) = (signed_in("olive").open_tab("/notices/{ann}"), signed_in("ann").open_tab("/"))
+    expect not tab.is_visible("Withdraw the inspection of 1 March 2027")
+    office.click("Withdraw the inspection of 1 March 2027")
+    office.type("Reason, which the tenant will see", "That was plot 11.")
+    office.click("Withdraw it")
+    expect becomes_true(15s, () => tab.is_visible("Withdrawn: That was plot 11."))
+    expect tab.texts(css(".timeline .badge")) == ["Set aside", "Withdrawn"]
+      and tab.is_visible("Not inspected yet")
+  })
+}
+
+test "after a reload, the figure that the form shows is the one that's saved"
+    with scenarios, test_tabs {
+  play(() => {
+    _ = open_site()
+    tab = signed_in("val").open_tab("/inspect")
+    tab.click(css(".tile:nth-child(1)"))
+    tab.type("Cultivated", "20")
+    tab.type("Note for the tenant", "Only for Ann")
+    tab.reload()
+    is_same_plot = each(true, false)
+    tab.click(if is_same_plot { css(".tile:nth-child(1)") } else { css(".tile:nth-child(2)") })
+    expect is_same_plot or tab.value("Note for the tenant") == ""
+    shown = tab.texts(css(".verdict b"))[0].replace(" cultivated", "")
+    tab.click("Record")
+    expect tab.is_visible("You recorded {shown}")
   })
 }

@@ -22,6 +22,7 @@ import ./state { database }
 claim never uses private_rows.read_as except [
   access.case_file,
   access.excuse,
+  access.inspection_to_withdraw,
   access.visit,
   state.State.rules,
 ]

@@ -6,6 +6,7 @@ import ../share/steps { Step }
 import ./access { CaseFile }
 import ./account { name_of }
 import ./history { Inspection, Notice }
+import ./inspections { Recorded }
 import ./ladder { Effect, Standing }
 import ./state { State }
 import ./status { Status, status_of }
@@ -24,7 +25,13 @@ pub data NoticeDetails { step: Step, grace: GraceDays, officer: Text, message: T
 
 pub type Details = inspection(InspectionDetails) | notice(NoticeDetails)
 
-pub data Event { key position: Int, day: Day, effect: Effect, details: Details }
+pub data Event {
+  key position: Int,
+  day: Day,
+  effect: Effect,
+  details: Details,
+  withdrawable: Recorded? = none,
+}
 
 // The latest event comes first.
 pub data Report {
@@ -62,24 +69,34 @@ fn report(db: State, user: User, file: CaseFile, day: Day) -> Report {
     pass_mark: db.policy.pass_mark,
     status: status_of(file, day),
     calendar: file.calendar,
-    events: events_in(db, user, file),
+    events: events_in(db, user, file, day),
     proposal: warnings.proposal_for(db, user, file, day),
     may_excuse: access.may_excuse(user, file.tenancy.tenant_id),
   }
 }
 
-fn events_in(db: State, user: User, file: CaseFile) -> List<Event> {
-  is_officer = access.oversees(user, file.tenancy)
+fn events_in(db: State, user: User, file: CaseFile, day: Day) -> List<Event> {
   var standing = Standing {}, events = List<Event>()
   for position, entry in file.history {
-    (day, details) = match entry {
-      :inspection(inspection) =>
-        (inspection.made_on, inspection_details(db, inspection, is_officer))
-      :notice(notice) => (notice.issued_on, notice_details(db, notice))
-    }
-
-    events.push(Event { position, day, effect: standing.effect_of(entry, file.calendar), details })
+    effect = standing.effect_of(entry, file.calendar)
     standing = standing.after(entry, file.calendar)
+    may_withdraw =
+      access.withdrawal_refusal(user, file.tenancy, file.history, position, day) is none
+    events.push(match entry {
+      :notice(notice) => Event {
+        position,
+        day: notice.issued_on,
+        effect,
+        details: notice_details(db, notice),
+      }
+      :inspection(inspection) => Event {
+        position,
+        day: inspection.made_on,
+        effect,
+        details: inspection_details(db, inspection, access.oversees(user, file.tenancy)),
+        withdrawable: if may_withdraw { Recorded(file.id, inspection) } else { none },
+      }
+    })
   }
 
   events.reversed()

@@ -8,7 +8,7 @@ import server/store
 import ../share/calendar { Calendar, Day, Period }
 import ../share/findings { Note }
 import ../share/policy { Policy }
-import ./history { Entry, Inspection, Notice, Reason }
+import ./history { Entry, Inspection, Notice, Reason, Withdrawal }
 import ./ladder
 import ./roles { Role }
 import ./today { today }
@@ -103,4 +103,17 @@ pub fn State.periods_asked_by(self, tenant: Reader, answer: Answer) -> List<Peri
 pub fn State.add_entry(edit self, tenancy_id: Str, tenancy: Tenancy, take entry: Entry) {
   position = @entries.count_under(tenancy_id)
   @entries.insert((tenancy_id, position), Private(tenancy.tenant_id, entry))
+}
+
+pub fn State.mark_withdrawn(
+  edit self,
+  key: (Text, Int),
+  tenancy: Tenancy,
+  inspection: Inspection,
+  withdrawal: Withdrawal,
+) {
+  saved = Private(tenancy.tenant_id, Entry.inspection(inspection))
+  if @entries.get(key) != saved { panic("a history's positions have no gaps") }
+  marked = Inspection { ..inspection, withdrawal }
+  @entries.put(key, Private(tenancy.tenant_id, Entry.inspection(marked)))
 }

@@ -98,7 +98,7 @@ export mutation issue(
 ) {
   access.permit(user, :warn)
   (file, day) = (access.case_file(db, user, seen.value.tenancy_id), today(tx.now))
-  access.check_may_add_to(user, file.tenancy)
+  access.check_may_change(user, file.tenancy)
   proposal =
     proposal_for(db, user, file, day) else fail calls.invalid(why_not(db, file, seen.value.step))
   seen.check_unchanged(proposal)

@@ -2,8 +2,10 @@
 import icons { Icon }
 import ../../share/dates { long_date }
 import ../../share/findings { Concern }
+import ../../src/inspections { Recorded }
 import ../../src/ladder { Effect }
 import ../../src/reports { Event, InspectionDetails, NoticeDetails, Report }
+import ./withdraw_dialog { WithdrawDialog }
 
 table verdict(effect: Effect) -> Str {
   :clears        => "Passed"
@@ -34,6 +36,7 @@ pub view Timeline(report: Report) {
 
 view InspectionItem(item: Event, details: InspectionDetails) {
   live found = details.findings
+  var withdrawing: Recorded? = none
 
   <li class={item.effect.name}>
     <span class="marker"><Icon name={icons.clipboard_check}/></span>
@@ -48,6 +51,18 @@ view InspectionItem(item: Event, details: InspectionDetails) {
       }
       if not @found.note.is_blank() { <q>{@found.note}</q> }
       if details.withdrawn_because is some(reason) { <p class="muted">"Withdrawn: {reason}"</p> }
+      if item.withdrawable is not none {
+        <button
+          class="link"
+          aria-label="Withdraw the inspection of {long_date(item.day)}"
+          on.click={@withdrawing = item.withdrawable}
+        >
+          "Withdraw"
+        </button>
+      }
+      if @withdrawing is some(recorded) {
+        <WithdrawDialog recorded={recorded} on.close={@withdrawing = none}/>
+      }
     </div>
   </li>
 }
