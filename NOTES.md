@@ -3,7 +3,7 @@
 ## Open questions
 The brief is silent on these. Each line says what the app does today.
 
-- **What if time is excused after a notice has gone out?** A tenant in hospital can only ask afterwards. If the notice then turns out to have come too soon, it's set aside, with any step that was built on it. The same goes for a winter break that's entered late.
+- **What if time is excused after a notice has gone out?** A tenant in hospital can only ask afterwards. If the notice then turns out to have come too soon, it's set aside, with any step that was built on it. The plot goes back to its earlier step and that step's deadline, and the notice can be issued afresh if it falls due again. The same goes for a winter break that's entered late.
 - **Does an inspection that's made on a winter or excused day count?** Yes. Those days only stop the grace period, so such an inspection can lead to a friendly word, or advance a warning whose time had already run out.
 - **What follows a final notice?** One more failed inspection after its deadline marks the plot "For the committee". The app never ends a tenancy by itself.
 - **Does one pass wipe the slate?** Yes. The next failure starts again at a friendly word.
@@ -16,7 +16,7 @@ The brief is silent on these. Each line says what the app does today.
 3. A warning advances only after a failed inspection made once its grace period has run out.
 4. Winter days and excused days never count towards a grace period.
 5. Two officers can't issue the same step twice.
-6. The deadline that a tenant is shown is the last day of their grace period.
+6. The deadline that a tenant is shown is the last day of their grace period. While a step is in force, its deadline can move later, but never earlier.
 7. Excused time is never taken back, and nor is a winter day that has already begun.
 8. A plot's history is never rewritten. A mistaken inspection is marked as withdrawn, and stays in it.
 9. Nobody inspects their own plot, warns themselves or decides their own request.

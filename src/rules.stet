@@ -28,6 +28,19 @@ pub State is saved_state.Stored {
     kept_winter = tx.keeps_rule("a winter day that has begun is never taken back", is_winter_kept)
     proved require kept_winter
 
+    // The mutations leave this rule to refuse the change, so it has a message and no proof.
+    are_deadlines_kept = winters.all_old_rows(before.winters, _ => false)
+      or before.current_tenancy_ids().all(id => {
+        tenancy = before.tenancies.get(id) else return true
+        keeps_deadline(before, after, id, private_rows.read_as(tenancy.tenant_id))
+      })
+
+    tx.guard_rule(
+      "a change to the winter break never brings a deadline forward",
+      are_deadlines_kept,
+      message: "That would bring forward a deadline that a tenant has already been given.",
+    )
+
     is_history_kept = entries.all_changes(before.entries, (_, was, now) => {
       old_row = was else return true
       reader = private_rows.read_as(old_row.owner)
@@ -108,6 +121,12 @@ fn is_proper_withdrawal(tx: Tx, original: Inspection, marked: Inspection) -> Boo
   (tx.role >= Role.officer.rank() or original.inspector_id == tx.user_id)
     and marked.withdrawal?.by_id == tx.user_id
     and original == Inspection { ..marked, withdrawal: none }
+}
+
+fn keeps_deadline(before: State, after: State, tenancy_id: Str, tenant: Reader) -> Bool {
+  (was, now) = (before.calendar(tenant), after.calendar(tenant))
+  notice = ladder.standing(before.history(tenancy_id, tenant), was).warning else return true
+  now.deadline(notice.issued_on, notice.grace) >= was.deadline(notice.issued_on, notice.grace)
 }
 
 // Whether every day of `saved`, up to and including `day`, is still in its replacement.

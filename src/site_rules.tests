@@ -1,8 +1,10 @@
 import test_tabs { css }
 import server/scenarios
+import ../share/calendar { on }
 import ./account { joined, signed_in }
 import ./main { play }
-import ./scenes { between, refusal }
+import ./scenes { between, board_row, inspect, open_site, refusal, warn }
+import ./inspections
 
 test "the secretary sets the standard, and a tenant can only read it" with scenarios, test_tabs {
   play(() => {
@@ -70,5 +72,39 @@ test "a mistyped winter is refused, and one that has begun keeps its past days" 
         Edit.of(dates, between("2026-12-01", "2027-03-01")),
       )
     )
+  })
+}
+
+test "a winter can push a deadline back, but can't then be changed to bring it forward"
+    with scenarios {
+  play(() => {
+    ann = open_site().ann
+    warn(ann, "2027-10-25")
+    (secretary, dates) = (signed_in("sec"), between("2027-11-01", "2028-02-29"))
+    secretary.send(Server.site_rules.add_winter(dates))
+    expect board_row(ann).deadline == on("2028-03-08")
+
+    winter = copy secretary.send(Server.site_rules.winters())[0]
+    shortening = Server.site_rules.change_winter(
+      winter.id,
+      Edit.of(dates, between("2027-11-01", "2028-02-28")),
+    )
+    message = "That would bring forward a deadline that a tenant has already been given."
+    expect refusal(secretary, shortening) == message
+    expect refusal(secretary, Server.site_rules.remove_winter(Seen.of(winter))) == message
+
+    inspect(ann, "2027-10-26", 80)
+    _ = secretary.send(shortening)
+  })
+}
+
+test "a winter that's entered late sets aside a notice that counted its days" with scenarios {
+  play(() => {
+    ann = open_site().ann
+    for day in ["2027-10-25", "2027-11-20"] { warn(ann, day) }
+    expect not signed_in("val").send(Server.inspections.round()).is_winter
+    signed_in("sec").send(Server.site_rules.add_winter(between("2027-11-01", "2028-02-29")))
+    expect board_row(ann).warning == :friendly_word and board_row(ann).deadline == on("2028-03-08")
+    expect signed_in("val").send(Server.inspections.round()).is_winter
   })
 }
