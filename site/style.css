@@ -51,3 +51,5 @@ nav > a:has(.count) { position: relative }
   font: 700 .7rem/1rem var(--font-sans);
   text-align: center;
 }
+
+@media print { .shell > header .row { display: none } }

@@ -7,7 +7,7 @@ import ./inspections
 import ./main { play }
 import ./people { invited }
 import ./plots
-import ./scenes { between, date }
+import ./scenes { between, date, issuing }
 import ./time_off
 
 // This fails if a user can see or change what's another's, or use what's only for staff. It finds
@@ -49,6 +49,7 @@ fn set_up_users(name: Str) -> Customer {
   tenancy_id = secretary.send(Server.plots.let_to(plot, tenant_id, date("2027-01-01")))
   findings = Findings { cultivated: 40, note: "Bindweed on {name}'s plot" }
   secretary.send(Server.inspections.record(tenancy_id, date("2027-02-26"), findings))
+  secretary.send(issuing(tenancy_id, "Please dig, {name}"))
   tenant.send(Server.time_off.ask(between("2027-04-01", "2027-04-10"), "{name} is in hospital"))
   Customer {
     people: [tenant],

@@ -4,6 +4,7 @@ import server/http
 import ./account
 import ./account_mail
 import ./inspections
+import ./letters
 import ./people
 import ./plots
 import ./reports
@@ -24,6 +25,7 @@ pub fn config() -> http.Config {
 pub fn add(edit router: backend.Router) {
   account.add_routes(edit router)
   inspections.add_routes(edit router)
+  letters.add_routes(edit router)
   people.add_routes(edit router)
   plots.add_routes(edit router)
   reports.add_routes(edit router)

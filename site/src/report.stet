@@ -13,6 +13,9 @@ pub view PlotReport(report: Report) {
     <div>
       <h2>{headline(report.status)}</h2>
       <p class="advice">{advice(report)}</p>
+      if @step is not none {
+        <p><a href="/notices/{report.tenancy_id}/letter">"Read or print the letter"</a></p>
+      }
     </div>
     if @step is some(reached) { <Ladder reached={reached}/> }
   </div>

@@ -1,0 +1,49 @@
+// The words of the warning that's in force, for its email and for printing.
+import calls
+import server/backend { User }
+import ../share/dates { long_date }
+import ../share/steps { Step }
+import ./access { CaseFile }
+import ./account { name_of }
+import ./ladder
+import ./state { State }
+
+pub data Letter { subject: Text, date: Text, paragraphs: List<Text> }
+
+table if_it_fails_again(step: Step) -> Str {
+  :friendly_word => "the next step is a first notice"
+  :first_notice  => "the next step is a final notice"
+  :final_notice  => "the committee will consider ending your tenancy"
+}
+
+export query current(user: User, db: State, id: Text) -> Letter {
+  letter_for(db, access.case_file(db, user, id))
+    else fail calls.not_found("This plot has no warning now.")
+}
+
+pub fn letter_for(db: State, file: CaseFile) -> Letter? {
+  if file.tenancy.ended_on is not none { return none }
+  notice = try file.standing().warning
+  position = try file.history.find_last_where(entry => entry == :notice(notice))
+  failure = try ladder.standing(file.history[..position], file.calendar).grounds
+  deadline = file.calendar.deadline(notice.issued_on, notice.grace)
+  grace = notice.grace.with_noun("growing day", "growing days")
+
+  paragraphs: List<Text> = [
+    "Dear {name_of(db, file.tenancy.tenant_id)},",
+    "When we looked at plot {file.tenancy.plot} on {long_date(failure.made_on)}, "
+      + "{failure.findings.cultivated}% of it was cultivated. The pass mark was {failure.pass_mark}%.",
+    "Please put this right by {long_date(deadline)}. That gives you {grace}, "
+      + "since winter and excused days don't count. If the plot falls short after that date, "
+      + "{if_it_fails_again(notice.step)}. One pass clears this warning.",
+    notice.message,
+    "If illness or anything else is keeping you from your plot, please ask the secretary to excuse that time.",
+    "{name_of(db, notice.officer_id)}, for the committee",
+  ]
+
+  Letter {
+    subject: "{notice.step.title} about plot {file.tenancy.plot}",
+    date: long_date(notice.issued_on),
+    paragraphs: paragraphs.filter(paragraph => not paragraph.is_blank()),
+  }
+}
