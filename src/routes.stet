@@ -5,6 +5,7 @@ import ./account
 import ./account_mail
 import ./inspections
 import ./letters
+import ./outbox
 import ./people
 import ./plots
 import ./reports
@@ -36,6 +37,7 @@ pub fn add(edit router: backend.Router) {
   backend.add_sign_out(edit router, database)
   router.background(() => account_mail.send_codes(database))
   router.background(() => account_mail.send_links(database))
+  router.background(() => outbox.send_queued())
 }
 
 // Says who sent each request.

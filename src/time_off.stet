@@ -11,6 +11,7 @@ import ./access { CaseFile }
 import ./account { name_of }
 import ./history { Reason }
 import ./ladder
+import ./outbox
 import ./periods
 import ./state { Answer, Excuse, State }
 import ./today { today }
@@ -71,6 +72,8 @@ export mutation ask(user: User, edit db: State, edit tx: Tx, dates: Dates, reaso
 
   check_new_period(file, dates.period(), today(tx.now))
   db.excuses.insert(tx.new_id(), Private(user.id, Excuse { period: dates.period(), reason }))
+  text = "{name_of(db, user.id)} has asked for {period_text(dates.period())} to be excused."
+  outbox.mail_other_secretaries(edit tx, "A request for time off", text)
 }
 
 export mutation cancel(user: User, edit db: State, id: Text) {
@@ -82,6 +85,7 @@ export mutation cancel(user: User, edit db: State, id: Text) {
 export mutation decide(
   user: User,
   edit db: State,
+  edit tx: Tx,
   seen: Seen<Decision>,
   is_approved: Bool,
   reply: Note,
@@ -95,6 +99,7 @@ export mutation decide(
 
   answer: Answer = if is_approved { :approved } else { :declined }
   db.excuses.put(id, Private(tenant_id, Excuse { ..excuse, answer, reply }))
+  mail_answer(edit tx, tenant_id, excuse.period, answer)
 }
 
 // For a tenant who has asked in person or by phone.
@@ -115,6 +120,12 @@ export mutation grant(
     tx.new_id(),
     Private(tenant_id, Excuse { period: dates.period(), reason, answer: :approved }),
   )
+  mail_answer(edit tx, tenant_id, dates.period(), :approved)
+}
+
+fn mail_answer(edit tx: Tx, tenant_id: Str, period: Period, answer: Answer) {
+  text = "The secretary has {answer.name} time off for {period_text(period)}. Sign in to see where your plot stands."
+  outbox.mail_to(edit tx, tenant_id, "Your time off is {answer.name}", text)
 }
 
 fn check_new_period(file: CaseFile, period: Period, day: Day) {

@@ -9,6 +9,8 @@ import ./access { CaseFile }
 import ./account { name_of }
 import ./history { Notice }
 import ./ladder
+import ./letters
+import ./outbox
 import ./plot_numbers
 import ./state { State }
 import ./status { Stage, status_of }
@@ -112,6 +114,9 @@ export mutation issue(
   }
 
   db.add_entry(file.id, file.tenancy, :notice(notice))
+  if letters.letter_for(db, access.case_file(db, user, file.id)) is some(letter) {
+    outbox.mail_to(edit tx, file.tenancy.tenant_id, letter.subject, letter.paragraphs.join("\n\n"))
+  }
 }
 
 fn why_not(db: State, file: CaseFile, step: Step) -> Text {
