@@ -1,5 +1,6 @@
+import calls { ExportCall }
 import server/access_test { Customer }
-import server/scenarios { anonymous }
+import server/scenarios { TestClient, anonymous }
 import server/two_worlds
 import ../share/findings { Findings }
 import ./account { joined, signed_in }
@@ -7,15 +8,15 @@ import ./inspections
 import ./main { play }
 import ./people { invited }
 import ./plots
-import ./scenes { between, date, issuing }
+import ./scenes { asking, between, date, issuing, open_site, recording }
+import ./site_rules
 import ./time_off
 
-// This fails if a user can see or change what's another's, or use what's only for staff. It finds
-// each export by itself, so keep it when you replace the example. If the app is meant to share
-// something, list that here.
-test "each route keeps users apart" with scenarios {
-  set_time_limit(5m)
-  access_test.run(play, set_up_users, [
+// This fails if a tenant can see or change what's another's, or if anyone can use what's above
+// their role. It finds each export by itself.
+test "each route keeps tenants apart, and each role to its own work" with scenarios {
+  set_time_limit(10m)
+  access_test.run(play, set_up_tenant, [
     :shared("/_calls/account/join"),
     :shared("/_calls/reset/*"),
     :shared_reply("/_calls/site_rules/standard"),
@@ -23,45 +24,141 @@ test "each route keeps users apart" with scenarios {
   ])
 }
 
-// The test above lets a `:shared` route send anything. This one plays a scene twice, changing only
-// a secret, and fails if any route then sends an outsider something different. Copy it for each
-// thing that your app hides, such as a private title or a bid.
-test "only the secretary can tell what a tenant's email address is" with scenarios {
-  set_time_limit(5m)
-  two_worlds.run(play, worlds => {
-    (secretary, (bo, _)) = (signed_in("sec"), invited("bo"))
-    _ = worlds.secretly_either(
-      owner: secretary,
-      outsiders: [bo, anonymous()],
-      () => secretary.post_call(Server.people.invite("Ann", "ann@example.com", :tenant)),
-      () => secretary.post_call(Server.people.invite("Ann", "amy@example.com", :tenant)),
-    )
-  })
-}
+// These list what a role may use after `except`, so that a route that's added later is refused too.
+const refused_to_volunteers = """
+  /_calls/* except /_calls/account/* /_calls/reset/* /_calls/session /_calls/sign_out /_calls/live
+  /_calls/reports/* /_calls/letters/* /_calls/time_off/mine /_calls/time_off/ask
+  /_calls/time_off/cancel /_calls/site_rules/standard /_calls/site_rules/winters
+  /_calls/inspections/*
+  """
+const refused_to_officers = "{refused_to_volunteers} /_calls/warnings/*"
+
+const refused_to_tenants: List<Text> = [
+  "/_calls/inspections/*", "/_calls/warnings/*", "/_calls/people/*", "/_calls/plots/*",
+  "/_calls/time_off/inbox", "/_calls/time_off/decide", "/_calls/time_off/grant",
+  "/_calls/site_rules/set_standard", "/_calls/site_rules/add_winter",
+  "/_calls/site_rules/change_winter", "/_calls/site_rules/remove_winter",
+]
 
 // This is called for each of two tenants, on one server.
-fn set_up_users(name: Str) -> Customer {
+fn set_up_tenant(name: Str) -> Customer {
   ((tenant, tenant_id), signed_out, secretary) =
     (invited(name), joined("old-{name}"), signed_in("sec"))
   expect signed_out.post("/_calls/sign_out", "").status() == 204
+  ((volunteer, _), (officer, _)) =
+    (invited("vol-{name}", :volunteer), invited("off-{name}", :officer))
+
+  // A secretary is mailed about both tenants, so this one mustn't be named after either.
+  (leaver, leaver_id) = invited("left-{name.first_bytes(1)}", :secretary)
+
+  give_history(secretary, name, tenant_id)
+  tenant.send(Server.time_off.ask(between("2027-04-01", "2027-04-10"), "{name} is in hospital"))
+
+  // A winter is the whole site's, so it's removed again before the other tenant comes.
+  secretary.send(Server.site_rules.add_winter(between("2027-11-01", "2027-11-20")))
+  winters = secretary.send(Server.site_rules.winters())
+  secretary.send(Server.site_rules.remove_winter(calls.Seen.of(winters[0])))
+
+  Customer {
+    people: [tenant],
+    staff: [copy secretary, copy officer, copy volunteer],
+    staff_only: refused_to_tenants,
+    refused: [
+      (signed_out, "/_calls/account/me"),
+      (volunteer, refused_to_volunteers),
+      (officer, refused_to_officers),
+    ],
+    leavers: [(leaver, secretary.new_call(Server.people.set_disabled(leaver_id, true)))],
+  }
+}
+
+fn give_history(secretary: TestClient, name: Str, tenant_id: Str) {
   plot = name.first_bytes(3).upper_ascii()
   _ = secretary.send(Server.plots.add(plot))
   tenancy_id = secretary.send(Server.plots.let_to(plot, tenant_id, date("2027-01-01")))
   findings = Findings { cultivated: 40, note: "Bindweed on {name}'s plot" }
   secretary.send(Server.inspections.record(tenancy_id, date("2027-02-26"), findings))
   secretary.send(issuing(tenancy_id, "Please dig, {name}"))
-  tenant.send(Server.time_off.ask(between("2027-04-01", "2027-04-10"), "{name} is in hospital"))
-  Customer {
-    people: [tenant],
-    staff: [secretary],
-    staff_only: [
-      "/_calls/time_off/decide", "/_calls/time_off/grant", "/_calls/time_off/inbox",
-      "/_calls/warnings/*",
-      "/_calls/inspections/*",
-      "/_calls/people/*", "/_calls/plots/*", "/_calls/site_rules/set_standard",
-      "/_calls/site_rules/add_winter", "/_calls/site_rules/change_winter",
-      "/_calls/site_rules/remove_winter",
-    ],
-    refused: [(signed_out, "/_calls/account/me")],
-  }
+}
+
+// ## Secrets
+// Each of these plays a scene twice, changing only a secret, and fails if any route then sends an
+// outsider something different.
+
+test "only the secretary can tell what a tenant's email address is" with scenarios {
+  set_time_limit(5m)
+  two_worlds.run(play, worlds => {
+    secretary = signed_in("sec")
+    secretary.send(recording(open_site().ann, "2027-02-28", 10))
+    outsiders = outsiders_named(["bo", "olive"])
+    _ = worlds.secretly_either(
+      owner: secretary,
+      outsiders: outsiders,
+      () => secretary.post_call(Server.people.invite("Amy", "amy@example.com", :tenant)),
+      () => secretary.post_call(Server.people.invite("Amy", "ami@example.com", :tenant)),
+    )
+    ask_for_time(outsiders)
+  })
+}
+
+test "a neighbour or another volunteer can't tell whether a plot passed" with scenarios {
+  set_time_limit(5m)
+  two_worlds.run(play, worlds => {
+    (ann, olive) = (open_site().ann, signed_in("olive"))
+    outsiders = outsiders_named(["bo", "val"])
+    _ = worlds.secretly_either(
+      owner: olive,
+      outsiders: outsiders,
+      () => olive.post_call(recording(ann, "2027-02-28", 10)),
+      () => olive.post_call(recording(ann, "2027-02-28", 90)),
+    )
+    pry(outsiders, ann)
+  })
+}
+
+test "a neighbour or the volunteer who failed a plot can't tell that it was warned" with scenarios {
+  set_time_limit(5m)
+  two_worlds.run(play, worlds => {
+    (ann, olive) = (open_site().ann, signed_in("olive"))
+    signed_in("val").send(recording(ann, "2027-02-28", 10))
+    (call, outsiders) = (issuing(ann), outsiders_named(["bo", "val"]))
+    _ = worlds.secretly(owner: olive, outsiders: outsiders, () => olive.post_call(call))
+    pry(outsiders, ann)
+  })
+}
+
+test "even an officer can't tell why a tenant asked for time" with scenarios {
+  set_time_limit(5m)
+  two_worlds.run(play, worlds => {
+    scenes.warn(open_site().ann, "2027-03-01")
+    (ann, dates) = (signed_in("ann"), between("2027-03-02", "2027-03-09"))
+    outsiders = outsiders_named(["bo", "val", "olive"])
+    _ = worlds.secretly_either(
+      owner: ann,
+      outsiders: outsiders,
+      () => ann.post_call(Server.time_off.ask(dates, "Surgery")),
+      () => ann.post_call(Server.time_off.ask(dates, "Holiday")),
+    )
+    signed_in("sec").send(scenes.deciding(true))
+    ask_for_time(outsiders)
+  })
+}
+
+fn outsiders_named(names: [Str]) -> List<TestClient> {
+  names.map(name => signed_in(name)) + [anonymous()]
+}
+
+// The test can't make up a date that these calls would accept, so the scenes send them.
+fn pry(outsiders: [TestClient], tenancy_id: Str) {
+  send_from_each(outsiders, scenes.withdrawing(tenancy_id, "2027-02-28", 10))
+  send_from_each(outsiders, recording(tenancy_id, "2027-03-01", 50))
+  ask_for_time(outsiders)
+}
+
+fn ask_for_time(outsiders: [TestClient]) {
+  send_from_each(outsiders, asking("2027-03-02", "2027-03-09"))
+}
+
+fn send_from_each(outsiders: [TestClient], call: ExportCall<()>) {
+  for outsider in outsiders { _ = outsider.post_call(call) }
 }

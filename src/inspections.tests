@@ -1,10 +1,9 @@
 import tasks
 import test_tabs { css }
 import server/scenarios { becomes_true, wait }
-import ../share/calendar { on }
 import ./account { signed_in }
 import ./main { play }
-import ./scenes { inspect, open_site, recording, refusal, skip_to, warn }
+import ./scenes { inspect, open_site, recording, refusal, skip_to, warn, withdrawing }
 import ./plots
 
 test "an inspection's date has to be believable" with scenarios {
@@ -49,13 +48,6 @@ test "of three people who record the same plot at once, one succeeds" with scena
       expect replies.count(reply => reply.contains("already inspected")) == 2
     })
   })
-}
-
-fn withdrawing(tenancy_id: Str, day: Str, cultivated: Percent) -> calls.ExportCall<()> {
-  Server.inspections.withdraw(
-    Seen.of(Recorded { tenancy_id, made_on: on(day), cultivated }),
-    "Wrong plot",
-  )
 }
 
 test "after its first day, only an officer withdraws a failure, and not their own" with scenarios {

@@ -94,3 +94,8 @@ pub fn excuse(name: Str, first: Str, last: Str) {
   signed_in(name).send(asking(first, last))
   signed_in("sec").send(deciding(true))
 }
+
+pub fn withdrawing(tenancy_id: Str, day: Str, cultivated: Percent) -> ExportCall<()> {
+  seen = inspections.Recorded { tenancy_id, made_on: date(day).day_number(), cultivated }
+  Server.inspections.withdraw(Seen.of(seen), "Wrong plot")
+}
