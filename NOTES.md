@@ -30,7 +30,7 @@ Each role includes those before it, and anyone may also rent a plot.
 | Tenant | Only their own inspections, warnings and requests, and not those of their plot's earlier tenants. The site's pass mark, grace periods and winter breaks | Asks for time to be excused, and cancels a request that's still waiting |
 | Volunteer | Which plots are let, when each was last inspected, and what they recorded themselves today. No tenants' names or warnings | Records inspections, and withdraws their own on the day that they recorded it |
 | Officer | Every plot's history and deadline, and which days are excused, but never why | Issues the step that's due, and withdraws a mistaken inspection |
-| Secretary | Why time was asked for, and email addresses | Decides requests, sets the winter break, the pass mark and the grace periods, lets plots, and invites people |
+| Secretary | Why time was asked for, and email addresses | Decides requests, sets the winter break, the pass mark and the grace periods, lets plots, and invites and names people |
 
 ## Other rules that a user would notice
 - A day is a day in England, whatever the clock on someone's device says.

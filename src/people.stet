@@ -3,7 +3,7 @@
 //
 // Nothing here sets a password or an address, since whoever can do that can sign in as anyone, and
 // read what's private to them. People choose their own passwords, by a link that's mailed to them.
-import calls
+import calls { Edit }
 import fields
 import server/backend { After, Staff, Tx }
 import server/members
@@ -29,7 +29,7 @@ pub fn add_first_secretary() {
 
 pub data Person {
   key id: Text,
-  name: Text,
+  name: UserName,
   email: Text,
   role: Role,
   is_invited: Bool,
@@ -42,7 +42,7 @@ pub Person is fields.Fields
 export query list(staff: Staff) -> List<Person> {
   database.members().list().items.map(member => Person {
     id: member.id,
-    name: account.name_of(database.state(), member.id),
+    name: database.state().names.get(member.id) else panic("every account is given a name"),
     email: member.name,
     role: roles.with_rank(member.role),
     is_invited: member.invited,
@@ -77,6 +77,13 @@ export mutation withdraw(staff: Staff, edit db: State, edit tx: Tx, id: Text) {
 
   members.withdraw_invitation(edit tx, id, members.as_staff(staff), database)
   if db.tenancies.count_by(it => it.tenant, id) == 0 { db.names.remove(id) }
+}
+
+// People don't set their own names, since the secretary goes by the name on a request.
+export mutation rename(_: Staff, edit db: State, id: Text, change: Edit<UserName>) -> UserName {
+  name = change.over(db.names.get(id) else fail calls.not_found("That person has no account."))
+  db.names.put(id, name)
+  name
 }
 
 export mutation set_role(staff: Staff, edit _db: State, edit tx: Tx, id: Text, role: Role) {

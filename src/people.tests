@@ -59,3 +59,16 @@ test "a secretary can disable another, even the first, but not themselves" with 
     expect ann.send(Server.people.set_disabled(ann_id, true)) fails e and e.kind is :forbidden
   })
 }
+
+test "the first secretary gives themselves their real name" with scenarios, test_tabs {
+  play(() => {
+    secretary = signed_in("sec")
+    office = secretary.open_tab("/people")
+    office.click("Change sec@example.com")
+    expect not office.is_visible("Disable their account")
+    office.click("Change their name")
+    office.type("Their name", "Sheila Marsh")
+    office.click("Save")
+    expect secretary.send(Server.account.me()).name == "Sheila Marsh"
+  })
+}

@@ -1,4 +1,5 @@
 // The secretary's list of accounts.
+import editing { Draft }
 import icons { Icon }
 import extra/data_table { DataTable }
 import widgets/dialog
@@ -25,6 +26,7 @@ view PeopleScreen() at "/people" in Shell {
   ]
   live table = data_table.table(@everyone, person => person.id, @columns, default_sort: "name")
   var is_inviting = false
+  var renaming_id: Text? = none
 
   <title>"People"</title>
   <header>
@@ -37,12 +39,15 @@ view PeopleScreen() at "/people" in Shell {
     view cell(person, field) {
       match field {
         "role" => <RoleCell person={person}/>
-        "actions" => if person.may_change { <PersonMenu person={person}/> }
+        "actions" => <PersonMenu person={person} on.rename={@renaming_id = person.id}/>
         else => "{@table.cell_text(person, field)}"
       }
     }
   </DataTable>
   if @is_inviting { <InviteDialog on.close={@is_inviting = false}/> }
+  for person in @everyone if @renaming_id == person.id {
+    <RenameDialog person={person} on.close={@renaming_id = none}/>
+  }
 }
 
 view RoleCell(person: Person) {
@@ -51,35 +56,63 @@ view RoleCell(person: Person) {
   if person.is_disabled { <span class="badge danger">"Disabled"</span> }
 }
 
-view PersonMenu(person: Person) {
+view PersonMenu(person: Person, on.rename) {
   <menus.Menu class="ghost icon" aria-label="Change {person.email}">
     view label() { <Icon name={icons.ellipsis}/> }
-    for role in Role.all {
-      <menus.RadioItem
-        checked={role == person.role}
-        on.click={await Server.people.set_role(person.id, role)}
-      >
-        {title_of(role)}
-      </menus.RadioItem>
-    }
-    <hr/>
-    <menus.MenuItem on.click={await Server.people.set_disabled(person.id, not person.is_disabled)}>
-      if person.is_disabled { "Enable their account" } else { "Disable their account" }
-    </menus.MenuItem>
-    if person.is_invited {
-      <menus.MenuItem
-        on.click={
-          await Server.people.invite(person.name, person.email, person.role)
-          toasts.show("A new invitation is on its way.")
-        }
-      >
-        "Invite them again"
-      </menus.MenuItem>
-      <menus.MenuItem on.click={await Server.people.withdraw(person.id)}>
-        "Withdraw the invitation"
-      </menus.MenuItem>
-    }
+    <menus.MenuItem on.click={on.rename()}>"Change their name"</menus.MenuItem>
+    if person.may_change { <AccountItems person={person}/> }
   </menus.Menu>
+}
+
+view AccountItems(person: Person) {
+  <hr/>
+  for role in Role.all {
+    <menus.RadioItem
+      checked={role == person.role}
+      on.click={await Server.people.set_role(person.id, role)}
+    >
+      {title_of(role)}
+    </menus.RadioItem>
+  }
+  <hr/>
+  <menus.MenuItem on.click={await Server.people.set_disabled(person.id, not person.is_disabled)}>
+    if person.is_disabled { "Enable their account" } else { "Disable their account" }
+  </menus.MenuItem>
+  if person.is_invited {
+    <menus.MenuItem
+      on.click={
+        await Server.people.invite(person.name, person.email, person.role)
+        toasts.show("A new invitation is on its way.")
+      }
+    >
+      "Invite them again"
+    </menus.MenuItem>
+    <menus.MenuItem on.click={await Server.people.withdraw(person.id)}>
+      "Withdraw the invitation"
+    </menus.MenuItem>
+  }
+}
+
+view RenameDialog(person: Person, on.close) {
+  var draft = Draft.of(person.name)
+
+  <dialog.Dialog aria-label="Renaming" on.close={on.close()}>
+    <form
+      edits={edit @draft}
+      key={person.id}
+      on.submit={
+        await Server.people.rename(person.id, form)
+        on.close()
+      }
+    >
+      <h2>{person.email}</h2>
+      <Field label="Their name" value={edit @draft} required/>
+      <footer>
+        <button type="button" on.click={on.close()}>"Cancel"</button>
+        <button class="primary">"Save"</button>
+      </footer>
+    </form>
+  </dialog.Dialog>
 }
 
 view InviteDialog(on.close) {
