@@ -11,6 +11,7 @@
   --font-heading: "Iowan Old Style", "Palatino Linotype", Charter, Georgia, serif;
 }
 
+.flow section { border-top-color: var(--scrub) }
 .short-form { max-width: 28rem }
 .account-link { display: flex; align-items: center; gap: .5rem; color: inherit; text-decoration: none }
 
@@ -26,6 +27,7 @@ fieldset[name=code] { display: contents }
 q { font-style: italic }
 q, .written { white-space: pre-line; overflow-wrap: anywhere }
 .decisions { display: grid; grid-template-columns: repeat(auto-fill, minmax(min(100%, 24rem), 1fr)); gap: 1rem; align-items: start }
+dialog p > b { white-space: nowrap }
 .prose { max-width: 46rem }
 .frost { color: var(--frost) }
 
@@ -39,17 +41,28 @@ q, .written { white-space: pre-line; overflow-wrap: anywhere }
 .step-cards { --column-width: 14rem; --gap: 1rem; padding: 0; list-style: none; align-items: stretch }
 .step-cards > li { display: grid; gap: .5rem; border-top: 4px solid var(--step) }
 
-nav > a:has(.count) { position: relative }
-
 .count {
-  position: absolute;
-  inset: 0 0 auto auto;
   min-width: 1rem;
   border-radius: 1rem;
   background: var(--primary);
   color: var(--primary-foreground);
   font: 700 .7rem/1rem var(--font-sans);
   text-align: center;
+}
+
+/* On a phone, the count sits by its icon, and the board's figures take two short rows. */
+@media (width < 48rem) {
+  nav > a:has(.count) { position: relative }
+  .count { position: absolute; inset: 0 auto auto 62% }
+  .stats { grid-template-columns: repeat(3, 1fr); gap: .75rem }
+  .stats dt { font-size: .8rem }
+}
+
+/* On a tablet, the secretary's seven links only fit without their icons. */
+@media (48rem < width < 68rem) {
+  .shell > header { flex-wrap: wrap }
+  .shell > header nav svg { display: none }
+  .stats { grid-template-columns: repeat(5, 1fr); gap: .75rem }
 }
 
 @media print { .shell > header .row { display: none } }

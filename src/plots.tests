@@ -15,6 +15,8 @@ test "the secretary adds plots, each of them once" with scenarios, test_tabs {
 
     expect tab.is_visible("Added 1 plot.")
     expect tab.texts(css(".plot-number")) == ["2A", "9", "10", "11"]
+    tab.click("Plot")
+    expect tab.texts(css(".plot-number")) == ["2A", "9", "10", "11"]
     tab.type("Plot numbers", "by the gate")
     tab.click("Add plots")
     expect tab.is_visible("Enter up to 500 plot numbers, such as 1-40, 41A, 41B.")

@@ -42,6 +42,7 @@ pub data Report {
   ended_on: Day?,
   today: Day,
   pass_mark: Percent,
+  cultivated: Percent?,  // at the latest inspection
   status: Status,
   calendar: Calendar,
   events: List<Event>,
@@ -67,6 +68,7 @@ fn report(db: State, user: User, file: CaseFile, day: Day) -> Report {
     ended_on: file.tenancy.ended_on,
     today: day,
     pass_mark: db.policy.pass_mark,
+    cultivated: history.latest_inspection(file.history)?.findings.cultivated,
     status: status_of(file, day),
     calendar: file.calendar,
     events: events_in(db, user, file, day),

@@ -29,6 +29,8 @@ test "a tenant is told where they stand at each stage" with scenarios, test_tabs
     expect headline("ann") == "This is now for the committee"
     inspect(ann, "2027-06-02", 75)
     expect headline("ann") == "In good order"
+    tab = signed_in("ann").open_tab("/")
+    expect tab.is_visible("75% at the last inspection") and tab.count(css(".planted")) == 15
   })
 }
 

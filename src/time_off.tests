@@ -140,7 +140,7 @@ test "a tenant asks for time, and sees their deadline move when the secretary ag
     office.type("Reply (optional)", "Congratulations!")
     office.click("Approve")
     expect office.texts(css("tbody tr > *"))
-      == ["ann", "10 Mar 2027 to 19 Mar 2027", "New baby", "Excused"]
+      == ["ann", "New baby", "Excused", "10 Mar 2027 to 19 Mar 2027"]
     expect office.count(css("nav .count")) == 0
 
     expect becomes_true(15s, () => tab.is_visible("Excused") and tab.is_visible("Congratulations!"))

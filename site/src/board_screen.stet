@@ -42,7 +42,7 @@ view BoardScreen(edit show: Shelf = :all_let) at "/notices" in Shell {
   <dl class="stats">
     for stage in counted_stages {
       <div>
-        <dt>{badges.stage_title(stage)}</dt>
+        <dt><StageBadge stage={stage}/></dt>
         <dd>"{@board.rows.count(row => row.stage == stage)}"</dd>
       </div>
     }
@@ -87,7 +87,7 @@ view BoardTable(rows: List<BoardRow>) {
 
   live columns = [
     data_table.column("plot", "Plot"),
-    data_table.column("tenant", "Tenant"),
+    data_table.column("tenant", "Tenant", cell_class: "wrap"),
     data_table.column("stage", "Status", options: @stages, cell_class: "card-top"),
     data_table.column("warning", "Warning"),
     data_table.column("deadline", "Deadline", searchable: false),

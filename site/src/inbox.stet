@@ -69,9 +69,9 @@ fn describe(outlook: Outlook) -> Text {
 view DecidedTable(requests: List<Request>) {
   live columns = [
     data_table.column("tenant", "Tenant"),
-    data_table.column("period.first", "Days", searchable: false),
     data_table.column("reason", "Reason", cell_class: "wrap"),
     data_table.column("answer", "Answer", cell_class: "card-top"),
+    data_table.column("period.first", "Days", searchable: false),
   ]
   live table = data_table.table(requests, request => request.id, @columns)
 

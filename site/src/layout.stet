@@ -48,37 +48,31 @@ pub view Shell(children: view()) in Layout {
 view Navigation(me: account.Me) {
   live section = Text(router.segments().first() else "")
 
+  fn current(name: Str) -> Literal? {
+    if @section == name { "page" } else { none }
+  }
+
   <nav>
-    <a href="/" aria-current={if @section == "" { "page" }}>
-      <Icon name={icons.carrot}/>"My plot"
-    </a>
-    <a href="/time-off" aria-current={if @section == "time-off" { "page" }}>
+    <a href="/" aria-current={current("")}><Icon name={icons.carrot}/>"My plot"</a>
+    <a href="/time-off" aria-current={current("time-off")}>
       <Icon name={icons.calendar_off}/>"Time off"
       if me.requests_to_decide > 0 {
         <span class="count" title="Requests to decide">"{me.requests_to_decide}"</span>
       }
     </a>
     if me.duties.has(:inspect) {
-      <a href="/inspect" aria-current={if @section == "inspect" { "page" }}>
+      <a href="/inspect" aria-current={current("inspect")}>
         <Icon name={icons.clipboard_check}/>"Inspect"
       </a>
     }
     if me.duties.has(:warn) {
-      <a href="/notices" aria-current={if @section == "notices" { "page" }}>
-        <Icon name={icons.mail_warning}/>"Notices"
-      </a>
+      <a href="/notices" aria-current={current("notices")}><Icon name={icons.mail}/>"Notices"</a>
     }
     if me.duties.has(:run_site) {
-      <a href="/plots" aria-current={if @section == "plots" { "page" }}>
-        <Icon name={icons.fence}/>"Plots"
-      </a>
-      <a href="/people" aria-current={if @section == "people" { "page" }}>
-        <Icon name={icons.users}/>"People"
-      </a>
+      <a href="/plots" aria-current={current("plots")}><Icon name={icons.fence}/>"Plots"</a>
+      <a href="/people" aria-current={current("people")}><Icon name={icons.users}/>"People"</a>
     }
-    <a href="/rules" aria-current={if @section == "rules" { "page" }}>
-      <Icon name={icons.scale}/>"Rules"
-    </a>
+    <a href="/rules" aria-current={current("rules")}><Icon name={icons.scale}/>"Rules"</a>
   </nav>
 }
 

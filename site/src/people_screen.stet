@@ -51,9 +51,11 @@ view PeopleScreen() at "/people" in Shell {
 }
 
 view RoleCell(person: Person) {
-  "{title_of(person.role)} "
-  if person.is_invited { <span class="badge">"Invited"</span> }
-  if person.is_disabled { <span class="badge danger">"Disabled"</span> }
+  <div class="row">
+    <span>{title_of(person.role)}</span>
+    if person.is_invited { <span class="badge">"Invited"</span> }
+    if person.is_disabled { <span class="badge danger">"Disabled"</span> }
+  </div>
 }
 
 view PersonMenu(person: Person, on.rename) {

@@ -3,6 +3,7 @@ import ../../share/dates { long_date }
 import ../../share/steps { Step }
 import ../../src/reports { Report }
 import ../../src/status { Status }
+import ./beds { Beds }
 import ./grace_calendar { GraceCalendar }
 import ./timeline { Timeline }
 
@@ -17,7 +18,13 @@ pub view PlotReport(report: Report) {
         <p><a href="/notices/{report.tenancy_id}/letter">"Read or print the letter"</a></p>
       }
     </div>
-    if @step is some(reached) { <Ladder reached={reached}/> }
+    if @step is some(reached) {
+      <Ladder reached={reached}/>
+    } else if report.cultivated is some(percent) {
+      <figure>
+        <Beds cultivated={percent}/><figcaption>"{percent}% at the last inspection"</figcaption>
+      </figure>
+    }
   </div>
   <div class="columns details">
     if report.status.warning is some(warning) {
