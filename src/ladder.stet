@@ -45,6 +45,13 @@ pub fn Standing.after(self, entry: Entry, calendar: Calendar) -> Standing {
     result.warning == notice and result.due() is none
   }
 
+  // Nothing else changes the warning, apart from a pass, which clears it.
+  claim if is_pass(entry) {
+    result == Standing {}
+  } else {
+    issues(entry, @due()) or result.warning == @warning
+  }
+
   // A failure always counts once the time is up, so no plot is stuck on one step.
   claim if entry is :inspection(inspection) and are_fair_grounds(inspection, @warning, calendar) {
     result.grounds == inspection and result.warning == @warning

@@ -91,6 +91,19 @@ pub fn State.history(self, tenancy_id: Str, tenant: Reader) -> List<Entry> {
 }
 
 pub fn State.calendar(self, tenant: Reader) -> Calendar {
+  // The rules and the mutations both call this, so only these claims would notice a missing period.
+  claim every id: Text {
+    if @winters.row(id) is some(winter) { result.winters.has(winter) }
+  }
+
+  claim every id: Text {
+    if @excuses.row(id) is some(row)
+        and row.read(tenant) is some(excuse)
+        and excuse.answer is :approved {
+      result.excused.has(excuse.period)
+    }
+  }
+
   Calendar { winters: @winters.all().values(), excused: @periods_asked_by(tenant, :approved) }
 }
 
