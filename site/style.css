@@ -51,17 +51,18 @@ dialog p > b { white-space: nowrap }
 }
 
 /* On a phone, the count sits by its icon, and the board's figures take two short rows. */
-@media (width < 48rem) {
+@media (width <= 48rem) {
   nav > a:has(.count) { position: relative }
   .count { position: absolute; inset: 0 auto auto 62% }
   .stats { grid-template-columns: repeat(3, 1fr); gap: .75rem }
   .stats dt { font-size: .8rem }
 }
 
-/* On a tablet, the secretary's seven links only fit without their icons. */
+/* On a tablet, the secretary's seven links only fit without their icons and the app's name. */
 @media (48rem < width < 68rem) {
-  .shell > header { flex-wrap: wrap }
-  .shell > header nav svg { display: none }
+  .shell > header nav svg, .brand-name { display: none }
+  .shell :is(th, td) { font-size: .85rem }
+  .shell > main { padding-inline: 1rem }
   .stats { grid-template-columns: repeat(5, 1fr); gap: .75rem }
 }
 

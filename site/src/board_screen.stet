@@ -91,7 +91,7 @@ view BoardTable(rows: List<BoardRow>) {
     data_table.column("stage", "Status", options: @stages, cell_class: "card-top"),
     data_table.column("warning", "Warning"),
     data_table.column("deadline", "Deadline", searchable: false),
-    data_table.column("inspected_on", "Last inspected", searchable: false),
+    data_table.column("inspected_on", "Inspected", searchable: false),
     data_table.column("cultivated", "Cultivated", searchable: false),
   ]
   live table = data_table.table(rows, row => row.tenancy_id, @columns)

@@ -30,7 +30,9 @@ pub view Shell(children: view()) in Layout {
 
   <div class="shell">
     <header>
-      <a class="brand" href="/"><Icon name={icons.sprout}/>"Allotments"</a>
+      <a class="brand" href="/" aria-label="Allotments">
+        <Icon name={icons.sprout}/><span class="brand-name">"Allotments"</span>
+      </a>
       <Navigation me={@me}/>
       <div class="row">
         <a class="account-link" href="/account" aria-label="Your account">

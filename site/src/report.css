@@ -10,7 +10,7 @@
 
 .standing.in_good_order { --step: var(--success-mark) }
 .standing > div { flex: 3 1 22rem }
-.standing > figure { flex: 1 1 18rem; margin: 0 }
+.standing > figure { flex: 1 1 18rem; display: grid; gap: .5rem; margin: 0 }
 .standing h2 { margin-bottom: .5rem; font: 700 1.9rem/1.15 var(--font-heading) }
 
 .ladder { flex: 2 1 18rem; display: flex; gap: .35rem; margin: 0; padding: 0; list-style: none }
