@@ -68,9 +68,13 @@ pub fn Standing.after(self, entry: Entry, calendar: Calendar) -> Standing {
 pub fn standing(history: [Entry], calendar: Calendar) -> Standing {
   claim is_fair(result, history, history.size, calendar)
 
+  // Holding nothing against anyone would be fair too, so this says that every entry has its effect.
+  claim result == by_the_book(history, history.size, calendar)
+
   var standing = Standing {}
   for done, entry in history {
     invariant is_fair(standing, history, done, calendar)
+    invariant standing == by_the_book(history, done, calendar)
 
     standing = standing.after(entry, calendar)
   }
@@ -97,6 +101,23 @@ spec fn is_fair(standing: Standing, history: [Entry], end: Int, calendar: Calend
         }
       }
     })
+}
+
+// Where the first `end` entries leave a tenancy.
+spec fn by_the_book(history: [Entry], end: Int, calendar: Calendar) -> Standing {
+  require 0 <= end <= history.size
+  decreases end
+
+  if end == 0 { return Standing {} }
+  (so_far, entry) = (by_the_book(history, end - 1, calendar), history[end - 1])
+  match entry {
+    :notice(notice) if so_far.due() == notice.step => Standing { warning: notice }
+    :inspection(found) if are_fair_grounds(found, so_far.warning, calendar) => Standing {
+      ..so_far,
+      grounds: found,
+    }
+    else => if is_pass(entry) { Standing {} } else { so_far }
+  }
 }
 
 // The plot failed, and by then the tenant had had every growing day that their warning gave them.
