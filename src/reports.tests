@@ -63,6 +63,8 @@ test "what a volunteer and an officer write reaches the tenant, without the volu
       == ["8 March 2027", "1 March 2027, by olive", "1 March 2027"]
     expect tab.texts(css("q")) == ["Can we help?", "Lovely leeks."]
     expect tab.is_visible("To work on: weeds going to seed, paths not clear.")
+    expect tab.is_visible("It gave 14 growing days to put things right.")
+    expect tab.has_text(css(".advice"), "needs to be at least 75% cultivated")
     expect tab.texts(css(".ladder .reached")) == ["Friendly word"]
     expect scenarios.holds(tab.attribute(css(".within_grace .grown"), "style"), "60%")
     expect scenarios.holds(tab.attribute(css(".within_grace .mark"), "style"), "75%")
@@ -104,6 +106,7 @@ test "a tenant's calendar shows which days counted, across a winter" with scenar
 
     tab = signed_in("ann").open_tab("/")
     expect tab.is_visible("The deadline is 10 March 2028")
+    expect tab.has_text(css("main"), "The friendly word of 22 October 2027 gave 14 growing days")
     expect tab.texts(css(".tally dd")) == ["14", "121", "5"]
     expect tab.texts(css(".month h3")) == ["October 2027", "March 2028"]
       and tab.count(css(".paused")) == 4
@@ -127,5 +130,26 @@ test "the days that are left include today, and stand still while they're excuse
       skip_to("2027-03-{day.zero_pad(2)}")
       expect signed_in("ann").send(Server.reports.mine())[0].status.warning?.days_left == left
     }
+  })
+}
+
+test "a tenant sees each plot that they rent, and a link to one that they gave up"
+    with scenarios, test_tabs {
+  play(() => {
+    (_, secretary, (cy, cy_id)) = (open_site(), signed_in("sec"), invited("cy"))
+    _ = secretary.send(Server.plots.add("6, 7"))
+    ids = ["5", "6", "7"].map(
+      plot => secretary.send(Server.plots.let_to(plot, cy_id, date("2020-05-01")))
+    )
+    secretary.send(Server.plots.end_tenancy(ids[2]))
+    warn(ids[0], "2027-03-01")
+    warn(ids[1], "2027-03-02")
+    excuse("cy", "2027-03-10", "2027-03-12")
+    expect headline("cy") == "The deadline is 18 March 2027 / The deadline is 19 March 2027"
+
+    tab = cy.open_tab("/")
+    expect tab.texts(css("hgroup p"))[0] == "Yours since 1 May 2020"
+    tab.click("Plot 7, yours until 1 March 2027")
+    expect tab.is_visible("This tenancy has ended")
   })
 }

@@ -174,3 +174,17 @@ test "the slower of two officers is told who got there first" with scenarios, te
     )
   })
 }
+
+test "before issuing, an officer is shown the grounds, and a deadline that skips days off"
+    with scenarios, test_tabs {
+  play(() => {
+    inspect(open_site().ann, "2027-03-01", 35)
+    scenes.excuse("ann", "2027-03-10", "2027-03-14")
+    skip_to("2027-03-03")
+    tab = signed_in("olive").open_tab("/notices")
+    tab.click("Issue friendly word for plot 1")
+    expect tab.texts(css("dialog p")) == [
+      "It was 35% cultivated on 1 March 2027. ann will have 14 growing days, until 22 March 2027.",
+    ]
+  })
+}
