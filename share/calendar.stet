@@ -89,6 +89,11 @@ pub spec fn Calendar.growing_between(self, after: Int, before: Int) -> Int {
   @growing_between(after, before - 1) + (if @is_growing(before - 1) { 1 } else { 0 })
 }
 
+// Whether `day` is the growing day that completes a grace period.
+pub spec fn Calendar.is_deadline(self, day: Int, issued_on: Int, grace: Int) -> Bool {
+  @is_growing(day) and @growing_between(issued_on, day + 1) == grace
+}
+
 // However many more days are excused or made winter, a deadline never comes sooner.
 pub proof fn time_off_never_hurts(was: Calendar, now: Calendar, issued_on: Day, grace: GraceDays) {
   require every day: Int {

@@ -82,6 +82,22 @@ pub fn standing(history: [Entry], calendar: Calendar) -> Standing {
   standing
 }
 
+// Returns the failure that led to the warning that's in force.
+pub fn cause_of_warning(history: [Entry], calendar: Calendar) -> Inspection? {
+  claim (result is none) == (by_the_book(history, history.size, calendar).warning is none)
+
+  var so_far = Standing {}, cause: Inspection? = none
+  for done, entry in history {
+    invariant so_far == by_the_book(history, done, calendar)
+    invariant so_far.warning is none or cause is not none
+
+    if so_far.effect_of(entry, calendar) is :warns { cause = so_far.grounds }
+    so_far = so_far.after(entry, calendar)
+  }
+
+  if so_far.warning is none { none } else { cause }
+}
+
 // ## What a tenant can rely on
 
 // Whatever is held against a tenant is in their history, and they haven't passed since. And the

@@ -7,6 +7,7 @@ import ./access { CaseFile }
 import ./account { name_of }
 import ./ladder
 import ./state { State }
+import ../share/calendar { Day }
 
 pub data Letter { subject: Text, date: Text, paragraphs: List<Text> }
 
@@ -22,10 +23,22 @@ export query current(user: User, db: State, id: Text) -> Letter {
 }
 
 pub fn letter_for(db: State, file: CaseFile) -> Letter? {
+  // The date that a letter gives is the deadline of the warning that's in force.
+  claim if result is some(letter) {
+    file.standing().warning is some(warning) and any day: Day {
+      file.calendar.is_deadline(day, warning.issued_on, warning.grace)
+        and letter.paragraphs.any(
+          it => it.starts_with("Please put this right by {long_date(day)}.")
+        )
+    }
+  }
+
+  // Every warning has one, or `warnings.issue` would mail nothing.
+  claim (result is none) == (file.tenancy.ended_on is not none or file.standing().warning is none)
+
   if file.tenancy.ended_on is not none { return none }
   notice = try file.standing().warning
-  position = try file.history.find_last_where(entry => entry == :notice(notice))
-  failure = try ladder.standing(file.history[..position], file.calendar).grounds
+  failure = try ladder.cause_of_warning(file.history, file.calendar)
   deadline = file.calendar.deadline(notice.issued_on, notice.grace)
   grace = notice.grace.with_noun("growing day", "growing days")
 

@@ -1,8 +1,12 @@
+import calls { Edit }
 import test_tabs { css }
-import server/scenarios
+import server/scenarios { checkpoint, last_as_reply, wait }
+import ../share/policy { Policy }
 import ./account { signed_in }
 import ./main { play }
-import ./scenes { inspect, issuing, open_site, skip_to, warn }
+import ./plots
+import ./scenes { between, excuse, inspect, issuing, open_site, refusal, skip_to, warn }
+import ./site_rules
 
 test "a letter gives the inspection that led to it, and not a later one" with scenarios, test_tabs {
   play(() => {
@@ -27,5 +31,99 @@ test "a letter gives the inspection that led to it, and not a later one" with sc
     inspect(ann, "2027-05-02", 80)
     tab.reload()
     expect tab.is_visible("This plot has no warning now.")
+  })
+}
+
+fn anns_letter(tenancy_id: Str) -> Letter {
+  signed_in("ann").send(Server.letters.current(tenancy_id))
+}
+
+// Each step has a grace period of its own here. The first skips excused days, the second a winter,
+// and the third both.
+test "each step's letter and email give its deadline, and what follows if it's missed"
+    with scenarios {
+  play(() => {
+    (ann, secretary) = (open_site().ann, signed_in("sec"))
+    policy = Policy {
+      pass_mark: 60,
+      friendly_word_days: 1,
+      first_notice_days: 10,
+      final_notice_days: 20,
+    }
+
+    _ = secretary.send(Server.site_rules.set_standard(Edit.of(Policy {}, policy)))
+    secretary.send(Server.site_rules.add_winter(between("2027-03-10", "2027-03-14")))
+    secretary.send(Server.site_rules.add_winter(between("2027-11-01", "2028-02-29")))
+    excuse("ann", "2027-03-02", "2027-03-04")
+    excuse("ann", "2027-10-25", "2027-10-26")
+    signed_in("ann").send(scenes.asking("2027-03-16", "2027-03-17"))  // Nobody answers this one.
+
+    for (day, date, title, deadline, grace, what_follows) in [
+      (
+        "2027-03-01",
+        "1 March 2027",
+        "Friendly word",
+        "5 March 2027",
+        "1 growing day",
+        "the next step is a first notice",
+      ),
+      (
+        "2027-03-06",
+        "6 March 2027",
+        "First notice",
+        "21 March 2027",
+        "10 growing days",
+        "the next step is a final notice",
+      ),
+      (
+        "2027-10-20",
+        "20 October 2027",
+        "Final notice",
+        "11 March 2028",
+        "20 growing days",
+        "the committee will consider ending your tenancy",
+      ),
+    ] {
+      wait(1m)
+      since = checkpoint()
+      warn(ann, day)
+      paragraphs: List<Text> = [
+        "Dear ann,",
+        "When we looked at plot 1 on {date}, 40% of it was cultivated. The pass mark was 60%.",
+        "Please put this right by {deadline}. That gives you {grace}, since winter and excused days don't count. If the plot falls short after that date, {what_follows}. One pass clears this warning.",
+        "If illness or anything else is keeping you from your plot, please ask the secretary to excuse that time.",
+        "olive, for the committee",
+      ]
+      expect anns_letter(ann) == Letter { subject: "{title} about plot 1", date, paragraphs }
+
+      wait(1m)
+      expect since.outgoing_calls("MAIL").size == 1
+      mail = last_as_reply(since.outgoing_calls("MAIL ann@example.com"))
+      expect mail.header("subject") == "{title} about plot 1"
+      expect mail.body.lines().filter(line => not line.is_blank()).join("|")
+        == "{paragraphs.join("|")}|https://app.example"
+    }
+  })
+}
+
+test "a letter follows time that's excused afterwards, and not a new standard" with scenarios {
+  play(() => {
+    ann = open_site().ann
+    for day in ["2027-03-01", "2027-03-16"] { warn(ann, day) }
+    as_issued = anns_letter(ann)
+    stricter = Policy { pass_mark: 90, first_notice_days: 1 }
+    _ = signed_in("sec").send(Server.site_rules.set_standard(Edit.of(Policy {}, stricter)))
+    expect anns_letter(ann) == as_issued
+
+    excuse("ann", "2027-04-01", "2027-04-10")
+    expect anns_letter(ann).paragraphs[2].starts_with("Please put this right by 23 April 2027.")
+
+    // These days set the first notice aside.
+    excuse("ann", "2027-03-02", "2027-03-06")
+    expect anns_letter(ann).subject == "Friendly word about plot 1"
+    expect anns_letter(ann).paragraphs[2].starts_with("Please put this right by 20 March 2027.")
+
+    signed_in("sec").send(Server.plots.end_tenancy(ann))
+    expect refusal(signed_in("ann"), Server.letters.current(ann)) == "This plot has no warning now."
   })
 }

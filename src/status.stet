@@ -37,9 +37,7 @@ pub fn status_of(file: CaseFile, today: Day) -> Status {
 }
 
 pub fn warning_of(notice: Notice, calendar: Calendar, today: Day) -> Warning {
-  // The deadline that's shown is the growing day that completes the grace period.
-  claim calendar.is_growing(result.deadline)
-    and calendar.growing_between(notice.issued_on, result.deadline + 1) == notice.grace
+  claim calendar.is_deadline(result.deadline, notice.issued_on, notice.grace)
 
   Notice { step, issued_on, grace, .. } = notice
   deadline = calendar.deadline(issued_on, grace)
