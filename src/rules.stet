@@ -28,12 +28,21 @@ pub State is saved_state.Stored {
     kept_winter = tx.keeps_rule("a winter day that has begun is never taken back", is_winter_kept)
     proved require kept_winter
 
-    // The mutations leave this rule to refuse the change, so it has a message and no proof.
-    are_deadlines_kept = winters.all_old_rows(before.winters, _ => false)
-      or before.current_tenancy_ids().all(id => {
-        tenancy = before.tenancies.get(id) else return true
-        keeps_deadline(before, after, id, private_rows.read_as(tenancy.tenant_id))
-      })
+    // The mutations leave this rule to refuse the change, so it has a message. What's proved is
+    // that it leaves out no tenancy.
+    is_winter_only_added = winters.all_old_rows(before.winters, _ => false)
+    are_deadlines_kept = is_winter_only_added or before.current_tenancy_ids().all(id => {
+      tenancy = before.tenancies.get(id) else return true
+      keeps_deadline(before, after, id, private_rows.read_as(tenancy.tenant_id))
+    })
+
+    proved require if are_deadlines_kept and not is_winter_only_added {
+      every id: Text {
+        if before.tenancies.row(id) is some(tenancy) and tenancy.ended_on is none {
+          keeps_deadline(before, after, id, private_rows.read_as(tenancy.tenant_id))
+        }
+      }
+    }
 
     tx.guard_rule(
       "a change to the winter break never brings a deadline forward",

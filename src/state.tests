@@ -40,7 +40,10 @@ fn notice_of(step: Step, issued_on: Day = 100) -> Notice {
 
 // Returns whether the rules let `user_id` make this edit.
 fn is_allowed(user_id: Str, role: Role, make_edit: fn(edit State)) -> Bool {
-  before = sample_state()
+  is_allowed_in(sample_state(), user_id, role, make_edit)
+}
+
+fn is_allowed_in(before: State, user_id: Str, role: Role, make_edit: fn(edit State)) -> Bool {
   var after = copy before
   var tx = saved_state.fake_tx(user_id, Moment.epoch() + 24h * 100, role.rank())
   make_edit(edit after)
@@ -68,6 +71,34 @@ test "a winter day that has begun is never taken back" {
   shorter = each(Period { first: 91, last: 110 }, Period { first: 90, last: 99 })
   expect not is_allowed("sec", :secretary, db => db.winters.put("w", shorter))
   expect not is_allowed("sec", :secretary, db => db.winters.remove("w"))
+}
+
+// Whoever is warned has one growing day before their excused time, and two after the break.
+test "a change to the winter break brings nobody's deadline forward, whichever plot is theirs" {
+  var before = State {}
+  before.winters.put("w", Period { first: 113, last: 130 })
+  for tenant_id in ["ann", "bo", "cy"] {
+    before.tenancies.put(tenant_id, Tenancy { plot: tenant_id, tenant_id, started_on: 1 })
+  }
+
+  warned = each("ann", "bo", "cy")
+  add(edit before, warned, :inspection(inspection_on(99, 10)))
+  add(edit before, warned, :notice(Notice { ..notice_of(:friendly_word, 99), grace: 3 }))
+  away = Excuse { period: Period { first: 101, last: 112 }, reason: "Ill", answer: :approved }
+  before.excuses.put("away", Private(warned, away))
+
+  for (first, last, is_fair) in [
+    (113, 129, false), (114, 130, false), (115, 140, false), (113, 131, true), (114, 131, true),
+  ] {
+    expect is_allowed_in(before, "sec", :secretary, db => db.winters.put("w", Period {
+      first,
+      last,
+    })) == is_fair
+  }
+
+  expect not is_allowed_in(before, "sec", :secretary, db => db.winters.remove("w"))
+  _ = before.tenancies.update(warned, tenancy => { tenancy.ended_on = 100 })
+  expect is_allowed_in(before, "sec", :secretary, db => db.winters.remove("w"))
 }
 
 fn may_issue(tenant_id: Str, notice: Notice, role: Role = :officer) -> Bool {
