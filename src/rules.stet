@@ -33,13 +33,13 @@ pub State is saved_state.Stored {
     is_winter_only_added = winters.all_old_rows(before.winters, _ => false)
     are_deadlines_kept = is_winter_only_added or before.current_tenancy_ids().all(id => {
       tenancy = before.tenancies.get(id) else return true
-      keeps_deadline(before, after, id, private_rows.read_as(tenancy.tenant_id))
+      keeps_deadline(before, after, id, private_rows.read_as(tenancy.tenant_id), today(tx.now))
     })
 
     proved require if are_deadlines_kept and not is_winter_only_added {
       every id: Text {
         if before.tenancies.row(id) is some(tenancy) and tenancy.ended_on is none {
-          keeps_deadline(before, after, id, private_rows.read_as(tenancy.tenant_id))
+          keeps_deadline(before, after, id, private_rows.read_as(tenancy.tenant_id), today(tx.now))
         }
       }
     }
@@ -132,9 +132,26 @@ fn is_proper_withdrawal(tx: Tx, original: Inspection, marked: Inspection) -> Boo
     and original == Inspection { ..marked, withdrawal: none }
 }
 
-fn keeps_deadline(before: State, after: State, tenancy_id: Str, tenant: Reader) -> Bool {
-  (was, now) = (before.calendar(tenant), after.calendar(tenant))
-  notice = ladder.standing(before.history(tenancy_id, tenant), was).warning else return true
+fn keeps_deadline(before: State, after: State, tenancy_id: Str, tenant: Reader, day: Day) -> Bool {
+  is_no_sooner(
+    before.history(tenancy_id, tenant),
+    before.calendar(tenant),
+    after.calendar(tenant),
+    day,
+  )
+}
+
+fn is_no_sooner(entries: [Entry], was: Calendar, now: Calendar, day: Day) -> Bool {
+  claim if result and ladder.standing(entries, was).warning is some(given) {
+    now.deadline(given.issued_on, given.grace) >= was.deadline(given.issued_on, given.grace)
+  }
+
+  // A pass that was recorded today may yet be withdrawn, which would bring its warning back.
+  is_fresh = entries.last() is some(:inspection(latest)) and latest.recorded_on == day
+  settled = if is_fresh { entries[..entries.size - 1] } else { entries }
+  notice = ladder.standing(entries, was).warning
+    else ladder.standing(settled, was).warning
+    else return true
   now.deadline(notice.issued_on, notice.grace) >= was.deadline(notice.issued_on, notice.grace)
 }
 

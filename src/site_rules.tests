@@ -94,7 +94,24 @@ test "a winter can push a deadline back, but can't then be changed to bring it f
     expect refusal(secretary, Server.site_rules.remove_winter(Seen.of(winter))) == message
 
     inspect(ann, "2027-10-26", 80)
+    scenes.skip_to("2027-10-27")
     _ = secretary.send(shortening)
+  })
+}
+
+test "a deadline isn't brought forward while a mistaken pass hides it" with scenarios {
+  play(() => {
+    ann = open_site().ann
+    signed_in("sec").send(Server.site_rules.add_winter(between("2027-11-01", "2028-02-29")))
+    warn(ann, "2027-10-25")
+    inspect(ann, "2027-10-26", 80)
+
+    secretary = signed_in("sec")
+    winter = copy secretary.send(Server.site_rules.winters())[0]
+    answer = refusal(secretary, Server.site_rules.remove_winter(Seen.of(winter)))
+    signed_in("val").send(scenes.withdrawing(ann, "2027-10-26", 80))
+    expect board_row(ann).deadline == on("2028-03-08")
+    expect answer == "That would bring forward a deadline that a tenant has already been given."
   })
 }
 
