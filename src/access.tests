@@ -127,6 +127,26 @@ test "a neighbour or the volunteer who failed a plot can't tell that it was warn
   })
 }
 
+test "a tenant can't tell who inspected their plot, even if they're an officer or a secretary"
+    with scenarios {
+  set_time_limit(5m)
+  role = each(Role.officer, :secretary)
+  two_worlds.run(play, worlds => {
+    _ = open_site()
+    (cys, (vic, vic_id)) = (scenes.new_tenant("cy", "5", role), invited("vic", :volunteer))
+    (val, olive, outsiders) = (signed_in("val"), signed_in("olive"), outsiders_named(["cy"]))
+    _ = worlds.secretly_either(
+      owner: olive,
+      outsiders: outsiders,
+      () => val.post_call(recording(cys, "2027-02-28", 10)),
+      () => vic.post_call(recording(cys, "2027-02-28", 10)),
+    )
+    olive.send(issuing(cys))
+    pry(outsiders, cys)
+    send_from_each(outsiders, Server.people.withdraw(vic_id))
+  })
+}
+
 test "even an officer can't tell why a tenant asked for time" with scenarios {
   set_time_limit(5m)
   two_worlds.run(play, worlds => {

@@ -8,6 +8,7 @@ import ./account { name_of }
 import ./history { Inspection, Notice }
 import ./inspections { Recorded }
 import ./ladder { Effect, Standing }
+import ./roles { Role }
 import ./state { State }
 import ./status { Status, status_of }
 import ./today { today }
@@ -51,11 +52,28 @@ pub data Report {
 }
 
 export query mine(user: User, db: State, now: Now) -> List<Report> {
-  ids = db.tenancies.all_with_key(it => it.tenant, user.id).keys()
-  ids.map(id => report(db, user, access.case_file(db, user, id), today(now)))
+  claim if succeeds { are_for_tenant(db, user, result) }
+
+  var found = List<Report>()
+  for id in db.tenancies.all_with_key(it => it.tenant, user.id).keys() {
+    invariant are_for_tenant(db, user, found)
+
+    found.push(report(db, user, access.case_file(db, user, id), today(now)))
+  }
+
+  found
 }
 
 export query one(user: User, db: State, now: Now, id: Text) -> Report {
+  claim if succeeds {
+    result.tenancy_id == id
+      and if is_tenant_of(db, user, id) {
+        names_no_inspector(result.events)
+      } else {
+        user.role >= Role.officer.rank()
+      }
+  }
+
   report(db, user, access.case_file(db, user, id), today(now))
 }
 
@@ -78,8 +96,12 @@ fn report(db: State, user: User, file: CaseFile, day: Day) -> Report {
 }
 
 fn events_in(db: State, user: User, file: CaseFile, day: Day) -> List<Event> {
+  claim if file.tenancy.tenant_id == user.id { names_no_inspector(result) }
+
   var standing = Standing {}, events = List<Event>()
   for position, entry in file.history {
+    invariant if file.tenancy.tenant_id == user.id { names_no_inspector(events) }
+
     effect = standing.effect_of(entry, file.calendar)
     standing = standing.after(entry, file.calendar)
     may_withdraw =
@@ -116,4 +138,23 @@ fn inspection_details(db: State, inspection: Inspection, is_officer: Bool) -> De
 fn notice_details(db: State, notice: Notice) -> Details {
   Notice { step, grace, officer_id, message, .. } = notice
   :notice(NoticeDetails { step, grace, officer: name_of(db, officer_id), message })
+}
+
+// ## What the claims mean
+// These don't call access.stet, or a mistake there would change the rule along with the code.
+
+spec fn is_tenant_of(db: State, user: User, tenancy_id: Text) -> Bool {
+  db.tenancies.row(tenancy_id)?.tenant_id == user.id
+}
+
+spec fn names_no_inspector(events: [Event]) -> Bool {
+  every event in events {
+    if event.details is :inspection(details) { details.inspector is none }
+  }
+}
+
+spec fn are_for_tenant(db: State, user: User, reports: [Report]) -> Bool {
+  every shown in reports {
+    is_tenant_of(db, user, shown.tenancy_id) and names_no_inspector(shown.events)
+  }
 }
