@@ -95,6 +95,8 @@ pub fn visit(db: State, user: User, tenancy_id: Str, today: Day) -> Visit {
   }
 }
 
+const ask_an_officer = "Ask an officer to withdraw it."
+
 // Returns why this user may not withdraw the entry at `position`, or none if they may.
 pub fn withdrawal_refusal(
   user: User,
@@ -107,7 +109,7 @@ pub fn withdrawal_refusal(
   is_fresh = inspection.recorded_on == today
   if tenancy.ended_on is not none { return "That tenancy has ended." }
   if not oversees(user, tenancy) and not (inspection.inspector_id == user.id and is_fresh) {
-    return "Ask an officer to withdraw it."
+    return ask_an_officer
   }
 
   match inspection.outcome() {
@@ -132,8 +134,17 @@ pub fn inspection_to_withdraw(
 
   tenancy = db.tenancies.get(tenancy_id) else fail calls.not_found()
   entries = db.history(tenancy_id, private_rows.read_as(tenancy.tenant_id))
+
+  // A volunteer only searches their own, or the refusal would tell them on which days others came.
+  only_by: Str? = if oversees(user, tenancy) { none } else { user.id }
+  if only_by is not none and not entries.any(entry => is_visit(entry, made_on, only_by)) {
+    fail calls.forbidden(ask_an_officer)
+  }
+
   position = entries.find_where(
-    entry => entry is :inspection(it) and it.made_on == made_on and it.withdrawal is none
+    entry => is_visit(entry, made_on, only_by)
+      and entry is :inspection(it)
+      and it.withdrawal is none
   ) else fail calls.not_found("That inspection has been withdrawn already.")
   if withdrawal_refusal(user, tenancy, entries, position, today) is some(reason) {
     fail calls.forbidden(reason)
@@ -141,6 +152,12 @@ pub fn inspection_to_withdraw(
 
   :inspection(inspection) = entries[position] else never
   (position, inspection)
+}
+
+fn is_visit(entry: Entry, made_on: Day, only_by: Str?) -> Bool {
+  entry is :inspection(it)
+    and it.made_on == made_on
+    and (only_by is none or only_by == it.inspector_id)
 }
 
 // ## Requests for time

@@ -127,6 +127,24 @@ test "a neighbour or the volunteer who failed a plot can't tell that it was warn
   })
 }
 
+test "a volunteer can't tell when someone else inspected a plot, before its last inspection"
+    with scenarios {
+  set_time_limit(5m)
+  two_worlds.run(play, worlds => {
+    (ann, olive) = (open_site().ann, signed_in("olive"))
+    outsiders = outsiders_named(["val"])
+    _ = worlds.secretly_either(
+      owner: olive,
+      outsiders: outsiders,
+      () => olive.post_call(recording(ann, "2027-02-25", 10)),
+      () => olive.post_call(recording(ann, "2027-02-26", 10)),
+    )
+    olive.send(recording(ann, "2027-02-28", 10))
+    send_from_each(outsiders, scenes.withdrawing(ann, "2027-02-25", 10))
+    pry(outsiders, ann)
+  })
+}
+
 test "a tenant can't tell who inspected their plot, even if they're an officer or a secretary"
     with scenarios {
   set_time_limit(5m)

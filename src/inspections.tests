@@ -65,6 +65,18 @@ test "after its first day, only an officer withdraws a failure, and not their ow
   })
 }
 
+test "a volunteer is told if their record has been withdrawn, and can't withdraw its replacement"
+    with scenarios {
+  play(() => {
+    (ann, val, olive) = (open_site().ann, signed_in("val"), signed_in("olive"))
+    (adding, removing) = (recording(ann, "2027-03-01", 40), withdrawing(ann, "2027-03-01", 40))
+    val.send(adding)
+    olive.send(removing)
+    olive.send(adding)
+    expect refusal(val, removing) == "That inspection has been withdrawn already."
+  })
+}
+
 test "a pass can only be withdrawn on its first day, while nothing has followed it" with scenarios {
   play(() => {
     (site, olive, too_late) =
