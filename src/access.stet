@@ -128,8 +128,12 @@ pub fn inspection_to_withdraw(
   made_on: Day,
   today: Day,
 ) -> (Int, Inspection) {
-  claim if succeeds {
-    result.1.inspector_id == user.id or user.role >= Role.officer.rank()
+  claim if succeeds and user.role < Role.officer.rank() {
+    result.1.inspector_id == user.id and result.1.recorded_on == today
+  }
+
+  claim if succeeds and result.1.outcome() is :passed {
+    result.1.recorded_on == today and result.0 == db.entries.count_under(tenancy_id) - 1
   }
 
   tenancy = db.tenancies.get(tenancy_id) else fail calls.not_found()

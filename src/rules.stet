@@ -21,6 +21,15 @@ pub State is saved_state.Stored {
     kept_site = tx.keeps_rule("only the secretary runs the site", is_secretary or is_site_unchanged)
     proved require kept_site
 
+    // Otherwise a history could be lost, or handed to someone else.
+    are_tenancies_kept = tenancies.all_changes(before.tenancies, (_, was, now) => {
+      saved = was else return true
+      saved.ended_on is none and now == Tenancy { ..saved, ended_on: today(tx.now) }
+    })
+
+    kept_tenancies = tx.keeps_rule("a tenancy is only ever ended", are_tenancies_kept)
+    proved require kept_tenancies
+
     is_winter_kept = winters.all_changes(before.winters, (_, was, now) => {
       if was is some(saved) { keeps_past_days(saved, now, today(tx.now)) } else { true }
     })
@@ -63,11 +72,21 @@ pub State is saved_state.Stored {
     kept_history = tx.keeps_rule("a plot's history is never rewritten", is_history_kept)
     proved require kept_history
 
+    are_passes_kept = entries.all_changes(before.entries, (key, was, _) => {
+      row = was else return true
+      some(:inspection(inspection)) = row.read(private_rows.read_as(row.owner)) else return true
+      not is_settled_pass(before, tx, key, inspection)
+    })
+
+    kept_passes = tx.keeps_rule("a settled pass is never withdrawn", are_passes_kept)
+    proved require kept_passes
+
     are_entries_fair = entries.all_changes(before.entries, (key, was, now) => {
       (none, some(row)) = (was, now) else return true
       reader = private_rows.read_as(row.owner)
       is_next_entry(before, tx, key, row.owner) and match row.read(reader) {
         some(:inspection(inspection)) => is_proper_inspection(before, tx, inspection)
+          and is_in_date_order(before, key.0, reader, inspection.made_on)
         some(:notice(notice)) => is_proper_notice(before, tx, notice)
           and ladder.standing(before.history(key.0, reader), before.calendar(reader)).due()
             == notice.step
@@ -97,6 +116,19 @@ pub State is saved_state.Stored {
       are_answers_proper,
     )
     proved require kept_deciders
+
+    are_requests_kept = excuses.all_changes(before.excuses, (_, was, now) => {
+      (some(old_row), some(new_row)) = (was, now) else return true
+      reader = private_rows.read_as(old_row.owner)
+      old_row.read(reader) is some(asked)
+        and new_row.read(reader) is some(answered)
+        and answered.period == asked.period
+        and answered.reason == asked.reason
+    })
+
+    kept_requests =
+      tx.keeps_rule("a request keeps its tenant, its days and its reason", are_requests_kept)
+    proved require kept_requests
   }
 }
 
@@ -114,8 +146,16 @@ fn is_next_entry(before: State, tx: Tx, key: (Text, Int), owner: Str) -> Bool {
 fn is_proper_inspection(before: State, tx: Tx, inspection: Inspection) -> Bool {
   tx.role >= Role.volunteer.rank()
     and inspection.inspector_id == tx.user_id
-    and inspection.made_on <= today(tx.now)
+    and inspection.recorded_on == today(tx.now)
+    and 0 <= inspection.recorded_on - inspection.made_on <= 14
     and inspection.pass_mark == before.policy.pass_mark
+    and inspection.withdrawal is none
+}
+
+fn is_in_date_order(before: State, tenancy_id: Str, tenant: Reader, made_on: Day) -> Bool {
+  latest = history.latest_inspection(before.history(tenancy_id, tenant))
+  if latest is some(earlier) and made_on <= earlier.made_on { return false }
+  before.tenancies.get(tenancy_id) is some(tenancy) and made_on >= tenancy.started_on
 }
 
 // A notice can't be backdated or given fewer days, since either would shorten the tenant's time.
@@ -127,9 +167,18 @@ fn is_proper_notice(before: State, tx: Tx, notice: Notice) -> Bool {
 }
 
 fn is_proper_withdrawal(tx: Tx, original: Inspection, marked: Inspection) -> Bool {
-  (tx.role >= Role.officer.rank() or original.inspector_id == tx.user_id)
+  is_own_slip = original.inspector_id == tx.user_id and original.recorded_on == today(tx.now)
+  (tx.role >= Role.officer.rank() or is_own_slip)
     and marked.withdrawal?.by_id == tx.user_id
     and original == Inspection { ..marked, withdrawal: none }
+}
+
+// A tenant can rely on a pass from the next day, or once anything has followed it.
+fn is_settled_pass(before: State, tx: Tx, key: (Text, Int), inspection: Inspection) -> Bool {
+  (tenancy_id, position) = key
+  inspection.outcome() is :passed
+    and (inspection.recorded_on != today(tx.now)
+      or position < before.entries.count_under(tenancy_id) - 1)
 }
 
 fn keeps_deadline(before: State, after: State, tenancy_id: Str, tenant: Reader, day: Day) -> Bool {

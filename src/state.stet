@@ -84,6 +84,13 @@ pub fn State.tenancies_held_by(self, tenant_id: Str) -> List<Text> {
 }
 
 pub fn State.history(self, tenancy_id: Str, tenant: Reader) -> List<Entry> {
+  claim result.size == @entries.count_under(tenancy_id)
+  claim every key: (Text, Int) {
+    if key.0 == tenancy_id and @entries.row(key) is some(row) {
+      row.read(tenant) is some(entry) and result.has(entry)
+    }
+  }
+
   @entries.all()
     .under(tenancy_id)
     .values()

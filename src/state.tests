@@ -66,6 +66,28 @@ test "only the secretary runs the site" {
   expect not is_allowed("bo", :officer, db => db.tenancies.put("new", tenancy))
 }
 
+test "a tenancy is only ever ended" {
+  ended = Tenancy { plot: "ann", tenant_id: "ann", started_on: 1, ended_on: 100 }
+  expect is_allowed("sec", :secretary, db => db.tenancies.put("ann", ended))
+  expect not is_allowed("sec", :secretary, db => db.tenancies.remove("ann"))
+  wrong = each(
+    Tenancy { ..ended, tenant_id: "bo" },
+    Tenancy { ..ended, plot: "9" },
+    Tenancy { ..ended, ended_on: 99 },
+  )
+  expect not is_allowed("sec", :secretary, db => db.tenancies.put("ann", wrong))
+
+  var before = sample_state()
+  before.tenancies.put("ann", Tenancy { ..ended, ended_on: 99 })
+  expect not is_allowed_in(before, "sec", :secretary, db => db.tenancies.put("ann", ended))
+  expect not is_allowed_in(
+    before,
+    "val",
+    :volunteer,
+    db => add(edit db, "ann", :inspection(inspection_on(100, 10))),
+  )
+}
+
 test "a winter day that has begun is never taken back" {
   expect is_allowed("sec", :secretary, db => db.winters.put("w", Period { first: 80, last: 100 }))
   shorter = each(Period { first: 91, last: 110 }, Period { first: 90, last: 99 })
@@ -131,6 +153,9 @@ test "an inspection is a volunteer's own, of someone else's plot, and isn't date
 
   wrong = each(
     inspection_on(101, 10),
+    Inspection { ..proper, made_on: 101 },
+    Inspection { ..proper, recorded_on: 101 },
+    Inspection { ..proper, withdrawal: Withdrawal { by_id: "olive", reason: "Wrong plot" } },
     Inspection { ..proper, pass_mark: 99 },
     Inspection { ..proper, inspector_id: "ann" },
   )
@@ -141,19 +166,60 @@ test "an inspection is a volunteer's own, of someone else's plot, and isn't date
   )
 }
 
-fn may_replace(user_id: Str, role: Role, position: Int, inspection: Inspection) -> Bool {
+test "an inspection is typed up within 14 days, within its tenancy, and after the last one" {
+  var before = sample_state()
+  for (tenant_id, started_on) in [("cy", 1), ("di", 95)] {
+    before.tenancies.put(tenant_id, Tenancy { plot: tenant_id, tenant_id, started_on })
+  }
+
+  (tenant_id, earliest) = each(("cy", 86), ("di", 95), ("ann", 100))
+  for made_on in [earliest - 1, earliest] {
+    entry: Entry = :inspection(Inspection { ..inspection_on(100, 10), made_on })
+    expect is_allowed_in(before, "val", :volunteer, db => add(edit db, tenant_id, entry))
+      == (made_on == earliest)
+  }
+}
+
+fn may_replace(
+  user_id: Str,
+  role: Role,
+  position: Int,
+  inspection: Inspection,
+  added: [Inspection] = [],
+) -> Bool {
+  var before = sample_state()
+  for later in added { add(edit before, "ann", :inspection(later)) }
   withdrawal = Withdrawal { by_id: user_id, reason: "Wrong plot" }
   entry: Entry = :inspection(Inspection { ..inspection, withdrawal })
-  is_allowed(user_id, role, db => db.entries.put(("ann", position), Private("ann", entry)))
+  is_allowed_in(
+    before,
+    user_id,
+    role,
+    db => db.entries.put(("ann", position), Private("ann", entry)),
+  )
 }
 
 test "an inspection can be marked as withdrawn, and nothing else in a history can change" {
   saved = inspection_on(99, 10)
-  expect may_replace("olive", :officer, 2, saved) and may_replace("val", :volunteer, 2, saved)
+  expect may_replace("olive", :officer, 2, saved)
   expect not may_replace("vic", :volunteer, 2, saved) and not may_replace("ann", :officer, 2, saved)
   expect not may_replace("olive", :officer, 2, inspection_on(99, 20))
   expect not may_replace("olive", :officer, 1, saved)
   expect not is_allowed("sec", :secretary, db => db.entries.remove(("ann", 2)))
+}
+
+test "a volunteer only withdraws their own inspection, on the day that they recorded it" {
+  fresh = inspection_on(100, 10)
+  expect may_replace("val", :volunteer, 3, fresh, added: [fresh])
+  expect not may_replace("vic", :volunteer, 3, fresh, added: [fresh])
+  expect not may_replace("val", :volunteer, 2, inspection_on(99, 10))
+}
+
+test "a pass is only withdrawn on the day that it was recorded, while nothing has followed it" {
+  (fresh, yesterdays) = (inspection_on(100, 90), inspection_on(99, 90))
+  expect may_replace("olive", :officer, 3, fresh, added: [fresh])
+  expect not may_replace("olive", :officer, 3, yesterdays, added: [yesterdays])
+  expect not may_replace("olive", :officer, 3, fresh, added: [fresh, inspection_on(100, 10)])
 }
 
 test "excused time is never taken back" {
@@ -169,4 +235,14 @@ test "a tenant asks, and a secretary who isn't that tenant decides" {
   expect not is_allowed("sec", :secretary, db => db.excuses.remove("waiting"))
   expect not is_allowed("olive", :officer, db => put_excuse(edit db, "waiting", "ann", :approved))
   expect not is_allowed("ann", :secretary, db => put_excuse(edit db, "waiting", "ann", :approved))
+}
+
+test "a request keeps its tenant, its days and its reason" {
+  expect not is_allowed("bo", :tenant, db => put_excuse(edit db, "waiting", "bo", :waiting))
+  expect not is_allowed("sec", :secretary, db => put_excuse(edit db, "waiting", "bo", :approved))
+  altered = each(
+    Excuse { period: Period { first: 1, last: 1 }, reason: "Ill", answer: :approved },
+    Excuse { period: Period { first: 1, last: 2 }, reason: "Away", answer: :approved },
+  )
+  expect not is_allowed("sec", :secretary, db => db.excuses.put("waiting", Private("ann", altered)))
 }
