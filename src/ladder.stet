@@ -100,6 +100,19 @@ pub fn cause_of_warning(history: [Entry], calendar: Calendar) -> Inspection? {
 
 // ## What a tenant can rely on
 
+// Time off can set a notice aside, but it neither starts a warning nor clears one.
+pub proof fn calendar_never_clears(history: [Entry], end: Int, was: Calendar, now: Calendar) {
+  require 0 <= end <= history.size
+
+  spec one = by_the_book(history, end, was)
+  spec other = by_the_book(history, end, now)
+  claim if one.warning is none or other.warning is none { one == other }
+
+  decreases end
+
+  if end > 0 { calendar_never_clears(history, end - 1, was, now) }
+}
+
 // Whatever is held against a tenant is in their history, and they haven't passed since. And the
 // grounds for a step haven't been used for that step already.
 spec fn is_fair(standing: Standing, history: [Entry], end: Int, calendar: Calendar) -> Bool {

@@ -79,6 +79,11 @@ pub const store_options: saved_state.Options = saved_state.Options {
 pub fn State.current_tenancy_ids(self) -> List<Text> { @tenancies.all_by(it => it.current).keys() }
 
 pub fn State.tenancies_held_by(self, tenant_id: Str) -> List<Text> {
+  claim every id: Text {
+    result.has(id)
+      == (@tenancies.row(id) is some(it) and it.tenant_id == tenant_id and it.ended_on is none)
+  }
+
   ever_held = @tenancies.all_with_key(it => it.tenant, tenant_id).to_list()
   ever_held.filter(((_, tenancy)) => tenancy.ended_on is none).map(((id, _)) => id)
 }

@@ -151,16 +151,49 @@ fn request_for(db: State, user: User, id: Str) -> Request {
 }
 
 fn decision_on(db: State, user: User, id: Str) -> Decision {
+  // Excused time covers all of a tenant's plots, so each one that has a warning is shown.
+  claim if succeeds {
+    every held: Text {
+      if db.tenancies.row(held) is some(tenancy)
+          and tenancy.ended_on is none
+          and tenancy.tenant_id == db.excuses.row(id)?.owner {
+        shows_outlook(result.outlooks, db, user, held, result.request.period)
+      }
+    }
+  }
+
   (tenant_id, excuse) = access.excuse(db, user, id)
-  files = db.tenancies_held_by(tenant_id).map(held => access.case_file(db, user, held))
-  Decision {
-    request: request_for(db, user, id),
-    outlooks: files.filter_map(file => outlook(file, excuse.period)),
+  ids = db.tenancies_held_by(tenant_id)
+  var outlooks = List<Outlook>()
+  for done, held in ids {
+    invariant every i in 0..done { shows_outlook(outlooks, db, user, ids[i], excuse.period) }
+
+    if outlook(access.case_file(db, user, held), excuse.period) is some(found) {
+      outlooks.push(found)
+    }
+  }
+
+  Decision { request: request_for(db, user, id), outlooks }
+}
+
+spec fn shows_outlook(
+  shown: [Outlook],
+  db: State,
+  user: User,
+  tenancy_id: Text,
+  period: Period,
+) -> Bool {
+  if access.case_file(db, user, tenancy_id) returns file
+      and outlook(file, period) returns some(it) {
+    shown.has(it)
   }
 }
 
 fn outlook(file: CaseFile, period: Period) -> Outlook? {
+  claim (result is none) == (file.standing().warning is none)
+
   kinder = file.calendar.excusing([period])
+  proof ladder.calendar_never_clears(file.history, file.history.size, file.calendar, kinder)
   (was, now) = (try file.standing().warning, try ladder.standing(file.history, kinder).warning)
   Outlook {
     plot: file.tenancy.plot,

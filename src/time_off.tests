@@ -4,6 +4,8 @@ import server/scenarios { becomes_true }
 import ../share/calendar { on }
 import ./account { signed_in }
 import ./main { play }
+import ./people
+import ./plots
 import ./scenes {
   asking, between, board_row, date, deciding, excuse, inspect, new_tenant, open_site, proposal,
   refusal, warn,
@@ -83,6 +85,40 @@ test "only a secretary excuses time, and never their own" with scenarios {
     ] {
       expect refusal(sam, call) == "Another secretary has to decide on your own time."
       expect refusal(signed_in("olive"), call) == "That's only for the secretary."
+    }
+  })
+}
+
+test "the secretary is shown what approving would do to each plot that the tenant still has"
+    with scenarios {
+  play(() => {
+    (site, secretary, (cy, cy_id)) = (open_site(), signed_in("sec"), people.invited("cy"))
+    _ = secretary.send(Server.plots.add("6-8"))
+    ids = ["5", "6", "7", "8"].map(
+      plot => secretary.send(Server.plots.let_to(plot, cy_id, date("2020-05-01")))
+    )
+    for id in [site.ann, ids[1], ids[2], ids[3]] { warn(id, "2027-03-01") }
+    warn(ids[3], "2027-03-16")
+    secretary.send(Server.plots.end_tenancy(ids[2]))
+    excuse("cy", "2027-03-20", "2027-03-21")
+    cy.send(asking("2027-03-02", "2027-03-11"))
+    cy.send(asking("2027-03-12", "2027-03-13"))
+
+    (step, new_deadline) = (Step.friendly_word, on("2027-03-27"))
+    expect secretary.send(Server.time_off.inbox()).waiting[0].outlooks == [
+      Outlook { plot: "6", step, deadline: on("2027-03-15"), new_step: step, new_deadline },
+      Outlook {
+        plot: "8",
+        step: :first_notice,
+        deadline: on("2027-04-15"),
+        new_step: step,
+        new_deadline,
+      },
+    ]
+
+    secretary.send(deciding(true))
+    for id in [ids[1], ids[3]] {
+      expect board_row(id).warning == step and board_row(id).deadline == new_deadline
     }
   })
 }
