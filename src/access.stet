@@ -51,8 +51,17 @@ pub data CaseFile {
 pub fn CaseFile.standing(self) -> Standing { ladder.standing(@history, @calendar) }
 
 pub fn case_file(db: State, user: User, id: Str) -> CaseFile {
+  claim succeeds
+    == (db.tenancies.row(id) is some(it)
+      and (it.tenant_id == user.id or user.role >= Role.officer.rank()))
+
+  // It has that tenancy's own history and calendar, whoever asks for it.
   claim if succeeds {
-    db.tenancies.row(id)?.tenant_id == user.id or user.role >= Role.officer.rank()
+    spec tenant = private_rows.read_as(result.tenancy.tenant_id)
+    result.id == id
+      and db.tenancies.row(id) == result.tenancy
+      and result.history == db.history(id, tenant)
+      and result.calendar == db.calendar(tenant)
   }
 
   tenancy = db.tenancies.get(id) else fail calls.not_found()

@@ -53,10 +53,14 @@ pub data Report {
 
 export query mine(user: User, db: State, now: Now) -> List<Report> {
   claim if succeeds { are_for_tenant(db, user, result) }
+  claim if succeeds {
+    every shown in result { has_true_status(db, user, shown, today(now)) }
+  }
 
   var found = List<Report>()
   for id in db.tenancies.all_with_key(it => it.tenant, user.id).keys() {
     invariant are_for_tenant(db, user, found)
+    invariant every shown in found { has_true_status(db, user, shown, today(now)) }
 
     found.push(report(db, user, access.case_file(db, user, id), today(now)))
   }
@@ -65,6 +69,7 @@ export query mine(user: User, db: State, now: Now) -> List<Report> {
 }
 
 export query one(user: User, db: State, now: Now, id: Text) -> Report {
+  claim if succeeds { has_true_status(db, user, result, today(now)) }
   claim if succeeds {
     result.tenancy_id == id
       and if is_tenant_of(db, user, id) {
@@ -141,7 +146,14 @@ fn notice_details(db: State, notice: Notice) -> Details {
 }
 
 // ## What the claims mean
-// These don't call access.stet, or a mistake there would change the rule along with the code.
+
+spec fn has_true_status(db: State, user: User, shown: Report, day: Day) -> Bool {
+  access.case_file(db, user, shown.tenancy_id) returns file
+    and status.is_status_of(shown.status, file, day)
+    and shown.calendar == file.calendar
+}
+
+// The rest don't call access.stet, or a mistake there would change the rule along with the code.
 
 spec fn is_tenant_of(db: State, user: User, tenancy_id: Text) -> Bool {
   db.tenancies.row(tenancy_id)?.tenant_id == user.id

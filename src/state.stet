@@ -96,6 +96,12 @@ pub fn State.history(self, tenancy_id: Str, tenant: Reader) -> List<Entry> {
     }
   }
 
+  claim every entry in result {
+    any key: (Text, Int) {
+      key.0 == tenancy_id and @entries.row(key) is some(row) and row.read(tenant) == entry
+    }
+  }
+
   @entries.all()
     .under(tenancy_id)
     .values()
@@ -113,6 +119,20 @@ pub fn State.calendar(self, tenant: Reader) -> Calendar {
         and row.read(tenant) is some(excuse)
         and excuse.answer is :approved {
       result.excused.has(excuse.period)
+    }
+  }
+
+  // Nothing else stops the clock, such as a waiting request or a neighbour's time off.
+  claim every winter in result.winters {
+    any id: Text { @winters.row(id) == winter }
+  }
+
+  claim every period in result.excused {
+    any id: Text {
+      @excuses.row(id) is some(row)
+        and row.read(tenant) is some(excuse)
+        and excuse.answer is :approved
+        and excuse.period == period
     }
   }
 

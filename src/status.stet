@@ -19,6 +19,8 @@ pub data Warning { step: Step, issued_on: Day, grace: GraceDays, deadline: Day, 
 pub data Status { stage: Stage, warning: Warning? = none, due: Step? = none }
 
 pub fn status_of(file: CaseFile, today: Day) -> Status {
+  claim is_status_of(result, file, today)
+
   if file.tenancy.ended_on is not none { return Status { stage: :ended } }
 
   standing = file.standing()
@@ -43,4 +45,29 @@ pub fn warning_of(notice: Notice, calendar: Calendar, today: Day) -> Warning {
   deadline = calendar.deadline(issued_on, grace)
   days_left = calendar.count(:growing, max(today, issued_on + 1), deadline)
   Warning { step, issued_on, grace, deadline, days_left }
+}
+
+// A running tenancy's status has the step that's due, and the warning in force with its deadline.
+// Nobody is asked to inspect it again until that deadline has passed.
+pub spec fn is_status_of(shown: Status, file: CaseFile, today: Day) -> Bool {
+  if file.tenancy.ended_on is not none { return shown == Status { stage: :ended } }
+
+  standing = file.standing()
+  shown.due == standing.due()
+    and is_warning_of(shown.warning?.step, shown.warning?.deadline, file)
+    and (shown.stage is :step_due) == (standing.due() is not none)
+    and (shown.stage is :for_the_committee)
+      == (standing.warning?.step == :final_notice and standing.grounds is not none)
+    and (shown.stage is :ready_to_inspect)
+      == (standing.grounds is none and shown.warning is some(it) and today > it.deadline)
+}
+
+pub spec fn is_warning_of(step: Step?, deadline: Day?, file: CaseFile) -> Bool {
+  if file.tenancy.ended_on is none and file.standing().warning is some(notice) {
+    step == notice.step
+      and deadline is some(day)
+      and file.calendar.is_deadline(day, notice.issued_on, notice.grace)
+  } else {
+    step is none and deadline is none
+  }
 }

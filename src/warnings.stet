@@ -12,6 +12,7 @@ import ./ladder
 import ./letters
 import ./outbox
 import ./plot_numbers
+import ./roles { Role }
 import ./state { State }
 import ./status { Stage, status_of }
 import ./today { today }
@@ -58,6 +59,8 @@ export query board(user: User, db: State, now: Now) -> Board {
 }
 
 fn board_row(db: State, file: CaseFile, day: Day) -> BoardRow {
+  claim result.tenancy_id == file.id and status.is_warning_of(result.warning, result.deadline, file)
+
   (current, latest) = (status_of(file, day), history.latest_inspection(file.history))
   BoardRow {
     tenancy_id: file.id,
@@ -73,6 +76,14 @@ fn board_row(db: State, file: CaseFile, day: Day) -> BoardRow {
 
 // Returns the step that this user could issue today.
 pub fn proposal_for(db: State, user: User, file: CaseFile, day: Day) -> Proposal? {
+  spec may_issue = user.role >= Role.officer.rank()
+    and user.id != file.tenancy.tenant_id
+    and file.tenancy.ended_on is none
+  claim result?.step == if may_issue { file.standing().due() } else { none }
+  claim if result is some(offered) {
+    file.calendar.is_deadline(offered.deadline, day, offered.grace)
+  }
+
   if not access.oversees(user, file.tenancy) or file.tenancy.ended_on is not none { return none }
   standing = file.standing()
   (step, failure) = (try standing.due(), try standing.grounds)
