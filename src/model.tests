@@ -1,0 +1,236 @@
+// Plays generated seasons on the real server and on a plain model, which is written from NOTES.md
+// and shares no logic with the server. The scenes try each feature, and this tries them together.
+import calls { Edit, ExportCall, Seen }
+import server/scenarios { TestClient, kill, start }
+import ../share/calendar { on }
+import ../share/dates { Dates, date_of, long_date }
+import ../share/policy { Policy }
+import ../share/steps { Step }
+import ./account { signed_in }
+import ./letters
+import ./main { play }
+import ./reports
+import ./scenes { issuing, open_site, recording, skip_to, withdrawing }
+import ./site_rules
+import ./time_off
+import ./warnings
+
+// ## The model
+
+// These are short, so that a few actions can reach the committee.
+const graces = [2, 3, 1]
+
+data Span { first: Int, last: Int }
+data Look { day: Int, recorded_on: Int, is_pass: Bool, is_withdrawn: Bool = false }
+type Line = look(Look) | step(number: Int, day: Int)
+data Book { lines: List<Line> = [], excused: List<Span> = [] }
+
+data Position {
+  steps_taken: Int = 0,
+  line_in_force: Int? = none,
+  deadline: Int? = none,
+  has_failed: Bool = false,
+}
+
+data Model { today: Int, books: List<Book>, winters: List<Span> = [] }
+
+fn touches(spans: [Span], first: Int, last: Int) -> Bool {
+  spans.any(span => span.first <= last and first <= span.last)
+}
+
+fn Book.position(self, winters: [Span]) -> Position {
+  var at = Position {}
+  for index, line in @lines {
+    match line {
+      :look(look) if look.is_withdrawn => {}
+      :look(look) if look.is_pass => at = Position {}
+      :look(look) => if look.day > (at.deadline else 0) { at.has_failed = true }
+      :step(number, issued_on) => if at.has_failed and number == at.steps_taken {
+        var day = issued_on
+        for _ in 0..graces[number] {
+          day += 1
+          while touches(winters, day, day) or touches(@excused, day, day) { day += 1 }
+        }
+
+        at = Position { steps_taken: number + 1, line_in_force: index, deadline: day }
+      }
+    }
+  }
+
+  at
+}
+
+fn Position.due(self) -> Step? {
+  if @has_failed { Step.all.get(@steps_taken) } else { none }
+}
+
+fn Book.may_withdraw(self, index: Int, today: Int) -> Bool {
+  @lines.get(index) is some(:look(look))
+    and not look.is_withdrawn
+    and (not look.is_pass or (look.recorded_on == today and index == @lines.size - 1))
+}
+
+fn Book.loses_time(self, was: [Span], now: [Span], today: Int) -> Bool {
+  var book = copy self
+  if @lines.last() is some(:look(look)) and look.is_pass and @may_withdraw(@lines.size - 1, today) {
+    _ = book.lines.pop()
+  }
+
+  (book.position(now).deadline else 0) < (book.position(was).deadline else 0)
+}
+
+// ## Doing the same to both
+
+type Tenant = ann | bo
+type Few = Int where 0 <= it <= 3
+type Offset = Int where -5 <= it <= 3
+
+type Action =
+  | neglect(Tenant)  // The deadline goes by, the plot fails, and its next step is issued.
+  | wait(days: Few)
+  | inspect(tenant: Tenant, days_ago: Few, is_pass: Bool)
+  | issue(Tenant)
+  | withdraw(tenant: Tenant, lines_back: Few)
+  | excuse(tenant: Tenant, from: Offset, more_days: Few)
+  | add_winter(from: Offset, more_days: Few)
+  | remove_last_winter
+  | restart
+
+type Actions = List<Action> where it.size <= 14
+
+fn is_accepted(call: ExportCall<()>) -> Bool {
+  status = signed_in("sec").post_call(call).status()
+  expect status < 500
+  status == 200
+}
+
+fn Span.dates(self) -> Dates { Dates { first: date_of(@first), last: date_of(@last) } }
+
+fn Look.cultivated(self) -> Int {
+  if @is_pass { 75 } else { 74 }
+}
+
+// Each call has to be accepted if the model allows it, and refused if it doesn't.
+fn Model.act(edit self, action: Action, ids: [Text]) {
+  match action {
+    :neglect(tenant) => {
+      deadline = @books[Int(tenant)].position(@winters).deadline else @today
+      @today = max(@today, deadline)
+      for part in [Action.wait(1), :inspect(tenant, 0, false), :issue(tenant)] { @act(part, ids) }
+    }
+    :wait(days) => {
+      @today += days
+      skip_to("{date_of(@today)}")
+    }
+    :inspect(tenant, days_ago, is_pass) => {
+      look = Look { day: @today - days_ago, recorded_on: @today, is_pass }
+      edit lines = @books[Int(tenant)].lines
+      is_latest =
+        not lines.any(line => line is :look(it) and not it.is_withdrawn and it.day >= look.day)
+      expect is_accepted(recording(ids[Int(tenant)], "{date_of(look.day)}", look.cultivated()))
+        == is_latest
+      if is_latest { lines.push(:look(look)) }
+    }
+    :issue(tenant) => {
+      at = @books[Int(tenant)].position(@winters)
+      if at.due() is none { return }
+      expect is_accepted(issuing(ids[Int(tenant)]))
+      @books[Int(tenant)].lines.push(:step(at.steps_taken, @today))
+    }
+    :withdraw(tenant, lines_back) => {
+      index = @books[Int(tenant)].lines.size - 1 - lines_back
+      is_allowed = @books[Int(tenant)].may_withdraw(index, @today)
+      if index >= 0
+          and edit @books[Int(tenant)].lines[index] is :look(look)
+          and not look.is_withdrawn {
+        expect is_accepted(withdrawing(ids[Int(tenant)], "{date_of(look.day)}", look.cultivated()))
+          == is_allowed
+        look.is_withdrawn = is_allowed
+      }
+    }
+    :excuse(tenant, from, more_days) => {
+      span = Span { first: @today + from, last: @today + from + more_days }
+      edit excused = @books[Int(tenant)].excused
+      is_new = not touches(excused, span.first, span.last)
+      expect is_accepted(Server.time_off.grant(ids[Int(tenant)], span.dates(), "Ill")) == is_new
+      if is_new { excused.push(span) }
+    }
+    :add_winter(from, more_days) => {
+      span = Span { first: @today + from, last: @today + from + more_days }
+      is_new = not touches(@winters, span.first, span.last)
+      expect is_accepted(Server.site_rules.add_winter(span.dates())) == is_new
+      if is_new { @winters.push(span) }
+    }
+    :remove_last_winter => {
+      span = copy (@winters.max_by(it => it.first) else return)
+      others = @winters.filter(it => it != span)
+      is_harmless =
+        span.first > @today and not @books.any(book => book.loses_time(@winters, others, @today))
+      listed = signed_in("sec").send(Server.site_rules.winters())
+      expect is_accepted(Server.site_rules.remove_winter(Seen.of(listed[0]))) == is_harmless
+      if is_harmless { @winters = others }
+    }
+    :restart => {
+      kill()
+      start([])
+    }
+  }
+}
+
+// The tenant's screen, their letter and the officers' board all have to tell the same story.
+fn expect_shown(at: Position, tenant: TestClient, id: Str) {
+  step = Step.all.get(at.steps_taken - 1)
+  status = copy tenant.send(Server.reports.mine())[0].status
+  expect status.warning?.step == step and status.due == at.due()
+  expect status.warning.map(it => Int(it.deadline)) == at.deadline
+  expect (status.stage is :for_the_committee) == (at.steps_taken == 3 and at.has_failed)
+
+  row = scenes.board_row(id)
+  expect row.stage == status.stage
+    and row.warning == step
+    and row.deadline == status.warning?.deadline
+  expect scenes.proposal(id)?.step == at.due()
+
+  letter = tenant.post_call(Server.letters.current(id))
+  if at.deadline is some(day) {
+    expect letter.contains("Please put this right by {long_date(day)}.")
+  } else {
+    expect letter.status() == 404
+  }
+}
+
+test "the server agrees with a plain model, and never shortens a deadline" (
+  head_start: Few,
+  actions: Actions,
+) with scenarios {
+  set_time_limit(10m)
+  play(() => {
+    site = open_site()
+    ids = [site.ann, site.bo]
+    policy = Policy {
+      friendly_word_days: graces[0],
+      first_notice_days: graces[1],
+      final_notice_days: graces[2],
+    }
+
+    _ = signed_in("sec").send(Server.site_rules.set_standard(Edit.of(Policy {}, policy)))
+
+    var model = Model { today: on("2027-03-01"), books: [Book {}, Book {}] }
+    for _ in 0..head_start {
+      for tenant in Tenant.all { model.act(:neglect(tenant), ids) }
+    }
+
+    var promised = Map<(Tenant, Int), Int>()
+    for action in [Action.wait(0)] + actions {
+      model.act(action, ids)
+      for tenant in Tenant.all {
+        at = model.books[Int(tenant)].position(model.winters)
+        expect_shown(at, signed_in(tenant.name), ids[Int(tenant)])
+
+        (some(line), some(deadline)) = (at.line_in_force, at.deadline) else continue
+        expect deadline >= (promised.get((tenant, line)) else 0)
+        promised[(tenant, line)] = deadline
+      }
+    }
+  })
+}
