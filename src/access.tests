@@ -182,6 +182,34 @@ test "even an officer can't tell why a tenant asked for time" with scenarios {
   })
 }
 
+test "a neighbour or a volunteer can't tell that a tenant has been excused" with scenarios {
+  set_time_limit(5m)
+  two_worlds.run(play, worlds => {
+    (ann, secretary) = (open_site().ann, signed_in("sec"))
+    secretary.send(recording(ann, "2027-02-28", 10))
+    granting = Server.time_off.grant(ann, between("2027-03-01", "2027-03-09"), "Surgery")
+    outsiders = outsiders_named(["bo", "val"])
+    _ = worlds.secretly(owner: secretary, outsiders: outsiders, () => secretary.post_call(granting))
+    pry(outsiders, ann)
+  })
+}
+
+test "a neighbour or a volunteer can't tell who rents a plot" with scenarios {
+  set_time_limit(5m)
+  two_worlds.run(play, worlds => {
+    (_, secretary, (_, cy_id), (_, di_id)) =
+      (open_site(), signed_in("sec"), invited("cy"), invited("di"))
+    outsiders = outsiders_named(["bo", "val"])
+    reply = worlds.secretly_either(
+      owner: secretary,
+      outsiders: outsiders,
+      () => secretary.post_call(Server.plots.let_to("5", cy_id, date("2027-02-20"))),
+      () => secretary.post_call(Server.plots.let_to("5", di_id, date("2027-02-20"))),
+    )
+    pry(outsiders, reply.text_at(""))
+  })
+}
+
 fn outsiders_named(names: [Str]) -> List<TestClient> {
   names.map(name => signed_in(name)) + [anonymous()]
 }

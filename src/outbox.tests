@@ -1,7 +1,9 @@
-import server/scenarios { checkpoint, kill, last_as_reply, set_peer, start, wait }
+import server/scenarios { Checkpoint, checkpoint, kill, last_as_reply, set_peer, start, wait }
 import ./account { signed_in }
 import ./main { play }
-import ./scenes { asking, deciding, open_site, warn }
+import ./people { invited }
+import ./scenes { asking, between, deciding, new_tenant, open_site, warn }
+import ./time_off
 
 test "a warning is mailed to its tenant alone, even after an outage and a restart" with scenarios {
   play(() => {
@@ -31,6 +33,47 @@ test "a request and its answer are mailed, without the reason" with scenarios {
       (since.outgoing_calls("MAIL sec@example.com"), since.outgoing_calls("MAIL ann@example.com"))
     expect last_as_reply(request).contains("ann has asked")
     expect last_as_reply(answer).contains("{verb} time off for 1 Apr 2027 to 2 Apr 2027")
+    expect since.places_reached("Hip operation").is_empty()
+  })
+}
+
+// Expects one mail for each of these people, and no other.
+fn expect_mailed(since: Checkpoint, names: [Str]) {
+  wait(1m)
+  expect since.outgoing_calls("MAIL").size == names.size
+  for name in names {
+    expect since.outgoing_calls("MAIL {name}@example.com").size == 1
+  }
+}
+
+test "a request is mailed to each secretary who could decide it, and to nobody else"
+    with scenarios {
+  play(() => {
+    _ = (open_site(), new_tenant("sam", "5", :secretary), invited("sue", :secretary))
+    (_, leaver_id) = invited("len", :secretary)
+    signed_in("sec").send(Server.people.set_disabled(leaver_id, true))
+    wait(1m)
+
+    since = checkpoint()
+    signed_in("sam").send(asking("2027-04-01", "2027-04-02"))
+    expect_mailed(since, ["sec", "sue"])
+
+    since_asked = checkpoint()
+    signed_in("sue").send(deciding(true))
+    expect_mailed(since_asked, ["sam"])
+  })
+}
+
+test "time that's excused in person is mailed to the tenant, without the reason" with scenarios {
+  play(() => {
+    ann = open_site().ann
+    wait(1m)
+    since = checkpoint()
+    signed_in("sec")
+      .send(Server.time_off.grant(ann, between("2027-04-01", "2027-04-02"), "Hip operation"))
+    expect_mailed(since, ["ann"])
+    expect last_as_reply(since.outgoing_calls("MAIL"))
+      .contains("has approved time off for 1 Apr 2027 to 2 Apr 2027")
     expect since.places_reached("Hip operation").is_empty()
   })
 }
