@@ -75,6 +75,35 @@ test "a mistyped winter is refused, and one that has begun keeps its past days" 
   })
 }
 
+test "a changed winter has the same limits as a new one, and an old screen can't remove it"
+    with scenarios {
+  play(() => {
+    (secretary, dates) = (signed_in("sec"), between("2027-11-01", "2028-02-29"))
+    for winter in [between("2026-12-01", "2027-03-15"), dates] {
+      secretary.send(Server.site_rules.add_winter(winter))
+    }
+
+    latest = copy secretary.send(Server.site_rules.winters())[0]
+    expect latest.period == dates.period()
+    for (wrong, message) in [
+      (between("2027-11-01", "2028-05-03"), "Choose six months at most."),
+      (
+        between("2027-03-15", "2027-03-20"),
+        "That overlaps the break from 1 Dec 2026 to 15 Mar 2027.",
+      ),
+    ] {
+      expect refusal(secretary, Server.site_rules.change_winter(latest.id, Edit.of(dates, wrong)))
+        == message
+    }
+
+    longest = between("2027-11-01", "2028-05-02")
+    expect secretary.send(Server.site_rules.change_winter(latest.id, Edit.of(dates, longest)))
+      == longest
+    expect secretary.send(Server.site_rules.remove_winter(Seen.of(latest))) fails e
+      and e.code == "changed_elsewhere"
+  })
+}
+
 test "a winter can push a deadline back, but can't then be changed to bring it forward"
     with scenarios {
   play(() => {

@@ -125,7 +125,7 @@ test "the secretary is shown what approving would do to each plot that the tenan
 
 test "a request that makes no sense is refused, with the reason" with scenarios {
   play(() => {
-    (_, ann) = (open_site(), signed_in("ann"))
+    (site, ann) = (open_site(), signed_in("ann"))
     excuse("ann", "2027-03-01", "2027-03-05")
     ann.send(asking("2027-04-01", "2027-04-01"))
     for (first, last, message) in [
@@ -140,6 +140,8 @@ test "a request that makes no sense is refused, with the reason" with scenarios 
       ("2027-03-20", "2027-04-01", "That overlaps 1 Apr 2027, which is waiting for an answer."),
     ] {
       expect refusal(ann, asking(first, last)) == message
+      granting = Server.time_off.grant(site.ann, between(first, last), "Phoned")
+      expect refusal(signed_in("sec"), granting) == message
     }
 
     for day in ["2027-06-01", "2027-06-02"] { ann.send(asking(day, day)) }
