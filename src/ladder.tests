@@ -62,6 +62,14 @@ test "time that's excused afterwards sets aside every notice that came too soon"
   expect due(history, Calendar { winters: [Period { first: 5, last: 16 }] }) is none
 }
 
+test "a warning's cause is the last failure that counted before it, since the last pass" {
+  history = [
+    failed(1), issued(:friendly_word, 1), passed(2), failed(3), failed(4), withdrawn(5, 0),
+    issued(:friendly_word, 5), failed(6), issued(:first_notice, 6), failed(30),
+  ]
+  expect cause_of_warning(history, Calendar {})?.made_on == 4
+}
+
 type Happening = nothing | fails_inspection | passes | officer_calls
 
 // The model lives through the days one at a time with a countdown, and knows nothing of deadlines.

@@ -19,13 +19,15 @@ test "a letter gives the inspection that led to it, and not a later one" with sc
 
     tab = signed_in("ann").open_tab("/")
     tab.click("Read or print the letter")
-    expect tab.texts(css(".letter > *"))[..6] == [
+    expect tab.texts(css(".letter > *")) == [
       "22 March 2027",
       "First notice about plot 1",
       "Dear ann,",
       "When we looked at plot 1 on 20 March 2027, 55% of it was cultivated. The pass mark was 75%.",
       "Please put this right by 19 April 2027. That gives you 28 growing days, since winter and excused days don't count. If the plot falls short after that date, the next step is a final notice. One pass clears this warning.",
       "Borrow the strimmer.",
+      "If illness or anything else is keeping you from your plot, please ask the secretary to excuse that time.",
+      "olive, for the committee",
     ]
 
     inspect(ann, "2027-05-02", 80)

@@ -1,5 +1,7 @@
+import calls { Edit }
 import test_tabs { BrowserTab, css }
 import server/scenarios
+import ../share/policy { Policy }
 import ./account { signed_in }
 import ./main { play }
 import ./people { invited }
@@ -7,9 +9,11 @@ import ./plots
 import ./scenes { between, date, excuse, inspect, issuing, open_site, skip_to, warn }
 import ./site_rules
 
-fn headline(name: Str) -> Text {
+fn headline(name: Str) -> Text { shown_to(name, ".standing h2") }
+
+fn shown_to(name: Str, selector: Str) -> Text {
   tab = signed_in(name).open_tab("/")
-  shown = tab.texts(css(".standing h2")).join(" / ")
+  shown = tab.texts(css(selector)).join(" / ")
   tab.close()
   shown
 }
@@ -151,5 +155,70 @@ test "a tenant sees each plot that they rent, and a link to one that they gave u
     expect tab.texts(css("hgroup p"))[0] == "Yours since 1 May 2020"
     tab.click("Plot 7, yours until 1 March 2027")
     expect tab.is_visible("This tenancy has ended")
+  })
+}
+
+test "a tenant is told what each stage means, and how far the warning has gone"
+    with scenarios, test_tabs {
+  play(() => {
+    ann = open_site().ann
+    _ = signed_in("sec")
+      .send(Server.site_rules.set_standard(Edit.of(Policy {}, Policy { pass_mark: 60 })))
+    expect shown_to("ann", ".advice") == "A plot passes when at least 60% of it is cultivated."
+    warn(ann, "2027-03-01")
+    expect shown_to("ann", ".advice")
+      == "The plot needs to be at least 60% cultivated by the end of that day. No inspection can take this warning further until then, and one pass clears it."
+    skip_to("2027-03-16")
+    expect shown_to("ann", ".advice")
+      == "Nothing changes until the next inspection. If the plot is at least 60% cultivated then, the warning is cleared."
+
+    inspect(ann, "2027-03-16", 40)
+    expect headline("ann") == "A first notice is due"
+    expect shown_to("ann", ".advice")
+      == "The plot fell short at its last inspection. The time to put it right only starts when an officer issues this step."
+    signed_in("olive").send(issuing(ann))
+    expect shown_to("ann", ".ladder .reached") == "Friendly word / First notice"
+
+    warn(ann, "2027-05-01")
+    inspect(ann, "2027-06-01", 40)
+    expect shown_to("ann", ".ladder [aria-current]") == "Final notice"
+    expect shown_to("ann", ".advice")
+      == "The plot fell short again after the final notice's deadline, so the committee will decide what happens next. A pass would still clear the warning."
+    inspect(ann, "2027-06-02", 60)
+    expect shown_to("ann", ".advice")
+      == "The plot passed its last inspection, and has no warnings. Happy growing!"
+  })
+}
+
+test "a history keeps the standard of its day, and shows what a late winter set aside"
+    with scenarios, test_tabs {
+  play(() => {
+    ann = open_site().ann
+    for day in ["2027-03-01", "2027-03-16"] { warn(ann, day) }
+    (secretary, stricter) = (signed_in("sec"), Policy { pass_mark: 90, friendly_word_days: 1 })
+    _ = secretary.send(Server.site_rules.set_standard(Edit.of(Policy {}, stricter)))
+    secretary.send(Server.site_rules.add_winter(between("2026-12-01", "2027-03-03")))
+
+    tab = signed_in("ann").open_tab("/")
+    expect tab.texts(css(".timeline .badge"))
+      == ["Set aside", "Below, but still had time", "Issued", "Below the pass mark"]
+    expect tab.attribute(css(".gives_grounds .gauge"), "aria-label") == "The pass mark was 75%"
+    expect tab.is_visible("It gave 14 growing days to put things right.")
+    expect tab.texts(css(".day.winter")) == ["2", "3"]
+  })
+}
+
+test "a report offers nothing on one's own plot, and no withdrawal once a tenancy has ended"
+    with scenarios {
+  play(() => {
+    (_, sams) = (open_site(), scenes.new_tenant("sam", "5", each(:officer, :secretary)))
+    inspect(sams, "2027-03-01", 40)
+    own = signed_in("sam").send(Server.reports.one(sams))
+    expect not own.may_excuse and own.proposal is none and own.events[0].withdrawable is none
+    expect own.events[0].details is :inspection(details) and details.inspector is none
+
+    secretary = signed_in("sec")
+    secretary.send(Server.plots.end_tenancy(sams))
+    expect secretary.send(Server.reports.one(sams)).events[0].withdrawable is none
   })
 }
