@@ -1,10 +1,14 @@
+import calls { Edit }
 import tasks
 import test_tabs { css }
 import server/scenarios { becomes_true, wait }
+import ../share/policy { Policy }
 import ./account { signed_in }
 import ./main { play }
 import ./scenes { inspect, open_site, recording, refusal, skip_to, warn, withdrawing }
 import ./plots
+import ./site_rules
+import ./warnings
 
 test "an inspection's date has to be believable" with scenarios {
   play(() => {
@@ -92,6 +96,16 @@ test "a pass can only be withdrawn on its first day, while nothing has followed 
   })
 }
 
+test "the round and the board list the plots in the order that they're walked" with scenarios {
+  play(() => {
+    secretary = signed_in("sec")
+    _ = (secretary.send(Server.plots.add("10")), scenes.new_tenant("cy", "10"), open_site())
+    expect secretary.send(Server.inspections.round()).stops.map(it => it.plot).join(" ")
+      == "1 2 3 4 10"
+    expect secretary.send(Server.warnings.board()).rows.map(it => it.plot).join(" ") == "1 2 3 4 10"
+  })
+}
+
 // ## Through the page
 
 test "a volunteer walks the round, and sees what the others have done" with scenarios, test_tabs {
@@ -114,6 +128,23 @@ test "a volunteer walks the round, and sees what the others have done" with scen
     skip_to("2027-03-02")
     tab.reload()
     expect tab.texts(css(".tile small"))[0] == "Last 1 Mar 2027"
+  })
+}
+
+test "the form's verdict is the server's, under the site's own pass mark"
+    with scenarios, test_tabs {
+  play(() => {
+    ann = open_site().ann
+    _ = signed_in("sec")
+      .send(Server.site_rules.set_standard(Edit.of(Policy {}, Policy { pass_mark: 62 })))
+    tab = signed_in("val").open_tab("/inspect")
+    tab.click(css(".tile:nth-child(1)"))
+    (typed, verdict, is_due) =
+      each(("62", "Passes", false), ("61", "Below the 62% pass mark", true))
+    tab.type("Cultivated", typed)
+    expect tab.texts(css(".verdict .badge")) == [verdict]
+    tab.click("Record")
+    expect tab.is_visible("You recorded {typed}%") and (scenes.proposal(ann) is not none) == is_due
   })
 }
 

@@ -90,7 +90,7 @@ test "only a secretary excuses time, and never their own" with scenarios {
 }
 
 test "the secretary is shown what approving would do to each plot that the tenant still has"
-    with scenarios {
+    with scenarios, test_tabs {
   play(() => {
     (site, secretary, (cy, cy_id)) = (open_site(), signed_in("sec"), people.invited("cy"))
     _ = secretary.send(Server.plots.add("6-8"))
@@ -114,6 +114,11 @@ test "the secretary is shown what approving would do to each plot that the tenan
         new_step: step,
         new_deadline,
       },
+    ]
+
+    expect secretary.open_tab("/time-off").texts(css(".decisions > :first-child .outlook")) == [
+      "Approving moves plot 6's deadline from 15 March 2027 to 27 March 2027.",
+      "Approving sets aside plot 8's first notice. Its friendly word would run until 27 March 2027.",
     ]
 
     secretary.send(deciding(true))
@@ -148,6 +153,51 @@ test "a request that makes no sense is refused, with the reason" with scenarios 
     one_more = asking("2027-07-01", "2027-07-01")
     expect refusal(ann, one_more) == "You have 3 requests waiting already."
     expect refusal(signed_in("sec"), one_more) == "You have no plot, so there's no time to excuse."
+  })
+}
+
+test "an officer is told if only several waiting requests together would change a step"
+    with scenarios {
+  play(() => {
+    ann = open_site().ann
+    warn(ann, "2027-03-01")
+    inspect(ann, "2027-03-17", 40)
+    for (day, is_in_doubt) in [("2027-03-02", false), ("2027-03-09", true)] {
+      signed_in("ann").send(asking(day, day))
+      expect proposal(ann)?.is_in_doubt == is_in_doubt
+    }
+  })
+}
+
+test "requests wait with the oldest first, and are otherwise listed with the newest first"
+    with scenarios {
+  play(() => {
+    (_, ann, secretary) = (open_site(), signed_in("ann"), signed_in("sec"))
+    for day in ["2027-06-01", "2027-06-02"] { excuse("ann", day, day) }
+    for day in ["2027-06-03", "2027-06-04"] { ann.send(asking(day, day)) }
+
+    found = secretary.send(Server.time_off.inbox())
+    expect found.waiting.map(it => day_in_june(it.request)) == [3, 4]
+    expect found.decided.map(day_in_june) == [2, 1]
+    expect ann.send(Server.time_off.mine()).map(day_in_june) == [4, 3, 2, 1]
+  })
+}
+
+fn day_in_june(request: Request) -> Int { request.period.first - on("2027-05-31") }
+
+test "a request that's cancelled and approved at once ends as just one of those" with scenarios {
+  play(() => {
+    (_, ann) = (open_site(), signed_in("ann"))
+    ann.send(asking("2027-06-01", "2027-06-02"))
+    cancelling = Server.time_off.cancel(ann.send(Server.time_off.mine())[0].id)
+    sent = [ann.new_call(cancelling), signed_in("sec").new_call(deciding(true))]
+    first = each(0, 1)
+    statuses =
+      simulate(only: [], () => tasks.map_index(2, i => sent[(first + i) % 2].send().status()))
+    (is_cancelled, is_approved) = (statuses[first] == 200, statuses[1 - first] == 200)
+    expect is_cancelled != is_approved and statuses.all(it => it < 500)
+    left: List<Answer> = if is_approved { [:approved] } else { [] }
+    expect ann.send(Server.time_off.mine()).map(it => it.answer) == left
   })
 }
 

@@ -155,6 +155,10 @@ test "the board asks for a winter break until one lies ahead" with scenarios, te
     expect secretary.open_tab("/notices").is_visible("sets the next winter break")
     secretary.send(Server.site_rules.add_winter(between("2027-11-01", "2028-02-29")))
     expect not secretary.open_tab("/notices").is_visible("sets the next winter break")
+    for (day, is_set) in [("2028-02-29", true), ("2028-03-01", false)] {
+      skip_to(day)
+      expect signed_in("sec").send(Server.warnings.board()).is_next_winter_set == is_set
+    }
   })
 }
 
