@@ -205,6 +205,7 @@ test "a history keeps the standard of its day, and shows what a late winter set 
     expect tab.attribute(css(".gives_grounds .gauge"), "aria-label") == "The pass mark was 75%"
     expect tab.is_visible("It gave 14 growing days to put things right.")
     expect tab.texts(css(".day.winter")) == ["2", "3"]
+    expect tab.texts(css(".tally dd")) == ["2", "2", "0"]
   })
 }
 
