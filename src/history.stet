@@ -40,7 +40,8 @@ pub type Entry = inspection(Inspection) | notice(Notice)
 
 // Returns the last inspection that hasn't been withdrawn.
 pub fn latest_inspection(entries: [Entry]) -> Inspection? {
-  spec last = entries.last_where(entry => entry is :inspection(it) and it.outcome() is not :withdrawn)
+  spec last =
+    entries.last_where(entry => entry is :inspection(it) and it.outcome() is not :withdrawn)
   claim if result is some(found) { last == Entry.inspection(found) } else { last is none }
 
   for entry in reverse entries {

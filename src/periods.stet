@@ -8,7 +8,9 @@ const furthest = 366
 
 pub fn check(period: Period, today: Day) {
   // These are NOTES.md's figures, and not the constants above, so that a slip there is caught.
-  claim succeeds == (period.first <= period.last < period.first + 184 and today - 366 <= period.first <= today + 366)
+  claim succeeds
+    == (period.first <= period.last < period.first + 184
+      and today - 366 <= period.first <= today + 366)
 
   if period.last < period.first {
     fail calls.invalid("The last day can't come before the first.", field: "last")
