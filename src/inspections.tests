@@ -2,6 +2,7 @@ import calls { Edit }
 import tasks
 import test_tabs { css }
 import server/scenarios { becomes_true, wait }
+import ../share/calendar { on }
 import ../share/policy { Policy }
 import ./account { signed_in }
 import ./main { play }
@@ -135,8 +136,7 @@ test "the form's verdict is the server's, under the site's own pass mark"
     with scenarios, test_tabs {
   play(() => {
     ann = open_site().ann
-    _ = signed_in("sec")
-      .send(Server.site_rules.set_standard(Edit.of(Policy {}, Policy { pass_mark: 62 })))
+    set_pass_mark(62)
     tab = signed_in("val").open_tab("/inspect")
     tab.click(css(".tile:nth-child(1)"))
     (typed, verdict, is_due) =
@@ -205,4 +205,45 @@ test "after a reload, the figure that the form shows is the one that's saved"
     tab.click("Record")
     expect tab.is_visible("You recorded {shown}")
   })
+}
+
+test "a visit on the deadline day advances nothing, though there's no signal until the next"
+    with scenarios, test_tabs {
+  play(() => {
+    ann = open_site().ann
+    warn(ann, "2027-03-01")
+    skip_to("2027-03-15")
+    tab = signed_in("val").open_tab("/inspect")
+    tab.click(css(".tile:nth-child(1)"))
+    tab.type("Cultivated", "40")
+    tab.set_network(:offline)
+    tab.click("Record")
+    wait(1m)
+
+    skip_to("2027-03-16")
+    tab.set_network(:ok)
+    wait(1m)
+    tab.click("Record")
+    expect scenes.proposal(ann) is none
+    expect scenes.board_row(ann).inspected_on == on("2027-03-15")
+  })
+}
+
+test "a new pass mark doesn't move the slider of a form that's open" with scenarios, test_tabs {
+  play(() => {
+    ann = open_site().ann
+    tab = signed_in("val").open_tab("/inspect")
+    tab.click(css(".tile:nth-child(1)"))
+    set_pass_mark(90)
+    expect becomes_true(15s, () => tab.is_visible("Below the 90% pass mark"))
+    expect tab.is_visible("75% cultivated")
+    tab.click("Record")
+    expect scenes.board_row(ann).cultivated == 75
+  })
+}
+
+fn set_pass_mark(pass_mark: Percent) {
+  secretary = signed_in("sec")
+  saved = secretary.send(Server.site_rules.standard())
+  _ = secretary.send(Server.site_rules.set_standard(Edit.of(saved, Policy { ..saved, pass_mark })))
 }
