@@ -242,6 +242,49 @@ test "a new pass mark doesn't move the slider of a form that's open" with scenar
   })
 }
 
+type Meanwhile = midnight | new_pass_mark(Percent) | neighbour_inspected | tab_hidden
+type Interruptions = List<Meanwhile> where it.size <= 3
+
+test "whatever happens while the form is open, it saves what the volunteer left in it" (
+  pass_mark: Percent,
+  slid_to: Percent?,
+  is_backdated: Bool,
+  interruptions: Interruptions,
+) with scenarios, test_tabs {
+  set_time_limit(5m)
+  play(() => {
+    site = open_site()
+    set_pass_mark(pass_mark)
+    tab = signed_in("val").open_tab("/inspect")
+    tab.click(css(".tile:nth-child(1)"))
+    chosen = slid_to.map(percent => percent / 5 * 5)
+    if chosen is some(percent) { tab.type("Cultivated", "{percent}") }
+    if is_backdated { tab.type("Inspected on", "2027-02-27") }
+
+    for interruption in interruptions {
+      match interruption {
+        :midnight => scenarios.move_clock(24h)
+        :new_pass_mark(percent) => set_pass_mark(percent)
+        :neighbour_inspected =>
+          _ = signed_in("olive").post_call(recording(site.bo, "2027-03-01", 40))
+        :tab_hidden => {
+          tab.hide()
+          tab.show()
+        }
+      }
+
+      wait(5s)
+    }
+
+    (cultivated, verdict) = (chosen else pass_mark, tab.texts(css(".verdict > *")))
+    tab.click("Record")
+    row = scenes.board_row(site.ann)
+    expect row.inspected_on == on(if is_backdated { "2027-02-27" } else { "2027-03-01" })
+    expect row.cultivated == cultivated and verdict[0] == "{cultivated}% cultivated"
+    expect (row.stage is :in_good_order) == (verdict[1] == "Passes")
+  })
+}
+
 fn set_pass_mark(pass_mark: Percent) {
   secretary = signed_in("sec")
   saved = secretary.send(Server.site_rules.standard())

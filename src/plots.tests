@@ -45,6 +45,18 @@ test "the secretary lets a plot, ends the tenancy, and removes a plot that was n
   })
 }
 
+test "a tenancy's first day stays as it was offered, though its form is open past midnight"
+    with scenarios, test_tabs {
+  play(() => {
+    _ = signed_in("sec").send(Server.plots.add("1"))
+    tab = signed_in("sec").open_tab("/plots")
+    tab.click("Let plot 1")
+    scenes.skip_to("2027-03-02")
+    scenarios.wait(5s)
+    expect tab.value("From") == "2027-03-01"
+  })
+}
+
 test "a plot has one tenant at a time" with scenarios {
   play(() => {
     (secretary, (_, ann), (_, bo)) = (signed_in("sec"), invited("ann"), invited("bo"))
