@@ -37,7 +37,7 @@ Each role includes those before it, and anyone may also rent a plot.
 - A day is a day in England, whatever the clock on someone's device says.
 - A grace period starts on the day after its step is issued. The deadline day is the tenant's too, so only an inspection on a later day can advance the warning.
 - A plot passes if it's cultivated to the pass mark or more. An inspection keeps the pass mark that it was recorded under, and a step keeps the grace period that it was issued with.
-- An inspection can be typed up for 14 days. It has to be dated within the tenancy, and later than the plot's last one.
+- An inspection can be typed up for 14 days. It has to be dated within the tenancy, and later than the plot's last one. The form suggests the day on which it was opened, even if it's sent on a later one.
 - A pass can only be withdrawn on the day that it was recorded, and while nothing has followed it, since the tenant will rely on it. Until then, the winter break can't be changed in a way that would bring forward the deadline that it cleared.
 - Excused time covers all of a tenant's plots.
 - A request that's waiting stops no clock and holds up no step, or asking again and again would stall a warning for good. The officer is told if it could change the step.

@@ -8,6 +8,9 @@ import ./beds { Beds }
 import ./layout { Field }
 
 pub view InspectionDialog(stop: Stop, today: Day, pass_mark: Percent, on.close) {
+  // This doesn't follow `today`, since a visit may not be saved until after a deadline has passed.
+  var opened_on = date_of(today)
+
   <dialog.AlertDialog aria-label="Inspection" on.close={on.close()}>
     <form
       on.submit={
@@ -29,7 +32,7 @@ pub view InspectionDialog(stop: Stop, today: Day, pass_mark: Percent, on.close) 
         </div>
       </fieldset>
       <div><label>"Note for the tenant" <textarea name="note" rows="2"></textarea></label></div>
-      <Field label="Inspected on" name="made_on" type="date" value={date_of(today)} required/>
+      <Field label="Inspected on" name="made_on" type="date" value={@opened_on} required/>
       <footer>
         <button type="button" on.click={on.close()}>"Cancel"</button>
         <button class="primary">"Record"</button>
@@ -38,8 +41,9 @@ pub view InspectionDialog(stop: Stop, today: Day, pass_mark: Percent, on.close) 
   </dialog.AlertDialog>
 }
 
-// The slider starts at the pass mark, so a plot never fails because it was left untouched.
+// The slider starts at the pass mark, and only the volunteer moves it.
 view CultivatedField(pass_mark: Percent) {
+  var start = pass_mark
   var cultivated: Int = pass_mark
 
   <Beds cultivated={@cultivated}/>
@@ -49,8 +53,8 @@ view CultivatedField(pass_mark: Percent) {
     aria-label="Cultivated"
     min="0"
     max="100"
-    step={if pass_mark % 5 == 0 { 5 } else { 1 }}
-    value={pass_mark}
+    step={if @start % 5 == 0 { 5 } else { 1 }}
+    value={@start}
     on.input={@cultivated = value}
   />
   <p class="row verdict">

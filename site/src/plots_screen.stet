@@ -81,6 +81,7 @@ view PlotButtons(plot: RegisteredPlot, on.let) {
 }
 
 view LetDialog(number: Str, people: [Person], today: Day, on.close) {
+  var opened_on = date_of(today)
   var search = ""
   live options = people
     .map(person => combobox.Option { value: person.id, label: "{person.name} ({person.email})" })
@@ -107,7 +108,7 @@ view LetDialog(number: Str, people: [Person], today: Day, on.close) {
           />
         </label>
       </div>
-      <Field label="From" name="since" type="date" value={date_of(today)} required/>
+      <Field label="From" name="since" type="date" value={@opened_on} required/>
       <footer>
         <button type="button" on.click={on.close()}>"Cancel"</button>
         <button class="primary">"Let the plot"</button>
