@@ -8,6 +8,7 @@ import ./account { signed_in }
 import ./main { play }
 import ./scenes { inspect, open_site, recording, refusal, skip_to, warn, withdrawing }
 import ./plots
+import ./reports
 import ./site_rules
 import ./warnings
 
@@ -187,6 +188,31 @@ test "an officer withdraws an inspection, which sets its notice aside" with scen
     expect tab.texts(css(".timeline .badge")) == ["Set aside", "Withdrawn"]
       and tab.is_visible("Not inspected yet")
   })
+}
+
+test "an officer who was withdrawing an inspection doesn't withdraw its correction instead"
+    with scenarios, test_tabs {
+  play(() => {
+    (ann, val) = (open_site().ann, signed_in("val"))
+    rude = Findings { cultivated: 40, note: "A disgrace." }
+    val.send(Server.inspections.record(ann, scenes.date("2027-03-01"), rude))
+    office = signed_in("olive").open_tab("/notices/{ann}")
+    office.click("Withdraw the inspection of 1 March 2027")
+    office.type("Reason, which the tenant will see", "That note was rude.")
+
+    val.send(withdrawing_latest(ann))
+    warn(ann, "2027-03-01")
+    wait(5s)
+    office.click("Withdraw it")
+    expect scenes.board_row(ann).warning == :friendly_word
+  })
+}
+
+// The call that an officer's screen would make now.
+fn withdrawing_latest(tenancy_id: Str) -> calls.ExportCall<()> {
+  shown = signed_in("olive").send(Server.reports.one(tenancy_id))
+  seen = shown.events[0].withdrawable else panic("it can't be withdrawn")
+  Server.inspections.withdraw(Seen.of(seen), "A mistake")
 }
 
 test "after a reload, the figure that the form shows is the one that's saved"
