@@ -3,6 +3,7 @@ import tasks
 import test_tabs { css }
 import server/scenarios { becomes_true, wait }
 import ../share/calendar { on }
+import ../share/findings { Concerns, Note }
 import ../share/policy { Policy }
 import ./account { signed_in }
 import ./main { play }
@@ -80,6 +81,31 @@ test "a volunteer is told if their record has been withdrawn, and can't withdraw
     olive.send(removing)
     olive.send(adding)
     expect refusal(val, removing) == "That inspection has been withdrawn already."
+  })
+}
+
+type Correction = cultivated(Percent) | concerns(Concerns) | note(Note)
+
+test "an old screen withdraws an inspection just if it showed the same findings" (
+  first: Findings,
+  correction: Correction,
+) with scenarios {
+  var second = copy first
+  match correction {
+    :cultivated(percent) => second.cultivated = percent
+    :concerns(ticked) => second.concerns = ticked
+    :note(text) => second.note = text
+  }
+
+  play(() => {
+    (ann, olive, day) = (open_site().ann, signed_in("olive"), scenes.date("2027-03-01"))
+    olive.send(Server.inspections.record(ann, day, first))
+    call = withdrawing_latest(ann)
+    olive.send(call)
+    olive.send(Server.inspections.record(ann, day, second))
+
+    reply = signed_in("sec").post_call(call)
+    expect if second == first { reply.status() == 200 } else { reply.contains("changed_elsewhere") }
   })
 }
 
