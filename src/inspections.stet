@@ -13,10 +13,12 @@ import ./today { today }
 
 const days_to_type_up = 14
 
-pub data Recorded { tenancy_id: Text, made_on: Day, cultivated: Percent }
+// An inspection as it's seen by someone who may withdraw it. A correction has the same day, so it
+// takes all of the findings to tell the two apart.
+pub data Recorded { tenancy_id: Text, made_on: Day, findings: Findings }
 
 pub fn Recorded.new(tenancy_id: Str, inspection: Inspection) -> Recorded {
-  Recorded { tenancy_id, made_on: inspection.made_on, cultivated: inspection.findings.cultivated }
+  Recorded { tenancy_id, made_on: inspection.made_on, findings: inspection.findings }
 }
 
 // `recorded` is what this volunteer put down today, if that's still the plot's latest inspection.

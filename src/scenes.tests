@@ -96,6 +96,7 @@ pub fn excuse(name: Str, first: Str, last: Str) {
 }
 
 pub fn withdrawing(tenancy_id: Str, day: Str, cultivated: Percent) -> ExportCall<()> {
-  seen = inspections.Recorded { tenancy_id, made_on: date(day).day_number(), cultivated }
+  findings = Findings { cultivated }
+  seen = inspections.Recorded { tenancy_id, made_on: date(day).day_number(), findings }
   Server.inspections.withdraw(Seen.of(seen), "Wrong plot")
 }

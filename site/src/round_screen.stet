@@ -76,7 +76,7 @@ view Tile(stop: Stop, today: Day, ...button) {
 
 fn caption(stop: Stop, today: Day) -> Text {
   if stop.is_own { return "Your own plot" }
-  if stop.recorded is some(own) { return "You recorded {own.cultivated}%" }
+  if stop.recorded is some(own) { return "You recorded {own.findings.cultivated}%" }
   last = stop.last_inspected else return "Not yet inspected"
   if last == today { "Done today" } else { "Last {short_date(last)}" }
 }

@@ -16,7 +16,7 @@ pub view WithdrawDialog(recorded: Recorded, on.close, children: view()) {
     >
       <h2>"Withdraw this inspection?"</h2>
       <p>
-        "It found {recorded.cultivated}% cultivated on {long_date(recorded.made_on)}. "
+        "It found {recorded.findings.cultivated}% cultivated on {long_date(recorded.made_on)}. "
         "It will stay in the history without counting, and any notice that depended on it will be set aside."
       </p>
       <Field label="Reason, which the tenant will see" name="reason" required/>
