@@ -3,8 +3,10 @@ import server/scenarios { TestClient, anonymous, checkpoint }
 import ./account { mailed_code, signed_in }
 import ./main { play }
 import ./people
+import ./plots
 import ./reset
 import ./roles { Role }
+import ./scenes { date, refusal }
 
 // Returns someone whom the secretary has invited, and their account's id.
 pub fn invited(name: Str, role: Role = :tenant) -> (TestClient, Text) {
@@ -48,6 +50,20 @@ test "nobody else can invite someone or give a role" with scenarios {
     inviting = Server.people.invite("cy", "cy@example.com", :tenant)
     expect ann.send(inviting) fails e and e.kind is :forbidden
     expect ann.send(Server.people.set_role(id, :secretary)) fails e and e.kind is :forbidden
+  })
+}
+
+test "inviting someone never gives them the plot of another who was invited at that address"
+    with scenarios {
+  play(() => {
+    secretary = signed_in("sec")
+    secretary.send(Server.people.invite("Ann Lee", "lee@example.com", :tenant))
+    _ = secretary.send(Server.plots.add("1"))
+    _ = secretary.send(Server.plots.let_to("1", id_of(secretary, "lee"), date("2027-03-01")))
+
+    answer = refusal(secretary, Server.people.invite("Bob Lee", "lee@example.com", :tenant))
+    expect secretary.send(Server.plots.register())[0].tenant == "Ann Lee"
+    expect answer == "Ann Lee has already been invited at that address."
   })
 }
 
