@@ -67,6 +67,32 @@ test "inviting someone never gives them the plot of another who was invited at t
   })
 }
 
+type Invitee = ann | bo
+data Invite { name: Invitee, address: Invitee, role: Role }
+type Invites = List<Invite> where it.size <= 6
+
+test "an invitation adds a person or is sent again, and never changes one" (invites: Invites)
+    with scenarios {
+  play(() => {
+    secretary = signed_in("sec")
+    for Invite { name, address, role } in invites + invites {
+      (email, listed) = ("{address.name}@example.com", secretary.send(Server.people.list()))
+      is_anothers =
+        listed.any(it => it.email == email and (it.name != name.name or it.role != role))
+      reply = secretary.post_call(Server.people.invite(name.name, email, role))
+
+      everyone = secretary.send(Server.people.list())
+      expect listed.all(person => everyone.has(person))
+      expect everyone.count(person => person.email == email) == 1
+      expect if is_anothers {
+        reply.contains("already been invited")
+      } else {
+        reply.status() == 200
+      }
+    }
+  })
+}
+
 test "a secretary can disable another, even the first, but not themselves" with scenarios {
   play(() => {
     ((ann, ann_id), first) = (invited("ann", :secretary), signed_in("sec"))
