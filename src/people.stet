@@ -64,6 +64,12 @@ data Invitation { name: UserName, email: Text, role: Role }
 Invitation is backend.Change {
   fn save(self, staff: Staff, edit db: State, edit tx: Tx) {
     member = password_reset.invite(edit tx, @email, members.as_staff(staff), database)
+
+    // Someone who hasn't accepted keeps their account, which may already have a plot.
+    if db.names.get(member.id) is some(name) and (name != @name or member.role != @role.rank()) {
+      fail calls.invalid("{name} has already been invited at that address.")
+    }
+
     members.set_role(edit tx, member.id, @role.rank(), members.as_staff(staff), database)
     db.names.put(member.id, @name)
   }
