@@ -3,7 +3,7 @@ import server/scenarios
 import ./account { signed_in }
 import ./main { play }
 import ./people { invited }
-import ./scenes { date, refusal }
+import ./scenes { date, inspect, new_tenant, open_site, refusal, warn }
 
 test "the secretary adds plots, each of them once" with scenarios, test_tabs {
   play(() => {
@@ -75,5 +75,31 @@ test "a plot has one tenant at a time" with scenarios {
     _ = secretary.send(to_bo)
     expect refusal(secretary, Server.plots.end_tenancy(anns)) == "That tenancy has already ended."
     expect secretary.send(Server.plots.register())[0].tenant == "bo"
+  })
+}
+
+test "a secretary can't be rid of their own warning by ending their tenancy" with scenarios {
+  play(() => {
+    (_, sams) = (open_site(), new_tenant("sam", "5", :secretary))
+    for day in ["2027-03-01", "2027-03-16", "2027-04-14"] { warn(sams, day) }
+    ending = Server.plots.end_tenancy(sams)
+    expect refusal(signed_in("sam"), ending)
+      == "Your plot fell short at its last inspection, so another secretary has to end this tenancy."
+    signed_in("sec").send(ending)
+  })
+}
+
+test "a secretary gives up their own plot, unless it has failed and not passed since"
+    with scenarios {
+  play(() => {
+    (_, sams) = (open_site(), new_tenant("sam", "5", :secretary))
+    ending = Server.plots.end_tenancy(sams)
+    if each(true, false) {
+      inspect(sams, "2027-03-01", 40)
+      expect signed_in("sam").send(ending) fails e and e.kind is :forbidden
+      inspect(sams, "2027-03-02", 80)
+    }
+
+    signed_in("sam").send(ending)
   })
 }
