@@ -13,7 +13,6 @@ import ./reports
 import ./scenes { issuing, open_site, recording, skip_to, withdrawing }
 import ./site_rules
 import ./time_off
-import ./warnings
 
 // ## The model
 
