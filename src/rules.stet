@@ -30,6 +30,18 @@ pub State is saved_state.Stored {
     kept_tenancies = tx.keeps_rule("a tenancy is only ever ended", are_tenancies_kept)
     proved require kept_tenancies
 
+    // A new tenancy starts afresh, so ending one would do what only a pass should.
+    is_own_slate_clean = tenancies.all_changes(before.tenancies, (id, was, _) => {
+      saved = was else return true
+      reader = private_rows.read_as(saved.tenant_id)
+      saved.tenant_id != tx.user_id
+        or ladder.standing(before.history(id, reader), before.calendar(reader))
+          == ladder.Standing {}
+    })
+
+    kept_own_case = tx.keeps_rule("nobody ends their own failing tenancy", is_own_slate_clean)
+    proved require kept_own_case
+
     is_winter_kept = winters.all_changes(before.winters, (_, was, now) => {
       if was is some(saved) { keeps_past_days(saved, now, today(tx.now)) } else { true }
     })

@@ -88,6 +88,15 @@ test "a tenancy is only ever ended" {
   )
 }
 
+test "nobody ends their own failing tenancy" {
+  ended = Tenancy { plot: "ann", tenant_id: "ann", started_on: 1, ended_on: 100 }
+  expect not is_allowed("ann", :secretary, db => db.tenancies.put("ann", ended))
+
+  var before = sample_state()
+  add(edit before, "ann", :inspection(inspection_on(100, 90)))
+  expect is_allowed_in(before, "ann", :secretary, db => db.tenancies.put("ann", ended))
+}
+
 test "a winter day that has begun is never taken back" {
   expect is_allowed("sec", :secretary, db => db.winters.put("w", Period { first: 80, last: 100 }))
   shorter = each(Period { first: 91, last: 110 }, Period { first: 90, last: 99 })
