@@ -8,7 +8,6 @@ The brief is silent on these. Each line says what the app does today.
 - **What follows a final notice?** One more failed inspection after its deadline marks the plot "For the committee". The app never ends a tenancy by itself.
 - **Does one pass wipe the slate?** Yes. The next failure starts again at a friendly word.
 - **Who decides the secretary's own request for time?** Another secretary, so a site whose secretary has a plot needs two.
-- **May a secretary end their own tenancy, and let the plot to themselves again?** Yes, and that starts them afresh with no warning. The old history stays under "Past tenancies", where any officer can read it.
 
 ## Rules that must always hold
 ### Warnings
@@ -20,7 +19,7 @@ The brief is silent on these. Each line says what the app does today.
 6. The deadline that a tenant is shown is the last day of their grace period. While a step is in force, its deadline can move later, but never earlier.
 7. Excused time is never taken back, and nor is a winter day that has already begun.
 8. A plot's history is never rewritten. A mistaken inspection is marked as withdrawn, and stays in it. A tenancy can be ended, but never removed or handed to someone else.
-9. Nobody inspects their own plot, warns themselves or decides their own request.
+9. Nobody inspects their own plot, warns themselves or decides their own request. Nor do they end their own tenancy while it has a warning or is due one.
 10. A plot has one tenant at a time.
 
 ### Who may see and do what

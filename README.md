@@ -21,7 +21,7 @@ These trust Stet's store, and are about calls that don't panic. A rule about sav
 | A plot's report has the step that's due, the warning in force and its deadline. A row of the board has that same warning and deadline. A step that's due is proposed to any officer but the tenant, with the deadline that it would set. | That the board and a tenant's own list leave out no plot, and the rest of what they show |
 | Every warning on a running tenancy has a letter, which asks for the plot to be put right by that warning's deadline. | How a date is spelled, the letter's other words, which inspection it cites, and that it's what is mailed and printed |
 | What the secretary decides a request by has an outlook for each of that tenant's plots that has a warning. | The steps and dates in an outlook, and that the inbox has every waiting request |
-| Nobody inspects their own plot, warns themselves or decides their own request. Only a secretary changes the plots, tenancies, winters or standard. | Who may invite people and give roles |
+| Nobody inspects their own plot, warns themselves, decides their own request, or ends their own tenancy while it has a warning or is due one. Only a secretary changes the plots, tenancies, winters or standard. | Who may invite people and give roles |
 | An inspection is recorded within 14 days, and is dated within its tenancy and after the last one. A volunteer withdraws only their own, on the day that they recorded it. A pass is withdrawn only on that day, and while nothing has followed it. | That a call within those limits succeeds |
 | A history is only added to, apart from marking an inspection as withdrawn. A tenancy is only ever ended. An answer doesn't change a request's tenant, days or reason. Excused time is never taken back, and nor is a winter day that has begun. | That requests don't overlap, nor winters, and that only three requests wait |
 | The check on a period accepts just those of 1 to 184 days that start within 366 days of today. | That each route makes that check |

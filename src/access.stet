@@ -84,6 +84,14 @@ pub fn check_may_change(user: User, tenancy: Tenancy) {
   if tenancy.ended_on is not none { fail calls.invalid("That tenancy has ended.") }
 }
 
+pub fn check_may_end(user: User, file: CaseFile) {
+  if is_own(user, file.tenancy) and file.standing() != Standing {} {
+    fail calls.forbidden(
+      "Your plot fell short at its last inspection, so another secretary has to end this tenancy."
+    )
+  }
+}
+
 // What a volunteer's visit to a plot needs. It has nothing about warnings, so that they judge the
 // plot and not its record.
 pub data Visit { tenancy: Tenancy, last_inspected: Day?, own_record: Inspection? }

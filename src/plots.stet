@@ -97,7 +97,8 @@ export mutation let_to(
 // This takes the tenancy and not the plot, so a screen that's out of date can't end a newer one.
 export mutation end_tenancy(user: User, edit db: State, edit tx: Tx, id: Text) {
   access.permit(user, :run_site)
-  tenancy = db.tenancies.get(id) else fail calls.not_found()
-  if tenancy.ended_on is not none { fail calls.invalid("That tenancy has already ended.") }
-  db.tenancies.put(id, Tenancy { ..tenancy, ended_on: today(tx.now) })
+  file = access.case_file(db, user, id)
+  if file.tenancy.ended_on is not none { fail calls.invalid("That tenancy has already ended.") }
+  access.check_may_end(user, file)
+  db.tenancies.put(id, Tenancy { ..file.tenancy, ended_on: today(tx.now) })
 }
