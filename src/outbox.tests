@@ -2,7 +2,8 @@ import server/scenarios { Checkpoint, checkpoint, kill, last_as_reply, set_peer,
 import ./account { signed_in }
 import ./main { play }
 import ./people { invited }
-import ./scenes { asking, between, deciding, new_tenant, open_site, warn }
+import ./plots
+import ./scenes { asking, between, date, deciding, new_tenant, open_site, warn }
 import ./time_off
 
 test "a warning is mailed to its tenant alone, even after an outage and a restart" with scenarios {
@@ -76,4 +77,34 @@ test "time that's excused in person is mailed to the tenant, without the reason"
       .contains("has approved time off for 1 Apr 2027 to 2 Apr 2027")
     expect since.places_reached("Hip operation").is_empty()
   })
+}
+
+test "a warning isn't mailed to a mistyped address once its invitation is withdrawn"
+    with scenarios {
+  play(() => {
+    (_, secretary) = (open_site(), signed_in("sec"))
+    secretary.send(Server.people.invite("Cy", "stranger@example.com", :tenant))
+    id = people.id_of(secretary, "stranger")
+    tenancy_id = secretary.send(Server.plots.let_to("5", id, date("2027-02-20")))
+
+    since = during_outage(() => {
+      warn(tenancy_id, "2027-03-01")
+      secretary.send(Server.plots.end_tenancy(tenancy_id))
+      secretary.send(Server.people.withdraw(id))
+    })
+
+    expect_mailed(since, [])
+  })
+}
+
+// Does this while the relay is down, and then waits for what was queued to be tried again.
+fn during_outage(scene: fn()) -> Checkpoint {
+  wait(1m)
+  set_peer("smtp", :down)
+  scene()
+  wait(5s)
+  since = checkpoint()
+  set_peer("smtp", :ok)
+  wait(15m)
+  since
 }

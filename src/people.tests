@@ -16,7 +16,7 @@ pub fn invited(name: Str, role: Role = :tenant) -> (TestClient, Text) {
   (signed_in(name), id_of(secretary, name))
 }
 
-fn id_of(secretary: TestClient, name: Str) -> Text {
+pub fn id_of(secretary: TestClient, name: Str) -> Text {
   everyone = secretary.send(Server.people.list())
   copy (everyone.first_where(it => it.email == "{name}@example.com") else panic("not listed")).id
 }
