@@ -97,6 +97,34 @@ test "a warning isn't mailed to a mistyped address once its invitation is withdr
   })
 }
 
+type AccountChange = role(Role) | disabled(Bool)
+type AccountChanges = List<AccountChange> where it.size <= 3
+
+test "mail that has waited goes to just those who may still read it" (changes: AccountChanges)
+    with scenarios {
+  set_time_limit(5m)
+  play(() => {
+    (_, sams, secretary) = (open_site(), new_tenant("sam", "5", :secretary), signed_in("sec"))
+    id = people.id_of(secretary, "sam")
+    since = during_outage(() => {
+      warn(sams, "2027-03-01")
+      signed_in("ann").send(asking("2027-04-01", "2027-04-02"))
+      for change in changes {
+        secretary.send(match change {
+          :role(role) => Server.people.set_role(id, role)
+          :disabled(is_disabled) => Server.people.set_disabled(id, is_disabled)
+        })
+      }
+    })
+
+    sam = copy secretary.send(Server.people.list()).filter(person => person.id == id)[0]
+    subjects = since.outgoing_calls("MAIL sam@example.com").map(sent => sent.header("subject"))
+    expect subjects.has("Friendly word about plot 5") == (not sam.is_disabled)
+    expect subjects.has("A request for time off")
+      == (not sam.is_disabled and sam.role is :secretary)
+  })
+}
+
 // Does this while the relay is down, and then waits for what was queued to be tried again.
 fn during_outage(scene: fn()) -> Checkpoint {
   wait(1m)
