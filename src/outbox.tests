@@ -1,4 +1,6 @@
-import server/scenarios { Checkpoint, checkpoint, kill, last_as_reply, set_peer, start, wait }
+import server/scenarios {
+  Checkpoint, TestClient, checkpoint, kill, last_as_reply, set_peer, start, wait,
+}
 import ./account { signed_in }
 import ./main { play }
 import ./people { invited }
@@ -62,6 +64,20 @@ test "a request is mailed to each secretary who could decide it, and to nobody e
     since_asked = checkpoint()
     signed_in("sue").send(deciding(true))
     expect_mailed(since_asked, ["sam"])
+  })
+}
+
+fn ask_and_cancel(tenant: TestClient) {
+  tenant.send(asking("2027-04-01", "2027-04-02"))
+  tenant.send(Server.time_off.cancel(tenant.send(Server.time_off.mine())[0].id))
+}
+
+test "asking and cancelling again and again doesn't flood the secretary" with scenarios {
+  play(() => {
+    (_, ann, since) = (open_site(), signed_in("ann"), checkpoint())
+    for _ in 0..50 { ask_and_cancel(ann) }
+    wait(5m)
+    expect since.outgoing_calls("MAIL sec@example.com").size == 20
   })
 }
 
