@@ -81,6 +81,33 @@ test "asking and cancelling again and again doesn't flood the secretary" with sc
   })
 }
 
+type Asker = ann | bo
+type Times = Int where 0 <= it <= 25
+data Burst { asker: Asker, times: Times, is_next_day: Bool }
+type Bursts = List<Burst> where it.size <= 4
+
+test "every request is taken, and each tenant's first 20 in a day are mailed" (bursts: Bursts)
+    with scenarios {
+  set_time_limit(5m)
+  play(() => {
+    _ = open_site()
+    var left = [20, 20]
+    for Burst { asker, times, is_next_day } in bursts {
+      if is_next_day {
+        wait(26h)
+        left = [20, 20]
+      }
+
+      (tenant, since) = (signed_in(asker.name), checkpoint())
+      for _ in 0..times { ask_and_cancel(tenant) }
+      wait(5m)
+      mailed = since.outgoing_calls("MAIL sec@example.com").size
+      expect mailed == min(times, left[Int(asker)])
+      left[Int(asker)] -= mailed
+    }
+  })
+}
+
 test "time that's excused in person is mailed to the tenant, without the reason" with scenarios {
   play(() => {
     ann = open_site().ann
