@@ -44,4 +44,4 @@ Each role includes those before it, and anyone may also rent a plot.
 - A tenant isn't told which volunteer inspected their plot, even if that tenant is an officer.
 - A tenant can have three requests waiting, and none may overlap another that's waiting or approved. The secretary can also excuse time for a tenant who asked in person.
 - An email address belongs to one person, even before they've accepted. Inviting it again under another name or role is refused.
-- A tenant is emailed each step and each answer to a request, and the secretary each new request. No email has the reason for a request. An email that can't be sent is tried for three days, and is dropped if its reader loses access meanwhile. A step's days count whether or not its email arrives.
+- A tenant is emailed each step and each answer to a request, and the secretary each new request. After a tenant's 20th try in a day, theirs only show under Time off. No email has the reason for a request. An email that can't be sent is tried for three days, and is dropped if its reader loses access meanwhile. A step's days count whether or not its email arrives.

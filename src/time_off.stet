@@ -1,8 +1,9 @@
 // Tenants ask for days to be excused, and the secretary decides.
 import calls { Seen }
 import fields
-import server/backend { Tx, User }
+import server/backend { After, Tx, User }
 import server/private_rows { Private }
+import server/rate
 import ../share/calendar { Day, Period }
 import ../share/dates { Dates, period_text }
 import ../share/findings { Note }
@@ -17,6 +18,9 @@ import ./state { Answer, Excuse, State }
 import ./today { today }
 
 const most_waiting = 3
+
+// Cancelling a request makes room for another, so `most_waiting` doesn't limit a tenant's mail.
+const mailed_requests = rate.Rate { name: "mailed_requests", n: 20, per: 24h }
 
 pub data Request {
   key id: Text,
@@ -59,21 +63,37 @@ export query inbox(user: User, db: State) -> Inbox {
   found
 }
 
-export mutation ask(user: User, edit db: State, edit tx: Tx, dates: Dates, reason: Reason) {
-  held = db.tenancies_held_by(user.id)
-  if held.is_empty() {
-    fail calls.invalid("You have no plot, so there's no time to excuse.")
-  }
+// Counting the mail needs a port, which a transaction can't use, so Asking's `save` is the
+// transaction.
+export mutation ask(user: User, dates: Dates, reason: Reason) -> After<Asking, ()> {
+  After(Asking {
+    period: dates.period(),
+    reason,
+    is_mailed: rate.spend(mailed_requests, user.id, 1),
+  })
+}
 
-  file = access.case_file(db, user, held[0])
-  if file.requested.size >= most_waiting {
-    fail calls.invalid("You have {most_waiting} requests waiting already.")
-  }
+data Asking { period: Period, reason: Reason, is_mailed: Bool }
 
-  check_new_period(file, dates.period(), today(tx.now))
-  db.excuses.insert(tx.new_id(), Private(user.id, Excuse { period: dates.period(), reason }))
-  text = "{name_of(db, user.id)} has asked for {period_text(dates.period())} to be excused."
-  outbox.mail_other_secretaries(edit tx, "A request for time off", text)
+Asking is backend.Change {
+  fn save(self, user: User, edit db: State, edit tx: Tx) {
+    held = db.tenancies_held_by(user.id)
+    if held.is_empty() {
+      fail calls.invalid("You have no plot, so there's no time to excuse.")
+    }
+
+    file = access.case_file(db, user, held[0])
+    if file.requested.size >= most_waiting {
+      fail calls.invalid("You have {most_waiting} requests waiting already.")
+    }
+
+    check_new_period(file, @period, today(tx.now))
+    db.excuses.insert(tx.new_id(), Private(user.id, Excuse { period: @period, reason: @reason }))
+    if @is_mailed {
+      text = "{name_of(db, user.id)} has asked for {period_text(@period)} to be excused."
+      outbox.mail_other_secretaries(edit tx, "A request for time off", text)
+    }
+  }
 }
 
 export mutation cancel(user: User, edit db: State, id: Text) {
