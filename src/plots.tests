@@ -23,6 +23,15 @@ test "the secretary adds plots, each of them once" with scenarios, test_tabs {
   })
 }
 
+test "a plot isn't added again with a zero in front" with scenarios {
+  play(() => {
+    secretary = signed_in("sec")
+    _ = secretary.send(Server.plots.add("01-03, 10"))
+    expect secretary.send(Server.plots.add("02, 02a")) == 1
+    expect secretary.send(Server.plots.register()).map(it => it.number).join(" ") == "1 2 02A 3 10"
+  })
+}
+
 test "the secretary lets a plot, ends the tenancy, and removes a plot that was never let"
     with scenarios, test_tabs {
   play(() => {
