@@ -32,6 +32,32 @@ test "a plot isn't added again with a zero in front" with scenarios {
   })
 }
 
+type PostNumber = Int where 0 <= it <= 12
+type Width = Int where 1 <= it <= 3
+data Post { is_in_b: Bool, number: PostNumber, is_half: Bool }
+type Spellings = List<(Post, Width)> where 1 <= it.size <= 20
+
+fn Post.spelled(self, width: Width) -> Text {
+  (if @is_in_b { "b" } else { "" }) + @number.zero_pad(width) + (if @is_half { "a" } else { "" })
+}
+
+test "the register has each plot once, as it was first written, in walking order" (typed: Spellings)
+    with scenarios {
+  var first = Map<Post, Text>()
+  for (post, width) in typed {
+    _ = first.get_or_insert(post, post.spelled(width).upper_ascii())
+  }
+
+  walked = first.keys().sorted_by(post => (post.is_in_b, post.number, post.is_half))
+
+  play(() => {
+    (secretary, numbers) = (signed_in("sec"), typed.map(((post, width)) => post.spelled(width)))
+    for batch in numbers.chunks(5) { _ = secretary.send(Server.plots.add(batch.join(", "))) }
+    expect secretary.send(Server.plots.register()).map(it => it.number)
+      == walked.map(post => copy first[post])
+  })
+}
+
 test "the secretary lets a plot, ends the tenancy, and removes a plot that was never let"
     with scenarios, test_tabs {
   play(() => {
