@@ -43,5 +43,6 @@ Each role includes those before it, and anyone may also rent a plot.
 - A winter break or an excused period lasts six months (184 days) at most, and starts within a year of today. Each winter is entered by its dates, and none repeats by itself.
 - A tenant isn't told which volunteer inspected their plot, even if that tenant is an officer.
 - A tenant can have three requests waiting, and none may overlap another that's waiting or approved. The secretary can also excuse time for a tenant who asked in person.
+- 7a and 07A are the same plot. The register keeps whichever was added first, in capitals.
 - An email address belongs to one person, even before they've accepted. Inviting it again under another name or role is refused.
 - A tenant is emailed each step and each answer to a request, and the secretary each new request. After a tenant's 20th try in a day, theirs only show under Time off. No email has the reason for a request. An email that can't be sent is tried for three days, and is dropped if its reader loses access meanwhile. A step's days count whether or not its email arrives.

@@ -1,8 +1,9 @@
 // A plot's number is what's painted on its post, such as 7, or 12A for half of a divided plot.
 const most_at_once = 500
 const most_characters = 6
+const no_digits = -1  // so that B comes before B0
 
-// Reads a list such as "1-40, 41a, 41B". Letters become capitals, so each plot has one spelling.
+// Reads a list such as "1-40, 41a, 41B". Letters become capitals.
 pub fn parse(text: Str) -> List<Text>? {
   var numbers = List<Text>()
   for piece in text.split(',') {
@@ -26,11 +27,13 @@ fn parse_one(text: Str) -> Text? {
   if is_plain and 1 <= text.size <= most_characters { text.upper_ascii() } else { none }
 }
 
-// Puts plots in the order that they're walked, so that 9 comes before 10, and 10 before 10A.
+// Puts plots in the order that they're walked, so that 9 comes before 10, and 10 before 10A. Two
+// spellings of one plot, such as 7 and 07, have the same key.
 pub fn sort_key(number: Text) -> (Text, Int, Text) {
   start = number.bytes.find_where(c => c.is_digit()) else number.size
   digit_count = number.bytes[start..].find_where(c => not c.is_digit()) else (number.size - start)
-  (number[..start], digit_count, number)
+  end = start + digit_count
+  (number[..start], number[start..end].to_int() else no_digits, number[end..])
 }
 
 expect parse("1-3, 4a,4B") == ["1", "2", "3", "4A", "4B"]

@@ -46,8 +46,9 @@ export mutation add(user: User, edit db: State, numbers: Text) -> Int {
   )
 
   size_before = db.plots.size()
+  var known = Set.of(db.plots.all().keys().map(plot_numbers.sort_key))
   for number in wanted {
-    if not db.plots.has(number) { db.plots.insert(number, Plot {}) }
+    if known.add(plot_numbers.sort_key(number)) { db.plots.insert(number, Plot {}) }
   }
 
   db.plots.size() - size_before
