@@ -202,6 +202,7 @@ test "a history keeps the standard of its day, and shows what a late winter set 
     tab = signed_in("ann").open_tab("/")
     expect tab.texts(css(".timeline .badge"))
       == ["Set aside", "Below, but still had time", "Issued", "Below the pass mark"]
+    expect tab.has_text(css(".set_aside"), "winter break")
     expect tab.attribute(css(".gives_grounds .gauge"), "aria-label") == "The pass mark was 75%"
     expect tab.is_visible("It gave 14 growing days to put things right.")
     expect tab.texts(css(".day.winter")) == ["2", "3"]

@@ -25,6 +25,27 @@ test "the secretary sets the standard, and a tenant can only read it" with scena
   })
 }
 
+test "the secretary is told that a new pass mark reaches running warnings and earlier visits"
+    with scenarios, test_tabs {
+  play(() => {
+    site = open_site()
+    warn(site.ann, "2027-03-01")
+    scenes.skip_to("2027-03-16")
+    office = signed_in("sec").open_tab("/rules")
+    office.click("Change the standard")
+    told = office.texts(css("dialog .muted"))
+    office.type("Pass mark (%)", "90")
+    office.click("Save")
+
+    inspect(site.ann, "2027-03-16", 80)
+    signed_in("val").send(scenes.recording(site.bo, "2027-03-10", 80))
+    expect board_row(site.ann).stage is :step_due and board_row(site.bo).stage is :step_due
+    expect told == [
+      "Results that are recorded, and deadlines that are running, stay as they are. A new pass mark applies to every inspection that's recorded from now on, even of an earlier visit, or of a plot that was warned under the old mark.",
+    ]
+  })
+}
+
 test "the secretary adds, changes and removes a winter break" with scenarios, test_tabs {
   play(() => {
     tab = signed_in("sec").open_tab("/rules")
