@@ -85,7 +85,7 @@ view PolicyDialog(policy: Policy, on.close) {
         required
       />
       <p class="muted">
-        "Past inspections, and warnings that are already running, stay as they are."
+        "Results that are recorded, and deadlines that are running, stay as they are. A new pass mark applies to every inspection that's recorded from now on, even of an earlier visit, or of a plot that was warned under the old mark."
       </p>
       <footer>
         <button type="button" on.click={on.close()}>"Cancel"</button>

@@ -78,7 +78,7 @@ view NoticeItem(item: Event, details: NoticeDetails) {
       <Heading title={details.step.title} item={item} by={details.officer}/>
       if item.effect is :set_aside {
         <p class="muted">
-          "This no longer counts, since days have been excused or an inspection has been withdrawn."
+          "This no longer counts, since days have been excused or put in a winter break, or an inspection has been withdrawn."
         </p>
       } else {
         <p>
