@@ -10,6 +10,9 @@ pub table Role.rank(self) -> Int {
   :secretary => 30
 }
 
+// Each claim about who may do what goes by these ranks, and would still hold if they were muddled.
+claim Role.tenant.rank() < Role.volunteer.rank() < Role.officer.rank() < Role.secretary.rank()
+
 pub fn with_rank(rank: Int) -> Role {
   Role.all.filter(role => role.rank() <= rank).max_by(role => role.rank()) else :tenant
 }
