@@ -3,11 +3,18 @@
 ## Open questions
 The brief is silent on these. Each line says what the app does today.
 
+- **Should a warned tenant be judged by the pass mark in their letter?** They're judged by the mark on the day that an inspection is recorded. If it's raised from 75% to 90% after their deadline, a plot at 80% is due its next step, with no growing days to meet the new mark. An earlier visit that's typed up afterwards fails too.
 - **What if time is excused after a notice has gone out?** A tenant in hospital can only ask afterwards. If the notice then turns out to have come too soon, it's set aside, with any step that was built on it. The plot goes back to its earlier step and that step's deadline, and the notice can be issued afresh if it falls due again. The same goes for a winter break that's entered late.
+- **Should a notice that's issued afresh keep its first deadline, if that was later?** It takes the grace period of the day. If the secretary has shortened that, being excused can leave a tenant with an earlier deadline than their first letter gave.
 - **Does an inspection that's made on a winter or excused day count?** Yes. Those days only stop the grace period, so such an inspection can lead to a friendly word, or advance a warning whose time had already run out.
-- **What follows a final notice?** One more failed inspection after its deadline marks the plot "For the committee". The app never ends a tenancy by itself.
+- **Should an old failure lapse?** It doesn't. A notice can go out in September for an inspection in January.
+- **Should a pass count if it's typed up after a later failure?** It's refused, so the warning that it would have cleared can advance. An officer has to withdraw the failure, and have both recorded in order.
+- **What follows a final notice?** One more failed inspection after its deadline marks the plot "For the committee". The app never ends a tenancy by itself. Officers aren't told if a waiting request would undo that mark.
 - **Does one pass wipe the slate?** Yes. The next failure starts again at a friendly word.
-- **Who decides the secretary's own request for time?** Another secretary, so a site whose secretary has a plot needs two.
+- **Should a step's days count if the tenant never hears of it?** They do, and the officer isn't told that its email was dropped. Nor is a tenant emailed when a withdrawal or a late winter sets their notice aside.
+- **Who decides the secretary's own request for time?** Another secretary, so a site whose secretary has a plot needs two. With only one, the request waits unseen.
+- **Should a late winter that sets aside the secretary's own notice need a second secretary?** It doesn't, since a winter is everyone's and everyone can see it. It may be in any month.
+- **Should a volunteer's corrections be limited?** They aren't. Each withdrawn inspection is kept, so a volunteer with a script could make a tenant's page too large to load.
 
 ## Rules that must always hold
 ### Warnings
@@ -45,4 +52,4 @@ Each role includes those before it, and anyone may also rent a plot.
 - A tenant can have three requests waiting, and none may overlap another that's waiting or approved. The secretary can also excuse time for a tenant who asked in person.
 - 7a and 07A are the same plot. The register keeps whichever was added first, in capitals.
 - An email address belongs to one person, even before they've accepted. Inviting it again under another name or role is refused.
-- A tenant is emailed each step and each answer to a request, and the secretary each new request. After a tenant's 20th try in a day, theirs only show under Time off. No email has the reason for a request. An email that can't be sent is tried for three days, and is dropped if its reader loses access meanwhile. A step's days count whether or not its email arrives.
+- A tenant is emailed each step and each answer to a request, and the secretary each new request. After a tenant's 20th try in a day, theirs only show under Time off. No email has the reason for a request. An email that can't be sent is tried for three days, and is dropped if its reader loses access meanwhile.

@@ -15,13 +15,13 @@ These trust Stet's store, and are about calls that don't panic. A rule about sav
 
 | Proved | Only tested |
 |-|-|
-| A deadline is the growing day that completes the grace period. It skips every winter day and every day that's been approved for that tenant, and no other. More time off never makes a step's deadline sooner. | Which day it is in England, and the count of days left |
+| A deadline is the growing day that completes the grace period. It skips every winter day and every day that's been approved for that tenant, and no other. More time off never makes the same notice's deadline sooner. That leaves out one that's set aside, or issued afresh. | Which day it is in England, and the count of days left |
 | A step is due only after a failed inspection with no pass since, and the steps go in order. If there's already a warning, the tenant must have had all of its growing days before the day of that inspection. A failure that does come after them always counts. This goes by all of that tenancy's entries, and no others. | That the entries are read back in order |
-| No mutation can save any step but the one that's due, and once that's issued, nothing is due. So two officers can't issue the same step twice. A step is dated today, and gets its full grace period. | Which of the site's three grace periods a step takes, and that issuing a step that's due succeeds |
+| No mutation can save any step but the one that's due, and once that's issued, nothing is due. So two officers can't issue the same step twice, unless it has been set aside or a pass has cleared it. A step is dated today, and gets its full grace period. | Which of the site's three grace periods a step takes, and that issuing a step that's due succeeds |
 | A plot's report has the step that's due, the warning in force and its deadline. A row of the board has that same warning and deadline. A step that's due is proposed to any officer but the tenant, with the deadline that it would set. | That the board and a tenant's own list leave out no plot, and the rest of what they show |
 | Every warning on a running tenancy has a letter, which asks for the plot to be put right by that warning's deadline. | How a date is spelled, the letter's other words, which inspection it cites, and that it's what is mailed and printed |
 | What the secretary decides a request by has an outlook for each of that tenant's plots that has a warning. | The steps and dates in an outlook, and that the inbox has every waiting request |
-| Nobody inspects their own plot, warns themselves, decides their own request, or ends their own tenancy while it has a warning or is due one. Only a secretary changes the plots, tenancies, winters or standard. | Who may invite people and give roles |
+| Nobody inspects their own plot, warns themselves, decides their own request, or ends their own tenancy while it has a warning or is due one. Only a secretary changes the plots, tenancies, winters or standard. | Who may invite people and give roles, and that an invitation never renames someone or changes their role |
 | An inspection is recorded within 14 days, and is dated within its tenancy and after the last one. A volunteer withdraws only their own, on the day that they recorded it. A pass is withdrawn only on that day, and while nothing has followed it. | That a call within those limits succeeds |
 | A history is only added to, apart from marking an inspection as withdrawn. A tenancy is only ever ended. An answer doesn't change a request's tenant, days or reason. Excused time is never taken back, and nor is a winter day that has begun. | That requests don't overlap, nor winters, and that only three requests wait |
 | The check on a period accepts just those of 1 to 184 days that start within 366 days of today. | That each route makes that check |
@@ -36,7 +36,7 @@ These trust Stet's store, and are about calls that don't panic. A rule about sav
 - **src/model.tests** plays generated seasons on the real server and on a plain model. They have to agree on which calls succeed, and on the step and the deadline in each report, letter and row of the board. No notice's deadline may ever come sooner.
 - **src/access.tests** tries each route as each role. It also compares outsiders' replies with a secret and without it: a result, a warning, an earlier inspection's day, who inspected, who rents a plot, excused days, their reason and an email address.
 - **src/state.tests** breaks each rule in src/rules.stet on purpose.
-- **Scenes** cover the mail, each step's letter word for word, the page, screens that are out of date, lost replies and restarts. Those for races and crashes try only some orders and faults.
+- **Scenes** cover the mail, each step's letter word for word, the page, screens that are out of date, forms that are left open, lost replies and restarts. Those for races and crashes try only some orders and faults.
 
 ## Stet's parts
 The page uses the starter's look, data_table, dialog, toasts, tabs, menus, tooltips, combobox, avatar and icons. The months behind a deadline are drawn by hand, since they're a picture with nothing for data_table to sort or filter. Inspections have no photos, so uploads is unused: this copy of Stet can't strip the location from one.
