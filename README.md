@@ -34,7 +34,7 @@ These trust Stet's store, and are about calls that don't panic. A rule about sav
 
 ## How the rest is tested
 - **src/model.tests** plays generated seasons on the real server and on a plain model. They have to agree on which calls succeed, and on the step and the deadline in each report, letter and row of the board. No notice's deadline may ever come sooner.
-- **src/access.tests** tries each route as each role. It also compares outsiders' replies with a secret and without it: a result, a warning, an earlier inspection's day, who inspected, who rents a plot, excused days, their reason and an email address.
+- **src/access.tests** tries each route as each role, apart from inviting, which src/people.tests tries. It also compares outsiders' replies with a secret and without it: a result, a warning, an earlier inspection's day, who inspected, who rents a plot, excused days, their reason and an email address.
 - **src/state.tests** breaks each rule in src/rules.stet on purpose.
 - **Scenes** cover the mail, each step's letter word for word, the page, screens that are out of date, forms that are left open, lost replies and restarts. Those for races and crashes try only some orders and faults.
 
