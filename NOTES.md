@@ -1,20 +1,7 @@
 # Notes
 
 ## Open questions
-The brief is silent on these. Each line says what the app does today.
-
-- **Should a warned tenant be judged by the pass mark in their letter?** They're judged by the mark on the day that an inspection is recorded. If it's raised from 75% to 90% after their deadline, a plot at 80% is due its next step, with no growing days to meet the new mark. An earlier visit that's typed up afterwards fails too.
-- **What if time is excused after a notice has gone out?** A tenant in hospital can only ask afterwards. If the notice then turns out to have come too soon, it's set aside, with any step that was built on it. The plot goes back to its earlier step and that step's deadline, and the notice can be issued afresh if it falls due again. The same goes for a winter break that's entered late.
-- **Should a notice that's issued afresh keep its first deadline, if that was later?** It takes the grace period of the day. If the secretary has shortened that, being excused can leave a tenant with an earlier deadline than their first letter gave.
-- **Does an inspection that's made on a winter or excused day count?** Yes. Those days only stop the grace period, so such an inspection can lead to a friendly word, or advance a warning whose time had already run out.
-- **Should an old failure lapse?** It doesn't. A notice can go out in September for an inspection in January.
-- **Should a pass count if it's typed up after a later failure?** It's refused, so the warning that it would have cleared can advance. An officer has to withdraw the failure, and have both recorded in order.
-- **What follows a final notice?** One more failed inspection after its deadline marks the plot "For the committee". The app never ends a tenancy by itself. Officers aren't told if a waiting request would undo that mark.
-- **Does one pass wipe the slate?** Yes. The next failure starts again at a friendly word.
-- **Should a step's days count if the tenant never hears of it?** They do, and the officer isn't told that its email was dropped. Nor is a tenant emailed when a withdrawal or a late winter sets their notice aside.
-- **Who decides the secretary's own request for time?** Another secretary, so a site whose secretary has a plot needs two. With only one, the request waits unseen.
-- **Should a late winter that sets aside the secretary's own notice need a second secretary?** It doesn't, since a winter is everyone's and everyone can see it. It may be in any month.
-- **Should a volunteer's corrections be limited?** They aren't. Each withdrawn inspection is kept, so a volunteer with a script could make a tenant's page too large to load.
+There are none.
 
 ## Rules that must always hold
 ### Warnings
@@ -28,6 +15,9 @@ The brief is silent on these. Each line says what the app does today.
 8. A plot's history is never rewritten. A mistaken inspection is marked as withdrawn, and stays in it. A tenancy can be ended, but never removed or handed to someone else.
 9. Nobody inspects their own plot, warns themselves or decides their own request. Nor do they end their own tenancy while it has a warning or is due one.
 10. A plot has one tenant at a time.
+11. While a tenant has a warning, they're never judged by a higher pass mark than its letter gave.
+12. No step counts against a tenant without a failure from the 28 days before it was issued.
+13. No secretary can undo a step against themselves by changing the winter break.
 
 ### Who may see and do what
 Each role includes those before it, and anyone may also rent a plot.
@@ -43,13 +33,25 @@ Each role includes those before it, and anyone may also rent a plot.
 - A day is a day in England, whatever the clock on someone's device says.
 - A grace period starts on the day after its step is issued. The deadline day is the tenant's too, so only an inspection on a later day can advance the warning.
 - A plot passes if it's cultivated to the pass mark or more. An inspection keeps the pass mark that it was recorded under, and a step keeps the grace period that it was issued with.
-- An inspection can be typed up for 14 days. It has to be dated within the tenancy, and later than the plot's last one. The form suggests the day on which it was opened, even if it's sent on a later one.
+- While a plot has a warning, its inspections are recorded under the lower of the site's mark and the mark in that warning's letter. Its page gives that mark, but the volunteers' form always shows the site's. If a withdrawal leaves the letter citing an earlier failure, the lower of the two letters' marks applies.
+- A step needs a failure that was made at most 28 calendar days before it's issued, counting winter and excused days. After that nothing is due, and the plot is "Ready to inspect", with any warning and deadline unchanged. Its page says why. A step that was issued in time stands however old it grows. One without such a failure is set aside, even if it was saved before this rule.
+- An inspection on a winter or excused day counts. Those days only stop the grace period.
+- Time that's excused afterwards, or a winter break that's entered late, sets aside a notice that came too soon, with any step that was built on it. The plot goes back to its earlier step and that step's deadline.
+- A step that was set aside, and is issued again with no pass in between, gets the longest grace period that it has had since the last pass, or the site's if that's longer.
+- A final notice leads only to the committee: one more failure after its deadline marks the plot "For the committee", which never lapses. The app never ends a tenancy by itself.
+- One pass clears everything, and the next failure starts again at a friendly word.
+- An inspection can be typed up for 14 days. It has to be dated within the tenancy, and later than the plot's last one, so a pass that's typed up after a later failure is refused. The form suggests the day on which it was opened, even if it's sent on a later one.
+- One person may record 20 inspections of one tenancy in a day, counting those that were withdrawn. The next is refused.
 - A pass can only be withdrawn on the day that it was recorded, and while nothing has followed it, since the tenant will rely on it. Until then, the winter break can't be changed in a way that would bring forward the deadline that it cleared.
+- A secretary's change to the winter break is refused if it would set aside their own notice, or remove their own due step or "For the committee". That includes one behind a pass that can still be withdrawn. Another secretary has to make the change, or they can start the break today. A change that only moves their deadline later is allowed.
+- Only another secretary decides a secretary's request. If there's none who can sign in, their Time off page says so.
 - Excused time covers all of a tenant's plots.
-- A request that's waiting stops no clock and holds up no step, or asking again and again would stall a warning for good. The officer is told if it could change the step.
+- A request that's waiting stops no clock and holds up no step, or asking again and again would stall a warning for good. Officers see "Has asked for time" if approving the tenant's waiting requests would change the step that's due, or undo "For the committee".
 - A winter break or an excused period lasts six months (184 days) at most, and starts within a year of today. Each winter is entered by its dates, and none repeats by itself.
 - A tenant isn't told which volunteer inspected their plot, even if that tenant is an officer.
 - A tenant can have three requests waiting, and none may overlap another that's waiting or approved. The secretary can also excuse time for a tenant who asked in person.
 - 7a and 07A are the same plot. The register keeps whichever was added first, in capitals.
 - An email address belongs to one person, even before they've accepted. Inviting it again under another name or role is refused.
 - A tenant is emailed each step and each answer to a request, and the secretary each new request. After a tenant's 20th try in a day, theirs only show under Time off. No email has the reason for a request. An email that can't be sent is tried for three days, and is dropped if its reader loses access meanwhile.
+- When a withdrawal or a change to the winter break sets aside the warning in force, its tenant gets one email for that plot. It names the plot, the step that no longer counts, and the warning and deadline that now stand, or says that there's none. It gives no reason and names no inspector.
+- A step's days count even if its email is lost.
