@@ -35,6 +35,7 @@ Each role includes those before it, and anyone may also rent a plot.
 - A plot passes if it's cultivated to the pass mark or more. An inspection keeps the pass mark that it was recorded under, and a step keeps the grace period that it was issued with.
 - While a plot has a warning, its inspections are recorded under the lower of the site's mark and the mark in that warning's letter. Its page gives that mark, but the volunteers' form always shows the site's. If a withdrawal leaves the letter citing an earlier failure, the lower of the two letters' marks applies.
 - A step needs a failure that was made at most 28 calendar days before it's issued, counting winter and excused days. After that nothing is due, and the plot is "Ready to inspect", with any warning and deadline unchanged. Its page says why. A step that was issued in time stands however old it grows. One without such a failure is set aside, even if it was saved before this rule.
+- A secretary whose plot has failed needs a pass before they can end their own tenancy, even once that failure has lapsed.
 - An inspection on a winter or excused day counts. Those days only stop the grace period.
 - Time that's excused afterwards, or a winter break that's entered late, sets aside a notice that came too soon, with any step that was built on it. The plot goes back to its earlier step and that step's deadline.
 - A step that was set aside, and is issued again with no pass in between, gets the longest grace period that it has had since the last pass, or the site's if that's longer.

@@ -10,3 +10,6 @@ pub table Step.next(self) -> Step? {
   :first_notice  => :final_notice
   :final_notice  => none
 }
+
+// A step has to be issued within this many calendar days of the failure that it's for.
+pub const days_to_issue = 28

@@ -3,8 +3,8 @@
 // This is never saved, but replayed from the history against today's calendar. So when time is
 // excused after the event, or an inspection is withdrawn, a notice that no longer has grounds stops
 // counting by itself, and so does any that was built on it.
-import ../share/calendar { Calendar }
-import ../share/steps { Step }
+import ../share/calendar { Calendar, Day }
+import ../share/steps { Step, days_to_issue }
 import ./history { Entry, Inspection, Notice }
 
 // `warning` is the notice in force, and `grounds` is the latest failure that justifies going
@@ -14,18 +14,28 @@ pub data Standing { warning: Notice? = none, grounds: Inspection? = none }
 // What an entry does to a Standing.
 pub type Effect = clears | gives_grounds | within_grace | withdrawn | warns | set_aside
 
-pub fn Standing.due(self) -> Step? {
-  claim (result == :friendly_word) == (@grounds is not none and @warning is none)
-  claim (result == :first_notice) == (@grounds is not none and @warning?.step == :friendly_word)
-  claim (result == :final_notice) == (@grounds is not none and @warning?.step == :first_notice)
+pub fn Standing.due(self, day: Day) -> Step? {
+  // This is NOTES.md's figure, and not the constant, so that a slip there is caught.
+  spec is_recent = @grounds is some(failure) and day <= failure.made_on + 28
+  claim (result == :friendly_word) == (is_recent and @warning is none)
+  claim (result == :first_notice) == (is_recent and @warning?.step == :friendly_word)
+  claim (result == :final_notice) == (is_recent and @warning?.step == :first_notice)
 
-  if @grounds is none { return none }
+  if day - (try @grounds).made_on > days_to_issue { return none }
+  @next_step()
+}
+
+// The step that the grounds are for, until they lapse.
+fn Standing.next_step(self) -> Step? {
   if @warning is some(notice) { notice.step.next() } else { :friendly_word }
 }
 
+// This never lapses.
+pub fn Standing.is_for_committee(self) -> Bool { @grounds is not none and @next_step() is none }
+
 pub fn Standing.effect_of(self, entry: Entry, calendar: Calendar) -> Effect {
   match entry {
-    :notice(notice) => if @due() == notice.step { :warns } else { :set_aside }
+    :notice(notice) => if @due(notice.issued_on) == notice.step { :warns } else { :set_aside }
     :inspection(inspection) => match inspection.outcome() {
       :withdrawn => :withdrawn
       :passed => :clears
@@ -41,15 +51,15 @@ fn Standing.is_within_grace(self, inspection: Inspection, calendar: Calendar) ->
 
 pub fn Standing.after(self, entry: Entry, calendar: Calendar) -> Standing {
   // Once the step that's due has been issued, it's in force, and nothing more is due.
-  claim if entry is :notice(notice) and @due() == notice.step {
-    result.warning == notice and result.due() is none
+  claim if entry is :notice(notice) and @due(notice.issued_on) == notice.step {
+    result.warning == notice and every day: Day { result.due(day) is none }
   }
 
   // Nothing else changes the warning, apart from a pass, which clears it.
   claim if is_pass(entry) {
     result == Standing {}
   } else {
-    issues(entry, @due()) or result.warning == @warning
+    issues(entry, self) or result.warning == @warning
   }
 
   // A failure always counts once the time is up, so no plot is stuck on one step.
@@ -113,21 +123,22 @@ pub proof fn calendar_never_clears(history: [Entry], end: Int, was: Calendar, no
   if end > 0 { calendar_never_clears(history, end - 1, was, now) }
 }
 
-// Whatever is held against a tenant is in their history, and they haven't passed since. And the
-// grounds for a step haven't been used for that step already.
+// Whatever is held against a tenant is in their history, and they haven't passed since. A warning
+// followed a recent failure, and the grounds for a step haven't been used for that step already.
 spec fn is_fair(standing: Standing, history: [Entry], end: Int, calendar: Calendar) -> Bool {
   require 0 <= end <= history.size
 
   (if standing.warning is some(notice) {
     any i in 0..end {
-      history[i] == :notice(notice) and every j in i..end { not is_pass(history[j]) }
+      history[i] == :notice(notice)
+        and (every j in i..end { not is_pass(history[j]) })
+        and any j in 0..i { is_recent_failure(history[j], notice) }
     }
   })
     and (if standing.grounds is some(failure) {
       are_fair_grounds(failure, standing.warning, calendar) and any i in 0..end {
-        history[i] == :inspection(failure) and every j in i..end {
-          not is_pass(history[j]) and not issues(history[j], standing.due())
-        }
+        history[i] == :inspection(failure)
+          and every j in i..end { not is_pass(history[j]) and not issues(history[j], standing) }
       }
     })
 }
@@ -140,7 +151,7 @@ spec fn by_the_book(history: [Entry], end: Int, calendar: Calendar) -> Standing 
   if end == 0 { return Standing {} }
   (so_far, entry) = (by_the_book(history, end - 1, calendar), history[end - 1])
   match entry {
-    :notice(notice) if so_far.due() == notice.step => Standing { warning: notice }
+    :notice(notice) if so_far.due(notice.issued_on) == notice.step => Standing { warning: notice }
     :inspection(found) if are_fair_grounds(found, so_far.warning, calendar) => Standing {
       ..so_far,
       grounds: found,
@@ -159,6 +170,10 @@ spec fn are_fair_grounds(inspection: Inspection, warning: Notice?, calendar: Cal
 
 spec fn is_pass(entry: Entry) -> Bool { entry is :inspection(found) and found.outcome() == :passed }
 
-spec fn issues(entry: Entry, step: Step?) -> Bool {
-  entry is :notice(notice) and step == notice.step
+spec fn is_recent_failure(entry: Entry, notice: Notice) -> Bool {
+  entry is :inspection(it) and it.outcome() == :failed and notice.issued_on - it.made_on <= 28
+}
+
+spec fn issues(entry: Entry, standing: Standing) -> Bool {
+  entry is :notice(notice) and standing.due(notice.issued_on) == notice.step
 }

@@ -20,8 +20,14 @@ fn issued(step: Step, day: Day) -> Entry {
   :notice(Notice { step, issued_on: day, grace: 10, officer_id: "olive" })
 }
 
+// Returns what's due on the day of the last entry.
 fn due(history: [Entry], calendar: Calendar = Calendar {}) -> Step? {
-  standing(history, calendar).due()
+  day = match try history.last() {
+    :inspection(inspection) => inspection.recorded_on
+    :notice(notice) => notice.issued_on
+  }
+
+  standing(history, calendar).due(day)
 }
 
 test "a plot that keeps failing is due each step in turn, and then no more" {
@@ -62,6 +68,28 @@ test "time that's excused afterwards sets aside every notice that came too soon"
   expect due(history, Calendar { winters: [Period { first: 5, last: 16 }] }) is none
 }
 
+test "a failure carries a step for 28 calendar days, whichever of them are growing days" {
+  days = Period { first: 2, last: 40 }
+  calendar = each(Calendar {}, Calendar { winters: [days] }, Calendar { excused: [days] })
+  expect standing([failed(1)], calendar).due(29) == :friendly_word
+  expect standing([failed(1)], calendar).due(30) is none
+  expect standing([failed(1), failed(2)], calendar).due(30) == :friendly_word
+}
+
+// An earlier build would have saved each of these.
+test "a step that came too long after its failure is set aside, with any that was built on it" {
+  (day, step) = each((40, Step.final_notice), (41, Step.friendly_word))
+  history = [
+    failed(1),
+    issued(:friendly_word, 1),
+    failed(12),
+    issued(:first_notice, day),
+    failed(300),
+    issued(:final_notice, 300),
+  ]
+  expect standing(history, Calendar {}).warning?.step == step
+}
+
 test "a warning's cause is the last failure that counted before it, since the last pass" {
   history = [
     failed(1), issued(:friendly_word, 1), passed(2), failed(3), failed(4), withdrawn(5, 0),
@@ -80,27 +108,29 @@ test "the ladder agrees with a day-by-day countdown" (days: List<(Happening, Boo
     if is_excused { calendar.excused.push(Period { first: day, last: day }) }
   }
 
-  var steps_taken = 0, countdown = 0, is_due = false
+  var steps_taken = 0, countdown = 0, days_to_act = 0
   for day, (happening, is_winter, is_excused) in days {
     had_all_their_time = countdown == 0
+    if days_to_act > 0 { days_to_act -= 1 }
     if countdown > 0 and not is_winter and not is_excused { countdown -= 1 }
     match happening {
       :fails_inspection => {
         history.push(failed(day))
-        is_due = is_due or had_all_their_time
+        if had_all_their_time { days_to_act = 29 }
       }
       :passes => {
         history.push(passed(day))
-        (steps_taken, countdown, is_due) = (0, 0, false)
+        (steps_taken, countdown, days_to_act) = (0, 0, 0)
       }
-      :officer_calls if is_due and steps_taken < 3 => {
+      :officer_calls if days_to_act > 0 and steps_taken < 3 => {
         step = Step.all[steps_taken]
         history.push(:notice(Notice { step, issued_on: day, grace: 1, officer_id: "olive" }))
-        (steps_taken, countdown, is_due) = (steps_taken + 1, 1, false)
+        (steps_taken, countdown, days_to_act) = (steps_taken + 1, 1, 0)
       }
       else => {}
     }
 
-    expect due(history, calendar) == if is_due { Step.all.get(steps_taken) } else { none }
+    expect standing(history, calendar).due(day)
+      == if days_to_act > 0 { Step.all.get(steps_taken) } else { none }
   }
 }

@@ -28,7 +28,7 @@ data Position {
   steps_taken: Int = 0,
   line_in_force: Int? = none,
   deadline: Int? = none,
-  has_failed: Bool = false,
+  failed_on: Int? = none,
 }
 
 data Model { today: Int, books: List<Book>, winters: List<Span> = [] }
@@ -43,8 +43,8 @@ fn Book.position(self, winters: [Span]) -> Position {
     match line {
       :look(look) if look.is_withdrawn => {}
       :look(look) if look.is_pass => at = Position {}
-      :look(look) => if look.day > (at.deadline else 0) { at.has_failed = true }
-      :step(number, issued_on) => if at.has_failed and number == at.steps_taken {
+      :look(look) => if look.day > (at.deadline else 0) { at.failed_on = look.day }
+      :step(number, issued_on) => if at.due(issued_on) == Step.all[number] {
         var day = issued_on
         for _ in 0..graces[number] {
           day += 1
@@ -59,9 +59,11 @@ fn Book.position(self, winters: [Span]) -> Position {
   at
 }
 
-fn Position.due(self) -> Step? {
-  if @has_failed { Step.all.get(@steps_taken) } else { none }
+fn Position.due(self, today: Int) -> Step? {
+  if @failed_on is some(day) and today <= day + 28 { Step.all.get(@steps_taken) } else { none }
 }
+
+fn Position.is_with_committee(self) -> Bool { @steps_taken == 3 and @failed_on is not none }
 
 fn Book.may_withdraw(self, index: Int, today: Int) -> Bool {
   @lines.get(index) is some(:look(look))
@@ -87,6 +89,7 @@ type Offset = Int where -5 <= it <= 3
 type Action =
   | neglect(Tenant)  // The deadline goes by, the plot fails, and its next step is issued.
   | wait(days: Few)
+  | wait_weeks(more_days: Few)  // A failure lapses at about this age.
   | inspect(tenant: Tenant, days_ago: Few, is_pass: Bool)
   | issue(Tenant)
   | withdraw(tenant: Tenant, lines_back: Few)
@@ -121,6 +124,10 @@ fn Model.act(edit self, action: Action, ids: [Text]) {
       @today += days
       skip_to("{date_of(@today)}")
     }
+    :wait_weeks(more_days) => {
+      @today += 26
+      @act(:wait(more_days), ids)
+    }
     :inspect(tenant, days_ago, is_pass) => {
       look = Look { day: @today - days_ago, recorded_on: @today, is_pass }
       edit lines = @books[Int(tenant)].lines
@@ -132,7 +139,7 @@ fn Model.act(edit self, action: Action, ids: [Text]) {
     }
     :issue(tenant) => {
       at = @books[Int(tenant)].position(@winters)
-      if at.due() is none { return }
+      if at.due(@today) is none { return }
       expect is_accepted(issuing(ids[Int(tenant)]))
       @books[Int(tenant)].lines.push(:step(at.steps_taken, @today))
     }
@@ -177,18 +184,21 @@ fn Model.act(edit self, action: Action, ids: [Text]) {
 }
 
 // The tenant's screen, their letter and the officers' board all have to tell the same story.
-fn expect_shown(at: Position, tenant: TestClient, id: Str) {
+fn expect_shown(at: Position, today: Int, tenant: TestClient, id: Str) {
   step = Step.all.get(at.steps_taken - 1)
   status = copy tenant.send(Server.reports.mine())[0].status
-  expect status.warning?.step == step and status.due == at.due()
+  expect status.warning?.step == step and status.due == at.due(today)
   expect status.warning.map(it => Int(it.deadline)) == at.deadline
-  expect (status.stage is :for_the_committee) == (at.steps_taken == 3 and at.has_failed)
+  expect (status.stage is :for_the_committee) == at.is_with_committee()
+  has_lapsed = at.failed_on is not none and at.due(today) is none and not at.is_with_committee()
+  is_overdue = at.failed_on is none and today > (at.deadline else today)
+  expect (status.stage is :ready_to_inspect) == (has_lapsed or is_overdue)
 
   row = scenes.board_row(id)
   expect row.stage == status.stage
     and row.warning == step
     and row.deadline == status.warning?.deadline
-  expect scenes.proposal(id)?.step == at.due()
+  expect scenes.proposal(id)?.step == at.due(today)
 
   letter = tenant.post_call(Server.letters.current(id))
   if at.deadline is some(day) {
@@ -224,7 +234,7 @@ test "the server agrees with a plain model, and never shortens a deadline" (
       model.act(action, ids)
       for tenant in Tenant.all {
         at = model.books[Int(tenant)].position(model.winters)
-        expect_shown(at, signed_in(tenant.name), ids[Int(tenant)])
+        expect_shown(at, model.today, signed_in(tenant.name), ids[Int(tenant)])
 
         (some(line), some(deadline)) = (at.line_in_force, at.deadline) else continue
         expect deadline >= (promised.get((tenant, line)) else 0)

@@ -132,7 +132,9 @@ test "a secretary gives up their own plot, unless it has failed and not passed s
     if each(true, false) {
       inspect(sams, "2027-03-01", 40)
       expect signed_in("sam").send(ending) fails e and e.kind is :forbidden
-      inspect(sams, "2027-03-02", 80)
+      scenes.skip_to("2027-04-01")
+      expect signed_in("sam").send(ending) fails e and e.kind is :forbidden
+      inspect(sams, "2027-04-02", 80)
     }
 
     signed_in("sam").send(ending)

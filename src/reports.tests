@@ -190,6 +190,21 @@ test "a tenant is told what each stage means, and how far the warning has gone"
   })
 }
 
+test "a tenant is told why nothing is due once a failure has lapsed" with scenarios, test_tabs {
+  play(() => {
+    site = open_site()
+    warn(site.ann, "2027-03-01")
+    inspect(site.bo, "2027-03-01", 40)
+    inspect(site.ann, "2027-03-16", 40)
+    expect shown_to("ann", ".lapsed") == ""
+    skip_to("2027-04-14")
+    expect shown_to("ann", ".standing h2, .lapsed")
+      == "The deadline was 15 March 2027 / The plot fell short on 16 March 2027, but that's more than 28 days ago, so it's too late to issue a step for it."
+    expect shown_to("bo", ".standing h2, .lapsed, .advice")
+      == "Ready to inspect / The plot fell short on 1 March 2027, but that's more than 28 days ago, so it's too late to issue a step for it. / It has no warning, and passes its next inspection if it's at least 75% cultivated."
+  })
+}
+
 test "a history keeps the standard of its day, and shows what a late winter set aside"
     with scenarios, test_tabs {
   play(() => {

@@ -100,7 +100,8 @@ pub State is saved_state.Stored {
         some(:inspection(inspection)) => is_proper_inspection(before, tx, inspection)
           and is_in_date_order(before, key.0, reader, inspection.made_on)
         some(:notice(notice)) => is_proper_notice(before, tx, notice)
-          and ladder.standing(before.history(key.0, reader), before.calendar(reader)).due()
+          and ladder.standing(before.history(key.0, reader), before.calendar(reader))
+              .due(notice.issued_on)
             == notice.step
         none => false
       }

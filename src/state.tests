@@ -150,6 +150,16 @@ test "only the step that's due is issued, today, with its full grace, by an offi
   })
 }
 
+test "a step isn't issued for a failure that has lapsed" {
+  var before = sample_state()
+  before.tenancies.put("cy", Tenancy { plot: "cy", tenant_id: "cy", started_on: 1 })
+  failed_on = each(71, 72)
+  add(edit before, "cy", :inspection(inspection_on(failed_on, 10)))
+  entry: Entry = :notice(notice_of(:friendly_word))
+  expect is_allowed_in(before, "olive", :officer, db => add(edit db, "cy", entry))
+    == (failed_on == 72)
+}
+
 test "an inspection is a volunteer's own, of someone else's plot, and isn't dated ahead" {
   proper = inspection_on(100, 10)
   expect is_allowed("val", :volunteer, db => add(edit db, "ann", :inspection(proper)))

@@ -16,7 +16,8 @@ pub type Stage =
 
 pub data Warning { step: Step, issued_on: Day, grace: GraceDays, deadline: Day, days_left: Int }
 
-pub data Status { stage: Stage, warning: Warning? = none, due: Step? = none }
+// `lapsed` is the day of a failure that's now too old for a step.
+pub data Status { stage: Stage, warning: Warning? = none, due: Step? = none, lapsed: Day? = none }
 
 pub fn status_of(file: CaseFile, today: Day) -> Status {
   claim is_status_of(result, file, today)
@@ -25,8 +26,11 @@ pub fn status_of(file: CaseFile, today: Day) -> Status {
 
   standing = file.standing()
   warning = standing.warning.map(notice => warning_of(notice, file.calendar, today))
-  stage: Stage = if standing.grounds is not none {
-    if standing.due() is none { :for_the_committee } else { :step_due }
+  due = standing.due(today)
+  stage: Stage = if due is not none {
+    :step_due
+  } else if standing.grounds is not none {
+    if standing.is_for_committee() { :for_the_committee } else { :ready_to_inspect }
   } else if warning is some(running) {
     if today > running.deadline { :ready_to_inspect } else { :in_grace }
   } else if history.latest_inspection(file.history) is none {
@@ -35,7 +39,8 @@ pub fn status_of(file: CaseFile, today: Day) -> Status {
     :in_good_order
   }
 
-  Status { stage, warning, due: standing.due() }
+  lapsed = if stage is :ready_to_inspect { standing.grounds?.made_on } else { none }
+  Status { stage, warning, due, lapsed }
 }
 
 pub fn warning_of(notice: Notice, calendar: Calendar, today: Day) -> Warning {
@@ -48,18 +53,23 @@ pub fn warning_of(notice: Notice, calendar: Calendar, today: Day) -> Warning {
 }
 
 // A running tenancy's status has the step that's due, and the warning in force with its deadline.
-// Nobody is asked to inspect it again until that deadline has passed.
+// Nobody is asked to inspect it again until that deadline has passed, or a failure has lapsed.
 pub spec fn is_status_of(shown: Status, file: CaseFile, today: Day) -> Bool {
   if file.tenancy.ended_on is not none { return shown == Status { stage: :ended } }
 
   standing = file.standing()
-  shown.due == standing.due()
+  has_lapsed = standing.grounds is some(it)
+    and today > it.made_on + 28
+    and standing.warning?.step != :final_notice
+  shown.due == standing.due(today)
+    and shown.lapsed == (if has_lapsed { standing.grounds?.made_on } else { none })
     and is_warning_of(shown.warning?.step, shown.warning?.deadline, file)
-    and (shown.stage is :step_due) == (standing.due() is not none)
+    and (shown.stage is :step_due) == (standing.due(today) is not none)
     and (shown.stage is :for_the_committee)
       == (standing.warning?.step == :final_notice and standing.grounds is not none)
     and (shown.stage is :ready_to_inspect)
-      == (standing.grounds is none and shown.warning is some(it) and today > it.deadline)
+      == (has_lapsed
+        or (standing.grounds is none and shown.warning is some(it) and today > it.deadline))
 }
 
 pub spec fn is_warning_of(step: Step?, deadline: Day?, file: CaseFile) -> Bool {

@@ -79,14 +79,14 @@ pub fn proposal_for(db: State, user: User, file: CaseFile, day: Day) -> Proposal
   spec may_issue = user.role >= Role.officer.rank()
     and user.id != file.tenancy.tenant_id
     and file.tenancy.ended_on is none
-  claim result?.step == if may_issue { file.standing().due() } else { none }
+  claim result?.step == if may_issue { file.standing().due(day) } else { none }
   claim if result is some(offered) {
     file.calendar.is_deadline(offered.deadline, day, offered.grace)
   }
 
   if not access.oversees(user, file.tenancy) or file.tenancy.ended_on is not none { return none }
   standing = file.standing()
-  (step, failure) = (try standing.due(), try standing.grounds)
+  (step, failure) = (try standing.due(day), try standing.grounds)
   grace = db.policy.grace_for(step)
   Proposal {
     tenancy_id: file.id,
@@ -97,7 +97,7 @@ pub fn proposal_for(db: State, user: User, file: CaseFile, day: Day) -> Proposal
     cultivated: failure.findings.cultivated,
     grace,
     deadline: file.calendar.deadline(day, grace),
-    is_in_doubt: ladder.standing(file.history, file.calendar.excusing(file.requested)).due()
+    is_in_doubt: ladder.standing(file.history, file.calendar.excusing(file.requested)).due(day)
       != step,
   }
 }

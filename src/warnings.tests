@@ -45,6 +45,51 @@ test "a visit before the deadline advances nothing by being typed up after it" w
   })
 }
 
+test "a failure lapses after 28 days, and a notice that's left resting on it is set aside"
+    with scenarios {
+  play(() => {
+    ann = open_site().ann
+    warn(ann, "2027-03-01")
+    inspect(ann, "2027-03-16", 40)
+    skip_to("2027-04-13")
+    expect proposal(ann)?.step == :first_notice
+    left_open = issuing(ann)
+
+    skip_to("2027-04-14")
+    expect refusal(signed_in("olive"), left_open) == "Plot 1 isn't due a first notice now."
+    lapsed = scenes.board_row(ann)
+    expect lapsed.stage is :ready_to_inspect and proposal(ann) is none
+    expect lapsed.warning == :friendly_word and lapsed.deadline == on("2027-03-15")
+
+    warn(ann, "2027-04-14")
+    row = scenes.board_row(ann)
+    expect row.warning == :first_notice and row.deadline == on("2027-05-12")
+    signed_in("olive").send(scenes.withdrawing(ann, "2027-04-14", 40))
+    expect scenes.board_row(ann) == lapsed
+  })
+}
+
+test "a first failure lapses too, but a step in force and the committee's case never do"
+    with scenarios {
+  play(() => {
+    site = open_site()
+    warn(site.ann, "2027-03-01")
+    inspect(site.bo, "2027-03-01", 40)
+    warn(site.ann, "2027-03-16")
+    skip_to("2027-03-29")
+    expect proposal(site.bo)?.step == :friendly_word
+    skip_to("2027-03-30")
+    row = scenes.board_row(site.bo)
+    expect row.stage is :ready_to_inspect and proposal(site.bo) is none
+    expect row.warning is none and row.deadline is none
+
+    warn(site.ann, "2027-09-01")
+    inspect(site.ann, "2027-10-01", 40)
+    skip_to("2028-10-01")
+    expect scenes.board_row(site.ann).stage is :for_the_committee
+  })
+}
+
 test "a new standard doesn't touch past inspections or a running warning" with scenarios {
   play(() => {
     site = open_site()

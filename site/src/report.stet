@@ -1,6 +1,6 @@
 // Where a plot stands and how it got there. A tenant and an officer read the same words.
 import ../../share/dates { long_date }
-import ../../share/steps { Step }
+import ../../share/steps { Step, days_to_issue }
 import ../../src/reports { Report }
 import ../../src/status { Status }
 import ./beds { Beds }
@@ -13,6 +13,11 @@ pub view PlotReport(report: Report) {
   <div class="card standing {@step?.name else report.status.stage.name}">
     <div>
       <h2>{headline(report.status)}</h2>
+      if report.status.lapsed is some(day) {
+        <p class="lapsed">
+          "The plot fell short on {long_date(day)}, but that's more than {days_to_issue} days ago, so it's too late to issue a step for it."
+        </p>
+      }
       <p class="advice">{advice(report)}</p>
       if @step is not none {
         <p><a href="/notices/{report.tenancy_id}/letter">"Read or print the letter"</a></p>
@@ -44,6 +49,7 @@ fn headline(status: Status) -> Text {
     :in_good_order => "In good order"
     :step_due => "A {status.due?.phrase else "step"} is due"
     :in_grace => "The deadline is {deadline}"
+    :ready_to_inspect if status.warning is none => "Ready to inspect"
     :ready_to_inspect => "The deadline was {deadline}"
     :for_the_committee => "This is now for the committee"
     :ended => "This tenancy has ended"
@@ -56,6 +62,7 @@ fn advice(report: Report) -> Text {
     :in_good_order => "The plot passed its last inspection, and has no warnings. Happy growing!"
     :step_due => "The plot fell short at its last inspection. The time to put it right only starts when an officer issues this step."
     :in_grace => "The plot needs to be at least {report.pass_mark}% cultivated by the end of that day. No inspection can take this warning further until then, and one pass clears it."
+    :ready_to_inspect if report.status.warning is none => "It has no warning, and passes its next inspection if it's at least {report.pass_mark}% cultivated."
     :ready_to_inspect => "Nothing changes until the next inspection. If the plot is at least {report.pass_mark}% cultivated then, the warning is cleared."
     :for_the_committee => "The plot fell short again after the final notice's deadline, so the committee will decide what happens next. A pass would still clear the warning."
     :ended => "Its history is kept, and doesn't count against the plot's next tenant."

@@ -2,7 +2,7 @@
 import editing { Draft }
 import widgets/dialog
 import ../../share/policy { Policy }
-import ../../share/steps { Step }
+import ../../share/steps { Step, days_to_issue }
 import ../../src/account
 import ../../src/site_rules
 import ./layout { Field, Shell }
@@ -44,7 +44,7 @@ view RulesScreen() at "/rules" in Shell {
     }
   </ol>
   <p class="prose">
-    "A growing day is any day that isn't in a winter break and hasn't been excused. One pass clears every warning. If a plot still fails after a final notice's deadline, the committee decides what happens next."
+    "A growing day is any day that isn't in a winter break and hasn't been excused. A step has to be issued within {days_to_issue} calendar days of the failed inspection. One pass clears every warning. If a plot still fails after a final notice's deadline, the committee decides what happens next."
   </p>
   <Winters winters={@winters} today={@me.today} may_change={@may_change}/>
   if @is_editing {

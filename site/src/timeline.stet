@@ -2,6 +2,7 @@
 import icons { Icon }
 import ../../share/dates { long_date }
 import ../../share/findings { Concern }
+import ../../share/steps { days_to_issue }
 import ../../src/inspections { Recorded }
 import ../../src/ladder { Effect }
 import ../../src/reports { Event, InspectionDetails, NoticeDetails, Report }
@@ -78,7 +79,7 @@ view NoticeItem(item: Event, details: NoticeDetails) {
       <Heading title={details.step.title} item={item} by={details.officer}/>
       if item.effect is :set_aside {
         <p class="muted">
-          "This no longer counts, since days have been excused or put in a winter break, or an inspection has been withdrawn."
+          "This no longer counts, since days have been excused or put in a winter break, an inspection has been withdrawn, or it rested on a failure that was more than {days_to_issue} days old."
         </p>
       } else {
         <p>
