@@ -4,6 +4,7 @@ import calls
 import server/backend { User }
 import server/private_rows
 import ../share/calendar { Calendar, Day, Period }
+import ../share/findings { Percent }
 import ./history { Entry, Inspection }
 import ./ladder { Standing }
 import ./roles { Role }
@@ -112,6 +113,17 @@ pub fn visit(db: State, user: User, tenancy_id: Str, today: Day) -> Visit {
   }
 }
 
+// Returns the mark that this user's inspection is recorded under. It could give a warning away, so
+// it must never be sent to them.
+pub fn pass_mark(db: State, user: User, tenancy_id: Str) -> Percent {
+  claim if succeeds { user.role >= Role.volunteer.rank() }
+
+  permit(user, :inspect)
+  tenancy = db.tenancies.get(tenancy_id) else fail calls.not_found()
+  reader = private_rows.read_as(tenancy.tenant_id)
+  ladder.pass_mark(db.history(tenancy_id, reader), db.calendar(reader), db.policy.pass_mark)
+}
+
 const ask_an_officer = "Ask an officer to withdraw it."
 
 // Returns why this user may not withdraw the entry at `position`, or none if they may.
@@ -131,9 +143,19 @@ pub fn withdrawal_refusal(
 
   match inspection.outcome() {
     :withdrawn => "That inspection has been withdrawn already."
+    _ if not oversees(user, tenancy) and may_be_settled_pass(entries, position, inspection) =>
+      "It's too late for you to withdraw that one, since another inspection has followed it."
     :passed if not is_fresh or position < entries.size - 1 => "It's too late to withdraw that pass."
     else => none
   }
+}
+
+// Below the site's mark, only a plot with a warning can pass. So a volunteer gets the same answer
+// for any figure that a letter could have let pass, whether or not one did.
+fn may_be_settled_pass(entries: [Entry], position: Size, inspection: Inspection) -> Bool {
+  cultivated = inspection.findings.cultivated
+  entries[..position + 1].any(entry => entry is :inspection(it) and cultivated >= it.pass_mark)
+    and entries[position + 1..].any(entry => entry is :inspection(_))
 }
 
 // Returns the inspection of that day, after its position. A volunteer names it by its day, since

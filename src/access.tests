@@ -127,6 +127,21 @@ test "a neighbour or the volunteer who failed a plot can't tell that it was warn
   })
 }
 
+test "a volunteer can't tell that a warning's lower mark let a plot pass" with scenarios {
+  set_time_limit(5m)
+  two_worlds.run(play, worlds => {
+    (ann, olive) = (open_site().ann, signed_in("olive"))
+    olive.send(recording(ann, "2027-02-26", 10))
+    (call, outsiders) = (issuing(ann), outsiders_named(["val"]))
+    _ = worlds.secretly(owner: olive, outsiders: outsiders, () => olive.post_call(call))
+    scenes.set_pass_mark(90)
+    send_from_each(outsiders, recording(ann, "2027-02-27", 80))
+    send_from_each(outsiders, recording(ann, "2027-02-28", 10))
+    send_from_each(outsiders, scenes.withdrawing(ann, "2027-02-27", 80))
+    pry(outsiders, ann)
+  })
+}
+
 test "a volunteer can't tell when someone else inspected a plot, before its last inspection"
     with scenarios {
   set_time_limit(5m)

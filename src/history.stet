@@ -27,13 +27,15 @@ pub fn Inspection.outcome(self) -> Outcome {
   if @findings.cultivated >= @pass_mark { :passed } else { :failed }
 }
 
-// Any step that has been issued, including a friendly word.
+// Any step that has been issued, including a friendly word. `pass_mark` is the one that its letter
+// gave, which earlier builds didn't save.
 pub data Notice {
   step: Step,
   issued_on: Day,
   grace: GraceDays,
   officer_id: Text,
   message: Note = "",
+  pass_mark: Percent? = none,
 }
 
 pub type Entry = inspection(Inspection) | notice(Notice)

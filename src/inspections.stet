@@ -75,7 +75,7 @@ export mutation record(
     recorded_on,
     inspector_id: user.id,
     findings,
-    pass_mark: db.policy.pass_mark,
+    pass_mark: access.pass_mark(db, user, tenancy_id),
   }
 
   db.add_entry(tenancy_id, visit.tenancy, :inspection(inspection))

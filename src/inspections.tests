@@ -1,16 +1,16 @@
-import calls { Edit }
 import tasks
 import test_tabs { css }
 import server/scenarios { becomes_true, wait }
 import ../share/calendar { on }
 import ../share/findings { Concerns, Note }
-import ../share/policy { Policy }
 import ./account { signed_in }
 import ./main { play }
-import ./scenes { inspect, open_site, recording, refusal, skip_to, warn, withdrawing }
+import ./scenes {
+  inspect, open_site, recording, refusal, set_pass_mark, skip_to, warn, withdrawing,
+}
 import ./plots
 import ./reports
-import ./site_rules
+import ./letters
 import ./warnings
 
 test "an inspection's date has to be believable" with scenarios {
@@ -134,7 +134,87 @@ test "the round and the board list the plots in the order that they're walked" w
   })
 }
 
+test "a plot with a warning is judged by the lower of the site's mark and its letter's"
+    with scenarios {
+  play(() => {
+    ann = open_site().ann
+    warn(ann, "2027-03-01")
+    skip_to("2027-03-16")
+    (site_mark, cultivated, cited_mark) =
+      each((90, 75, none), (90, 70, some(75)), (60, 65, none), (60, 59, some(60)))
+    set_pass_mark(site_mark)
+    inspect(ann, "2027-03-16", cultivated)
+    if cited_mark is some(mark) {
+      signed_in("olive").send(scenes.issuing(ann))
+      letter = signed_in("ann").send(Server.letters.current(ann))
+      expect letter.subject == "First notice about plot 1"
+      expect letter.paragraphs[1].ends_with("The pass mark was {mark}%.")
+    } else {
+      expect scenes.board_row(ann).stage is :in_good_order
+    }
+  })
+}
+
+test "the mark that was mailed still holds when the failure that it came from is withdrawn"
+    with scenarios {
+  play(() => {
+    ann = open_site().ann
+    set_pass_mark(90)
+    inspect(ann, "2027-03-01", 40)
+    set_pass_mark(75)
+    warn(ann, "2027-03-02")
+    set_pass_mark(90)
+    signed_in("olive").send(withdrawing(ann, "2027-03-02", 40))
+    expect scenes.board_row(ann).warning == :friendly_word
+    inspect(ann, "2027-03-20", 80)
+    expect scenes.board_row(ann).stage is :in_good_order
+  })
+}
+
+test "a volunteer withdraws a failure that another has followed, unless a letter could have let it pass"
+    with scenarios {
+  play(() => {
+    (ann, val, olive) = (open_site().ann, signed_in("val"), signed_in("olive"))
+    olive.send(recording(ann, "2027-02-26", 100))
+    set_pass_mark(90)
+    cultivated = each(74, 75)
+    val.send(recording(ann, "2027-02-27", cultivated))
+    val.send(recording(ann, "2027-02-28", 10))
+    call = withdrawing(ann, "2027-02-27", cultivated)
+    if cultivated == 74 {
+      val.send(call)
+    } else {
+      expect refusal(val, call)
+        == "It's too late for you to withdraw that one, since another inspection has followed it."
+      olive.send(call)
+    }
+  })
+}
+
 // ## Through the page
+
+test "a raised mark shows on the volunteer's form, but only reaches a warned plot once it has passed"
+    with scenarios, test_tabs {
+  play(() => {
+    ann = open_site().ann
+    warn(ann, "2027-03-01")
+    skip_to("2027-03-16")
+    set_pass_mark(90)
+    for name in ["ann", "olive"] {
+      expect signed_in(name).open_tab("/notices/{ann}").has_text(css(".advice"), "at least 75%")
+    }
+
+    tab = signed_in("val").open_tab("/inspect")
+    tab.click(css(".tile:nth-child(1)"))
+    tab.type("Cultivated", "80")
+    expect tab.is_visible("Below the 90% pass mark")
+    tab.click("Record")
+    expect scenes.board_row(ann).stage is :in_good_order
+
+    inspect(ann, "2027-03-17", 80)
+    expect scenes.proposal(ann)?.step == :friendly_word
+  })
+}
 
 test "a volunteer walks the round, and sees what the others have done" with scenarios, test_tabs {
   play(() => {
@@ -335,10 +415,4 @@ test "whatever happens while the form is open, it saves what the volunteer left 
     expect row.cultivated == cultivated and verdict[0] == "{cultivated}% cultivated"
     expect (row.stage is :in_good_order) == (verdict[1] == "Passes")
   })
-}
-
-fn set_pass_mark(pass_mark: Percent) {
-  secretary = signed_in("sec")
-  saved = secretary.send(Server.site_rules.standard())
-  _ = secretary.send(Server.site_rules.set_standard(Edit.of(saved, Policy { ..saved, pass_mark })))
 }

@@ -4,6 +4,7 @@
 // excused after the event, or an inspection is withdrawn, a notice that no longer has grounds stops
 // counting by itself, and so does any that was built on it.
 import ../share/calendar { Calendar, Day }
+import ../share/findings { Percent }
 import ../share/steps { Step, days_to_issue }
 import ./history { Entry, Inspection, Notice }
 
@@ -106,6 +107,43 @@ pub fn cause_of_warning(history: [Entry], calendar: Calendar) -> Inspection? {
   }
 
   if so_far.warning is none { none } else { cause }
+}
+
+// Returns the mark that the next inspection is recorded under.
+pub fn pass_mark(history: [Entry], calendar: Calendar, site_mark: Percent) -> Percent {
+  spec warning = by_the_book(history, history.size, calendar).warning
+  claim if warning is none { result == site_mark } else { result <= site_mark }
+  claim if cause_of_warning(history, calendar) returns some(cited) {
+    if warning?.pass_mark is some(mailed) {
+      result == min(site_mark, min(mailed, cited.pass_mark))
+    } else {
+      result <= cited.pass_mark
+    }
+  }
+
+  notice = standing(history, calendar).warning else return site_mark
+
+  // A withdrawal can leave the letter citing an earlier failure than it did when it was mailed.
+  cited = cause_of_warning(history, calendar) else never
+  mailed = notice.pass_mark else lowest_withdrawn_mark(history, cited, notice) else cited.pass_mark
+  min(site_mark, min(mailed, cited.pass_mark))
+}
+
+// Nothing says when an inspection was withdrawn, so an earlier build's letter may have cited any
+// failure between `cited` and its notice.
+fn lowest_withdrawn_mark(history: [Entry], cited: Inspection, notice: Notice) -> Percent? {
+  history
+    .filter_map(entry => {
+      :inspection(found) = entry else return none
+      is_between = found.made_on > cited.made_on and found.recorded_on <= notice.issued_on
+      is_failure = found.findings.cultivated < found.pass_mark
+      if found.withdrawal is not none and is_between and is_failure {
+        found.pass_mark
+      } else {
+        none
+      }
+    })
+    .min()
 }
 
 // ## What a tenant can rely on

@@ -98,6 +98,25 @@ test "a warning's cause is the last failure that counted before it, since the la
   expect cause_of_warning(history, Calendar {})?.made_on == 4
 }
 
+test "a notice that didn't save its mark keeps the lowest that its letter could have given" {
+  withdrawal = Withdrawal { by_id: "val", reason: "Wrong plot" }
+  (cultivated, expected) = each((59, 60), (60, 75))
+  slip: Entry =
+    :inspection(Inspection { ..inspection_on(2, cultivated), pass_mark: 60, withdrawal })
+  expect pass_mark([failed(1), issued(:friendly_word, 1), slip], Calendar {}, 90) == 75
+  expect pass_mark([failed(1), slip, issued(:friendly_word, 2)], Calendar {}, 90) == expected
+
+  saved = Notice {
+    step: :friendly_word,
+    issued_on: 2,
+    grace: 10,
+    officer_id: "olive",
+    pass_mark: 75,
+  }
+
+  expect pass_mark([failed(1), slip, :notice(saved)], Calendar {}, 90) == 75
+}
+
 type Happening = nothing | fails_inspection | passes | officer_calls
 
 // The model lives through the days one at a time with a countdown, and knows nothing of deadlines.

@@ -13,6 +13,7 @@ import server/http
 import server/private_rows
 import server/saved_state
 import ./access
+import ./inspections
 import ./people
 import ./routes
 import ./state { database }
@@ -23,9 +24,13 @@ claim never uses private_rows.read_as except [
   access.case_file,
   access.excuse,
   access.inspection_to_withdraw,
+  access.pass_mark,
   access.visit,
   state.State.rules,
 ]
+
+// A volunteer may cause this to be called, so it's kept to a mutation that has no reply.
+claim never uses access.pass_mark except [inspections.record]
 
 fn main() {
   system.private_file_modes()  // so that this machine's other users can't read what it saves

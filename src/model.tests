@@ -20,18 +20,21 @@ import ./time_off
 const graces = [2, 3, 1]
 
 data Span { first: Int, last: Int }
-data Look { day: Int, recorded_on: Int, is_pass: Bool, is_withdrawn: Bool = false }
-type Line = look(Look) | step(number: Int, day: Int)
+data Look { day: Int, recorded_on: Int, cultivated: Int, mark: Int, is_withdrawn: Bool = false }
+type Line = look(Look) | step(number: Int, day: Int, mark: Int)
 data Book { lines: List<Line> = [], excused: List<Span> = [] }
 
 data Position {
   steps_taken: Int = 0,
   line_in_force: Int? = none,
   deadline: Int? = none,
-  failed_on: Int? = none,
+  failure: Look? = none,
+  letters_mark: Int = 100,
 }
 
-data Model { today: Int, books: List<Book>, winters: List<Span> = [] }
+data Model { today: Int, books: List<Book>, winters: List<Span> = [], mark: Int = 75 }
+
+fn Look.is_pass(self) -> Bool { @cultivated >= @mark }
 
 fn touches(spans: [Span], first: Int, last: Int) -> Bool {
   spans.any(span => span.first <= last and first <= span.last)
@@ -42,16 +45,17 @@ fn Book.position(self, winters: [Span]) -> Position {
   for index, line in @lines {
     match line {
       :look(look) if look.is_withdrawn => {}
-      :look(look) if look.is_pass => at = Position {}
-      :look(look) => if look.day > (at.deadline else 0) { at.failed_on = look.day }
-      :step(number, issued_on) => if at.due(issued_on) == Step.all[number] {
+      :look(look) if look.is_pass() => at = Position {}
+      :look(look) => if look.day > (at.deadline else 0) { at.failure = look }
+      :step(number, issued_on, mark) => if at.due(issued_on) == Step.all[number] {
         var day = issued_on
         for _ in 0..graces[number] {
           day += 1
           while touches(winters, day, day) or touches(@excused, day, day) { day += 1 }
         }
 
-        at = Position { steps_taken: number + 1, line_in_force: index, deadline: day }
+        letters_mark = min(mark, at.failure?.mark else 100)
+        at = Position { steps_taken: number + 1, line_in_force: index, deadline: day, letters_mark }
       }
     }
   }
@@ -60,20 +64,22 @@ fn Book.position(self, winters: [Span]) -> Position {
 }
 
 fn Position.due(self, today: Int) -> Step? {
-  if @failed_on is some(day) and today <= day + 28 { Step.all.get(@steps_taken) } else { none }
+  if @failure is some(look) and today <= look.day + 28 { Step.all.get(@steps_taken) } else { none }
 }
 
-fn Position.is_with_committee(self) -> Bool { @steps_taken == 3 and @failed_on is not none }
+fn Position.is_with_committee(self) -> Bool { @steps_taken == 3 and @failure is not none }
 
 fn Book.may_withdraw(self, index: Int, today: Int) -> Bool {
   @lines.get(index) is some(:look(look))
     and not look.is_withdrawn
-    and (not look.is_pass or (look.recorded_on == today and index == @lines.size - 1))
+    and (not look.is_pass() or (look.recorded_on == today and index == @lines.size - 1))
 }
 
 fn Book.loses_time(self, was: [Span], now: [Span], today: Int) -> Bool {
   var book = copy self
-  if @lines.last() is some(:look(look)) and look.is_pass and @may_withdraw(@lines.size - 1, today) {
+  if @lines.last() is some(:look(look))
+      and look.is_pass()
+      and @may_withdraw(@lines.size - 1, today) {
     _ = book.lines.pop()
   }
 
@@ -84,13 +90,16 @@ fn Book.loses_time(self, was: [Span], now: [Span], today: Int) -> Bool {
 
 type Tenant = ann | bo
 type Few = Int where 0 <= it <= 3
+type Mark = Int where 74 <= it <= 76
+type Figure = Int where 73 <= it <= 76
 type Offset = Int where -5 <= it <= 3
 
 type Action =
   | neglect(Tenant)  // The deadline goes by, the plot fails, and its next step is issued.
   | wait(days: Few)
   | wait_weeks(more_days: Few)  // A failure lapses at about this age.
-  | inspect(tenant: Tenant, days_ago: Few, is_pass: Bool)
+  | inspect(tenant: Tenant, days_ago: Few, cultivated: Figure)
+  | set_mark(Mark)
   | issue(Tenant)
   | withdraw(tenant: Tenant, lines_back: Few)
   | excuse(tenant: Tenant, from: Offset, more_days: Few)
@@ -108,17 +117,13 @@ fn is_accepted(call: ExportCall<()>) -> Bool {
 
 fn Span.dates(self) -> Dates { Dates { first: date_of(@first), last: date_of(@last) } }
 
-fn Look.cultivated(self) -> Int {
-  if @is_pass { 75 } else { 74 }
-}
-
 // Each call has to be accepted if the model allows it, and refused if it doesn't.
 fn Model.act(edit self, action: Action, ids: [Text]) {
   match action {
     :neglect(tenant) => {
       deadline = @books[Int(tenant)].position(@winters).deadline else @today
       @today = max(@today, deadline)
-      for part in [Action.wait(1), :inspect(tenant, 0, false), :issue(tenant)] { @act(part, ids) }
+      for part in [Action.wait(1), :inspect(tenant, 0, 73), :issue(tenant)] { @act(part, ids) }
     }
     :wait(days) => {
       @today += days
@@ -128,12 +133,17 @@ fn Model.act(edit self, action: Action, ids: [Text]) {
       @today += 26
       @act(:wait(more_days), ids)
     }
-    :inspect(tenant, days_ago, is_pass) => {
-      look = Look { day: @today - days_ago, recorded_on: @today, is_pass }
+    :set_mark(mark) => {
+      scenes.set_pass_mark(mark)
+      @mark = mark
+    }
+    :inspect(tenant, days_ago, cultivated) => {
+      mark = min(@mark, @books[Int(tenant)].position(@winters).letters_mark)
+      look = Look { day: @today - days_ago, recorded_on: @today, cultivated, mark }
       edit lines = @books[Int(tenant)].lines
       is_latest =
         not lines.any(line => line is :look(it) and not it.is_withdrawn and it.day >= look.day)
-      expect is_accepted(recording(ids[Int(tenant)], "{date_of(look.day)}", look.cultivated()))
+      expect is_accepted(recording(ids[Int(tenant)], "{date_of(look.day)}", look.cultivated))
         == is_latest
       if is_latest { lines.push(:look(look)) }
     }
@@ -141,7 +151,7 @@ fn Model.act(edit self, action: Action, ids: [Text]) {
       at = @books[Int(tenant)].position(@winters)
       if at.due(@today) is none { return }
       expect is_accepted(issuing(ids[Int(tenant)]))
-      @books[Int(tenant)].lines.push(:step(at.steps_taken, @today))
+      @books[Int(tenant)].lines.push(:step(at.steps_taken, @today, at.failure?.mark else 100))
     }
     :withdraw(tenant, lines_back) => {
       index = @books[Int(tenant)].lines.size - 1 - lines_back
@@ -149,7 +159,7 @@ fn Model.act(edit self, action: Action, ids: [Text]) {
       if index >= 0
           and edit @books[Int(tenant)].lines[index] is :look(look)
           and not look.is_withdrawn {
-        expect is_accepted(withdrawing(ids[Int(tenant)], "{date_of(look.day)}", look.cultivated()))
+        expect is_accepted(withdrawing(ids[Int(tenant)], "{date_of(look.day)}", look.cultivated))
           == is_allowed
         look.is_withdrawn = is_allowed
       }
@@ -184,21 +194,23 @@ fn Model.act(edit self, action: Action, ids: [Text]) {
 }
 
 // The tenant's screen, their letter and the officers' board all have to tell the same story.
-fn expect_shown(at: Position, today: Int, tenant: TestClient, id: Str) {
+fn Model.expect_shown(self, at: Position, tenant: TestClient, id: Str) {
   step = Step.all.get(at.steps_taken - 1)
-  status = copy tenant.send(Server.reports.mine())[0].status
-  expect status.warning?.step == step and status.due == at.due(today)
+  report = copy tenant.send(Server.reports.mine())[0]
+  expect report.pass_mark == min(@mark, at.letters_mark)
+  status = report.status
+  expect status.warning?.step == step and status.due == at.due(@today)
   expect status.warning.map(it => Int(it.deadline)) == at.deadline
   expect (status.stage is :for_the_committee) == at.is_with_committee()
-  has_lapsed = at.failed_on is not none and at.due(today) is none and not at.is_with_committee()
-  is_overdue = at.failed_on is none and today > (at.deadline else today)
+  has_lapsed = at.failure is not none and at.due(@today) is none and not at.is_with_committee()
+  is_overdue = at.failure is none and @today > (at.deadline else @today)
   expect (status.stage is :ready_to_inspect) == (has_lapsed or is_overdue)
 
   row = scenes.board_row(id)
   expect row.stage == status.stage
     and row.warning == step
     and row.deadline == status.warning?.deadline
-  expect scenes.proposal(id)?.step == at.due(today)
+  expect scenes.proposal(id)?.step == at.due(@today)
 
   letter = tenant.post_call(Server.letters.current(id))
   if at.deadline is some(day) {
@@ -234,7 +246,7 @@ test "the server agrees with a plain model, and never shortens a deadline" (
       model.act(action, ids)
       for tenant in Tenant.all {
         at = model.books[Int(tenant)].position(model.winters)
-        expect_shown(at, model.today, signed_in(tenant.name), ids[Int(tenant)])
+        model.expect_shown(at, signed_in(tenant.name), ids[Int(tenant)])
 
         (some(line), some(deadline)) = (at.line_in_force, at.deadline) else continue
         expect deadline >= (promised.get((tenant, line)) else 0)

@@ -42,7 +42,7 @@ pub data Report {
   started_on: Day,
   ended_on: Day?,
   today: Day,
-  pass_mark: Percent,
+  pass_mark: Percent,    // for the next inspection
   cultivated: Percent?,  // at the latest inspection
   status: Status,
   calendar: Calendar,
@@ -90,7 +90,7 @@ fn report(db: State, user: User, file: CaseFile, day: Day) -> Report {
     started_on: file.tenancy.started_on,
     ended_on: file.tenancy.ended_on,
     today: day,
-    pass_mark: db.policy.pass_mark,
+    pass_mark: ladder.pass_mark(file.history, file.calendar, db.policy.pass_mark),
     cultivated: history.latest_inspection(file.history)?.findings.cultivated,
     status: status_of(file, day),
     calendar: file.calendar,
@@ -151,6 +151,7 @@ spec fn has_true_status(db: State, user: User, shown: Report, day: Day) -> Bool 
   access.case_file(db, user, shown.tenancy_id) returns file
     and status.is_status_of(shown.status, file, day)
     and shown.calendar == file.calendar
+    and shown.pass_mark == ladder.pass_mark(file.history, file.calendar, db.policy.pass_mark)
 }
 
 // The rest don't call access.stet, or a mistake there would change the rule along with the code.

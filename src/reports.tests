@@ -205,6 +205,20 @@ test "a tenant is told why nothing is due once a failure has lapsed" with scenar
   })
 }
 
+test "a warned plot's page gives its mark when a step is due, and when it's for the committee"
+    with scenarios, test_tabs {
+  play(() => {
+    ann = open_site().ann
+    warn(ann, "2027-03-01")
+    scenes.set_pass_mark(90)
+    for day in ["2027-03-16", "2027-04-14", "2027-05-13"] {
+      inspect(ann, day, 40)
+      expect shown_to("ann", ".pass-mark") == "The pass mark for this plot is 75%."
+      if day != "2027-05-13" { signed_in("olive").send(issuing(ann)) }
+    }
+  })
+}
+
 test "a history keeps the standard of its day, and shows what a late winter set aside"
     with scenarios, test_tabs {
   play(() => {

@@ -97,12 +97,15 @@ pub State is saved_state.Stored {
       (none, some(row)) = (was, now) else return true
       reader = private_rows.read_as(row.owner)
       is_next_entry(before, tx, key, row.owner) and match row.read(reader) {
-        some(:inspection(inspection)) => is_proper_inspection(before, tx, inspection)
+        some(:inspection(inspection)) => is_proper_inspection(tx, inspection)
           and is_in_date_order(before, key.0, reader, inspection.made_on)
-        some(:notice(notice)) => is_proper_notice(before, tx, notice)
-          and ladder.standing(before.history(key.0, reader), before.calendar(reader))
-              .due(notice.issued_on)
-            == notice.step
+          and inspection.pass_mark == ladder.pass_mark(
+            before.history(key.0, reader),
+            before.calendar(reader),
+            before.policy.pass_mark,
+          )
+        some(:notice(notice)) =>
+          is_proper_notice(before, tx, notice) and is_due(before, key.0, reader, notice)
         none => false
       }
     })
@@ -156,12 +159,11 @@ fn is_next_entry(before: State, tx: Tx, key: (Text, Int), owner: Str) -> Bool {
     and owner != tx.user_id
 }
 
-fn is_proper_inspection(before: State, tx: Tx, inspection: Inspection) -> Bool {
+fn is_proper_inspection(tx: Tx, inspection: Inspection) -> Bool {
   tx.role >= Role.volunteer.rank()
     and inspection.inspector_id == tx.user_id
     and inspection.recorded_on == today(tx.now)
     and 0 <= inspection.recorded_on - inspection.made_on <= 14
-    and inspection.pass_mark == before.policy.pass_mark
     and inspection.withdrawal is none
 }
 
@@ -177,6 +179,12 @@ fn is_proper_notice(before: State, tx: Tx, notice: Notice) -> Bool {
     and notice.officer_id == tx.user_id
     and notice.issued_on == today(tx.now)
     and notice.grace == before.policy.grace_for(notice.step)
+}
+
+// A notice keeps the mark of the failure that its letter cites.
+fn is_due(before: State, tenancy_id: Str, tenant: Reader, notice: Notice) -> Bool {
+  standing = ladder.standing(before.history(tenancy_id, tenant), before.calendar(tenant))
+  standing.due(notice.issued_on) == notice.step and notice.pass_mark == standing.grounds?.pass_mark
 }
 
 fn is_proper_withdrawal(tx: Tx, original: Inspection, marked: Inspection) -> Bool {

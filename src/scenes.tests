@@ -1,14 +1,16 @@
 // What the scenes share.
-import calls { ExportCall, Seen }
+import calls { Edit, ExportCall, Seen }
 import time { Date }
 import server/scenarios { TestClient, move_clock }
 import ../share/dates { Dates, date_of }
 import ../share/findings { Findings, Percent }
+import ../share/policy { Policy }
 import ./account { signed_in }
 import ./inspections
 import ./people { invited }
 import ./plots
 import ./roles { Role }
+import ./site_rules
 import ./time_off
 import ./warnings { BoardRow, Proposal }
 
@@ -99,4 +101,10 @@ pub fn withdrawing(tenancy_id: Str, day: Str, cultivated: Percent) -> ExportCall
   findings = Findings { cultivated }
   seen = inspections.Recorded { tenancy_id, made_on: date(day).day_number(), findings }
   Server.inspections.withdraw(Seen.of(seen), "Wrong plot")
+}
+
+pub fn set_pass_mark(pass_mark: Percent) {
+  secretary = signed_in("sec")
+  saved = secretary.send(Server.site_rules.standard())
+  _ = secretary.send(Server.site_rules.set_standard(Edit.of(saved, Policy { ..saved, pass_mark })))
 }

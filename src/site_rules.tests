@@ -25,7 +25,7 @@ test "the secretary sets the standard, and a tenant can only read it" with scena
   })
 }
 
-test "the secretary is told that a new pass mark reaches running warnings and earlier visits"
+test "the secretary is told that a new pass mark reaches earlier visits, but not running warnings"
     with scenarios, test_tabs {
   play(() => {
     site = open_site()
@@ -39,9 +39,9 @@ test "the secretary is told that a new pass mark reaches running warnings and ea
 
     inspect(site.ann, "2027-03-16", 80)
     signed_in("val").send(scenes.recording(site.bo, "2027-03-10", 80))
-    expect board_row(site.ann).stage is :step_due and board_row(site.bo).stage is :step_due
+    expect board_row(site.ann).stage is :in_good_order and board_row(site.bo).stage is :step_due
     expect told == [
-      "Results that are recorded, and deadlines that are running, stay as they are. A new pass mark applies to every inspection that's recorded from now on, even of an earlier visit, or of a plot that was warned under the old mark.",
+      "Results that are recorded, and deadlines that are running, stay as they are. A new pass mark applies to every inspection that's recorded from now on, even of an earlier visit. But a plot with a warning keeps the mark in its letter, if that's lower.",
     ]
   })
 }

@@ -35,7 +35,7 @@ fn put_excuse(edit db: State, id: Str, tenant_id: Str, answer: Answer) {
 }
 
 fn notice_of(step: Step, issued_on: Day = 100) -> Notice {
-  Notice { step, issued_on, grace: Policy {}.grace_for(step), officer_id: "olive" }
+  Notice { step, issued_on, grace: Policy {}.grace_for(step), officer_id: "olive", pass_mark: 75 }
 }
 
 // Returns whether the rules let `user_id` make this edit.
@@ -143,6 +143,7 @@ test "only the step that's due is issued, today, with its full grace, by an offi
   expect not may_issue("ann", notice_of(each(:friendly_word, :final_notice)))
   expect not may_issue("ann", Notice { ..due, issued_on: 99 })
   expect not may_issue("ann", Notice { ..due, grace: 27 })
+  expect not may_issue("ann", Notice { ..due, pass_mark: each(none, some(90)) })
   expect not may_issue("ann", Notice { ..due, officer_id: "ann" })
   expect not may_issue("ann", due, :volunteer)
   expect not is_allowed("olive", :officer, db => {
@@ -183,6 +184,15 @@ test "an inspection is a volunteer's own, of someone else's plot, and isn't date
     :volunteer,
     db => add(edit db, "ann", :inspection(wrong)),
   )
+}
+
+test "a plot with a warning isn't inspected under a higher mark than its letter's" {
+  var before = sample_state()
+  before.policy.pass_mark = 90
+  pass_mark = each(74, 75, 90)
+  entry: Entry = :inspection(Inspection { ..inspection_on(100, 80), pass_mark })
+  expect is_allowed_in(before, "val", :volunteer, db => add(edit db, "ann", entry))
+    == (pass_mark == 75)
 }
 
 test "an inspection is typed up within 14 days, within its tenancy, and after the last one" {

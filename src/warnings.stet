@@ -122,6 +122,7 @@ export mutation issue(
     grace: proposal.grace,
     officer_id: user.id,
     message,
+    pass_mark: file.standing().grounds?.pass_mark,
   }
 
   db.add_entry(file.id, file.tenancy, :notice(notice))

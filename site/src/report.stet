@@ -20,6 +20,10 @@ pub view PlotReport(report: Report) {
       }
       <p class="advice">{advice(report)}</p>
       if @step is not none {
+        // At the other stages, the advice gives it.
+        if report.status.stage is :step_due | :for_the_committee {
+          <p class="pass-mark">"The pass mark for this plot is {report.pass_mark}%."</p>
+        }
         <p><a href="/notices/{report.tenancy_id}/letter">"Read or print the letter"</a></p>
       }
     </div>

@@ -44,7 +44,7 @@ view RulesScreen() at "/rules" in Shell {
     }
   </ol>
   <p class="prose">
-    "A growing day is any day that isn't in a winter break and hasn't been excused. A step has to be issued within {days_to_issue} calendar days of the failed inspection. One pass clears every warning. If a plot still fails after a final notice's deadline, the committee decides what happens next."
+    "A growing day is any day that isn't in a winter break and hasn't been excused. A step has to be issued within {days_to_issue} calendar days of the failed inspection. A plot with a warning is never held to a higher pass mark than its letter gave. One pass clears every warning. If a plot still fails after a final notice's deadline, the committee decides what happens next."
   </p>
   <Winters winters={@winters} today={@me.today} may_change={@may_change}/>
   if @is_editing {
@@ -85,7 +85,7 @@ view PolicyDialog(policy: Policy, on.close) {
         required
       />
       <p class="muted">
-        "Results that are recorded, and deadlines that are running, stay as they are. A new pass mark applies to every inspection that's recorded from now on, even of an earlier visit, or of a plot that was warned under the old mark."
+        "Results that are recorded, and deadlines that are running, stay as they are. A new pass mark applies to every inspection that's recorded from now on, even of an earlier visit. But a plot with a warning keeps the mark in its letter, if that's lower."
       </p>
       <footer>
         <button type="button" on.click={on.close()}>"Cancel"</button>
