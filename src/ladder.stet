@@ -3,7 +3,7 @@
 // This is never saved, but replayed from the history against today's calendar. So when time is
 // excused after the event, or an inspection is withdrawn, a notice that no longer has grounds stops
 // counting by itself, and so does any that was built on it.
-import ../share/calendar { Calendar, Day }
+import ../share/calendar { Calendar, Day, GraceDays }
 import ../share/findings { Percent }
 import ../share/steps { Step, days_to_issue }
 import ./history { Entry, Inspection, Notice }
@@ -146,6 +146,24 @@ fn lowest_withdrawn_mark(history: [Entry], cited: Inspection, notice: Notice) ->
     .min()
 }
 
+// Returns the grace period for a step that's issued now. One that was set aside loses none of the
+// time that it gave.
+pub fn grace_for(history: [Entry], step: Step, site_grace: GraceDays) -> GraceDays {
+  claim is_longest_grace(result, history, history.size, step, site_grace)
+
+  var longest = site_grace
+  for done, entry in history {
+    invariant is_longest_grace(longest, history, done, step, site_grace)
+
+    match entry {
+      :notice(notice) => if notice.step == step { longest = max(longest, notice.grace) }
+      :inspection(inspection) => if inspection.outcome() is :passed { longest = site_grace }
+    }
+  }
+
+  longest
+}
+
 // ## What a tenant can rely on
 
 // Time off can set a notice aside, but it neither starts a warning nor clears one.
@@ -178,6 +196,30 @@ spec fn is_fair(standing: Standing, history: [Entry], end: Int, calendar: Calend
         history[i] == :inspection(failure)
           and every j in i..end { not is_pass(history[j]) and not issues(history[j], standing) }
       }
+    })
+}
+
+// `grace` is the longest of the site's, and those that this step has had since the last pass.
+spec fn is_longest_grace(
+  grace: Int,
+  history: [Entry],
+  end: Int,
+  step: Step,
+  site_grace: Int,
+) -> Bool {
+  require 0 <= end <= history.size
+
+  grace >= site_grace
+    and (every i in 0..end {
+      if history[i] is :notice(it) and it.step == step and it.grace > grace {
+        any j in i..end { is_pass(history[j]) }
+      }
+    })
+    and (grace == site_grace or any i in 0..end {
+      history[i] is :notice(it)
+        and it.step == step
+        and it.grace == grace
+        and every j in i..end { not is_pass(history[j]) }
     })
 }
 

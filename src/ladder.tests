@@ -117,6 +117,16 @@ test "a notice that didn't save its mark keeps the lowest that its letter could 
   expect pass_mark([failed(1), slip, :notice(saved)], Calendar {}, 90) == 75
 }
 
+test "a step gets the longest grace that it has had since the last pass, or the site's" {
+  longer: Entry =
+    :notice(Notice { step: :first_notice, issued_on: 2, grace: 20, officer_id: "olive" })
+  history = [failed(1), longer, withdrawn(3, 100), issued(:first_notice, 4)]
+  expect grace_for(history, :first_notice, 5) == 20
+  expect grace_for(history, :first_notice, 21) == 21
+  expect grace_for(history, :final_notice, 5) == 5
+  expect grace_for(history + [passed(5)], :first_notice, 5) == 5
+}
+
 type Happening = nothing | fails_inspection | passes | officer_calls
 
 // The model lives through the days one at a time with a countdown, and knows nothing of deadlines.

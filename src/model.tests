@@ -17,11 +17,11 @@ import ./time_off
 // ## The model
 
 // These are short, so that a few actions can reach the committee.
-const graces = [2, 3, 1]
+const first_graces: List<Int> = [2, 3, 1]
 
 data Span { first: Int, last: Int }
 data Look { day: Int, recorded_on: Int, cultivated: Int, mark: Int, is_withdrawn: Bool = false }
-type Line = look(Look) | step(number: Int, day: Int, mark: Int)
+type Line = look(Look) | step(number: Int, day: Int, mark: Int, grace: Int)
 data Book { lines: List<Line> = [], excused: List<Span> = [] }
 
 data Position {
@@ -32,7 +32,13 @@ data Position {
   letters_mark: Int = 100,
 }
 
-data Model { today: Int, books: List<Book>, winters: List<Span> = [], mark: Int = 75 }
+data Model {
+  today: Int,
+  books: List<Book>,
+  winters: List<Span> = [],
+  mark: Int = 75,
+  graces: List<Int> = first_graces,
+}
 
 fn Look.is_pass(self) -> Bool { @cultivated >= @mark }
 
@@ -47,9 +53,9 @@ fn Book.position(self, winters: [Span]) -> Position {
       :look(look) if look.is_withdrawn => {}
       :look(look) if look.is_pass() => at = Position {}
       :look(look) => if look.day > (at.deadline else 0) { at.failure = look }
-      :step(number, issued_on, mark) => if at.due(issued_on) == Step.all[number] {
+      :step(number, issued_on, mark, grace) => if at.due(issued_on) == Step.all[number] {
         var day = issued_on
-        for _ in 0..graces[number] {
+        for _ in 0..grace {
           day += 1
           while touches(winters, day, day) or touches(@excused, day, day) { day += 1 }
         }
@@ -68,6 +74,13 @@ fn Position.due(self, today: Int) -> Step? {
 }
 
 fn Position.is_with_committee(self) -> Bool { @steps_taken == 3 and @failure is not none }
+
+fn Book.graces_since_pass(self, number: Int) -> List<Int> {
+  pass = @lines.find_last_where(line => line is :look(it) and it.is_pass() and not it.is_withdrawn)
+  @lines[(pass else 0)..].filter_map(line => {
+    if line is :step(given, _, _, grace) and given == number { grace } else { none }
+  })
+}
 
 fn Book.may_withdraw(self, index: Int, today: Int) -> Bool {
   @lines.get(index) is some(:look(look))
@@ -100,6 +113,7 @@ type Action =
   | wait_weeks(more_days: Few)  // A failure lapses at about this age.
   | inspect(tenant: Tenant, days_ago: Few, cultivated: Figure)
   | set_mark(Mark)
+  | set_graces(more_days: Few)
   | issue(Tenant)
   | withdraw(tenant: Tenant, lines_back: Few)
   | excuse(tenant: Tenant, from: Offset, more_days: Few)
@@ -116,6 +130,19 @@ fn is_accepted(call: ExportCall<()>) -> Bool {
 }
 
 fn Span.dates(self) -> Dates { Dates { first: date_of(@first), last: date_of(@last) } }
+
+fn Model.save_standard(self) {
+  secretary = signed_in("sec")
+  policy = Policy {
+    pass_mark: @mark,
+    friendly_word_days: @graces[0],
+    first_notice_days: @graces[1],
+    final_notice_days: @graces[2],
+  }
+
+  saved = secretary.send(Server.site_rules.standard())
+  _ = secretary.send(Server.site_rules.set_standard(Edit.of(saved, policy)))
+}
 
 // Each call has to be accepted if the model allows it, and refused if it doesn't.
 fn Model.act(edit self, action: Action, ids: [Text]) {
@@ -134,8 +161,12 @@ fn Model.act(edit self, action: Action, ids: [Text]) {
       @act(:wait(more_days), ids)
     }
     :set_mark(mark) => {
-      scenes.set_pass_mark(mark)
       @mark = mark
+      @save_standard()
+    }
+    :set_graces(more_days) => {
+      @graces = List.filled(3, 1 + more_days)
+      @save_standard()
     }
     :inspect(tenant, days_ago, cultivated) => {
       mark = min(@mark, @books[Int(tenant)].position(@winters).letters_mark)
@@ -151,7 +182,9 @@ fn Model.act(edit self, action: Action, ids: [Text]) {
       at = @books[Int(tenant)].position(@winters)
       if at.due(@today) is none { return }
       expect is_accepted(issuing(ids[Int(tenant)]))
-      @books[Int(tenant)].lines.push(:step(at.steps_taken, @today, at.failure?.mark else 100))
+      edit book = @books[Int(tenant)]
+      grace = max(@graces[at.steps_taken], book.graces_since_pass(at.steps_taken).max() else 0)
+      book.lines.push(:step(at.steps_taken, @today, at.failure?.mark else 100, grace))
     }
     :withdraw(tenant, lines_back) => {
       index = @books[Int(tenant)].lines.size - 1 - lines_back
@@ -228,15 +261,8 @@ test "the server agrees with a plain model, and never shortens a deadline" (
   play(() => {
     site = open_site()
     ids = [site.ann, site.bo]
-    policy = Policy {
-      friendly_word_days: graces[0],
-      first_notice_days: graces[1],
-      final_notice_days: graces[2],
-    }
-
-    _ = signed_in("sec").send(Server.site_rules.set_standard(Edit.of(Policy {}, policy)))
-
     var model = Model { today: on("2027-03-01"), books: [Book {}, Book {}] }
+    model.save_standard()
     for _ in 0..head_start {
       for tenant in Tenant.all { model.act(:neglect(tenant), ids) }
     }

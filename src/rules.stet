@@ -104,8 +104,8 @@ pub State is saved_state.Stored {
             before.calendar(reader),
             before.policy.pass_mark,
           )
-        some(:notice(notice)) =>
-          is_proper_notice(before, tx, notice) and is_due(before, key.0, reader, notice)
+        some(:notice(notice)) => is_proper_notice(before, tx, key.0, reader, notice)
+          and is_due(before, key.0, reader, notice)
         none => false
       }
     })
@@ -174,11 +174,19 @@ fn is_in_date_order(before: State, tenancy_id: Str, tenant: Reader, made_on: Day
 }
 
 // A notice can't be backdated or given fewer days, since either would shorten the tenant's time.
-fn is_proper_notice(before: State, tx: Tx, notice: Notice) -> Bool {
+fn is_proper_notice(
+  before: State,
+  tx: Tx,
+  tenancy_id: Str,
+  tenant: Reader,
+  notice: Notice,
+) -> Bool {
+  site_grace = before.policy.grace_for(notice.step)
   tx.role >= Role.officer.rank()
     and notice.officer_id == tx.user_id
     and notice.issued_on == today(tx.now)
-    and notice.grace == before.policy.grace_for(notice.step)
+    and notice.grace
+      == ladder.grace_for(before.history(tenancy_id, tenant), notice.step, site_grace)
 }
 
 // A notice keeps the mark of the failure that its letter cites.

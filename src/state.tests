@@ -151,6 +151,16 @@ test "only the step that's due is issued, today, with its full grace, by an offi
   })
 }
 
+test "a step that's issued afresh gets no fewer days than it had" {
+  var before = sample_state()
+  add(edit before, "bo", :notice(Notice { ..notice_of(:first_notice, 99), grace: 40 }))
+  before.winters.put("w", Period { first: 90, last: 98 })
+  add(edit before, "bo", :inspection(inspection_on(100, 10)))
+  grace = each(28, 40)
+  entry: Entry = :notice(Notice { ..notice_of(:first_notice), grace })
+  expect is_allowed_in(before, "olive", :officer, db => add(edit db, "bo", entry)) == (grace == 40)
+}
+
 test "a step isn't issued for a failure that has lapsed" {
   var before = sample_state()
   before.tenancies.put("cy", Tenancy { plot: "cy", tenant_id: "cy", started_on: 1 })

@@ -87,7 +87,7 @@ pub fn proposal_for(db: State, user: User, file: CaseFile, day: Day) -> Proposal
   if not access.oversees(user, file.tenancy) or file.tenancy.ended_on is not none { return none }
   standing = file.standing()
   (step, failure) = (try standing.due(day), try standing.grounds)
-  grace = db.policy.grace_for(step)
+  grace = ladder.grace_for(file.history, step, db.policy.grace_for(step))
   Proposal {
     tenancy_id: file.id,
     plot: file.tenancy.plot,

@@ -102,6 +102,24 @@ test "a new standard doesn't touch past inspections or a running warning" with s
   })
 }
 
+test "a notice that's issued afresh keeps its longer grace period" with scenarios {
+  play(() => {
+    ann = open_site().ann
+    for day in ["2027-03-01", "2027-03-16"] { warn(ann, day) }
+    expect scenes.board_row(ann).deadline == on("2027-04-13")
+    (secretary, shorter) = (signed_in("sec"), Policy { first_notice_days: 14 })
+    _ = secretary.send(Server.site_rules.set_standard(Edit.of(Policy {}, shorter)))
+    scenes.excuse("ann", "2027-03-10", "2027-03-11")
+    expect scenes.board_row(ann).warning == :friendly_word
+
+    inspect(ann, "2027-03-18", 40)
+    expect proposal(ann)?.grace == 28 and proposal(ann)?.deadline == on("2027-04-15")
+    signed_in("olive").send(issuing(ann))
+    row = scenes.board_row(ann)
+    expect row.warning == :first_notice and row.deadline == on("2027-04-15")
+  })
+}
+
 test "of two officers who issue the same step at once, one succeeds" with scenarios {
   play(() => {
     ann = open_site().ann
