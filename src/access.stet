@@ -5,7 +5,7 @@ import server/backend { User }
 import server/private_rows
 import ../share/calendar { Calendar, Day, Period }
 import ../share/findings { Percent }
-import ./history { Entry, Inspection }
+import ./history { Entry, Inspection, Notice }
 import ./ladder { Standing }
 import ./roles { Role }
 import ./state { Excuse, State, Tenancy }
@@ -122,6 +122,31 @@ pub fn pass_mark(db: State, user: User, tenancy_id: Str) -> Percent {
   tenancy = db.tenancies.get(tenancy_id) else fail calls.not_found()
   reader = private_rows.read_as(tenancy.tenant_id)
   ladder.pass_mark(db.history(tenancy_id, reader), db.calendar(reader), db.policy.pass_mark)
+}
+
+pub data InForce { tenancy_id: Text, tenancy: Tenancy, notice: Notice, deadline: Day }
+
+// This is for the tenant's email, and must never be sent to a volunteer.
+pub fn warning_on(db: State, user: User, tenancy_id: Str) -> InForce? {
+  claim if succeeds { user.role >= Role.volunteer.rank() }
+  claim if succeeds {
+    db.tenancies.row(tenancy_id) is some(tenancy) and {
+      spec tenant = private_rows.read_as(tenancy.tenant_id)
+      result?.notice == ladder.standing(db.history(tenancy_id, tenant), db.calendar(tenant)).warning
+        and if result is some(found) {
+          found.tenancy == tenancy
+            and db.calendar(tenant)
+              .is_deadline(found.deadline, found.notice.issued_on, found.notice.grace)
+        }
+    }
+  }
+
+  permit(user, :inspect)
+  tenancy = db.tenancies.get(tenancy_id) else fail calls.not_found()
+  reader = private_rows.read_as(tenancy.tenant_id)
+  days = db.calendar(reader)
+  notice = try ladder.standing(db.history(tenancy_id, reader), days).warning
+  InForce { tenancy_id, tenancy, notice, deadline: days.deadline(notice.issued_on, notice.grace) }
 }
 
 const ask_an_officer = "Ask an officer to withdraw it."

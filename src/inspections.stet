@@ -8,6 +8,7 @@ import ../share/findings { Findings, Percent }
 import ./access { Visit }
 import ./history { Inspection, Reason, Withdrawal }
 import ./plot_numbers
+import ./set_aside
 import ./state { State }
 import ./today { today }
 
@@ -94,7 +95,9 @@ export mutation withdraw(
   (position, inspection) = access.inspection_to_withdraw(db, user, id, seen.value.made_on, day)
   seen.check_unchanged(Recorded(id, inspection))
 
+  warning = access.warning_on(db, user, id)
   db.mark_withdrawn((id, position), tenancy, inspection, Withdrawal { by_id: user.id, reason })
+  if warning is some(was) { set_aside.tell_tenant(db, user, edit tx, was) }
 }
 
 fn check_day(visit: Visit, day: Day, recorded_on: Day) {

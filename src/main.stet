@@ -16,6 +16,7 @@ import ./access
 import ./inspections
 import ./people
 import ./routes
+import ./site_rules
 import ./state { database }
 
 // Only these can look inside a private row, and each one in access.stet has a claim about whom it
@@ -26,11 +27,19 @@ claim never uses private_rows.read_as except [
   access.inspection_to_withdraw,
   access.pass_mark,
   access.visit,
+  access.warning_on,
   state.State.rules,
 ]
 
-// A volunteer may cause this to be called, so it's kept to a mutation that has no reply.
+// These could tell a volunteer of a warning, so they're kept to mutations that have no reply, or
+// are the secretary's.
 claim never uses access.pass_mark except [inspections.record]
+
+claim never uses access.warning_on except [
+  inspections.withdraw,
+  site_rules.add_winter,
+  site_rules.change_winter,
+]
 
 fn main() {
   system.private_file_modes()  // so that this machine's other users can't read what it saves

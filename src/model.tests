@@ -1,7 +1,7 @@
 // Plays generated seasons on the real server and on a plain model, which is written from NOTES.md
 // and shares no logic with the server. The scenes try each feature, and this tries them together.
 import calls { Edit, ExportCall, Seen }
-import server/scenarios { TestClient, kill, start }
+import server/scenarios { TestClient, checkpoint, kill, start, wait }
 import ../share/calendar { on }
 import ../share/dates { Dates, date_of, long_date }
 import ../share/policy { Policy }
@@ -269,9 +269,16 @@ test "the server agrees with a plain model, and never shortens a deadline" (
 
     var promised = Map<(Tenant, Int), Int>()
     for action in [Action.wait(0)] + actions {
+      (earlier, since) = (copy model, checkpoint())
       model.act(action, ids)
+      wait(1m)
       for tenant in Tenant.all {
+        was = earlier.books[Int(tenant)].position(earlier.winters)
         at = model.books[Int(tenant)].position(model.winters)
+        is_told = action is :withdraw(_, _) | :add_winter(_, _) and at.steps_taken < was.steps_taken
+        mail = since.outgoing_calls("MAIL {tenant.name}@example.com")
+        expect mail.count(it => it.header("subject").ends_with("no longer counts"))
+          == if is_told { 1 } else { 0 }
         model.expect_shown(at, signed_in(tenant.name), ids[Int(tenant)])
 
         (some(line), some(deadline)) = (at.line_in_force, at.deadline) else continue

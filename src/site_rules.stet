@@ -4,8 +4,9 @@ import server/backend { Tx, User }
 import ../share/calendar { Day, Period }
 import ../share/dates { Dates, period_text }
 import ../share/policy { Policy }
-import ./access
+import ./access { InForce }
 import ./periods
+import ./set_aside
 import ./state { State }
 import ./today { today }
 
@@ -31,7 +32,9 @@ export mutation add_winter(user: User, edit db: State, edit tx: Tx, dates: Dates
   access.permit(user, :run_site)
   (id, period) = (tx.new_id(), dates.period())
   check_winter(db, id, period, today(tx.now))
+  warnings = warnings_in_force(db, user)
   db.winters.insert(id, period)
+  for was in warnings { set_aside.tell_tenant(db, user, edit tx, was) }
 }
 
 export mutation change_winter(
@@ -46,10 +49,13 @@ export mutation change_winter(
   period = change.over(Dates.of(saved)).period()
   check_winter(db, id, period, today(tx.now))
   check_past_is_kept(saved, period, today(tx.now))
+  warnings = warnings_in_force(db, user)
   db.winters.put(id, period)
+  for was in warnings { set_aside.tell_tenant(db, user, edit tx, was) }
   Dates.of(period)
 }
 
+// Only a break that hasn't begun can be removed, so this sets no warning aside.
 // allow(mass-assignment): what was seen is only compared.
 export mutation remove_winter(user: User, edit db: State, edit tx: Tx, seen: Seen<Winter>) {
   access.permit(user, :run_site)
@@ -58,6 +64,10 @@ export mutation remove_winter(user: User, edit db: State, edit tx: Tx, seen: See
   seen.check_unchanged(Winter { id, period: saved })
   check_past_is_kept(saved, none, today(tx.now))
   db.winters.remove(id)
+}
+
+fn warnings_in_force(db: State, user: User) -> List<InForce> {
+  db.current_tenancy_ids().filter_map(id => access.warning_on(db, user, id))
 }
 
 fn check_winter(db: State, id: Str, period: Period, day: Day) {
