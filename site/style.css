@@ -36,6 +36,7 @@ dialog p > b { white-space: nowrap }
 .first_notice { --step: light-dark(#cc5f10, #f59a52) }
 .final_notice { --step: var(--destructive) }
 .badge.step { background: color-mix(in srgb, var(--step) 20%, var(--card)); color: var(--foreground) }
+.stage { display: inline-flex; flex-wrap: wrap; align-items: center; gap: .25rem .5rem }
 .step-dot { width: .6rem; height: .6rem; border-radius: 50%; background: var(--step) }
 
 .step-cards { --column-width: 14rem; --gap: 1rem; padding: 0; list-style: none; align-items: stretch }

@@ -51,6 +51,10 @@ pub data CaseFile {
 
 pub fn CaseFile.standing(self) -> Standing { ladder.standing(@history, @calendar) }
 
+pub fn CaseFile.standing_if_approved(self) -> Standing {
+  ladder.standing(@history, @calendar.excusing(@requested))
+}
+
 pub fn case_file(db: State, user: User, id: Str) -> CaseFile {
   claim succeeds
     == (db.tenancies.row(id) is some(it)

@@ -45,6 +45,7 @@ pub data Report {
   pass_mark: Percent,    // for the next inspection
   cultivated: Percent?,  // at the latest inspection
   status: Status,
+  is_committee_in_doubt: Bool,
   calendar: Calendar,
   events: List<Event>,
   proposal: Proposal?,
@@ -83,6 +84,7 @@ export query one(user: User, db: State, now: Now, id: Text) -> Report {
 }
 
 fn report(db: State, user: User, file: CaseFile, day: Day) -> Report {
+  current = status_of(file, day)
   Report {
     tenancy_id: file.id,
     plot: file.tenancy.plot,
@@ -92,7 +94,8 @@ fn report(db: State, user: User, file: CaseFile, day: Day) -> Report {
     today: day,
     pass_mark: ladder.pass_mark(file.history, file.calendar, db.policy.pass_mark),
     cultivated: history.latest_inspection(file.history)?.findings.cultivated,
-    status: status_of(file, day),
+    status: current,
+    is_committee_in_doubt: warnings.is_committee_in_doubt(user, file, current.stage),
     calendar: file.calendar,
     events: events_in(db, user, file, day),
     proposal: warnings.proposal_for(db, user, file, day),

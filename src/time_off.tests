@@ -169,6 +169,19 @@ test "an officer is told if only several waiting requests together would change 
   })
 }
 
+test "the committee's case is in doubt if requests together would set an earlier notice aside"
+    with scenarios {
+  play(() => {
+    ann = open_site().ann
+    for day in ["2027-03-01", "2027-03-17", "2027-04-15"] { warn(ann, day) }
+    inspect(ann, "2027-07-01", 40)
+    for (day, is_in_doubt) in [("2027-03-02", false), ("2027-03-09", true)] {
+      signed_in("ann").send(asking(day, day))
+      expect board_row(ann).is_committee_in_doubt == is_in_doubt
+    }
+  })
+}
+
 test "requests wait with the oldest first, and are otherwise listed with the newest first"
     with scenarios {
   play(() => {
@@ -274,6 +287,36 @@ test "everyone is told when a request would set a notice aside, and when it has"
     tab = signed_in("ann").open_tab("/")
     expect tab.texts(css(".timeline .badge"))
       == ["Set aside", "Below, but still had time", "Issued", "Below the pass mark"]
+  })
+}
+
+// Returns how often the board and the plot's page each tell this person "Has asked for time".
+fn times_flagged(name: Str, tenancy_id: Str) -> List<Int> {
+  ["/notices", "/notices/{tenancy_id}"].map(address => {
+    tab = signed_in(name).open_tab(address)
+    count = tab.texts(css(".badge")).count(it => it == "Has asked for time")
+    expect not tab.screen().contains("Hip operation")
+    tab.close()
+    count
+  })
+}
+
+test "officers are told if a waiting request would undo the committee's case"
+    with scenarios, test_tabs {
+  play(() => {
+    (_, cys) = (open_site(), new_tenant("cy", "5", each(:tenant, :officer)))
+    for day in ["2027-03-01", "2027-03-16", "2027-04-14"] { warn(cys, day) }
+    inspect(cys, "2027-05-13", 40)
+    signed_in("cy").send(asking("2027-06-01", "2027-06-02"))
+    expect times_flagged("olive", cys) == [0, 0]
+
+    signed_in("cy").send(asking("2027-05-01", "2027-05-02"))
+    expect times_flagged("olive", cys) == [1, 1] and times_flagged("cy", cys) == [0, 0]
+    expect board_row(cys).stage is :for_the_committee
+
+    for is_approved in [false, true] { signed_in("sec").send(deciding(is_approved)) }
+    expect board_row(cys).stage is :in_grace and board_row(cys).deadline == on("2027-05-14")
+    expect times_flagged("olive", cys) == [0, 0]
   })
 }
 

@@ -35,6 +35,7 @@ pub data BoardRow {
   plot: Text,
   tenant: Text,
   stage: Stage,
+  is_committee_in_doubt: Bool,
   warning: Step?,
   deadline: Day?,
   inspected_on: Day?,
@@ -52,13 +53,13 @@ export query board(user: User, db: State, now: Now) -> Board {
   var files = db.tenancies.all().keys().map(id => access.case_file(db, user, id))
   files.sort_by(file => plot_numbers.sort_key(file.tenancy.plot))
   Board {
-    rows: files.map(file => board_row(db, file, day)),
+    rows: files.map(file => board_row(db, user, file, day)),
     proposals: files.filter_map(file => proposal_for(db, user, file, day)),
     is_next_winter_set: db.winters.all().values().any(winter => winter.last >= day),
   }
 }
 
-fn board_row(db: State, file: CaseFile, day: Day) -> BoardRow {
+fn board_row(db: State, user: User, file: CaseFile, day: Day) -> BoardRow {
   claim result.tenancy_id == file.id and status.is_warning_of(result.warning, result.deadline, file)
 
   (current, latest) = (status_of(file, day), history.latest_inspection(file.history))
@@ -67,11 +68,20 @@ fn board_row(db: State, file: CaseFile, day: Day) -> BoardRow {
     plot: file.tenancy.plot,
     tenant: name_of(db, file.tenancy.tenant_id),
     stage: current.stage,
+    is_committee_in_doubt: is_committee_in_doubt(user, file, current.stage),
     warning: current.warning?.step,
     deadline: current.warning?.deadline,
     inspected_on: latest?.made_on,
     cultivated: latest?.findings.cultivated,
   }
+}
+
+// Whether to tell this user that approving the tenant's waiting requests would undo "For the
+// committee".
+pub fn is_committee_in_doubt(user: User, file: CaseFile, stage: Stage) -> Bool {
+  stage is :for_the_committee
+    and access.oversees(user, file.tenancy)
+    and not file.standing_if_approved().is_for_committee()
 }
 
 // Returns the step that this user could issue today.
@@ -97,8 +107,7 @@ pub fn proposal_for(db: State, user: User, file: CaseFile, day: Day) -> Proposal
     cultivated: failure.findings.cultivated,
     grace,
     deadline: file.calendar.deadline(day, grace),
-    is_in_doubt: ladder.standing(file.history, file.calendar.excusing(file.requested)).due(day)
-      != step,
+    is_in_doubt: file.standing_if_approved().due(day) != step,
   }
 }
 

@@ -25,6 +25,8 @@ pub view StageBadge(stage: Stage) {
 
 pub view StepBadge(step: Step) { <span class="badge step {step.name}">{step.title}</span> }
 
+pub view AskedBadge() { <span class="badge warning">"Has asked for time"</span> }
+
 pub view AnswerBadge(answer: Answer) {
   match answer {
     :waiting => <span class="badge warning">"Waiting"</span>

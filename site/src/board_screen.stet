@@ -4,7 +4,7 @@ import widgets/tabs
 import ../../share/dates { short_date }
 import ../../src/status { Stage }
 import ../../src/warnings { BoardRow, Proposal }
-import ./badges { StageBadge, StepBadge }
+import ./badges { AskedBadge, StageBadge, StepBadge }
 import ./issue_button { IssueButton }
 import ./layout { Shell }
 
@@ -74,7 +74,7 @@ view DueRow(proposal: Proposal) {
       <a href="/notices/{proposal.tenancy_id}">"Plot {proposal.plot}, {proposal.tenant}"</a>
       <small>"{proposal.cultivated}% cultivated on {short_date(proposal.failed_on)}"</small>
     </div>
-    if proposal.is_in_doubt { <span class="badge warning">"Has asked for time"</span> }
+    if proposal.is_in_doubt { <AskedBadge/> }
     <IssueButton proposal={proposal}/>
   </li>
 }
@@ -101,7 +101,10 @@ view BoardTable(rows: List<BoardRow>) {
       match field {
         "plot" => <a class="row-link" href="/notices/{row.tenancy_id}">"Plot {row.plot}"</a>
         "tenant" => "{row.tenant}"
-        "stage" => <StageBadge stage={row.stage}/>
+        "stage" => <span class="stage">
+          <StageBadge stage={row.stage}/>
+          if row.is_committee_in_doubt { <AskedBadge/> }
+        </span>
         "warning" => if row.warning is some(step) { <StepBadge step={step}/> }
         "deadline" => if row.deadline is some(day) { {short_date(day)} }
         "inspected_on" => if row.inspected_on is some(day) { {short_date(day)} }

@@ -1,8 +1,10 @@
-// Where a plot stands and how it got there. A tenant and an officer read the same words.
+// Where a plot stands and how it got there. A tenant and an officer read the same words, but only
+// an officer is told that a request could undo the committee's case.
 import ../../share/dates { long_date }
 import ../../share/steps { Step, days_to_issue }
 import ../../src/reports { Report }
 import ../../src/status { Status }
+import ./badges { AskedBadge }
 import ./beds { Beds }
 import ./grace_calendar { GraceCalendar }
 import ./timeline { Timeline }
@@ -13,6 +15,7 @@ pub view PlotReport(report: Report) {
   <div class="card standing {@step?.name else report.status.stage.name}">
     <div>
       <h2>{headline(report.status)}</h2>
+      if report.is_committee_in_doubt { <p><AskedBadge/></p> }
       if report.status.lapsed is some(day) {
         <p class="lapsed">
           "The plot fell short on {long_date(day)}, but that's more than {days_to_issue} days ago, so it's too late to issue a step for it."
