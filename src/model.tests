@@ -9,6 +9,7 @@ import ../share/steps { Step }
 import ./account { signed_in }
 import ./letters
 import ./main { play }
+import ./people
 import ./reports
 import ./scenes { issuing, open_site, recording, skip_to, withdrawing }
 import ./site_rules
@@ -88,7 +89,8 @@ fn Book.may_withdraw(self, index: Int, today: Int) -> Bool {
     and (not look.is_pass() or (look.recorded_on == today and index == @lines.size - 1))
 }
 
-fn Book.loses_time(self, was: [Span], now: [Span], today: Int) -> Bool {
+// Leaves out a pass that can still be withdrawn.
+fn Book.settled(self, today: Int) -> Book {
   var book = copy self
   if @lines.last() is some(:look(look))
       and look.is_pass()
@@ -96,7 +98,18 @@ fn Book.loses_time(self, was: [Span], now: [Span], today: Int) -> Bool {
     _ = book.lines.pop()
   }
 
+  book
+}
+
+fn Book.loses_time(self, was: [Span], now: [Span], today: Int) -> Bool {
+  book = @settled(today)
   (book.position(now).deadline else 0) < (book.position(was).deadline else 0)
+}
+
+fn Book.loses_step(self, was: [Span], now: [Span], today: Int) -> Bool {
+  (first, then) = (@settled(today).position(was), @settled(today).position(now))
+  is_pressed = first.due(today) is not none or first.is_with_committee()
+  then.steps_taken < first.steps_taken or (is_pressed and then.failure is none)
 }
 
 // ## Doing the same to both
@@ -117,14 +130,14 @@ type Action =
   | issue(Tenant)
   | withdraw(tenant: Tenant, lines_back: Few)
   | excuse(tenant: Tenant, from: Offset, more_days: Few)
-  | add_winter(from: Offset, more_days: Few)
+  | add_winter(from: Offset, more_days: Few, is_by_bo: Bool)  // Bo is a secretary too.
   | remove_last_winter
   | restart
 
 type Actions = List<Action> where it.size <= 14
 
-fn is_accepted(call: ExportCall<()>) -> Bool {
-  status = signed_in("sec").post_call(call).status()
+fn is_accepted(call: ExportCall<()>, name: Str = "sec") -> Bool {
+  status = signed_in(name).post_call(call).status()
   expect status < 500
   status == 200
 }
@@ -204,11 +217,14 @@ fn Model.act(edit self, action: Action, ids: [Text]) {
       expect is_accepted(Server.time_off.grant(ids[Int(tenant)], span.dates(), "Ill")) == is_new
       if is_new { excused.push(span) }
     }
-    :add_winter(from, more_days) => {
+    :add_winter(from, more_days, is_by_bo) => {
       span = Span { first: @today + from, last: @today + from + more_days }
-      is_new = not touches(@winters, span.first, span.last)
-      expect is_accepted(Server.site_rules.add_winter(span.dates())) == is_new
-      if is_new { @winters.push(span) }
+      helps_bo = @books[Int(Tenant.bo)].loses_step(@winters, @winters + [span], @today)
+      expect not helps_bo or span.first < @today
+      is_allowed = not touches(@winters, span.first, span.last) and not (is_by_bo and helps_bo)
+      name = if is_by_bo { "bo" } else { "sec" }
+      expect is_accepted(Server.site_rules.add_winter(span.dates()), name) == is_allowed
+      if is_allowed { @winters.push(span) }
     }
     :remove_last_winter => {
       span = copy (@winters.max_by(it => it.first) else return)
@@ -261,6 +277,8 @@ test "the server agrees with a plain model, and never shortens a deadline" (
   play(() => {
     site = open_site()
     ids = [site.ann, site.bo]
+    secretary = signed_in("sec")
+    secretary.send(Server.people.set_role(people.id_of(secretary, "bo"), :secretary))
     var model = Model { today: on("2027-03-01"), books: [Book {}, Book {}] }
     model.save_standard()
     for _ in 0..head_start {
@@ -275,7 +293,8 @@ test "the server agrees with a plain model, and never shortens a deadline" (
       for tenant in Tenant.all {
         was = earlier.books[Int(tenant)].position(earlier.winters)
         at = model.books[Int(tenant)].position(model.winters)
-        is_told = action is :withdraw(_, _) | :add_winter(_, _) and at.steps_taken < was.steps_taken
+        is_told =
+          action is :withdraw(_, _) | :add_winter(_, _, _) and at.steps_taken < was.steps_taken
         mail = since.outgoing_calls("MAIL {tenant.name}@example.com")
         expect mail.count(it => it.header("subject").ends_with("no longer counts"))
           == if is_told { 1 } else { 0 }

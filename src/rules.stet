@@ -71,6 +71,28 @@ pub State is saved_state.Stored {
       message: "That would bring forward a deadline that a tenant has already been given.",
     )
 
+    // This one refuses the change too, and it's proved to leave out none of the secretary's plots.
+    is_winter_unchanged = winters.all_changes(before.winters, (_, _, _) => false)
+    are_own_steps_kept = is_winter_unchanged or before.tenancies_held_by(tx.user_id).all(id => {
+      keeps_steps(before, after, id, private_rows.read_as(tx.user_id), today(tx.now))
+    })
+
+    proved require if are_own_steps_kept and not is_winter_unchanged {
+      every id: Text {
+        if before.tenancies.row(id) is some(it)
+            and it.tenant_id == tx.user_id
+            and it.ended_on is none {
+          keeps_steps(before, after, id, private_rows.read_as(tx.user_id), today(tx.now))
+        }
+      }
+    }
+
+    tx.guard_rule(
+      "no secretary undoes a step against themselves by changing the winter break",
+      are_own_steps_kept,
+      message: "That would undo a step against your own plot, so another secretary has to make this change. Or you can start the break today.",
+    )
+
     is_history_kept = entries.all_changes(before.entries, (_, was, now) => {
       old_row = was else return true
       reader = private_rows.read_as(old_row.owner)
@@ -231,6 +253,24 @@ fn is_no_sooner(entries: [Entry], was: Calendar, now: Calendar, day: Day) -> Boo
     else ladder.standing(settled, was).warning
     else return true
   now.deadline(notice.issued_on, notice.grace) >= was.deadline(notice.issued_on, notice.grace)
+}
+
+fn keeps_steps(before: State, after: State, tenancy_id: Str, tenant: Reader, day: Day) -> Bool {
+  (entries, was, now) =
+    (before.history(tenancy_id, tenant), before.calendar(tenant), after.calendar(tenant))
+
+  // A pass that was recorded today may yet be withdrawn, which would bring back what it cleared.
+  is_fresh_pass =
+    entries.last() is some(:inspection(it)) and it.recorded_on == day and it.outcome() is :passed
+  settled = if is_fresh_pass { entries[..entries.size - 1] } else { entries[..] }
+  undoes_nothing(ladder.standing(settled, was), ladder.standing(settled, now), day)
+}
+
+// A failure that has lapsed may stop counting, since no step can follow from it.
+fn undoes_nothing(was: ladder.Standing, now: ladder.Standing, day: Day) -> Bool {
+  now.warning == was.warning
+    and now.due(day) == was.due(day)
+    and now.is_for_committee() == was.is_for_committee()
 }
 
 // Whether every day of `saved`, up to and including `day`, is still in its replacement.

@@ -1,3 +1,4 @@
+import tasks
 import test_tabs { css }
 import server/scenarios
 import ../share/calendar { on }
@@ -5,6 +6,10 @@ import ./account { joined, signed_in }
 import ./main { play }
 import ./scenes { between, board_row, inspect, open_site, refusal, warn }
 import ./inspections
+import ./people
+import ./plots
+import ./status { Stage }
+import ./set_aside { mail_from }
 
 test "the secretary sets the standard, and a tenant can only read it" with scenarios, test_tabs {
   play(() => {
@@ -173,5 +178,112 @@ test "a winter that's entered late sets aside a notice that counted its days" wi
     signed_in("sec").send(Server.site_rules.add_winter(between("2027-11-01", "2028-02-29")))
     expect board_row(ann).warning == :friendly_word and board_row(ann).deadline == on("2028-03-08")
     expect signed_in("val").send(Server.inspections.round()).is_winter
+  })
+}
+
+const own_case = "That would undo a step against your own plot, so another secretary has to make this change. Or you can start the break today."
+
+fn adding_winter(first: Str, last: Str) -> calls.ExportCall<()> {
+  Server.site_rules.add_winter(between(first, last))
+}
+
+// Sam is a second secretary. Returns the later of their two tenancies.
+fn sams_tenancy() -> Text {
+  (secretary, (_, sam_id)) = (signed_in("sec"), people.invited("sam", :secretary))
+  _ = secretary.send(Server.plots.add("6"))
+  ids = ["5", "6"].map(
+    plot => secretary.send(Server.plots.let_to(plot, sam_id, scenes.date("2027-02-20")))
+  )
+  ids[1]
+}
+
+test "only another secretary can add a winter that sets a secretary's notice aside"
+    with scenarios, test_tabs {
+  play(() => {
+    (site, sams) = (open_site(), sams_tenancy())
+    for day in ["2027-03-01", "2027-03-16", "2027-04-14"] {
+      for id in [site.ann, sams] { warn(id, day) }
+    }
+
+    rows = [board_row(site.ann), board_row(sams)]
+    mail = mail_from(() => {
+      tab = signed_in("sam").open_tab("/rules")
+      tab.click("Add a winter break")
+      tab.type("First day", "2027-04-01")
+      tab.type("Last day", "2027-04-05")
+      tab.click("Save")
+      expect tab.is_visible(own_case)
+    })
+
+    expect mail.is_empty() and signed_in("sam").send(Server.site_rules.winters()).is_empty()
+    expect [board_row(site.ann), board_row(sams)] == rows
+    signed_in("sam").send(adding_winter("2027-12-01", "2027-12-31"))
+
+    expect mail_from(() => signed_in("sec").send(adding_winter("2027-04-01", "2027-04-05"))).size
+      == 2
+    expect board_row(sams).warning == :first_notice and board_row(sams).deadline == on("2027-04-18")
+  })
+}
+
+test "a secretary can't be rid of a due step or the committee, but can start the break today"
+    with scenarios {
+  play(() => {
+    (_, sams) = (open_site(), sams_tenancy())
+    days = ["2027-03-01", "2027-03-16", "2027-04-14", "2027-05-13"]
+    steps = each(1, 2, 3)
+    for day in days[..steps] { warn(sams, day) }
+    inspect(sams, days[steps], 40)
+
+    (sam, row, planned) = (signed_in("sam"), board_row(sams), between("2027-11-01", "2027-11-02"))
+    late = Dates { first: scenes.date(days[steps - 1]), last: scenes.date(days[steps]) }
+    expect refusal(sam, Server.site_rules.add_winter(late)) == own_case
+    sam.send(Server.site_rules.add_winter(planned))
+    id = copy sam.send(Server.site_rules.winters())[0].id
+    expect refusal(sam, Server.site_rules.change_winter(id, Edit.of(planned, late))) == own_case
+
+    sam.send(adding_winter(days[steps], "2027-06-01"))
+    expect board_row(sams) == row
+  })
+}
+
+test "a secretary's late winter is allowed if it only moves their deadline" with scenarios {
+  play(() => {
+    (_, sams) = (open_site(), sams_tenancy())
+    warn(sams, "2027-03-01")
+    inspect(sams, "2027-03-16", 40)
+    (day, is_inspected, stage) =
+      each(("2027-03-20", true, Stage.step_due), ("2027-04-14", false, Stage.ready_to_inspect))
+    if is_inspected { inspect(sams, day, 40) } else { scenes.skip_to(day) }
+    signed_in("sam").send(adding_winter("2027-03-10", "2027-03-11"))
+    expect board_row(sams).deadline == on("2027-03-17") and board_row(sams).stage == stage
+  })
+}
+
+test "a secretary can't set their notice aside while a mistaken pass hides it" with scenarios {
+  play(() => {
+    (_, sams) = (open_site(), sams_tenancy())
+    for day in ["2027-03-01", "2027-03-16"] { warn(sams, day) }
+    inspect(sams, "2027-03-17", 80)
+    adding = adding_winter("2027-03-10", "2027-03-11")
+    expect refusal(signed_in("sam"), adding) == own_case
+    scenes.skip_to("2027-03-18")
+    signed_in("sam").send(adding)
+  })
+}
+
+test "whichever of a secretary's winter and their notice is saved first, the notice stands"
+    with scenarios {
+  play(() => {
+    (_, sams) = (open_site(), sams_tenancy())
+    warn(sams, "2027-03-01")
+    inspect(sams, "2027-03-16", 40)
+    sent = [
+      signed_in("olive").new_call(scenes.issuing(sams)),
+      signed_in("sam").new_call(adding_winter("2027-03-10", "2027-03-11")),
+    ]
+
+    first = each(0, 1)
+    simulate(only: [], () => { _ = tasks.map_index(2, i => sent[(first + i) % 2].send()) })
+    expect board_row(sams).warning == :first_notice
   })
 }

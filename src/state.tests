@@ -132,6 +132,14 @@ test "a change to the winter break brings nobody's deadline forward, whichever p
   expect is_allowed_in(before, "sec", :secretary, db => db.winters.remove("w"))
 }
 
+test "no secretary undoes a step against themselves by changing the winter break" {
+  // Ann's first notice would no longer be due, and Bo's wasn't.
+  for (user_id, is_fair) in [("ann", false), ("bo", true), ("sec", true)] {
+    period = Period { first: 80, last: 110 }
+    expect is_allowed(user_id, :secretary, db => db.winters.put("w", period)) == is_fair
+  }
+}
+
 fn may_issue(tenant_id: Str, notice: Notice, role: Role = :officer) -> Bool {
   is_allowed(notice.officer_id, role, db => add(edit db, tenant_id, :notice(notice)))
 }
