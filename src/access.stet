@@ -99,7 +99,7 @@ pub fn check_may_end(user: User, file: CaseFile) {
 
 // What a volunteer's visit to a plot needs. It has nothing about warnings, so that they judge the
 // plot and not its record.
-pub data Visit { tenancy: Tenancy, last_inspected: Day?, own_record: Inspection? }
+pub data Visit { tenancy: Tenancy, last_inspected: Day?, own_record: Inspection?, own_count_today: Int }
 
 pub fn visit(db: State, user: User, tenancy_id: Str, today: Day) -> Visit {
   claim if succeeds { user.role >= Role.volunteer.rank() }
@@ -107,13 +107,14 @@ pub fn visit(db: State, user: User, tenancy_id: Str, today: Day) -> Visit {
 
   permit(user, :inspect)
   tenancy = db.tenancies.get(tenancy_id) else fail calls.not_found()
-  latest =
-    history.latest_inspection(db.history(tenancy_id, private_rows.read_as(tenancy.tenant_id)))
+  entries = db.history(tenancy_id, private_rows.read_as(tenancy.tenant_id))
+  latest = history.latest_inspection(entries)
   is_theirs = latest is some(found) and found.inspector_id == user.id and found.recorded_on == today
   Visit {
     tenancy,
     last_inspected: latest?.made_on,
     own_record: if is_theirs { latest } else { none },
+    own_count_today: history.count_recorded(entries, user.id, today),
   }
 }
 

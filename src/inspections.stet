@@ -14,6 +14,9 @@ import ./today { today }
 
 const days_to_type_up = 14
 
+// Each withdrawn inspection is kept, so endless corrections would swamp the tenant's page.
+const most_in_a_day = 20
+
 // An inspection as it's seen by someone who may withdraw it. A correction has the same day, so it
 // takes all of the findings to tell the two apart.
 pub data Recorded { tenancy_id: Text, made_on: Day, findings: Findings }
@@ -69,6 +72,12 @@ export mutation record(
   (day, recorded_on) = (made_on.day_number(), today(tx.now))
   visit = access.visit(db, user, tenancy_id, recorded_on)
   access.check_may_change(user, visit.tenancy)
+  if visit.own_count_today >= most_in_a_day {
+    fail calls.invalid(
+      "You've recorded {most_in_a_day} inspections of plot {visit.tenancy.plot} today, counting withdrawn ones, which is the limit. Try tomorrow, or ask someone else to record it."
+    )
+  }
+
   check_day(visit, day, recorded_on)
 
   inspection = Inspection {

@@ -124,6 +124,25 @@ test "a pass can only be withdrawn on its first day, while nothing has followed 
   })
 }
 
+test "one person may record a tenancy 20 times in a day, whichever days they give" with scenarios {
+  play(() => {
+    site = open_site()
+    skip_to("2027-03-02")
+    (val, olive, day) = (signed_in("val"), signed_in("olive"), each("2027-03-01", "2027-03-02"))
+    for _ in 0..20 {
+      val.send(recording(site.ann, day, 40))
+      val.send(withdrawing(site.ann, day, 40))
+    }
+
+    expect refusal(val, recording(site.ann, "2027-03-02", 40))
+      == "You've recorded 20 inspections of plot 1 today, counting withdrawn ones, which is the limit. Try tomorrow, or ask someone else to record it."
+    val.send(recording(site.bo, "2027-03-02", 40))
+    olive.send(recording(site.ann, "2027-03-02", 40))
+    inspect(site.ann, "2027-03-03", 40)
+    expect scenarios.stored_rows("entries").size == 23
+  })
+}
+
 test "the round and the board list the plots in the order that they're walked" with scenarios {
   play(() => {
     secretary = signed_in("sec")

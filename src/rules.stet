@@ -121,6 +121,7 @@ pub State is saved_state.Stored {
       is_next_entry(before, tx, key, row.owner) and match row.read(reader) {
         some(:inspection(inspection)) => is_proper_inspection(tx, inspection)
           and is_in_date_order(before, key.0, reader, inspection.made_on)
+          and history.count_recorded(before.history(key.0, reader), tx.user_id, today(tx.now)) < 20
           and inspection.pass_mark == ladder.pass_mark(
             before.history(key.0, reader),
             before.calendar(reader),

@@ -227,6 +227,18 @@ test "an inspection is typed up within 14 days, within its tenancy, and after th
   }
 }
 
+test "one person records a tenancy at most 20 times in a day" {
+  var before = sample_state()
+  (fresh, withdrawal) = (inspection_on(100, 10), Withdrawal { by_id: "val", reason: "Wrong plot" })
+  times = each(19, 20)
+  for _ in 0..times {
+    add(edit before, "ann", :inspection(Inspection { ..fresh, withdrawal }))
+  }
+
+  expect is_allowed_in(before, "val", :volunteer, db => add(edit db, "ann", :inspection(fresh)))
+    == (times == 19)
+}
+
 fn may_replace(
   user_id: Str,
   role: Role,
