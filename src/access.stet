@@ -99,7 +99,12 @@ pub fn check_may_end(user: User, file: CaseFile) {
 
 // What a volunteer's visit to a plot needs. It has nothing about warnings, so that they judge the
 // plot and not its record.
-pub data Visit { tenancy: Tenancy, last_inspected: Day?, own_record: Inspection?, own_count_today: Int }
+pub data Visit {
+  tenancy: Tenancy,
+  last_inspected: Day?,
+  own_record: Inspection?,
+  own_count_today: Int,
+}
 
 pub fn visit(db: State, user: User, tenancy_id: Str, today: Day) -> Visit {
   claim if succeeds { user.role >= Role.volunteer.rank() }

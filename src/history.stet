@@ -55,5 +55,7 @@ pub fn latest_inspection(entries: [Entry]) -> Inspection? {
 
 // This includes the inspections that have been withdrawn.
 pub fn count_recorded(entries: [Entry], inspector_id: Str, day: Day) -> Int {
-  entries.count(entry => entry is :inspection(it) and it.inspector_id == inspector_id and it.recorded_on == day)
+  entries.count(
+    entry => entry is :inspection(it) and it.inspector_id == inspector_id and it.recorded_on == day
+  )
 }

@@ -14,7 +14,8 @@ import ./history { Reason }
 import ./ladder
 import ./outbox
 import ./periods
-import ./state { Answer, Excuse, State }
+import ./roles { Role }
+import ./state { database, Answer, Excuse, State }
 import ./today { today }
 
 const most_waiting = 3
@@ -61,6 +62,17 @@ export query inbox(user: User, db: State) -> Inbox {
 
   found.decided.reverse()
   found
+}
+
+// Whether there's anyone who can sign in and decide this secretary's own requests.
+export query has_other_secretary(user: User) -> Bool {
+  access.permit(user, :run_site)
+  database.members().list().items.any(member => {
+    member.role >= Role.secretary.rank()
+      and member.id != user.id
+      and not member.disabled
+      and not member.invited
+  })
 }
 
 // Counting the mail needs a port, which a transaction can't use, so Asking's `save` is the

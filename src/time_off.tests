@@ -332,3 +332,24 @@ test "the secretary excuses time for a tenant who phoned" with scenarios, test_t
     expect office.is_visible("The deadline is 17 March 2027")
   })
 }
+
+test "a secretary with a plot is told while no other secretary can sign in"
+    with scenarios, test_tabs {
+  play(() => {
+    (_, secretary) = (open_site(), signed_in("sec"))
+    tab = secretary.open_tab("/time-off")
+    expect tab.count(css(".sole")) == 0
+
+    _ = secretary.send(Server.plots.let_to("5", people.id_of(secretary, "sec"), date("2027-02-20")))
+    secretary.send(Server.people.invite("Sue", "sue@example.com", :secretary))
+    tab.reload()
+    expect tab.texts(css(".sole")) == [
+      "Only another secretary can decide your own requests, and there is none. They'll wait until you add one.",
+    ]
+
+    (_, sam_id) = people.invited("sam", :secretary)
+    expect becomes_true(15s, () => tab.count(css(".sole")) == 0)
+    secretary.send(Server.people.set_disabled(sam_id, true))
+    expect becomes_true(15s, () => tab.count(css(".sole")) == 1)
+  })
+}

@@ -20,7 +20,10 @@ view TimeOffScreen() at "/time-off" in Shell {
     </hgroup>
     if @me.has_plot { <AskButton/> }
   </header>
-  if @is_secretary { <Inbox/> }
+  if @is_secretary {
+    if @me.has_plot or @mine.any(request => request.answer is :waiting) { <SoleSecretaryAlert/> }
+    <Inbox/>
+  }
   if not @mine.is_empty() {
     <section>
       <h2>"Your requests"</h2>
@@ -31,6 +34,19 @@ view TimeOffScreen() at "/time-off" in Shell {
   } else if not @is_secretary {
     <p class="empty">
       "If illness, a new baby or anything else keeps you from your plot, ask here."
+    </p>
+  }
+}
+
+view SoleSecretaryAlert() {
+  live has_other = Server.time_off.has_other_secretary()
+
+  if @has_other == false {
+    <p class="alert warning sole">
+      <span>
+        "Only another secretary can decide your own requests, and there is none. They'll wait until you "
+        <a href="/people">"add one"</a> "."
+      </span>
     </p>
   }
 }
