@@ -32,7 +32,11 @@ fn Standing.next_step(self) -> Step? {
 }
 
 // This never lapses.
-pub fn Standing.is_for_committee(self) -> Bool { @grounds is not none and @next_step() is none }
+pub fn Standing.is_for_committee(self) -> Bool {
+  claim result == (@grounds is not none and @warning?.step == :final_notice)
+
+  @grounds is not none and @next_step() is none
+}
 
 pub fn Standing.effect_of(self, entry: Entry, calendar: Calendar) -> Effect {
   match entry {
@@ -120,6 +124,10 @@ pub fn pass_mark(history: [Entry], calendar: Calendar, site_mark: Percent) -> Pe
       result <= cited.pass_mark
     }
   }
+
+  // Whatever the secretary sets, and whatever is withdrawn, it's no higher than the tenant was
+  // told.
+  claim if warning?.pass_mark is some(told) { result <= told }
 
   notice = standing(history, calendar).warning else return site_mark
 

@@ -257,6 +257,15 @@ fn is_no_sooner(entries: [Entry], was: Calendar, now: Calendar, day: Day) -> Boo
 }
 
 fn keeps_steps(before: State, after: State, tenancy_id: Str, tenant: Reader, day: Day) -> Bool {
+  spec whole = before.history(tenancy_id, tenant)
+  claim if result
+      and ladder.standing(whole, before.calendar(tenant)) returns had
+      and ladder.standing(whole, after.calendar(tenant)) returns has {
+    has.warning == had.warning
+      and has.due(day) == had.due(day)
+      and has.is_for_committee() == had.is_for_committee()
+  }
+
   (entries, was, now) =
     (before.history(tenancy_id, tenant), before.calendar(tenant), after.calendar(tenant))
 

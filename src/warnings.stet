@@ -92,6 +92,8 @@ pub fn proposal_for(db: State, user: User, file: CaseFile, day: Day) -> Proposal
   claim result?.step == if may_issue { file.standing().due(day) } else { none }
   claim if result is some(offered) {
     file.calendar.is_deadline(offered.deadline, day, offered.grace)
+      and offered.grace
+        == ladder.grace_for(file.history, offered.step, db.policy.grace_for(offered.step))
   }
 
   if not access.oversees(user, file.tenancy) or file.tenancy.ended_on is not none { return none }
@@ -125,13 +127,14 @@ export mutation issue(
     proposal_for(db, user, file, day) else fail calls.invalid(why_not(db, file, seen.value.step))
   seen.check_unchanged(proposal)
 
+  failure = file.standing().grounds else panic("a step is only due on some grounds")
   notice = Notice {
     step: proposal.step,
     issued_on: day,
     grace: proposal.grace,
     officer_id: user.id,
     message,
-    pass_mark: file.standing().grounds?.pass_mark,
+    pass_mark: failure.pass_mark,
   }
 
   db.add_entry(file.id, file.tenancy, :notice(notice))
