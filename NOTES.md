@@ -1,7 +1,7 @@
 # Notes
 
 ## Open questions
-There are none.
+- **Should a tenant be emailed if this release sets aside a notice that an earlier one saved, because its failure was too old?** They aren't, since only a withdrawal or a winter break sends that email. Their page shows the notice as set aside.
 
 ## Rules that must always hold
 ### Warnings
@@ -33,7 +33,7 @@ Each role includes those before it, and anyone may also rent a plot.
 - A day is a day in England, whatever the clock on someone's device says.
 - A grace period starts on the day after its step is issued. The deadline day is the tenant's too, so only an inspection on a later day can advance the warning.
 - A plot passes if it's cultivated to the pass mark or more. An inspection keeps the pass mark that it was recorded under, and a step keeps the grace period that it was issued with.
-- While a plot has a warning, its inspections are recorded under the lower of the site's mark and the mark in that warning's letter. Its page gives that mark, but the volunteers' form always shows the site's. If a withdrawal leaves the letter citing an earlier failure, the lower of the two letters' marks applies.
+- While a plot has a warning, its inspections are recorded under the lower of the site's mark and the mark in that warning's letter. Its page gives that mark, but the volunteers' form always shows the site's. If a withdrawal leaves the letter citing an earlier failure, the lower of the two letters' marks applies. An earlier release didn't save a letter's mark, so its letters are taken to have given the lowest that they could have.
 - A step needs a failure that was made at most 28 calendar days before it's issued, counting winter and excused days. After that nothing is due, and the plot is "Ready to inspect", with any warning and deadline unchanged. Its page says why. A step that was issued in time stands however old it grows. One without such a failure is set aside, even if it was saved before this rule.
 - A secretary whose plot has failed needs a pass before they can end their own tenancy, even once that failure has lapsed.
 - An inspection on a winter or excused day counts. Those days only stop the grace period.
@@ -46,7 +46,7 @@ Each role includes those before it, and anyone may also rent a plot.
 - A pass can only be withdrawn on the day that it was recorded, and while nothing has followed it, since the tenant will rely on it. Until then, the winter break can't be changed in a way that would bring forward the deadline that it cleared.
 - Once another inspection has followed theirs, a volunteer can't withdraw a figure that reaches any mark that the tenancy has been recorded under, whether or not it passed. Otherwise the answer would give a warning away. An officer can still withdraw it if it failed.
 - A secretary's change to the winter break is refused if it would set aside their own notice, or remove their own due step or "For the committee". That includes one behind a pass that can still be withdrawn. Another secretary has to make the change, or they can start the break today. A change that only moves their deadline later is allowed.
-- Only another secretary decides a secretary's request. If there's none who can sign in, their Time off page says so.
+- Only another secretary decides a secretary's request. If there's none who can sign in, the Time off page says so to a secretary who has a plot or a waiting request.
 - Excused time covers all of a tenant's plots.
 - A request that's waiting stops no clock and holds up no step, or asking again and again would stall a warning for good. Officers see "Has asked for time" if approving the tenant's waiting requests would change the step that's due, or undo "For the committee".
 - A winter break or an excused period lasts six months (184 days) at most, and starts within a year of today. Each winter is entered by its dates, and none repeats by itself.

@@ -8,6 +8,8 @@ A web app for one allotment site. Volunteers record how much of each plot is cul
 
 Those settings add the first secretary. Sign in as them, invite everyone under People, let the plots under Plots, and set the winter break under Rules. Nobody can join uninvited, and `stet run` prints the mail that it would send. Any secretary can demote or disable another. The tests and `--watch` need Node 22.15 or later.
 
+A step's days count even if its email is lost. An email that can't be sent is dropped after three days, and no officer is told. The tenant's page still has the letter, which an officer can print.
+
 Start reading at share/calendar.stet, which counts the days, and src/ladder.stet, which finds the step that's due. src/rules.stet says how saved data may change, and src/access.stet who may see it. The page is in site/.
 
 ## What's proved
@@ -16,27 +18,30 @@ These trust Stet's store, and are about calls that don't panic. A rule about sav
 | Proved | Only tested |
 |-|-|
 | A deadline is the growing day that completes the grace period. It skips every winter day and every day that's been approved for that tenant, and no other. More time off never makes the same notice's deadline sooner. That leaves out one that's set aside, or issued afresh. | Which day it is in England, and the count of days left |
-| A step is due only after a failed inspection with no pass since, and the steps go in order. If there's already a warning, the tenant must have had all of its growing days before the day of that inspection. A failure that does come after them always counts. This goes by all of that tenancy's entries, and no others. | That the entries are read back in order |
-| No mutation can save any step but the one that's due, and once that's issued, nothing is due. So two officers can't issue the same step twice, unless it has been set aside or a pass has cleared it. A step is dated today, and gets its full grace period. | Which of the site's three grace periods a step takes, and that issuing a step that's due succeeds |
-| A plot's report has the step that's due, the warning in force and its deadline. A row of the board has that same warning and deadline. A step that's due is proposed to any officer but the tenant, with the deadline that it would set. | That the board and a tenant's own list leave out no plot, and the rest of what they show |
+| A step is due only after a failed inspection with no pass since, and for 28 days after it. The steps go in order, and none is in force unless a failure before it was at most 28 days old when it was issued, whichever build saved it. If there's already a warning, the tenant must have had all of its growing days before the day of that inspection. A failure that does come after them always counts. This goes by all of that tenancy's entries, and no others. | That the entries are read back in order |
+| No mutation can save any step but the one that's due, and once that's issued, nothing is due. So two officers can't issue the same step twice, unless it has been set aside or a pass has cleared it. A step is dated today, and gets the longest of the site's grace period and those that it has had since the last pass. | Which of the site's three grace periods a step takes, and that issuing a step that's due succeeds |
+| A step saves the pass mark of the failure that it's for. While it's in force, an inspection is recorded under the lowest of that mark, the site's, and that of the failure which its letter now cites. With no warning, it's recorded under the site's. | That the letter prints that mark, and which failure it cites. For a step that an earlier build saved, that the mark is no higher than the one that was mailed |
+| A plot's report has the step that's due, the warning in force, its deadline, the mark for the next inspection, and the day of a failure that has lapsed. A row of the board has that same warning and deadline. A step that's due is proposed to any officer but the tenant, with the deadline that it would set. | That the board and a tenant's own list leave out no plot, and the rest of what they show, such as "Has asked for time" |
 | Every warning on a running tenancy has a letter, which asks for the plot to be put right by that warning's deadline. | How a date is spelled, the letter's other words, which inspection it cites, and that it's what is mailed and printed |
 | What the secretary decides a request by has an outlook for each of that tenant's plots that has a warning. | The steps and dates in an outlook, and that the inbox has every waiting request |
 | Nobody inspects their own plot, warns themselves, decides their own request, or ends their own tenancy while it has a warning or is due one. Only a secretary changes the plots, tenancies, winters or standard. | Who may invite people and give roles, and that an invitation never renames someone or changes their role |
-| An inspection is recorded within 14 days, and is dated within its tenancy and after the last one. A volunteer withdraws only their own, on the day that they recorded it. A pass is withdrawn only on that day, and while nothing has followed it. | That a call within those limits succeeds |
+| An inspection is recorded within 14 days, and is dated within its tenancy and after the last one. Nobody records more than 20 of one tenancy in a day. A volunteer withdraws only their own, on the day that they recorded it. A pass is withdrawn only on that day, and while nothing has followed it. | That a call within those limits succeeds |
 | A history is only added to, apart from marking an inspection as withdrawn. A tenancy is only ever ended. An answer doesn't change a request's tenant, days or reason. Excused time is never taken back, and nor is a winter day that has begun. | That requests don't overlap, nor winters, and that only three requests wait |
 | The check on a period accepts just those of 1 to 184 days that start within 366 days of today. | That each route makes that check |
-| Histories and requests are private rows, which only the rules and four functions can open. Those give a whole history only to its tenant or an officer, a request only to its tenant or a secretary, and a volunteer no findings but their own. A report goes only to its tenant or an officer, and the tenant's copy leaves each inspector blank, whatever their role. | That nothing else in a reply, a refusal or a mail gives a secret away |
+| Histories and requests are private rows, which only the rules and six functions can open. Four of those give a whole history only to its tenant or an officer, a request only to its tenant or a secretary, and a volunteer no findings but their own. The other two give a plot's pass mark and its warning, and can only be used in recording, withdrawing and setting a winter break. A report goes only to its tenant or an officer, and the tenant's copy leaves each inspector blank, whatever their role. | That nothing else in a reply, a refusal or a mail gives a secret away |
 
 ## What's checked on every change
 - A plot has one tenant at a time.
 - Only the secretary sets someone else's name.
 - Changing or removing a winter break never brings a deadline forward. It's proved that this check looks at every running tenancy, and that its comparison refuses an earlier deadline for the warning in force. That it's given the right calendars, and sees past a pass that can still be withdrawn, is only tested.
+- No secretary undoes a step against themselves by changing the winter break. It's proved that this check looks at each plot that they rent, and refuses any change to its warning, its due step or "For the committee". That it sees past a pass that can still be withdrawn, and allows the other changes, is only tested.
 
 ## How the rest is tested
-- **src/model.tests** plays generated seasons on the real server and on a plain model. They have to agree on which calls succeed, and on the step and the deadline in each report, letter and row of the board. No notice's deadline may ever come sooner.
-- **src/access.tests** tries each route as each role, apart from inviting, which src/people.tests tries. It also compares outsiders' replies with a secret and without it: a result, a warning, an earlier inspection's day, who inspected, who rents a plot, excused days, their reason and an email address.
+- **src/model.tests** plays generated seasons on the real server and on a plain model. They have to agree on which calls succeed, and on the step and the deadline in each report, letter and row of the board. They also have to agree on the pass mark, and on who is emailed that a warning was set aside. No notice's deadline may ever come sooner.
+- **src/access.tests** tries each route as each role, apart from inviting, which src/people.tests tries. It also compares outsiders' replies with a secret and without it: a result, a warning, a letter's lower pass mark, an earlier inspection's day, who inspected, who rents a plot, excused days, their reason and an email address.
 - **src/state.tests** breaks each rule in src/rules.stet on purpose.
 - **Scenes** cover the mail, each step's letter word for word, the page, screens that are out of date, forms that are left open, lost replies and restarts. Those for races and crashes try only some orders and faults.
+- **test/large_site.py** runs 500 warned plots through the built server.
 
 ## Stet's parts
 The page uses the starter's look, data_table, dialog, toasts, tabs, menus, tooltips, combobox, avatar and icons. The months behind a deadline are drawn by hand, since they're a picture with nothing for data_table to sort or filter. Inspections have no photos, so uploads is unused: this copy of Stet can't strip the location from one.
@@ -45,6 +50,6 @@ The page uses the starter's look, data_table, dialog, toasts, tabs, menus, toolt
 For a hosting service, run `stet release --verify --target x86_64-linux-gnu` and then `stet deploy docker`, which adds a Dockerfile and out/backup. Ship everything in out/, and give it these settings. `stet doc DEPLOY BACKUPS` has the rest.
 - HOST=0.0.0.0 serves other machines, and PORT is 8080 by default. HOSTS lists the names that people call it by, separated by commas, such as notes.example.com or a router's nas.lan or nas.fritz.box. The server refuses any other, apart from an address or a local name such as localhost.
 - STET_BEHIND_PROXY=https says that a proxy in front of it handles TLS. With no proxy, as on a local network, set it to `none`. Passwords and cookies then travel unencrypted.
-- DATA is the folder that it saves in, which has to be on a disk that lasts. After the first start, set DATA_THERE=1, so that it won't start empty if that disk is missing. Back it up with `out/backup --from FOLDER --to NEW_FOLDER`, and never with cp.
+- DATA is the folder that it saves in, which has to be on a disk that lasts. After the first start, set DATA_THERE=1, so that it won't start empty if that disk is missing. An earlier release may refuse what a later one has saved, so back it up before you upgrade. Do that with `out/backup --from FOLDER --to NEW_FOLDER`, and never with cp.
 - ADMIN_EMAIL and ADMIN_PASSWORD add the first secretary. Use an address that's yours, since its mail can reset the password. If no secretary can sign in, a new address adds another.
 - SMTP is the mail relay's HOST:PORT, and SMTP_LOGIN is user:password@HOST if it needs a login. MAIL_FROM is the sender's address, and SITE_URL is where a mail's links lead.
