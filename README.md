@@ -18,14 +18,14 @@ These trust Stet's store, and are about calls that don't panic. A rule about sav
 | Proved | Only tested |
 |-|-|
 | A deadline is the growing day that completes the grace period. It skips every winter day and every day that's been approved for that tenant, and no other. More time off never makes the same notice's deadline sooner. That leaves out one that's set aside, or issued afresh. | Which day it is in England, and the count of days left |
-| A step is due only after a failed inspection with no pass since, and for 28 days after it. The steps go in order, and none is in force unless a failure before it was at most 28 days old when it was issued, whichever build saved it. If there's already a warning, the tenant must have had all of its growing days before the day of that inspection. A failure that does come after them always counts. This goes by all of that tenancy's entries, and no others. | That the entries are read back in order |
+| A step is due only after a failed inspection with no pass since, and for 28 days after it. The steps go in order, and none is in force unless a failure before it was at most 28 days old when it was issued, whichever build saved it. If there's already a warning, the tenant must have had all of its growing days before the day of that inspection. A failure that does come after them always counts, until it lapses. This goes by all of that tenancy's entries, and no others. | That the entries are read back in order |
 | No mutation can save any step but the one that's due, and once that's issued, nothing is due. So two officers can't issue the same step twice, unless it has been set aside or a pass has cleared it. A step is dated today, and gets the longest of the site's grace period and those that it has had since the last pass. | Which of the site's three grace periods a step takes, and that issuing a step that's due succeeds |
 | A step saves the pass mark of the failure that it's for. While it's in force, an inspection is recorded under the lowest of that mark, the site's, and that of the failure which its letter now cites. With no warning, it's recorded under the site's. | That the letter prints that mark, and which failure it cites. For a step that an earlier build saved, that the mark is no higher than the one that was mailed |
 | A plot's report has the step that's due, the warning in force, its deadline, the mark for the next inspection, and the day of a failure that has lapsed. A row of the board has that same warning and deadline. A step that's due is proposed to any officer but the tenant, with the deadline that it would set. | That the board and a tenant's own list leave out no plot, and the rest of what they show, such as "Has asked for time" |
 | Every warning on a running tenancy has a letter, which asks for the plot to be put right by that warning's deadline. | How a date is spelled, the letter's other words, which inspection it cites, and that it's what is mailed and printed |
 | What the secretary decides a request by has an outlook for each of that tenant's plots that has a warning. | The steps and dates in an outlook, and that the inbox has every waiting request |
 | Nobody inspects their own plot, warns themselves, decides their own request, or ends their own tenancy while it has a warning or is due one. Only a secretary changes the plots, tenancies, winters or standard. | Who may invite people and give roles, and that an invitation never renames someone or changes their role |
-| An inspection is recorded within 14 days, and is dated within its tenancy and after the last one. Nobody records more than 20 of one tenancy in a day. A volunteer withdraws only their own, on the day that they recorded it. A pass is withdrawn only on that day, and while nothing has followed it. | That a call within those limits succeeds |
+| An inspection is recorded within 14 days, and is dated within its tenancy and after the last one. Nobody records more than 20 of one tenancy in a day. A volunteer withdraws only their own, on the day that they recorded it. A pass is withdrawn only on that day, and while nothing has followed it. | That a call within those limits succeeds, and which inspections count towards the 20 |
 | A history is only added to, apart from marking an inspection as withdrawn. A tenancy is only ever ended. An answer doesn't change a request's tenant, days or reason. Excused time is never taken back, and nor is a winter day that has begun. | That requests don't overlap, nor winters, and that only three requests wait |
 | The check on a period accepts just those of 1 to 184 days that start within 366 days of today. | That each route makes that check |
 | Histories and requests are private rows, which only the rules and six functions can open. Four of those give a whole history only to its tenant or an officer, a request only to its tenant or a secretary, and a volunteer no findings but their own. The other two give a plot's pass mark and its warning, and can only be used in recording, withdrawing and setting a winter break. A report goes only to its tenant or an officer, and the tenant's copy leaves each inspector blank, whatever their role. | That nothing else in a reply, a refusal or a mail gives a secret away |

@@ -202,6 +202,11 @@ test "a tenant is told why nothing is due once a failure has lapsed" with scenar
       == "The deadline was 15 March 2027 / The plot fell short on 16 March 2027, but that's more than 28 days ago, so it's too late to issue a step for it."
     expect shown_to("bo", ".standing h2, .lapsed, .advice")
       == "Ready to inspect / The plot fell short on 1 March 2027, but that's more than 28 days ago, so it's too late to issue a step for it. / It has no warning, and passes its next inspection if it's at least 75% cultivated."
+
+    warn(site.ann, "2027-04-14")
+    signed_in("olive").send(scenes.withdrawing(site.ann, "2027-04-14", 40))
+    expect shown_to("ann", ".set_aside p")
+      == "This no longer counts, since days have been excused or put in a winter break, an inspection has been withdrawn, or it rested on a failure that was more than 28 days old."
   })
 }
 

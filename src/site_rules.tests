@@ -26,6 +26,10 @@ test "the secretary sets the standard, and a tenant can only read it" with scena
     expect tab.is_visible("A plot passes when at least 60% of it is cultivated.")
     expect tab.texts(css(".step-cards b"))
       == ["14 growing days", "28 growing days", "40 growing days"]
+    expect tab.has_text(
+      css(".prose"),
+      "A step has to be issued within 28 calendar days of the failed inspection. A plot with a warning is never held to a higher pass mark than its letter gave.",
+    )
     expect not tab.is_visible("Change the standard") and not tab.is_visible("Add a winter break")
   })
 }
