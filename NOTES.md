@@ -1,7 +1,7 @@
 # Notes
 
 ## Open questions
-- **Should a tenant be emailed if this release sets aside a notice that an earlier one saved, because its failure was too old?** They aren't, since only a withdrawal or a winter break sends that email. Their page shows the notice as set aside.
+None.
 
 ## Rules that must always hold
 ### Warnings
@@ -19,14 +19,19 @@
 12. No step counts against a tenant without a failure from the 28 days before it was issued.
 13. No secretary can undo a step against themselves by changing the winter break.
 
+### Plans
+14. No inspection that meets a plan's target counts against its tenant.
+15. While a tenant has a plan, its dates can move later, but never earlier.
+16. A tenancy gets only one plan between passes, and nobody agrees their own.
+
 ### Who may see and do what
 Each role includes those before it, and anyone may also rent a plot.
 
 | Role | Sees | Does |
 |-|-|-|
-| Tenant | Only their own inspections, warnings and requests, and not those of their plot's earlier tenants. The site's pass mark, grace periods and winter breaks | Asks for time to be excused, and cancels a request that's still waiting |
-| Volunteer | Which plots are let, when each was last inspected, and what they recorded themselves today. No tenants' names or warnings | Records inspections, and withdraws their own on the day that they recorded it |
-| Officer | Every plot's history and deadline, and which days are excused, but never why | Issues the step that's due, and withdraws a mistaken inspection |
+| Tenant | Only their own inspections, warnings, plans and requests, and not those of their plot's earlier tenants. The site's pass mark, grace periods and winter breaks | Asks for time to be excused, and cancels a request that's still waiting |
+| Volunteer | Which plots are let, when each was last inspected, and what they recorded themselves today. No tenants' names, warnings or plans | Records inspections, and withdraws their own on the day that they recorded it |
+| Officer | Every plot's history and deadline, and which days are excused, but never why | Issues the step that's due, agrees a plan, and withdraws a mistaken inspection |
 | Secretary | Why time was asked for, and email addresses | Decides requests, sets the winter break, the pass mark and the grace periods, lets plots, and invites and names people |
 
 ## Other rules that a user would notice
@@ -34,13 +39,14 @@ Each role includes those before it, and anyone may also rent a plot.
 - A grace period starts on the day after its step is issued. The deadline day is the tenant's too, so only an inspection on a later day can advance the warning.
 - A plot passes if it's cultivated to the pass mark or more. An inspection keeps the pass mark that it was recorded under, and a step keeps the grace period that it was issued with.
 - While a plot has a warning, its inspections are recorded under the lower of the site's mark and the mark in that warning's letter. Its page gives that mark, but the volunteers' form always shows the site's. If a withdrawal leaves the letter citing an earlier failure, the lower of the two letters' marks applies. An earlier release didn't save a letter's mark, so its letters are taken to have given the lowest that they could have.
-- A step needs a failure that was made at most 28 calendar days before it's issued, counting winter and excused days. After that nothing is due, and the plot is "Ready to inspect", with any warning and deadline unchanged. Its page says why. A step that was issued in time stands however old it grows. One without such a failure is set aside, even if it was saved before this rule.
-- A secretary whose plot has failed needs a pass before they can end their own tenancy, even once that failure has lapsed.
+- A step needs a failure that was made at most 28 calendar days before it's issued, counting winter and excused days. After that nothing is due, and the plot is "Ready to inspect", with any warning and deadline unchanged. Its page says why. A step that was issued in time stands however old it grows. One without such a failure is set aside, even if it was saved before this rule. An upgrade sends no email.
+- A secretary whose plot has failed needs a pass before they can end their own tenancy, even once that failure has lapsed. So does one who has a plan.
 - An inspection on a winter or excused day counts. Those days only stop the grace period.
 - Time that's excused afterwards, or a winter break that's entered late, sets aside a notice that came too soon, with any step that was built on it. The plot goes back to its earlier step and that step's deadline.
 - A step that was set aside, and is issued again with no pass in between, gets the longest grace period that it has had since the last pass, or the site's if that's longer.
 - A final notice leads only to the committee: one more failure after its deadline marks the plot "For the committee", which never lapses. The app never ends a tenancy by itself.
 - One pass clears everything, and the next failure starts again at a friendly word.
+- The inspection form opens with no figure, and is refused until one is chosen.
 - An inspection can be typed up for 14 days. It has to be dated within the tenancy, and later than the plot's last one, so a pass that's typed up after a later failure is refused. The form suggests the day on which it was opened, even if it's sent on a later one.
 - One person may record 20 inspections of one tenancy in a day, counting those that were withdrawn. The next is refused.
 - A pass can only be withdrawn on the day that it was recorded, and while nothing has followed it, since the tenant will rely on it. Until then, the winter break can't be changed in a way that would bring forward the deadline that it cleared.
@@ -49,11 +55,24 @@ Each role includes those before it, and anyone may also rent a plot.
 - Only another secretary decides a secretary's request. If there's none who can sign in, the Time off page says so to a secretary who has a plot or a waiting request.
 - Excused time covers all of a tenant's plots.
 - A request that's waiting stops no clock and holds up no step, or asking again and again would stall a warning for good. Officers see "Has asked for time" if approving the tenant's waiting requests would change the step that's due, or undo "For the committee".
+- Before deciding a request, the secretary sees which deadlines and targets it would move, and any step, due step or "For the committee" that it would undo.
 - A winter break or an excused period lasts six months (184 days) at most, and starts within a year of today. Each winter is entered by its dates, and none repeats by itself.
 - A tenant isn't told which volunteer inspected their plot, even if that tenant is an officer.
 - A tenant can have three requests waiting, and none may overlap another that's waiting or approved. The secretary can also excuse time for a tenant who asked in person.
 - 7a and 07A are the same plot. The register keeps whichever was added first, in capitals.
 - An email address belongs to one person, even before they've accepted. Inviting it again under another name or role is refused.
 - A tenant is emailed each step and each answer to a request, and the secretary each new request. After a tenant's 20th try in a day, theirs only show under Time off. No email has the reason for a request. An email that can't be sent is tried for three days, and is dropped if its reader loses access meanwhile.
-- When a withdrawal or a change to the winter break sets aside the warning in force, its tenant gets one email for that plot. It names the plot, the step that no longer counts, and the warning and deadline that now stand, or says that there's none. It gives no reason and names no inspector.
+- When a withdrawal or a change to the winter break sets aside the warning in force, its tenant gets one email for that plot. It names the plot, the step that no longer counts, and the warning and deadline that now stand, or says that there's none. If there's a plan, it says that this goes on. It gives no reason and names no inspector.
 - A step's days count even if its email is lost.
+
+### Plans
+- An officer can agree a plan for any running tenancy that isn't their own or "In good order". It's dated today, lasts until the next pass, and can't be changed, taken back or replaced. It removes any due step or "For the committee", but a warning stays, with its deadline.
+- It has one to four targets, each a percentage and 1 to 180 growing days, counted from the next day. Both rise from target to target. The last percentage is the plot's pass mark that day, and the others are positive multiples of 5. The form suggests 25% in 30 days and 50% in 60, where those are below the pass mark, and then the pass mark in 90. It shows their dates first.
+- A target's date is the growing day that completes its days, so winter and excused days move it. A change to the winter break that would bring one forward is refused, even behind a pass that can still be withdrawn.
+- During a plan, the pass mark is never above the last target. An inspection is held to the latest target that's dated before the day on which it was made. A pass clears any warning, and ends the plan.
+- Below the pass mark, an inspection is "On track" if it meets that target, or none applies yet. That removes any due step or "For the committee", but clears no warning, and it can be withdrawn like a failure. Any other is a failure under all the usual rules, and the plan goes on.
+- A visit from before the plan, but typed up after it, comes under the plan. So it's "On track", or it passes and ends the plan.
+- Time that's excused afterwards, or a late winter, can turn a failure into "On track". That sets aside any step that was built on it, even a friendly word.
+- The plot is "On a plan", or "Ready to inspect" once a target's date has passed with no inspection made after it. While its latest inspection under the plan is a failure, it has the usual status instead.
+- The board counts the plots that are "On a plan", and gives each plan's next target, which is the first whose date hasn't passed. The plot's page lists every target and its date, and while it's "On a plan", leads with the next one and the growing days left. The history shows the plan, its officer, and the target that each inspection was held to.
+- The tenant is emailed the targets and dates, and that letter can be printed while the plan lasts. A step's letter gives the target that was missed and those after it, and says that keeping to them avoids the next step. If the step came before the plan, its letter now gives all of them.
