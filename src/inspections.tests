@@ -241,6 +241,7 @@ test "a volunteer walks the round, and sees what the others have done" with scen
     olive.send(recording(site.ann, "2027-02-21", 90))
     tab = signed_in("val").open_tab("/inspect")
     tab.click(css(".tile:nth-child(1)"))
+    tab.type("Cultivated", "75")
     expect tab.is_visible("75% cultivated") and tab.is_visible("Passes")
     tab.type("Cultivated", "70")
     expect tab.is_visible("Below the 75% pass mark") and tab.count(css(".planted")) == 14
@@ -255,6 +256,30 @@ test "a volunteer walks the round, and sees what the others have done" with scen
     skip_to("2027-03-02")
     tab.reload()
     expect tab.texts(css(".tile small"))[0] == "Last 1 Mar 2027"
+  })
+}
+
+const no_figure = "Slide to choose a figure"
+const choose_a_figure = "Choose a figure for how much is cultivated."
+
+test "the form opens with no figure, and is refused until one is chosen" with scenarios, test_tabs {
+  play(() => {
+    _ = open_site()
+    (pass_mark, typed) = each((75, "0"), (75, "75"), (75, "100"), (62, "0"), (62, "62"))
+    set_pass_mark(pass_mark)
+    skip_to("2027-03-02")
+    tab = signed_in("val").open_tab("/inspect")
+    tab.click(css(".tile:nth-child(1)"))
+    expect tab.texts(css(".verdict > *")) == [no_figure]
+    tab.click("Record")
+    expect tab.is_visible(choose_a_figure) and scenarios.stored_rows("entries").is_empty()
+
+    tab.type("Cultivated", typed)
+    expect not tab.is_visible(choose_a_figure)
+    tab.click("Record")
+    expect tab.is_visible("You recorded {typed}%")
+    tab.click(css(".tile:nth-child(2)"))
+    expect tab.texts(css(".verdict > *")) == [no_figure]
   })
 }
 
@@ -279,6 +304,7 @@ test "an inspection is recorded once, whatever the signal does" with scenarios, 
     _ = open_site()
     tab = signed_in("val").open_tab("/inspect")
     tab.click(css(".tile:nth-child(1)"))
+    tab.type("Cultivated", "75")
     tab.set_network(each(:lost_request(1), :lost_reply(1), :repeat(5s)))
     tab.click("Record")
     wait(45s)
@@ -295,6 +321,7 @@ test "a volunteer takes back a slip, and records the plot again" with scenarios,
     tab.type("Reason, which the tenant will see", "Wrong plot")
     tab.click("Withdraw it")
     tab.click(css(".tile:nth-child(1)"))
+    tab.type("Cultivated", "75")
     tab.click("Record")
     expect signed_in("ann").open_tab("/").texts(css(".timeline .badge")) == ["Passed", "Withdrawn"]
   })
@@ -353,8 +380,9 @@ test "after a reload, the figure that the form shows is the one that's saved"
     tab.click(if is_same_plot { css(".tile:nth-child(1)") } else { css(".tile:nth-child(2)") })
     expect is_same_plot or tab.value("Note for the tenant") == ""
     shown = tab.texts(css(".verdict b"))[0].replace(" cultivated", "")
+    expect is_same_plot or shown == no_figure
     tab.click("Record")
-    expect tab.is_visible("You recorded {shown}")
+    expect tab.is_visible(if shown == no_figure { choose_a_figure } else { "You recorded {shown}" })
   })
 }
 
@@ -385,6 +413,7 @@ test "a new pass mark doesn't move the slider of a form that's open" with scenar
     ann = open_site().ann
     tab = signed_in("val").open_tab("/inspect")
     tab.click(css(".tile:nth-child(1)"))
+    tab.type("Cultivated", "75")
     set_pass_mark(90)
     expect becomes_true(15s, () => tab.is_visible("Below the 90% pass mark"))
     expect tab.is_visible("75% cultivated")
@@ -427,9 +456,14 @@ test "whatever happens while the form is open, it saves what the volunteer left 
       wait(5s)
     }
 
-    (cultivated, verdict) = (chosen else pass_mark, tab.texts(css(".verdict > *")))
+    verdict = tab.texts(css(".verdict > *"))
     tab.click("Record")
     row = scenes.board_row(site.ann)
+    cultivated = chosen else {
+      expect verdict == [no_figure] and tab.is_visible(choose_a_figure) and row.inspected_on is none
+      return
+    }
+
     expect row.inspected_on == on(if is_backdated { "2027-02-27" } else { "2027-03-01" })
     expect row.cultivated == cultivated and verdict[0] == "{cultivated}% cultivated"
     expect (row.stage is :in_good_order) == (verdict[1] == "Passes")

@@ -14,7 +14,7 @@ pub view InspectionDialog(stop: Stop, today: Day, pass_mark: Percent, on.close) 
   <dialog.AlertDialog aria-label="Inspection" on.close={on.close()}>
     <form
       on.submit={
-        // allow(unchecked-edit): the form only suggests today's date and the pass mark.
+        // allow(unchecked-edit): the form only suggests today's date.
         await Server.inspections.record(stop.tenancy_id, form)
         on.close()
       }
@@ -41,28 +41,34 @@ pub view InspectionDialog(stop: Stop, today: Day, pass_mark: Percent, on.close) 
   </dialog.AlertDialog>
 }
 
-// The slider starts at the pass mark, and only the volunteer moves it.
+// A slider always has a value, so this one starts a notch below 0%, which stands for no figure. Any
+// figure can then be chosen by moving it.
 view CultivatedField(pass_mark: Percent) {
-  var start = pass_mark
-  var cultivated: Int = pass_mark
+  var notch = if pass_mark % 5 == 0 { 5 } else { 1 }
+  var cultivated: Percent? = none
+  live figure = @cultivated.map(percent => "{percent}% cultivated") else "Slide to choose a figure"
 
-  <Beds cultivated={@cultivated}/>
+  <Beds cultivated={@cultivated else 0}/>
   <input
     type="range"
     name="cultivated"
     aria-label="Cultivated"
-    min="0"
+    aria-valuetext={@figure}
+    min={-@notch}
     max="100"
-    step={if @start % 5 == 0 { 5 } else { 1 }}
-    value={@start}
-    on.input={@cultivated = value}
+    step={@notch}
+    value={-@notch}
+    form-problem={if @cultivated is none { "Choose a figure for how much is cultivated." }}
+    on.input={@cultivated = Percent.of(value)}
   />
   <p class="row verdict">
-    <b>"{@cultivated}% cultivated"</b>
-    if @cultivated >= pass_mark {
-      <span class="badge success end">"Passes"</span>
-    } else {
-      <span class="badge warning end">"Below the {pass_mark}% pass mark"</span>
+    <b>{@figure}</b>
+    if @cultivated is some(percent) {
+      if percent >= pass_mark {
+        <span class="badge success end">"Passes"</span>
+      } else {
+        <span class="badge warning end">"Below the {pass_mark}% pass mark"</span>
+      }
     }
   </p>
 }
