@@ -1,7 +1,8 @@
-// A tenancy's history is its inspections and notices, in the order that they were recorded.
-import ../share/calendar { Day, GraceDays }
+// A tenancy's history is its inspections, notices and plans, in the order that they were recorded.
+import ../share/calendar { Calendar, Day, GraceDays }
 import ../share/findings { Findings, Note, Percent }
 import ../share/steps { Step }
+import ../share/targets { DatedTarget, Target }
 
 pub type Reason = Text
   where not it.is_blank() and it.char_count() <= 1_000, "Give a reason, in up to 1,000 characters."
@@ -17,14 +18,15 @@ pub data Inspection {
   withdrawal: Withdrawal? = none,
 }
 
-pub type Outcome = passed | failed | withdrawn
+// One that's below the mark is a failure, unless it's on track under a plan.
+pub type Outcome = passed | below_mark | withdrawn
 
 pub fn Inspection.outcome(self) -> Outcome {
-  claim (result == :failed) == (@withdrawal is none and @findings.cultivated < @pass_mark)
+  claim (result == :below_mark) == (@withdrawal is none and @findings.cultivated < @pass_mark)
   claim (result == :passed) == (@withdrawal is none and @findings.cultivated >= @pass_mark)
 
   if @withdrawal is not none { return :withdrawn }
-  if @findings.cultivated >= @pass_mark { :passed } else { :failed }
+  if @findings.cultivated >= @pass_mark { :passed } else { :below_mark }
 }
 
 // Any step that has been issued, including a friendly word. `pass_mark` is the one that its letter
@@ -38,7 +40,24 @@ pub data Notice {
   pass_mark: Percent? = none,
 }
 
-pub type Entry = inspection(Inspection) | notice(Notice)
+pub data Plan { agreed_on: Day, officer_id: Text, targets: List<Target> }
+
+pub fn Plan.dated(self, calendar: Calendar) -> List<DatedTarget> {
+  @targets.map(target => target.dated(@agreed_on, calendar))
+}
+
+// Returns the target that an inspection on that day is held to.
+pub fn Plan.target_on(self, day: Day, calendar: Calendar) -> DatedTarget? {
+  target = try @targets.last_where(it => calendar.has_run_out(@agreed_on, it.days, day))
+  target.dated(@agreed_on, calendar)
+}
+
+pub fn Plan.is_kept_by(self, inspection: Inspection, calendar: Calendar) -> Bool {
+  target = @target_on(inspection.made_on, calendar) else return true
+  inspection.findings.cultivated >= target.percent
+}
+
+pub type Entry = inspection(Inspection) | notice(Notice) | plan(Plan)
 
 // Returns the last inspection that hasn't been withdrawn.
 pub fn latest_inspection(entries: [Entry]) -> Inspection? {

@@ -6,14 +6,22 @@
 import ../share/calendar { Calendar, Day, GraceDays }
 import ../share/findings { Percent }
 import ../share/steps { Step, days_to_issue }
-import ./history { Entry, Inspection, Notice }
+import ./history { Entry, Inspection, Notice, Plan }
 
 // `warning` is the notice in force, and `grounds` is the latest failure that justifies going
-// further.
-pub data Standing { warning: Notice? = none, grounds: Inspection? = none }
+// further. `plan` is the one that has been agreed since the last pass.
+pub data Standing { warning: Notice? = none, grounds: Inspection? = none, plan: Plan? = none }
 
 // What an entry does to a Standing.
-pub type Effect = clears | gives_grounds | within_grace | withdrawn | warns | set_aside
+pub type Effect =
+  | clears
+  | gives_grounds
+  | within_grace
+  | on_track
+  | withdrawn
+  | warns
+  | set_aside
+  | starts_plan
 
 pub fn Standing.due(self, day: Day) -> Step? {
   // This is NOTES.md's figure, and not the constant, so that a slip there is caught.
@@ -44,8 +52,11 @@ pub fn Standing.effect_of(self, entry: Entry, calendar: Calendar) -> Effect {
     :inspection(inspection) => match inspection.outcome() {
       :withdrawn => :withdrawn
       :passed => :clears
-      :failed => if @is_within_grace(inspection, calendar) { :within_grace } else { :gives_grounds }
+      :below_mark if @plan is some(plan) and plan.is_kept_by(inspection, calendar) => :on_track
+      :below_mark if @is_within_grace(inspection, calendar) => :within_grace
+      :below_mark => :gives_grounds
     }
+    :plan(_) => :starts_plan
   }
 }
 
@@ -54,7 +65,7 @@ fn Standing.is_within_grace(self, inspection: Inspection, calendar: Calendar) ->
     and not calendar.has_run_out(notice.issued_on, notice.grace, inspection.made_on)
 }
 
-pub fn Standing.after(self, entry: Entry, calendar: Calendar) -> Standing {
+pub fn Standing.after(take self, entry: Entry, calendar: Calendar) -> Standing {
   // Once the step that's due has been issued, it's in force, and nothing more is due.
   claim if entry is :notice(notice) and @due(notice.issued_on) == notice.step {
     result.warning == notice and every day: Day { result.due(day) is none }
@@ -68,15 +79,17 @@ pub fn Standing.after(self, entry: Entry, calendar: Calendar) -> Standing {
   }
 
   // A failure always counts once the time is up, so no plot is stuck on one step.
-  claim if entry is :inspection(inspection) and are_fair_grounds(inspection, @warning, calendar) {
+  claim if entry is :inspection(inspection) and are_fair_grounds(inspection, self, calendar) {
     result.grounds == inspection and result.warning == @warning
   }
 
-  effect = @effect_of(entry, calendar)
-  match entry {
-    :notice(notice) if effect is :warns => Standing { warning: notice }
-    :inspection(inspection) if effect is :gives_grounds => Standing { ..self, grounds: inspection }
-    else => if effect is :clears { Standing {} } else { self }
+  match (entry, @effect_of(entry, calendar)) {
+    (:notice(notice), :warns) => Standing { warning: notice, plan: @plan }
+    (:inspection(inspection), :gives_grounds) => Standing { ..self, grounds: inspection }
+    (:plan(plan), _) => Standing { warning: @warning, plan }
+    (_, :on_track) => Standing { ..self, grounds: none }
+    (_, :clears) => Standing {}
+    else => self
   }
 }
 
@@ -116,10 +129,12 @@ pub fn cause_of_warning(history: [Entry], calendar: Calendar) -> Inspection? {
 // Returns the mark that the next inspection is recorded under.
 pub fn pass_mark(history: [Entry], calendar: Calendar, site_mark: Percent) -> Percent {
   spec warning = by_the_book(history, history.size, calendar).warning
-  claim if warning is none { result == site_mark } else { result <= site_mark }
+  spec last_target = by_the_book(history, history.size, calendar).plan?.targets.last()
+  spec highest = if last_target is some(it) { min(site_mark, it.percent) } else { site_mark }
+  claim if warning is none { result == highest } else { result <= highest }
   claim if cause_of_warning(history, calendar) returns some(cited) {
     if warning?.pass_mark is some(mailed) {
-      result == min(site_mark, min(mailed, cited.pass_mark))
+      result == min(highest, min(mailed, cited.pass_mark))
     } else {
       result <= cited.pass_mark
     }
@@ -129,12 +144,14 @@ pub fn pass_mark(history: [Entry], calendar: Calendar, site_mark: Percent) -> Pe
   // told.
   claim if warning?.pass_mark is some(told) { result <= told }
 
-  notice = standing(history, calendar).warning else return site_mark
+  current = standing(history, calendar)
+  mark = min(site_mark, current.plan?.targets.last()?.percent else site_mark)
+  notice = current.warning else return mark
 
   // A withdrawal can leave the letter citing an earlier failure than it did when it was mailed.
   cited = cause_of_warning(history, calendar) else never
   mailed = notice.pass_mark else lowest_withdrawn_mark(history, cited, notice) else cited.pass_mark
-  min(site_mark, min(mailed, cited.pass_mark))
+  min(mark, min(mailed, cited.pass_mark))
 }
 
 // Nothing says when an inspection was withdrawn, so an earlier build's letter may have cited any
@@ -166,6 +183,7 @@ pub fn grace_for(history: [Entry], step: Step, site_grace: GraceDays) -> GraceDa
     match entry {
       :notice(notice) => if notice.step == step { longest = max(longest, notice.grace) }
       :inspection(inspection) => if inspection.outcome() is :passed { longest = site_grace }
+      :plan(_) => {}
     }
   }
 
@@ -174,13 +192,15 @@ pub fn grace_for(history: [Entry], step: Step, site_grace: GraceDays) -> GraceDa
 
 // ## What a tenant can rely on
 
-// Time off can set a notice aside, but it neither starts a warning nor clears one.
+// Time off can set a notice aside, but it neither starts a plan nor ends one. Without a plan, it
+// neither starts a warning nor clears one.
 pub proof fn calendar_never_clears(history: [Entry], end: Int, was: Calendar, now: Calendar) {
   require 0 <= end <= history.size
 
   spec one = by_the_book(history, end, was)
   spec other = by_the_book(history, end, now)
-  claim if one.warning is none or other.warning is none { one == other }
+  claim one.plan == other.plan
+  claim if one.plan is none and (one.warning is none or other.warning is none) { one == other }
 
   decreases end
 
@@ -196,11 +216,13 @@ spec fn is_fair(standing: Standing, history: [Entry], end: Int, calendar: Calend
     any i in 0..end {
       history[i] == :notice(notice)
         and (every j in i..end { not is_pass(history[j]) })
-        and any j in 0..i { is_recent_failure(history[j], notice) }
+        and any j in 0..i {
+          is_recent_failure(history[j], notice, by_the_book(history, j, calendar).plan, calendar)
+        }
     }
   })
     and (if standing.grounds is some(failure) {
-      are_fair_grounds(failure, standing.warning, calendar) and any i in 0..end {
+      are_fair_grounds(failure, standing, calendar) and any i in 0..end {
         history[i] == :inspection(failure)
           and every j in i..end { not is_pass(history[j]) and not issues(history[j], standing) }
       }
@@ -239,27 +261,55 @@ spec fn by_the_book(history: [Entry], end: Int, calendar: Calendar) -> Standing 
   if end == 0 { return Standing {} }
   (so_far, entry) = (by_the_book(history, end - 1, calendar), history[end - 1])
   match entry {
-    :notice(notice) if so_far.due(notice.issued_on) == notice.step => Standing { warning: notice }
-    :inspection(found) if are_fair_grounds(found, so_far.warning, calendar) => Standing {
+    :notice(notice) if so_far.due(notice.issued_on) == notice.step => Standing {
+      ..so_far,
+      warning: notice,
+      grounds: none,
+    }
+    :plan(plan) => Standing { ..so_far, grounds: none, plan }
+    :inspection(found) if are_fair_grounds(found, so_far, calendar) => Standing {
       ..so_far,
       grounds: found,
+    }
+    :inspection(found) if is_on_track(found, so_far.plan, calendar) => Standing {
+      ..so_far,
+      grounds: none,
     }
     else => if is_pass(entry) { Standing {} } else { so_far }
   }
 }
 
 // The plot failed, and by then the tenant had had every growing day that their warning gave them.
-spec fn are_fair_grounds(inspection: Inspection, warning: Notice?, calendar: Calendar) -> Bool {
-  inspection.outcome() == :failed
-    and if warning is some(notice) {
+spec fn are_fair_grounds(inspection: Inspection, standing: Standing, calendar: Calendar) -> Bool {
+  is_failure(inspection, standing.plan, calendar)
+    and if standing.warning is some(notice) {
       calendar.growing_between(notice.issued_on, inspection.made_on) >= notice.grace
     }
 }
 
+// Under a plan, it also has to fall short of the latest target whose growing days had all gone by.
+pub spec fn is_failure(inspection: Inspection, plan: Plan?, calendar: Calendar) -> Bool {
+  inspection.outcome() == :below_mark
+    and if plan is some(agreed) {
+      days_had = calendar.growing_between(agreed.agreed_on, inspection.made_on)
+      any i in 0..agreed.targets.size {
+        agreed.targets[i].days <= days_had
+          and (every j in i + 1..agreed.targets.size { agreed.targets[j].days > days_had })
+          and inspection.findings.cultivated < agreed.targets[i].percent
+      }
+    }
+}
+
+spec fn is_on_track(inspection: Inspection, plan: Plan?, calendar: Calendar) -> Bool {
+  inspection.outcome() == :below_mark and not is_failure(inspection, plan, calendar)
+}
+
 spec fn is_pass(entry: Entry) -> Bool { entry is :inspection(found) and found.outcome() == :passed }
 
-spec fn is_recent_failure(entry: Entry, notice: Notice) -> Bool {
-  entry is :inspection(it) and it.outcome() == :failed and notice.issued_on - it.made_on <= 28
+spec fn is_recent_failure(entry: Entry, notice: Notice, plan: Plan?, calendar: Calendar) -> Bool {
+  entry is :inspection(it)
+    and is_failure(it, plan, calendar)
+    and notice.issued_on - it.made_on <= 28
 }
 
 spec fn issues(entry: Entry, standing: Standing) -> Bool {

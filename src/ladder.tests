@@ -1,5 +1,6 @@
 import ../share/calendar { Day, Period }
 import ../share/findings { Findings, Percent }
+import ../share/targets { Target }
 import ./history { Withdrawal }
 
 pub fn inspection_on(day: Day, cultivated: Percent) -> Inspection {
@@ -25,6 +26,7 @@ fn due(history: [Entry], calendar: Calendar = Calendar {}) -> Step? {
   day = match try history.last() {
     :inspection(inspection) => inspection.recorded_on
     :notice(notice) => notice.issued_on
+    :plan(plan) => plan.agreed_on
   }
 
   standing(history, calendar).due(day)
@@ -125,6 +127,47 @@ test "a step gets the longest grace that it has had since the last pass, or the 
   expect grace_for(history, :first_notice, 21) == 21
   expect grace_for(history, :final_notice, 5) == 5
   expect grace_for(history + [passed(5)], :first_notice, 5) == 5
+}
+
+// Its targets are 25%, 50% and 75%, and fall ten growing days apart.
+pub fn plan_on(day: Day) -> Plan {
+  targets = [1, 2, 3].map(n => Target { percent: 25 * n, days: 10 * n })
+  Plan { agreed_on: day, officer_id: "olive", targets }
+}
+
+fn planned(day: Day) -> Entry { :plan(plan_on(day)) }
+fn found(day: Day, cultivated: Percent) -> Entry { :inspection(inspection_on(day, cultivated)) }
+
+test "an inspection is held to the latest target that's dated before its day" {
+  (day, least) = each((4, 0), (15, 0), (16, 25), (25, 25), (26, 50), (35, 50), (36, 75), (999, 75))
+  expect due([planned(5), found(day, least)]) is none
+  if least > 0 {
+    expect due([planned(5), found(day, least - 1)]) == :friendly_word
+  }
+}
+
+test "a plan, or being on track, removes a due step but no warning" {
+  history = [
+    failed(1), issued(:friendly_word, 1), failed(12), planned(12), found(23, 24), found(24, 25),
+  ]
+  expected: List<Step?> = [:first_notice, none, :first_notice, none]
+  expect [3, 4, 5, 6].map(size => due(history[..size])) == expected
+  expect standing(history, Calendar {}).warning?.issued_on == 1
+  expect due(history[..5] + [withdrawn(24, 25)]) == :first_notice
+  expect standing(history + [passed(25)], Calendar {}) == Standing {}
+}
+
+test "time off can turn a failure into being on track, which sets aside even a friendly word" {
+  history = [planned(1), found(12, 20), issued(:friendly_word, 12)]
+  day = Period { first: 5, last: 5 }
+  expect standing(history, Calendar {}).warning?.step == :friendly_word
+  expect standing(history, each(Calendar { winters: [day] }, Calendar { excused: [day] }))
+    == Standing { plan: plan_on(1) }
+}
+
+test "until the next pass, the mark is never above a plan's last target" {
+  expect [60, 75, 90].map(mark => pass_mark([planned(1)], Calendar {}, mark)) == [60, 75, 75]
+  expect pass_mark([planned(1), passed(2)], Calendar {}, 90) == 90
 }
 
 type Happening = nothing | fails_inspection | passes | officer_calls

@@ -3,9 +3,10 @@ import server/backend { Now, User }
 import ../share/calendar { Calendar, Day, GraceDays }
 import ../share/findings { Findings, Percent }
 import ../share/steps { Step }
+import ../share/targets { DatedTarget }
 import ./access { CaseFile }
 import ./account { name_of }
-import ./history { Inspection, Notice }
+import ./history { Inspection, Notice, Plan }
 import ./inspections { Recorded }
 import ./ladder { Effect, Standing }
 import ./roles { Role }
@@ -18,13 +19,17 @@ import ./warnings { Proposal }
 pub data InspectionDetails {
   findings: Findings,
   pass_mark: Percent,
+  is_under_plan: Bool,
+  held_to: DatedTarget?,
   inspector: Text?,
   withdrawn_because: Text?,
 }
 
 pub data NoticeDetails { step: Step, grace: GraceDays, officer: Text, message: Text }
 
-pub type Details = inspection(InspectionDetails) | notice(NoticeDetails)
+pub data PlanDetails { targets: List<DatedTarget>, officer: Text }
+
+pub type Details = inspection(InspectionDetails) | notice(NoticeDetails) | plan(PlanDetails)
 
 pub data Event {
   key position: Int,
@@ -111,7 +116,6 @@ fn events_in(db: State, user: User, file: CaseFile, day: Day) -> List<Event> {
     invariant if file.tenancy.tenant_id == user.id { names_no_inspector(events) }
 
     effect = standing.effect_of(entry, file.calendar)
-    standing = standing.after(entry, file.calendar)
     may_withdraw =
       access.withdrawal_refusal(user, file.tenancy, file.history, position, day) is none
     events.push(match entry {
@@ -125,19 +129,36 @@ fn events_in(db: State, user: User, file: CaseFile, day: Day) -> List<Event> {
         position,
         day: inspection.made_on,
         effect,
-        details: inspection_details(db, inspection, access.oversees(user, file.tenancy)),
+        details: inspection_details(db, user, file, inspection, standing.plan),
         withdrawable: if may_withdraw { Recorded(file.id, inspection) } else { none },
       }
+      :plan(plan) => Event {
+        position,
+        day: plan.agreed_on,
+        effect,
+        details: plan_details(db, plan, file.calendar),
+      }
     })
+
+    standing = standing.after(entry, file.calendar)
   }
 
   events.reversed()
 }
 
-fn inspection_details(db: State, inspection: Inspection, is_officer: Bool) -> Details {
+fn inspection_details(
+  db: State,
+  user: User,
+  file: CaseFile,
+  inspection: Inspection,
+  plan: Plan?,
+) -> Details {
+  is_officer = access.oversees(user, file.tenancy)
   :inspection(InspectionDetails {
     findings: inspection.findings,
     pass_mark: inspection.pass_mark,
+    is_under_plan: plan is not none,
+    held_to: plan?.target_on(inspection.made_on, file.calendar),
     inspector: if is_officer { name_of(db, inspection.inspector_id) } else { none },
     withdrawn_because: inspection.withdrawal?.reason,
   })
@@ -146,6 +167,10 @@ fn inspection_details(db: State, inspection: Inspection, is_officer: Bool) -> De
 fn notice_details(db: State, notice: Notice) -> Details {
   Notice { step, grace, officer_id, message, .. } = notice
   :notice(NoticeDetails { step, grace, officer: name_of(db, officer_id), message })
+}
+
+fn plan_details(db: State, plan: Plan, calendar: Calendar) -> Details {
+  :plan(PlanDetails { targets: plan.dated(calendar), officer: name_of(db, plan.officer_id) })
 }
 
 // ## What the claims mean

@@ -129,7 +129,7 @@ pub State is saved_state.Stored {
           )
         some(:notice(notice)) => is_proper_notice(before, tx, key.0, reader, notice)
           and is_due(before, key.0, reader, notice)
-        none => false
+        some(:plan(_)) | none => false
       }
     })
 

@@ -1,25 +1,28 @@
-// A tenancy's inspections and notices, each with what came of it.
+// A tenancy's inspections, notices and plans, each with what came of it.
 import icons { Icon }
 import ../../share/dates { long_date }
 import ../../share/findings { Concern }
 import ../../share/steps { days_to_issue }
 import ../../src/inspections { Recorded }
 import ../../src/ladder { Effect }
-import ../../src/reports { Event, InspectionDetails, NoticeDetails, Report }
+import ../../src/reports { Event, InspectionDetails, NoticeDetails, PlanDetails, Report }
 import ./withdraw_dialog { WithdrawDialog }
 
 table verdict(effect: Effect) -> Str {
   :clears        => "Passed"
   :gives_grounds => "Below the pass mark"
   :within_grace  => "Below, but still had time"
+  :on_track      => "On track"
   :withdrawn     => "Withdrawn"
   :warns         => "Issued"
   :set_aside     => "Set aside"
+  :starts_plan   => "Agreed"
 }
 
 table tone(effect: Effect) -> Literal {
   :clears        => "success"
   :gives_grounds => "warning"
+  :on_track      => "primary"
   else           => ""
 }
 
@@ -30,6 +33,7 @@ pub view Timeline(report: Report) {
       match item.details {
         :inspection(details) => <InspectionItem item={item} details={details}/>
         :notice(details) => <NoticeItem item={item} details={details}/>
+        :plan(details) => <PlanItem item={item} details={details}/>
       }
     }
   </ol>
@@ -47,6 +51,11 @@ view InspectionItem(item: Event, details: InspectionDetails) {
         <span class="grown" style.width="{@found.cultivated}%"></span>
         <span class="mark" style.left="{details.pass_mark}%"></span>
       </div>
+      if details.held_to is some(target) {
+        <p class="held-to">"Held to the target of {target.phrase()}."</p>
+      } else if details.is_under_plan {
+        <p class="held-to">"No target applied yet."</p>
+      }
       if not @found.concerns.is_empty() {
         <p class="concerns">"To work on: {concern_list(@found.concerns)}."</p>
       }
@@ -87,6 +96,16 @@ view NoticeItem(item: Event, details: NoticeDetails) {
         </p>
       }
       if not details.message.is_blank() { <q>{details.message}</q> }
+    </div>
+  </li>
+}
+
+view PlanItem(item: Event, details: PlanDetails) {
+  <li class={item.effect.name}>
+    <span class="marker"><Icon name={icons.flag}/></span>
+    <div>
+      <Heading title="Plan" item={item} by={details.officer}/>
+      for target in details.targets key target.date { <p>{target.phrase()}</p> }
     </div>
   </li>
 }
