@@ -5,6 +5,8 @@ import ./calendar { Calendar, Day, GraceDays }
 import ./dates { long_date }
 import ./findings { Percent }
 
+pub const most = 4
+
 // `days` are growing days, counted from the day after the plan is agreed.
 pub data Target { percent: Percent, days: GraceDays }
 

@@ -31,10 +31,10 @@ const refused_to_volunteers = """
   /_calls/time_off/cancel /_calls/site_rules/standard /_calls/site_rules/winters
   /_calls/inspections/*
   """
-const refused_to_officers = "{refused_to_volunteers} /_calls/warnings/*"
+const refused_to_officers = "{refused_to_volunteers} /_calls/warnings/* /_calls/plans/*"
 
 const refused_to_tenants: List<Text> = [
-  "/_calls/inspections/*", "/_calls/warnings/*", "/_calls/people/*", "/_calls/plots/*",
+  "/_calls/inspections/*", "/_calls/warnings/*", "/_calls/plans/*", "/_calls/people/*", "/_calls/plots/*",
   "/_calls/time_off/inbox", "/_calls/time_off/decide", "/_calls/time_off/grant",
   "/_calls/time_off/has_other_secretary",
   "/_calls/site_rules/set_standard", "/_calls/site_rules/add_winter",
@@ -80,6 +80,7 @@ fn give_history(secretary: TestClient, name: Str, tenant_id: Str) {
   findings = Findings { cultivated: 40, note: "Bindweed on {name}'s plot" }
   secretary.send(Server.inspections.record(tenancy_id, date("2027-02-26"), findings))
   secretary.send(issuing(tenancy_id, "Please dig, {name}"))
+  secretary.send(scenes.agreeing(tenancy_id))
 }
 
 // ## Secrets

@@ -1,4 +1,4 @@
-// The words of the warning that's in force, for its email and for printing.
+// The words of the warning and the plan that are in force, for their emails and for printing.
 import calls
 import server/backend { User }
 import ../share/dates { long_date }
@@ -17,9 +17,16 @@ table if_it_fails_again(step: Step) -> Str {
   :final_notice  => "the committee will consider ending your tenancy"
 }
 
+const ask_for_time = "If illness or anything else is keeping you from your plot, please ask the secretary to excuse that time."
+
 export query current(user: User, db: State, id: Text) -> Letter {
   letter_for(db, access.case_file(db, user, id))
     else fail calls.not_found("This plot has no warning now.")
+}
+
+export query current_plan(user: User, db: State, id: Text) -> Letter {
+  plan_letter_for(db, access.case_file(db, user, id))
+    else fail calls.not_found("This plot has no plan now.")
 }
 
 pub fn letter_for(db: State, file: CaseFile) -> Letter? {
@@ -50,7 +57,7 @@ pub fn letter_for(db: State, file: CaseFile) -> Letter? {
       + "since winter and excused days don't count. If the plot falls short after that date, "
       + "{if_it_fails_again(notice.step)}. One pass clears this warning.",
     notice.message,
-    "If illness or anything else is keeping you from your plot, please ask the secretary to excuse that time.",
+    ask_for_time,
     "{name_of(db, notice.officer_id)}, for the committee",
   ]
 
@@ -59,4 +66,28 @@ pub fn letter_for(db: State, file: CaseFile) -> Letter? {
     date: long_date(notice.issued_on),
     paragraphs: paragraphs.filter(paragraph => not paragraph.is_blank()),
   }
+}
+
+pub fn plan_letter_for(db: State, file: CaseFile) -> Letter? {
+  // Every plan has one, or `plans.agree` would mail nothing.
+  claim (result is none) == (file.tenancy.ended_on is not none or file.standing().plan is none)
+
+  if file.tenancy.ended_on is not none { return none }
+  standing = file.standing()
+  plan = try standing.plan
+
+  var paragraphs: List<Text> = [
+    "Dear {name_of(db, file.tenancy.tenant_id)},",
+    "We've agreed a plan for plot {file.tenancy.plot}. These are its targets for how much of the plot is cultivated.",
+    plan.dated(file.calendar).map(target => target.phrase()).join("\n"),
+    "An inspection is held to the latest target whose date has passed, and doesn't count against you if it meets that target. "
+      + "One that falls short can lead to a warning, or take one further. The plan lasts until the plot passes.",
+  ]
+  if standing.warning is some(notice) {
+    paragraphs.push("The {notice.step.phrase} of {long_date(notice.issued_on)} stays in force until then.")
+  }
+
+  paragraphs.push("Winter and excused days move these dates later. {ask_for_time}")
+  paragraphs.push("{name_of(db, plan.officer_id)}, for the committee")
+  Letter { subject: "Plan for plot {file.tenancy.plot}", date: long_date(plan.agreed_on), paragraphs }
 }

@@ -9,6 +9,7 @@ import ./account { name_of }
 import ./history { Inspection, Notice, Plan }
 import ./inspections { Recorded }
 import ./ladder { Effect, Standing }
+import ./plans { Offer }
 import ./roles { Role }
 import ./state { State }
 import ./status { Status, status_of }
@@ -54,6 +55,7 @@ pub data Report {
   calendar: Calendar,
   events: List<Event>,
   proposal: Proposal?,
+  offer: Offer?,
   may_excuse: Bool,
 }
 
@@ -104,6 +106,7 @@ fn report(db: State, user: User, file: CaseFile, day: Day) -> Report {
     calendar: file.calendar,
     events: events_in(db, user, file, day),
     proposal: warnings.proposal_for(db, user, file, day),
+    offer: plans.offer_for(db, user, file, day),
     may_excuse: access.may_excuse(user, file.tenancy.tenant_id),
   }
 }

@@ -7,6 +7,7 @@ import ./inspections
 import ./letters
 import ./outbox
 import ./people
+import ./plans
 import ./plots
 import ./reports
 import ./reset
@@ -28,6 +29,7 @@ pub fn add(edit router: backend.Router) {
   inspections.add_routes(edit router)
   letters.add_routes(edit router)
   people.add_routes(edit router)
+  plans.add_routes(edit router)
   plots.add_routes(edit router)
   reports.add_routes(edit router)
   reset.add_routes(edit router)

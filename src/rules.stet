@@ -129,12 +129,15 @@ pub State is saved_state.Stored {
           )
         some(:notice(notice)) => is_proper_notice(before, tx, key.0, reader, notice)
           and is_due(before, key.0, reader, notice)
-        some(:plan(_)) | none => false
+        some(:plan(plan)) => is_proper_plan(before, tx, key.0, reader, plan)
+        none => false
       }
     })
 
-    kept_fair =
-      tx.keeps_rule("only a real inspection, or the step that's due, is recorded", are_entries_fair)
+    kept_fair = tx.keeps_rule(
+      "only a real inspection, the step that's due or a proper plan is recorded",
+      are_entries_fair,
+    )
     proved require kept_fair
 
     are_answers_final = excuses.all_old_rows(before.excuses, row => {
@@ -216,6 +219,25 @@ fn is_proper_notice(
 fn is_due(before: State, tenancy_id: Str, tenant: Reader, notice: Notice) -> Bool {
   standing = ladder.standing(before.history(tenancy_id, tenant), before.calendar(tenant))
   standing.due(notice.issued_on) == notice.step and notice.pass_mark == standing.grounds?.pass_mark
+}
+
+// A plan can't be backdated, replace another, or be put on a plot that's in good order.
+fn is_proper_plan(before: State, tx: Tx, tenancy_id: Str, tenant: Reader, plan: Plan) -> Bool {
+  (entries, days) = (before.history(tenancy_id, tenant), before.calendar(tenant))
+  standing = ladder.standing(entries, days)
+  tx.role >= Role.officer.rank()
+    and plan.officer_id == tx.user_id
+    and plan.agreed_on == today(tx.now)
+    and standing.plan is none
+    and (standing != ladder.Standing {} or history.latest_inspection(entries) is none)
+    and are_proper_targets(plan.targets, ladder.pass_mark(entries, days, before.policy.pass_mark))
+}
+
+pub fn are_proper_targets(targets: [Target], pass_mark: Percent) -> Bool {
+  targets.size <= 4 and targets.last()?.percent == pass_mark and every i in 1..targets.size {
+    (sooner, later) = (targets[i - 1], targets[i])
+    0 < sooner.percent < later.percent and sooner.percent % 5 == 0 and sooner.days < later.days
+  }
 }
 
 fn is_proper_withdrawal(tx: Tx, original: Inspection, marked: Inspection) -> Bool {

@@ -2,13 +2,17 @@
 import calls { Edit, ExportCall, Seen }
 import time { Date }
 import server/scenarios { TestClient, move_clock }
+import ../share/calendar { GraceDays }
 import ../share/dates { Dates, date_of }
 import ../share/findings { Findings, Percent }
 import ../share/policy { Policy }
+import ../share/targets { Target }
 import ./account { signed_in }
 import ./inspections
 import ./people { invited }
+import ./plans { Offer }
 import ./plots
+import ./reports
 import ./roles { Role }
 import ./site_rules
 import ./time_off
@@ -80,6 +84,20 @@ pub fn issuing(tenancy_id: Str, message: Str = "") -> ExportCall<()> {
 pub fn warn(tenancy_id: Str, day: Str) {
   inspect(tenancy_id, day, 40)
   signed_in("olive").send(issuing(tenancy_id))
+}
+
+pub fn offer(tenancy_id: Str) -> Offer? { signed_in("sec").send(Server.reports.one(tenancy_id)).offer }
+
+// Each target is a percentage and its growing days.
+const suggested: [(Percent, GraceDays)] = [(25, 30), (50, 60), (75, 90)]
+
+pub fn agreeing(tenancy_id: Str, targets: [(Percent, GraceDays)] = suggested) -> ExportCall<()> {
+  seen = Seen.of(offer(tenancy_id) else panic("it can't have a plan"))
+  Server.plans.agree(seen, targets.map(((percent, days)) => Target { percent, days }))
+}
+
+pub fn agree(tenancy_id: Str, targets: [(Percent, GraceDays)] = suggested) {
+  signed_in("olive").send(agreeing(tenancy_id, targets))
 }
 
 pub fn asking(first: Str, last: Str) -> ExportCall<()> {

@@ -6,9 +6,10 @@ import server/private_rows { Private, Reader }
 import server/saved_state { Tx }
 import server/store
 import ../share/calendar { Calendar, Day, Period }
-import ../share/findings { Note }
+import ../share/findings { Note, Percent }
 import ../share/policy { Policy }
-import ./history { Entry, Inspection, Notice, Reason, Withdrawal }
+import ../share/targets { Target }
+import ./history { Entry, Inspection, Notice, Plan, Reason, Withdrawal }
 import ./ladder
 import ./roles { Role }
 import ./today { today }

@@ -3,7 +3,7 @@
 
 import ../share/steps { Step }
 import ./history { Withdrawal }
-import ./ladder { inspection_on }
+import ./ladder { inspection_on, plan_on }
 
 // It's day 100, in the middle of a winter break. Ann's friendly word ran out on day 89, and Bo's
 // would have on day 90. Both of their plots have just failed again.
@@ -177,6 +177,48 @@ test "a step isn't issued for a failure that has lapsed" {
   entry: Entry = :notice(notice_of(:friendly_word))
   expect is_allowed_in(before, "olive", :officer, db => add(edit db, "cy", entry))
     == (failed_on == 72)
+}
+
+fn may_agree(before: State, plan: Plan, role: Role = :officer) -> Bool {
+  is_allowed_in(before, plan.officer_id, role, db => add(edit db, "ann", :plan(plan)))
+}
+
+test "a plan is agreed today, with proper targets, by an officer who isn't the tenant" {
+  (before, proper) = (sample_state(), plan_on(100))
+  expect may_agree(before, proper) and not may_agree(before, proper, :volunteer)
+  expect not is_allowed("sec", :secretary, db => add(edit db, "ann", :plan(proper)))
+  expect not may_agree(before, each(plan_on(99), plan_on(101), Plan {
+    ..proper,
+    officer_id: "ann",
+  }))
+
+  wrong: List<List<(Percent, calendar.GraceDays)>> = [
+    [],
+    [(70, 1)],
+    [(0, 1), (75, 2)],
+    [(33, 1), (75, 2)],
+    [(75, 1), (75, 2)],
+    [(25, 1), (75, 1)],
+    [(5, 1), (10, 2), (15, 3), (20, 4), (75, 5)],
+  ]
+  for pairs in wrong {
+    targets = pairs.map(((percent, days)) => Target { percent, days })
+    expect not may_agree(before, Plan { ..proper, targets })
+  }
+}
+
+test "a tenancy gets one plan between passes, which is never changed, and none while it's in good order" {
+  var before = sample_state()
+  add(edit before, "ann", :plan(plan_on(99)))
+  expect not may_agree(before, plan_on(100))
+  later = Private("ann", Entry.plan(plan_on(100)))
+  expect not is_allowed_in(before, "olive", :officer, db => db.entries.put(("ann", 3), later))
+  expect not is_allowed_in(before, "olive", :officer, db => db.entries.remove(("ann", 3)))
+
+  add(edit before, "ann", :inspection(inspection_on(100, 75)))
+  expect not may_agree(before, plan_on(100))
+  add(edit before, "ann", :inspection(inspection_on(100, 10)))
+  expect may_agree(before, plan_on(100))
 }
 
 test "an inspection is a volunteer's own, of someone else's plot, and isn't dated ahead" {

@@ -7,6 +7,7 @@ pub table stage_title(stage: Stage) -> Str {
   :for_the_committee => "For the committee"
   :ready_to_inspect  => "Ready to inspect"
   :in_grace          => "Has time left"
+  :on_a_plan         => "On a plan"
   :not_inspected     => "Not inspected"
   :in_good_order     => "In good order"
   :ended             => "Ended"

@@ -56,6 +56,7 @@ fn headline(status: Status) -> Text {
     :in_good_order => "In good order"
     :step_due => "A {status.due?.phrase else "step"} is due"
     :in_grace => "The deadline is {deadline}"
+    :on_a_plan => "On a plan"
     :ready_to_inspect if status.warning is none => "Ready to inspect"
     :ready_to_inspect => "The deadline was {deadline}"
     :for_the_committee => "This is now for the committee"
@@ -69,6 +70,7 @@ fn advice(report: Report) -> Text {
     :in_good_order => "The plot passed its last inspection, and has no warnings. Happy growing!"
     :step_due => "The plot fell short at its last inspection. The time to put it right only starts when an officer issues this step."
     :in_grace => "The plot needs to be at least {report.pass_mark}% cultivated by the end of that day. No inspection can take this warning further until then, and one pass clears it."
+    :on_a_plan => "Keeping to the targets avoids any further step. The plan ends when the plot passes, at {report.pass_mark}% or more."
     :ready_to_inspect if report.status.warning is none => "It has no warning, and passes its next inspection if it's at least {report.pass_mark}% cultivated."
     :ready_to_inspect => "Nothing changes until the next inspection. If the plot is at least {report.pass_mark}% cultivated then, the warning is cleared."
     :for_the_committee => "The plot fell short again after the final notice's deadline, so the committee will decide what happens next. A pass would still clear the warning."

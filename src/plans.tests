@@ -1,0 +1,229 @@
+import tasks
+import server/scenarios { anonymous }
+import ../share/calendar { on }
+import ./account { signed_in }
+import ./main { play }
+import ./plots
+import ./reports
+import ./scenes {
+  agree, agreeing, board_row, inspect, issuing, offer, open_site, proposal, refusal, set_pass_mark,
+  skip_to, warn,
+}
+import ./set_aside { mail_from }
+
+// Ann's plot is 10% on 1 March, and that day Olive agrees the suggested plan. Returns her tenancy.
+pub fn put_ann_on_a_plan() -> Text {
+  ann = open_site().ann
+  inspect(ann, "2027-03-01", 10)
+  agree(ann)
+  ann
+}
+
+pub fn shown(tenancy_id: Str) -> reports.Report {
+  signed_in("sec").send(Server.reports.one(tenancy_id))
+}
+
+pub fn dates_of(tenancy_id: Str) -> List<Day> {
+  plan = shown(tenancy_id).status.plan else panic("it has no plan")
+  plan.targets.map(target => target.date)
+}
+
+// Returns the inspection's effect, and the stage that it leaves.
+fn outcome_of(tenancy_id: Str, day: Str, cultivated: Percent) -> (ladder.Effect, status.Stage) {
+  inspect(tenancy_id, day, cultivated)
+  (shown(tenancy_id).events[0].effect, board_row(tenancy_id).stage)
+}
+
+test "a tenant who keeps to their plan is never warned" with scenarios {
+  play(() => {
+    ann = open_site().ann
+    inspect(ann, "2027-03-01", 10)
+    expect mail_from(() => agree(ann)).map(mail => mail.split('|').list().join("\n")) == [
+      """
+        ann
+        Plan for plot 1
+        Dear ann,
+        We've agreed a plan for plot 1. These are its targets for how much of the plot is cultivated.
+        25% by 31 March 2027
+        50% by 30 April 2027
+        75% by 30 May 2027
+        An inspection is held to the latest target whose date has passed, and doesn't count against you if it meets that target. One that falls short can lead to a warning, or take one further. The plan lasts until the plot passes.
+        Winter and excused days move these dates later. If illness or anything else is keeping you from your plot, please ask the secretary to excuse that time.
+        olive, for the committee
+        https://app.example
+        """,
+    ]
+    expect proposal(ann) is none and board_row(ann).stage is :on_a_plan
+
+    expect outcome_of(ann, "2027-03-31", 10) == (:on_track, :on_a_plan)
+    skip_to("2027-04-01")
+    expect board_row(ann).stage is :ready_to_inspect
+    expect outcome_of(ann, "2027-04-01", 25) == (:on_track, :on_a_plan)
+    expect shown(ann).status.plan?.next?.phrase() == "50% by 30 April 2027"
+    expect outcome_of(ann, "2027-05-01", 60) == (:on_track, :on_a_plan)
+    expect outcome_of(ann, "2027-05-31", 75) == (:clears, :in_good_order)
+    expect shown(ann).status.plan is none
+    expect not shown(ann).events.any(event => event.details is :notice(_))
+  })
+}
+
+test "a missed target is a failure like any other, and the tenant can catch up" with scenarios {
+  play(() => {
+    ann = open_site().ann
+    inspect(ann, "2027-03-01", 10)
+    again = agreeing(ann)
+    agree(ann)
+    expect outcome_of(ann, "2027-04-01", 20) == (:gives_grounds, :step_due)
+    signed_in("olive").send(issuing(ann))
+    expect board_row(ann).stage is :in_grace and board_row(ann).deadline == on("2027-04-15")
+
+    inspect(ann, "2027-04-16", 20)
+    expect proposal(ann)?.step == :first_notice
+    expect outcome_of(ann, "2027-04-17", 30) == (:on_track, :on_a_plan)
+    expect proposal(ann) is none and board_row(ann).warning == :friendly_word
+
+    inspect(ann, "2027-05-01", 45)
+    signed_in("olive").send(issuing(ann))
+    expect board_row(ann).warning == :first_notice and board_row(ann).deadline == on("2027-05-29")
+    expect offer(ann) is none
+    expect refusal(signed_in("sec"), again)
+      == "olive has already agreed a plan for plot 1, which lasts until it passes."
+  })
+}
+
+test "a raised mark waits for the end of a plan" with scenarios {
+  play(() => {
+    ann = put_ann_on_a_plan()
+    skip_to("2027-03-02")
+    set_pass_mark(90)
+    expect outcome_of(ann, "2027-05-31", 80) == (:clears, :in_good_order)
+    expect outcome_of(ann, "2027-06-01", 80) == (:gives_grounds, :step_due)
+    expect refusal(signed_in("olive"), agreeing(ann))
+      == "The last target has to be the plot's pass mark, which is 90%."
+    agree(ann, [(90, 90)])
+    expect board_row(ann).stage is :on_a_plan
+  })
+}
+
+test "a plan holds off the committee for as long as it's kept" with scenarios {
+  play(() => {
+    bo = open_site().bo
+    for day in ["2027-03-01", "2027-03-16", "2027-04-14"] { warn(bo, day) }
+    expect outcome_of(bo, "2027-05-13", 40) == (:gives_grounds, :for_the_committee)
+    agree(bo, [(60, 14), (75, 28)])
+    expect dates_of(bo) == [on("2027-05-27"), on("2027-06-10")]
+    row = board_row(bo)
+    expect row.stage is :on_a_plan
+      and row.warning == :final_notice
+      and row.deadline == on("2027-05-12")
+
+    expect outcome_of(bo, "2027-05-28", 55) == (:gives_grounds, :for_the_committee)
+    expect outcome_of(bo, "2027-05-30", 60) == (:on_track, :on_a_plan)
+    expect outcome_of(bo, "2027-06-11", 75) == (:clears, :in_good_order)
+  })
+}
+
+test "a plan that makes no sense is refused, with the reason" with scenarios {
+  play(() => {
+    (bo, olive) = (open_site().bo, signed_in("olive"))
+    higher = "Each target needs a higher percentage than the one before."
+    fives = "Each target before the last has to be a multiple of 5%, and above 0%."
+    cases: List<(List<(Percent, calendar.GraceDays)>, Str)> = [
+      ([(50, 30), (25, 60), (75, 90)], higher),
+      ([(75, 30), (75, 60)], higher),
+      ([(25, 30), (75, 30)], "Each target needs more growing days than the one before."),
+      ([(33, 30), (75, 60)], fives),
+      ([(0, 30), (75, 60)], fives),
+      ([(70, 30)], "The last target has to be the plot's pass mark, which is 75%."),
+      ([(5, 1), (10, 2), (15, 3), (20, 4), (75, 5)], "A plan has one to four targets."),
+      ([], "A plan has one to four targets."),
+    ]
+
+    mail = mail_from(() => {
+      for (wrong, message) in cases { expect refusal(olive, agreeing(bo, wrong)) == message }
+    })
+
+    expect mail.is_empty() and scenarios.stored_rows("entries").is_empty()
+    agree(bo, [(5, 1), (10, 2), (15, 3), (75, 4)])
+  })
+}
+
+test "only an officer agrees a plan, for someone else's running tenancy that isn't in good order"
+    with scenarios {
+  play(() => {
+    (site, olive) = (open_site(), signed_in("olive"))
+    (anns, bos, olives) = (agreeing(site.ann), agreeing(site.bo), agreeing(site.olive))
+    inspect(site.ann, "2027-03-01", 75)
+    mail = mail_from(() => {
+      expect anonymous().send(bos) fails e and e.kind is :signed_out
+      expect refusal(signed_in("val"), bos) == "That's only for the committee's officers."
+      expect refusal(olive, olives) == "That's your own plot, so leave it to someone else."
+      expect refusal(olive, anns) == "Plot 1 is in good order, so it needs no plan."
+      signed_in("sec").send(Server.plots.end_tenancy(site.bo))
+      expect refusal(olive, bos) == "That tenancy has ended."
+    })
+
+    expect mail.is_empty() and scenarios.stored_rows("entries").size == 1
+    expect offer(site.ann) is none and offer(site.bo) is none
+    expect olive.send(Server.reports.one(site.olive)).offer is none
+  })
+}
+
+test "of two officers who agree a plan at once, one succeeds" with scenarios {
+  play(() => {
+    bo = open_site().bo
+    (officers, call) = (["olive", "sec"].map(name => signed_in(name)), agreeing(bo, [(75, 180)]))
+    mail = mail_from(() => {
+      replies = simulate(only: [], () => tasks.map_index(2, i => officers[i].post_call(call)))
+      expect replies.count(reply => reply.status() == 200) == 1
+      expect replies.count(reply => reply.contains("has already agreed a plan")) == 1
+    })
+
+    expect mail.size == 1
+      and mail[0].starts_with("bo|")
+      and mail[0].contains("|75% by 28 August 2027|")
+    expect dates_of(bo) == [on("2027-08-28")] and scenarios.stored_rows("entries").size == 1
+  })
+}
+
+test "of a plan and the step that it would remove, only the first to arrive is saved"
+    with scenarios {
+  play(() => {
+    ann = open_site().ann
+    inspect(ann, "2027-03-01", 10)
+    sent = [signed_in("olive").new_call(agreeing(ann)), signed_in("sec").new_call(issuing(ann))]
+    first = each(0, 1)
+    statuses =
+      simulate(only: [], () => tasks.map_index(2, i => sent[(first + i) % 2].send().status()))
+    expect statuses.count(it => it == 200) == 1 and statuses.all(it => it < 500)
+    expect board_row(ann).stage == if statuses[first] == 200 { :on_a_plan } else { :in_grace }
+  })
+}
+
+test "a plan isn't agreed once the dates that the officer saw have changed" with scenarios {
+  play(() => {
+    bo = open_site().bo
+    stale = agreeing(bo)
+    if each(true, false) {
+      skip_to("2027-03-02")
+    } else {
+      scenes.excuse("bo", "2027-03-05", "2027-03-06")
+    }
+
+    expect signed_in("olive").send(stale) fails e and e.code == "changed_elsewhere"
+  })
+}
+
+test "withdrawing an inspection that was on track, or a pass, brings back what it removed"
+    with scenarios {
+  play(() => {
+    ann = put_ann_on_a_plan()
+    inspect(ann, "2027-04-01", 20)
+    (cultivated, name, day) =
+      each((30, "olive", "2027-04-05"), (30, "val", "2027-04-02"), (75, "val", "2027-04-02"))
+    inspect(ann, "2027-04-02", cultivated)
+    skip_to(day)
+    signed_in(name).send(scenes.withdrawing(ann, "2027-04-02", cultivated))
+    expect proposal(ann)?.step == :friendly_word and dates_of(ann)[0] == on("2027-03-31")
+  })
+}
