@@ -90,6 +90,10 @@ pub fn check_may_change(user: User, tenancy: Tenancy) {
 }
 
 pub fn check_may_end(user: User, file: CaseFile) {
+  if is_own(user, file.tenancy) and file.standing().plan is not none {
+    fail calls.forbidden("Your plot has a plan, so another secretary has to end this tenancy.")
+  }
+
   if is_own(user, file.tenancy) and file.standing() != Standing {} {
     fail calls.forbidden(
       "Your plot fell short at its last inspection, so another secretary has to end this tenancy."
@@ -134,7 +138,7 @@ pub fn pass_mark(db: State, user: User, tenancy_id: Str) -> Percent {
   ladder.pass_mark(db.history(tenancy_id, reader), db.calendar(reader), db.policy.pass_mark)
 }
 
-pub data InForce { tenancy_id: Text, tenancy: Tenancy, notice: Notice, deadline: Day }
+pub data InForce { tenancy_id: Text, tenancy: Tenancy, notice: Notice, deadline: Day, has_plan: Bool }
 
 // This is for the tenant's email, and must never be sent to a volunteer.
 pub fn warning_on(db: State, user: User, tenancy_id: Str) -> InForce? {
@@ -155,8 +159,10 @@ pub fn warning_on(db: State, user: User, tenancy_id: Str) -> InForce? {
   tenancy = db.tenancies.get(tenancy_id) else fail calls.not_found()
   reader = private_rows.read_as(tenancy.tenant_id)
   days = db.calendar(reader)
-  notice = try ladder.standing(db.history(tenancy_id, reader), days).warning
-  InForce { tenancy_id, tenancy, notice, deadline: days.deadline(notice.issued_on, notice.grace) }
+  standing = ladder.standing(db.history(tenancy_id, reader), days)
+  notice = try standing.warning
+  deadline = days.deadline(notice.issued_on, notice.grace)
+  InForce { tenancy_id, tenancy, notice, deadline, has_plan: standing.plan is not none }
 }
 
 const ask_an_officer = "Ask an officer to withdraw it."

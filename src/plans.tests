@@ -1,3 +1,4 @@
+import calls { Edit }
 import tasks
 import server/scenarios { anonymous }
 import ../share/calendar { on }
@@ -6,10 +7,11 @@ import ./main { play }
 import ./plots
 import ./reports
 import ./scenes {
-  agree, agreeing, board_row, inspect, issuing, offer, open_site, proposal, refusal, set_pass_mark,
-  skip_to, warn,
+  agree, agreeing, between, board_row, inspect, issuing, offer, open_site, proposal, refusal,
+  set_pass_mark, skip_to, warn,
 }
 import ./set_aside { mail_from }
+import ./site_rules
 
 // Ann's plot is 10% on 1 March, and that day Olive agrees the suggested plan. Returns her tenancy.
 pub fn put_ann_on_a_plan() -> Text {
@@ -225,5 +227,86 @@ test "withdrawing an inspection that was on track, or a pass, brings back what i
     skip_to(day)
     signed_in(name).send(scenes.withdrawing(ann, "2027-04-02", cultivated))
     expect proposal(ann)?.step == :friendly_word and dates_of(ann)[0] == on("2027-03-31")
+  })
+}
+
+// ## Winter breaks
+
+fn removing_winter() -> calls.ExportCall<()> {
+  Server.site_rules.remove_winter(Seen.of(signed_in("sec").send(Server.site_rules.winters())[0]))
+}
+
+const too_soon = "That would bring forward a deadline that a tenant has already been given."
+
+test "a winter moves a plan's dates later, and can't then be removed" with scenarios {
+  play(() => {
+    (ann, secretary) = (put_ann_on_a_plan(), signed_in("sec"))
+    secretary.send(Server.site_rules.add_winter(between("2027-04-10", "2027-04-19")))
+    expect dates_of(ann) == [on("2027-03-31"), on("2027-05-10"), on("2027-06-09")]
+    expect refusal(secretary, removing_winter()) == too_soon
+
+    skip_to("2027-04-05")
+    signed_in("val").send(scenes.recording(ann, "2027-03-30", 15))
+    expect shown(ann).events[0].effect is :on_track and board_row(ann).stage is :ready_to_inspect
+  })
+}
+
+test "a changed winter brings no target forward, even if the last one stays put" with scenarios {
+  play(() => {
+    (ann, secretary, dates) =
+      (put_ann_on_a_plan(), signed_in("sec"), between("2027-04-10", "2027-04-19"))
+    secretary.send(Server.site_rules.add_winter(dates))
+    id = copy secretary.send(Server.site_rules.winters())[0].id
+    to_may = Edit.of(dates, between("2027-05-10", "2027-05-19"))
+    expect refusal(secretary, Server.site_rules.change_winter(id, to_may)) == too_soon
+    to_march = Edit.of(dates, between("2027-03-10", "2027-03-19"))
+    _ = secretary.send(Server.site_rules.change_winter(id, to_march))
+    expect dates_of(ann) == [on("2027-04-10"), on("2027-05-10"), on("2027-06-09")]
+  })
+}
+
+test "a target isn't brought forward while a mistaken pass hides it" with scenarios {
+  play(() => {
+    ann = put_ann_on_a_plan()
+    signed_in("sec").send(Server.site_rules.add_winter(between("2027-05-10", "2027-05-19")))
+    inspect(ann, "2027-03-02", 75)
+    expect refusal(signed_in("sec"), removing_winter()) == too_soon
+    skip_to("2027-03-03")
+    signed_in("sec").send(removing_winter())
+  })
+}
+
+test "a late winter puts a failure on track, and its tenant is told that the step no longer counts"
+    with scenarios {
+  play(() => {
+    ann = put_ann_on_a_plan()
+    inspect(ann, "2027-04-01", 20)
+    signed_in("olive").send(issuing(ann))
+    adding = Server.site_rules.add_winter(between("2027-03-10", "2027-03-11"))
+    expect mail_from(() => signed_in("sec").send(adding)) == [
+      "ann|Friendly word about plot 1 no longer counts|The friendly word of 1 April 2027 about plot 1 no longer counts. The plot now has no warning. Its plan goes on, so sign in to see the targets and their dates.|https://app.example",
+    ]
+    expect shown(ann).events.map(it => it.effect)
+      == [:set_aside, :on_track, :starts_plan, :gives_grounds]
+    expect board_row(ann).stage is :on_a_plan and board_row(ann).warning is none
+  })
+}
+
+test "a secretary can move their own targets with a winter, but can't undo a step or end the plan"
+    with scenarios {
+  play(() => {
+    (_, sams) = (open_site(), scenes.new_tenant("sam", "5", :secretary))
+    agree(sams)
+    signed_in("sam").send(Server.site_rules.add_winter(between("2027-05-10", "2027-05-11")))
+    expect refusal(signed_in("sam"), Server.plots.end_tenancy(sams))
+      == "Your plot has a plan, so another secretary has to end this tenancy."
+
+    inspect(sams, "2027-04-01", 20)
+    if each(true, false) { signed_in("olive").send(issuing(sams)) }
+    expect refusal(
+      signed_in("sam"),
+      Server.site_rules.add_winter(between("2027-03-10", "2027-03-11")),
+    ).starts_with("That would undo a step against your own plot")
+    expect dates_of(sams) == [on("2027-03-31"), on("2027-04-30"), on("2027-06-01")]
   })
 }

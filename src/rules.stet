@@ -66,7 +66,7 @@ pub State is saved_state.Stored {
     }
 
     tx.guard_rule(
-      "a change to the winter break never brings a deadline forward",
+      "a change to the winter break never brings a deadline or a target forward",
       are_deadlines_kept,
       message: "That would bring forward a deadline that a tenant has already been given.",
     )
@@ -269,13 +269,29 @@ fn is_no_sooner(entries: [Entry], was: Calendar, now: Calendar, day: Day) -> Boo
     now.deadline(given.issued_on, given.grace) >= was.deadline(given.issued_on, given.grace)
   }
 
-  // A pass that was recorded today may yet be withdrawn, which would bring its warning back.
-  is_fresh = entries.last() is some(:inspection(latest)) and latest.recorded_on == day
-  settled = if is_fresh { entries[..entries.size - 1] } else { entries }
-  notice = ladder.standing(entries, was).warning
-    else ladder.standing(settled, was).warning
-    else return true
-  now.deadline(notice.issued_on, notice.grace) >= was.deadline(notice.issued_on, notice.grace)
+  claim if result and ladder.standing(entries, was).plan is some(plan) {
+    every target in plan.targets {
+      now.deadline(plan.agreed_on, target.days) >= was.deadline(plan.agreed_on, target.days)
+    }
+  }
+
+  standing = ladder.standing(without_fresh_pass(entries, day), was)
+  if standing.warning is some(it)
+      and now.deadline(it.issued_on, it.grace) < was.deadline(it.issued_on, it.grace) {
+    return false
+  }
+
+  plan = standing.plan else return true
+  plan.targets.all(
+    it => now.deadline(plan.agreed_on, it.days) >= was.deadline(plan.agreed_on, it.days)
+  )
+}
+
+// A pass that was recorded today may yet be withdrawn, which would bring back what it cleared.
+fn without_fresh_pass(entries: [Entry], day: Day) -> [Entry] {
+  is_fresh_pass =
+    entries.last() is some(:inspection(it)) and it.recorded_on == day and it.outcome() is :passed
+  if is_fresh_pass { entries[..entries.size - 1] } else { entries }
 }
 
 fn keeps_steps(before: State, after: State, tenancy_id: Str, tenant: Reader, day: Day) -> Bool {
@@ -290,11 +306,7 @@ fn keeps_steps(before: State, after: State, tenancy_id: Str, tenant: Reader, day
 
   (entries, was, now) =
     (before.history(tenancy_id, tenant), before.calendar(tenant), after.calendar(tenant))
-
-  // A pass that was recorded today may yet be withdrawn, which would bring back what it cleared.
-  is_fresh_pass =
-    entries.last() is some(:inspection(it)) and it.recorded_on == day and it.outcome() is :passed
-  settled = if is_fresh_pass { entries[..entries.size - 1] } else { entries[..] }
+  settled = without_fresh_pass(entries, day)
   undoes_nothing(ladder.standing(settled, was), ladder.standing(settled, now), day)
 }
 

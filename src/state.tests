@@ -132,6 +132,18 @@ test "a change to the winter break brings nobody's deadline forward, whichever p
   expect is_allowed_in(before, "sec", :secretary, db => db.winters.remove("w"))
 }
 
+// The targets fall on days 110, 130 and 140.
+test "a change to the winter break brings none of a plan's dates forward" {
+  var before = State {}
+  before.winters.put("w", Period { first: 111, last: 120 })
+  before.tenancies.put("cy", Tenancy { plot: "cy", tenant_id: "cy", started_on: 1 })
+  add(edit before, "cy", :plan(plan_on(100)))
+  (first, last, is_fair) =
+    each((111, 119, false), (121, 130, false), (120, 129, true), (101, 110, true))
+  expect is_allowed_in(before, "sec", :secretary, db => db.winters.put("w", Period { first, last }))
+    == is_fair
+}
+
 test "no secretary undoes a step against themselves by changing the winter break" {
   // Ann's first notice would no longer be due, and Bo's wasn't.
   for (user_id, is_fair) in [("ann", false), ("bo", true), ("sec", true)] {
