@@ -1,17 +1,18 @@
 // Tenants ask for days to be excused, and the secretary decides.
 import calls { Seen }
 import fields
-import server/backend { After, Tx, User }
+import server/backend { After, Now, Tx, User }
 import server/private_rows { Private }
 import server/rate
-import ../share/calendar { Day, Period }
+import ../share/calendar { Calendar, Day, Period }
 import ../share/dates { Dates, period_text }
 import ../share/findings { Note }
 import ../share/steps { Step }
+import ../share/targets { DatedTarget }
 import ./access { CaseFile }
 import ./account { name_of }
 import ./history { Reason }
-import ./ladder
+import ./ladder { Standing }
 import ./outbox
 import ./periods
 import ./roles { Role }
@@ -34,8 +35,16 @@ pub data Request {
 
 pub Request is fields.Fields
 
-// What approving a request would do to one warning. If the step differs, a notice is set aside.
-pub data Outlook { plot: Text, step: Step, deadline: Day, new_step: Step, new_deadline: Day }
+// All that time off can change about a plot. `warning` has the step in force and its deadline.
+pub data Prospect {
+  warning: (Step, Day)?,
+  due: Step? = none,
+  is_for_committee: Bool = false,
+  targets: List<DatedTarget> = [],
+}
+
+// What approving a request would do to one plot.
+pub data Outlook { plot: Text, now: Prospect, if_approved: Prospect }
 
 pub data Decision { request: Request, outlooks: List<Outlook> }
 
@@ -48,13 +57,13 @@ export query mine(user: User, db: State) -> List<Request> {
 }
 
 // This leaves out the secretary's own requests.
-export query inbox(user: User, db: State) -> Inbox {
+export query inbox(user: User, db: State, now: Now) -> Inbox {
   access.permit(user, :run_site)
   var found = Inbox {}
   for id in access.ids_to_decide(db, user) {
     request = request_for(db, user, id)
     if request.answer is :waiting {
-      found.waiting.push(decision_on(db, user, id))
+      found.waiting.push(decision_on(db, user, id, today(now)))
     } else {
       found.decided.push(request)
     }
@@ -127,7 +136,7 @@ export mutation decide(
   (tenant_id, excuse) = access.excuse(db, user, id)
   access.check_may_excuse(user, tenant_id)
   check_is_waiting(excuse)
-  seen.check_unchanged(decision_on(db, user, id))
+  seen.check_unchanged(decision_on(db, user, id, today(tx.now)))
 
   answer: Answer = if is_approved { :approved } else { :declined }
   db.excuses.put(id, Private(tenant_id, Excuse { ..excuse, answer, reply }))
@@ -182,14 +191,14 @@ fn request_for(db: State, user: User, id: Str) -> Request {
   Request { id, tenant: name_of(db, tenant_id), period, reason, answer, reply }
 }
 
-fn decision_on(db: State, user: User, id: Str) -> Decision {
-  // Excused time covers all of a tenant's plots, so each one that has a warning is shown.
+fn decision_on(db: State, user: User, id: Str, day: Day) -> Decision {
+  // Excused time covers all of a tenant's plots, so each one that has a warning or a plan is shown.
   claim if succeeds {
     every held: Text {
       if db.tenancies.row(held) is some(tenancy)
           and tenancy.ended_on is none
           and tenancy.tenant_id == db.excuses.row(id)?.owner {
-        shows_outlook(result.outlooks, db, user, held, result.request.period)
+        shows_outlook(result.outlooks, db, user, held, result.request.period, day)
       }
     }
   }
@@ -198,9 +207,11 @@ fn decision_on(db: State, user: User, id: Str) -> Decision {
   ids = db.tenancies_held_by(tenant_id)
   var outlooks = List<Outlook>()
   for done, held in ids {
-    invariant every i in 0..done { shows_outlook(outlooks, db, user, ids[i], excuse.period) }
+    invariant every i in 0..done {
+      shows_outlook(outlooks, db, user, ids[i], excuse.period, day)
+    }
 
-    if outlook(access.case_file(db, user, held), excuse.period) is some(found) {
+    if outlook(access.case_file(db, user, held), excuse.period, day) is some(found) {
       outlooks.push(found)
     }
   }
@@ -214,24 +225,32 @@ spec fn shows_outlook(
   user: User,
   tenancy_id: Text,
   period: Period,
+  day: Day,
 ) -> Bool {
   if access.case_file(db, user, tenancy_id) returns file
-      and outlook(file, period) returns some(it) {
+      and outlook(file, period, day) returns some(it) {
     shown.has(it)
   }
 }
 
-fn outlook(file: CaseFile, period: Period) -> Outlook? {
-  claim (result is none) == (file.standing().warning is none)
+fn outlook(file: CaseFile, period: Period, day: Day) -> Outlook? {
+  claim (result is none) == (file.standing().warning is none and file.standing().plan is none)
 
+  standing = file.standing()
+  if standing.warning is none and standing.plan is none { return none }
   kinder = file.calendar.excusing([period])
-  proof ladder.calendar_never_clears(file.history, file.history.size, file.calendar, kinder)
-  (was, now) = (try file.standing().warning, try ladder.standing(file.history, kinder).warning)
   Outlook {
     plot: file.tenancy.plot,
-    step: was.step,
-    deadline: file.calendar.deadline(was.issued_on, was.grace),
-    new_step: now.step,
-    new_deadline: kinder.deadline(now.issued_on, now.grace),
+    now: prospect(standing, file.calendar, day),
+    if_approved: prospect(ladder.standing(file.history, kinder), kinder, day),
+  }
+}
+
+fn prospect(standing: Standing, calendar: Calendar, day: Day) -> Prospect {
+  Prospect {
+    warning: standing.warning.map(it => (it.step, calendar.deadline(it.issued_on, it.grace))),
+    due: standing.due(day),
+    is_for_committee: standing.is_for_committee(),
+    targets: standing.plan?.dated(calendar) else [],
   }
 }

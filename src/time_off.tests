@@ -5,6 +5,7 @@ import ../share/calendar { on }
 import ./account { signed_in }
 import ./main { play }
 import ./people
+import ./plans
 import ./plots
 import ./scenes {
   asking, between, board_row, date, deciding, excuse, inspect, new_tenant, open_site, proposal,
@@ -105,14 +106,13 @@ test "the secretary is shown what approving would do to each plot that the tenan
     cy.send(asking("2027-03-12", "2027-03-13"))
 
     (step, new_deadline) = (Step.friendly_word, on("2027-03-27"))
+    if_approved = Prospect { warning: (step, new_deadline) }
     expect secretary.send(Server.time_off.inbox()).waiting[0].outlooks == [
-      Outlook { plot: "6", step, deadline: on("2027-03-15"), new_step: step, new_deadline },
+      Outlook { plot: "6", now: Prospect { warning: (step, on("2027-03-15")) }, if_approved },
       Outlook {
         plot: "8",
-        step: :first_notice,
-        deadline: on("2027-04-15"),
-        new_step: step,
-        new_deadline,
+        now: Prospect { warning: (Step.first_notice, on("2027-04-15")) },
+        if_approved,
       },
     ]
 
@@ -287,6 +287,76 @@ test "everyone is told when a request would set a notice aside, and when it has"
     tab = signed_in("ann").open_tab("/")
     expect tab.texts(css(".timeline .badge"))
       == ["Set aside", "Below, but still had time", "Issued", "Below the pass mark"]
+  })
+}
+
+fn outlooks_shown() -> List<Text> {
+  signed_in("sec").open_tab("/time-off").texts(css(".outlook"))
+}
+
+test "excused time puts a failure on track, and the secretary sees that first"
+    with scenarios, test_tabs {
+  play(() => {
+    ann = plans.put_ann_on_a_plan()
+    inspect(ann, "2027-04-01", 20)
+    signed_in("ann").send(asking("2027-03-10", "2027-03-11"))
+    board = signed_in("olive").open_tab("/notices")
+    expect board.texts(css(".due a, .due .badge")) == ["Plot 1, ann", "Has asked for time"]
+    moves = "Approving moves plot 1's target of 25% from 31 March 2027 to 2 April 2027, 50% from 30 April 2027 to 2 May 2027 and 75% from 30 May 2027 to 1 June 2027."
+    expect outlooks_shown() == ["Plot 1 would no longer be due a friendly word. {moves}"]
+
+    signed_in("olive").send(scenes.issuing(ann))
+    expect outlooks_shown()
+      == ["Approving sets aside plot 1's friendly word. It would have no warning. {moves}"]
+    signed_in("sec").send(deciding(true))
+    expect board_row(ann).stage is :on_a_plan and board_row(ann).warning is none
+    expect signed_in("ann").open_tab("/").texts(css(".timeline .badge"))
+      == ["Set aside", "On track", "Agreed", "Below the pass mark"]
+  })
+}
+
+test "the secretary sees just the targets that would move, and each step that would be undone"
+    with scenarios, test_tabs {
+  play(() => {
+    ann = plans.put_ann_on_a_plan()
+    for day in ["2027-04-01", "2027-04-16"] {
+      inspect(ann, day, 20)
+      signed_in("olive").send(scenes.issuing(ann))
+    }
+
+    for day in ["2027-03-10", "2027-05-20", "2027-06-01"] {
+      signed_in("ann").send(asking(day, day))
+    }
+
+    expect outlooks_shown() == [
+      "Approving sets aside plot 1's friendly word and first notice. It would have no warning. It would be due a friendly word. Approving moves plot 1's target of 25% from 31 March 2027 to 1 April 2027, 50% from 30 April 2027 to 1 May 2027 and 75% from 30 May 2027 to 31 May 2027.",
+      "Plot 1's deadline would stay at 14 May 2027. Approving moves plot 1's target of 75% from 30 May 2027 to 31 May 2027.",
+      "Plot 1's deadline would stay at 14 May 2027. Plot 1's targets would keep their dates.",
+    ]
+  })
+}
+
+test "everyone is told when a request would undo the committee's case, with a plan or without"
+    with scenarios, test_tabs {
+  play(() => {
+    bo = open_site().bo
+    for day in ["2027-03-01", "2027-03-16", "2027-04-14"] { warn(bo, day) }
+    inspect(bo, "2027-05-13", 40)
+    undone = "Plot 2 would no longer be for the committee."
+    if each(false, true) {
+      scenes.agree(bo, [(75, 14)])
+      inspect(bo, "2027-05-28", 55)
+      signed_in("bo").send(asking("2027-05-20", "2027-05-20"))
+      expect outlooks_shown() == [
+        "Plot 2's deadline would stay at 12 May 2027. {undone} Approving moves plot 2's target of 75% from 27 May 2027 to 28 May 2027.",
+      ]
+    } else {
+      signed_in("bo").send(asking("2027-05-01", "2027-05-01"))
+      expect outlooks_shown()
+        == ["Approving moves plot 2's deadline from 12 May 2027 to 13 May 2027. {undone}"]
+    }
+
+    expect times_flagged("olive", bo) == [1, 1]
   })
 }
 

@@ -1,7 +1,10 @@
 // The requests that the secretary has to decide, and those that they have.
 import calls
 import extra/data_table { DataTable }
+import ../../share/calendar { Day }
 import ../../share/dates { long_date, period_text }
+import ../../share/prose
+import ../../share/steps { Step }
 import ../../src/time_off { Decision, Outlook, Request }
 import ./badges { AnswerBadge }
 import ./layout { Field }
@@ -39,7 +42,7 @@ view DecisionCard(shown: Decision) {
       <p class="alert outlook">"They have no warning at the moment."</p>
     }
     for outlook in shown.outlooks key outlook.plot {
-      <p class="alert outlook" class.warning={outlook.step != outlook.new_step}>
+      <p class="alert outlook" class.warning={undoes_a_step(outlook)}>
         {describe(outlook)}
       </p>
     }
@@ -55,15 +58,61 @@ view DecisionCard(shown: Decision) {
   </div>
 }
 
+// Returns a sentence for each thing that approving would change, or would leave as it is.
 fn describe(outlook: Outlook) -> Text {
-  Outlook { plot, step, deadline, new_step, new_deadline } = outlook
-  if step != new_step {
-    "Approving sets aside plot {plot}'s {step.phrase}. Its {new_step.phrase} would run until {long_date(new_deadline)}."
-  } else if deadline != new_deadline {
-    "Approving moves plot {plot}'s deadline from {long_date(deadline)} to {long_date(new_deadline)}."
-  } else {
-    "Plot {plot}'s deadline would stay at {long_date(deadline)}."
+  Outlook { plot, now, if_approved } = outlook
+  var sentences = List<Text>()
+  if now.warning is some((step, deadline)) {
+    sentences.push(describe_warning(plot, step, deadline, if_approved.warning))
   }
+
+  if now.is_for_committee and not if_approved.is_for_committee {
+    sentences.push("Plot {plot} would no longer be for the committee.")
+  }
+
+  if now.due != if_approved.due {
+    if now.due is some(step) { sentences.push("Plot {plot} would no longer be due a {step.phrase}.") }
+    if if_approved.due is some(step) { sentences.push("It would be due a {step.phrase}.") }
+  }
+
+  if not now.targets.is_empty() { sentences.push(describe_targets(outlook)) }
+  sentences.join(" ")
+}
+
+fn describe_warning(plot: Str, step: Step, deadline: Day, left: (Step, Day)?) -> Text {
+  match left {
+    some((new_step, new_deadline)) if new_step != step =>
+      "Approving sets aside plot {plot}'s {steps_lost(step, new_step)}. Its {new_step.phrase} would run until {long_date(new_deadline)}."
+    some((_, new_deadline)) if new_deadline != deadline =>
+      "Approving moves plot {plot}'s deadline from {long_date(deadline)} to {long_date(new_deadline)}."
+    some(_) => "Plot {plot}'s deadline would stay at {long_date(deadline)}."
+    none => "Approving sets aside plot {plot}'s {steps_lost(step, none)}. It would have no warning."
+  }
+}
+
+fn steps_lost(reached: Step, kept: Step?) -> Text {
+  first = if kept is some(step) { Int(step) + 1 } else { 0 }
+  prose.listed(Step.all[first..Int(reached) + 1].map(step => Text(step.phrase)))
+}
+
+fn describe_targets(outlook: Outlook) -> Text {
+  var moves = List<Text>()
+  for i, target in outlook.now.targets {
+    date = outlook.if_approved.targets[i].date
+    if date != target.date {
+      moves.push("{target.percent}% from {long_date(target.date)} to {long_date(date)}")
+    }
+  }
+
+  if moves.is_empty() { return "Plot {outlook.plot}'s targets would keep their dates." }
+  "Approving moves plot {outlook.plot}'s target of {prose.listed(moves)}."
+}
+
+fn undoes_a_step(outlook: Outlook) -> Bool {
+  Outlook { now, if_approved, .. } = outlook
+  now.warning?.0 != if_approved.warning?.0
+    or now.due != if_approved.due
+    or now.is_for_committee != if_approved.is_for_committee
 }
 
 view DecidedTable(requests: List<Request>) {
