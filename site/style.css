@@ -64,7 +64,7 @@ dialog p > b { white-space: nowrap }
   .shell > header nav svg, .brand-name { display: none }
   .shell :is(th, td) { font-size: .85rem }
   .shell > main { padding-inline: 1rem }
-  .stats { grid-template-columns: repeat(5, 1fr); gap: .75rem }
+  .stats { grid-template-columns: repeat(6, 1fr); gap: .75rem }
 }
 
 @media print { .shell > header .row { display: none } }

@@ -1,13 +1,15 @@
 // The words of the warning and the plan that are in force, for their emails and for printing.
 import calls
 import server/backend { User }
+import ../share/calendar { Calendar, Day }
 import ../share/dates { long_date }
+import ../share/prose
 import ../share/steps { Step }
 import ./access { CaseFile }
 import ./account { name_of }
+import ./history { Inspection, Plan }
 import ./ladder
 import ./state { State }
-import ../share/calendar { Day }
 
 pub data Letter { subject: Text, date: Text, paragraphs: List<Text> }
 
@@ -44,18 +46,21 @@ pub fn letter_for(db: State, file: CaseFile) -> Letter? {
   claim (result is none) == (file.tenancy.ended_on is not none or file.standing().warning is none)
 
   if file.tenancy.ended_on is not none { return none }
-  notice = try file.standing().warning
+  standing = file.standing()
+  notice = try standing.warning
   failure = try ladder.cause_of_warning(file.history, file.calendar)
   deadline = file.calendar.deadline(notice.issued_on, notice.grace)
   grace = notice.grace.with_noun("growing day", "growing days")
+  short_of = if standing.plan is none { "" } else { " of its plan" }
 
   paragraphs: List<Text> = [
     "Dear {name_of(db, file.tenancy.tenant_id)},",
     "When we looked at plot {file.tenancy.plot} on {long_date(failure.made_on)}, "
       + "{failure.findings.cultivated}% of it was cultivated. The pass mark was {failure.pass_mark}%.",
     "Please put this right by {long_date(deadline)}. That gives you {grace}, "
-      + "since winter and excused days don't count. If the plot falls short after that date, "
+      + "since winter and excused days don't count. If the plot falls short{short_of} after that date, "
       + "{if_it_fails_again(notice.step)}. One pass clears this warning.",
+    standing.plan.map(plan => about_plan(plan, failure, file.calendar)) else "",
     notice.message,
     ask_for_time,
     "{name_of(db, notice.officer_id)}, for the committee",
@@ -66,6 +71,21 @@ pub fn letter_for(db: State, file: CaseFile) -> Letter? {
     date: long_date(notice.issued_on),
     paragraphs: paragraphs.filter(paragraph => not paragraph.is_blank()),
   }
+}
+
+fn about_plan(plan: Plan, failure: Inspection, calendar: Calendar) -> Text {
+  to_come = plan.dated(calendar).filter(target => target.date >= failure.made_on)
+  list = prose.listed(to_come.map(target => target.phrase()))
+
+  // Only a failure from before the plan is held to no target.
+  missed = plan.target_on(failure.made_on, calendar)
+    else return "We've since agreed a plan, for {list}. Keeping to it avoids the next step."
+  if to_come.is_empty() {
+    return "The plot missed its plan's last target, of {missed.phrase()}. Reaching it avoids the next step."
+  }
+
+  "The plot missed its plan's target of {missed.phrase()}. The plan goes on, with {list}. "
+    + "Catching up and keeping to these targets avoids the next step."
 }
 
 pub fn plan_letter_for(db: State, file: CaseFile) -> Letter? {
@@ -84,10 +104,16 @@ pub fn plan_letter_for(db: State, file: CaseFile) -> Letter? {
       + "One that falls short can lead to a warning, or take one further. The plan lasts until the plot passes.",
   ]
   if standing.warning is some(notice) {
-    paragraphs.push("The {notice.step.phrase} of {long_date(notice.issued_on)} stays in force until then.")
+    paragraphs.push(
+      "The {notice.step.phrase} of {long_date(notice.issued_on)} stays in force until then."
+    )
   }
 
   paragraphs.push("Winter and excused days move these dates later. {ask_for_time}")
   paragraphs.push("{name_of(db, plan.officer_id)}, for the committee")
-  Letter { subject: "Plan for plot {file.tenancy.plot}", date: long_date(plan.agreed_on), paragraphs }
+  Letter {
+    subject: "Plan for plot {file.tenancy.plot}",
+    date: long_date(plan.agreed_on),
+    paragraphs,
+  }
 }

@@ -4,8 +4,10 @@ import server/scenarios { checkpoint, last_as_reply, wait }
 import ../share/policy { Policy }
 import ./account { signed_in }
 import ./main { play }
+import ./plans { put_ann_on_a_plan }
 import ./plots
 import ./scenes { between, excuse, inspect, issuing, open_site, refusal, skip_to, warn }
+import ./set_aside
 import ./site_rules
 
 test "a letter gives the inspection that led to it, and not a later one" with scenarios, test_tabs {
@@ -127,5 +129,57 @@ test "a letter follows time that's excused afterwards, and not a new standard" w
 
     signed_in("sec").send(Server.plots.end_tenancy(ann))
     expect refusal(signed_in("ann"), Server.letters.current(ann)) == "This plot has no warning now."
+  })
+}
+
+test "under a plan, a step's letter gives the target that was missed and those to come"
+    with scenarios {
+  play(() => {
+    ann = put_ann_on_a_plan()
+    (day, expected) = each(
+      (
+        "2027-04-01",
+        "The plot missed its plan's target of 25% by 31 March 2027. The plan goes on, with 50% by 30 April 2027 and 75% by 30 May 2027. Catching up and keeping to these targets avoids the next step.",
+      ),
+      (
+        "2027-05-30",
+        "The plot missed its plan's target of 50% by 30 April 2027. The plan goes on, with 75% by 30 May 2027. Catching up and keeping to these targets avoids the next step.",
+      ),
+      (
+        "2027-05-31",
+        "The plot missed its plan's last target, of 75% by 30 May 2027. Reaching it avoids the next step.",
+      ),
+    )
+    inspect(ann, day, 20)
+    mail = set_aside.mail_from(() => signed_in("olive").send(issuing(ann)))
+    expect mail.size == 1 and mail[0].contains("|{expected}|")
+    expect anns_letter(ann).paragraphs[3] == expected
+    expect anns_letter(ann).paragraphs[2]
+      .contains("If the plot falls short of its plan after that date")
+  })
+}
+
+test "a plan's letter can be printed while it lasts, and it and an earlier warning's mention each other"
+    with scenarios, test_tabs {
+  play(() => {
+    ann = open_site().ann
+    warn(ann, "2027-03-01")
+    skip_to("2027-03-03")
+    signed_in("sec").send(scenes.agreeing(ann, [(60, 14), (75, 28)]))
+    excuse("ann", "2027-03-20", "2027-03-21")
+    expect anns_letter(ann).paragraphs[3]
+      == "We've since agreed a plan, for 60% by 17 March 2027 and 75% by 2 April 2027. Keeping to it avoids the next step."
+
+    tab = signed_in(each("ann", "olive")).open_tab("/notices/{ann}")
+    tab.click("Read or print the plan")
+    shown = tab.texts(css(".letter > *"))
+    expect shown[..2].join("|") == "3 March 2027|Plan for plot 1" and tab.is_visible("Print")
+    expect shown[4].words().list().join(" ") == "60% by 17 March 2027 75% by 2 April 2027"
+    expect shown[6] == "The friendly word of 1 March 2027 stays in force until then."
+    expect shown[8] == "Secretary, for the committee"
+
+    inspect(ann, "2027-03-04", 75)
+    tab.reload()
+    expect tab.is_visible("This plot has no plan now.")
   })
 }

@@ -5,6 +5,7 @@ import ../share/policy { Policy }
 import ./account { signed_in }
 import ./main { play }
 import ./people { invited }
+import ./plans { put_ann_on_a_plan }
 import ./plots
 import ./scenes { between, date, excuse, inspect, issuing, open_site, skip_to, warn }
 import ./site_rules
@@ -256,5 +257,56 @@ test "a report offers nothing on one's own plot, and no withdrawal once a tenanc
     secretary = signed_in("sec")
     secretary.send(Server.plots.end_tenancy(sams))
     expect secretary.send(Server.reports.one(sams)).events[0].withdrawable is none
+  })
+}
+
+test "a plot on a plan leads with its next target, and its history has what each visit was held to"
+    with scenarios, test_tabs {
+  play(() => {
+    ann = put_ann_on_a_plan()
+    lead = ".standing h2, .days-left > *"
+    expect shown_to("ann", lead)
+      == "The next target is 25% by 31 March 2027 / On a plan / 30 growing days left"
+    expect shown_to("ann", ".advice")
+      == "No step is due while the plot keeps to its targets. The plan ends when it passes, at 75% or more."
+    inspect(ann, "2027-03-31", 10)
+    expect shown_to("ann", lead)
+      == "The next target is 25% by 31 March 2027 / On a plan / 1 growing day left"
+    skip_to("2027-04-01")
+    expect shown_to("ann", "{lead}, .advice")
+      == "Ready to inspect / Nothing changes until the next inspection, which is held to the latest target whose date has passed. The plan ends when the plot passes, at 75% or more."
+
+    inspect(ann, "2027-04-01", 25)
+    excuse("ann", "2027-04-10", "2027-04-11")
+    expect shown_to("ann", lead)
+      == "The next target is 50% by 2 May 2027 / On a plan / 30 growing days left"
+    expect shown_to("ann", ".targets li > *")
+      == "25% by 31 March 2027 / 50% by 2 May 2027 / Next / 75% by 1 June 2027"
+
+    inspect(ann, "2027-05-03", 75)
+    inspect(ann, "2027-05-04", 80)
+    expect shown_to("ann", "{lead}, .targets") == "In good order"
+    expect shown_to("ann", ".timeline .badge, .held-to")
+      == "Passed / Passed / Held to the target of 50% by 2 May 2027. / On track / Held to the target of 25% by 31 March 2027. / On track / No target applied yet. / Agreed / Below the pass mark"
+    expect shown_to("ann", ".starts_plan h3, .starts_plan small, .starts_plan p")
+      == "Plan / 1 March 2027, by olive / 25% by 31 March 2027 / 50% by 2 May 2027 / 75% by 1 June 2027"
+  })
+}
+
+test "a warned plot on a plan is told of both" with scenarios, test_tabs {
+  play(() => {
+    ann = put_ann_on_a_plan()
+    inspect(ann, "2027-04-25", 20)
+    signed_in("olive").send(issuing(ann))
+    words = ".standing h2, .in-force"
+    expect shown_to("ann", "{words}, .advice")
+      == "The deadline is 9 May 2027 / The plot needs to catch up with its plan by the end of that day. No inspection can take this warning further until then, and one pass, at 75% or more, clears it."
+    inspect(ann, "2027-04-26", 25)
+    stays = "Until the plot passes, the friendly word stays in force, with the deadline 9 May 2027."
+    expect shown_to("ann", words) == "The next target is 50% by 30 April 2027 / {stays}"
+    skip_to("2027-05-01")
+    expect shown_to("ann", words) == "Ready to inspect / {stays}"
+    inspect(ann, "2027-05-01", 45)
+    expect shown_to("ann", words) == "The deadline is 9 May 2027"
   })
 }

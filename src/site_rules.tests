@@ -50,7 +50,7 @@ test "the secretary is told that a new pass mark reaches earlier visits, but not
     signed_in("val").send(scenes.recording(site.bo, "2027-03-10", 80))
     expect board_row(site.ann).stage is :in_good_order and board_row(site.bo).stage is :step_due
     expect told == [
-      "Results that are recorded, and deadlines that are running, stay as they are. A new pass mark applies to every inspection that's recorded from now on, even of an earlier visit. But a plot with a warning keeps the mark in its letter, if that's lower.",
+      "Results that are recorded, and deadlines that are running, stay as they are. A new pass mark applies to every inspection that's recorded from now on, even of an earlier visit. But a plot with a warning keeps the mark in its letter, and one with a plan its last target, if that's lower.",
     ]
   })
 }

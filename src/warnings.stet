@@ -5,6 +5,7 @@ import server/backend { Now, Tx, User }
 import ../share/calendar { Day, GraceDays }
 import ../share/findings { Note, Percent }
 import ../share/steps { Step }
+import ../share/targets { DatedTarget }
 import ./access { CaseFile }
 import ./account { name_of }
 import ./history { Notice }
@@ -38,6 +39,7 @@ pub data BoardRow {
   is_committee_in_doubt: Bool,
   warning: Step?,
   deadline: Day?,
+  next_target: DatedTarget?,
   inspected_on: Day?,
   cultivated: Percent?,
 }
@@ -71,6 +73,7 @@ fn board_row(db: State, user: User, file: CaseFile, day: Day) -> BoardRow {
     is_committee_in_doubt: is_committee_in_doubt(user, file, current.stage),
     warning: current.warning?.step,
     deadline: current.warning?.deadline,
+    next_target: current.plan?.next,
     inspected_on: latest?.made_on,
     cultivated: latest?.findings.cultivated,
   }

@@ -191,23 +191,43 @@ test "the board shows where every plot stands, and an officer issues a step from
     signed_in("sec").send(Server.plots.end_tenancy(site.val))
 
     tab = signed_in("olive").open_tab("/notices")
-    expect tab.texts(css(".stats dd")) == ["1", "0", "1", "1", "0"]
+    expect tab.texts(css(".stats dd")) == ["1", "0", "0", "1", "1", "0"]
     expect tab.texts(css(".due small")) == ["55% cultivated on 20 Mar 2027"]
     tab.click("Issue first notice for plot 1")
     expect tab.has_text(css("dialog"), "ann will have 28 growing days, until 17 April 2027.")
     tab.click("Issue it")
     expect tab.is_visible("Plot 1 has its first notice.")
       and tab.is_visible("There's no step for you to issue.")
-    expect tab.texts(css("tbody tr > *")).chunks(7).map(cells => cells.join("|")) == [
-      "Plot 1|ann|Has time left|First notice|17 Apr 2027|20 Mar 2027|55%",
-      "Plot 2|bo|Ready to inspect|Friendly word|16 Mar 2027|2 Mar 2027|40%",
-      "Plot 4|olive|In good order|||20 Mar 2027|90%",
+    expect tab.texts(css("tbody tr > *")).chunks(8).map(cells => cells.join("|")) == [
+      "Plot 1|ann|Has time left|First notice|17 Apr 2027||20 Mar 2027|55%",
+      "Plot 2|bo|Ready to inspect|Friendly word|16 Mar 2027||2 Mar 2027|40%",
+      "Plot 4|olive|In good order||||20 Mar 2027|90%",
     ]
 
     tab.click("Under a warning")
     expect tab.texts(css(".row-link")) == ["Plot 1", "Plot 2"]
     tab.click("Past tenancies")
     expect tab.texts(css(".row-link")) == ["Plot 3"]
+  })
+}
+
+test "the board counts the plots that are on a plan, and gives each plan's next target"
+    with scenarios, test_tabs {
+  play(() => {
+    site = open_site()
+    scenes.agree(site.ann)
+    scenes.agree(site.bo, [(60, 14), (75, 28)])
+    scenes.agree(site.val, [(75, 1)])
+    skip_to("2027-03-16")
+    tab = signed_in("olive").open_tab("/notices")
+    expect tab.texts(css(".stats dt, .stats dd"))[2..8].join("|")
+      == "On a plan|1|Has time left|0|Ready to inspect|2"
+    expect tab.texts(css("tbody tr > *")).chunks(8).map(cells => cells.join("|")) == [
+      "Plot 1|ann|On a plan|||25% by 31 Mar 2027||",
+      "Plot 2|bo|Ready to inspect|||75% by 29 Mar 2027||",
+      "Plot 3|val|Ready to inspect|||||",
+      "Plot 4|olive|Not inspected|||||",
+    ]
   })
 }
 

@@ -16,6 +16,7 @@ pub table stage_title(stage: Stage) -> Str {
 table tone(stage: Stage) -> Literal {
   :step_due          => "warning"
   :for_the_committee => "danger"
+  :on_a_plan         => "primary"
   :in_good_order     => "success"
   else               => ""
 }

@@ -23,7 +23,7 @@ fn Shelf.holds(self, row: BoardRow) -> Bool {
 }
 
 const counted_stages: [Stage] = [
-  :in_good_order, :in_grace, :ready_to_inspect, :step_due, :for_the_committee,
+  :in_good_order, :on_a_plan, :in_grace, :ready_to_inspect, :step_due, :for_the_committee,
 ]
 
 view BoardScreen(edit show: Shelf = :all_let) at "/notices" in Shell {
@@ -91,6 +91,7 @@ view BoardTable(rows: List<BoardRow>) {
     data_table.column("stage", "Status", options: @stages, cell_class: "card-top"),
     data_table.column("warning", "Warning"),
     data_table.column("deadline", "Deadline", searchable: false),
+    data_table.column("next_target.date", "Next target", searchable: false),
     data_table.column("inspected_on", "Inspected", searchable: false),
     data_table.column("cultivated", "Cultivated", searchable: false),
   ]
@@ -107,6 +108,7 @@ view BoardTable(rows: List<BoardRow>) {
         </span>
         "warning" => if row.warning is some(step) { <StepBadge step={step}/> }
         "deadline" => if row.deadline is some(day) { {short_date(day)} }
+        "next_target.date" => if row.next_target is some(it) { "{it.percent}% by {short_date(it.date)}" }
         "inspected_on" => if row.inspected_on is some(day) { {short_date(day)} }
         else => if row.cultivated is some(percent) { "{percent}%" }
       }

@@ -9,6 +9,8 @@
 }
 
 .standing.in_good_order { --step: var(--success-mark) }
+.standing.on_a_plan { --step: var(--primary) }
+.days-left { display: flex; flex-wrap: wrap; align-items: center; gap: .25rem 1rem }
 .standing > div { flex: 3 1 22rem }
 .standing > figure { flex: 1 1 18rem; display: grid; gap: .5rem; margin: 0 }
 .standing h2 { margin-bottom: .5rem; font: 700 1.9rem/1.15 var(--font-heading) }

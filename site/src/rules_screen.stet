@@ -85,7 +85,7 @@ view PolicyDialog(policy: Policy, on.close) {
         required
       />
       <p class="muted">
-        "Results that are recorded, and deadlines that are running, stay as they are. A new pass mark applies to every inspection that's recorded from now on, even of an earlier visit. But a plot with a warning keeps the mark in its letter, if that's lower."
+        "Results that are recorded, and deadlines that are running, stay as they are. A new pass mark applies to every inspection that's recorded from now on, even of an earlier visit. But a plot with a warning keeps the mark in its letter, and one with a plan its last target, if that's lower."
       </p>
       <footer>
         <button type="button" on.click={on.close()}>"Cancel"</button>
