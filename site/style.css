@@ -57,12 +57,15 @@ dialog p > b { white-space: nowrap }
   .count { position: absolute; inset: 0 auto auto 62% }
   .stats { grid-template-columns: repeat(3, 1fr); gap: .75rem }
   .stats dt { font-size: .8rem }
+  .due > li > div { flex-basis: 100% }
 }
 
 /* On a tablet, the secretary's seven links only fit without their icons and the app's name. */
 @media (48rem < width < 68rem) {
   .shell > header nav svg, .brand-name { display: none }
   .shell :is(th, td) { font-size: .85rem }
+  .shell :is(th, td).wrap { min-width: 5rem }
+  .next-target { display: block }
   .shell > main { padding-inline: 1rem }
   .stats { grid-template-columns: repeat(6, 1fr); gap: .75rem }
 }

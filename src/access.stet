@@ -138,7 +138,13 @@ pub fn pass_mark(db: State, user: User, tenancy_id: Str) -> Percent {
   ladder.pass_mark(db.history(tenancy_id, reader), db.calendar(reader), db.policy.pass_mark)
 }
 
-pub data InForce { tenancy_id: Text, tenancy: Tenancy, notice: Notice, deadline: Day, has_plan: Bool }
+pub data InForce {
+  tenancy_id: Text,
+  tenancy: Tenancy,
+  notice: Notice,
+  deadline: Day,
+  has_plan: Bool,
+}
 
 // This is for the tenant's email, and must never be sent to a volunteer.
 pub fn warning_on(db: State, user: User, tenancy_id: Str) -> InForce? {

@@ -34,7 +34,8 @@ const refused_to_volunteers = """
 const refused_to_officers = "{refused_to_volunteers} /_calls/warnings/* /_calls/plans/*"
 
 const refused_to_tenants: List<Text> = [
-  "/_calls/inspections/*", "/_calls/warnings/*", "/_calls/plans/*", "/_calls/people/*", "/_calls/plots/*",
+  "/_calls/inspections/*", "/_calls/warnings/*", "/_calls/plans/*", "/_calls/people/*",
+  "/_calls/plots/*",
   "/_calls/time_off/inbox", "/_calls/time_off/decide", "/_calls/time_off/grant",
   "/_calls/time_off/has_other_secretary",
   "/_calls/site_rules/set_standard", "/_calls/site_rules/add_winter",

@@ -1,5 +1,6 @@
 import calls { Edit }
 import tasks
+import test_tabs { BrowserTab, css }
 import server/scenarios { anonymous }
 import ../share/calendar { on }
 import ./account { signed_in }
@@ -12,6 +13,7 @@ import ./scenes {
 }
 import ./set_aside { mail_from }
 import ./site_rules
+import ../share/dates
 
 // Ann's plot is 10% on 1 March, and that day Olive agrees the suggested plan. Returns her tenancy.
 pub fn put_ann_on_a_plan() -> Text {
@@ -308,5 +310,131 @@ test "a secretary can move their own targets with a winter, but can't undo a ste
       Server.site_rules.add_winter(between("2027-03-10", "2027-03-11")),
     ).starts_with("That would undo a step against your own plot")
     expect dates_of(sams) == [on("2027-03-31"), on("2027-04-30"), on("2027-06-01")]
+  })
+}
+
+// ## Through the page
+
+fn open_form(tenancy_id: Str) -> BrowserTab {
+  tab = signed_in("olive").open_tab("/notices/{tenancy_id}")
+  tab.click("Agree a plan for plot {board_row(tenancy_id).plot}")
+  tab
+}
+
+fn targets_of(tenancy_id: Str) -> Text {
+  plan = shown(tenancy_id).status.plan else return "none"
+  plan.targets.map(target => target.phrase()).join(", ")
+}
+
+test "an officer agrees the suggested plan in place of a due step, having seen its dates"
+    with scenarios, test_tabs {
+  play(() => {
+    site = open_site()
+    for id in [site.ann, site.bo] { inspect(id, "2027-03-01", 10) }
+    tab = signed_in("olive").open_tab("/notices")
+    tab.click("Agree a plan for plot 2")
+    expect tab.texts(css("dialog legend"))
+      == ["Target 1, by 31 March 2027", "Target 2, by 30 April 2027", "Last target, by 30 May 2027"]
+    expect tab.has_text(
+      css(".consequences"),
+      "The friendly word will no longer be due. bo will be emailed",
+    )
+    tab.set_network(each(:ok, :lost_reply(1)))
+    tab.click("Agree it")
+    expect scenarios.becomes_true(45s, () => tab.is_visible("Plot 2 is on a plan."))
+    expect targets_of(site.bo) == "25% by 31 March 2027, 50% by 30 April 2027, 75% by 30 May 2027"
+    expect tab.texts(css(".due a")) == ["Plot 1, ann"] and targets_of(site.ann) == "none"
+
+    inspect(site.bo, "2027-04-01", 10)
+    later = signed_in("olive").open_tab("/notices")
+    expect later.texts(css(".due button")) == ["Issue friendly word"]
+  })
+}
+
+test "the form suggests only the targets that are below the pass mark" with scenarios, test_tabs {
+  play(() => {
+    bo = open_site().bo
+    (pass_mark, expected) = each(
+      (51, "25% by 31 March 2027, 50% by 30 April 2027, 51% by 30 May 2027"),
+      (50, "25% by 31 March 2027, 50% by 30 May 2027"),
+      (25, "25% by 30 May 2027"),
+    )
+    set_pass_mark(pass_mark)
+    open_form(bo).click("Agree it")
+    expect targets_of(bo) == expected
+  })
+}
+
+test "an officer makes up their own targets, whose dates skip days off" with scenarios, test_tabs {
+  play(() => {
+    bo = open_site().bo
+    scenes.excuse("bo", "2027-03-02", "2027-03-03")
+    tab = open_form(bo)
+    tab.click("Add a target")
+    expect not tab.is_visible("Add a target")
+    tab.click("Remove target 1")
+    tab.type("Target 1, growing days", "10")
+    tab.type("Target 2, cultivated (%)", "33")
+    tab.type("Target 2, growing days", "20")
+    tab.type("Last target, growing days", "181")
+    mail = mail_from(() => {
+      tab.click("Agree it")
+      expect tab.is_visible("Enter from 1 to 180 days.")
+      tab.type("Last target, growing days", "180")
+      tab.click("Agree it")
+      expect tab.is_visible("Each target needs a higher percentage than the one before.")
+    })
+
+    expect mail.is_empty() and targets_of(bo) == "none"
+    tab.type("Target 2, cultivated (%)", "60")
+    expect tab.texts(css("dialog legend")) == [
+      "Target 1, by 13 March 2027",
+      "Target 2, by 23 March 2027",
+      "Last target, by 30 August 2027",
+    ]
+    tab.click("Agree it")
+    expect targets_of(bo) == "50% by 13 March 2027, 60% by 23 March 2027, 75% by 30 August 2027"
+    expect tab.is_visible("The next target is 50% by 13 March 2027")
+      and not tab.is_visible("Agree a plan for plot 2")
+  })
+}
+
+test "a form that's left open saves nothing until the officer has been told what changed"
+    with scenarios, test_tabs {
+  play(() => {
+    bo = open_site().bo
+    tab = open_form(bo)
+    set_pass_mark(90)
+    expect scenarios.becomes_true(15s, () => tab.value("Pass mark (%)") == "90")
+    tab.click("Agree it")
+    expect targets_of(bo) == "none"
+    tab.click("Agree it")
+    expect targets_of(bo) == "25% by 31 March 2027, 50% by 30 April 2027, 90% by 30 May 2027"
+  })
+}
+
+test "after a reload, the targets that the form shows are the ones that are saved"
+    with scenarios, test_tabs {
+  play(() => {
+    bo = open_site().bo
+    tab = open_form(bo)
+    tab.type("Target 1, growing days", "10")
+    tab.reload()
+    tab.click("Agree a plan for plot 2")
+    legend = copy tab.texts(css("dialog legend"))[0]
+    tab.click("Agree it")
+    expect legend == "Target 1, by {dates.long_date(dates_of(bo)[0])}"
+  })
+}
+
+test "the form says what a plan does to the committee's case and the warning"
+    with scenarios, test_tabs {
+  play(() => {
+    bo = open_site().bo
+    for day in ["2027-03-01", "2027-03-16", "2027-04-14"] { warn(bo, day) }
+    inspect(bo, "2027-05-13", 40)
+    expect open_form(bo).texts(css(".consequences")) == [
+      "It lasts until the plot passes, and can't be changed or taken back. Its days are all counted from tomorrow. The plot will no longer be for the committee. The final notice stays, with its deadline. bo will be emailed the targets.",
+    ]
   })
 }

@@ -86,7 +86,9 @@ pub fn warn(tenancy_id: Str, day: Str) {
   signed_in("olive").send(issuing(tenancy_id))
 }
 
-pub fn offer(tenancy_id: Str) -> Offer? { signed_in("sec").send(Server.reports.one(tenancy_id)).offer }
+pub fn offer(tenancy_id: Str) -> Offer? {
+  signed_in("sec").send(Server.reports.one(tenancy_id)).offer
+}
 
 // Each target is a percentage and its growing days.
 const suggested: [(Percent, GraceDays)] = [(25, 30), (50, 60), (75, 90)]

@@ -26,7 +26,13 @@ pub data Progress {
 }
 
 // `lapsed` is the day of a failure that's now too old for a step.
-pub data Status { stage: Stage, warning: Warning? = none, due: Step? = none, lapsed: Day? = none, plan: Progress? = none }
+pub data Status {
+  stage: Stage,
+  warning: Warning? = none,
+  due: Step? = none,
+  lapsed: Day? = none,
+  plan: Progress? = none,
+}
 
 pub fn status_of(file: CaseFile, today: Day) -> Status {
   claim is_status_of(result, file, today)
@@ -80,8 +86,8 @@ pub fn warning_of(notice: Notice, calendar: Calendar, today: Day) -> Warning {
 }
 
 // A running tenancy's status has the step that's due, and the warning in force with its deadline.
-// Nobody is asked to inspect it again until that deadline has passed, or a failure has lapsed. While
-// it's keeping to a plan, a target's date takes the deadline's place.
+// Nobody is asked to inspect it again until that deadline has passed, or a failure has lapsed.
+// While it's keeping to a plan, a target's date takes the deadline's place.
 pub spec fn is_status_of(shown: Status, file: CaseFile, today: Day) -> Bool {
   if file.tenancy.ended_on is not none { return shown == Status { stage: :ended } }
 

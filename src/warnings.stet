@@ -12,6 +12,7 @@ import ./history { Notice }
 import ./ladder
 import ./letters
 import ./outbox
+import ./plans { Offer }
 import ./plot_numbers
 import ./roles { Role }
 import ./state { State }
@@ -46,17 +47,30 @@ pub data BoardRow {
 
 pub BoardRow is fields.Fields
 
-// `rows` includes the tenancies that have ended.
-pub data Board { rows: List<BoardRow>, proposals: List<Proposal>, is_next_winter_set: Bool }
+// `rows` includes the tenancies that have ended. `offers` are the plans that could be agreed in
+// place of `proposals`.
+pub data Board {
+  rows: List<BoardRow>,
+  proposals: List<Proposal>,
+  offers: List<Offer>,
+  is_next_winter_set: Bool,
+}
 
 export query board(user: User, db: State, now: Now) -> Board {
   access.permit(user, :warn)
   day = today(now)
   var files = db.tenancies.all().keys().map(id => access.case_file(db, user, id))
   files.sort_by(file => plot_numbers.sort_key(file.tenancy.plot))
+  proposals = files.filter_map(file => proposal_for(db, user, file, day))
+  due_ids = Set.of(proposals.map(proposal => proposal.tenancy_id))
   Board {
     rows: files.map(file => board_row(db, user, file, day)),
-    proposals: files.filter_map(file => proposal_for(db, user, file, day)),
+    proposals,
+    offers: files.filter_map(file => if due_ids.has(file.id) {
+      plans.offer_for(db, user, file, day)
+    } else {
+      none
+    }),
     is_next_winter_set: db.winters.all().values().any(winter => winter.last >= day),
   }
 }

@@ -2,11 +2,13 @@
 import extra/data_table { DataTable }
 import widgets/tabs
 import ../../share/dates { short_date }
+import ../../src/plans { Offer }
 import ../../src/status { Stage }
 import ../../src/warnings { BoardRow, Proposal }
 import ./badges { AskedBadge, StageBadge, StepBadge }
 import ./issue_button { IssueButton }
 import ./layout { Shell }
+import ./plan_button { PlanButton }
 
 table Shelf | title: Str {
   all_let   | "All let plots"
@@ -51,7 +53,9 @@ view BoardScreen(edit show: Shelf = :all_let) at "/notices" in Shell {
     <h2>"Due now"</h2>
     if @board.proposals.is_empty() { <p class="muted">"There's no step for you to issue."</p> }
     <ul class="list due">
-      for proposal in @board.proposals { <DueRow proposal={proposal}/> }
+      for proposal in @board.proposals {
+        <DueRow proposal={proposal} offers={@board.offers}/>
+      }
     </ul>
   </section>
   <tabs.Tabs
@@ -68,13 +72,14 @@ view BoardScreen(edit show: Shelf = :all_let) at "/notices" in Shell {
   </tabs.Panel>
 }
 
-view DueRow(proposal: Proposal) {
+view DueRow(proposal: Proposal, offers: [Offer]) {
   <li>
     <div>
       <a href="/notices/{proposal.tenancy_id}">"Plot {proposal.plot}, {proposal.tenant}"</a>
       <small>"{proposal.cultivated}% cultivated on {short_date(proposal.failed_on)}"</small>
     </div>
     if proposal.is_in_doubt { <AskedBadge/> }
+    for offer in offers if offer.tenancy_id == proposal.tenancy_id { <PlanButton offer={offer}/> }
     <IssueButton proposal={proposal}/>
   </li>
 }
@@ -108,7 +113,9 @@ view BoardTable(rows: List<BoardRow>) {
         </span>
         "warning" => if row.warning is some(step) { <StepBadge step={step}/> }
         "deadline" => if row.deadline is some(day) { {short_date(day)} }
-        "next_target.date" => if row.next_target is some(it) { "{it.percent}% by {short_date(it.date)}" }
+        "next_target.date" => if row.next_target is some(it) {
+          <span class="next-target">"{it.percent}% by "</span>{short_date(it.date)}
+        }
         "inspected_on" => if row.inspected_on is some(day) { {short_date(day)} }
         else => if row.cultivated is some(percent) { "{percent}%" }
       }

@@ -42,9 +42,7 @@ view DecisionCard(shown: Decision) {
       <p class="alert outlook">"They have no warning at the moment."</p>
     }
     for outlook in shown.outlooks key outlook.plot {
-      <p class="alert outlook" class.warning={undoes_a_step(outlook)}>
-        {describe(outlook)}
-      </p>
+      <p class="alert outlook" class.warning={undoes_a_step(outlook)}>{describe(outlook)}</p>
     }
     <Field label="Reply (optional)" value={edit @reply} maxlength="1000"/>
     <div class="row">
@@ -71,7 +69,10 @@ fn describe(outlook: Outlook) -> Text {
   }
 
   if now.due != if_approved.due {
-    if now.due is some(step) { sentences.push("Plot {plot} would no longer be due a {step.phrase}.") }
+    if now.due is some(step) {
+      sentences.push("Plot {plot} would no longer be due a {step.phrase}.")
+    }
+
     if if_approved.due is some(step) { sentences.push("It would be due a {step.phrase}.") }
   }
 
@@ -81,10 +82,8 @@ fn describe(outlook: Outlook) -> Text {
 
 fn describe_warning(plot: Str, step: Step, deadline: Day, left: (Step, Day)?) -> Text {
   match left {
-    some((new_step, new_deadline)) if new_step != step =>
-      "Approving sets aside plot {plot}'s {steps_lost(step, new_step)}. Its {new_step.phrase} would run until {long_date(new_deadline)}."
-    some((_, new_deadline)) if new_deadline != deadline =>
-      "Approving moves plot {plot}'s deadline from {long_date(deadline)} to {long_date(new_deadline)}."
+    some((new_step, new_deadline)) if new_step != step => "Approving sets aside plot {plot}'s {steps_lost(step, new_step)}. Its {new_step.phrase} would run until {long_date(new_deadline)}."
+    some((_, new_deadline)) if new_deadline != deadline => "Approving moves plot {plot}'s deadline from {long_date(deadline)} to {long_date(new_deadline)}."
     some(_) => "Plot {plot}'s deadline would stay at {long_date(deadline)}."
     none => "Approving sets aside plot {plot}'s {steps_lost(step, none)}. It would have no warning."
   }
@@ -104,7 +103,10 @@ fn describe_targets(outlook: Outlook) -> Text {
     }
   }
 
-  if moves.is_empty() { return "Plot {outlook.plot}'s targets would keep their dates." }
+  if moves.is_empty() {
+    return "Plot {outlook.plot}'s targets would keep their dates."
+  }
+
   "Approving moves plot {outlook.plot}'s target of {prose.listed(moves)}."
 }
 

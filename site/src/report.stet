@@ -50,7 +50,9 @@ pub view PlotReport(report: Report) {
     }
   </div>
   <div class="columns details">
-    if report.status.plan is some(plan) { <PlanSection plan={plan} tenancy_id={report.tenancy_id}/> }
+    if report.status.plan is some(plan) {
+      <PlanSection plan={plan} tenancy_id={report.tenancy_id}/>
+    }
     if report.status.warning is some(warning) {
       <section>
         <h2>"How the days are counted"</h2>
@@ -70,7 +72,8 @@ fn headline(status: Status) -> Text {
     :in_good_order => "In good order"
     :step_due => "A {status.due?.phrase else "step"} is due"
     :in_grace => "The deadline is {deadline}"
-    :on_a_plan => "The next target is {status.plan?.next?.phrase() else panic("one is still to come")}"
+    :on_a_plan =>
+      "The next target is {status.plan?.next?.phrase() else panic("one is still to come")}"
     :ready_to_inspect if status.warning is none or is_keeping_plan(status) => "Ready to inspect"
     :ready_to_inspect => "The deadline was {deadline}"
     :for_the_committee => "This is now for the committee"

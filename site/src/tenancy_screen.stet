@@ -3,6 +3,7 @@ import ../../share/dates { long_date }
 import ../../src/reports
 import ./issue_button { IssueButton }
 import ./layout { Shell }
+import ./plan_button { PlanButton }
 import ./report { PlotReport }
 import ./time_off_buttons { GrantButton }
 
@@ -16,6 +17,7 @@ view TenancyScreen(id: Text) at "/notices/{id}" in Shell {
       <p>"Let to {@shown.tenant} from {long_date(@shown.started_on)}"</p>
     </hgroup>
     if @shown.may_excuse { <GrantButton tenancy_id={id} tenant={@shown.tenant}/> }
+    if @shown.offer is some(offer) { <PlanButton offer={offer}/> }
     if @shown.proposal is some(proposal) { <IssueButton proposal={proposal}/> }
   </header>
   <PlotReport report={@shown}/>
