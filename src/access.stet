@@ -175,6 +175,7 @@ const ask_an_officer = "Ask an officer to withdraw it."
 
 // Returns why this user may not withdraw the entry at `position`, or none if they may.
 pub fn withdrawal_refusal(
+  db: State,
   user: User,
   tenancy: Tenancy,
   entries: [Entry],
@@ -190,19 +191,26 @@ pub fn withdrawal_refusal(
 
   match inspection.outcome() {
     :withdrawn => "That inspection has been withdrawn already."
-    _ if not oversees(user, tenancy) and may_be_settled_pass(entries, position, inspection) =>
+    _ if not oversees(user, tenancy) and may_be_settled_pass(db, entries, position, inspection) =>
       "It's too late for you to withdraw that one, since another inspection has followed it."
     :passed if not is_fresh or position < entries.size - 1 => "It's too late to withdraw that pass."
     else => none
   }
 }
 
-// Below the site's mark, only a plot with a warning can pass. So a volunteer gets the same answer
-// for any figure that a letter could have let pass, whether or not one did.
-fn may_be_settled_pass(entries: [Entry], position: Size, inspection: Inspection) -> Bool {
+// Below the site's mark, only a plot with a warning or a plan can pass. So a volunteer gets the
+// same answer for any figure that either could have let pass, whether or not one did. A plan can
+// keep an old mark that no inspection was recorded under.
+fn may_be_settled_pass(
+  db: State,
+  entries: [Entry],
+  position: Size,
+  inspection: Inspection,
+) -> Bool {
   cultivated = inspection.findings.cultivated
-  entries[..position + 1].any(entry => entry is :inspection(it) and cultivated >= it.pass_mark)
-    and entries[position + 1..].any(entry => entry is :inspection(_))
+  reaches_a_mark = cultivated >= db.lowest_raised_mark
+    or entries[..position + 1].any(entry => entry is :inspection(it) and cultivated >= it.pass_mark)
+  reaches_a_mark and entries[position + 1..].any(entry => entry is :inspection(_))
 }
 
 // Returns the inspection of that day, after its position. A volunteer names it by its day, since
@@ -236,7 +244,7 @@ pub fn inspection_to_withdraw(
       and entry is :inspection(it)
       and it.withdrawal is none
   ) else fail calls.not_found("That inspection has been withdrawn already.")
-  if withdrawal_refusal(user, tenancy, entries, position, today) is some(reason) {
+  if withdrawal_refusal(db, user, tenancy, entries, position, today) is some(reason) {
     fail calls.forbidden(reason)
   }
 

@@ -135,12 +135,30 @@ test "a volunteer can't tell that a warning's lower mark let a plot pass" with s
   two_worlds.run(play, worlds => {
     (ann, olive) = (open_site().ann, signed_in("olive"))
     olive.send(recording(ann, "2027-02-26", 10))
-    (call, outsiders) = (issuing(ann), outsiders_named(["val"]))
+    (call, plan, outsiders) = (issuing(ann), scenes.agreeing(ann), outsiders_named(["val"]))
+    _ = worlds.secretly(owner: olive, outsiders: outsiders, () => olive.post_call(call))
+    send_from_each(outsiders, plan)
+    scenes.set_pass_mark(90)
+    send_from_each(outsiders, recording(ann, "2027-02-27", 80))
+    send_from_each(outsiders, recording(ann, "2027-02-28", 10))
+    send_from_each(outsiders, scenes.withdrawing(ann, "2027-02-27", 80))
+    pry(outsiders, ann)
+  })
+}
+
+// No inspection has been recorded under the old mark here, so only the plan remembers it.
+test "a neighbour or a volunteer can't tell that a plot has a plan, though its mark lets it pass"
+    with scenarios {
+  set_time_limit(5m)
+  two_worlds.run(play, worlds => {
+    (ann, olive) = (open_site().ann, signed_in("olive"))
+    (call, outsiders) = (scenes.agreeing(ann), outsiders_named(["bo", "val"]))
     _ = worlds.secretly(owner: olive, outsiders: outsiders, () => olive.post_call(call))
     scenes.set_pass_mark(90)
     send_from_each(outsiders, recording(ann, "2027-02-27", 80))
     send_from_each(outsiders, recording(ann, "2027-02-28", 10))
     send_from_each(outsiders, scenes.withdrawing(ann, "2027-02-27", 80))
+    send_from_each(outsiders, call)
     pry(outsiders, ann)
   })
 }

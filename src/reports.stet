@@ -120,7 +120,7 @@ fn events_in(db: State, user: User, file: CaseFile, day: Day) -> List<Event> {
 
     effect = standing.effect_of(entry, file.calendar)
     may_withdraw =
-      access.withdrawal_refusal(user, file.tenancy, file.history, position, day) is none
+      access.withdrawal_refusal(db, user, file.tenancy, file.history, position, day) is none
     events.push(match entry {
       :notice(notice) => Event {
         position,

@@ -8,7 +8,7 @@ pub State is saved_state.Stored {
   staff_role = Role.secretary.rank()  // The lowest rank for an export that takes `Staff`.
 
   fn rules(before: State, after: State, edit tx: Tx) {
-    State { names, plots, tenancies, policy, winters, entries, excuses } = after
+    State { names, plots, tenancies, policy, lowest_raised_mark, winters, entries, excuses } = after
     is_secretary = tx.role >= Role.secretary.rank()
 
     only_own_name = names.all_changes(before.names, (member_id, _, _) => member_id == tx.user_id)
@@ -18,6 +18,7 @@ pub State is saved_state.Stored {
       and tenancies.all_changes(before.tenancies, (_, _, _) => false)
       and winters.all_changes(before.winters, (_, _, _) => false)
       and policy == before.policy
+      and lowest_raised_mark == before.lowest_raised_mark
     kept_site = tx.keeps_rule("only the secretary runs the site", is_secretary or is_site_unchanged)
     proved require kept_site
 

@@ -24,7 +24,9 @@ export query winters(_user: User, db: State) -> List<Winter> {
 // allow(mass-assignment): the secretary sets every part of the policy.
 export mutation set_standard(user: User, edit db: State, change: Edit<Policy>) -> Policy {
   access.permit(user, :run_site)
+  old_mark = db.policy.pass_mark
   db.policy = change.over(db.policy)
+  if db.policy.pass_mark > old_mark { db.lowest_raised_mark = min(db.lowest_raised_mark, old_mark) }
   db.policy
 }
 

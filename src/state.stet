@@ -56,6 +56,7 @@ pub type State {
   pub plots: store.Table<Text, Plot> = store.Table(),  // by number
   pub tenancies: store.Table<Text, Tenancy, store.InMemory, TenancyIndexes> = store.Table(),
   pub policy: Policy = Policy {},
+  pub lowest_raised_mark: Percent = 100,  // the lowest pass mark that the secretary has raised
   pub winters: store.Table<Text, Period> = store.Table(),
 
   // By tenancy, and position in its history. Each is private to the tenant.

@@ -61,6 +61,7 @@ test "only the secretary runs the site" {
   expect is_allowed("bo", :secretary, db => db.plots.put("2", Plot {}))
   expect not is_allowed("bo", :officer, db => db.plots.put("2", Plot {}))
   expect not is_allowed("bo", :officer, db => { db.policy.pass_mark = 10 })
+  expect not is_allowed("bo", :officer, db => { db.lowest_raised_mark = 10 })
   expect not is_allowed("bo", :officer, db => db.winters.put("x", Period { first: 1, last: 2 }))
   tenancy = Tenancy { plot: "2", tenant_id: "bo", started_on: 1 }
   expect not is_allowed("bo", :officer, db => db.tenancies.put("new", tenancy))
