@@ -73,6 +73,7 @@ Each role includes those before it, and anyone may also rent a plot.
 - Below the pass mark, an inspection is "On track" if it meets that target, or none applies yet. That removes any due step or "For the committee", but clears no warning, and it can be withdrawn like a failure. Any other is a failure under all the usual rules, and the plan goes on.
 - A visit from before the plan, but typed up after it, comes under the plan. So it's "On track", or it passes and ends the plan.
 - Time that's excused afterwards, or a late winter, can turn a failure into "On track". That sets aside any step that was built on it, even a friendly word.
+- Withdrawing an "On track" inspection brings back the failure before it, unless that would also bring back a step that has been set aside, whose deadline could be earlier than the one in force (rule 6). That failure then carries no step, and a plot with no warning or later inspection is "Ready to inspect".
 - The plot is "On a plan", or "Ready to inspect" once a target's date has passed with no inspection made after it. While its latest inspection under the plan is a failure, it has the usual status instead.
 - The board counts the plots that are "On a plan", and gives each plan's next target, which is the first whose date hasn't passed. The plot's page lists every target and its date, and while it's "On a plan", leads with the next one and the growing days left. The history shows the plan, its officer, and the target that each inspection was held to.
 - The tenant is emailed the targets and dates, and that letter can be printed while the plan lasts. A step's letter gives the target that was missed and those after it, and says that keeping to them avoids the next step. If the step came before the plan, its letter now gives all of them.

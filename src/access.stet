@@ -213,15 +213,15 @@ fn may_be_settled_pass(
   reaches_a_mark and entries[position + 1..].any(entry => entry is :inspection(_))
 }
 
-// Returns the inspection of that day, after its position. A volunteer names it by its day, since
-// its position would tell them how many notices came before it.
+// Returns the inspection of that day, after its position, and then whether it keeps a step aside. A
+// volunteer names it by its day, since its position would tell them how many notices came before it.
 pub fn inspection_to_withdraw(
   db: State,
   user: User,
   tenancy_id: Str,
   made_on: Day,
   today: Day,
-) -> (Int, Inspection) {
+) -> (Int, Inspection, Bool) {
   claim if succeeds and user.role < Role.officer.rank() {
     result.1.inspector_id == user.id and result.1.recorded_on == today
   }
@@ -231,7 +231,8 @@ pub fn inspection_to_withdraw(
   }
 
   tenancy = db.tenancies.get(tenancy_id) else fail calls.not_found()
-  entries = db.history(tenancy_id, private_rows.read_as(tenancy.tenant_id))
+  reader = private_rows.read_as(tenancy.tenant_id)
+  entries = db.history(tenancy_id, reader)
 
   // A volunteer only searches their own, or the refusal would tell them on which days others came.
   only_by: Str? = if oversees(user, tenancy) { none } else { user.id }
@@ -249,7 +250,7 @@ pub fn inspection_to_withdraw(
   }
 
   :inspection(inspection) = entries[position] else never
-  (position, inspection)
+  (position, inspection, ladder.keeps_step_aside(entries, position, db.calendar(reader)))
 }
 
 fn is_visit(entry: Entry, made_on: Day, only_by: Str?) -> Bool {

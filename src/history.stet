@@ -7,7 +7,9 @@ import ../share/targets { DatedTarget, Target }
 pub type Reason = Text
   where not it.is_blank() and it.char_count() <= 1_000, "Give a reason, in up to 1,000 characters."
 
-pub data Withdrawal { by_id: Text, reason: Reason }
+// `keeps_step_aside` means that the inspection was on track, and was all that stood between an
+// earlier failure and a step that had been set aside. That failure then stays removed.
+pub data Withdrawal { by_id: Text, reason: Reason, keeps_step_aside: Bool = false }
 
 pub data Inspection {
   made_on: Day,

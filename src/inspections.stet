@@ -101,11 +101,17 @@ export mutation withdraw(
   (id, day) = (seen.value.tenancy_id, today(tx.now))
   tenancy = access.visit(db, user, id, day).tenancy
   access.check_may_change(user, tenancy)
-  (position, inspection) = access.inspection_to_withdraw(db, user, id, seen.value.made_on, day)
+  (position, inspection, keeps_step_aside) =
+    access.inspection_to_withdraw(db, user, id, seen.value.made_on, day)
   seen.check_unchanged(Recorded(id, inspection))
 
   warning = access.warning_on(db, user, id)
-  db.mark_withdrawn((id, position), tenancy, inspection, Withdrawal { by_id: user.id, reason })
+  db.mark_withdrawn((id, position), tenancy, inspection, Withdrawal {
+    by_id: user.id,
+    reason,
+    keeps_step_aside,
+  })
+
   if warning is some(was) { set_aside.tell_tenant(db, user, edit tx, was) }
 }
 

@@ -87,6 +87,10 @@ pub fn Standing.after(take self, entry: Entry, calendar: Calendar) -> Standing {
     (:notice(notice), :warns) => Standing { warning: notice, plan: @plan }
     (:inspection(inspection), :gives_grounds) => Standing { ..self, grounds: inspection }
     (:plan(plan), _) => Standing { warning: @warning, plan }
+    (:inspection(it), :withdrawn) if it.withdrawal?.keeps_step_aside == true => Standing {
+      ..self,
+      grounds: none,
+    }
     (_, :on_track) => Standing { ..self, grounds: none }
     (_, :clears) => Standing {}
     else => self
@@ -124,6 +128,20 @@ pub fn cause_of_warning(history: [Entry], calendar: Calendar) -> Inspection? {
   }
 
   if so_far.warning is none { none } else { cause }
+}
+
+// Whether the entry at `position` is on track, and a step that's set aside would count without it.
+pub fn keeps_step_aside(history: [Entry], position: Int, calendar: Calendar) -> Bool {
+  var with_it = Standing {}, without_it = Standing {}
+  for at, entry in history {
+    effect = with_it.effect_of(entry, calendar)
+    if at == position and effect is not :on_track { return false }
+    if effect is :set_aside and without_it.effect_of(entry, calendar) is :warns { return true }
+    with_it = with_it.after(entry, calendar)
+    if at != position { without_it = without_it.after(entry, calendar) }
+  }
+
+  false
 }
 
 // Returns the mark that the next inspection is recorded under.
@@ -271,10 +289,9 @@ spec fn by_the_book(history: [Entry], end: Int, calendar: Calendar) -> Standing 
       ..so_far,
       grounds: found,
     }
-    :inspection(found) if is_on_track(found, so_far.plan, calendar) => Standing {
-      ..so_far,
-      grounds: none,
-    }
+    :inspection(found)
+      if is_on_track(found, so_far.plan, calendar)
+        or found.withdrawal?.keeps_step_aside == true => Standing { ..so_far, grounds: none }
     else => if is_pass(entry) { Standing {} } else { so_far }
   }
 }

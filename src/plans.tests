@@ -232,6 +232,30 @@ test "withdrawing an inspection that was on track, or a pass, brings back what i
   })
 }
 
+// Otherwise the first friendly word would take the second's place, with a deadline of 15 April.
+test "withdrawing an inspection that's on track brings back no step that was set aside"
+    with scenarios {
+  play(() => {
+    ann = open_site().ann
+    agree(ann, [(25, 10), (50, 30), (75, 90)])
+    inspect(ann, "2027-03-20", 20)
+    warn(ann, "2027-04-01")
+    scenes.excuse("ann", "2027-03-25", "2027-03-26")
+    expect shown(ann).events[..2].map(it => it.effect) == [:set_aside, :on_track]
+    is_warned_again = each(true, false)
+    if is_warned_again { warn(ann, "2027-04-10") }
+
+    expect mail_from(() => signed_in("olive").send(scenes.withdrawing(ann, "2027-04-01", 40)))
+      .is_empty()
+    row = board_row(ann)
+    if is_warned_again {
+      expect row.warning == :friendly_word and row.deadline == on("2027-04-24")
+    } else {
+      expect row.warning is none and row.stage is :ready_to_inspect
+    }
+  })
+}
+
 // ## Winter breaks
 
 fn removing_winter() -> calls.ExportCall<()> {

@@ -116,6 +116,19 @@ pub State is saved_state.Stored {
     kept_passes = tx.keeps_rule("a settled pass is never withdrawn", are_passes_kept)
     proved require kept_passes
 
+    // Otherwise it could take the place of one that was issued afresh, and has a later deadline.
+    are_steps_kept_aside = entries.all_changes(before.entries, (key, was, now) => {
+      (some(_), some(row)) = (was, now) else return true
+      reader = private_rows.read_as(row.owner)
+      row.read(reader) is some(:inspection(marked))
+        and marked.withdrawal?.keeps_step_aside
+          == ladder.keeps_step_aside(before.history(key.0, reader), key.1, before.calendar(reader))
+    })
+
+    kept_aside =
+      tx.keeps_rule("a withdrawal brings back no step that was set aside", are_steps_kept_aside)
+    proved require kept_aside
+
     are_entries_fair = entries.all_changes(before.entries, (key, was, now) => {
       (none, some(row)) = (was, now) else return true
       reader = private_rows.read_as(row.owner)

@@ -336,6 +336,26 @@ test "a pass is only withdrawn on the day that it was recorded, while nothing ha
   expect not may_replace("olive", :officer, 3, fresh, added: [fresh, inspection_on(100, 10)])
 }
 
+test "a withdrawal brings back no step that was set aside, and otherwise shields no failure" {
+  var before = State {}
+  before.tenancies.put("cy", Tenancy { plot: "cy", tenant_id: "cy", started_on: 1 })
+  on_track = inspection_on(99, 30)
+  for entry in [
+    Entry.plan(plan_on(80)),
+    :inspection(inspection_on(98, 10)),
+    :inspection(on_track),
+  ] {
+    add(edit before, "cy", entry)
+  }
+
+  (has_step, keeps_step_aside) = (each(true, false), each(true, false))
+  if has_step { add(edit before, "cy", :notice(notice_of(:friendly_word))) }
+  withdrawal = Withdrawal { by_id: "olive", reason: "Wrong plot", keeps_step_aside }
+  marked = Private("cy", Entry.inspection(Inspection { ..on_track, withdrawal }))
+  expect is_allowed_in(before, "olive", :officer, db => db.entries.put(("cy", 2), marked))
+    == (keeps_step_aside == has_step)
+}
+
 test "excused time is never taken back" {
   expect not is_allowed("sec", :secretary, db => put_excuse(edit db, "approved", "ann", :declined))
   expect not is_allowed(each("ann", "sec"), :secretary, db => db.excuses.remove("approved"))

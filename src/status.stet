@@ -54,6 +54,8 @@ pub fn status_of(file: CaseFile, today: Day) -> Status {
     if is_unchecked { :ready_to_inspect } else { :on_a_plan }
   } else if warning is some(running) {
     if today > running.deadline { :ready_to_inspect } else { :in_grace }
+  } else if plan is not none {
+    :ready_to_inspect  // The step for its latest failure has been kept aside.
   } else if latest is none {
     :not_inspected
   } else {
@@ -102,7 +104,8 @@ pub spec fn is_status_of(shown: Status, file: CaseFile, today: Day) -> Bool {
       target.date < today and if latest is some(it) { it.made_on <= target.date }
     }
   } else {
-    standing.grounds is none and shown.warning is some(it) and today > it.deadline
+    standing.grounds is none
+      and if shown.warning is some(it) { today > it.deadline } else { standing.plan is not none }
   }
 
   shown.due == standing.due(today)
