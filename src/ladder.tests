@@ -206,3 +206,54 @@ test "the ladder agrees with a day-by-day countdown" (days: List<(Happening, Boo
       == if days_to_act > 0 { Step.all.get(steps_taken) } else { none }
   }
 }
+
+type Visit = Int where 0 <= it <= 5
+type Mishap = withdraw(Visit) | excuse(first_day: Visit) | issue
+
+// A plot is inspected every five days under a plan, and whatever is due may be issued. Then things
+// are put right, in any order.
+test "a step that has been set aside never counts again" (
+  visits: [(Visit, Bool); 6],
+  mishaps: List<Mishap>,
+) {
+  var history: List<Entry> = [planned(0)], calendar = Calendar {}, positions = List<Int>()
+  for i, (tens, is_issued) in visits {
+    day = 11 + 5 * i
+    positions.push(history.size)
+    history.push(found(day, 10 * tens))
+    if is_issued and due(history) is some(step) { history.push(issued(step, day)) }
+  }
+
+  for mishap in mishaps {
+    aside = steps_set_aside(history, calendar)
+    match mishap {
+      :issue => if standing(history, calendar).due(36) is some(step) {
+        history.push(issued(step, 36))
+      }
+      :excuse(day) => calendar.excused.push(Period { first: 1 + day, last: 1 + day })
+      :withdraw(visit) => {
+        keeps_it = keeps_step_aside(history, positions[visit], calendar)
+        if edit history[positions[visit]] is :inspection(it) and it.withdrawal is none {
+          it.withdrawal = Withdrawal {
+            by_id: "olive",
+            reason: "Wrong plot",
+            keeps_step_aside: keeps_it,
+          }
+        }
+      }
+    }
+
+    expect aside.all(position => steps_set_aside(history, calendar).has(position))
+  }
+}
+
+fn steps_set_aside(history: [Entry], calendar: Calendar) -> List<Int> {
+  var positions = List<Int>()
+  for position, entry in history {
+    if standing(history[..position], calendar).effect_of(entry, calendar) is :set_aside {
+      positions.push(position)
+    }
+  }
+
+  positions
+}

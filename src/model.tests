@@ -2,8 +2,9 @@
 // and shares no logic with the server. The scenes try each feature, and this tries them together.
 import calls { Edit, ExportCall, Seen }
 import server/scenarios { TestClient, checkpoint, kill, start, wait }
-import ../share/calendar { on }
+import ../share/calendar { GraceDays, on }
 import ../share/dates { Dates, date_of, long_date }
+import ../share/findings { Percent }
 import ../share/policy { Policy }
 import ../share/steps { Step }
 import ./account { signed_in }
@@ -21,8 +22,21 @@ import ./time_off
 const first_graces: List<Int> = [2, 3, 1]
 
 data Span { first: Int, last: Int }
-data Look { day: Int, recorded_on: Int, cultivated: Int, mark: Int, is_withdrawn: Bool = false }
-type Line = look(Look) | step(number: Int, day: Int, mark: Int, grace: Int)
+
+data Look {
+  day: Int,
+  recorded_on: Int,
+  cultivated: Int,
+  mark: Int,
+  is_withdrawn: Bool = false,
+  still_excuses: Bool = false,
+}
+
+type Line =
+  | look(Look)
+  | step(number: Int, day: Int, mark: Int, grace: Int)
+  | plan(day: Int, goals: List<(Int, Int)>)
+
 data Book { lines: List<Line> = [], excused: List<Span> = [] }
 
 data Position {
@@ -31,6 +45,9 @@ data Position {
   deadline: Int? = none,
   failure: Look? = none,
   letters_mark: Int = 100,
+  steps_counted: List<Int> = [],  // by line
+  goals: List<(Int, Int)> = [],   // Each is a percentage and its date.
+  is_behind: Bool = false,
 }
 
 data Model {
@@ -47,27 +64,56 @@ fn touches(spans: [Span], first: Int, last: Int) -> Bool {
   spans.any(span => span.first <= last and first <= span.last)
 }
 
+fn Book.count_on(self, from: Int, days: Int, winters: [Span]) -> Int {
+  var day = from
+  for _ in 0..days {
+    day += 1
+    while touches(winters, day, day) or touches(@excused, day, day) { day += 1 }
+  }
+
+  day
+}
+
 fn Book.position(self, winters: [Span]) -> Position {
   var at = Position {}
   for index, line in @lines {
     match line {
-      :look(look) if look.is_withdrawn => {}
+      :look(look) if look.is_withdrawn => if look.still_excuses { at.failure = none }
       :look(look) if look.is_pass() => at = Position {}
-      :look(look) => if look.day > (at.deadline else 0) { at.failure = look }
+      :look(look) if at.is_on_track(look) => (at.failure, at.is_behind) = (none, false)
+      :look(look) => {
+        at.is_behind = true
+        if look.day > (at.deadline else 0) { at.failure = look }
+      }
+      :plan(day, goals) => {
+        at.goals = goals.map(((percent, days)) => (percent, @count_on(day, days, winters)))
+        (at.failure, at.is_behind) = (none, false)
+      }
       :step(number, issued_on, mark, grace) => if at.due(issued_on) == Step.all[number] {
-        var day = issued_on
-        for _ in 0..grace {
-          day += 1
-          while touches(winters, day, day) or touches(@excused, day, day) { day += 1 }
-        }
-
-        letters_mark = min(mark, at.failure?.mark else 100)
-        at = Position { steps_taken: number + 1, line_in_force: index, deadline: day, letters_mark }
+        at.letters_mark = min(mark, at.failure?.mark else 100)
+        at.deadline = @count_on(issued_on, grace, winters)
+        (at.steps_taken, at.line_in_force, at.failure) = (number + 1, index, none)
+        at.steps_counted.push(index)
       }
     }
   }
 
   at
+}
+
+fn Position.is_on_track(self, look: Look) -> Bool {
+  not @goals.is_empty()
+    and @goals.all(((percent, date)) => look.day <= date or look.cultivated >= percent)
+}
+
+fn Position.mark(self, site_mark: Int) -> Int {
+  min(site_mark, min(@letters_mark, @goals.last()?.0 else 100))
+}
+
+fn Book.last_look(self) -> Look? {
+  @lines
+    .filter_map(line => if line is :look(it) and not it.is_withdrawn { it } else { none })
+    .last()
 }
 
 fn Position.due(self, today: Int) -> Step? {
@@ -103,7 +149,9 @@ fn Book.settled(self, today: Int) -> Book {
 
 fn Book.loses_time(self, was: [Span], now: [Span], today: Int) -> Bool {
   book = @settled(today)
-  (book.position(now).deadline else 0) < (book.position(was).deadline else 0)
+  (first, then) = (book.position(was), book.position(now))
+  (then.deadline else 0) < (first.deadline else 0)
+    or any i in 0..first.goals.size { then.goals[i].1 < first.goals[i].1 }
 }
 
 fn Book.loses_step(self, was: [Span], now: [Span], today: Int) -> Bool {
@@ -125,6 +173,9 @@ type Action =
   | wait(days: Few)
   | wait_weeks(more_days: Few)  // A failure lapses at about this age.
   | inspect(tenant: Tenant, days_ago: Few, cultivated: Figure)
+  | agree(tenant: Tenant, earlier_goals: Few, more_days: Few)  // for 60%, 65%, 70% and the mark
+  | find_progress(tenant: Tenant, days_ago: Few, fives: Few)  // from 55% to 70%
+  | miss_goal(tenant: Tenant, fives: Few)  // Its date goes by, and any step that follows is issued.
   | set_mark(Mark)
   | set_graces(more_days: Few)
   | issue(Tenant)
@@ -157,6 +208,17 @@ fn Model.save_standard(self) {
   _ = secretary.send(Server.site_rules.set_standard(Edit.of(saved, policy)))
 }
 
+fn Model.inspect(edit self, tenant: Tenant, days_ago: Int, cultivated: Int, ids: [Text]) {
+  mark = @books[Int(tenant)].position(@winters).mark(@mark)
+  look = Look { day: @today - days_ago, recorded_on: @today, cultivated, mark }
+  edit lines = @books[Int(tenant)].lines
+  is_latest =
+    not lines.any(line => line is :look(it) and not it.is_withdrawn and it.day >= look.day)
+  expect is_accepted(recording(ids[Int(tenant)], "{date_of(look.day)}", look.cultivated))
+    == is_latest
+  if is_latest { lines.push(:look(look)) }
+}
+
 // Each call has to be accepted if the model allows it, and refused if it doesn't.
 fn Model.act(edit self, action: Action, ids: [Text]) {
   match action {
@@ -181,15 +243,31 @@ fn Model.act(edit self, action: Action, ids: [Text]) {
       @graces = List.filled(3, 1 + more_days)
       @save_standard()
     }
-    :inspect(tenant, days_ago, cultivated) => {
-      mark = min(@mark, @books[Int(tenant)].position(@winters).letters_mark)
-      look = Look { day: @today - days_ago, recorded_on: @today, cultivated, mark }
-      edit lines = @books[Int(tenant)].lines
-      is_latest =
-        not lines.any(line => line is :look(it) and not it.is_withdrawn and it.day >= look.day)
-      expect is_accepted(recording(ids[Int(tenant)], "{date_of(look.day)}", look.cultivated))
-        == is_latest
-      if is_latest { lines.push(:look(look)) }
+    :inspect(tenant, days_ago, cultivated) => @inspect(tenant, days_ago, cultivated, ids)
+    :find_progress(tenant, days_ago, fives) => @inspect(tenant, days_ago, 55 + 5 * fives, ids)
+    :miss_goal(tenant, fives) => {
+      goals = @books[Int(tenant)].position(@winters).goals
+      @today = goals.first_where(((_, date)) => date >= @today)?.1 else @today
+      for part in [Action.wait(1), :find_progress(tenant, 0, fives), :issue(tenant)] {
+        @act(part, ids)
+      }
+    }
+    :agree(tenant, earlier_goals, more_days) => {
+      at = @books[Int(tenant)].position(@winters)
+      is_allowed = at.goals.is_empty() and @books[Int(tenant)].last_look()?.is_pass() != true
+      expect (scenes.offer(ids[Int(tenant)]) is not none) == is_allowed
+      if not is_allowed { return }
+      goals = List.filled_by(earlier_goals + 1, i => {
+        (if i == earlier_goals { at.mark(@mark) } else { 60 + 5 * i }, (i + 1) * (more_days + 1))
+      })
+
+      expect is_accepted(
+        scenes.agreeing(
+          ids[Int(tenant)],
+          goals.map(((percent, days)) => (Percent(percent), GraceDays(days))),
+        )
+      )
+      @books[Int(tenant)].lines.push(:plan(@today, goals))
     }
     :issue(tenant) => {
       at = @books[Int(tenant)].position(@winters)
@@ -202,12 +280,18 @@ fn Model.act(edit self, action: Action, ids: [Text]) {
     :withdraw(tenant, lines_back) => {
       index = @books[Int(tenant)].lines.size - 1 - lines_back
       is_allowed = @books[Int(tenant)].may_withdraw(index, @today)
+      counted = @books[Int(tenant)].position(@winters).steps_counted
       if index >= 0
           and edit @books[Int(tenant)].lines[index] is :look(look)
           and not look.is_withdrawn {
         expect is_accepted(withdrawing(ids[Int(tenant)], "{date_of(look.day)}", look.cultivated))
           == is_allowed
         look.is_withdrawn = is_allowed
+      }
+
+      revives = @books[Int(tenant)].position(@winters).steps_counted.any(it => not counted.has(it))
+      if revives and edit @books[Int(tenant)].lines[index] is :look(look) and not look.is_pass() {
+        look.still_excuses = true
       }
     }
     :excuse(tenant, from, more_days) => {
@@ -243,22 +327,32 @@ fn Model.act(edit self, action: Action, ids: [Text]) {
 }
 
 // The tenant's screen, their letter and the officers' board all have to tell the same story.
-fn Model.expect_shown(self, at: Position, tenant: TestClient, id: Str) {
+fn Model.expect_shown(self, at: Position, last_look: Look?, tenant: TestClient, id: Str) {
   step = Step.all.get(at.steps_taken - 1)
   report = copy tenant.send(Server.reports.mine())[0]
-  expect report.pass_mark == min(@mark, at.letters_mark)
+  expect report.pass_mark == at.mark(@mark)
   status = report.status
   expect status.warning?.step == step and status.due == at.due(@today)
   expect status.warning.map(it => Int(it.deadline)) == at.deadline
   expect (status.stage is :for_the_committee) == at.is_with_committee()
   has_lapsed = at.failure is not none and at.due(@today) is none and not at.is_with_committee()
-  is_overdue = at.failure is none and @today > (at.deadline else @today)
+  is_keeping_plan = not at.goals.is_empty() and not at.is_behind
+  is_overdue = if is_keeping_plan {
+    at.goals.any(((_, date)) => (last_look?.day else 0) <= date < @today)
+  } else {
+    at.failure is none and if at.deadline is some(day) { @today > day } else { at.is_behind }
+  }
+
   expect (status.stage is :ready_to_inspect) == (has_lapsed or is_overdue)
+  expect (status.stage is :on_a_plan) == (is_keeping_plan and not is_overdue)
+  expect (status.plan?.targets else []).map(it => (Int(it.percent), Int(it.date))) == at.goals
 
   row = scenes.board_row(id)
   expect row.stage == status.stage
     and row.warning == step
     and row.deadline == status.warning?.deadline
+  expect row.next_target.map(it => (Int(it.percent), Int(it.date)))
+    == at.goals.first_where(((_, date)) => date >= @today)
   expect scenes.proposal(id)?.step == at.due(@today)
 
   letter = tenant.post_call(Server.letters.current(id))
@@ -267,10 +361,17 @@ fn Model.expect_shown(self, at: Position, tenant: TestClient, id: Str) {
   } else {
     expect letter.status() == 404
   }
+
+  plan_letter = tenant.post_call(Server.letters.current_plan(id))
+  expect (plan_letter.status() == 404) == at.goals.is_empty()
+  for (percent, date) in at.goals {
+    expect plan_letter.contains("{percent}% by {long_date(date)}")
+  }
 }
 
 test "the server agrees with a plain model, and never shortens a deadline" (
   head_start: Few,
+  first_goals: Few?,
   actions: Actions,
 ) with scenarios {
   set_time_limit(10m)
@@ -283,6 +384,10 @@ test "the server agrees with a plain model, and never shortens a deadline" (
     model.save_standard()
     for _ in 0..head_start {
       for tenant in Tenant.all { model.act(:neglect(tenant), ids) }
+    }
+
+    if first_goals is some(earlier_goals) {
+      for tenant in Tenant.all { model.act(:agree(tenant, earlier_goals, 1), ids) }
     }
 
     var promised = Map<(Tenant, Int), Int>()
@@ -298,7 +403,15 @@ test "the server agrees with a plain model, and never shortens a deadline" (
         mail = since.outgoing_calls("MAIL {tenant.name}@example.com")
         expect mail.count(it => it.header("subject").ends_with("no longer counts"))
           == if is_told { 1 } else { 0 }
-        model.expect_shown(at, signed_in(tenant.name), ids[Int(tenant)])
+        model.expect_shown(
+          at,
+          model.books[Int(tenant)].last_look(),
+          signed_in(tenant.name),
+          ids[Int(tenant)],
+        )
+        if not was.goals.is_empty() and not at.goals.is_empty() {
+          expect every i in 0..at.goals.size { at.goals[i].1 >= was.goals[i].1 }
+        }
 
         (some(line), some(deadline)) = (at.line_in_force, at.deadline) else continue
         expect deadline >= (promised.get((tenant, line)) else 0)
