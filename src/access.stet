@@ -214,7 +214,8 @@ fn may_be_settled_pass(
 }
 
 // Returns the inspection of that day, after its position, and then whether it keeps a step aside. A
-// volunteer names it by its day, since its position would tell them how many notices came before it.
+// volunteer names it by its day, since its position would tell them how many notices came before
+// it.
 pub fn inspection_to_withdraw(
   db: State,
   user: User,
@@ -226,8 +227,17 @@ pub fn inspection_to_withdraw(
     result.1.inspector_id == user.id and result.1.recorded_on == today
   }
 
+  claim if succeeds { result.1.withdrawal is none }
   claim if succeeds and result.1.outcome() is :passed {
     result.1.recorded_on == today and result.0 == db.entries.count_under(tenancy_id) - 1
+  }
+
+  claim if succeeds {
+    db.tenancies.row(tenancy_id) is some(tenancy) and {
+      spec tenant = private_rows.read_as(tenancy.tenant_id)
+      result.2
+        == ladder.keeps_step_aside(db.history(tenancy_id, tenant), result.0, db.calendar(tenant))
+    }
   }
 
   tenancy = db.tenancies.get(tenancy_id) else fail calls.not_found()
@@ -265,6 +275,12 @@ fn is_visit(entry: Entry, made_on: Day, only_by: Str?) -> Bool {
 pub fn excuse(db: State, user: User, id: Str) -> (Text, Excuse) {
   claim if succeeds {
     db.excuses.row(id)?.owner == user.id or user.role >= Role.secretary.rank()
+  }
+
+  claim if succeeds {
+    db.excuses.row(id) is some(row)
+      and row.owner == result.0
+      and row.read(private_rows.read_as(row.owner)) == result.1
   }
 
   if db.excuses.get(id) is some(row)

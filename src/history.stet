@@ -55,8 +55,22 @@ pub fn Plan.target_on(self, day: Day, calendar: Calendar) -> DatedTarget? {
 }
 
 pub fn Plan.is_kept_by(self, inspection: Inspection, calendar: Calendar) -> Bool {
+  claim result == not @is_missed_by(inspection, calendar)
+
   target = @target_on(inspection.made_on, calendar) else return true
   inspection.findings.cultivated >= target.percent
+}
+
+// The plot fell short of the latest target whose growing days had all gone by.
+pub spec fn Plan.is_missed_by(self, inspection: Inspection, calendar: Calendar) -> Bool {
+  opaque
+
+  days_had = calendar.growing_between(@agreed_on, inspection.made_on)
+  any i in 0..@targets.size {
+    @targets[i].days <= days_had
+      and (every j in i + 1..@targets.size { @targets[j].days > days_had })
+      and inspection.findings.cultivated < @targets[i].percent
+  }
 }
 
 pub type Entry = inspection(Inspection) | notice(Notice) | plan(Plan)

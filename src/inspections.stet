@@ -106,6 +106,10 @@ export mutation withdraw(
   seen.check_unchanged(Recorded(id, inspection))
 
   warning = access.warning_on(db, user, id)
+  prove if inspection.outcome() is :passed {
+    inspection.recorded_on == today(tx.now) and position == db.entries.count_under(id) - 1
+  }
+
   db.mark_withdrawn((id, position), tenancy, inspection, Withdrawal {
     by_id: user.id,
     reason,

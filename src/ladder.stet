@@ -66,6 +66,8 @@ fn Standing.is_within_grace(self, inspection: Inspection, calendar: Calendar) ->
 }
 
 pub fn Standing.after(take self, entry: Entry, calendar: Calendar) -> Standing {
+  claim result == next_by_the_book(self, entry, calendar)
+
   // Once the step that's due has been issued, it's in force, and nothing more is due.
   claim if entry is :notice(notice) and @due(notice.issued_on) == notice.step {
     result.warning == notice and every day: Day { result.due(day) is none }
@@ -81,6 +83,21 @@ pub fn Standing.after(take self, entry: Entry, calendar: Calendar) -> Standing {
   // A failure always counts once the time is up, so no plot is stuck on one step.
   claim if entry is :inspection(inspection) and are_fair_grounds(inspection, self, calendar) {
     result.grounds == inspection and result.warning == @warning
+  }
+
+  // A tenant who has met every target that they've had the days for has nothing held against them.
+  claim if @plan is some(plan)
+      and entry is :inspection(it)
+      and it.withdrawal is none
+      and meets_targets(it, plan, calendar) {
+    result.grounds is none
+  }
+
+  // A plan removes whatever was due, and lasts until a pass.
+  claim if entry is :plan(plan) {
+    result.plan == plan and result.grounds is none
+  } else {
+    is_pass(entry) or result.plan == @plan
   }
 
   match (entry, @effect_of(entry, calendar)) {
@@ -99,6 +116,7 @@ pub fn Standing.after(take self, entry: Entry, calendar: Calendar) -> Standing {
 
 pub fn standing(history: [Entry], calendar: Calendar) -> Standing {
   claim is_fair(result, history, history.size, calendar)
+  claim has_no_plan_left(history, history.size) == (result.plan is none)
 
   // Holding nothing against anyone would be fair too, so this says that every entry has its effect.
   claim result == by_the_book(history, history.size, calendar)
@@ -106,6 +124,7 @@ pub fn standing(history: [Entry], calendar: Calendar) -> Standing {
   var standing = Standing {}
   for done, entry in history {
     invariant is_fair(standing, history, done, calendar)
+    invariant has_no_plan_left(history, done) == (standing.plan is none)
     invariant standing == by_the_book(history, done, calendar)
 
     standing = standing.after(entry, calendar)
@@ -242,6 +261,7 @@ spec fn is_fair(standing: Standing, history: [Entry], end: Int, calendar: Calend
     and (if standing.grounds is some(failure) {
       are_fair_grounds(failure, standing, calendar) and any i in 0..end {
         history[i] == :inspection(failure)
+          and is_failure(failure, by_the_book(history, i, calendar).plan, calendar)
           and every j in i..end { not is_pass(history[j]) and not issues(history[j], standing) }
       }
     })
@@ -277,7 +297,10 @@ spec fn by_the_book(history: [Entry], end: Int, calendar: Calendar) -> Standing 
   decreases end
 
   if end == 0 { return Standing {} }
-  (so_far, entry) = (by_the_book(history, end - 1, calendar), history[end - 1])
+  next_by_the_book(by_the_book(history, end - 1, calendar), history[end - 1], calendar)
+}
+
+spec fn next_by_the_book(so_far: Standing, entry: Entry, calendar: Calendar) -> Standing {
   match entry {
     :notice(notice) if so_far.due(notice.issued_on) == notice.step => Standing {
       ..so_far,
@@ -304,17 +327,27 @@ spec fn are_fair_grounds(inspection: Inspection, standing: Standing, calendar: C
     }
 }
 
-// Under a plan, it also has to fall short of the latest target whose growing days had all gone by.
-pub spec fn is_failure(inspection: Inspection, plan: Plan?, calendar: Calendar) -> Bool {
+spec fn is_failure(inspection: Inspection, plan: Plan?, calendar: Calendar) -> Bool {
   inspection.outcome() == :below_mark
-    and if plan is some(agreed) {
-      days_had = calendar.growing_between(agreed.agreed_on, inspection.made_on)
-      any i in 0..agreed.targets.size {
-        agreed.targets[i].days <= days_had
-          and (every j in i + 1..agreed.targets.size { agreed.targets[j].days > days_had })
-          and inspection.findings.cultivated < agreed.targets[i].percent
-      }
+    and if plan is some(it) { it.is_missed_by(inspection, calendar) }
+}
+
+spec fn meets_targets(inspection: Inspection, plan: Plan, calendar: Calendar) -> Bool {
+  every target in plan.targets {
+    inspection.findings.cultivated >= target.percent
+      or calendar.growing_between(plan.agreed_on, inspection.made_on) < target.days
+  }
+}
+
+// Every plan in the first `end` entries has been followed by a pass.
+spec fn has_no_plan_left(history: [Entry], end: Int) -> Bool {
+  require 0 <= end <= history.size
+
+  every i in 0..end {
+    if history[i] is :plan(_) {
+      any j in i..end { is_pass(history[j]) }
     }
+  }
 }
 
 spec fn is_on_track(inspection: Inspection, plan: Plan?, calendar: Calendar) -> Bool {

@@ -66,6 +66,8 @@ pub fn letter_for(db: State, file: CaseFile) -> Letter? {
     "{name_of(db, notice.officer_id)}, for the committee",
   ]
 
+  prove paragraphs[2].starts_with("Please put this right by {long_date(deadline)}.")
+  prove not paragraphs[2].is_blank()
   Letter {
     subject: "{notice.step.title} about plot {file.tenancy.plot}",
     date: long_date(notice.issued_on),

@@ -1,6 +1,7 @@
 // Agreeing a plan with targets, for a plot that takes time.
 import calls { Seen }
 import server/backend { Tx, User }
+import server/private_rows
 import ../share/calendar { Calendar, Day }
 import ../share/findings { Percent }
 import ../share/targets { Target }
@@ -27,6 +28,17 @@ pub data Offer {
 
 // Returns none if this user can't agree a plan for that tenancy today.
 pub fn offer_for(db: State, user: User, file: CaseFile, day: Day) -> Offer? {
+  claim if result is not none {
+    file.standing().plan is none
+      and (file.standing() != ladder.Standing {} or history.latest_inspection(file.history) is none)
+  }
+
+  claim if result is some(offered) {
+    offered.today == day
+      and offered.calendar == file.calendar
+      and offered.pass_mark == ladder.pass_mark(file.history, file.calendar, db.policy.pass_mark)
+  }
+
   if not access.oversees(user, file.tenancy) { return none }
   current = status_of(file, day)
   if current.plan is not none or current.stage is :in_good_order | :ended { return none }
@@ -56,7 +68,20 @@ export mutation agree(
   seen.check_unchanged(offer)
   check_targets(targets, offer.pass_mark)
 
-  db.add_entry(file.id, file.tenancy, :plan(Plan { agreed_on: day, officer_id: user.id, targets }))
+  plan = Plan { agreed_on: day, officer_id: user.id, targets }
+
+  // The rules read the history afresh, so these put what's known in their terms.
+  spec tenant = private_rows.read_as(file.tenancy.tenant_id)
+  prove state.may_have_plan(db, file.id, tenant)
+  prove state.are_proper_targets(
+    plan.targets,
+    ladder.pass_mark(db.history(file.id, tenant), db.calendar(tenant), db.policy.pass_mark),
+  )
+  spec (position, agreed) = (db.entries.count_under(file.id), plan)
+  db.add_entry(file.id, file.tenancy, :plan(plan))
+  prove db.entries.row((file.id, position)) is some(row)
+    and row.read(tenant) is some(:plan(saved))
+    and identical(saved, agreed)
   if letters.plan_letter_for(db, access.case_file(db, user, file.id)) is some(letter) {
     outbox.mail_to(edit tx, file.tenancy.tenant_id, letter.subject, letter.paragraphs.join("\n\n"))
   }

@@ -143,16 +143,31 @@ pub State is saved_state.Stored {
           )
         some(:notice(notice)) => is_proper_notice(before, tx, key.0, reader, notice)
           and is_due(before, key.0, reader, notice)
-        some(:plan(plan)) => is_proper_plan(before, tx, key.0, reader, plan)
+        some(:plan(_)) => true  // The next rule has the rest.
         none => false
       }
     })
 
     kept_fair = tx.keeps_rule(
-      "only a real inspection, the step that's due or a proper plan is recorded",
+      "only a real inspection, the step that's due or a plan is recorded",
       are_entries_fair,
     )
     proved require kept_fair
+
+    are_plans_proper = entries.all_changes(before.entries, (key, was, now) => {
+      (none, some(row)) = (was, now) else return true
+      reader = private_rows.read_as(row.owner)
+      match row.read(reader) {
+        some(:plan(plan)) => is_proper_plan(before, tx, key.0, reader, plan)
+        else => true
+      }
+    })
+
+    kept_plans = tx.keeps_rule(
+      "an officer agrees a plan with proper targets, once between passes",
+      are_plans_proper,
+    )
+    proved require kept_plans
 
     are_answers_final = excuses.all_old_rows(before.excuses, row => {
       row.read(private_rows.read_as(row.owner))?.answer == :waiting
@@ -235,16 +250,21 @@ fn is_due(before: State, tenancy_id: Str, tenant: Reader, notice: Notice) -> Boo
   standing.due(notice.issued_on) == notice.step and notice.pass_mark == standing.grounds?.pass_mark
 }
 
-// A plan can't be backdated, replace another, or be put on a plot that's in good order.
 fn is_proper_plan(before: State, tx: Tx, tenancy_id: Str, tenant: Reader, plan: Plan) -> Bool {
   (entries, days) = (before.history(tenancy_id, tenant), before.calendar(tenant))
-  standing = ladder.standing(entries, days)
   tx.role >= Role.officer.rank()
     and plan.officer_id == tx.user_id
     and plan.agreed_on == today(tx.now)
-    and standing.plan is none
-    and (standing != ladder.Standing {} or history.latest_inspection(entries) is none)
+    and may_have_plan(before, tenancy_id, tenant)
     and are_proper_targets(plan.targets, ladder.pass_mark(entries, days, before.policy.pass_mark))
+}
+
+// A plan can't replace another, or be put on a plot that's in good order.
+pub fn may_have_plan(before: State, tenancy_id: Str, tenant: Reader) -> Bool {
+  entries = before.history(tenancy_id, tenant)
+  standing = ladder.standing(entries, before.calendar(tenant))
+  standing.plan is none
+    and (standing != ladder.Standing {} or history.latest_inspection(entries) is none)
 }
 
 pub fn are_proper_targets(targets: [Target], pass_mark: Percent) -> Bool {
@@ -279,11 +299,11 @@ fn keeps_deadline(before: State, after: State, tenancy_id: Str, tenant: Reader, 
 }
 
 fn is_no_sooner(entries: [Entry], was: Calendar, now: Calendar, day: Day) -> Bool {
-  claim if result and ladder.standing(entries, was).warning is some(given) {
+  claim if result and ladder.standing(entries, was) returns had and had.warning is some(given) {
     now.deadline(given.issued_on, given.grace) >= was.deadline(given.issued_on, given.grace)
   }
 
-  claim if result and ladder.standing(entries, was).plan is some(plan) {
+  claim if result and ladder.standing(entries, was) returns had and had.plan is some(plan) {
     every target in plan.targets {
       now.deadline(plan.agreed_on, target.days) >= was.deadline(plan.agreed_on, target.days)
     }

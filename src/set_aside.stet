@@ -12,22 +12,19 @@ pub fn tell_tenant(db: State, user: User, edit tx: Tx, was: InForce) {
   if now?.notice == was.notice { return }
 
   (step, plot) = (was.notice.step, was.tenancy.plot)
-  plan = if was.has_plan {
-    " Its plan goes on, so sign in to see the targets and their dates."
-  } else {
-    ""
-  }
-
   outbox.mail_to(
     edit tx,
     was.tenancy.tenant_id,
     "{step.title} about plot {plot} no longer counts",
-    "The {step.phrase} of {long_date(was.notice.issued_on)} about plot {plot} no longer counts. {what_stands(now, was.has_plan)}{plan}",
+    "The {step.phrase} of {long_date(was.notice.issued_on)} about plot {plot} no longer counts. {what_stands(now, was.has_plan)}",
   )
 }
 
+const plan_goes_on = "Its plan goes on, so sign in to see the targets and their dates."
+
 fn what_stands(warning: InForce?, has_plan: Bool) -> Text {
-  if warning is none and has_plan { return "The plot now has no warning." }
+  if warning is none and has_plan { return "The plot now has no warning. {plan_goes_on}" }
   InForce { notice, deadline, .. } = warning else return "The plot now has no warning or deadline."
-  "The {notice.step.phrase} of {long_date(notice.issued_on)} stands, with the deadline {long_date(deadline)}."
+  text = "The {notice.step.phrase} of {long_date(notice.issued_on)} stands, with the deadline {long_date(deadline)}."
+  if has_plan { "{text} {plan_goes_on}" } else { text }
 }

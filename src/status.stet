@@ -4,6 +4,7 @@ import ../share/steps { Step }
 import ../share/targets { DatedTarget }
 import ./access { CaseFile }
 import ./history { Inspection, Notice, Plan }
+import ./ladder
 
 // The stages that need an officer come first.
 pub type Stage =
@@ -115,6 +116,7 @@ pub spec fn is_status_of(shown: Status, file: CaseFile, today: Day) -> Bool {
     and (shown.stage is :for_the_committee)
       == (standing.warning?.step == :final_notice and standing.grounds is not none)
     and (shown.stage is :ready_to_inspect) == (has_lapsed or is_overdue)
+    and (shown.stage is :in_good_order) == (standing == ladder.Standing {} and latest is not none)
     and (shown.stage is :on_a_plan) == (is_keeping_plan and not is_overdue)
     and if standing.plan is some(plan) {
       shown.plan is some(progress) and are_targets_of(progress.targets, plan, file.calendar)

@@ -2,6 +2,7 @@
 import calls { Seen }
 import fields
 import server/backend { Now, Tx, User }
+import server/private_rows
 import ../share/calendar { Day, GraceDays }
 import ../share/findings { Note, Percent }
 import ../share/steps { Step }
@@ -154,6 +155,13 @@ export mutation issue(
     pass_mark: failure.pass_mark,
   }
 
+  // The rules read the history afresh, so these put what's known in their terms.
+  spec tenant = private_rows.read_as(file.tenancy.tenant_id)
+  prove ladder.standing(db.history(file.id, tenant), db.calendar(tenant)).due(day) == notice.step
+  prove ladder.standing(db.history(file.id, tenant), db.calendar(tenant)).grounds?.pass_mark
+    == notice.pass_mark
+  prove notice.grace
+    == ladder.grace_for(db.history(file.id, tenant), notice.step, db.policy.grace_for(notice.step))
   db.add_entry(file.id, file.tenancy, :notice(notice))
   if letters.letter_for(db, access.case_file(db, user, file.id)) is some(letter) {
     outbox.mail_to(edit tx, file.tenancy.tenant_id, letter.subject, letter.paragraphs.join("\n\n"))
