@@ -1,6 +1,7 @@
 #!/usr/bin/env python3
 # Runs a site of 500 plots through the built server. Each has a warning and a day's worth of the
-# longest inspections, and a change to the winter break has to look at all of them.
+# longest inspections, and a change to the winter break has to look at all of them. Then 500 more
+# each get the longest plan, and are inspected under it.
 import datetime
 import http.client
 import json
@@ -28,7 +29,7 @@ def start(program):
     return server
 
 
-def call(name, /, **arguments):
+def call(name, /, status=200, **arguments):
     global cookie
     began = time.monotonic()
     headers = {"content-type": "application/json", "origin": os.environ["URL"], "cookie": cookie}
@@ -36,7 +37,7 @@ def call(name, /, **arguments):
     reply = connection.getresponse()
     body = reply.read()
     slowest[name] = max(slowest.get(name, 0), time.monotonic() - began)
-    assert reply.status == 200, (name, reply.status, body[:300])
+    assert reply.status == status, (name, reply.status, body[:300])
     cookie = "; ".join(it.split(";")[0] for it in reply.headers.get_all("set-cookie", [])) or cookie
     return json.loads(body or "null")
 
@@ -51,17 +52,21 @@ def record(tenancy_id, day, cultivated=40):
     return {"tenancy_id": tenancy_id, "made_on": day, "findings": findings}
 
 
+def let_plots(first, tenant_id, since):
+    call("plots/add", numbers=f"{first}-{first + PLOTS - 1}")
+    return [
+        call("plots/let_to", number=str(number), tenant_id=tenant_id, since=date(since))
+        for number in range(first, first + PLOTS)
+    ]
+
+
 server = start(os.environ["PROGRAM"])
 try:
     call("account/sign_in", email=settings["ADMIN_EMAIL"], password=settings["ADMIN_PASSWORD"])
     today = call("account/me")["today"]
     call("people/invite", name="Ann", email="ann@example.com", role="tenant")
     ann = next(it["id"] for it in call("people/list") if it["name"] == "Ann")
-    call("plots/add", numbers=f"1-{PLOTS}")
-    ids = [
-        call("plots/let_to", number=str(number + 1), tenant_id=ann, since=date(today - 30))
-        for number in range(PLOTS)
-    ]
+    ids = let_plots(1, ann, today - 30)
 
     causes = [record(id, today - 13) for id in ids]
     for proposal in call("warnings/board")["proposals"]:
@@ -79,6 +84,27 @@ try:
     for cause in causes:
         call("inspections/withdraw", seen=cause, reason="Wrong plot")
     assert all(row.get("warning") is None for row in call("warnings/board")["rows"])
+
+    ids = let_plots(PLOTS + 1, ann, today - 30)
+    targets = [{"percent": 60 + 5 * i, "days": 177 + i} for i in range(4)]
+    offer = call("reports/one", id=ids[0])["offer"]
+    refusal = call("plans/agree", seen=offer, targets=[{"percent": 75, "days": 181}], status=400)
+    assert "1 to 180 days" in str(refusal), refusal
+    for id in ids:
+        call("plans/agree", seen=call("reports/one", id=id)["offer"], targets=targets)
+        for day in range(today - 14, today + 1):
+            latest = record(id, day)
+
+    call("inspections/withdraw", seen=latest, reason="Wrong plot")
+    call("site_rules/add_winter", dates={"first": date(today + 200), "last": date(today + 383)})
+    winter = call("site_rules/winters")[0]
+    call("site_rules/remove_winter", seen=winter, status=409)
+    board = call("warnings/board")
+    assert len(board["offers"]) == PLOTS
+    for row in board["rows"][PLOTS:]:
+        assert row["stage"] == "on_a_plan"
+        assert row["next_target"] == {"percent": 60, "date": today + 182 + 184 + 177}
+    assert len(call("letters/current_plan", id=ids[-1])["paragraphs"][2].splitlines()) == 4
     for name, seconds in slowest.items():
         print(f"{name}: {seconds * 1000:.0f} ms at most")
 finally:
