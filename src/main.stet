@@ -31,9 +31,11 @@ claim never uses private_rows.read_as except [
   state.State.rules,
 ]
 
-// These could tell a volunteer of a warning, so they're kept to mutations that have no reply, or
-// are the secretary's.
+// These could tell a volunteer of a warning or a plan, so they're kept to mutations that have no
+// reply, or are the secretary's.
 claim never uses access.pass_mark except [inspections.record]
+
+claim never uses access.inspection_to_withdraw except [inspections.withdraw]
 
 claim never uses access.warning_on except [
   inspections.withdraw,
