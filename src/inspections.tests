@@ -274,6 +274,12 @@ test "the form opens with no figure, and is refused until one is chosen" with sc
     tab.click("Record")
     expect tab.is_visible(choose_a_figure) and scenarios.stored_rows("entries").is_empty()
 
+    tab.type("Cultivated", "100")
+    tab.click("Cancel")
+    tab.click(css(".tile:nth-child(1)"))
+    tab.click("Record")
+    expect tab.is_visible(choose_a_figure) and scenarios.stored_rows("entries").is_empty()
+
     tab.type("Cultivated", typed)
     expect not tab.is_visible(choose_a_figure)
     tab.click("Record")

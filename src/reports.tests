@@ -308,5 +308,10 @@ test "a warned plot on a plan is told of both" with scenarios, test_tabs {
     expect shown_to("ann", words) == "Ready to inspect / {stays}"
     inspect(ann, "2027-05-01", 45)
     expect shown_to("ann", words) == "The deadline is 9 May 2027"
+
+    for day in ["2027-05-10", "2027-06-08"] { warn(ann, day) }
+    inspect(ann, "2027-07-07", 70)
+    expect shown_to("ann", ".advice")
+      == "The plot missed a target after the final notice's deadline, so the committee will decide what happens next. Catching up with its plan would still undo that, and a pass would clear the warning."
   })
 }

@@ -92,6 +92,7 @@ fn advice(report: Report) -> Text {
     :ready_to_inspect if report.status.plan is not none => "Nothing changes until the next inspection, which is held to the latest target whose date has passed. The plan ends when the plot passes, at {report.pass_mark}% or more."
     :ready_to_inspect if report.status.warning is none => "It has no warning, and passes its next inspection if it's at least {report.pass_mark}% cultivated."
     :ready_to_inspect => "Nothing changes until the next inspection. If the plot is at least {report.pass_mark}% cultivated then, the warning is cleared."
+    :for_the_committee if report.status.plan is not none => "The plot missed a target after the final notice's deadline, so the committee will decide what happens next. Catching up with its plan would still undo that, and a pass would clear the warning."
     :for_the_committee => "The plot fell short again after the final notice's deadline, so the committee will decide what happens next. A pass would still clear the warning."
     :ended => "Its history is kept, and doesn't count against the plot's next tenant."
   }
