@@ -1,7 +1,7 @@
 # Notes
 
 ## Open questions
-None.
+- **Should a correction be able to lower a plan's days?** The ticket lets an officer change any figure, but a lower one brings its date forward, which rule 15 forbids. So it's refused, and an officer who types 90 for 30 still can't put that right. Allowing it needs an exception to rule 15, and a decision on a new date that has already passed.
 
 ## Rules that must always hold
 ### Warnings
@@ -23,6 +23,9 @@ None.
 14. No inspection that meets a plan's target counts against its tenant.
 15. While a tenant has a plan, its dates can move later, but never earlier.
 16. A tenancy gets only one plan between passes, and nobody agrees their own.
+17. After a correction, the tenant's page, their printed plan and the board give the same dates, and the tenant is held to those.
+18. A correction changes no percentage, and no warning or its deadline.
+19. Nobody corrects their own plan.
 
 ### Who may see and do what
 Each role includes those before it, and anyone may also rent a plot.
@@ -31,7 +34,7 @@ Each role includes those before it, and anyone may also rent a plot.
 |-|-|-|
 | Tenant | Only their own inspections, warnings, plans and requests, and not those of their plot's earlier tenants. The site's pass mark, grace periods and winter breaks | Asks for time to be excused, and cancels a request that's still waiting |
 | Volunteer | Which plots are let, when each was last inspected, and what they recorded themselves today. No tenants' names, warnings or plans | Records inspections, and withdraws their own on the day that they recorded it |
-| Officer | Every plot's history and deadline, and which days are excused, but never why | Issues the step that's due, agrees a plan, and withdraws a mistaken inspection |
+| Officer | Every plot's history and deadline, and which days are excused, but never why | Issues the step that's due, agrees a plan, corrects its days, and withdraws a mistaken inspection |
 | Secretary | Why time was asked for, and email addresses | Decides requests, sets the winter break, the pass mark and the grace periods, lets plots, and invites and names people |
 
 ## Other rules that a user would notice
@@ -66,7 +69,7 @@ Each role includes those before it, and anyone may also rent a plot.
 - A step's days count even if its email is lost.
 
 ### Plans
-- An officer can agree a plan for any running tenancy that isn't their own or "In good order". It's dated today, lasts until the next pass, and can't be changed, taken back or replaced. It removes any due step or "For the committee", but a warning stays, with its deadline.
+- An officer can agree a plan for any running tenancy that isn't their own or "In good order". It's dated today, lasts until the next pass, and can't be taken back or replaced. Only its days can be corrected. It removes any due step or "For the committee", but a warning stays, with its deadline.
 - It has one to four targets, each a percentage and 1 to 180 growing days, counted from the next day. Both rise from target to target. The last percentage is the plot's pass mark that day, and the others are positive multiples of 5. The form suggests 25% in 30 days and 50% in 60, where those are below the pass mark, and then the pass mark in 90. It shows their dates first.
 - A target's date is the growing day that completes its days, so winter and excused days move it. A change to the winter break that would bring one forward is refused, even behind a pass that can still be withdrawn.
 - During a plan, the pass mark is never above the last target. An inspection is held to the latest target that's dated before the day on which it was made. A pass clears any warning, and ends the plan.
@@ -77,3 +80,10 @@ Each role includes those before it, and anyone may also rent a plot.
 - The plot is "On a plan", or "Ready to inspect" once a target's date has passed with no inspection made after it. While its latest inspection under the plan is a failure, it has the usual status instead.
 - The board counts the plots that are "On a plan", and gives each plan's next target, which is the first whose date hasn't passed. The plot's page lists every target and its date, and while it's "On a plan", leads with the next one and the growing days left. The history shows the plan, its officer, and the target that each inspection was held to.
 - The tenant is emailed the targets and dates, and that letter can be printed while the plan lasts. A step's letter gives the target that was missed and those after it, and says that keeping to them avoids the next step. If the step came before the plan, its letter now gives all of them.
+
+### Correcting a plan's days
+- The plot's page offers "Correct the days" to any officer but its tenant, up to and including the date of the plan's first target. That's the date as it now stands, so a correction, a winter or excused time moves the limit too, even once it has passed.
+- The form lists each target with its growing days filled in, and shows the resulting dates first. The days are still counted from the day after the plan was agreed. Each figure is from 1 to 180, they rise from target to target, and none may be lower than it is now (rule 15). The number of targets stays as agreed.
+- A correction that changes nothing is refused. So is one from a form that was opened before someone else's correction, or before a change to the tenant's winter or excused days, until the officer has seen that. Every refusal says why, and nothing is saved or mailed.
+- It's the same plan, and its corrected days are used wherever it is. The tenant gets one email, "Corrected plan for plot 1", with every target and its date. That letter, with the correction's day and officer, becomes the one that's printed.
+- The history shows the plan as it was agreed, and then each correction, with its day, its officer and its targets. Winter and excused days move the dates in all of them.
