@@ -1,4 +1,5 @@
-// A tenancy's history is its inspections, notices and plans, in the order that they were recorded.
+// A tenancy's history is its inspections, notices, plans and their corrections, in the order that
+// they were recorded.
 import ../share/calendar { Calendar, Day, GraceDays }
 import ../share/findings { Findings, Note, Percent }
 import ../share/steps { Step }
@@ -73,7 +74,10 @@ pub spec fn Plan.is_missed_by(self, inspection: Inspection, calendar: Calendar) 
   }
 }
 
-pub type Entry = inspection(Inspection) | notice(Notice) | plan(Plan)
+// `targets` take the place of the plan's. Their days still count from when it was agreed.
+pub data Correction { corrected_on: Day, officer_id: Text, targets: List<Target> }
+
+pub type Entry = inspection(Inspection) | notice(Notice) | plan(Plan) | correction(Correction)
 
 // Returns the last inspection that hasn't been withdrawn.
 pub fn latest_inspection(entries: [Entry]) -> Inspection? {

@@ -9,7 +9,7 @@ import ../share/steps { Step, days_to_issue }
 import ./history { Entry, Inspection, Notice, Plan }
 
 // `warning` is the notice in force, and `grounds` is the latest failure that justifies going
-// further. `plan` is the one that has been agreed since the last pass.
+// further. `plan` is the one that has been agreed since the last pass, as it was last corrected.
 pub data Standing { warning: Notice? = none, grounds: Inspection? = none, plan: Plan? = none }
 
 // What an entry does to a Standing.
@@ -22,6 +22,7 @@ pub type Effect =
   | warns
   | set_aside
   | starts_plan
+  | corrects_plan
 
 pub fn Standing.due(self, day: Day) -> Step? {
   // This is NOTES.md's figure, and not the constant, so that a slip there is caught.
@@ -57,6 +58,7 @@ pub fn Standing.effect_of(self, entry: Entry, calendar: Calendar) -> Effect {
       :below_mark => :gives_grounds
     }
     :plan(_) => :starts_plan
+    :correction(_) => :corrects_plan
   }
 }
 
@@ -93,9 +95,12 @@ pub fn Standing.after(take self, entry: Entry, calendar: Calendar) -> Standing {
     result.grounds is none
   }
 
-  // A plan removes whatever was due, and lasts until a pass.
+  // A plan removes whatever was due, and lasts until a pass. A correction only replaces its
+  // targets.
   claim if entry is :plan(plan) {
     result.plan == plan and result.grounds is none
+  } else if entry is :correction(correction) and @plan is some(plan) {
+    result.plan == Plan { ..plan, targets: correction.targets }
   } else {
     is_pass(entry) or result.plan == @plan
   }
@@ -104,6 +109,11 @@ pub fn Standing.after(take self, entry: Entry, calendar: Calendar) -> Standing {
     (:notice(notice), :warns) => Standing { warning: notice, plan: @plan }
     (:inspection(inspection), :gives_grounds) => Standing { ..self, grounds: inspection }
     (:plan(plan), _) => Standing { warning: @warning, plan }
+    // No target has applied by the time of a correction, so there are no grounds to keep.
+    (:correction(it), _) if @plan is some(plan) => Standing {
+      warning: @warning,
+      plan: Plan { ..plan, targets: it.targets },
+    }
     (:inspection(it), :withdrawn) if it.withdrawal?.keeps_step_aside == true => Standing {
       ..self,
       grounds: none,
@@ -220,7 +230,7 @@ pub fn grace_for(history: [Entry], step: Step, site_grace: GraceDays) -> GraceDa
     match entry {
       :notice(notice) => if notice.step == step { longest = max(longest, notice.grace) }
       :inspection(inspection) => if inspection.outcome() is :passed { longest = site_grace }
-      :plan(_) => {}
+      :plan(_) | :correction(_) => {}
     }
   }
 
@@ -308,6 +318,11 @@ spec fn next_by_the_book(so_far: Standing, entry: Entry, calendar: Calendar) -> 
       grounds: none,
     }
     :plan(plan) => Standing { ..so_far, grounds: none, plan }
+    :correction(it) if so_far.plan is some(plan) => Standing {
+      ..so_far,
+      grounds: none,
+      plan: Plan { ..plan, targets: it.targets },
+    }
     :inspection(found) if are_fair_grounds(found, so_far, calendar) => Standing {
       ..so_far,
       grounds: found,

@@ -1,7 +1,7 @@
-import ../share/calendar { Day, Period }
+import ../share/calendar { Day, GraceDays, Period }
 import ../share/findings { Findings, Percent }
 import ../share/targets { Target }
-import ./history { Withdrawal }
+import ./history { Correction, Withdrawal }
 
 pub fn inspection_on(day: Day, cultivated: Percent) -> Inspection {
   findings = Findings { cultivated }
@@ -27,6 +27,7 @@ fn due(history: [Entry], calendar: Calendar = Calendar {}) -> Step? {
     :inspection(inspection) => inspection.recorded_on
     :notice(notice) => notice.issued_on
     :plan(plan) => plan.agreed_on
+    :correction(correction) => correction.corrected_on
   }
 
   standing(history, calendar).due(day)
@@ -168,6 +169,37 @@ test "time off can turn a failure into being on track, which sets aside even a f
 test "until the next pass, the mark is never above a plan's last target" {
   expect [60, 75, 90].map(mark => pass_mark([planned(1)], Calendar {}, mark)) == [60, 75, 75]
   expect pass_mark([planned(1), passed(2)], Calendar {}, 90) == 90
+}
+
+// Its targets are 25%, 50% and so on.
+pub fn correction_on(day: Day, days: [GraceDays]) -> Correction {
+  targets = List.filled_by(days.size, i => Target { percent: 25 * (i + 1), days: days[i] })
+  Correction { corrected_on: day, officer_id: "olive", targets }
+}
+
+test "an inspection is held to the latest correction, whose days count from the plan's day" {
+  history: List<Entry> = [
+    planned(5),
+    :correction(correction_on(7, [12, 20, 30])),
+    :correction(correction_on(9, [15, 20, 40])),
+  ]
+  (day, least) = each((16, 0), (20, 0), (21, 25), (25, 25), (26, 50), (45, 50), (46, 75))
+  expect due(history + [found(day, least)]) is none
+  if least > 0 {
+    expect due(history + [found(day, least - 1)]) == :friendly_word
+  }
+}
+
+test "a correction leaves the warning, and ends with its plan" {
+  history = [
+    failed(1),
+    issued(:friendly_word, 1),
+    planned(1),
+    :correction(correction_on(2, [15, 20, 40])),
+  ]
+  expect standing(history, Calendar {}).warning?.issued_on == 1
+  expect standing(history + [passed(3), failed(4), planned(4)], Calendar {})
+    == Standing { plan: plan_on(4) }
 }
 
 type Happening = nothing | fails_inspection | passes | officer_calls

@@ -6,7 +6,7 @@ import ../share/steps { Step }
 import ../share/targets { DatedTarget }
 import ./access { CaseFile }
 import ./account { name_of }
-import ./history { Inspection, Notice, Plan }
+import ./history { Correction, Inspection, Notice, Plan }
 import ./inspections { Recorded }
 import ./ladder { Effect, Standing }
 import ./plans { Offer }
@@ -28,6 +28,7 @@ pub data InspectionDetails {
 
 pub data NoticeDetails { step: Step, grace: GraceDays, officer: Text, message: Text }
 
+// A plan as it was agreed, or as a correction left it.
 pub data PlanDetails { targets: List<DatedTarget>, officer: Text }
 
 pub type Details = inspection(InspectionDetails) | notice(NoticeDetails) | plan(PlanDetails)
@@ -141,6 +142,12 @@ fn events_in(db: State, user: User, file: CaseFile, day: Day) -> List<Event> {
         effect,
         details: plan_details(db, plan, file.calendar),
       }
+      :correction(correction) => Event {
+        position,
+        day: correction.corrected_on,
+        effect,
+        details: correction_details(db, correction, standing.plan, file.calendar),
+      }
     })
 
     standing = standing.after(entry, file.calendar)
@@ -174,6 +181,19 @@ fn notice_details(db: State, notice: Notice) -> Details {
 
 fn plan_details(db: State, plan: Plan, calendar: Calendar) -> Details {
   :plan(PlanDetails { targets: plan.dated(calendar), officer: name_of(db, plan.officer_id) })
+}
+
+fn correction_details(
+  db: State,
+  correction: Correction,
+  plan: Plan?,
+  calendar: Calendar,
+) -> Details {
+  agreed_on = plan?.agreed_on else panic("only a plan that's in force is corrected")
+  :plan(PlanDetails {
+    targets: correction.targets.map(target => target.dated(agreed_on, calendar)),
+    officer: name_of(db, correction.officer_id),
+  })
 }
 
 // ## What the claims mean

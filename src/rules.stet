@@ -143,13 +143,13 @@ pub State is saved_state.Stored {
           )
         some(:notice(notice)) => is_proper_notice(before, tx, key.0, reader, notice)
           and is_due(before, key.0, reader, notice)
-        some(:plan(_)) => true  // The next rule has the rest.
+        some(:plan(_)) | some(:correction(_)) => true  // The next two rules have the rest.
         none => false
       }
     })
 
     kept_fair = tx.keeps_rule(
-      "only a real inspection, the step that's due or a plan is recorded",
+      "only a real inspection, the step that's due, a plan or its correction is recorded",
       are_entries_fair,
     )
     proved require kept_fair
@@ -168,6 +168,21 @@ pub State is saved_state.Stored {
       are_plans_proper,
     )
     proved require kept_plans
+
+    are_corrections_proper = entries.all_changes(before.entries, (key, was, now) => {
+      (none, some(row)) = (was, now) else return true
+      reader = private_rows.read_as(row.owner)
+      match row.read(reader) {
+        some(:correction(correction)) => is_proper_correction(before, tx, key.0, reader, correction)
+        else => true
+      }
+    })
+
+    kept_corrections = tx.keeps_rule(
+      "an officer corrects a plan by its first target's date, and only by giving more days",
+      are_corrections_proper,
+    )
+    proved require kept_corrections
 
     are_answers_final = excuses.all_old_rows(before.excuses, row => {
       row.read(private_rows.read_as(row.owner))?.answer == :waiting
@@ -272,6 +287,36 @@ pub fn are_proper_targets(targets: [Target], pass_mark: Percent) -> Bool {
     (sooner, later) = (targets[i - 1], targets[i])
     0 < sooner.percent < later.percent and sooner.percent % 5 == 0 and sooner.days < later.days
   }
+}
+
+fn is_proper_correction(
+  before: State,
+  tx: Tx,
+  tenancy_id: Str,
+  tenant: Reader,
+  correction: Correction,
+) -> Bool {
+  tx.role >= Role.officer.rank()
+    and correction.officer_id == tx.user_id
+    and correction.corrected_on == today(tx.now)
+    and may_correct(before.history(tenancy_id, tenant), before.calendar(tenant), correction)
+}
+
+pub fn may_correct(entries: [Entry], days: Calendar, correction: Correction) -> Bool {
+  ladder.standing(entries, days).plan is some(plan)
+    and plan.targets.first() is some(first)
+    and correction.corrected_on <= days.deadline(plan.agreed_on, first.days)
+    and only_adds_days(plan.targets, correction.targets)
+}
+
+// Fewer days would bring a date forward.
+pub fn only_adds_days(was: [Target], now: [Target]) -> Bool {
+  now.size == was.size
+    and (every i in 0..now.size {
+      now[i].percent == was[i].percent and now[i].days >= was[i].days
+    })
+    and (every i in 1..now.size { now[i - 1].days < now[i].days })
+    and any i in 0..now.size { now[i].days > was[i].days }
 }
 
 fn is_proper_withdrawal(tx: Tx, original: Inspection, marked: Inspection) -> Bool {

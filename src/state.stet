@@ -9,7 +9,7 @@ import ../share/calendar { Calendar, Day, Period }
 import ../share/findings { Note, Percent }
 import ../share/policy { Policy }
 import ../share/targets { Target }
-import ./history { Entry, Inspection, Notice, Plan, Reason, Withdrawal }
+import ./history { Correction, Entry, Inspection, Notice, Plan, Reason, Withdrawal }
 import ./ladder
 import ./roles { Role }
 import ./today { today }

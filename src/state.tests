@@ -3,7 +3,7 @@
 
 import ../share/steps { Step }
 import ./history { Withdrawal }
-import ./ladder { inspection_on, plan_on }
+import ./ladder { correction_on, inspection_on, plan_on }
 
 // It's day 100, in the middle of a winter break. Ann's friendly word ran out on day 89, and Bo's
 // would have on day 90. Both of their plots have just failed again.
@@ -232,6 +232,63 @@ test "a tenancy gets one plan between passes, which is never changed, and none w
   expect not may_agree(before, plan_on(100))
   add(edit before, "ann", :inspection(inspection_on(100, 10)))
   expect may_agree(before, plan_on(100))
+}
+
+// Ann's targets are 10, 20 and 30 growing days from that day, and no winter moves them.
+fn with_plan_from(agreed_on: Day) -> State {
+  var db = State {}
+  db.tenancies.put("ann", Tenancy { plot: "ann", tenant_id: "ann", started_on: 1 })
+  add(edit db, "ann", :plan(plan_on(agreed_on)))
+  db
+}
+
+fn may_save(before: State, correction: Correction, role: Role = :officer) -> Bool {
+  is_allowed_in(
+    before,
+    correction.officer_id,
+    role,
+    db => add(edit db, "ann", :correction(correction)),
+  )
+}
+
+test "a plan that's in force is corrected today, by its first date, by an officer who isn't the tenant" {
+  var before = with_plan_from(90)
+  proper = correction_on(100, [15, 20, 30])
+  expect may_save(before, proper) and not may_save(before, proper, :volunteer)
+  expect not is_allowed_in(
+    before,
+    "sec",
+    :secretary,
+    db => add(edit db, "ann", :correction(proper)),
+  )
+  expect not may_save(before, Correction { ..proper, officer_id: "ann" }, :secretary)
+  expect not may_save(before, Correction { ..proper, corrected_on: 99 })
+  expect not may_save(with_plan_from(89), proper) and not may_save(sample_state(), proper)
+
+  add(edit before, "ann", :inspection(inspection_on(100, 75)))
+  expect not may_save(before, proper)
+}
+
+test "a correction only adds days, which still rise, and it's never changed" {
+  var before = with_plan_from(90)
+  add(edit before, "ann", :correction(correction_on(99, [15, 20, 30])))
+  wrong: List<List<calendar.GraceDays>> = [
+    [],
+    [16, 20],
+    [16, 20, 30, 40],
+    [15, 20, 30],
+    [14, 20, 40],
+    [16, 21, 29],
+    [20, 20, 30],
+  ]
+  for days in wrong { expect not may_save(before, correction_on(100, days)) }
+
+  var later = correction_on(100, [15, 20, 31])
+  expect may_save(before, later)
+  replaced = Private("ann", Entry.correction(later))
+  expect not is_allowed_in(before, "olive", :officer, db => db.entries.put(("ann", 1), replaced))
+  later.targets[each(0, 2)].percent -= 5
+  expect not may_save(before, later)
 }
 
 test "an inspection is a volunteer's own, of someone else's plot, and isn't dated ahead" {

@@ -1,4 +1,4 @@
-// A tenancy's inspections, notices and plans, each with what came of it.
+// A tenancy's inspections, notices, plans and corrections, each with what came of it.
 import icons { Icon }
 import ../../share/dates { long_date }
 import ../../share/findings { Concern }
@@ -17,6 +17,7 @@ table verdict(effect: Effect) -> Str {
   :warns         => "Issued"
   :set_aside     => "Set aside"
   :starts_plan   => "Agreed"
+  :corrects_plan => "Corrected"
 }
 
 table tone(effect: Effect) -> Literal {
