@@ -4,6 +4,7 @@ import server/scenarios { TestClient, anonymous }
 import server/two_worlds
 import ../share/findings { Findings }
 import ./account { joined, signed_in }
+import ./corrections { Correctable }
 import ./inspections
 import ./main { play }
 import ./people { invited }
@@ -31,11 +32,13 @@ const refused_to_volunteers = """
   /_calls/time_off/cancel /_calls/site_rules/standard /_calls/site_rules/winters
   /_calls/inspections/*
   """
-const refused_to_officers = "{refused_to_volunteers} /_calls/warnings/* /_calls/plans/*"
+
+const refused_to_officers =
+  "{refused_to_volunteers} /_calls/warnings/* /_calls/plans/* /_calls/corrections/*"
 
 const refused_to_tenants: List<Text> = [
   "/_calls/inspections/*", "/_calls/warnings/*", "/_calls/plans/*", "/_calls/people/*",
-  "/_calls/plots/*",
+  "/_calls/plots/*", "/_calls/corrections/*",
   "/_calls/time_off/inbox", "/_calls/time_off/decide", "/_calls/time_off/grant",
   "/_calls/time_off/has_other_secretary",
   "/_calls/site_rules/set_standard", "/_calls/site_rules/add_winter",
@@ -82,6 +85,7 @@ fn give_history(secretary: TestClient, name: Str, tenant_id: Str) {
   secretary.send(Server.inspections.record(tenancy_id, date("2027-02-26"), findings))
   secretary.send(issuing(tenancy_id, "Please dig, {name}"))
   secretary.send(scenes.agreeing(tenancy_id))
+  secretary.send(scenes.correcting(tenancy_id, [31, 60, 90]))
 }
 
 // ## Secrets
@@ -91,8 +95,8 @@ fn give_history(secretary: TestClient, name: Str, tenant_id: Str) {
 test "only the secretary can tell what a tenant's email address is" with scenarios {
   set_time_limit(5m)
   two_worlds.run(play, worlds => {
-    secretary = signed_in("sec")
-    secretary.send(recording(open_site().ann, "2027-02-28", 10))
+    (site, secretary) = (open_site(), signed_in("sec"))
+    secretary.send(recording(site.ann, "2027-02-28", 10))
     outsiders = outsiders_named(["bo", "olive"])
     _ = worlds.secretly_either(
       owner: secretary,
@@ -100,6 +104,7 @@ test "only the secretary can tell what a tenant's email address is" with scenari
       () => secretary.post_call(Server.people.invite("Amy", "amy@example.com", :tenant)),
       () => secretary.post_call(Server.people.invite("Amy", "ami@example.com", :tenant)),
     )
+    correct_a_plan(outsiders, site.bo)
     ask_for_time(outsiders)
   })
 }
@@ -163,6 +168,19 @@ test "a neighbour or a volunteer can't tell that a plot has a plan, though its m
   })
 }
 
+test "a neighbour or a volunteer can't tell that a plan has been corrected" with scenarios {
+  set_time_limit(5m)
+  two_worlds.run(play, worlds => {
+    (ann, olive) = (open_site().ann, signed_in("olive"))
+    scenes.agree(ann)
+    signed_in("val").send(recording(ann, "2027-02-28", 10))
+    (call, outsiders) = (scenes.correcting(ann, [40, 60, 90]), outsiders_named(["bo", "val"]))
+    _ = worlds.secretly(owner: olive, outsiders: outsiders, () => olive.post_call(call))
+    send_from_each(outsiders, call)
+    pry(outsiders, ann)
+  })
+}
+
 test "a volunteer can't tell when someone else inspected a plot, before its last inspection"
     with scenarios {
   set_time_limit(5m)
@@ -204,7 +222,8 @@ test "a tenant can't tell who inspected their plot, even if they're an officer o
 test "even an officer can't tell why a tenant asked for time" with scenarios {
   set_time_limit(5m)
   two_worlds.run(play, worlds => {
-    scenes.warn(open_site().ann, "2027-03-01")
+    anns = open_site().ann
+    scenes.warn(anns, "2027-03-01")
     (ann, dates) = (signed_in("ann"), between("2027-03-02", "2027-03-09"))
     outsiders = outsiders_named(["bo", "val", "olive"])
     _ = worlds.secretly_either(
@@ -214,6 +233,7 @@ test "even an officer can't tell why a tenant asked for time" with scenarios {
       () => ann.post_call(Server.time_off.ask(dates, "Holiday")),
     )
     signed_in("sec").send(scenes.deciding(true))
+    correct_a_plan(outsiders, anns)
     ask_for_time(outsiders)
   })
 }
@@ -254,7 +274,28 @@ fn outsiders_named(names: [Str]) -> List<TestClient> {
 fn pry(outsiders: [TestClient], tenancy_id: Str) {
   send_from_each(outsiders, scenes.withdrawing(tenancy_id, "2027-02-28", 10))
   send_from_each(outsiders, recording(tenancy_id, "2027-03-01", 50))
+  try_to_correct(outsiders, tenancy_id)
   ask_for_time(outsiders)
+}
+
+// An officer's call has to succeed for its reply to be compared.
+fn correct_a_plan(outsiders: [TestClient], tenancy_id: Str) {
+  scenes.agree(tenancy_id)
+  send_from_each(outsiders, scenes.correcting(tenancy_id, [40, 60, 90]))
+}
+
+fn try_to_correct(outsiders: [TestClient], tenancy_id: Str) {
+  guess = Correctable {
+    tenancy_id,
+    plot: "1",
+    tenant: "ann",
+    agreed_on: date("2027-03-01").day_number(),
+    targets: [],
+    last_corrected_by: none,
+    calendar: calendar.Calendar {},
+  }
+
+  send_from_each(outsiders, Server.corrections.correct(calls.Seen.of(guess), [40, 60, 90]))
 }
 
 fn ask_for_time(outsiders: [TestClient]) {

@@ -49,6 +49,12 @@ pub fn Plan.dated(self, calendar: Calendar) -> List<DatedTarget> {
   @targets.map(target => target.dated(@agreed_on, calendar))
 }
 
+// This is also the last day on which its days can be corrected.
+pub fn Plan.first_date(self, calendar: Calendar) -> Day {
+  first = @targets.first() else panic("a plan has a target")
+  calendar.deadline(@agreed_on, first.days)
+}
+
 // Returns the target that an inspection on that day is held to.
 pub fn Plan.target_on(self, day: Day, calendar: Calendar) -> DatedTarget? {
   target = try @targets.last_where(it => calendar.has_run_out(@agreed_on, it.days, day))
@@ -90,6 +96,12 @@ pub fn latest_inspection(entries: [Entry]) -> Inspection? {
   }
 
   none
+}
+
+// Returns the last correction of the latest plan.
+pub fn latest_correction(entries: [Entry]) -> Correction? {
+  :correction(found) = try entries.last_where(it => it is :plan(_) | :correction(_)) else return none
+  found
 }
 
 // This includes the inspections that have been withdrawn.

@@ -91,16 +91,22 @@ fn about_plan(plan: Plan, failure: Inspection, calendar: Calendar) -> Text {
 }
 
 pub fn plan_letter_for(db: State, file: CaseFile) -> Letter? {
-  // Every plan has one, or `plans.agree` would mail nothing.
+  // Every plan has one, or `plans.agree` and `corrections.correct` would mail nothing.
   claim (result is none) == (file.tenancy.ended_on is not none or file.standing().plan is none)
 
   if file.tenancy.ended_on is not none { return none }
   standing = file.standing()
   plan = try standing.plan
+  (plot, correction) = (file.tenancy.plot, history.latest_correction(file.history))
+  opening = if correction is none {
+    "We've agreed a plan for plot {plot}. These are"
+  } else {
+    "We've corrected the days in the plan for plot {plot} that was agreed on {long_date(plan.agreed_on)}. These are now"
+  }
 
   var paragraphs: List<Text> = [
     "Dear {name_of(db, file.tenancy.tenant_id)},",
-    "We've agreed a plan for plot {file.tenancy.plot}. These are its targets for how much of the plot is cultivated.",
+    "{opening} its targets for how much of the plot is cultivated.",
     plan.dated(file.calendar).map(target => target.phrase()).join("\n"),
     "An inspection is held to the latest target whose date has passed, and doesn't count against you if it meets that target. "
       + "One that falls short can lead to a warning, or take one further. The plan lasts until the plot passes.",
@@ -112,10 +118,14 @@ pub fn plan_letter_for(db: State, file: CaseFile) -> Letter? {
   }
 
   paragraphs.push("Winter and excused days move these dates later. {ask_for_time}")
-  paragraphs.push("{name_of(db, plan.officer_id)}, for the committee")
+  paragraphs.push("{name_of(db, correction?.officer_id else plan.officer_id)}, for the committee")
   Letter {
-    subject: "Plan for plot {file.tenancy.plot}",
-    date: long_date(plan.agreed_on),
+    subject: if correction is none {
+      "Plan for plot {plot}"
+    } else {
+      "Corrected plan for plot {plot}"
+    },
+    date: long_date(correction?.corrected_on else plan.agreed_on),
     paragraphs,
   }
 }

@@ -6,6 +6,7 @@ import ../share/steps { Step }
 import ../share/targets { DatedTarget }
 import ./access { CaseFile }
 import ./account { name_of }
+import ./corrections { Correctable }
 import ./history { Correction, Inspection, Notice, Plan }
 import ./inspections { Recorded }
 import ./ladder { Effect, Standing }
@@ -57,6 +58,7 @@ pub data Report {
   events: List<Event>,
   proposal: Proposal?,
   offer: Offer?,
+  correctable: Correctable?,
   may_excuse: Bool,
 }
 
@@ -108,6 +110,7 @@ fn report(db: State, user: User, file: CaseFile, day: Day) -> Report {
     events: events_in(db, user, file, day),
     proposal: warnings.proposal_for(db, user, file, day),
     offer: plans.offer_for(db, user, file, day),
+    correctable: corrections.correctable_for(db, user, file, day),
     may_excuse: access.may_excuse(user, file.tenancy.tenant_id),
   }
 }

@@ -8,6 +8,7 @@ import ../share/findings { Findings, Percent }
 import ../share/policy { Policy }
 import ../share/targets { Target }
 import ./account { signed_in }
+import ./corrections { Correctable }
 import ./inspections
 import ./people { invited }
 import ./plans { Offer }
@@ -100,6 +101,16 @@ pub fn agreeing(tenancy_id: Str, targets: [(Percent, GraceDays)] = suggested) ->
 
 pub fn agree(tenancy_id: Str, targets: [(Percent, GraceDays)] = suggested) {
   signed_in("olive").send(agreeing(tenancy_id, targets))
+}
+
+pub fn correctable(tenancy_id: Str) -> Correctable? {
+  signed_in("sec").send(Server.reports.one(tenancy_id)).correctable
+}
+
+// The call that a form which is opened now would send.
+pub fn correcting(tenancy_id: Str, days: [GraceDays]) -> ExportCall<()> {
+  seen = Seen.of(correctable(tenancy_id) else panic("it has no plan that can be corrected"))
+  Server.corrections.correct(seen, days)
 }
 
 pub fn asking(first: Str, last: Str) -> ExportCall<()> {
