@@ -1,5 +1,6 @@
 import tasks
-import server/scenarios { anonymous, kill, start }
+import test_tabs { BrowserTab, css }
+import server/scenarios { anonymous, becomes_true, kill, start }
 import ../share/calendar { on }
 import ./account { signed_in }
 import ./main { play }
@@ -264,5 +265,154 @@ test "time that's excused afterwards allows a correction again, and a step stays
     expect correct_on("2027-03-05", ann, [30, 60, 90]).size == 1
     expect shown(ann).events.map(it => it.effect)
       == [:corrects_plan, :set_aside, :on_track, :starts_plan, :gives_grounds]
+  })
+}
+
+// ## Through the page
+
+fn open_form(name: Str, tenancy_id: Str) -> BrowserTab {
+  tab = signed_in(name).open_tab("/notices/{tenancy_id}")
+  tab.click("Correct the days")
+  tab
+}
+
+fn fill_in(tab: BrowserTab, days: [Int]) {
+  for i, count in days { tab.type("Growing days for {25 * (i + 1)}%", "{count}") }
+}
+
+fn words(tab: BrowserTab, selector: Str) -> Text {
+  tab.texts(css(selector)).map(it => it.words().list().join(" ")).join(" / ")
+}
+
+const corrected = "The plan for plot 1 has been corrected."
+
+test "after a correction, the tenant's page, the printed plan and the board give the same dates"
+    with scenarios, test_tabs {
+  play(() => {
+    ann = make_the_slip()
+    skip_to("2027-03-02")
+    tab = open_form("sec", ann)
+    expect [25, 50, 75].map(it => tab.value("Growing days for {it}%")).join(" ") == "3 60 90"
+    fill_in(tab, [30])
+    tab.click("Correct them")
+    expect tab.is_visible(corrected) and tab.count(css("dialog")) == 0
+    tab.visit("/notices")
+    expect words(tab, "tbody tr:first-child").contains("25% by 31 Mar 2027")
+
+    anns = signed_in("ann").open_tab("/")
+    expect words(anns, ".standing h2, .days-left b")
+      == "The next target is 25% by 31 March 2027 / 30 growing days left"
+    expect words(anns, ".corrects_plan .badge, .corrects_plan small, .corrects_plan p")
+      == "Corrected / 2 March 2027, by Secretary / 25% by 31 March 2027 / 50% by 30 April 2027 / 75% by 30 May 2027"
+    expect words(anns, ".starts_plan .badge, .starts_plan small, .starts_plan p")
+      == "Agreed / 1 March 2027, by olive / 25% by 4 March 2027 / 50% by 30 April 2027 / 75% by 30 May 2027"
+    anns.click("Read or print the plan")
+    letter = words(anns, ".letter > *")
+    expect letter.starts_with("2 March 2027 / Corrected plan for plot 1 / ")
+    expect letter.contains(" / 25% by 31 March 2027 50% by 30 April 2027 75% by 30 May 2027 / ")
+    anns.click("Back to the plot")
+    expect anns.is_visible("The plan") and not anns.is_visible("Correct the days")
+  })
+}
+
+test "the form shows the resulting dates, and says why it's refused" with scenarios, test_tabs {
+  play(() => {
+    ann = make_the_slip()
+    excuse("ann", "2027-03-10", "2027-03-11")
+    skip_to("2027-03-02")
+    tab = open_form("olive", ann)
+    mail = mail_from(() => {
+      for (days, why) in [
+        (
+          [3, 60, 90],
+          "Those are the days that the plan already has, so there's nothing to correct.",
+        ),
+        ([3, 60, 181], "Enter from 1 to 180 days."),
+        ([0, 60, 90], "Enter from 1 to 180 days."),
+        ([60, 60, 90], "Each target needs more growing days than the one before."),
+      ] {
+        fill_in(tab, days)
+        tab.click("Correct them")
+        expect tab.is_visible(why)
+      }
+    })
+
+    expect mail.is_empty() and entries_saved() == 2
+    fill_in(tab, [30, 70, 100])
+    expect words(tab, "dialog legend")
+      == "25% by 2 April 2027 / 50% by 12 May 2027 / 75% by 11 June 2027"
+    tab.click("Correct them")
+    expect dates_of(ann) == [on("2027-04-02"), on("2027-05-12"), on("2027-06-11")]
+
+    tab.click("Correct the days")
+    expect [25, 50, 75].map(it => tab.value("Growing days for {it}%")).join(" ") == "30 70 100"
+    fill_in(tab, [40])
+    tab.click("Correct them")
+    expect dates_of(ann)[0] == on("2027-04-12")
+  })
+}
+
+test "a form that's left open overnight is accepted only while it's in time"
+    with scenarios, test_tabs {
+  play(() => {
+    ann = make_the_slip()
+    (opened_on, sent_on) = each(("2027-03-03", "2027-03-04"), ("2027-03-04", "2027-03-05"))
+    skip_to(opened_on)
+    tab = open_form("olive", ann)
+    fill_in(tab, [30])
+    skip_to(sent_on)
+    tab.click("Correct them")
+    if sent_on == "2027-03-04" {
+      expect tab.is_visible(corrected) and dates_of(ann)[0] == on("2027-03-31")
+    } else {
+      expect tab.is_visible(
+        "It's too late to correct this plan, since its first target's date was 4 March 2027."
+      )
+      expect not tab.is_visible("Correct the days") and dates_of(ann)[0] == on("2027-03-04")
+    }
+  })
+}
+
+test "of two open forms, the second is stopped until it has shown the first's correction"
+    with scenarios, test_tabs {
+  play(() => {
+    ann = make_the_slip()
+    skip_to("2027-03-02")
+    (first, second) = (open_form("olive", ann), open_form("sec", ann))
+    fill_in(first, [30])
+    fill_in(second, [40])
+    mail = mail_from(() => {
+      first.set_network(:lost_reply(1))
+      first.click("Correct them")
+      expect becomes_true(45s, () => first.is_visible(corrected))
+      if each(true, false) {
+        kill()
+        start([])
+        scenarios.wait(1m)
+      }
+
+      second.click("Correct them")
+    })
+
+    expect mail.size == 1 and entries_saved() == 3
+    expect words(second, "dialog .alert, dialog small, .form-error")
+      == "olive has already corrected this plan. / It now has 30, until 31 March 2027. / That wasn't saved, because this has changed since you opened it. Please check it and try again."
+    second.click("Correct them")
+    expect dates_of(ann)[0] == on("2027-04-10")
+  })
+}
+
+test "after a reload, the dates that the correction's form shows are the ones that are saved"
+    with scenarios, test_tabs {
+  play(() => {
+    ann = make_the_slip()
+    tab = open_form("olive", ann)
+    fill_in(tab, [30, 70])
+    tab.reload()
+    tab.click("Correct the days")
+    tab.type("Growing days for 75%", "100")
+    legends = tab.texts(css("dialog legend"))
+    tab.click("Correct them")
+    expect entries_saved() == 3 and legends == tab.texts(css(".targets li > div"))
   })
 }

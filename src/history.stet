@@ -100,7 +100,8 @@ pub fn latest_inspection(entries: [Entry]) -> Inspection? {
 
 // Returns the last correction of the latest plan.
 pub fn latest_correction(entries: [Entry]) -> Correction? {
-  :correction(found) = try entries.last_where(it => it is :plan(_) | :correction(_)) else return none
+  :correction(found) =
+    try entries.last_where(it => it is :plan(_) | :correction(_)) else return none
   found
 }
 

@@ -458,7 +458,7 @@ test "the form says what a plan does to the committee's case and the warning"
     for day in ["2027-03-01", "2027-03-16", "2027-04-14"] { warn(bo, day) }
     inspect(bo, "2027-05-13", 40)
     expect open_form(bo).texts(css(".consequences")) == [
-      "It lasts until the plot passes, and can't be changed or taken back. Its days are all counted from tomorrow. The plot will no longer be for the committee. The final notice stays, with its deadline. bo will be emailed the targets.",
+      "It lasts until the plot passes, and can't be taken back. Its days are all counted from tomorrow. They can be raised up to the first target's date, but never lowered. The plot will no longer be for the committee. The final notice stays, with its deadline. bo will be emailed the targets.",
     ]
   })
 }

@@ -115,7 +115,7 @@ view TargetDate(offer: Offer, days: GraceDays?) {
 }
 
 fn consequences(offer: Offer) -> Text {
-  var text = "It lasts until the plot passes, and can't be changed or taken back. Its days are all counted from tomorrow."
+  var text = "It lasts until the plot passes, and can't be taken back. Its days are all counted from tomorrow. They can be raised up to the first target's date, but never lowered."
   if offer.status.due is some(step) { text += " The {step.phrase} will no longer be due." }
   if offer.status.stage is :for_the_committee {
     text += " The plot will no longer be for the committee."

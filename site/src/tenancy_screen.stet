@@ -1,6 +1,7 @@
 // One tenancy, as an officer reaches it from the board.
 import ../../share/dates { long_date }
 import ../../src/reports
+import ./correction_button { CorrectionButton }
 import ./issue_button { IssueButton }
 import ./layout { Shell }
 import ./plan_button { PlanButton }
@@ -18,6 +19,7 @@ view TenancyScreen(id: Text) at "/notices/{id}" in Shell {
     </hgroup>
     if @shown.may_excuse { <GrantButton tenancy_id={id} tenant={@shown.tenant}/> }
     if @shown.offer is some(offer) { <PlanButton offer={offer}/> }
+    if @shown.correctable is some(plan) { <CorrectionButton plan={plan}/> }
     if @shown.proposal is some(proposal) { <IssueButton proposal={proposal}/> }
   </header>
   <PlotReport report={@shown}/>
