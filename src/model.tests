@@ -167,6 +167,7 @@ type Few = Int where 0 <= it <= 3
 type Mark = Int where 74 <= it <= 76
 type Figure = Int where 73 <= it <= 76
 type Offset = Int where -5 <= it <= 3
+type Shift = Int where -1 <= it <= 3
 
 type Action =
   | neglect(Tenant)  // The deadline goes by, the plot fails, and its next step is issued.
@@ -174,6 +175,7 @@ type Action =
   | wait_weeks(more_days: Few)  // A failure lapses at about this age.
   | inspect(tenant: Tenant, days_ago: Few, cultivated: Figure)
   | agree(tenant: Tenant, earlier_goals: Few, more_days: Few)  // for 60%, 65%, 70% and the mark
+  | correct(tenant: Tenant, goal: Few, shift: Shift, moves_the_rest: Bool)
   | find_progress(tenant: Tenant, days_ago: Few, fives: Few)  // from 55% to 70%
   | miss_goal(tenant: Tenant, fives: Few)  // Its date goes by, and any step that follows is issued.
   | set_mark(Mark)
@@ -217,6 +219,31 @@ fn Model.inspect(edit self, tenant: Tenant, days_ago: Int, cultivated: Int, ids:
   expect is_accepted(recording(ids[Int(tenant)], "{date_of(look.day)}", look.cultivated))
     == is_latest
   if is_latest { lines.push(:look(look)) }
+}
+
+// The server adds to the history, but here it's as if the plan had had these days all along.
+fn Model.correct(edit self, tenant: Tenant, goal: Int, shift: Int, moves_the_rest: Bool, id: Str) {
+  was = @books[Int(tenant)].position(@winters)
+  is_in_time = was.goals.first() is some((_, date)) and @today <= date
+  expect (scenes.correctable(id) is not none) == is_in_time
+  if not is_in_time { return }
+
+  edit lines = @books[Int(tenant)].lines
+  index = lines.find_last_where(line => line is :plan(_, _)) else panic("it has goals")
+  :plan(day, goals) = copy lines[index] else panic("that's a plan")
+  chosen = goal % goals.size
+  shifted = List.filled_by(goals.size, i => {
+    is_moved = i == chosen or (moves_the_rest and i > chosen)
+    (goals[i].0, if is_moved { max(1, goals[i].1 + shift) } else { goals[i].1 })
+  })
+
+  is_allowed = shift > 0 and every i in 1..shifted.size { shifted[i - 1].1 < shifted[i].1 }
+  expect is_accepted(scenes.correcting(id, shifted.map(((_, days)) => GraceDays(days))))
+    == is_allowed
+  if is_allowed { lines[index] = :plan(day, shifted) }
+
+  now = @books[Int(tenant)].position(@winters)
+  expect now == Position { ..was, goals: now.goals }
 }
 
 // Each call has to be accepted if the model allows it, and refused if it doesn't.
@@ -269,6 +296,8 @@ fn Model.act(edit self, action: Action, ids: [Text]) {
       )
       @books[Int(tenant)].lines.push(:plan(@today, goals))
     }
+    :correct(tenant, goal, shift, moves_the_rest) =>
+      @correct(tenant, goal, shift, moves_the_rest, ids[Int(tenant)])
     :issue(tenant) => {
       at = @books[Int(tenant)].position(@winters)
       if at.due(@today) is none { return }
@@ -372,6 +401,7 @@ fn Model.expect_shown(self, at: Position, last_look: Look?, tenant: TestClient, 
 test "the server agrees with a plain model, and never shortens a deadline" (
   head_start: Few,
   first_goals: Few?,
+  first_shift: Few,
   actions: Actions,
 ) with scenarios {
   set_time_limit(10m)
@@ -388,8 +418,10 @@ test "the server agrees with a plain model, and never shortens a deadline" (
 
     if first_goals is some(earlier_goals) {
       for tenant in Tenant.all { model.act(:agree(tenant, earlier_goals, 1), ids) }
+      model.act(:correct(:ann, 0, first_shift, true), ids)
     }
 
+    wait(1m)  // so that the mail so far has gone
     var promised = Map<(Tenant, Int), Int>()
     for action in [Action.wait(0)] + actions {
       (earlier, since) = (copy model, checkpoint())
@@ -403,6 +435,8 @@ test "the server agrees with a plain model, and never shortens a deadline" (
         mail = since.outgoing_calls("MAIL {tenant.name}@example.com")
         expect mail.count(it => it.header("subject").ends_with("no longer counts"))
           == if is_told { 1 } else { 0 }
+        expect mail.count(it => it.header("subject").starts_with("Corrected plan"))
+          == if action is :correct(_, _, _, _) and at.goals != was.goals { 1 } else { 0 }
         model.expect_shown(
           at,
           model.books[Int(tenant)].last_look(),
