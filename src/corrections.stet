@@ -9,6 +9,7 @@ import ./account { name_of }
 import ./history { Correction }
 import ./letters
 import ./outbox
+import ./roles { Role }
 import ./state { State }
 import ./today { today }
 
@@ -25,6 +26,20 @@ pub data Correctable {
 
 // Returns none if this user can't correct that tenancy's plan today.
 pub fn correctable_for(db: State, user: User, file: CaseFile, day: Day) -> Correctable? {
+  spec may_correct = user.role >= Role.officer.rank()
+    and user.id != file.tenancy.tenant_id
+    and file.tenancy.ended_on is none
+  claim if may_correct
+      and file.standing().plan is some(it)
+      and day <= file.calendar.deadline(it.agreed_on, it.targets[0].days) {
+    result is some(offered)
+      and offered.targets == it.targets
+      and offered.agreed_on == it.agreed_on
+      and offered.calendar == file.calendar
+  } else {
+    result is none
+  }
+
   if not access.oversees(user, file.tenancy) or file.tenancy.ended_on is not none { return none }
   plan = try file.standing().plan
   if day > plan.first_date(file.calendar) { return none }
@@ -69,6 +84,10 @@ fn why_not(file: CaseFile) -> Text {
 }
 
 fn with_days(current: [Target], days: [GraceDays]) -> List<Target> {
+  claim if succeeds {
+    state.only_adds_days(current, result) and result.map(it => it.days) == days
+  }
+
   if days.size != current.size {
     fail calls.invalid("Give the growing days for each of the plan's targets, and no others.")
   }

@@ -94,6 +94,12 @@ pub fn plan_letter_for(db: State, file: CaseFile) -> Letter? {
   // Every plan has one, or `plans.agree` and `corrections.correct` would mail nothing.
   claim (result is none) == (file.tenancy.ended_on is not none or file.standing().plan is none)
 
+  // It lists the targets that inspections are held to.
+  claim if result is some(letter) {
+    file.standing().plan is some(held_to)
+      and letter.paragraphs.has(held_to.dated(file.calendar).map(it => it.phrase()).join("\n"))
+  }
+
   if file.tenancy.ended_on is not none { return none }
   standing = file.standing()
   plan = try standing.plan

@@ -309,6 +309,42 @@ pub fn may_correct(entries: [Entry], days: Calendar, correction: Correction) -> 
     and only_adds_days(plan.targets, correction.targets)
 }
 
+// Whatever correction the rules let through, the tenant is no worse off for it.
+pub proof fn correction_never_hurts(entries: [Entry], days: Calendar, correction: Correction) {
+  require may_correct(entries, days, correction)
+
+  claim if ladder.standing(entries, days) returns had
+      and had.after(:correction(correction), days) returns has {
+    has.warning == had.warning
+      and has.grounds is none
+      and had.plan is some(was)
+      and has.plan is some(now)
+      and now.targets.size == was.targets.size
+      and every i in 0..was.targets.size {
+        if was.targets[i].dated(was.agreed_on, days) returns promised
+            and now.targets[i].dated(now.agreed_on, days) returns given {
+          given.percent == promised.percent and given.date >= promised.date
+        }
+      }
+  }
+
+  if ladder.standing(entries, days).plan is some(was) {
+    prove every i in 0..was.targets.size {
+      if days.deadline(was.agreed_on, was.targets[i].days) returns promised
+          and days.deadline(was.agreed_on, correction.targets[i].days) returns given {
+        given >= promised
+      }
+    } by {
+      calendar.more_days_never_hurt(
+        days,
+        was.agreed_on,
+        was.targets[i].days,
+        correction.targets[i].days,
+      )
+    }
+  }
+}
+
 // Fewer days would bring a date forward.
 pub fn only_adds_days(was: [Target], now: [Target]) -> Bool {
   now.size == was.size

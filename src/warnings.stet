@@ -79,6 +79,9 @@ export query board(user: User, db: State, now: Now) -> Board {
 fn board_row(db: State, user: User, file: CaseFile, day: Day) -> BoardRow {
   claim result.tenancy_id == file.id and status.is_warning_of(result.warning, result.deadline, file)
 
+  // Its next target is the first of the report's whose date hasn't passed.
+  claim result.next_target == status_of(file, day).plan?.targets.first_where(it => it.date >= day)
+
   (current, latest) = (status_of(file, day), history.latest_inspection(file.history))
   BoardRow {
     tenancy_id: file.id,
