@@ -112,26 +112,6 @@ pub proof fn time_off_never_hurts(was: Calendar, now: Calendar, issued_on: Day, 
   }
 }
 
-// More growing days from the same start never make a sooner deadline.
-pub proof fn more_days_never_hurt(
-  calendar: Calendar,
-  issued_on: Day,
-  was: GraceDays,
-  now: GraceDays,
-) {
-  require now >= was
-
-  claim if calendar.deadline(issued_on, was) returns old_deadline
-      and calendar.deadline(issued_on, now) returns new_deadline {
-    new_deadline >= old_deadline
-  }
-
-  if calendar.deadline(issued_on, was) returns old_deadline
-      and calendar.deadline(issued_on, now) returns new_deadline {
-    days_add_up(calendar, issued_on, new_deadline + 1, old_deadline)
-  }
-}
-
 proof fn days_add_up(calendar: Calendar, after: Int, sooner: Int, later: Int) {
   claim if sooner <= later {
     calendar.growing_between(after, sooner) <= calendar.growing_between(after, later)

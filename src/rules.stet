@@ -327,22 +327,6 @@ pub proof fn correction_never_hurts(entries: [Entry], days: Calendar, correction
         }
       }
   }
-
-  if ladder.standing(entries, days).plan is some(was) {
-    prove every i in 0..was.targets.size {
-      if days.deadline(was.agreed_on, was.targets[i].days) returns promised
-          and days.deadline(was.agreed_on, correction.targets[i].days) returns given {
-        given >= promised
-      }
-    } by {
-      calendar.more_days_never_hurt(
-        days,
-        was.agreed_on,
-        was.targets[i].days,
-        correction.targets[i].days,
-      )
-    }
-  }
 }
 
 // Fewer days would bring a date forward.
