@@ -1,7 +1,8 @@
 #!/usr/bin/env python3
 # Runs a site of 500 plots through the built server. Each has a warning and a day's worth of the
 # longest inspections, and a change to the winter break has to look at all of them. Then 500 more
-# each get the longest plan, and are inspected under it.
+# each get the longest plan, and are inspected under it. One more has its plan corrected as often
+# as it can be.
 import datetime
 import http.client
 import json
@@ -105,6 +106,24 @@ try:
         assert row["stage"] == "on_a_plan"
         assert row["next_target"] == {"percent": 60, "date": today + 182 + 184 + 177}
     assert len(call("letters/current_plan", id=ids[-1])["paragraphs"][2].splitlines()) == 4
+
+    call("plots/add", numbers="1001")
+    id = call("plots/let_to", number="1001", tenant_id=ann, since=date(today))
+    days = [1, 2, 3, 4]
+    targets = [{"percent": 60 + 5 * i, "days": days[i]} for i in range(4)]
+    call("plans/agree", seen=call("reports/one", id=id)["offer"], targets=targets)
+    for i in reversed(range(4)):
+        while days[i] < 177 + i:
+            days[i] += 1
+            call("corrections/correct", seen=call("reports/one", id=id)["correctable"], days=days)
+
+    report = call("reports/one", id=id)
+    assert len(report["events"]) == 1 + 4 * 176
+    for last in [0, 181]:
+        refusal = call("corrections/correct", seen=report["correctable"], days=days[:3] + [last], status=400)
+        assert "1 to 180 days" in str(refusal), refusal
+    assert call("warnings/board")["rows"][-1]["next_target"] == board["rows"][-1]["next_target"]
+    assert call("letters/current_plan", id=id)["subject"] == "Corrected plan for plot 1001"
     for name, seconds in slowest.items():
         print(f"{name}: {seconds * 1000:.0f} ms at most")
 finally:
