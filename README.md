@@ -13,32 +13,66 @@ A step's days count even if its email is lost. An email that can't be sent is dr
 Start reading at share/calendar.stet, which counts the days, and src/ladder.stet, which finds the step that's due. A plan is an entry in a plot's history, which src/plans.stet adds, and so is each correction, from src/corrections.stet. src/rules.stet says how saved data may change, and src/access.stet who may see it. The page is in site/.
 
 ## What's proved
-These trust Stet's store, and are about calls that don't panic. A rule about saved data covers every mutation of this build, but not rows that another build saved. Each proof stops where the right-hand column begins.
+The proofs are about the server: how it works out where a plot stands, and what it can save. They trust Stet's store, and are about calls that don't panic. A rule about what's saved covers every change that this build makes, but not rows that another build saved.
 
+All of the rules share these gaps, which are only tested:
+- **Screens and emails.** Where a rule says what a report, a row of the board or a letter holds, it's proved as the server builds it. That it's then shown, printed or mailed, with its dates spelled rightly and no plot or request left out, isn't. Nothing checks the order in which emails are sent.
+- **Forms.** That a proper one is accepted and saved as it was typed, that one which is out of date is refused, and the reason that's given.
+- **Dates and order.** Which day it is in England, and that a history is read back in the order that it was saved. An inspection's date is taken from the volunteer's form, so no proof says that it's the day of the visit.
+
+Each row's own gaps are on its right. A step is *set aside* when it stops counting, as when time is excused afterwards or its inspection is withdrawn.
+
+### Warnings
 | Proved | Only tested |
 |-|-|
-| A deadline is the growing day that completes the grace period. It skips every winter day and every day that's been approved for that tenant, and no other. More time off never makes the same notice's deadline sooner. That leaves out one that's set aside, or issued afresh. | Which day it is in England, and the count of days left |
-| A step is due only after a failed inspection with no pass since, and for 28 days after it. The steps go in order, and none is in force unless a failure before it was at most 28 days old when it was issued, whichever build saved it. If there's already a warning, the tenant must have had all of its growing days before the day of that inspection. A failure that does come after them always counts, until it lapses, or a plan, its correction or an inspection that's on track removes it. This goes by all of that tenancy's entries, and no others. | That the entries are read back in order |
-| No mutation can save any step but the one that's due, and once that's issued, nothing is due. So two officers can't issue the same step twice, unless it has been set aside or a pass has cleared it. A step is dated today, and gets the longest of the site's grace period and those that it has had since the last pass. | Which of the site's three grace periods a step takes, and that issuing a step that's due succeeds |
-| A step saves the pass mark of the failure that it's for. While it's in force, an inspection is recorded under the lowest of that mark, the site's, and that of the failure which its letter now cites. With no warning, it's recorded under the site's. During a plan, its last target is used if that's lower still. | That the letter prints that mark, and which failure it cites. For a step that an earlier build saved, that the mark is no higher than the one that was mailed |
-| Under a plan, an inspection is a failure only if it's below both the pass mark and the latest target whose growing days had all gone by. Any other leaves nothing due, unless it's withdrawn. Agreeing a plan removes what's due, leaves the warning as it is, and the plan lasts until a pass. | The target that the history says each inspection was held to. That a step which has been set aside never counts again: every withdrawal is proved to make that check, but not that the check is right |
-| No mutation can save a plan unless it's an officer's, is dated today, and is for someone else's running tenancy that isn't in good order and has had no plan since its last pass. It has one to four targets, whose percentages and days both rise, in multiples of 5 up to the last, which is the plot's pass mark. Its entry is never changed or removed. | That agreeing a proper plan succeeds, the reasons for a refusal, and the form's suggestions and dates |
-| No mutation can save a correction unless it's an officer's, is dated today, and is for the plan on someone else's running tenancy, up to its first target's date. A report offers one in just those cases. Its days still rise, and at least one figure is higher. It changes no percentage, brings no date forward, and leaves the warning as it is. From then on, inspections are held to its targets. | That a proper correction succeeds and is mailed once, that a form which is out of date is refused, the reasons for a refusal, and what the form and the history show. That it changes no earlier result, and never finds a due step to remove |
-| A plot's report has every target of its plan, as it was last corrected, each dated on the growing day that completes its days. A row of the board has the first of those whose date hasn't passed. Every plan on a running tenancy has a letter, which lists those same targets. | Which target the plot's page calls next, whether the latest inspection has put the plot behind its plan, how a target is spelled, that the letter is what's mailed and printed, and what a step's letter says about targets |
-| A plot's report has the step that's due, the warning in force, its deadline, the mark for the next inspection, and the day of a failure that has lapsed. A row of the board has that same warning and deadline. A step that's due is proposed to any officer but the tenant, with the deadline that it would set. | That the board and a tenant's own list leave out no plot, and the rest of what they show, such as "Has asked for time" |
-| Every warning on a running tenancy has a letter, which asks for the plot to be put right by that warning's deadline. | How a date is spelled, the letter's other words, which inspection it cites, and that it's what is mailed and printed |
-| What the secretary decides a request by has an outlook for each of that tenant's plots that has a warning or a plan. | The steps and dates in an outlook, and that the inbox has every waiting request |
-| Nobody inspects their own plot, warns themselves, decides their own request, or ends their own tenancy while it has a warning or a plan, or is due a warning. Only a secretary changes the plots, tenancies, winters or standard. | Who may invite people and give roles, and that an invitation never renames someone or changes their role |
-| An inspection is recorded within 14 days, and is dated within its tenancy and after the last one. Nobody records more than 20 of one tenancy in a day. A volunteer withdraws only their own, on the day that they recorded it. A pass is withdrawn only on that day, and while nothing has followed it. | That a call within those limits succeeds, and which inspections count towards the 20 |
-| A history is only added to, apart from marking an inspection as withdrawn. A tenancy is only ever ended. An answer doesn't change a request's tenant, days or reason. Excused time is never taken back, and nor is a winter day that has begun. | That requests don't overlap, nor winters, and that only three requests wait |
-| The check on a period accepts just those of 1 to 184 days that start within 366 days of today. | That each route makes that check |
-| Histories and requests are private rows, which only the rules and six functions can open. Four of those give a whole history only to its tenant or an officer, a request only to its tenant or a secretary, and a volunteer no findings but their own. The other two give a plot's pass mark, and its warning and whether it has a plan. They, and the one that finds an inspection to withdraw, can only be used in recording, withdrawing and setting a winter break. A report goes only to its tenant or an officer, and the tenant's copy leaves each inspector blank, whatever their role. | That nothing else in a reply, a refusal or a mail gives a secret away |
+| A deadline is the growing day that completes the grace period. It skips every winter day and every day that's excused for that tenant, and no other. | The count of days left |
+| More time off never makes a step's deadline sooner. If it sets the step aside, the plot goes back to an earlier step, whose deadline may have passed. | |
+| The steps go in order. Each needs a failure from the 28 days before it's issued, with no pass in between. That holds even for a step that an earlier build saved. Only that tenancy's own history counts. | |
+| A warning advances only on a failure that's dated after the tenant has had all of its growing days. Such a failure always counts, until it lapses or is withdrawn, or is followed by a pass, a plan, a correction or an inspection that's on track. | |
+| Only the step that's due can be issued, and then nothing is due. So two officers can't issue the same step twice, unless it has been set aside or a pass has cleared it. | That a step which has been set aside never counts again |
+| A step is dated today. It gets the site's grace period, unless the same step had a longer one since the last pass, when it gets the longest. | Which of the site's three grace periods it takes |
+| An inspection is judged by the site's pass mark, or by a lower one if the plot's warning or its plan's last target has one. A warning's mark is that of the failure that it was issued for, or of the one that its letter now cites if that's lower. | That the letter gives that mark, and which failure it cites. The mark for a step that an earlier build saved |
+
+### Plans
+| Proved | Only tested |
+|-|-|
+| Only an officer agrees a plan, dated today, for someone else's running tenancy that isn't in good order and has had no plan since its last pass. | |
+| A plan has one to four targets, whose percentages and days both rise. The last is the plot's pass mark, and the others are multiples of 5. | The form's suggestions and dates |
+| A plan removes any step that's due, leaves the warning as it is, and lasts until a pass. | |
+| Under a plan, an inspection fails only if it's below both the pass mark and the latest target whose growing days had all gone by. Any other leaves nothing due, unless it's withdrawn. | The target that the history says it was held to |
+| Only an officer corrects a plan, dated today, on someone else's running tenancy, and no later than its first target's date. | Who is offered "Correct the days", and when |
+| A correction raises at least one figure and lowers none, and the days still rise. It changes no percentage and no warning. From then on, inspections are held to its targets. | That it changes no earlier result, removes no due step, and is mailed once |
+
+### What people are told
+| Proved | Only tested |
+|-|-|
+| A plot's report has the step that's due, the warning in force, its deadline, the mark for the next inspection, and the day of a failure that's now too old for a step. | The history that it lists |
+| The report has every target of the plan, as last corrected, each dated on the growing day that completes its days. | Which target it calls next, and whether the plot is behind its plan |
+| A row of the board has the same warning and deadline, and the first target whose date hasn't passed. | The rest of the row, such as its status and "Has asked for time" |
+| When a step is offered to an officer, it's the one that's due, with the deadline that it would set. | That each due step is offered on the board and the plot's page |
+| On a running tenancy, every warning has a letter with its deadline, and every plan has one with the report's targets. | The letters' other words |
+| A request comes to the secretary with a forecast for each of that tenant's plots that has a warning or a plan. | The steps and dates in that forecast |
+
+### Who may do and see what
+| Proved | Only tested |
+|-|-|
+| Nobody inspects their own plot, warns themselves or decides their own request. Nor do they end their own tenancy while it has a warning or a plan, or is due a warning. | |
+| Only a secretary changes the plots, tenancies, winter breaks, pass mark or grace periods. | Who may invite people and give roles, and that an invitation never renames someone or changes their role |
+| An inspection is recorded within 14 days of its date, which is within the tenancy and after the last one that stands. Nobody records more than 20 of one tenancy in a day. | Which inspections count towards the 20 |
+| A volunteer withdraws only their own inspection, on the day that they recorded it. Nobody withdraws a pass after the day that it was recorded, or once anything has followed it. | |
+| A history is only added to, apart from marking an inspection as withdrawn. A tenancy can be ended, but not otherwise changed or removed. | |
+| An answer doesn't change a request's tenant, days or reason. Excused time is never taken back, and nor is a winter day that has begun. | That requests don't overlap, nor winters, and that only three requests wait |
+| The check on a winter break or excused time accepts just those of 1 to 184 days that start within 366 days of today. | That every new or changed period is put through that check |
+| A plot's history and its report go only to its tenant or an officer, and the tenant's report leaves each inspector blank, whatever their role. A request's reason goes only to its tenant or a secretary, though officers see the excused days. A volunteer gets no findings but their own. | That nothing else in a reply, a refusal or an email gives a secret away, such as a plot's warning or plan to a volunteer |
 
 ## What's checked on every change
+The server refuses any change that would break one of these.
 - A plot has one tenant at a time.
 - Only the secretary sets someone else's name.
-- Changing or removing a winter break never brings a deadline or a plan's date forward. It's proved that this check looks at every running tenancy, and that its comparison refuses an earlier deadline for the warning in force, and an earlier date for any target of the plan. That it's given the right calendars, and sees past a pass that can still be withdrawn, is only tested.
-- No secretary undoes a step against themselves by changing the winter break. It's proved that this check looks at each plot that they rent, and refuses any change to its warning, its due step or "For the committee". That it sees past a pass that can still be withdrawn, and allows the other changes, is only tested.
+- Changing or removing a winter break never brings a deadline or a plan's date forward. It's proved that the check covers every running tenancy, and refuses an earlier date. That it compares the right calendars is only tested.
+- No secretary undoes a step against themselves by changing the winter break. It's proved that the check covers each plot that they rent, and refuses any change to its warning, its due step or "For the committee". It can't cover a visit that hasn't been typed up yet.
+
+For those last two, it's only tested that harmless changes are allowed, and that the check also covers a warning or a plan that would come back if today's pass were withdrawn.
 
 ## How the rest is tested
 - **src/model.tests** plays generated seasons on the real server and on a plain model. They have to agree on which calls succeed, and on the step and the deadline in each report, letter and row of the board. They also have to agree on the pass mark, on a plan's dates and status, and on who is emailed that a warning was set aside or a plan corrected. No notice's deadline or target's date may ever come sooner.
