@@ -29,3 +29,40 @@ I tried each of these. They follow from what README.md or NOTES.md says, but cou
 6. **A letter's pass mark may not be on the volunteer's slider.** Ann is warned at a mark of 66%, which the secretary then raises to 75%. Her page says 66%, but the slider now goes from 65% to 70%. A plot at 67% that's put down as 65% is due a first notice.
 7. **A secretary can head off their own step before the visit is typed up.** Their deadline is 15 March, and their plot fails on 17 March. On 20 March they add a winter break for 2 to 4 March. When the visit is recorded, it's within their time. Rule 13 would have refused that break once it was recorded.
 8. **A plan outlives the mistake that led to it.** Ann passes at 90%, someone else's 10% is put against her plot, and an officer agrees a plan. Once that's withdrawn, she's still "On a plan", with a target of 25%, until she passes again.
+
+## 8 January 2027, at 21dddcf
+The code is the same as above, so I looked at what that review left: accounts, the secretary's screens, printing, a relay that refuses some mail, and the saved data. I used scenes, Chromium, and the built server with a local relay.
+
+These went as they should:
+- **Accounts:** 200 invitations in a row, odd addresses and names, two secretaries demoting each other at once, a restart after the first secretary was disabled, an officer who is demoted with a plot's page open, and a session that ends during an inspection.
+- **Screens:** two secretaries editing the standard or a winter break at once, a double click on Approve, a request whose reply is lost, a plot that's let again while its form is open, a round left open over midnight in summer time, the secretary's screens on a small phone, and printing a two-page letter in dark mode.
+- **Mail and data:** 185 good addresses behind 15 bad ones, an upgrade from 50783b6 with a warning and its email waiting, a second server on the same data, a data file that's cut short, and a missing data folder.
+
+I found no wrong deadline or step, no leak and no lost data. I didn't try `out/backup`, or time a site with years of history.
+
+### Bugs
+The first is a new way into the last review's first bug. The other two are small.
+
+**1. Emails go out in the wrong order with no outage, if the relay puts off just one.**
+- **Input:** Ann fails, and is issued a friendly word. The relay answers that email once with "451 4.7.1", as for greylisting, and accepts everything afterwards. A minute later the inspection is withdrawn.
+- **Right answer:** Her last email says that the friendly word no longer counts, since she has no warning.
+- **What it did:** It sent "Friendly word about plot 1 no longer counts" at once, and "Friendly word about plot 1" four minutes after that. Seen on the built server.
+
+**2. A volunteer can't see or withdraw today's slip once someone else's visit has followed it.**
+- **Input:** On 1 March Val types up 10% for 27 February, against the wrong plot. Someone else then records that plot for 1 March, and Val opens Inspect.
+- **Right answer:** Val can withdraw it. NOTES.md says that volunteers see what they recorded today, and withdraw their own on that day. Its exception for one that has been followed is only for a figure that reaches a mark.
+- **What it did:** The tile says "Done today" and is disabled, and her 10% is nowhere on the page, so it takes an officer to withdraw it. The server accepts the same withdrawal from Val if it's called directly. Seen in a scene.
+
+**3. Searching the decided requests for "Excused" finds none.**
+- **Input:** The secretary approves Ann's request and declines Bo's. Under Time off, they search Decided for "Excused", or "ann excused".
+- **Right answer:** Ann's row, whose Answer reads "Excused". Searching for "Declined" finds Bo's.
+- **What it did:** It said "No results". Her row is found by "approved", which the table never shows. Seen in a scene.
+
+### For the owner to decide
+I tried each of these. None is in the list above.
+1. **Some emails get one try, and not three days.** After "552 5.2.2 Mailbox full", or "550 relay not permitted" from a relay that's set up wrongly, the friendly word was dropped at once, and only the log said so. Its days still count. That's usual for such replies, but NOTES.md and README.md say three days. Refusals that named a quota or the sender were tried again.
+2. **A plot can go to the committee on an excused day, and its tenant isn't told.** Ann is at 70% on 10 May, and her final notice ends on 12 May. She's excused from 13 May to 31 August for an operation. At 20% on 20 August she's "For the committee". She gets no email about that, or when the tenancy is then ended.
+3. **A slip in a winter break can be permanent as soon as it's saved.** On 20 October, with one friendly word running until 3 November, the secretary types 1 November to 28 April for 28 February. Changing it straight afterwards is refused, so every tenant's clock stops for two more months. The form doesn't show which deadlines it will move.
+4. **A secretary can be rid of their own final notice in two ways.** They can lower the pass mark to 40% for the day of their visit, and then put it back. Their 40% passes, and by the next day can't be withdrawn. Or if a pass is put against their plot by mistake, they can end the tenancy and let the plot to themselves again. An officer can't then withdraw that pass, even on the same day, though rule 13 does look behind such a pass.
+5. **An email address can't be changed.** If Cy is invited at a mistyped address and let a plot, Cy's warnings are mailed there, with their name and results, though nobody has accepted. Withdrawing the invitation means ending the tenancy, and a new one starts with no warning.
+6. **A plot that's let to the wrong person can't be given its true first day.** After that tenancy is ended, the right tenant's can't start before today: "The last tenancy ran until 1 March 2027."
