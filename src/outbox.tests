@@ -1,11 +1,13 @@
 import server/scenarios {
-  Checkpoint, TestClient, checkpoint, kill, last_as_reply, set_peer, start, wait,
+  Behavior, Checkpoint, PeerResponse, TestClient, checkpoint, kill, last_as_reply, set_peer, start,
+  wait,
 }
 import ./account { signed_in }
 import ./main { play }
 import ./people { invited }
 import ./plots
-import ./scenes { asking, between, date, deciding, new_tenant, open_site, warn }
+import ./reset
+import ./scenes { asking, between, date, deciding, new_tenant, open_site, warn, withdrawing }
 import ./time_off
 
 test "a warning is mailed to its tenant alone, even after an outage and a restart" with scenarios {
@@ -178,4 +180,60 @@ fn during_outage(scene: fn()) -> Checkpoint {
   set_peer("smtp", :ok)
   wait(15m)
   since
+}
+
+// ## Order
+
+// Has the relay answer this way for one person's address, and take everyone else's mail.
+pub fn answer_for(name: Str, response: PeerResponse) {
+  behavior = Behavior { response, path: "{name}@example.com" }
+  scenarios.set_peer_behavior("smtp", behavior, optional: true)
+}
+
+pub fn subjects_for(name: Str, since: Checkpoint) -> List<Text> {
+  since.outgoing_calls("MAIL {name}@example.com").map(sent => sent.header("subject"))
+}
+
+test "a friendly word that's issued again arrives last, after an outage and a restart"
+    with scenarios {
+  play(() => {
+    ann = open_site().ann
+    warn(ann, "2027-03-01")
+    since = during_outage(() => {
+      signed_in("olive").send(withdrawing(ann, "2027-03-01", 40))
+      wait(2m)
+      scenes.inspect(ann, "2027-03-01", 30)
+      signed_in("olive").send(scenes.issuing(ann))
+      wait(each(0s, 5s, 1m))
+      kill()
+      start([])
+    })
+
+    expect subjects_for("ann", since)
+      == ["Friendly word about plot 1 no longer counts", "Friendly word about plot 1"]
+    expect last_as_reply(since.outgoing_calls("MAIL")).contains("by 15 March 2027")
+  })
+}
+
+test "a correction waits for its plan's email, which holds up no other person or kind of mail"
+    with scenarios {
+  play(() => {
+    (site, since) = (open_site(), checkpoint())
+    answer_for("ann", :status(451))
+    scenes.agree(site.ann, [(25, 3), (75, 90)])
+    wait(1m)
+    answer_for("ann", :ok)
+    signed_in("olive").send(scenes.correcting(site.ann, [30, 90]))
+    warn(site.bo, "2027-03-01")
+    scenarios.anonymous().send(Server.reset.send_link("ann@example.com"))
+    _ = invited("cy")
+    wait(20s)
+    expect subjects_for("bo", since) == ["Friendly word about plot 2"]
+    expect subjects_for("ann", since) == ["Reset your password"]
+
+    wait(5m)
+    expect subjects_for("ann", since)[1..] == ["Plan for plot 1", "Corrected plan for plot 1"]
+    last = last_as_reply(since.outgoing_calls("MAIL ann@example.com"))
+    expect last.contains("25% by 31 March 2027") and last.contains("75% by 30 May 2027")
+  })
 }
