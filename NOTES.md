@@ -27,6 +27,9 @@
 18. A correction changes no percentage, and no warning or its deadline.
 19. Nobody corrects their own plan.
 
+### Emails
+20. Nobody gets an older email about their plot after a newer one.
+
 ### Who may see and do what
 Each role includes those before it, and anyone may also rent a plot.
 
@@ -64,7 +67,9 @@ Each role includes those before it, and anyone may also rent a plot.
 - A tenant can have three requests waiting, and none may overlap another that's waiting or approved. The secretary can also excuse time for a tenant who asked in person.
 - 7a and 07A are the same plot. The register keeps whichever was added first, in capitals.
 - An email address belongs to one person, even before they've accepted. Inviting it again under another name or role is refused.
-- A tenant is emailed each step and each answer to a request, and the secretary each new request. After a tenant's 20th try in a day, theirs only show under Time off. No email has the reason for a request. An email that can't be sent is tried for three days, and is dropped if its reader loses access meanwhile.
+- A tenant is emailed each step and each answer to a request, and the secretary each new request. After a tenant's 20th try in a day, theirs only show under Time off. No email has the reason for a request.
+- Each person's emails go out in the order of the changes that caused them, even across a restart. A later one waits until the earlier is sent or dropped. It holds up nobody else's, and no invitation or password reset.
+- An email that can't be sent is tried for three days from when its turn comes. It's dropped sooner if the relay refuses it for good, or its reader loses access.
 - When a withdrawal or a change to the winter break sets aside the warning in force, its tenant gets one email for that plot. It names the plot, the step that no longer counts, and the warning and deadline that now stand, or says that there's none. If there's a plan, it says that this goes on. It gives no reason and names no inspector.
 - A step's days count even if its email is lost.
 

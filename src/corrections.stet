@@ -8,7 +8,6 @@ import ./access { CaseFile }
 import ./account { name_of }
 import ./history { Correction }
 import ./letters
-import ./outbox
 import ./roles { Role }
 import ./state { State }
 import ./today { today }
@@ -74,7 +73,7 @@ export mutation correct(
   correction = Correction { corrected_on: day, officer_id: user.id, targets }
   db.add_entry(file.id, file.tenancy, :correction(correction))
   if letters.plan_letter_for(db, access.case_file(db, user, file.id)) is some(letter) {
-    outbox.mail_to(edit tx, file.tenancy.tenant_id, letter.subject, letter.paragraphs.join("\n\n"))
+    db.mailroom.mail_to(edit tx, file.tenancy.tenant_id, letter.subject, letter.paragraphs.join("\n\n"))
   }
 }
 

@@ -116,7 +116,7 @@ export mutation withdraw(
     keeps_step_aside,
   })
 
-  if warning is some(was) { set_aside.tell_tenant(db, user, edit tx, was) }
+  if warning is some(was) { set_aside.tell_tenant(edit db, user, edit tx, was) }
 }
 
 fn check_day(visit: Visit, day: Day, recorded_on: Day) {

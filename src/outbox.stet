@@ -1,14 +1,21 @@
 // The app's own mail. A message is queued in the change that causes it, so it only goes out if that
 // change is saved, and it's tried again for three days if the relay is down.
+//
+// A queue's jobs run in any order, so each person has only one. Their later messages are held here
+// until it has been sent or dropped.
 import error
 import json { Json }
+import logging
 import smtp
 import server/jobs
 import server/mail
 import server/saved_state { Tx }
+import server/store
 import ./mail_settings
 import ./roles { Role }
 import ./state { database }
+
+const time_to_try = 72h
 
 data Recipient { user_id: Text, least_rank: Int }
 Recipient is Json { is_saved = true }
@@ -24,23 +31,77 @@ Outbox is jobs.Queue {
   Value = Message
 }
 
-pub fn mail_to(edit tx: Tx, user_id: Str, subject: Str, text: Str, least_role: Role = :tenant) {
+pub type Mailroom {
+  held: store.Table<(Text, Int), Message> = store.Table(),  // by reader, and place in their line
+}
+
+pub Mailroom is store.Tables
+
+pub fn Mailroom.new() -> Mailroom { Mailroom {} }
+
+pub fn Mailroom.mail_to(
+  edit self,
+  edit tx: Tx,
+  user_id: Str,
+  subject: Str,
+  text: Str,
+  least_role: Role = :tenant,
+) {
   member = tx.members.get(user_id) else return
   if member.disabled { return }
   recipient = Recipient { user_id, least_rank: least_role.rank() }
-  Outbox {}.add(edit tx, user_id, Message { address: member.name, subject, text, recipient })
+  @line_up(edit tx, user_id, Message { address: member.name, subject, text, recipient })
 }
 
-pub fn mail_other_secretaries(edit tx: Tx, subject: Str, text: Str) {
+pub fn Mailroom.mail_other_secretaries(edit self, edit tx: Tx, subject: Str, text: Str) {
   ids = tx.members.list().items
     .filter(member => member.role >= Role.secretary.rank() and member.id != tx.user_id)
     .map(member => member.id)
-  for id in ids { mail_to(edit tx, id, subject, text, least_role: :secretary) }
+  for id in ids { @mail_to(edit tx, id, subject, text, least_role: :secretary) }
 }
 
-// Runs until the server stops.
+fn Mailroom.line_up(edit self, edit tx: Tx, user_id: Str, take message: Message) {
+  if Outbox {}.count_for(tx, user_id) == 0 { return Outbox {}.add(edit tx, user_id, message) }
+  last_place = @held.all().under(user_id).reversed().limit(1).keys().first()?.1 else 0
+  @held.insert((user_id, last_place + 1), message)
+}
+
+// This is in the change that removes the job, so no crash can leave a line without one.
+fn Mailroom.finish(edit self, edit tx: Tx, message: Message) {
+  user_id = message.recipient?.user_id else return
+  for (key, next) in @held.all().under(user_id).limit(1).to_list() {
+    @held.remove(key)
+    Outbox {}.add(edit tx, user_id, next)
+  }
+}
+
+// Runs until the server stops. If the queue itself gave a job up, nothing would finish it.
 pub fn send_queued() {
-  Outbox {}.run_calls(database, :one_peer, job => send(job.value, job.idempotency_key))
+  // allow(mass-assignment): a job is read from the store, and no caller sends one.
+  Outbox {}.run(
+    database,
+    :one_peer,
+    deliver,
+    (db, tx, message, _) => db.mailroom.finish(edit tx, message),
+    options: jobs.Options { give_up: :not_ever },
+  )
+}
+
+type Outcome = sent | dropped
+
+// Fails if the message is to be tried again.
+fn deliver(job: jobs.Job<Message>) -> Outcome {
+  if job.value.recipient is some(recipient) and not recipient.has_access() { return :dropped }
+
+  send(job.value, job.idempotency_key) catch e {
+    if Clock.now() - job.added_at < time_to_try { fail e }
+    drop(e)
+  }
+}
+
+fn drop(reason: error.Error) -> Outcome {
+  logging.error("outbox: gave up on an email: {reason}")
+  :dropped
 }
 
 // An account can be withdrawn, disabled or demoted while its mail is waiting.
@@ -50,12 +111,10 @@ fn Recipient.has_access(self) -> Bool {
     and member.role >= @least_rank
 }
 
-fn send(message: Message, key: Str) {
-  if message.recipient is some(recipient) and not recipient.has_access() { return }
-
+fn send(message: Message, key: Str) -> Outcome {
   mailer = mail_settings.mailer()
-  address = smtp.Address.parse_international(message.address)
-    else fail jobs.give_up(error.other("bad address"))
+  address =
+    smtp.Address.parse_international(message.address) else return drop(error.other("bad address"))
   email = smtp.Mail {
     sender: smtp.Mailbox { name: "", address: mailer.sender },
     to: [smtp.Mailbox { name: "", address }],
@@ -63,5 +122,8 @@ fn send(message: Message, key: Str) {
     text: "{message.text}\n\n{mail_settings.site_url()}\n",
   }
 
-  jobs.require_sent(mail.try_send_smtp(mailer.relay, key, email))
+  verdict = mail.try_send_smtp(mailer.relay, key, email)
+  if verdict is :give_up(refusal, _) { return drop(refusal) }
+  jobs.require_sent(verdict)
+  :sent
 }

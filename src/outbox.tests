@@ -237,3 +237,31 @@ test "a correction waits for its plan's email, which holds up no other person or
     expect last.contains("25% by 31 March 2027") and last.contains("75% by 30 May 2027")
   })
 }
+
+test "an email that's dropped lets the next one go, which has three days of its own"
+    with scenarios {
+  play(() => {
+    ann = open_site().ann
+    set_peer("smtp", each(:status(451), :down, :stall, :drop))
+    warn(ann, "2027-03-01")
+    scenes.agree(ann)
+    first_days = checkpoint()
+    pass_time(71h)
+    expect not first_days.was_logged("gave up")
+    pass_time(90m)
+    expect first_days.was_logged("gave up")
+
+    pass_time(70h)
+    since = checkpoint()
+    set_peer("smtp", :ok)
+    wait(30m)
+    expect subjects_for("ann", since) == ["Plan for plot 1"]
+  })
+}
+
+// Jumps ahead, and then waits for long enough that a try has ended.
+pub fn pass_time(time: Duration) {
+  wait(5s)
+  scenarios.move_clock(time - 25m)
+  wait(25m)
+}

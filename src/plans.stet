@@ -10,7 +10,6 @@ import ./account { name_of }
 import ./history { Plan }
 import ./ladder
 import ./letters
-import ./outbox
 import ./state { State }
 import ./status { Status, status_of }
 import ./today { today }
@@ -83,7 +82,7 @@ export mutation agree(
     and row.read(tenant) is some(:plan(saved))
     and identical(saved, agreed)
   if letters.plan_letter_for(db, access.case_file(db, user, file.id)) is some(letter) {
-    outbox.mail_to(edit tx, file.tenancy.tenant_id, letter.subject, letter.paragraphs.join("\n\n"))
+    db.mailroom.mail_to(edit tx, file.tenancy.tenant_id, letter.subject, letter.paragraphs.join("\n\n"))
   }
 }
 

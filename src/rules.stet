@@ -8,7 +8,18 @@ pub State is saved_state.Stored {
   staff_role = Role.secretary.rank()  // The lowest rank for an export that takes `Staff`.
 
   fn rules(before: State, after: State, edit tx: Tx) {
-    State { names, plots, tenancies, policy, lowest_raised_mark, winters, entries, excuses } = after
+    State {
+      names,
+      plots,
+      tenancies,
+      policy,
+      lowest_raised_mark,
+      winters,
+      entries,
+      excuses,
+      mailroom: _,
+    } = after
+
     is_secretary = tx.role >= Role.secretary.rank()
 
     only_own_name = names.all_changes(before.names, (member_id, _, _) => member_id == tx.user_id)

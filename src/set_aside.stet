@@ -2,17 +2,16 @@
 import server/backend { Tx, User }
 import ../share/dates { long_date }
 import ./access { InForce }
-import ./outbox
 import ./state { State }
 
 // Call this after a change, with a warning that was in force before it. It sends nothing if that
 // warning still is. The email gives no reason, since a withdrawal's could name the inspector.
-pub fn tell_tenant(db: State, user: User, edit tx: Tx, was: InForce) {
+pub fn tell_tenant(edit db: State, user: User, edit tx: Tx, was: InForce) {
   now = access.warning_on(db, user, was.tenancy_id)
   if now?.notice == was.notice { return }
 
   (step, plot) = (was.notice.step, was.tenancy.plot)
-  outbox.mail_to(
+  db.mailroom.mail_to(
     edit tx,
     was.tenancy.tenant_id,
     "{step.title} about plot {plot} no longer counts",

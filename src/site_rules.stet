@@ -36,7 +36,7 @@ export mutation add_winter(user: User, edit db: State, edit tx: Tx, dates: Dates
   check_winter(db, id, period, today(tx.now))
   warnings = warnings_in_force(db, user)
   db.winters.insert(id, period)
-  for was in warnings { set_aside.tell_tenant(db, user, edit tx, was) }
+  for was in warnings { set_aside.tell_tenant(edit db, user, edit tx, was) }
 }
 
 export mutation change_winter(
@@ -53,7 +53,7 @@ export mutation change_winter(
   check_past_is_kept(saved, period, today(tx.now))
   warnings = warnings_in_force(db, user)
   db.winters.put(id, period)
-  for was in warnings { set_aside.tell_tenant(db, user, edit tx, was) }
+  for was in warnings { set_aside.tell_tenant(edit db, user, edit tx, was) }
   Dates.of(period)
 }
 

@@ -11,6 +11,7 @@ import ../share/policy { Policy }
 import ../share/targets { Target }
 import ./history { Correction, Entry, Inspection, Notice, Plan, Reason, Withdrawal }
 import ./ladder
+import ./outbox { Mailroom }
 import ./roles { Role }
 import ./today { today }
 
@@ -62,6 +63,7 @@ pub type State {
   // By tenancy, and position in its history. Each is private to the tenant.
   pub entries: store.Table<(Text, Int), Private<Entry>> = store.Table(),
   pub excuses: store.Table<Text, Private<Excuse>, store.InMemory, ExcuseIndexes> = store.Table(),
+  pub mailroom: Mailroom = Mailroom(),
 }
 
 pub State is store.Tables

@@ -13,7 +13,6 @@ import ./access { CaseFile }
 import ./account { name_of }
 import ./history { Reason }
 import ./ladder { Standing }
-import ./outbox
 import ./periods
 import ./roles { Role }
 import ./state { database, Answer, Excuse, State }
@@ -112,7 +111,7 @@ Asking is backend.Change {
     db.excuses.insert(tx.new_id(), Private(user.id, Excuse { period: @period, reason: @reason }))
     if @is_mailed {
       text = "{name_of(db, user.id)} has asked for {period_text(@period)} to be excused."
-      outbox.mail_other_secretaries(edit tx, "A request for time off", text)
+      db.mailroom.mail_other_secretaries(edit tx, "A request for time off", text)
     }
   }
 }
@@ -140,7 +139,7 @@ export mutation decide(
 
   answer: Answer = if is_approved { :approved } else { :declined }
   db.excuses.put(id, Private(tenant_id, Excuse { ..excuse, answer, reply }))
-  mail_answer(edit tx, tenant_id, excuse.period, answer)
+  mail_answer(edit db, edit tx, tenant_id, excuse.period, answer)
 }
 
 // For a tenant who has asked in person or by phone.
@@ -161,12 +160,12 @@ export mutation grant(
     tx.new_id(),
     Private(tenant_id, Excuse { period: dates.period(), reason, answer: :approved }),
   )
-  mail_answer(edit tx, tenant_id, dates.period(), :approved)
+  mail_answer(edit db, edit tx, tenant_id, dates.period(), :approved)
 }
 
-fn mail_answer(edit tx: Tx, tenant_id: Str, period: Period, answer: Answer) {
+fn mail_answer(edit db: State, edit tx: Tx, tenant_id: Str, period: Period, answer: Answer) {
   text = "The secretary has {answer.name} time off for {period_text(period)}. Sign in to see where your plot stands."
-  outbox.mail_to(edit tx, tenant_id, "Your time off is {answer.name}", text)
+  db.mailroom.mail_to(edit tx, tenant_id, "Your time off is {answer.name}", text)
 }
 
 fn check_new_period(file: CaseFile, period: Period, day: Day) {

@@ -12,7 +12,6 @@ import ./account { name_of }
 import ./history { Notice }
 import ./ladder
 import ./letters
-import ./outbox
 import ./plans { Offer }
 import ./plot_numbers
 import ./roles { Role }
@@ -167,7 +166,7 @@ export mutation issue(
     == ladder.grace_for(db.history(file.id, tenant), notice.step, db.policy.grace_for(notice.step))
   db.add_entry(file.id, file.tenancy, :notice(notice))
   if letters.letter_for(db, access.case_file(db, user, file.id)) is some(letter) {
-    outbox.mail_to(edit tx, file.tenancy.tenant_id, letter.subject, letter.paragraphs.join("\n\n"))
+    db.mailroom.mail_to(edit tx, file.tenancy.tenant_id, letter.subject, letter.paragraphs.join("\n\n"))
   }
 }
 
