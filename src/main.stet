@@ -14,6 +14,7 @@ import server/private_rows
 import server/saved_state
 import ./access
 import ./inspections
+import ./outbox
 import ./people
 import ./routes
 import ./site_rules
@@ -53,6 +54,7 @@ fn main() {
     // After a deploy, a returning visitor then downloads only what has changed in the scripts.
     earlier_pages.remember(edit page, database.upload_folder().path)
     people.add_first_secretary()
+    outbox.line_up_earlier_mail()
 
     // Up to four cores serve requests. They share what's provided above, and each has its own
     // copy of anything that's created inside this call (stet doc SERVICE.cores).

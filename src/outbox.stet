@@ -3,12 +3,15 @@
 //
 // A queue's jobs run in any order, so each person has only one. Their later messages are held here
 // until it has been sent or dropped.
+part earlier_mail
+
 import error
 import json { Json }
 import logging
 import smtp
 import server/jobs
 import server/mail
+import server/rules
 import server/saved_state { Tx }
 import server/store
 import ./mail_settings
@@ -20,8 +23,15 @@ const time_to_try = 72h
 data Recipient { user_id: Text, least_rank: Int }
 Recipient is Json { is_saved = true }
 
-// Mail that an earlier build queued has no `recipient`.
-data Message { address: Text, subject: Text, text: Text, recipient: Recipient? = none }
+// Mail that an earlier release queued isn't lined up, and may have no `recipient`.
+data Message {
+  address: Text,
+  subject: Text,
+  text: Text,
+  recipient: Recipient? = none,
+  is_lined_up: Bool = false,
+}
+
 Message is Json { is_saved = true }
 
 data Outbox {}
@@ -61,6 +71,7 @@ pub fn Mailroom.mail_other_secretaries(edit self, edit tx: Tx, subject: Str, tex
 }
 
 fn Mailroom.line_up(edit self, edit tx: Tx, user_id: Str, take message: Message) {
+  message.is_lined_up = true
   if Outbox {}.count_for(tx, user_id) == 0 { return Outbox {}.add(edit tx, user_id, message) }
   last_place = @held.all().under(user_id).reversed().limit(1).keys().first()?.1 else 0
   @held.insert((user_id, last_place + 1), message)

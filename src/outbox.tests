@@ -1,9 +1,10 @@
+import tasks
 import server/scenarios {
   Behavior, Checkpoint, PeerResponse, TestClient, checkpoint, kill, last_as_reply, set_peer, start,
   wait,
 }
 import ./account { signed_in }
-import ./main { play }
+import ./main { play, play_upgrade }
 import ./people { invited }
 import ./plots
 import ./reset
@@ -264,4 +265,40 @@ pub fn pass_time(time: Duration) {
   wait(5s)
   scenarios.move_clock(time - 25m)
   wait(25m)
+}
+
+// ## Upgrades
+
+// The first of these is as the oldest release left it.
+pub fn queue_as_earlier_release(user_id: Str, subjects: [Text]) {
+  with saved_state.Store = database.open(state.store_options) {
+    for i, subject in subjects {
+      recipient: Recipient? = if i == 0 { none } else { Recipient { user_id, least_rank: 0 } }
+      message = Message { address: "ann@example.com", subject, text: "Dear ann,", recipient }
+      database.change(rules.no_caller(), (_, tx) => Outbox {}.add(edit tx, user_id, message))
+      _ = tasks.sleep(10ms)
+    }
+  }
+}
+
+// These are Ann's.
+pub fn upgrade_with_waiting(subjects: List<Text>) {
+  user_id = people.id_of(signed_in("sec"), "ann")
+  start([copy user_id] + subjects)
+  start([user_id])  // or the next start would have the same arguments
+}
+
+test "mail that an earlier release left waiting goes in order, and before any new mail"
+    with scenarios {
+  play_upgrade(() => {
+    (ann, since) = (open_site().ann, checkpoint())
+    waiting = List.filled_by(12, i => "Email {i}")
+    answer_for("ann", :status(451))
+    upgrade_with_waiting(waiting)
+    wait(1m)
+    answer_for("ann", :ok)
+    warn(ann, "2027-03-01")
+    wait(10m)
+    expect subjects_for("ann", since) == waiting + ["Friendly word about plot 1"]
+  })
 }
