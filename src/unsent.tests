@@ -1,0 +1,76 @@
+import test_tabs { css }
+import server/scenarios { checkpoint, kill, set_peer, start, wait }
+import ../share/calendar { on }
+import ./account { signed_in }
+import ./inspections
+import ./main { play }
+import ./outbox { answer_for, subjects_for }
+import ./people
+import ./scenes { inspect, open_site, skip_to, warn, withdrawing }
+
+// Returns whether this person sees "Email not sent" for that plot. The board and the plot's page
+// have to agree.
+fn is_flagged(tenancy_id: Str, name: Str = "olive") -> Bool {
+  wait(15s)
+  counts = ["/notices", "/notices/{tenancy_id}"].map(address => {
+    tab = signed_in(name).open_tab(address)
+    row = if address == "/notices" { "tr:has([href='/notices/{tenancy_id}'])" } else { "" }
+    count = tab.texts(css("{row} .badge")).count(it => it == "Email not sent")
+    tab.close()
+    count
+  })
+
+  expect counts[0] == counts[1]
+  counts[0] > 0
+}
+
+test "officers see that a warning's email was refused, for as long as that warning is in force"
+    with scenarios, test_tabs {
+  play(() => {
+    site = open_site()
+    answer_for("ann", :status(552))
+    warn(site.ann, "2027-03-01")
+    warn(site.bo, "2027-03-01")
+    skip_to("2027-03-05")
+    expect is_flagged(site.ann) and not is_flagged(site.bo)
+    kill()
+    start([])
+    expect is_flagged(site.ann) and scenes.board_row(site.ann).deadline == on("2027-03-15")
+
+    answer_for("ann", :ok)
+    warn(site.ann, "2027-03-16")
+    expect not is_flagged(site.ann)
+    signed_in("olive").send(withdrawing(site.ann, "2027-03-16", 40))
+    expect is_flagged(site.ann)
+    inspect(site.ann, "2027-03-16", 80)
+    expect not is_flagged(site.ann)
+  })
+}
+
+test "officers see that a long outage lost a warning, or that a disabled tenant got no plan"
+    with scenarios, test_tabs {
+  play(() => {
+    site = open_site()
+    set_peer("smtp", :down)
+    warn(site.ann, "2027-03-01")
+    skip_to("2027-03-02")
+    expect not is_flagged(site.ann)
+    skip_to("2027-03-05")
+    wait(1m)
+    since = checkpoint()
+    set_peer("smtp", :ok)
+    expect is_flagged(site.ann)
+
+    secretary = signed_in("sec")
+    bo = people.id_of(secretary, "bo")
+    secretary.send(Server.people.set_disabled(bo, true))
+    scenes.agree(site.bo)
+    expect is_flagged(site.bo)
+    secretary.send(Server.people.set_disabled(bo, false))
+    expect is_flagged(site.bo)
+    signed_in("olive").send(scenes.correcting(site.bo, [40, 60, 90]))
+    expect not is_flagged(site.bo) and is_flagged(site.ann)
+    expect subjects_for("ann", since).is_empty()
+    expect subjects_for("bo", since) == ["Corrected plan for plot 2"]
+  })
+}
