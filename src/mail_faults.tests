@@ -1,11 +1,17 @@
 // Plays generated changes against a relay that misbehaves, and compares what each tenant was sent
 // with what happened to their plot.
+import calls { Seen }
+import test_tabs { css }
 import server/scenarios { Checkpoint, checkpoint, kill, last_as_reply, set_peer, start, wait }
 import ../share/calendar { GraceDays, on }
 import ../share/dates { date_of, long_date, short_date }
 import ./account { signed_in }
+import ./inspections
+import ./letters
 import ./main { play }
-import ./outbox { answer_for }
+import ./outbox { answer_for, pass_time }
+import ./people
+import ./reports
 import ./scenes { between, open_site, recording, withdrawing }
 import ./time_off
 
@@ -105,5 +111,98 @@ test "whatever the relay does, each tenant gets all of their emails, in the orde
     suffer(:none_at_all)
     wait(15m)
     for tenant in Tenant.all { expect_told(tenant, since, wanted[Int(tenant)]) }
+  })
+}
+
+// ## Letters that didn't go
+
+type Change = next_step | withdrawal | pass | new_days
+type Fate = taken | put_off | refused | long_outage | disabled | disabled_meanwhile
+
+// The changes of one spell meet the same fate, so several emails can be waiting together.
+data Spell { fate: Fate, first: Change, second: Change? }
+type Spells = List<Spell> where 1 <= it.size <= 4
+
+// `number` rises each time, which makes each letter's words its own.
+fn make(change: Change, id: Str, number: Int) {
+  report = signed_in("sec").send(Server.reports.one(id))
+  match change {
+    :next_step => {
+      last_day = max(report.today, report.status.warning?.deadline else report.today)
+      scenes.inspect(id, "{date_of(last_day + 1)}", 10)
+      if scenes.proposal(id) is not none {
+        signed_in("olive").send(scenes.issuing(id, "This is letter {number}."))
+      }
+    }
+    :withdrawal => if report.events.filter_map(it => it.withdrawable).first() is some(latest) {
+      signed_in("olive").send(Server.inspections.withdraw(Seen.of(latest), "Wrong plot"))
+    }
+    :pass => scenes.inspect(id, "{date_of(report.today + 1)}", 80)
+    :new_days if report.offer is not none =>
+      scenes.agree(id, [(25, GraceDays(10 + number)), (75, 90)])
+    :new_days => if report.correctable is not none {
+      signed_in("olive").send(scenes.correcting(id, [GraceDays(10 + number), 90]))
+    }
+  }
+}
+
+fn set_disabled(is_disabled: Bool) {
+  secretary = signed_in("sec")
+  secretary.send(Server.people.set_disabled(people.id_of(secretary, "ann"), is_disabled))
+}
+
+fn meet(fate: Fate, changes: fn()) {
+  match fate {
+    :taken => {}
+    :put_off | :disabled_meanwhile => answer_for("ann", :status(451))
+    :refused => answer_for("ann", :status(552))
+    :long_outage => suffer(:outage)
+    :disabled => set_disabled(true)
+  }
+
+  changes()
+  if fate is :disabled_meanwhile { set_disabled(true) }
+  if fate is :long_outage { pass_time(73h) } else { wait(6m) }
+  if fate is :disabled | :disabled_meanwhile { set_disabled(false) }
+  suffer(:none_at_all)
+  wait(11m)
+}
+
+// Returns the address of each letter that applies, and whose words no email has had.
+fn letters_missed(id: Str, since: Checkpoint) -> List<Text> {
+  (olive, arrived) = (signed_in("olive"), since.outgoing_calls("MAIL ann@example.com"))
+  [("letter", Server.letters.current(id)), ("plan", Server.letters.current_plan(id))].filter_map(
+    ((page, call)) => {
+      letter = olive.send(call) catch _ { return none }
+      words = letter.paragraphs.first_where(
+        it => it.starts_with("This is letter") or it.starts_with("25% by")
+      ) else panic("each letter has words of its own")
+      has_arrived = arrived.any(
+        sent => sent.header("subject") == letter.subject and sent.body.contains(words.lines()[0])
+      )
+      if has_arrived { none } else { "/notices/{id}/{page}" }
+    }
+  )
+}
+
+test "officers are told to print just those letters that apply, and that the tenant wasn't sent" (
+  spells: Spells,
+) with scenarios, test_tabs {
+  set_time_limit(10m)
+  play(() => {
+    (ann, since) = (open_site().ann, checkpoint())
+    for i, Spell { fate, first, second } in spells {
+      meet(fate, () => {
+        make(first, ann, 2 * i)
+        if second is some(change) { make(change, ann, 2 * i + 1) }
+      })
+
+      (missed, tab) = (letters_missed(ann, since), signed_in("olive").open_tab("/notices/{ann}"))
+      expect tab.count(css(".unsent")) == missed.size
+      for address in missed { expect tab.count(css(".unsent [href='{address}']")) == 1 }
+      tab.visit("/notices")
+      expect tab.count(css(".badge", text: "Email not sent")) == min(1, missed.size)
+      tab.close()
+    }
   })
 }
