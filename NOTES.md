@@ -29,6 +29,7 @@
 
 ### Emails
 20. Nobody gets an older email about their plot after a newer one.
+21. If the email of a tenant's warning or plan was given up, the officers can see that.
 
 ### Who may see and do what
 Each role includes those before it, and anyone may also rent a plot.
@@ -71,6 +72,7 @@ Each role includes those before it, and anyone may also rent a plot.
 - Each person's emails go out in the order of the changes that caused them, even across a restart. A later one waits until the earlier is sent or dropped. It holds up nobody else's, and no invitation or password reset.
 - An email that can't be sent is tried for three days from when its turn comes. It's dropped sooner if the relay refuses it for good, or its reader loses access.
 - When a withdrawal or a change to the winter break sets aside the warning in force, its tenant gets one email for that plot. It names the plot, the step that no longer counts, and the warning and deadline that now stand, or says that there's none. If there's a plan, it says that this goes on. It gives no reason and names no inspector.
+- If the email of the warning in force, or of the running plan as last corrected, was dropped or never sent, officers see "Email not sent" on the board and the plot's page. The page says which letter to print. That lasts as long as that letter applies, even once it's printed, and comes back if it applies again. It doesn't show while the email is waiting or being tried, for one that an earlier release sent or dropped, or to the plot's own tenant. It gives no address, and none of the relay's words.
 - A step's days count even if its email is lost.
 
 ### Plans

@@ -73,7 +73,7 @@ export mutation correct(
   correction = Correction { corrected_on: day, officer_id: user.id, targets }
   db.add_entry(file.id, file.tenancy, :correction(correction))
   if letters.plan_letter_for(db, access.case_file(db, user, file.id)) is some(letter) {
-    db.mailroom.mail_to(edit tx, file.tenancy.tenant_id, letter.subject, letter.paragraphs.join("\n\n"))
+    letters.mail(edit db, edit tx, file, letter)
   }
 }
 

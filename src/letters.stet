@@ -1,6 +1,6 @@
 // The words of the warning and the plan that are in force, for their emails and for printing.
 import calls
-import server/backend { User }
+import server/backend { Tx, User }
 import ../share/calendar { Calendar, Day }
 import ../share/dates { long_date }
 import ../share/prose
@@ -9,6 +9,7 @@ import ./access { CaseFile }
 import ./account { name_of }
 import ./history { Inspection, Plan }
 import ./ladder
+import ./outbox { EntryKey }
 import ./state { State }
 
 pub data Letter { subject: Text, date: Text, paragraphs: List<Text> }
@@ -29,6 +30,13 @@ export query current(user: User, db: State, id: Text) -> Letter {
 export query current_plan(user: User, db: State, id: Text) -> Letter {
   plan_letter_for(db, access.case_file(db, user, id))
     else fail calls.not_found("This plot has no plan now.")
+}
+
+// Emails the letter of the entry that has just been added to this tenancy's history.
+pub fn mail(edit db: State, edit tx: Tx, file: CaseFile, letter: Letter) {
+  entry = EntryKey { tenancy_id: file.id, position: db.entries.count_under(file.id) - 1 }
+  text = letter.paragraphs.join("\n\n")
+  db.mailroom.mail_to(edit tx, file.tenancy.tenant_id, letter.subject, text, letter_of: entry)
 }
 
 pub fn letter_for(db: State, file: CaseFile) -> Letter? {

@@ -23,12 +23,17 @@ const time_to_try = 72h
 data Recipient { user_id: Text, least_rank: Int }
 Recipient is Json { is_saved = true }
 
+// The entry in a plot's history whose letter a message is.
+pub data EntryKey { tenancy_id: Text, position: Int }
+pub EntryKey is Json { is_saved = true }
+
 // Mail that an earlier release queued isn't lined up, and may have no `recipient`.
 data Message {
   address: Text,
   subject: Text,
   text: Text,
   recipient: Recipient? = none,
+  letter_of: EntryKey? = none,
   is_lined_up: Bool = false,
 }
 
@@ -41,8 +46,13 @@ Outbox is jobs.Queue {
   Value = Message
 }
 
+// An entry's key is all that's kept of a letter that didn't go.
+data Unsent {}
+
 pub type Mailroom {
   held: store.Table<(Text, Int), Message> = store.Table(),  // by reader, and place in their line
+  // by tenancy, and position in its history
+  unsent: store.Table<(Text, Int), Unsent> = store.Table(),
 }
 
 pub Mailroom is store.Tables
@@ -56,11 +66,12 @@ pub fn Mailroom.mail_to(
   subject: Str,
   text: Str,
   least_role: Role = :tenant,
+  letter_of: EntryKey? = none,
 ) {
-  member = tx.members.get(user_id) else return
-  if member.disabled { return }
+  member = tx.members.get(user_id) else return @note_unsent(letter_of)
+  if member.disabled { return @note_unsent(letter_of) }
   recipient = Recipient { user_id, least_rank: least_role.rank() }
-  @line_up(edit tx, user_id, Message { address: member.name, subject, text, recipient })
+  @line_up(edit tx, user_id, Message { address: member.name, subject, text, recipient, letter_of })
 }
 
 pub fn Mailroom.mail_other_secretaries(edit self, edit tx: Tx, subject: Str, text: Str) {
@@ -68,6 +79,16 @@ pub fn Mailroom.mail_other_secretaries(edit self, edit tx: Tx, subject: Str, tex
     .filter(member => member.role >= Role.secretary.rank() and member.id != tx.user_id)
     .map(member => member.id)
   for id in ids { @mail_to(edit tx, id, subject, text, least_role: :secretary) }
+}
+
+pub fn Mailroom.is_unsent(self, tenancy_id: Str, position: Int) -> Bool {
+  @unsent.has((tenancy_id, position))
+}
+
+pub fn Mailroom.has_unsent(self, tenancy_id: Str) -> Bool { @unsent.count_under(tenancy_id) > 0 }
+
+fn Mailroom.note_unsent(edit self, letter_of: EntryKey?) {
+  if letter_of is some(entry) { @unsent.put((entry.tenancy_id, entry.position), Unsent {}) }
 }
 
 fn Mailroom.line_up(edit self, edit tx: Tx, user_id: Str, take message: Message) {
@@ -78,7 +99,8 @@ fn Mailroom.line_up(edit self, edit tx: Tx, user_id: Str, take message: Message)
 }
 
 // This is in the change that removes the job, so no crash can leave a line without one.
-fn Mailroom.finish(edit self, edit tx: Tx, message: Message) {
+fn Mailroom.finish(edit self, edit tx: Tx, message: Message, outcome: Outcome) {
+  if outcome is :dropped { @note_unsent(message.letter_of) }
   user_id = message.recipient?.user_id else return
   for (key, next) in @held.all().under(user_id).limit(1).to_list() {
     @held.remove(key)
@@ -93,7 +115,7 @@ pub fn send_queued() {
     database,
     :one_peer,
     deliver,
-    (db, tx, message, _) => db.mailroom.finish(edit tx, message),
+    (db, tx, message, outcome) => db.mailroom.finish(edit tx, message, outcome),
     options: jobs.Options { give_up: :not_ever },
   )
 }
@@ -102,6 +124,8 @@ type Outcome = sent | dropped
 
 // Fails if the message is to be tried again.
 fn deliver(job: jobs.Job<Message>) -> Outcome {
+  claim if succeeds and result is :sent { mail.try_send_smtp returned :done(_) }
+
   if job.value.recipient is some(recipient) and not recipient.has_access() { return :dropped }
 
   send(job.value, job.idempotency_key) catch e {

@@ -213,6 +213,7 @@ test "a friendly word that's issued again arrives last, after an outage and a re
     expect subjects_for("ann", since)
       == ["Friendly word about plot 1 no longer counts", "Friendly word about plot 1"]
     expect last_as_reply(since.outgoing_calls("MAIL")).contains("by 15 March 2027")
+    expect not scenes.board_row(ann).has_unsent_letter
   })
 }
 

@@ -82,7 +82,7 @@ export mutation agree(
     and row.read(tenant) is some(:plan(saved))
     and identical(saved, agreed)
   if letters.plan_letter_for(db, access.case_file(db, user, file.id)) is some(letter) {
-    db.mailroom.mail_to(edit tx, file.tenancy.tenant_id, letter.subject, letter.paragraphs.join("\n\n"))
+    letters.mail(edit db, edit tx, file, letter)
   }
 }
 

@@ -15,6 +15,7 @@ import ./roles { Role }
 import ./state { State }
 import ./status { Status, status_of }
 import ./today { today }
+import ./unsent { LetterKind }
 import ./warnings { Proposal }
 
 // A tenant isn't told who the inspector was, since it's usually one of their neighbours.
@@ -54,6 +55,7 @@ pub data Report {
   cultivated: Percent?,  // at the latest inspection
   status: Status,
   is_committee_in_doubt: Bool,
+  unsent: List<LetterKind>,
   calendar: Calendar,
   events: List<Event>,
   proposal: Proposal?,
@@ -106,6 +108,7 @@ fn report(db: State, user: User, file: CaseFile, day: Day) -> Report {
     cultivated: history.latest_inspection(file.history)?.findings.cultivated,
     status: current,
     is_committee_in_doubt: warnings.is_committee_in_doubt(user, file, current.stage),
+    unsent: unsent.letters_for(db, user, file),
     calendar: file.calendar,
     events: events_in(db, user, file, day),
     proposal: warnings.proposal_for(db, user, file, day),
@@ -205,6 +208,7 @@ spec fn has_true_status(db: State, user: User, shown: Report, day: Day) -> Bool 
   access.case_file(db, user, shown.tenancy_id) returns file
     and status.is_status_of(shown.status, file, day)
     and shown.calendar == file.calendar
+    and shown.unsent == unsent.letters_for(db, user, file)
     and shown.pass_mark == ladder.pass_mark(file.history, file.calendar, db.policy.pass_mark)
 }
 

@@ -6,6 +6,8 @@ import ./inspections
 import ./main { play }
 import ./outbox { answer_for, subjects_for }
 import ./people
+import ./plots
+import ./reports
 import ./scenes { inspect, open_site, skip_to, warn, withdrawing }
 
 // Returns whether this person sees "Email not sent" for that plot. The board and the plot's page
@@ -72,5 +74,63 @@ test "officers see that a long outage lost a warning, or that a disabled tenant 
     expect not is_flagged(site.bo) and is_flagged(site.ann)
     expect subjects_for("ann", since).is_empty()
     expect subjects_for("bo", since) == ["Corrected plan for plot 2"]
+  })
+}
+
+fn told_to_print(tenancy_id: Str) -> List<Text> {
+  signed_in("olive").open_tab("/notices/{tenancy_id}").texts(css(".unsent a"))
+}
+
+test "the page names each letter to print, and gives no address and none of the relay's words"
+    with scenarios, test_tabs {
+  play(() => {
+    ann = open_site().ann
+    answer_for("ann", :status(552))
+    warn(ann, "2027-03-01")
+    warn(ann, "2027-03-16")
+    scenes.agree(ann)
+    wait(1m)
+    expect told_to_print(ann) == ["print the first notice", "print the plan"]
+
+    tab = signed_in("olive").open_tab("/notices")
+    tab.visit("/notices/{ann}")
+    expect not tab.received_text().contains("ann@") and not tab.received_text().contains("refused")
+    tab.click("print the first notice")
+    expect tab.is_visible("First notice about plot 1")
+
+    signed_in("sec").send(Server.plots.end_tenancy(ann))
+    expect told_to_print(ann).is_empty()
+  })
+}
+
+test "a step that's issued again word for word goes by its own email" with scenarios, test_tabs {
+  play(() => {
+    (ann, is_first_refused) = (open_site().ann, each(true, false))
+    answer_for("ann", if is_first_refused { :status(552) } else { :ok })
+    warn(ann, "2027-03-01")
+    signed_in("olive").send(withdrawing(ann, "2027-03-01", 40))
+    expect not is_flagged(ann)
+
+    answer_for("ann", :status(451))
+    warn(ann, "2027-03-01")
+    expect not is_flagged(ann)
+    answer_for("ann", if is_first_refused { :ok } else { :status(552) })
+    wait(6m)
+    expect is_flagged(ann) == not is_first_refused
+  })
+}
+
+test "only another officer is told, and a volunteer's round is as if it had been sent"
+    with scenarios, test_tabs {
+  play(() => {
+    (_, cys) = (open_site(), scenes.new_tenant("cy", "5", :officer))
+    answer_for("cy", :status(451))
+    warn(cys, "2027-03-01")
+    round = signed_in("val").send(Server.inspections.round())
+    answer_for("cy", :status(552))
+    wait(6m)
+    expect is_flagged(cys) and not is_flagged(cys, "cy")
+    expect signed_in("cy").send(Server.reports.mine())[0].unsent.is_empty()
+    expect signed_in("val").send(Server.inspections.round()) == round
   })
 }

@@ -18,6 +18,7 @@ import ./roles { Role }
 import ./state { State }
 import ./status { Stage, status_of }
 import ./today { today }
+import ./unsent
 
 // A step that's due, with all that an officer's decision depends on.
 pub data Proposal {
@@ -38,6 +39,7 @@ pub data BoardRow {
   tenant: Text,
   stage: Stage,
   is_committee_in_doubt: Bool,
+  has_unsent_letter: Bool,
   warning: Step?,
   deadline: Day?,
   next_target: DatedTarget?,
@@ -78,6 +80,8 @@ export query board(user: User, db: State, now: Now) -> Board {
 fn board_row(db: State, user: User, file: CaseFile, day: Day) -> BoardRow {
   claim result.tenancy_id == file.id and status.is_warning_of(result.warning, result.deadline, file)
 
+  claim result.has_unsent_letter == not unsent.letters_for(db, user, file).is_empty()
+
   // Its next target is the first of the report's whose date hasn't passed.
   claim result.next_target == status_of(file, day).plan?.targets.first_where(it => it.date >= day)
 
@@ -88,6 +92,7 @@ fn board_row(db: State, user: User, file: CaseFile, day: Day) -> BoardRow {
     tenant: name_of(db, file.tenancy.tenant_id),
     stage: current.stage,
     is_committee_in_doubt: is_committee_in_doubt(user, file, current.stage),
+    has_unsent_letter: not unsent.letters_for(db, user, file).is_empty(),
     warning: current.warning?.step,
     deadline: current.warning?.deadline,
     next_target: current.plan?.next,
@@ -166,7 +171,7 @@ export mutation issue(
     == ladder.grace_for(db.history(file.id, tenant), notice.step, db.policy.grace_for(notice.step))
   db.add_entry(file.id, file.tenancy, :notice(notice))
   if letters.letter_for(db, access.case_file(db, user, file.id)) is some(letter) {
-    db.mailroom.mail_to(edit tx, file.tenancy.tenant_id, letter.subject, letter.paragraphs.join("\n\n"))
+    letters.mail(edit db, edit tx, file, letter)
   }
 }
 

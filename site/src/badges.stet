@@ -29,6 +29,8 @@ pub view StepBadge(step: Step) { <span class="badge step {step.name}">{step.titl
 
 pub view AskedBadge() { <span class="badge warning">"Has asked for time"</span> }
 
+pub view UnsentBadge() { <span class="badge danger">"Email not sent"</span> }
+
 pub view AnswerBadge(answer: Answer) {
   match answer {
     :waiting => <span class="badge warning">"Waiting"</span>

@@ -5,7 +5,7 @@ import ../../share/dates { short_date }
 import ../../src/plans { Offer }
 import ../../src/status { Stage }
 import ../../src/warnings { BoardRow, Proposal }
-import ./badges { AskedBadge, StageBadge, StepBadge }
+import ./badges { AskedBadge, StageBadge, StepBadge, UnsentBadge }
 import ./issue_button { IssueButton }
 import ./layout { Shell }
 import ./plan_button { PlanButton }
@@ -110,6 +110,7 @@ view BoardTable(rows: List<BoardRow>) {
         "stage" => <span class="stage">
           <StageBadge stage={row.stage}/>
           if row.is_committee_in_doubt { <AskedBadge/> }
+          if row.has_unsent_letter { <UnsentBadge/> }
         </span>
         "warning" => if row.warning is some(step) { <StepBadge step={step}/> }
         "deadline" => if row.deadline is some(day) { {short_date(day)} }
