@@ -5,10 +5,18 @@ part of outbox
 pub fn line_up_earlier_mail() {
   database.change(rules.no_caller(), (db, tx) => {
     for user_id in tx.members.list().items.map(member => member.id) {
-      for job in take_earlier_jobs(edit tx, user_id) {
-        recipient = job.value.recipient else Recipient { user_id, least_rank: Role.tenant.rank() }
-        db.mailroom.line_up(edit tx, user_id, Message { ..job.value, recipient })
-      }
+      waiting = take_earlier_jobs(edit tx, user_id)
+      if waiting.is_empty() { continue }
+
+      // If the same letter went twice in a day, the later email is the later entry's.
+      var letters = letters_to(db, private_rows.read_as(user_id))
+      messages = waiting.reversed().map(job => Message {
+        ..job.value,
+        recipient: job.value.recipient else Recipient { user_id, least_rank: Role.tenant.rank() },
+        letter_of: letters.swap_remove((job.value.subject, today(job.added_at))),
+      })
+
+      for message in reverse messages { db.mailroom.line_up(edit tx, user_id, message) }
     }
   })
 }
@@ -24,4 +32,23 @@ fn take_earlier_jobs(edit tx: Tx, user_id: Str) -> List<jobs.Job<Message>> {
   }
 
   taken.sorted_by(job => job.added_at)
+}
+
+// Its messages don't name their entries, so they go by the subjects that it gave, and their days.
+fn letters_to(db: State, tenant: Reader) -> Map<(Text, Day), EntryKey> {
+  var letters = Map<(Text, Day), EntryKey>()
+  for (tenancy_id, tenancy) in db.tenancies.all_with_key(it => it.tenant, tenant.owner).to_list() {
+    for position, entry in db.history(tenancy_id, tenant) {
+      subject_and_day = match entry {
+        :notice(it) => ("{it.step.title} about plot {tenancy.plot}", it.issued_on)
+        :plan(it) => ("Plan for plot {tenancy.plot}", it.agreed_on)
+        :correction(it) => ("Corrected plan for plot {tenancy.plot}", it.corrected_on)
+        :inspection(_) => continue
+      }
+
+      letters[subject_and_day] = EntryKey { tenancy_id, position }
+    }
+  }
+
+  letters
 }

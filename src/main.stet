@@ -29,6 +29,7 @@ claim never uses private_rows.read_as except [
   access.pass_mark,
   access.visit,
   access.warning_on,
+  outbox.line_up_earlier_mail,
   state.State.rules,
 ]
 

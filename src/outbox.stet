@@ -11,12 +11,15 @@ import logging
 import smtp
 import server/jobs
 import server/mail
+import server/private_rows { Reader }
 import server/rules
 import server/saved_state { Tx }
 import server/store
+import ../share/calendar { Day }
 import ./mail_settings
 import ./roles { Role }
-import ./state { database }
+import ./state { database, State }
+import ./today { today }
 
 const time_to_try = 72h
 

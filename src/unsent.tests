@@ -3,8 +3,9 @@ import server/scenarios { checkpoint, kill, set_peer, start, wait }
 import ../share/calendar { on }
 import ./account { signed_in }
 import ./inspections
-import ./main { play }
-import ./outbox { answer_for, subjects_for }
+import ./letters
+import ./main { play, play_upgrade }
+import ./outbox { answer_for, subjects_for, upgrade_with_waiting }
 import ./people
 import ./plots
 import ./reports
@@ -132,5 +133,31 @@ test "only another officer is told, and a volunteer's round is as if it had been
     expect is_flagged(cys) and not is_flagged(cys, "cy")
     expect signed_in("cy").send(Server.reports.mine())[0].unsent.is_empty()
     expect signed_in("val").send(Server.inspections.round()) == round
+  })
+}
+
+test "an email that an earlier release left waiting counts, and one that it dealt with doesn't"
+    with scenarios, test_tabs {
+  play_upgrade(() => {
+    ann = open_site().ann
+    warn(ann, "2027-03-01")
+    scenes.agree(ann)
+    if each(true, false) {
+      signed_in("olive").send(scenes.correcting(ann, [40, 60, 90]))
+    }
+
+    plan = signed_in("olive").send(Server.letters.current_plan(ann)).subject
+    wait(1m)
+
+    answer_for("ann", :status(552))
+    (waiting, to_print): (List<Text>, List<Text>) = each(
+      (["Friendly word about plot 1"], ["print the friendly word"]),
+      (["Your time off is approved", plan], ["print the plan"]),
+      (["Friendly word about plot 1 no longer counts"], []),
+    )
+
+    upgrade_with_waiting(waiting)
+    wait(1m)
+    expect told_to_print(ann) == to_print
   })
 }
