@@ -1,9 +1,10 @@
 import test_tabs { css }
 import server/scenarios
+import ../share/calendar { on }
 import ./account { signed_in }
 import ./main { play }
 import ./people { invited }
-import ./scenes { date, inspect, new_tenant, open_site, refusal, warn }
+import ./scenes { asking, board_row, date, deciding, inspect, new_tenant, open_site, refusal, warn }
 
 test "the secretary adds plots, each of them once" with scenarios, test_tabs {
   play(() => {
@@ -138,5 +139,53 @@ test "a secretary gives up their own plot, unless it has failed and not passed s
     }
 
     signed_in("sam").send(ending)
+  })
+}
+
+// ## A request that's waiting
+
+const decide_first = "ann has asked for time that would change where plot 1 stands. Decide their request under Time off first."
+
+fn send_to_committee(tenancy_id: Str) {
+  for day in ["2027-03-01", "2027-03-16", "2027-04-14"] { warn(tenancy_id, day) }
+  inspect(tenancy_id, "2027-05-13", 40)
+}
+
+test "a tenancy isn't ended until a request that would undo the committee's case is decided"
+    with scenarios {
+  play(() => {
+    ann = open_site().ann
+    signed_in("ann").send(asking("2027-03-02", "2027-04-30"))
+    send_to_committee(ann)
+    (secretary, ending) = (signed_in("sec"), Server.plots.end_tenancy(ann))
+    expect refusal(secretary, ending) == decide_first
+    expect board_row(ann).stage is :for_the_committee
+
+    is_approved = each(true, false)
+    secretary.send(deciding(is_approved))
+    if is_approved {
+      expect board_row(ann).warning == :friendly_word
+      expect board_row(ann).deadline == on("2027-05-14")
+    }
+
+    secretary.send(ending)
+    expect board_row(ann).stage is :ended
+  })
+}
+
+test "a request that comes while the secretary is being asked holds it up, if it would help"
+    with scenarios, test_tabs {
+  play(() => {
+    ann = open_site().ann
+    send_to_committee(ann)
+    tab = signed_in("sec").open_tab("/plots")
+    tab.click("End tenancy of plot 1")
+    (first, last, would_help) =
+      each(("2027-03-02", "2027-04-30", true), ("2027-06-01", "2027-06-10", false))
+    signed_in("ann").send(asking(first, last))
+    scenarios.wait(2s)
+    tab.click("End it")
+    expect tab.screen().contains(decide_first) == would_help
+    expect board_row(ann).stage == if would_help { :for_the_committee } else { :ended }
   })
 }
