@@ -1,10 +1,12 @@
 import test_tabs { css }
 import server/scenarios
 import ../share/calendar { on }
+import ../share/dates { date_of }
 import ./account { signed_in }
 import ./main { play }
 import ./people { invited }
 import ./scenes { asking, board_row, date, deciding, inspect, new_tenant, open_site, refusal, warn }
+import ./time_off
 
 test "the secretary adds plots, each of them once" with scenarios, test_tabs {
   play(() => {
@@ -187,5 +189,41 @@ test "a request that comes while the secretary is being asked holds it up, if it
     tab.click("End it")
     expect tab.screen().contains(decide_first) == would_help
     expect board_row(ann).stage == if would_help { :for_the_committee } else { :ended }
+  })
+}
+
+type Steps = Int where 0 <= it <= 3
+type Week = Int where 0 <= it <= 14
+type Weeks = List<Week> where it.size <= 3
+
+test "ending is refused just while the board says that its tenant has asked for time" (
+  steps_short_of_committee: Steps,
+  has_lapsed: Bool,
+  weeks_asked_for: Weeks,
+) with scenarios {
+  set_time_limit(5m)
+  play(() => {
+    (ann, days) = (open_site().ann, ["2027-03-01", "2027-03-16", "2027-04-14", "2027-05-13"])
+    signed_in("bo").send(asking("2027-03-02", "2027-04-30"))
+    for week in Set.of(weeks_asked_for) {
+      day = "{date_of(on("2027-03-02") + 7 * week)}"
+      signed_in("ann").send(asking(day, day))
+    }
+
+    steps = 3 - steps_short_of_committee
+    for day in days[..steps] { warn(ann, day) }
+    inspect(ann, days[steps], 40)
+    if has_lapsed { scenes.skip_to("2027-07-01") }
+
+    secretary = signed_in("sec")
+    has_asked = board_row(ann).is_committee_in_doubt or scenes.proposal(ann)?.is_in_doubt == true
+    outlooks = secretary.send(Server.time_off.inbox()).waiting.flat_map(it => it.outlooks)
+    expect refusal(secretary, Server.plots.end_tenancy(ann))
+      == if has_asked { decide_first } else { "It wasn't refused." }
+    expect (board_row(ann).stage is :ended) == not has_asked
+
+    // Nor would any one request have saved the plot.
+    expect has_asked
+      or outlooks.all(it => it.if_approved.is_for_committee == it.now.is_for_committee)
   })
 }

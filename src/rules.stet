@@ -54,6 +54,15 @@ pub State is saved_state.Stored {
     kept_own_case = tx.keeps_rule("nobody ends their own failing tenancy", is_own_slate_clean)
     proved require kept_own_case
 
+    are_requests_heard = tenancies.all_changes(before.tenancies, (id, was, _) => {
+      saved = was else return true
+      not hangs_on_a_request(before, id, private_rows.read_as(saved.tenant_id), today(tx.now))
+    })
+
+    kept_hearing =
+      tx.keeps_rule("no tenancy ends while a request could undo its case", are_requests_heard)
+    proved require kept_hearing
+
     is_winter_kept = winters.all_changes(before.winters, (_, was, now) => {
       if was is some(saved) { keeps_past_days(saved, now, today(tx.now)) } else { true }
     })
@@ -227,6 +236,15 @@ pub State is saved_state.Stored {
       tx.keeps_rule("a request keeps its tenant, its days and its reason", are_requests_kept)
     proved require kept_requests
   }
+}
+
+// Approving the tenant's waiting requests would undo the committee's case, or the step that's due.
+fn hangs_on_a_request(before: State, tenancy_id: Str, tenant: Reader, day: Day) -> Bool {
+  (entries, days) = (before.history(tenancy_id, tenant), before.calendar(tenant))
+  now = ladder.standing(entries, days)
+  kinder = ladder.standing(entries, days.excusing(before.periods_asked_by(tenant, :waiting)))
+  (now.is_for_committee() and not kinder.is_for_committee())
+    or (now.due(day) is not none and kinder.due(day) != now.due(day))
 }
 
 // A change adds at most one entry to a history, at its end. The tenancy has to be running, and to

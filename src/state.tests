@@ -98,6 +98,33 @@ test "nobody ends their own failing tenancy" {
   expect is_allowed_in(before, "ann", :secretary, db => db.tenancies.put("ann", ended))
 }
 
+test "no tenancy ends while a request could undo its case" {
+  var before = sample_state()
+  if each(true, false) {
+    before.winters.remove("w")
+    before.tenancies.put("cy", Tenancy { plot: "cy", tenant_id: "cy", started_on: 1 })
+    for (step, day) in [(Step.friendly_word, 10), (:first_notice, 40), (:final_notice, 70)] {
+      add(edit before, "cy", :inspection(inspection_on(day, 10)))
+      add(edit before, "cy", :notice(notice_of(step, day)))
+    }
+
+    add(edit before, "cy", :inspection(inspection_on(99, 10)))
+  }
+
+  id = if before.tenancies.has("cy") { "cy" } else { "ann" }
+  (asker, first, answer, may_end) = each(
+    (id, 80, Answer.waiting, false),
+    (id, 120, Answer.waiting, true),
+    (id, 80, Answer.declined, true),
+    ("bo", 80, Answer.waiting, true),
+  )
+
+  period = Period { first, last: first + 1 }
+  before.excuses.put("new", Private(asker, Excuse { period, reason: "Ill", answer }))
+  ended = Tenancy { plot: id, tenant_id: id, started_on: 1, ended_on: 100 }
+  expect is_allowed_in(before, "sec", :secretary, db => db.tenancies.put(id, ended)) == may_end
+}
+
 test "a winter day that has begun is never taken back" {
   expect is_allowed("sec", :secretary, db => db.winters.put("w", Period { first: 80, last: 100 }))
   shorter = each(Period { first: 91, last: 110 }, Period { first: 90, last: 99 })
