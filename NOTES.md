@@ -31,6 +31,9 @@
 20. Nobody gets an older email about their plot after a newer one.
 21. If the email of a tenant's warning or plan was given up, the officers can see that.
 
+### Ending a tenancy
+22. Nobody loses their plot while a request that would undo the committee's case is waiting.
+
 ### Who may see and do what
 Each role includes those before it, and anyone may also rent a plot.
 
@@ -62,6 +65,7 @@ Each role includes those before it, and anyone may also rent a plot.
 - Only another secretary decides a secretary's request. If there's none who can sign in, the Time off page says so to a secretary who has a plot or a waiting request.
 - Excused time covers all of a tenant's plots.
 - A request that's waiting stops no clock and holds up no step, or asking again and again would stall a warning for good. Officers see "Has asked for time" if approving the tenant's waiting requests would change the step that's due, or undo "For the committee".
+- Ending a tenancy is refused while the board would show "Has asked for time" for it, whether that's beside a due step or "For the committee". The refusal names the tenant, and says to decide their request under Time off first. No other request holds it up.
 - Before deciding a request, the secretary sees which deadlines and targets it would move, and any step, due step or "For the committee" that it would undo.
 - A winter break or an excused period lasts six months (184 days) at most, and starts within a year of today. Each winter is entered by its dates, and none repeats by itself.
 - A tenant isn't told which volunteer inspected their plot, even if that tenant is an officer.

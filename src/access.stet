@@ -67,6 +67,7 @@ pub fn case_file(db: State, user: User, id: Str) -> CaseFile {
       and db.tenancies.row(id) == result.tenancy
       and result.history == db.history(id, tenant)
       and result.calendar == db.calendar(tenant)
+      and result.requested == db.periods_asked_by(tenant, :waiting)
   }
 
   tenancy = db.tenancies.get(id) else fail calls.not_found()

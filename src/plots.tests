@@ -1,3 +1,4 @@
+import tasks
 import test_tabs { css }
 import server/scenarios
 import ../share/calendar { on }
@@ -225,5 +226,22 @@ test "ending is refused just while the board says that its tenant has asked for 
     // Nor would any one request have saved the plot.
     expect has_asked
       or outlooks.all(it => it.if_approved.is_for_committee == it.now.is_for_committee)
+  })
+}
+
+test "a request and an ending that come at once never both get through, if it would help"
+    with scenarios {
+  play(() => {
+    ann = open_site().ann
+    send_to_committee(ann)
+    sent = [
+      signed_in("ann").new_call(asking("2027-03-02", "2027-04-30")),
+      signed_in("sec").new_call(Server.plots.end_tenancy(ann)),
+    ]
+
+    first = each(0, 1)
+    statuses =
+      simulate(only: [], () => tasks.map_index(2, i => sent[(first + i) % 2].send().status()))
+    expect statuses.sorted() == [200, 400]
   })
 }

@@ -144,6 +144,16 @@ pub fn State.calendar(self, tenant: Reader) -> Calendar {
 }
 
 pub fn State.periods_asked_by(self, tenant: Reader, answer: Answer) -> List<Period> {
+  // The rules and the mutations share this too.
+  claim every period: Period {
+    result.has(period) == any id: Text {
+      @excuses.row(id) is some(row)
+        and row.read(tenant) is some(excuse)
+        and excuse.answer == answer
+        and excuse.period == period
+    }
+  }
+
   @excuses.all_with_key(it => it.tenant, tenant.owner).values().filter_map(row => {
     if row.read(tenant) is some(excuse) and excuse.answer == answer { excuse.period } else { none }
   })

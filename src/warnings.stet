@@ -101,6 +101,12 @@ fn board_row(db: State, user: User, file: CaseFile, day: Day) -> BoardRow {
   }
 }
 
+// Whether the board would tell this user "Has asked for time".
+pub fn has_asked_for_time(db: State, user: User, file: CaseFile, day: Day) -> Bool {
+  is_committee_in_doubt(user, file, status_of(file, day).stage)
+    or proposal_for(db, user, file, day)?.is_in_doubt == true
+}
+
 // Whether to tell this user that approving the tenant's waiting requests would undo "For the
 // committee".
 pub fn is_committee_in_doubt(user: User, file: CaseFile, stage: Stage) -> Bool {
