@@ -333,6 +333,29 @@ test "a volunteer takes back a slip, and records the plot again" with scenarios,
   })
 }
 
+test "a volunteer reaches today's slip after someone else's visit has followed it"
+    with scenarios, test_tabs {
+  play(() => {
+    (ann, val, cultivated) = (open_site().ann, signed_in("val"), each(10, 80))
+    val.send(recording(ann, "2027-02-27", cultivated))
+    signed_in("olive").send(recording(ann, "2027-03-01", 40))
+    tab = val.open_tab("/inspect")
+    expect tab.texts(css(".tile small"))[0] == "You recorded {cultivated}%"
+    tab.click(css(".tile:nth-child(1)"))
+    expect not tab.is_visible("Keep it, and record a later one")
+    tab.type("Reason, which the tenant will see", "Wrong plot")
+    tab.click("Withdraw it")
+    if cultivated == 10 {
+      expect tab.texts(css(".tile small"))[0] == "Done today"
+      expect tab.is_disabled(css(".tile:nth-child(1)"))
+    } else {
+      expect tab.screen().contains("It's too late for you to withdraw that one")
+    }
+
+    expect scenes.board_row(ann).cultivated == 40
+  })
+}
+
 test "an officer withdraws an inspection, which sets its notice aside" with scenarios, test_tabs {
   play(() => {
     ann = open_site().ann
