@@ -115,6 +115,14 @@ pub fn visit(db: State, user: User, tenancy_id: Str, today: Day) -> Visit {
   claim if succeeds { user.role >= Role.volunteer.rank() }
   claim if succeeds and result.own_record is some(own) { own.inspector_id == user.id }
 
+  // It has the latest one that they could ask to withdraw today, whatever has followed it.
+  claim if succeeds {
+    spec entries = db.history(tenancy_id, private_rows.read_as(result.tenancy.tenant_id))
+    spec last = entries.last_where(entry => entry is :inspection(it)
+      and it.inspector_id == user.id and it.recorded_on == today and it.withdrawal is none)
+    if result.own_record is some(own) { last == Entry.inspection(own) } else { last is none }
+  }
+
   permit(user, :inspect)
   tenancy = db.tenancies.get(tenancy_id) else fail calls.not_found()
   entries = db.history(tenancy_id, private_rows.read_as(tenancy.tenant_id))

@@ -498,3 +498,39 @@ test "whatever happens while the form is open, it saves what the volunteer left 
     expect (row.stage is :in_good_order) == (verdict[1] == "Passes")
   })
 }
+
+type Inspector = val | olive
+data Typed { by: Inspector, is_withdrawn: Bool }
+type TypedUp = List<Typed> where 1 <= it.size <= 4
+
+test "a volunteer's tile leads to each of today's records in turn, and to nobody else's" (
+  typed_up: TypedUp,
+  is_today_done: Bool,
+) with scenarios, test_tabs {
+  set_time_limit(5m)
+  play(() => {
+    ann = open_site().ann
+    signed_in("val").send(recording(ann, "2027-02-21", 50))
+    skip_to("2027-03-02")
+    var own = List<Int>()
+    for i, Typed { by, is_withdrawn } in typed_up {
+      (inspector, day) = (signed_in(by.name), "2027-02-{22 + i}")
+      inspector.send(recording(ann, day, Percent(10 + i)))
+      if is_withdrawn { inspector.send(withdrawing(ann, day, Percent(10 + i))) }
+      if by is :val and not is_withdrawn { own.push(10 + i) }
+    }
+
+    if is_today_done { signed_in("olive").send(recording(ann, "2027-03-02", 40)) }
+    tab = signed_in("val").open_tab("/inspect")
+    for cultivated in reverse own {
+      expect tab.texts(css(".tile small"))[0] == "You recorded {cultivated}%"
+      tab.click(css(".tile:nth-child(1)"))
+      expect tab.is_visible("Keep it, and record a later one") == not is_today_done
+      tab.type("Reason, which the tenant will see", "Wrong plot")
+      tab.click("Withdraw it")
+    }
+
+    expect not tab.has_text(css(".tiles"), "%")
+    expect tab.is_disabled(css(".tile:nth-child(1)")) == is_today_done
+  })
+}
