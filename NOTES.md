@@ -60,6 +60,7 @@ Each role includes those before it, and anyone may also rent a plot.
 - An inspection can be typed up for 14 days. It has to be dated within the tenancy, and later than the plot's last one, so a pass that's typed up after a later failure is refused. The form suggests the day on which it was opened, even if it's sent on a later one.
 - One person may record 20 inspections of one tenancy in a day, counting those that were withdrawn. The next is refused.
 - A pass can only be withdrawn on the day that it was recorded, and while nothing has followed it, since the tenant will rely on it. Until then, the winter break can't be changed in a way that would bring forward the deadline that it cleared.
+- A volunteer's tile shows the latest inspection that they recorded there today and that still stands, and lets them try to withdraw it, whatever has followed. It offers to record a later one unless the plot has been inspected today.
 - Once another inspection has followed theirs, a volunteer can't withdraw a figure that reaches any mark that the tenancy has been recorded under, or that the secretary has raised since plans came in, whether or not it passed. Otherwise the answer would give a warning or a plan away. An officer can still withdraw it if it failed.
 - A secretary's change to the winter break is refused if it would set aside their own notice, or remove their own due step or "For the committee". That includes one behind a pass that can still be withdrawn, but not a due step that a plan or an "On track" inspection has removed. Another secretary has to make the change, or they can start the break today. A change that only moves their deadline later is allowed.
 - Only another secretary decides a secretary's request. If there's none who can sign in, the Time off page says so to a secretary who has a plot or a waiting request.

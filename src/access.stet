@@ -118,20 +118,22 @@ pub fn visit(db: State, user: User, tenancy_id: Str, today: Day) -> Visit {
   // It has the latest one that they could ask to withdraw today, whatever has followed it.
   claim if succeeds {
     spec entries = db.history(tenancy_id, private_rows.read_as(result.tenancy.tenant_id))
-    spec last = entries.last_where(entry => entry is :inspection(it)
-      and it.inspector_id == user.id and it.recorded_on == today and it.withdrawal is none)
+    spec last = entries.last_where(
+      entry => entry is :inspection(it)
+        and it.inspector_id == user.id
+        and it.recorded_on == today
+        and it.withdrawal is none
+    )
     if result.own_record is some(own) { last == Entry.inspection(own) } else { last is none }
   }
 
   permit(user, :inspect)
   tenancy = db.tenancies.get(tenancy_id) else fail calls.not_found()
   entries = db.history(tenancy_id, private_rows.read_as(tenancy.tenant_id))
-  latest = history.latest_inspection(entries)
-  is_theirs = latest is some(found) and found.inspector_id == user.id and found.recorded_on == today
   Visit {
     tenancy,
-    last_inspected: latest?.made_on,
-    own_record: if is_theirs { latest } else { none },
+    last_inspected: history.latest_inspection(entries)?.made_on,
+    own_record: history.latest_recorded(entries, user.id, today),
     own_count_today: history.count_recorded(entries, user.id, today),
   }
 }

@@ -105,6 +105,18 @@ pub fn latest_correction(entries: [Entry]) -> Correction? {
   found
 }
 
+// Returns the last one that this person recorded on that day, and that hasn't been withdrawn.
+pub fn latest_recorded(entries: [Entry], inspector_id: Str, day: Day) -> Inspection? {
+  for entry in reverse entries {
+    :inspection(it) = entry else continue
+    if it.inspector_id == inspector_id and it.recorded_on == day and it.withdrawal is none {
+      return it
+    }
+  }
+
+  none
+}
+
 // This includes the inspections that have been withdrawn.
 pub fn count_recorded(entries: [Entry], inspector_id: Str, day: Day) -> Int {
   entries.count(

@@ -25,7 +25,7 @@ pub fn Recorded.new(tenancy_id: Str, inspection: Inspection) -> Recorded {
   Recorded { tenancy_id, made_on: inspection.made_on, findings: inspection.findings }
 }
 
-// `recorded` is what this volunteer put down today, if that's still the plot's latest inspection.
+// `recorded` is the latest that this volunteer put down today and that stands, whatever followed.
 pub data Stop {
   key tenancy_id: Text,
   plot: Text,

@@ -9,7 +9,7 @@ import ./withdraw_dialog { WithdrawDialog }
 
 view RoundScreen() at "/inspect" in Shell {
   live round = await Server.inspections.round()
-  live done = @round.stops.count(stop => stop.last_inspected == @round.today)
+  live done = @round.stops.filter(it => it.last_inspected == @round.today).map(it => it.tenancy_id)
   var open_id: Text? = none
   var withdrawing: Recorded? = none
 
@@ -21,8 +21,8 @@ view RoundScreen() at "/inspect" in Shell {
   <header>
     <hgroup><h1>"Inspection round"</h1><p>{long_date(@round.today)}</p></hgroup>
     <label class="round-progress">
-      "{@done} of {@round.stops.size} inspected today"
-      <progress value={@done} max={@round.stops.size}></progress>
+      "{@done.size} of {@round.stops.size} inspected today"
+      <progress value={@done.size} max={@round.stops.size}></progress>
     </label>
   </header>
   if @round.is_winter {
@@ -46,7 +46,7 @@ view RoundScreen() at "/inspect" in Shell {
   }
   if @withdrawing is some(recorded) {
     <WithdrawDialog recorded={recorded} on.close={@withdrawing = none}>
-      if recorded.made_on < @round.today {
+      if not @done.has(recorded.tenancy_id) {
         <button
           type="button"
           class="link"

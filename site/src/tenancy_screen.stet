@@ -29,7 +29,9 @@ view TenancyScreen(id: Text) at "/notices/{id}" in Shell {
       <span>
         "{@shown.tenant} wasn't emailed this letter, so please "
         match kind {
-          :warning => <a href="/notices/{id}/letter">"print the {@shown.status.warning?.step.phrase else "warning"}"</a>
+          :warning => <a href="/notices/{id}/letter">
+            "print the {@shown.status.warning?.step.phrase else "warning"}"
+          </a>
           :plan => <a href="/notices/{id}/plan">"print the plan"</a>
         }
         " for them. Its days still count."
