@@ -1,7 +1,9 @@
 // The day that a form suggests.
+import test_server
 import test_tabs { BrowserTab, css }
-import server/scenarios { wait }
+import server/scenarios { kill, move_clock, start, wait }
 import ../share/calendar { on }
+import ../share/dates { date_of }
 import ./account { signed_in }
 import ./main { play }
 import ./scenes { open_site, skip_to, warn }
@@ -31,5 +33,55 @@ test "with no signal, a tab that's a week old suggests no day, and its form wait
     tab.type("Inspected on", "2027-03-20")
     tab.click("Record")
     expect scenes.proposal(ann)?.step == :first_notice
+  })
+}
+
+table Form   | address: Str | field: Str {
+  inspection | "/inspect"   | "Inspected on"
+  letting    | "/plots"     | "From"
+}
+
+fn Form.open(self, tab: BrowserTab) {
+  tab.click(if self is :inspection { css(".tile:nth-child(1)") } else { "Let plot 5" })
+}
+
+// With the last two, the browser doesn't know that anything is wrong.
+type Signal = good | offline | server_down | no_answers
+type Days = Int where 0 <= it <= 2
+
+fn Signal.begin(self, tab: BrowserTab) {
+  match self {
+    :good => {}
+    :offline => tab.set_network(:offline, optional: true)
+    :server_down => kill()
+    :no_answers =>
+      tab.set_network(:lost_request(test_server.every_time), only: "/_calls/", optional: true)
+  }
+}
+
+test "whatever the signal, a form suggests the day on which it was opened or none, and keeps to it" (
+  days_before: Days,
+  days_after: Days,
+  is_hidden_first: Bool,
+) with scenarios, test_tabs {
+  set_time_limit(10m)
+  play(() => {
+    _ = open_site()
+    (form, signal) = (each(Form.inspection, :letting), each(Signal.all))
+    tab = signed_in("sec").open_tab(form.address)
+    if is_hidden_first { tab.hide() }
+    signal.begin(tab)
+    move_clock(24h * days_before)
+    if is_hidden_first { tab.show() }
+
+    form.open(tab)
+    (opened_on, shown) = ("{date_of(on("2027-03-01") + days_before)}", tab.value(form.field))
+    expect shown == opened_on or (shown == "" and signal is not :good)
+
+    move_clock(24h * days_after)
+    tab.set_network(:ok)
+    if signal is :server_down { start([]) }
+    wait(1m)
+    expect tab.value(form.field) == shown or (shown == "" and tab.value(form.field) == opened_on)
   })
 }
