@@ -57,7 +57,8 @@ Each role includes those before it, and anyone may also rent a plot.
 - A final notice leads only to the committee: one more failure after its deadline marks the plot "For the committee", which never lapses. The app never ends a tenancy by itself.
 - One pass clears everything, and the next failure starts again at a friendly word.
 - The inspection form opens with no figure, and is refused until one is chosen.
-- An inspection can be typed up for 14 days. It has to be dated within the tenancy, and later than the plot's last one, so a pass that's typed up after a later failure is refused. The form suggests the day on which it was opened, even if it's sent on a later one.
+- An inspection can be typed up for 14 days. It has to be dated within the tenancy, and later than the plot's last one, so a pass that's typed up after a later failure is refused.
+- The inspection form suggests the day on which it was opened, even if it's sent on a later one, and never any other. If it can't tell which day that is, the date starts empty, and the form is refused until one is chosen. A date that's showing never changes by itself. The form that lets a plot does the same.
 - One person may record 20 inspections of one tenancy in a day, counting those that were withdrawn. The next is refused.
 - A pass can only be withdrawn on the day that it was recorded, and while nothing has followed it, since the tenant will rely on it. Until then, the winter break can't be changed in a way that would bring forward the deadline that it cleared.
 - A volunteer's tile shows the latest inspection that they recorded there today and that still stands, and lets them try to withdraw it, whatever has followed. It offers to record a later one unless the plot has been inspected today.

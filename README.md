@@ -8,7 +8,9 @@ A web app for one allotment site. Volunteers record how much of each plot is cul
 
 Those settings add the first secretary. Sign in as them, invite everyone under People, let the plots under Plots, and set the winter break under Rules. Nobody can join uninvited, and `stet run` prints the mail that it would send. Any secretary can demote or disable another. The tests and `--watch` need Node 22.15 or later.
 
-A step's days count even if its email is lost. An email that can't be sent is dropped after three days, and no officer is told. The tenant's page still has the letter, which an officer can print.
+Each person's emails go out in order, so a later one waits until the earlier is sent or dropped. One that can't be sent is tried for three days from when its turn comes, and then dropped. If the relay refuses it for good, as with "552 Mailbox full" or an unknown address, it's dropped at once and isn't tried again. Nothing is sent to a disabled account. If that loses the email of the warning in force or the running plan, officers see "Email not sent" on the board and the plot's page, which says which letter to print. Its days count all the same. The app can't see a bounce that comes after the relay has taken an email.
+
+The inspection form asks the server for the day as it opens, and so does the one that lets a plot. Its date starts empty, and has to be chosen, if there's no signal, if the server doesn't answer within ten seconds, or in the first ten seconds after midnight.
 
 Start reading at share/calendar.stet, which counts the days, and src/ladder.stet, which finds the step that's due. A plan is an entry in a plot's history, which src/plans.stet adds, and so is each correction, from src/corrections.stet. src/rules.stet says how saved data may change, and src/access.stet who may see it. The page is in site/.
 

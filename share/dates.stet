@@ -2,6 +2,9 @@
 import time { Date }
 import ./calendar { Day, Period }
 
+// A form that asks the server for the day takes no answer that's slower than this.
+pub const time_to_ask_the_day = 10s
+
 pub fn date_of(day: Day) -> Date { Date.from_day_number(day) }
 
 // A period as it's typed into a form.

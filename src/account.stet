@@ -2,6 +2,7 @@
 import calls
 import server/backend { Now, Password, Session, User }
 import ../share/calendar { Day }
+import ../share/dates { time_to_ask_the_day }
 import ../share/joining { anyone_may_join }
 import ./access { Duty }
 import ./account_mail
@@ -24,6 +25,11 @@ export query me(user: User, db: State, now: Now) -> Me {
     requests_to_decide: access.ids_to_decide(db, user)
       .count(id => access.excuse(db, user, id).1.answer is :waiting),
   }
+}
+
+// Returns none just after midnight, when the form that's asking may have been opened yesterday.
+export query settled_day(_user: User, now: Now) -> Day? {
+  if today(now - time_to_ask_the_day) == today(now) { today(now) } else { none }
 }
 
 // The page calls this twice: the first call mails a code, and the second brings it. Without that, a

@@ -1,6 +1,7 @@
 // The day that a form suggests.
 import test_server
 import test_tabs { BrowserTab, css }
+import time
 import server/scenarios { kill, move_clock, start, wait }
 import ../share/calendar { on }
 import ../share/dates { date_of }
@@ -83,5 +84,49 @@ test "whatever the signal, a form suggests the day on which it was opened or non
     if signal is :server_down { start([]) }
     wait(1m)
     expect tab.value(form.field) == shown or (shown == "" and tab.value(form.field) == opened_on)
+  })
+}
+
+test "the day is England's, and isn't guessed in the seconds after midnight"
+    with scenarios, test_tabs {
+  play(() => {
+    _ = open_site()
+    skip_to("2027-07-01")
+    tab = signed_in("val").open_tab("/inspect")
+    (utc, shown) = each(("22:59:55", "2027-07-01"), ("23:00:05", ""), ("23:00:15", "2027-07-02"))
+    moment = time.parse("2027-07-01T{utc}Z") else panic("that's a time")
+    move_clock(Duration.from_ms(moment.ms() - scenarios.checkpoint().at))
+    Form.inspection.open(tab)
+    wait(1m)
+    expect tab.value("Inspected on") == shown
+  })
+}
+
+test "a slow answer doesn't replace a date that has been chosen" with scenarios, test_tabs {
+  play(() => {
+    ann = open_site().ann
+    tab = signed_in("val").open_tab("/inspect")
+    tab.set_network(:late_reply(5s), only: "settled_day")
+    Form.inspection.open(tab)
+    expect tab.value("Inspected on") == ""
+    tab.type("Inspected on", "2027-02-27")
+    wait(10s)
+    tab.type("Cultivated", "40")
+    tab.click("Record")
+    expect scenes.board_row(ann).inspected_on == on("2027-02-27")
+  })
+}
+
+test "a reload on a later day doesn't bring back the day that was suggested"
+    with scenarios, test_tabs {
+  play(() => {
+    _ = open_site()
+    tab = signed_in("val").open_tab("/inspect")
+    Form.inspection.open(tab)
+    tab.type("Note for the tenant", "Bindweed")
+    skip_to("2027-03-02")
+    tab.reload()
+    Form.inspection.open(tab)
+    expect tab.value("Inspected on") == "2027-03-02"
   })
 }

@@ -1,16 +1,11 @@
 // The form that a volunteer fills in while standing at a plot.
 import widgets/dialog
-import ../../share/calendar { Day }
-import ../../share/dates { date_of }
 import ../../share/findings { Concern, Percent }
 import ../../src/inspections { Stop }
 import ./beds { Beds }
-import ./layout { Field }
+import ./opening_day { OpeningDayField }
 
-pub view InspectionDialog(stop: Stop, today: Day, pass_mark: Percent, on.close) {
-  // This doesn't follow `today`, since a visit may not be saved until after a deadline has passed.
-  var opened_on = date_of(today)
-
+pub view InspectionDialog(stop: Stop, pass_mark: Percent, on.close) {
   <dialog.AlertDialog aria-label="Inspection" on.close={on.close()}>
     <form
       on.submit={
@@ -32,7 +27,7 @@ pub view InspectionDialog(stop: Stop, today: Day, pass_mark: Percent, on.close) 
         </div>
       </fieldset>
       <div><label>"Note for the tenant" <textarea name="note" rows="2"></textarea></label></div>
-      <Field label="Inspected on" name="made_on" type="date" value={@opened_on} required/>
+      <OpeningDayField label="Inspected on" name="made_on"/>
       <footer>
         <button type="button" on.click={on.close()}>"Cancel"</button>
         <button class="primary">"Record"</button>

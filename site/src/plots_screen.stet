@@ -4,15 +4,13 @@ import extra/data_table { DataTable }
 import widgets/combobox
 import widgets/dialog
 import widgets/toasts
-import ../../share/calendar { Day }
-import ../../share/dates { date_of, short_date }
-import ../../src/account
+import ../../share/dates { short_date }
 import ../../src/people { Person }
 import ../../src/plots { RegisteredPlot }
-import ./layout { Field, Shell }
+import ./layout { Shell }
+import ./opening_day { OpeningDayField }
 
 view PlotsScreen() at "/plots" in Shell {
-  live me = await Server.account.me()
   live register = await Server.plots.register()
   live everyone = await Server.people.list()
   live vacant = @register.count(plot => plot.tenancy_id is none)
@@ -45,7 +43,7 @@ view PlotsScreen() at "/plots" in Shell {
     }
   </DataTable>
   if @letting is some(number) {
-    <LetDialog number={number} people={@everyone} today={@me.today} on.close={@letting = none}/>
+    <LetDialog number={number} people={@everyone} on.close={@letting = none}/>
   }
 }
 
@@ -80,8 +78,7 @@ view PlotButtons(plot: RegisteredPlot, on.let) {
   }
 }
 
-view LetDialog(number: Str, people: [Person], today: Day, on.close) {
-  var opened_on = date_of(today)
+view LetDialog(number: Str, people: [Person], on.close) {
   var search = ""
   live options = people
     .map(person => combobox.Option { value: person.id, label: "{person.name} ({person.email})" })
@@ -108,7 +105,7 @@ view LetDialog(number: Str, people: [Person], today: Day, on.close) {
           />
         </label>
       </div>
-      <Field label="From" name="since" type="date" value={@opened_on} required/>
+      <OpeningDayField label="From" name="since"/>
       <footer>
         <button type="button" on.click={on.close()}>"Cancel"</button>
         <button class="primary">"Let the plot"</button>

@@ -37,12 +37,7 @@ view RoundScreen() at "/inspect" in Shell {
     }
   </div>
   for stop in @round.stops if @open_id == stop.tenancy_id {
-    <InspectionDialog
-      stop={stop}
-      today={@round.today}
-      pass_mark={@round.pass_mark}
-      on.close={@open_id = none}
-    />
+    <InspectionDialog stop={stop} pass_mark={@round.pass_mark} on.close={@open_id = none}/>
   }
   if @withdrawing is some(recorded) {
     <WithdrawDialog recorded={recorded} on.close={@withdrawing = none}>
