@@ -6,11 +6,9 @@ import ./scenes                 // so that stet eval has it
 // Starts the server and runs a scene.
 pub fn play(scene: fn()) { scenarios.run(main, settings: scene_settings(), scene) }
 
-// Here the server can be started with someone's id, and the subjects of the emails that an earlier
-// release is to have left waiting for them.
-pub fn play_upgrade(scene: fn()) { scenarios.run(upgrade, settings: scene_settings(), scene) }
-
-fn upgrade() -> u8 {
+// This is main, but it can be started with someone's id, and the subjects of the emails that an
+// earlier release is to have left waiting for them.
+pub fn upgrade() -> u8 {
   args = Env.args().map(arg => "{arg}")
   if args.first() is some(user_id) {
     outbox.queue_as_earlier_release(user_id, args[1..]) catch _ { return 1 }
@@ -19,7 +17,7 @@ fn upgrade() -> u8 {
   main()
 }
 
-fn scene_settings() -> List<Text> {
+pub fn scene_settings() -> List<Text> {
   [
     "ADMIN_EMAIL=sec@example.com",
     "ADMIN_PASSWORD=a-password",

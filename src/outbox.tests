@@ -4,7 +4,7 @@ import server/scenarios {
   wait,
 }
 import ./account { signed_in }
-import ./main { play, play_upgrade }
+import ./main { play, scene_settings, upgrade }
 import ./people { invited }
 import ./plots
 import ./reset
@@ -291,7 +291,7 @@ pub fn upgrade_with_waiting(subjects: List<Text>) {
 
 test "mail that an earlier release left waiting goes in order, and before any new mail"
     with scenarios {
-  play_upgrade(() => {
+  scenarios.run(upgrade, settings: scene_settings(), () => {
     (ann, since) = (open_site().ann, checkpoint())
     waiting = List.filled_by(12, i => "Email {i}")
     answer_for("ann", :status(451))

@@ -4,7 +4,7 @@ import ../share/calendar { on }
 import ./account { signed_in }
 import ./inspections
 import ./letters
-import ./main { play, play_upgrade }
+import ./main { play, scene_settings, upgrade }
 import ./outbox { answer_for, subjects_for, upgrade_with_waiting }
 import ./people
 import ./plots
@@ -138,7 +138,7 @@ test "only another officer is told, and a volunteer's round is as if it had been
 
 test "an email that an earlier release left waiting counts, and one that it dealt with doesn't"
     with scenarios, test_tabs {
-  play_upgrade(() => {
+  scenarios.run(upgrade, settings: scene_settings(), () => {
     ann = open_site().ann
     warn(ann, "2027-03-01")
     scenes.agree(ann)
