@@ -1,6 +1,7 @@
 // One tenancy, as an officer reaches it from the board.
 import ../../share/dates { long_date }
-import ../../src/reports
+import ../../src/reports { Report }
+import ../../src/unsent { LetterKind }
 import ./badges { UnsentBadge }
 import ./correction_button { CorrectionButton }
 import ./issue_button { IssueButton }
@@ -23,20 +24,20 @@ view TenancyScreen(id: Text) at "/notices/{id}" in Shell {
     if @shown.correctable is some(plan) { <CorrectionButton plan={plan}/> }
     if @shown.proposal is some(proposal) { <IssueButton proposal={proposal}/> }
   </header>
-  for kind in @shown.unsent {
-    <p class="alert warning unsent">
-      <UnsentBadge/>
-      <span>
-        "{@shown.tenant} wasn't emailed this letter, so please "
-        match kind {
-          :warning => <a href="/notices/{id}/letter">
-            "print the {@shown.status.warning?.step.phrase else "warning"}"
-          </a>
-          :plan => <a href="/notices/{id}/plan">"print the plan"</a>
-        }
-        " for them. Its days still count."
-      </span>
-    </p>
-  }
+  for kind in @shown.unsent { <UnsentLetter kind={kind} report={@shown}/> }
   <PlotReport report={@shown}/>
+}
+
+view UnsentLetter(kind: LetterKind, report: Report) {
+  <p class="alert warning unsent">
+    <span>
+      <UnsentBadge/> " Please "
+      if kind is :plan {
+        <a href="/notices/{report.tenancy_id}/plan">"print the plan"</a>
+      } else if report.status.warning is some(warning) {
+        <a href="/notices/{report.tenancy_id}/letter">"print the {warning.step.phrase}"</a>
+      }
+      " for {report.tenant}. Its days still count."
+    </span>
+  </p>
 }
