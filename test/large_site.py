@@ -2,11 +2,13 @@
 # Runs a site of 500 plots through the built server. Each has a warning and a day's worth of the
 # longest inspections, and a change to the winter break has to look at all of them. Then 500 more
 # each get the longest plan, and are inspected under it. One more has its plan corrected as often
-# as it can be.
+# as it can be. All of that mail is to one tenant, and has to go in order. Last, the first 500 get
+# a warning that can't be emailed, and are ended.
 import datetime
 import http.client
 import json
 import os
+import re
 import subprocess
 import time
 
@@ -53,6 +55,15 @@ def record(tenancy_id, day, cultivated=40):
     return {"tenancy_id": tenancy_id, "made_on": day, "findings": findings}
 
 
+def subjects_sent(count):
+    for _ in range(600):
+        subjects = re.findall(r'mail: not sent, to "ann@example.com": "(.* plot .*)"', open("server.log").read())
+        if len(subjects) >= count:
+            break
+        time.sleep(0.1)
+    return subjects
+
+
 def let_plots(first, tenant_id, since):
     call("plots/add", numbers=f"{first}-{first + PLOTS - 1}")
     return [
@@ -67,7 +78,7 @@ try:
     today = call("account/me")["today"]
     call("people/invite", name="Ann", email="ann@example.com", role="tenant")
     ann = next(it["id"] for it in call("people/list") if it["name"] == "Ann")
-    ids = let_plots(1, ann, today - 30)
+    ids = warned_ids = let_plots(1, ann, today - 30)
 
     causes = [record(id, today - 13) for id in ids]
     for proposal in call("warnings/board")["proposals"]:
@@ -124,6 +135,22 @@ try:
         assert "1 to 180 days" in str(refusal), refusal
     assert call("warnings/board")["rows"][-1]["next_target"] == board["rows"][-1]["next_target"]
     assert call("letters/current_plan", id=id)["subject"] == "Corrected plan for plot 1001"
+
+    subjects = (
+        [f"Friendly word about plot {1 + i}" for i in range(PLOTS)]
+        + [f"Friendly word about plot {1 + i} no longer counts" for i in range(PLOTS)]
+        + [f"Plan for plot {PLOTS + 1 + i}" for i in range(PLOTS + 1)]
+        + ["Corrected plan for plot 1001"] * 4 * 176
+    )
+    assert subjects_sent(len(subjects)) == subjects
+
+    call("people/set_disabled", id=ann, is_disabled=True)
+    for proposal in call("warnings/board")["proposals"]:
+        call("warnings/issue", seen=proposal, message="")
+    assert [row["tenancy_id"] for row in call("warnings/board")["rows"] if row["has_unsent_letter"]] == warned_ids
+    assert call("reports/one", id=warned_ids[-1])["unsent"] == ["warning"]
+    for ended_id in warned_ids + [id]:
+        call("plots/end_tenancy", id=ended_id)
     for name, seconds in slowest.items():
         print(f"{name}: {seconds * 1000:.0f} ms at most")
 finally:
