@@ -1,7 +1,7 @@
 # Notes
 
 ## Open questions
-- **Should a correction be able to lower a plan's days?** The ticket lets an officer change any figure, but a lower one brings its date forward, which rule 15 forbids. So it's refused, and an officer who types 90 for 30 still can't put that right. Allowing it needs an exception to rule 15, and a decision on a new date that has already passed.
+- **Should the time that an email spends waiting its turn count towards its three days?** It doesn't now, so each is tried for as long as README.md promises. But if the relay never takes someone's mail, each email that's ahead of their warning puts off "Email not sent" by up to three more days.
 
 ## Rules that must always hold
 ### Warnings
@@ -96,7 +96,7 @@ Each role includes those before it, and anyone may also rent a plot.
 
 ### Correcting a plan's days
 - The plot's page offers "Correct the days" to any officer but its tenant, up to and including the date of the plan's first target. That's the date as it now stands, so a correction, a winter or excused time moves the limit too, even once it has passed.
-- The form lists each target with its growing days filled in, and shows the resulting dates first. The days are still counted from the day after the plan was agreed. Each figure is from 1 to 180, they rise from target to target, and none may be lower than it is now (rule 15). The number of targets stays as agreed.
+- The form lists each target with its growing days filled in, and shows the resulting dates first. The days are still counted from the day after the plan was agreed. Each figure is from 1 to 180, they rise from target to target, and none may be lower than it is now (rule 15), even if it was typed too high. The number of targets stays as agreed.
 - A correction that changes nothing is refused. So is one from a form that was opened before someone else's correction, or before a change to the tenant's winter or excused days, until the officer has seen that. Every refusal says why, and nothing is saved or mailed.
 - It's the same plan, and its corrected days are used wherever it is. The tenant gets one email, "Corrected plan for plot 1", with every target and its date. That letter, with the correction's day and officer, becomes the one that's printed.
 - The history shows the plan as it was agreed, and then each correction, with its day, its officer and its targets. Winter and excused days move the dates in all of them.

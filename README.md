@@ -12,15 +12,15 @@ Each person's emails go out in order, so a later one waits until the earlier is 
 
 The inspection form asks the server for the day as it opens, and so does the one that lets a plot. Its date starts empty, and has to be chosen, if there's no signal, if the server doesn't answer within ten seconds, or in the first ten seconds after midnight.
 
-Start reading at share/calendar.stet, which counts the days, and src/ladder.stet, which finds the step that's due. A plan is an entry in a plot's history, which src/plans.stet adds, and so is each correction, from src/corrections.stet. src/rules.stet says how saved data may change, and src/access.stet who may see it. The page is in site/.
+Start reading at share/calendar.stet, which counts the days, and src/ladder.stet, which finds the step that's due. A plan is an entry in a plot's history, which src/plans.stet adds, and so is each correction, from src/corrections.stet. src/outbox.stet sends the emails. src/rules.stet says how saved data may change, and src/access.stet who may see it. The page is in site/.
 
 ## What's proved
 The proofs are about the server: how it works out where a plot stands, and what it can save. They trust Stet's store, and are about calls that don't panic. A rule about what's saved covers every change that this build makes, but not rows that another build saved.
 
 All of the rules share these gaps, which are only tested:
-- **Screens and emails.** Where a rule says what a report, a row of the board or a letter holds, it's proved as the server builds it. That it's then shown, printed or mailed, with its dates spelled rightly and no plot or request left out, isn't. Nothing checks the order in which emails are sent.
+- **Screens and emails.** Where a rule says what a report, a row of the board or a letter holds, it's proved as the server builds it. That it's then shown, printed or mailed, with its dates spelled rightly and no plot or request left out, isn't. Nor is the order in which emails are sent.
 - **Forms.** That a proper one is accepted and saved as it was typed, that one which is out of date is refused, and the reason that's given.
-- **Dates and order.** Which day it is in England, and that a history is read back in the order that it was saved. An inspection's date is taken from the volunteer's form, so no proof says that it's the day of the visit.
+- **Dates and order.** Which day it is in England, the day that a form suggests, and that a history is read back in the order that it was saved. An inspection's date is taken from the volunteer's form, so no proof says that it's the day of the visit.
 
 Each row's own gaps are on its right. A step is *set aside* when it stops counting, as when time is excused afterwards or its inspection is withdrawn.
 
@@ -51,6 +51,7 @@ Each row's own gaps are on its right. A step is *set aside* when it stops counti
 | A plot's report has the step that's due, the warning in force, its deadline, the mark for the next inspection, and the day of a failure that's now too old for a step. | The history that it lists |
 | The report has every target of the plan, as last corrected, each dated on the growing day that completes its days. | Which target it calls next, and whether the plot is behind its plan |
 | A row of the board has the same warning and deadline, and the first target whose date hasn't passed. | The rest of the row, such as its status and "Has asked for time" |
+| On a running tenancy, the report and the board's row tell an officer "Email not sent" just when the letter of the warning in force, or of the plan as last corrected, is noted as unsent. Its tenant is never told that. An email only counts as sent if the relay took it. | That each letter whose email was dropped or never queued is noted, and no other |
 | When a step is offered to an officer, it's the one that's due, with the deadline that it would set. | That each due step is offered on the board and the plot's page |
 | On a running tenancy, every warning has a letter with its deadline, and every plan has one with the report's targets. | The letters' other words |
 | A request comes to the secretary with a forecast for each of that tenant's plots that has a warning or a plan. | The steps and dates in that forecast |
@@ -59,9 +60,11 @@ Each row's own gaps are on its right. A step is *set aside* when it stops counti
 | Proved | Only tested |
 |-|-|
 | Nobody inspects their own plot, warns themselves or decides their own request. Nor do they end their own tenancy while it has a warning or a plan, or is due a warning. | |
+| No tenancy is ended while approving all of its tenant's waiting requests would undo "For the committee", or change the step that's due. | That no other request holds an ending up, and that this covers a request which would save the plot by itself |
 | Only a secretary changes the plots, tenancies, winter breaks, pass mark or grace periods. | Who may invite people and give roles, and that an invitation never renames someone or changes their role |
 | An inspection is recorded within 14 days of its date, which is within the tenancy and after the last one that stands. Nobody records more than 20 of one tenancy in a day. | Which inspections count towards the 20 |
 | A volunteer withdraws only their own inspection, on the day that they recorded it. Nobody withdraws a pass after the day that it was recorded, or once anything has followed it. | |
+| The server finds a volunteer's latest inspection of a plot that they recorded today and that stands, whatever has followed it. | That their tile shows it, and leads to its withdrawal |
 | A history is only added to, apart from marking an inspection as withdrawn. A tenancy can be ended, but not otherwise changed or removed. | |
 | An answer doesn't change a request's tenant, days or reason. Excused time is never taken back, and nor is a winter day that has begun. | That requests don't overlap, nor winters, and that only three requests wait |
 | The check on a winter break or excused time accepts just those of 1 to 184 days that start within 366 days of today. | That every new or changed period is put through that check |
@@ -79,9 +82,10 @@ For those last two, it's only tested that harmless changes are allowed, and that
 ## How the rest is tested
 - **src/model.tests** plays generated seasons on the real server and on a plain model. They have to agree on which calls succeed, and on the step and the deadline in each report, letter and row of the board. They also have to agree on the pass mark, on a plan's dates and status, and on who is emailed that a warning was set aside or a plan corrected. No notice's deadline or target's date may ever come sooner.
 - **src/access.tests** tries each route as each role, apart from inviting, which src/people.tests tries. It also compares outsiders' replies with a secret and without it: a result, a warning, a letter's lower pass mark, a plan, its correction, an earlier inspection's day, who inspected, who rents a plot, excused days, their reason and an email address.
+- **src/mail_faults.tests** plays generated changes against a relay that's down, puts mail off, loses its replies or refuses it. Each tenant's emails have to come in order, even across a restart, and officers have to be told of just those letters that apply and didn't go.
 - **src/state.tests** breaks each rule in src/rules.stet on purpose.
-- **Scenes** cover the mail, each step's letter, a plan's and a correction's word for word, the page, screens that are out of date, forms that are left open, lost replies and restarts. Those for races and crashes try only some orders and faults.
-- **test/large_site.py** runs 500 warned plots, 500 with the longest plans, and one plan with the most corrections that it can have, through the built server.
+- **Scenes** cover the mail, each step's letter, a plan's and a correction's word for word, mail that's waiting at an upgrade, the page, screens that are out of date, forms that are left open or opened with no signal, lost replies and restarts. Those for races and crashes try only some orders and faults.
+- **test/large_site.py** runs 500 warned plots, 500 with the longest plans, and one plan with the most corrections that it can have, through the built server. It reads their emails' order, and then ends 500 tenancies whose warnings couldn't be emailed.
 
 ## Stet's parts
 The page uses the starter's look, data_table, dialog, toasts, tabs, menus, tooltips, combobox, avatar and icons. The months behind a deadline are drawn by hand, since they're a picture with nothing for data_table to sort or filter. A plan's targets are a plain list, since there are at most four, in a fixed order. Inspections have no photos, so uploads is unused: this copy of Stet can't strip the location from one.

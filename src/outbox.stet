@@ -49,12 +49,14 @@ Outbox is jobs.Queue {
   Value = Message
 }
 
-// An entry's key is all that's kept of a letter that didn't go.
+// A letter whose email didn't go. Its entry's key is all that's kept.
 data Unsent {}
 
 pub type Mailroom {
-  held: store.Table<(Text, Int), Message> = store.Table(),  // by reader, and place in their line
-  // by tenancy, and position in its history
+  // By reader, and place in their line.
+  held: store.Table<(Text, Int), Message> = store.Table(),
+
+  // By tenancy, and position in its history.
   unsent: store.Table<(Text, Int), Unsent> = store.Table(),
 }
 
