@@ -1,7 +1,7 @@
 # Notes
 
 ## Open questions
-- **Should the time that an email spends waiting its turn count towards its three days?** It doesn't now, so each is tried for as long as README.md promises. But if the relay never takes someone's mail, each email that's ahead of their warning puts off "Email not sent" by up to three more days.
+There are none.
 
 ## Rules that must always hold
 ### Warnings

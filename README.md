@@ -14,6 +14,9 @@ The inspection form asks the server for the day as it opens, and so does the one
 
 Start reading at share/calendar.stet, which counts the days, and src/ladder.stet, which finds the step that's due. A plan is an entry in a plot's history, which src/plans.stet adds, and so is each correction, from src/corrections.stet. src/outbox.stet sends the emails. src/rules.stet says how saved data may change, and src/access.stet who may see it. The page is in site/.
 
+## Limits
+- An email's three days only start when its turn comes. So in a long outage, each email that's ahead of a warning can put off "Email not sent" by up to three more days.
+
 ## What's proved
 The proofs are about the server: how it works out where a plot stands, and what it can save. They trust Stet's store, and are about calls that don't panic. A rule about what's saved covers every change that this build makes, but not rows that another build saved.
 
