@@ -31,6 +31,23 @@ test "an inspection's date has to be believable" with scenarios {
   })
 }
 
+test "a pass that's typed up after a later failure is refused, until that failure is withdrawn"
+    with scenarios {
+  play(() => {
+    ann = open_site().ann
+    warn(ann, "2027-03-01")
+    inspect(ann, "2027-03-16", 70)
+    (val, late_pass) = (signed_in("val"), recording(ann, "2027-03-10", 80))
+    expect refusal(val, late_pass) == "Plot 1 was already inspected on 16 March 2027."
+    expect scenes.proposal(ann)?.step == :first_notice
+
+    signed_in("olive").send(withdrawing(ann, "2027-03-16", 70))
+    val.send(late_pass)
+    val.send(recording(ann, "2027-03-16", 70))
+    expect scenes.board_row(ann).warning is none and scenes.proposal(ann)?.step == :friendly_word
+  })
+}
+
 test "only a volunteer inspects, and only a plot that someone else still rents" with scenarios {
   play(() => {
     (site, val) = (open_site(), signed_in("val"))
@@ -353,6 +370,28 @@ test "a volunteer reaches today's slip after someone else's visit has followed i
     }
 
     expect scenes.board_row(ann).cultivated == 40
+  })
+}
+
+test "a volunteer keeps what they typed up today, and records a later visit"
+    with scenarios, test_tabs {
+  play(() => {
+    (ann, val) = (open_site().ann, signed_in("val"))
+    val.send(recording(ann, "2027-02-27", 10))
+    tab = val.open_tab("/inspect")
+    tab.click(css(".tile:nth-child(1)"))
+    tab.click("Keep it, and record a later one")
+    tab.type("Cultivated", "40")
+    tab.click("Record")
+    expect tab.texts(css(".tile small"))[0] == "You recorded 40%"
+
+    report = signed_in("sec").send(Server.reports.one(ann))
+    expect report.events.map(it => (it.day, it.effect))
+      == [(on("2027-03-01"), :gives_grounds), (on("2027-02-27"), :gives_grounds)]
+    expect report.proposal is some(due)
+      and due.step is :friendly_word
+      and due.cultivated == 40
+      and due.failed_on == on("2027-03-01")
   })
 }
 

@@ -125,6 +125,23 @@ test "time that's excused in person is mailed to the tenant, without the reason"
   })
 }
 
+test "nobody is emailed when a plot goes to the committee, or when its tenancy is ended"
+    with scenarios {
+  play(() => {
+    ann = open_site().ann
+    for day in ["2027-03-01", "2027-03-16", "2027-04-14"] { warn(ann, day) }
+    scenes.excuse("ann", "2027-05-13", "2027-08-31")
+    wait(1m)
+
+    since = checkpoint()
+    scenes.inspect(ann, "2027-08-20", 20)
+    expect scenes.board_row(ann).stage is :for_the_committee
+    signed_in("sec").send(Server.plots.end_tenancy(ann))
+    expect scenes.board_row(ann).stage is :ended
+    expect_mailed(since, [])
+  })
+}
+
 test "a warning isn't mailed to a mistyped address once its invitation is withdrawn"
     with scenarios {
   play(() => {

@@ -232,6 +232,20 @@ test "withdrawing an inspection that was on track, or a pass, brings back what i
   })
 }
 
+test "a plan outlives the withdrawn inspection that led to it, until the next pass" with scenarios {
+  play(() => {
+    ann = open_site().ann
+    inspect(ann, "2027-03-01", 90)
+    inspect(ann, "2027-03-02", 10)
+    agree(ann)
+    expect mail_from(() => signed_in("olive").send(scenes.withdrawing(ann, "2027-03-02", 10)))
+      .is_empty()
+    row = board_row(ann)
+    expect row.stage is :on_a_plan and row.next_target?.phrase() == "25% by 1 April 2027"
+    expect outcome_of(ann, "2027-03-03", 90) == (:clears, :in_good_order)
+  })
+}
+
 // Otherwise the first friendly word would take the second's place, with a deadline of 15 April.
 test "withdrawing an inspection that's on track brings back no step that was set aside"
     with scenarios {

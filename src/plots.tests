@@ -193,6 +193,25 @@ test "a request that comes while the secretary is being asked holds it up, if it
   })
 }
 
+test "a request holds up the ending of just those of its tenant's plots that it would help"
+    with scenarios {
+  play(() => {
+    (first, fifth) = (open_site().ann, scenes.give_ann_a_second_plot())
+    warn(first, "2027-03-01")
+    inspect(fifth, "2027-03-01", 90)
+    signed_in("ann").send(asking("2027-03-02", "2027-03-10"))
+    inspect(first, "2027-03-16", 40)
+
+    secretary = signed_in("sec")
+    expect refusal(secretary, Server.plots.end_tenancy(first)) == decide_first
+    secretary.send(Server.plots.end_tenancy(fifth))
+    expect board_row(fifth).stage is :ended
+
+    secretary.send(deciding(true))
+    expect board_row(first).deadline == on("2027-03-24") and scenes.proposal(first) is none
+  })
+}
+
 type Steps = Int where 0 <= it <= 3
 type Week = Int where 0 <= it <= 14
 type Weeks = List<Week> where it.size <= 3

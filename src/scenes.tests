@@ -48,6 +48,12 @@ pub fn new_tenant(name: Str, plot: Str, role: Role = :tenant) -> Text {
   signed_in("sec").send(Server.plots.let_to(plot, id, date("2027-02-20")))
 }
 
+// Lets plot 5 to Ann as well, and returns that tenancy.
+pub fn give_ann_a_second_plot() -> Text {
+  secretary = signed_in("sec")
+  secretary.send(Server.plots.let_to("5", people.id_of(secretary, "ann"), date("2027-02-20")))
+}
+
 // A scene starts on 1 March 2027. Sessions may end meanwhile, so sign in again afterwards.
 pub fn skip_to(day: Str) {
   move_clock(24h * time.days_between(server_date(), date(day)))

@@ -67,6 +67,22 @@ test "a tenant is told when a new or a changed winter break sets their notice as
   })
 }
 
+test "a tenant with two plots gets one email for each notice that a winter sets aside"
+    with scenarios {
+  play(() => {
+    ids = [open_site().ann, scenes.give_ann_a_second_plot()]
+    for day in ["2027-03-01", "2027-03-16"] {
+      for id in ids { warn(id, day) }
+    }
+
+    adding = Server.site_rules.add_winter(between("2027-03-02", "2027-03-04"))
+    expect mail_from(() => signed_in("sec").send(adding)) == [
+      "ann|First notice about plot 1 no longer counts|The first notice of 16 March 2027 about plot 1 no longer counts. The friendly word of 1 March 2027 stands, with the deadline 18 March 2027.|https://app.example",
+      "ann|First notice about plot 5 no longer counts|The first notice of 16 March 2027 about plot 5 no longer counts. The friendly word of 1 March 2027 stands, with the deadline 18 March 2027.|https://app.example",
+    ]
+  })
+}
+
 test "one email names the step that was in force, though every step falls" with scenarios {
   play(() => {
     ann = give_ann_a_first_notice()

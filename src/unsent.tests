@@ -78,6 +78,26 @@ test "officers see that a long outage lost a warning, or that a disabled tenant 
   })
 }
 
+test "an email that has waited its turn isn't flagged with the one that was dropped ahead of it"
+    with scenarios, test_tabs {
+  play(() => {
+    (first, fifth) = (open_site().ann, scenes.give_ann_a_second_plot())
+    set_peer("smtp", :down)
+    for id in [first, fifth] { warn(id, "2027-03-01") }
+    wait(5s)
+    skip_to("2027-03-05")
+    wait(1m)
+    expect is_flagged(first) and not is_flagged(fifth)
+
+    since = checkpoint()
+    set_peer("smtp", :ok)
+    wait(30m)
+    expect subjects_for("ann", since) == ["Friendly word about plot 5"]
+    expect is_flagged(first) and not is_flagged(fifth)
+    expect scenes.board_row(fifth).deadline == on("2027-03-15")
+  })
+}
+
 fn told_to_print(tenancy_id: Str) -> List<Text> {
   signed_in("olive").open_tab("/notices/{tenancy_id}").texts(css(".unsent a"))
 }
