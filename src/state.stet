@@ -1,5 +1,6 @@
 // What the server saves. rules.stet says how it may change, and access.stet who may see it.
 part rules
+part rules/new_entries, rules/requests, rules/tenancies, rules/winters, rules/withdrawals
 
 import server/members
 import server/private_rows { Private, Reader }
