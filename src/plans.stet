@@ -76,11 +76,7 @@ export mutation agree(
     plan.targets,
     ladder.pass_mark(db.history(file.id, tenant), db.calendar(tenant), db.policy.pass_mark),
   )
-  spec (position, agreed) = (db.entries.count_under(file.id), plan)
   db.add_entry(file.id, file.tenancy, :plan(plan))
-  prove db.entries.row((file.id, position)) is some(row)
-    and row.read(tenant) is some(:plan(saved))
-    and identical(saved, agreed)
   if letters.plan_letter_for(db, access.case_file(db, user, file.id)) is some(letter) {
     letters.mail(edit db, edit tx, file, letter)
   }

@@ -161,6 +161,11 @@ pub fn State.periods_asked_by(self, tenant: Reader, answer: Answer) -> List<Peri
 }
 
 pub fn State.add_entry(edit self, tenancy_id: Str, tenancy: Tenancy, take entry: Entry) {
+  claim @entries.row((tenancy_id, old @entries.count_under(tenancy_id))) is some(row)
+    and row.owner == tenancy.tenant_id
+    and row.read(private_rows.read_as(row.owner)) is some(saved)
+    and identical(saved, old entry)
+
   position = @entries.count_under(tenancy_id)
   @entries.insert((tenancy_id, position), Private(tenancy.tenant_id, entry))
 }

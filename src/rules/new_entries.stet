@@ -2,60 +2,23 @@
 part of state
 
 fn new_entry_rules(before: State, after: State, edit tx: Tx) {
-  are_entries_fair = after.entries.all_changes(before.entries, (key, was, now) => {
+  are_entries_proper = after.entries.all_changes(before.entries, (key, was, now) => {
     (none, some(row)) = (was, now) else return true
     reader = private_rows.read_as(row.owner)
     is_next_entry(before, tx, key, row.owner) and match row.read(reader) {
-      some(:inspection(inspection)) => is_proper_inspection(tx, inspection)
-        and is_in_date_order(before, key.0, reader, inspection.made_on)
-        and history.count_recorded(before.history(key.0, reader), tx.user_id, today(tx.now)) < 20
-        and inspection.pass_mark == ladder.pass_mark(
-          before.history(key.0, reader),
-          before.calendar(reader),
-          before.policy.pass_mark,
-        )
+      some(:inspection(inspection)) => is_proper_inspection(before, tx, key.0, reader, inspection)
       some(:notice(notice)) => is_proper_notice(before, tx, key.0, reader, notice)
-        and is_due(before, key.0, reader, notice)
-      some(:plan(_)) | some(:correction(_)) => true  // The next two rules have the rest.
+      some(:plan(plan)) => is_proper_plan(before, tx, key.0, reader, plan)
+      some(:correction(correction)) => is_proper_correction(before, tx, key.0, reader, correction)
       none => false
     }
   })
 
-  kept_fair = tx.keeps_rule(
-    "only a real inspection, the step that's due, a plan or its correction is recorded",
-    are_entries_fair,
+  kept_entries = tx.keeps_rule(
+    "only a real inspection, the step that's due, or a proper plan or correction is recorded",
+    are_entries_proper,
   )
-  proved require kept_fair
-
-  are_plans_proper = after.entries.all_changes(before.entries, (key, was, now) => {
-    (none, some(row)) = (was, now) else return true
-    reader = private_rows.read_as(row.owner)
-    match row.read(reader) {
-      some(:plan(plan)) => is_proper_plan(before, tx, key.0, reader, plan)
-      else => true
-    }
-  })
-
-  kept_plans = tx.keeps_rule(
-    "an officer agrees a plan with proper targets, once between passes",
-    are_plans_proper,
-  )
-  proved require kept_plans
-
-  are_corrections_proper = after.entries.all_changes(before.entries, (key, was, now) => {
-    (none, some(row)) = (was, now) else return true
-    reader = private_rows.read_as(row.owner)
-    match row.read(reader) {
-      some(:correction(correction)) => is_proper_correction(before, tx, key.0, reader, correction)
-      else => true
-    }
-  })
-
-  kept_corrections = tx.keeps_rule(
-    "an officer corrects a plan by its first target's date, and only by giving more days",
-    are_corrections_proper,
-  )
-  proved require kept_corrections
+  proved require kept_entries
 }
 
 // A change adds at most one entry to a history, at its end. The tenancy has to be running, and to
@@ -69,19 +32,33 @@ fn is_next_entry(before: State, tx: Tx, key: (Text, Int), owner: Str) -> Bool {
     and owner != tx.user_id
 }
 
-fn is_proper_inspection(tx: Tx, inspection: Inspection) -> Bool {
+// ## Inspections
+
+fn is_proper_inspection(
+  before: State,
+  tx: Tx,
+  tenancy_id: Str,
+  tenant: Reader,
+  inspection: Inspection,
+) -> Bool {
+  (entries, days) = (before.history(tenancy_id, tenant), before.calendar(tenant))
   tx.role >= Role.volunteer.rank()
     and inspection.inspector_id == tx.user_id
     and inspection.recorded_on == today(tx.now)
     and 0 <= inspection.recorded_on - inspection.made_on <= 14
     and inspection.withdrawal is none
+    and is_in_date_order(before, tenancy_id, entries, inspection.made_on)
+    and history.count_recorded(entries, tx.user_id, today(tx.now)) < 20
+    and inspection.pass_mark == ladder.pass_mark(entries, days, before.policy.pass_mark)
 }
 
-fn is_in_date_order(before: State, tenancy_id: Str, tenant: Reader, made_on: Day) -> Bool {
-  latest = history.latest_inspection(before.history(tenancy_id, tenant))
+fn is_in_date_order(before: State, tenancy_id: Str, entries: [Entry], made_on: Day) -> Bool {
+  latest = history.latest_inspection(entries)
   if latest is some(earlier) and made_on <= earlier.made_on { return false }
   before.tenancies.get(tenancy_id) is some(tenancy) and made_on >= tenancy.started_on
 }
+
+// ## Notices
 
 // A notice can't be backdated or given fewer days, since either would shorten the tenant's time.
 fn is_proper_notice(
@@ -97,6 +74,7 @@ fn is_proper_notice(
     and notice.issued_on == today(tx.now)
     and notice.grace
       == ladder.grace_for(before.history(tenancy_id, tenant), notice.step, site_grace)
+    and is_due(before, tenancy_id, tenant, notice)
 }
 
 // A notice keeps the mark of the failure that its letter cites.
@@ -104,6 +82,8 @@ fn is_due(before: State, tenancy_id: Str, tenant: Reader, notice: Notice) -> Boo
   standing = ladder.standing(before.history(tenancy_id, tenant), before.calendar(tenant))
   standing.due(notice.issued_on) == notice.step and notice.pass_mark == standing.grounds?.pass_mark
 }
+
+// ## Plans
 
 fn is_proper_plan(before: State, tx: Tx, tenancy_id: Str, tenant: Reader, plan: Plan) -> Bool {
   (entries, days) = (before.history(tenancy_id, tenant), before.calendar(tenant))
@@ -128,6 +108,8 @@ pub fn are_proper_targets(targets: [Target], pass_mark: Percent) -> Bool {
     0 < sooner.percent < later.percent and sooner.percent % 5 == 0 and sooner.days < later.days
   }
 }
+
+// ## Corrections
 
 fn is_proper_correction(
   before: State,
