@@ -9,6 +9,7 @@ import ./history { Entry, Inspection, Notice }
 import ./ladder { Standing }
 import ./roles { Role }
 import ./state { Excuse, State, Tenancy }
+import ./withdrawals { Withdrawable, may_be_settled_pass, would_revive_a_step }
 
 pub type Duty = inspect | warn | run_site
 
@@ -182,6 +183,8 @@ pub fn warning_on(db: State, user: User, tenancy_id: Str) -> InForce? {
   InForce { tenancy_id, tenancy, notice, deadline, has_plan: standing.plan is not none }
 }
 
+// ## Withdrawals
+
 const ask_an_officer = "Ask an officer to withdraw it."
 
 // Returns why this user may not withdraw the entry at `position`, or none if they may.
@@ -209,45 +212,30 @@ pub fn withdrawal_refusal(
   }
 }
 
-// Below the site's mark, only a plot with a warning or a plan can pass. So a volunteer gets the
-// same answer for any figure that either could have let pass, whether or not one did. A plan can
-// keep an old mark that no inspection was recorded under.
-fn may_be_settled_pass(
-  db: State,
-  entries: [Entry],
-  position: Size,
-  inspection: Inspection,
-) -> Bool {
-  cultivated = inspection.findings.cultivated
-  reaches_a_mark = cultivated >= db.lowest_raised_mark
-    or entries[..position + 1].any(entry => entry is :inspection(it) and cultivated >= it.pass_mark)
-  reaches_a_mark and entries[position + 1..].any(entry => entry is :inspection(_))
-}
-
-// Returns the inspection of that day, after its position, and then whether it keeps a step aside. A
-// volunteer names it by its day, since its position would tell them how many notices came before
-// it.
+// An inspection is named by its day, since its position would tell a volunteer how many notices
+// came before it.
 pub fn inspection_to_withdraw(
   db: State,
   user: User,
   tenancy_id: Str,
   made_on: Day,
   today: Day,
-) -> (Int, Inspection, Bool) {
+) -> Withdrawable {
   claim if succeeds and user.role < Role.officer.rank() {
-    result.1.inspector_id == user.id and result.1.recorded_on == today
+    result.inspection.inspector_id == user.id and result.inspection.recorded_on == today
   }
 
-  claim if succeeds { result.1.withdrawal is none }
-  claim if succeeds and result.1.outcome() is :passed {
-    result.1.recorded_on == today and result.0 == db.entries.count_under(tenancy_id) - 1
+  claim if succeeds { result.inspection.withdrawal is none }
+  claim if succeeds and result.inspection.outcome() is :passed {
+    result.inspection.recorded_on == today
+      and result.position == db.entries.count_under(tenancy_id) - 1
   }
 
   claim if succeeds {
     db.tenancies.row(tenancy_id) is some(tenancy) and {
       spec tenant = private_rows.read_as(tenancy.tenant_id)
-      result.2
-        == ladder.keeps_step_aside(db.history(tenancy_id, tenant), result.0, db.calendar(tenant))
+      result.would_revive_a_step
+        == would_revive_a_step(db.history(tenancy_id, tenant), result.position, db.calendar(tenant))
     }
   }
 
@@ -271,7 +259,11 @@ pub fn inspection_to_withdraw(
   }
 
   :inspection(inspection) = entries[position] else never
-  (position, inspection, ladder.keeps_step_aside(entries, position, db.calendar(reader)))
+  Withdrawable {
+    position,
+    inspection,
+    would_revive_a_step: would_revive_a_step(entries, position, db.calendar(reader)),
+  }
 }
 
 fn is_visit(entry: Entry, made_on: Day, only_by: Str?) -> Bool {

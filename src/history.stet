@@ -8,8 +8,8 @@ import ../share/targets { DatedTarget, Target }
 pub type Reason = Text
   where not it.is_blank() and it.char_count() <= 1_000, "Give a reason, in up to 1,000 characters."
 
-// `keeps_step_aside` means that the inspection was on track, and was all that stood between an
-// earlier failure and a step that had been set aside. That failure then stays removed.
+// `keeps_step_aside` is what `withdrawals.would_revive_a_step` said at the time. If it's true, the
+// failure before this inspection stays removed.
 pub data Withdrawal { by_id: Text, reason: Reason, keeps_step_aside: Bool = false }
 
 pub data Inspection {

@@ -6,11 +6,12 @@ import ../share/calendar { Day }
 import ../share/dates { long_date }
 import ../share/findings { Findings, Percent }
 import ./access { Visit }
-import ./history { Inspection, Reason, Withdrawal }
+import ./history { Inspection, Reason }
 import ./plot_numbers
 import ./set_aside
 import ./state { State }
 import ./today { today }
+import ./withdrawals
 
 const days_to_type_up = 14
 
@@ -101,21 +102,16 @@ export mutation withdraw(
   (id, day) = (seen.value.tenancy_id, today(tx.now))
   tenancy = access.visit(db, user, id, day).tenancy
   access.check_may_change(user, tenancy)
-  (position, inspection, keeps_step_aside) =
-    access.inspection_to_withdraw(db, user, id, seen.value.made_on, day)
-  seen.check_unchanged(Recorded(id, inspection))
+  found = access.inspection_to_withdraw(db, user, id, seen.value.made_on, day)
+  seen.check_unchanged(Recorded(id, found.inspection))
 
   warning = access.warning_on(db, user, id)
-  prove if inspection.outcome() is :passed {
-    inspection.recorded_on == today(tx.now) and position == db.entries.count_under(id) - 1
+  prove if found.inspection.outcome() is :passed {
+    found.inspection.recorded_on == today(tx.now)
+      and found.position == db.entries.count_under(id) - 1
   }
 
-  db.mark_withdrawn((id, position), tenancy, inspection, Withdrawal {
-    by_id: user.id,
-    reason,
-    keeps_step_aside,
-  })
-
+  withdrawals.mark_withdrawn(edit db, id, tenancy, found, user.id, reason)
   if warning is some(was) { set_aside.tell_tenant(edit db, user, edit tx, was) }
 }
 

@@ -114,6 +114,8 @@ pub fn Standing.after(take self, entry: Entry, calendar: Calendar) -> Standing {
       warning: @warning,
       plan: Plan { ..plan, targets: it.targets },
     }
+    // It was on track, and still removes the failure before it. Otherwise that failure would revive
+    // a step that was set aside, whose deadline could be earlier than the one in force.
     (:inspection(it), :withdrawn) if it.withdrawal?.keeps_step_aside == true => Standing {
       ..self,
       grounds: none,
@@ -157,20 +159,6 @@ pub fn cause_of_warning(history: [Entry], calendar: Calendar) -> Inspection? {
   }
 
   if so_far.warning is none { none } else { cause }
-}
-
-// Whether the entry at `position` is on track, and a step that's set aside would count without it.
-pub fn keeps_step_aside(history: [Entry], position: Int, calendar: Calendar) -> Bool {
-  var with_it = Standing {}, without_it = Standing {}
-  for at, entry in history {
-    effect = with_it.effect_of(entry, calendar)
-    if at == position and effect is not :on_track { return false }
-    if effect is :set_aside and without_it.effect_of(entry, calendar) is :warns { return true }
-    with_it = with_it.after(entry, calendar)
-    if at != position { without_it = without_it.after(entry, calendar) }
-  }
-
-  false
 }
 
 // Returns the mark that the next inspection is recorded under.

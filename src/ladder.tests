@@ -2,6 +2,7 @@ import ../share/calendar { Day, GraceDays, Period }
 import ../share/findings { Findings, Percent }
 import ../share/targets { Target }
 import ./history { Correction, Withdrawal }
+import ./withdrawals
 
 pub fn inspection_on(day: Day, cultivated: Percent) -> Inspection {
   findings = Findings { cultivated }
@@ -264,7 +265,7 @@ test "a step that has been set aside never counts again" (
       }
       :excuse(day) => calendar.excused.push(Period { first: 1 + day, last: 1 + day })
       :withdraw(visit) => {
-        keeps_it = keeps_step_aside(history, positions[visit], calendar)
+        keeps_it = withdrawals.would_revive_a_step(history, positions[visit], calendar)
         if edit history[positions[visit]] is :inspection(it) and it.withdrawal is none {
           it.withdrawal = Withdrawal {
             by_id: "olive",

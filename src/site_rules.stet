@@ -9,6 +9,7 @@ import ./periods
 import ./set_aside
 import ./state { State }
 import ./today { today }
+import ./withdrawals
 
 pub data Winter { key id: Text, period: Period }
 
@@ -26,7 +27,8 @@ export mutation set_standard(user: User, edit db: State, change: Edit<Policy>) -
   access.permit(user, :run_site)
   old_mark = db.policy.pass_mark
   db.policy = change.over(db.policy)
-  if db.policy.pass_mark > old_mark { db.lowest_raised_mark = min(db.lowest_raised_mark, old_mark) }
+  new_mark = db.policy.pass_mark
+  withdrawals.remember_mark_for_hiding_plans(edit db, old_mark, new_mark)
   db.policy
 }
 

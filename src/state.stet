@@ -10,11 +10,12 @@ import ../share/calendar { Calendar, Day, Period }
 import ../share/findings { Note, Percent }
 import ../share/policy { Policy }
 import ../share/targets { Target }
-import ./history { Correction, Entry, Inspection, Notice, Plan, Reason, Withdrawal }
+import ./history { Correction, Entry, Inspection, Notice, Plan, Reason }
 import ./ladder
 import ./outbox { Mailroom }
 import ./roles { Role }
 import ./today { today }
+import ./withdrawals
 
 // A form shows the message that follows each `where`.
 pub type UserName = Text
@@ -58,7 +59,10 @@ pub type State {
   pub plots: store.Table<Text, Plot> = store.Table(),  // by number
   pub tenancies: store.Table<Text, Tenancy, store.InMemory, TenancyIndexes> = store.Table(),
   pub policy: Policy = Policy {},
-  pub lowest_raised_mark: Percent = 100,  // the lowest pass mark that the secretary has raised
+
+  // The lowest pass mark that the secretary has raised. It's only kept so that withdrawals.stet can
+  // hide a plan from volunteers.
+  pub lowest_raised_mark: Percent = 100,
   pub winters: store.Table<Text, Period> = store.Table(),
 
   // By tenancy, and position in its history. Each is private to the tenant.
@@ -168,17 +172,4 @@ pub fn State.add_entry(edit self, tenancy_id: Str, tenancy: Tenancy, take entry:
 
   position = @entries.count_under(tenancy_id)
   @entries.insert((tenancy_id, position), Private(tenancy.tenant_id, entry))
-}
-
-pub fn State.mark_withdrawn(
-  edit self,
-  key: (Text, Int),
-  tenancy: Tenancy,
-  inspection: Inspection,
-  withdrawal: Withdrawal,
-) {
-  saved = Private(tenancy.tenant_id, Entry.inspection(inspection))
-  if @entries.get(key) != saved { panic("a history's positions have no gaps") }
-  marked = Inspection { ..inspection, withdrawal }
-  @entries.put(key, Private(tenancy.tenant_id, Entry.inspection(marked)))
 }

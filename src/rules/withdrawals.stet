@@ -29,8 +29,11 @@ fn withdrawal_rules(before: State, after: State, edit tx: Tx) {
     (some(_), some(row)) = (was, now) else return true
     reader = private_rows.read_as(row.owner)
     row.read(reader) is some(:inspection(marked))
-      and marked.withdrawal?.keeps_step_aside
-        == ladder.keeps_step_aside(before.history(key.0, reader), key.1, before.calendar(reader))
+      and marked.withdrawal?.keeps_step_aside == withdrawals.would_revive_a_step(
+        before.history(key.0, reader),
+        key.1,
+        before.calendar(reader),
+      )
   })
 
   kept_aside =
