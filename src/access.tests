@@ -3,12 +3,13 @@ import server/access_test { Customer }
 import server/scenarios { TestClient, anonymous }
 import server/two_worlds
 import ../share/findings { Findings }
-import ./account { joined, signed_in }
+import ./account { joined }
 import ./corrections { Correctable }
 import ./inspections
 import ./main { play }
-import ./people { invited }
+import ./people
 import ./plots
+import ./scene_accounts { invited, signed_in }
 import ./scenes { asking, between, date, issuing, open_site, recording }
 import ./site_rules
 import ./time_off

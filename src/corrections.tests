@@ -2,17 +2,16 @@ import tasks
 import test_tabs { BrowserTab, css }
 import server/scenarios { anonymous, becomes_true, kill, start }
 import ../share/calendar { on }
-import ./account { signed_in }
 import ./main { play }
 import ./people
-import ./plans { dates_of, shown }
 import ./plots
 import ./reports
+import ./scene_accounts { id_of, signed_in }
+import ./scene_mail { mail_from }
 import ./scenes {
-  agree, between, board_row, correctable, correcting, excuse, inspect, issuing, open_site, refusal,
-  set_pass_mark, skip_to, warn,
+  agree, between, board_row, correctable, correcting, dates_of, excuse, inspect, issuing, open_site,
+  refusal, set_pass_mark, shown, skip_to, warn,
 }
-import ./set_aside { mail_from }
 import ./site_rules
 import ./time_off
 import ./warnings
@@ -167,7 +166,7 @@ test "only an officer corrects a plan, for someone else's running tenancy" with 
 
       expect refusal(secretary, no_plan) == "Plot 2 has no plan to correct."
       role = each(roles.Role.officer, :secretary)
-      secretary.send(Server.people.set_role(people.id_of(secretary, "ann"), role))
+      secretary.send(Server.people.set_role(id_of(secretary, "ann"), role))
       expect refusal(signed_in("ann"), call) == "That's your own plot, so leave it to someone else."
       expect signed_in("ann").send(Server.reports.one(ann)).correctable is none
 

@@ -5,8 +5,8 @@ import time
 import server/scenarios { kill, move_clock, start, wait }
 import ../share/calendar { on }
 import ../share/dates { date_of }
-import ./account { signed_in }
 import ./main { play }
+import ./scene_accounts { signed_in }
 import ./scenes { open_site, skip_to, warn }
 
 test "with no signal, a tab that's a week old suggests no day, and its form waits for one"

@@ -3,8 +3,8 @@ import test_tabs { css }
 import server/scenarios { becomes_true, wait }
 import ../share/calendar { on }
 import ../share/findings { Concerns, Note }
-import ./account { signed_in }
 import ./main { play }
+import ./scene_accounts { signed_in }
 import ./scenes {
   inspect, open_site, recording, refusal, set_pass_mark, skip_to, warn, withdrawing,
 }

@@ -1,13 +1,8 @@
 import ../share/calendar { Day, GraceDays, Period }
 import ../share/findings { Findings, Percent }
-import ../share/targets { Target }
 import ./history { Correction, Withdrawal }
+import ./sample_entries { correction_on, inspection_on, plan_on }
 import ./withdrawals
-
-pub fn inspection_on(day: Day, cultivated: Percent) -> Inspection {
-  findings = Findings { cultivated }
-  Inspection { made_on: day, recorded_on: day, inspector_id: "val", findings, pass_mark: 75 }
-}
 
 fn failed(day: Day) -> Entry { :inspection(inspection_on(day, 74)) }
 fn passed(day: Day) -> Entry { :inspection(inspection_on(day, 75)) }
@@ -131,12 +126,6 @@ test "a step gets the longest grace that it has had since the last pass, or the 
   expect grace_for(history + [passed(5)], :first_notice, 5) == 5
 }
 
-// Its targets are 25%, 50% and 75%, and fall ten growing days apart.
-pub fn plan_on(day: Day) -> Plan {
-  targets = [1, 2, 3].map(n => Target { percent: 25 * n, days: 10 * n })
-  Plan { agreed_on: day, officer_id: "olive", targets }
-}
-
 fn planned(day: Day) -> Entry { :plan(plan_on(day)) }
 fn found(day: Day, cultivated: Percent) -> Entry { :inspection(inspection_on(day, cultivated)) }
 
@@ -170,12 +159,6 @@ test "time off can turn a failure into being on track, which sets aside even a f
 test "until the next pass, the mark is never above a plan's last target" {
   expect [60, 75, 90].map(mark => pass_mark([planned(1)], Calendar {}, mark)) == [60, 75, 75]
   expect pass_mark([planned(1), passed(2)], Calendar {}, 90) == 90
-}
-
-// Its targets are 25%, 50% and so on.
-pub fn correction_on(day: Day, days: [GraceDays]) -> Correction {
-  targets = List.filled_by(days.size, i => Target { percent: 25 * (i + 1), days: days[i] })
-  Correction { corrected_on: day, officer_id: "olive", targets }
 }
 
 test "an inspection is held to the latest correction, whose days count from the plan's day" {

@@ -2,12 +2,13 @@ import calls { Edit }
 import test_tabs { css }
 import server/scenarios { checkpoint, last_as_reply, wait }
 import ../share/policy { Policy }
-import ./account { signed_in }
 import ./main { play }
-import ./plans { put_ann_on_a_plan }
 import ./plots
-import ./scenes { between, excuse, inspect, issuing, open_site, refusal, skip_to, warn }
-import ./set_aside
+import ./scene_accounts { signed_in }
+import ./scene_mail { mail_from }
+import ./scenes {
+  between, excuse, inspect, issuing, open_site, put_ann_on_a_plan, refusal, skip_to, warn,
+}
 import ./site_rules
 
 test "a letter gives the inspection that led to it, and not a later one" with scenarios, test_tabs {
@@ -151,7 +152,7 @@ test "under a plan, a step's letter gives the target that was missed and those t
       ),
     )
     inspect(ann, day, 20)
-    mail = set_aside.mail_from(() => signed_in("olive").send(issuing(ann)))
+    mail = mail_from(() => signed_in("olive").send(issuing(ann)))
     expect mail.size == 1 and mail[0].contains("|{expected}|")
     expect anns_letter(ann).paragraphs[3] == expected
     expect anns_letter(ann).paragraphs[2]

@@ -5,13 +5,13 @@ import test_tabs { css }
 import server/scenarios { Checkpoint, checkpoint, kill, last_as_reply, set_peer, start, wait }
 import ../share/calendar { GraceDays, on }
 import ../share/dates { date_of, long_date, short_date }
-import ./account { signed_in }
 import ./inspections
 import ./letters
 import ./main { play }
-import ./outbox { answer_for, pass_time }
 import ./people
 import ./reports
+import ./scene_accounts { id_of, signed_in }
+import ./scene_mail { answer_for, pass_time }
 import ./scenes { between, open_site, recording, withdrawing }
 import ./time_off
 
@@ -148,7 +148,7 @@ fn make(change: Change, id: Str, number: Int) {
 
 fn set_disabled(is_disabled: Bool) {
   secretary = signed_in("sec")
-  secretary.send(Server.people.set_disabled(people.id_of(secretary, "ann"), is_disabled))
+  secretary.send(Server.people.set_disabled(id_of(secretary, "ann"), is_disabled))
 }
 
 fn meet(fate: Fate, changes: fn()) {

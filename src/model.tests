@@ -7,11 +7,11 @@ import ../share/dates { Dates, date_of, long_date }
 import ../share/findings { Percent }
 import ../share/policy { Policy }
 import ../share/steps { Step }
-import ./account { signed_in }
 import ./letters
 import ./main { play }
 import ./people
 import ./reports
+import ./scene_accounts { id_of, signed_in }
 import ./scenes { issuing, open_site, recording, skip_to, withdrawing }
 import ./site_rules
 import ./time_off
@@ -409,7 +409,7 @@ test "the server agrees with a plain model, and never shortens a deadline" (
     site = open_site()
     ids = [site.ann, site.bo]
     secretary = signed_in("sec")
-    secretary.send(Server.people.set_role(people.id_of(secretary, "bo"), :secretary))
+    secretary.send(Server.people.set_role(id_of(secretary, "bo"), :secretary))
     var model = Model { today: on("2027-03-01"), books: [Book {}, Book {}] }
     model.save_standard()
     for _ in 0..head_start {

@@ -3,11 +3,12 @@ import server/scenarios {
   Behavior, Checkpoint, PeerResponse, TestClient, checkpoint, kill, last_as_reply, set_peer, start,
   wait,
 }
-import ./account { signed_in }
 import ./main { play, scene_settings, upgrade }
-import ./people { invited }
+import ./people
 import ./plots
 import ./reset
+import ./scene_accounts { id_of, invited, signed_in }
+import ./scene_mail { answer_for, pass_time, subjects_for, upgrade_with_waiting }
 import ./scenes { asking, between, date, deciding, new_tenant, open_site, warn, withdrawing }
 import ./time_off
 
@@ -147,7 +148,7 @@ test "a warning isn't mailed to a mistyped address once its invitation is withdr
   play(() => {
     (_, secretary) = (open_site(), signed_in("sec"))
     secretary.send(Server.people.invite("Cy", "stranger@example.com", :tenant))
-    id = people.id_of(secretary, "stranger")
+    id = id_of(secretary, "stranger")
     tenancy_id = secretary.send(Server.plots.let_to("5", id, date("2027-02-20")))
 
     since = during_outage(() => {
@@ -168,7 +169,7 @@ test "mail that has waited goes to just those who may still read it" (changes: A
   set_time_limit(5m)
   play(() => {
     (_, sams, secretary) = (open_site(), new_tenant("sam", "5", :secretary), signed_in("sec"))
-    id = people.id_of(secretary, "sam")
+    id = id_of(secretary, "sam")
     since = during_outage(() => {
       warn(sams, "2027-03-01")
       signed_in("ann").send(asking("2027-04-01", "2027-04-02"))
@@ -201,16 +202,6 @@ fn during_outage(scene: fn()) -> Checkpoint {
 }
 
 // ## Order
-
-// Has the relay answer this way for one person's address, and take everyone else's mail.
-pub fn answer_for(name: Str, response: PeerResponse) {
-  behavior = Behavior { response, path: "{name}@example.com" }
-  scenarios.set_peer_behavior("smtp", behavior, optional: true)
-}
-
-pub fn subjects_for(name: Str, since: Checkpoint) -> List<Text> {
-  since.outgoing_calls("MAIL {name}@example.com").map(sent => sent.header("subject"))
-}
 
 test "a friendly word that's issued again arrives last, after an outage and a restart"
     with scenarios {
@@ -278,13 +269,6 @@ test "an email that's dropped lets the next one go, which has three days of its 
   })
 }
 
-// Jumps ahead, and then waits for long enough that a try has ended.
-pub fn pass_time(time: Duration) {
-  wait(5s)
-  scenarios.move_clock(time - 25m)
-  wait(25m)
-}
-
 // ## Upgrades
 
 // The first of these is as the oldest release left it.
@@ -297,13 +281,6 @@ pub fn queue_as_earlier_release(user_id: Str, subjects: [Text]) {
       _ = tasks.sleep(10ms)
     }
   }
-}
-
-// These are Ann's.
-pub fn upgrade_with_waiting(subjects: List<Text>) {
-  user_id = people.id_of(signed_in("sec"), "ann")
-  start([copy user_id] + subjects)
-  start([user_id])  // or the next start would have the same arguments
 }
 
 test "mail that an earlier release left waiting goes in order, and before any new mail"

@@ -1,25 +1,13 @@
 import test_tabs { open_tab }
 import server/scenarios { TestClient, anonymous, checkpoint }
-import ./account { mailed_code, signed_in }
+import ./account
 import ./main { play }
 import ./people
 import ./plots
 import ./reset
 import ./roles { Role }
+import ./scene_accounts { id_of, invited, mailed_code, signed_in }
 import ./scenes { date, refusal }
-
-// Returns someone whom the secretary has invited, and their account's id.
-pub fn invited(name: Str, role: Role = :tenant) -> (TestClient, Text) {
-  (secretary, since) = (signed_in("sec"), checkpoint())
-  secretary.send(Server.people.invite(name, "{name}@example.com", role))
-  anonymous().send(Server.reset.set_password(mailed_code(name, since), "a-password"))
-  (signed_in(name), id_of(secretary, name))
-}
-
-pub fn id_of(secretary: TestClient, name: Str) -> Text {
-  everyone = secretary.send(Server.people.list())
-  copy (everyone.first_where(it => it.email == "{name}@example.com") else panic("not listed")).id
-}
 
 test "the secretary invites an officer, changes their role, and disables them"
     with scenarios, test_tabs {

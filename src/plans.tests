@@ -3,34 +3,17 @@ import tasks
 import test_tabs { BrowserTab, css }
 import server/scenarios { anonymous }
 import ../share/calendar { on }
-import ./account { signed_in }
 import ./main { play }
 import ./plots
 import ./reports
+import ./scene_accounts { signed_in }
+import ./scene_mail { mail_from }
 import ./scenes {
-  agree, agreeing, between, board_row, inspect, issuing, offer, open_site, proposal, refusal,
-  set_pass_mark, skip_to, warn,
+  agree, agreeing, between, board_row, dates_of, inspect, issuing, offer, open_site, proposal,
+  put_ann_on_a_plan, refusal, set_pass_mark, shown, skip_to, warn,
 }
-import ./set_aside { mail_from }
 import ./site_rules
 import ../share/dates
-
-// Ann's plot is 10% on 1 March, and that day Olive agrees the suggested plan. Returns her tenancy.
-pub fn put_ann_on_a_plan() -> Text {
-  ann = open_site().ann
-  inspect(ann, "2027-03-01", 10)
-  agree(ann)
-  ann
-}
-
-pub fn shown(tenancy_id: Str) -> reports.Report {
-  signed_in("sec").send(Server.reports.one(tenancy_id))
-}
-
-pub fn dates_of(tenancy_id: Str) -> List<Day> {
-  plan = shown(tenancy_id).status.plan else panic("it has no plan")
-  plan.targets.map(target => target.date)
-}
 
 // Returns the inspection's effect, and the stage that it leaves.
 fn outcome_of(tenancy_id: Str, day: Str, cultivated: Percent) -> (ladder.Effect, status.Stage) {

@@ -3,9 +3,9 @@ import test_tabs { css }
 import server/scenarios
 import ../share/calendar { on }
 import ../share/dates { date_of }
-import ./account { signed_in }
 import ./main { play }
-import ./people { invited }
+import ./people
+import ./scene_accounts { invited, signed_in }
 import ./scenes { asking, board_row, date, deciding, inspect, new_tenant, open_site, refusal, warn }
 import ./time_off
 

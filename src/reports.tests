@@ -2,12 +2,12 @@ import calls { Edit }
 import test_tabs { BrowserTab, css }
 import server/scenarios
 import ../share/policy { Policy }
-import ./account { signed_in }
 import ./main { play }
-import ./people { invited }
-import ./plans { put_ann_on_a_plan }
 import ./plots
-import ./scenes { between, date, excuse, inspect, issuing, open_site, skip_to, warn }
+import ./scene_accounts { invited, signed_in }
+import ./scenes {
+  between, date, excuse, inspect, issuing, open_site, put_ann_on_a_plan, skip_to, warn,
+}
 import ./site_rules
 
 fn headline(name: Str) -> Text { shown_to(name, ".standing h2") }

@@ -1,20 +1,21 @@
-// What the scenes share.
+// What the scenes share: a small site, and helpers that move it through the year. Their accounts
+// are in scene_accounts.tests, and their mail in scene_mail.tests.
 import calls { Edit, ExportCall, Seen }
 import time { Date }
 import server/scenarios { TestClient, move_clock }
-import ../share/calendar { GraceDays }
+import ../share/calendar { Day, GraceDays }
 import ../share/dates { Dates, date_of }
 import ../share/findings { Findings, Percent }
 import ../share/policy { Policy }
 import ../share/targets { Target }
-import ./account { signed_in }
+import ./account
 import ./corrections { Correctable }
 import ./inspections
-import ./people { invited }
 import ./plans { Offer }
 import ./plots
 import ./reports
 import ./roles { Role }
+import ./scene_accounts { id_of, invited, signed_in }
 import ./site_rules
 import ./time_off
 import ./warnings { BoardRow, Proposal }
@@ -51,7 +52,7 @@ pub fn new_tenant(name: Str, plot: Str, role: Role = :tenant) -> Text {
 // Lets plot 5 to Ann as well, and returns that tenancy.
 pub fn give_ann_a_second_plot() -> Text {
   secretary = signed_in("sec")
-  secretary.send(Server.plots.let_to("5", people.id_of(secretary, "ann"), date("2027-02-20")))
+  secretary.send(Server.plots.let_to("5", id_of(secretary, "ann"), date("2027-02-20")))
 }
 
 // A scene starts on 1 March 2027. Sessions may end meanwhile, so sign in again afterwards.
@@ -75,6 +76,10 @@ pub fn proposal(tenancy_id: Str) -> Proposal? {
   signed_in("sec")
     .send(Server.warnings.board()).proposals
     .first_where(it => it.tenancy_id == tenancy_id)
+}
+
+pub fn shown(tenancy_id: Str) -> reports.Report {
+  signed_in("sec").send(Server.reports.one(tenancy_id))
 }
 
 pub fn board_row(tenancy_id: Str) -> BoardRow {
@@ -107,6 +112,19 @@ pub fn agreeing(tenancy_id: Str, targets: [(Percent, GraceDays)] = suggested) ->
 
 pub fn agree(tenancy_id: Str, targets: [(Percent, GraceDays)] = suggested) {
   signed_in("olive").send(agreeing(tenancy_id, targets))
+}
+
+// Ann's plot is 10% on 1 March, and that day Olive agrees the suggested plan. Returns her tenancy.
+pub fn put_ann_on_a_plan() -> Text {
+  ann = open_site().ann
+  inspect(ann, "2027-03-01", 10)
+  agree(ann)
+  ann
+}
+
+pub fn dates_of(tenancy_id: Str) -> List<Day> {
+  plan = shown(tenancy_id).status.plan else panic("it has no plan")
+  plan.targets.map(target => target.date)
 }
 
 pub fn correctable(tenancy_id: Str) -> Correctable? {

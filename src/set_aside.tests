@@ -1,28 +1,12 @@
 import calls { Edit }
 import tasks
 import server/scenarios { checkpoint, wait }
-import ./account { signed_in }
 import ./main { play }
 import ./plots
+import ./scene_accounts { signed_in }
+import ./scene_mail { mail_from }
 import ./scenes { between, inspect, open_site, warn, withdrawing }
 import ./site_rules
-
-// Returns each email that this causes, as its reader's name, its subject and its words.
-pub fn mail_from(scene: fn()) -> List<Text> {
-  wait(1m)
-  since = checkpoint()
-  scene()
-  wait(1m)
-  mail = ["ann", "bo", "sam"].flat_map(name => {
-    since.outgoing_calls("MAIL {name}@example.com").map(sent => {
-      words = scenarios.last_as_reply([sent]).body.lines().filter(line => not line.is_blank())
-      "{name}|{sent.header("subject")}|{words.join("|")}"
-    })
-  })
-
-  expect since.outgoing_calls("MAIL").size == mail.size
-  mail.sorted()
-}
 
 fn first_notice_gone(deadline: Str) -> List<Text> {
   [

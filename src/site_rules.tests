@@ -2,14 +2,14 @@ import tasks
 import test_tabs { css }
 import server/scenarios
 import ../share/calendar { on }
-import ./account { joined, signed_in }
+import ./account { joined }
 import ./main { play }
+import ./scene_accounts { invited, signed_in }
+import ./scene_mail { mail_from }
 import ./scenes { between, board_row, inspect, open_site, refusal, warn }
 import ./inspections
-import ./people
 import ./plots
 import ./status { Stage }
-import ./set_aside { mail_from }
 
 test "the secretary sets the standard, and a tenant can only read it" with scenarios, test_tabs {
   play(() => {
@@ -193,7 +193,7 @@ fn adding_winter(first: Str, last: Str) -> calls.ExportCall<()> {
 
 // Sam is a second secretary. Returns the later of their two tenancies.
 fn sams_tenancy() -> Text {
-  (secretary, (_, sam_id)) = (signed_in("sec"), people.invited("sam", :secretary))
+  (secretary, (_, sam_id)) = (signed_in("sec"), invited("sam", :secretary))
   _ = secretary.send(Server.plots.add("6"))
   ids = ["5", "6"].map(
     plot => secretary.send(Server.plots.let_to(plot, sam_id, scenes.date("2027-02-20")))

@@ -3,7 +3,7 @@
 
 import ../share/steps { Step }
 import ./history { Withdrawal }
-import ./ladder { correction_on, inspection_on, plan_on }
+import ./sample_entries { correction_on, inspection_on, plan_on }
 
 // It's day 100, in the middle of a winter break. Ann's friendly word ran out on day 89, and Bo's
 // would have on day 90. Both of their plots have just failed again.

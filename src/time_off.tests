@@ -2,14 +2,13 @@ import tasks
 import test_tabs { BrowserTab, css }
 import server/scenarios { becomes_true }
 import ../share/calendar { on }
-import ./account { signed_in }
 import ./main { play }
 import ./people
-import ./plans
 import ./plots
+import ./scene_accounts { id_of, invited, signed_in }
 import ./scenes {
   asking, between, board_row, date, deciding, excuse, inspect, new_tenant, open_site, proposal,
-  refusal, warn,
+  put_ann_on_a_plan, refusal, warn,
 }
 
 test "only approved days move a deadline, and only that tenant's" with scenarios {
@@ -93,7 +92,7 @@ test "only a secretary excuses time, and never their own" with scenarios {
 test "the secretary is shown what approving would do to each plot that the tenant still has"
     with scenarios, test_tabs {
   play(() => {
-    (site, secretary, (cy, cy_id)) = (open_site(), signed_in("sec"), people.invited("cy"))
+    (site, secretary, (cy, cy_id)) = (open_site(), signed_in("sec"), invited("cy"))
     _ = secretary.send(Server.plots.add("6-8"))
     ids = ["5", "6", "7", "8"].map(
       plot => secretary.send(Server.plots.let_to(plot, cy_id, date("2020-05-01")))
@@ -297,7 +296,7 @@ fn outlooks_shown() -> List<Text> {
 test "excused time puts a failure on track, and the secretary sees that first"
     with scenarios, test_tabs {
   play(() => {
-    ann = plans.put_ann_on_a_plan()
+    ann = put_ann_on_a_plan()
     inspect(ann, "2027-04-01", 20)
     signed_in("ann").send(asking("2027-03-10", "2027-03-11"))
     board = signed_in("olive").open_tab("/notices")
@@ -318,7 +317,7 @@ test "excused time puts a failure on track, and the secretary sees that first"
 test "the secretary sees just the targets that would move, and each step that would be undone"
     with scenarios, test_tabs {
   play(() => {
-    ann = plans.put_ann_on_a_plan()
+    ann = put_ann_on_a_plan()
     for day in ["2027-04-01", "2027-04-16"] {
       inspect(ann, day, 20)
       signed_in("olive").send(scenes.issuing(ann))
@@ -410,14 +409,14 @@ test "a secretary with a plot is told while no other secretary can sign in"
     tab = secretary.open_tab("/time-off")
     expect tab.count(css(".sole")) == 0
 
-    _ = secretary.send(Server.plots.let_to("5", people.id_of(secretary, "sec"), date("2027-02-20")))
+    _ = secretary.send(Server.plots.let_to("5", id_of(secretary, "sec"), date("2027-02-20")))
     secretary.send(Server.people.invite("Sue", "sue@example.com", :secretary))
     tab.reload()
     expect tab.texts(css(".sole")) == [
       "Only another secretary can decide your own requests, and there is none. They'll wait until you add one.",
     ]
 
-    (_, sam_id) = people.invited("sam", :secretary)
+    (_, sam_id) = invited("sam", :secretary)
     expect becomes_true(15s, () => tab.count(css(".sole")) == 0)
     secretary.send(Server.people.set_disabled(sam_id, true))
     expect becomes_true(15s, () => tab.count(css(".sole")) == 1)

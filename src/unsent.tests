@@ -1,14 +1,14 @@
 import test_tabs { css }
 import server/scenarios { checkpoint, kill, set_peer, start, wait }
 import ../share/calendar { on }
-import ./account { signed_in }
 import ./inspections
 import ./letters
 import ./main { play, scene_settings, upgrade }
-import ./outbox { answer_for, subjects_for, upgrade_with_waiting }
 import ./people
 import ./plots
 import ./reports
+import ./scene_accounts { id_of, signed_in }
+import ./scene_mail { answer_for, subjects_for, upgrade_with_waiting }
 import ./scenes { inspect, open_site, skip_to, warn, withdrawing }
 
 // Returns whether this person sees "Email not sent" for that plot. The board and the plot's page
@@ -65,7 +65,7 @@ test "officers see that a long outage lost a warning, or that a disabled tenant 
     expect is_flagged(site.ann)
 
     secretary = signed_in("sec")
-    bo = people.id_of(secretary, "bo")
+    bo = id_of(secretary, "bo")
     secretary.send(Server.people.set_disabled(bo, true))
     scenes.agree(site.bo)
     expect is_flagged(site.bo)

@@ -4,9 +4,9 @@ import test_tabs { css }
 import server/scenarios { anonymous, becomes_true, kill, start }
 import ../share/calendar { on }
 import ../share/policy { Policy }
-import ./account { signed_in }
 import ./main { play }
 import ./plots
+import ./scene_accounts { signed_in }
 import ./scenes {
   between, inspect, issuing, open_site, proposal, recording, refusal, skip_to, warn,
 }
