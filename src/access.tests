@@ -10,7 +10,7 @@ import ./main { play }
 import ./people
 import ./plots
 import ./scene_accounts { invited, signed_in }
-import ./scenes { asking, between, date, issuing, open_site, recording }
+import ./scenes { adding_winter, asking, between, date, issuing, open_site, recording }
 import ./site_rules
 import ./time_off
 
@@ -61,7 +61,7 @@ fn set_up_tenant(name: Str) -> Customer {
   tenant.send(Server.time_off.ask(between("2027-04-01", "2027-04-10"), "{name} is in hospital"))
 
   // A winter is the whole site's, so it's removed again before the other tenant comes.
-  secretary.send(Server.site_rules.add_winter(between("2027-11-01", "2027-11-20")))
+  secretary.send(adding_winter("2027-11-01", "2027-11-20"))
   winters = secretary.send(Server.site_rules.winters())
   secretary.send(Server.site_rules.remove_winter(calls.Seen.of(winters[0])))
 

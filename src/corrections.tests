@@ -9,8 +9,8 @@ import ./reports
 import ./scene_accounts { id_of, signed_in }
 import ./scene_mail { mail_from }
 import ./scenes {
-  agree, between, board_row, correctable, correcting, dates_of, excuse, inspect, issuing, open_site,
-  refusal, set_pass_mark, shown, skip_to, warn,
+  adding_winter, agree, between, board_row, correctable, correcting, dates_of, excuse, inspect,
+  issuing, open_site, refusal, set_pass_mark, shown, skip_to, warn,
 }
 import ./site_rules
 import ./time_off
@@ -90,7 +90,7 @@ test "a plan can be corrected again, and days off move the corrected dates" with
       and mail[0].contains("|25% by 12 April 2027|50% by 12 May 2027|75% by 11 June 2027|")
 
     secretary = signed_in("sec")
-    secretary.send(Server.site_rules.add_winter(between("2027-04-10", "2027-04-19")))
+    secretary.send(adding_winter("2027-04-10", "2027-04-19"))
     expect dates_of(ann) == [on("2027-04-22"), on("2027-05-22"), on("2027-06-21")]
   })
 }
@@ -98,7 +98,7 @@ test "a plan can be corrected again, and days off move the corrected dates" with
 test "a winter that only the corrected days reach can't be removed" with scenarios {
   play(() => {
     (ann, secretary) = (make_the_slip(), signed_in("sec"))
-    secretary.send(Server.site_rules.add_winter(between("2027-06-10", "2027-06-19")))
+    secretary.send(adding_winter("2027-06-10", "2027-06-19"))
     _ = correct_on("2027-03-01", ann, [3, 60, 120])
     winter = Seen.of(secretary.send(Server.site_rules.winters())[0])
     expect refusal(secretary, Server.site_rules.remove_winter(winter))

@@ -385,7 +385,7 @@ test "a volunteer keeps what they typed up today, and records a later visit"
     tab.click("Record")
     expect tab.texts(css(".tile small"))[0] == "You recorded 40%"
 
-    report = signed_in("sec").send(Server.reports.one(ann))
+    report = scenes.shown(ann)
     expect report.events.map(it => (it.day, it.effect))
       == [(on("2027-03-01"), :gives_grounds), (on("2027-02-27"), :gives_grounds)]
     expect report.proposal is some(due)

@@ -7,7 +7,8 @@ import ./plots
 import ./scene_accounts { signed_in }
 import ./scene_mail { mail_from }
 import ./scenes {
-  between, excuse, inspect, issuing, open_site, put_ann_on_a_plan, refusal, skip_to, warn,
+  adding_winter, between, excuse, inspect, issuing, open_site, put_ann_on_a_plan, refusal, skip_to,
+  warn,
 }
 import ./site_rules
 
@@ -57,8 +58,8 @@ test "each step's letter and email give its deadline, and what follows if it's m
     }
 
     _ = secretary.send(Server.site_rules.set_standard(Edit.of(Policy {}, policy)))
-    secretary.send(Server.site_rules.add_winter(between("2027-03-10", "2027-03-14")))
-    secretary.send(Server.site_rules.add_winter(between("2027-11-01", "2028-02-29")))
+    secretary.send(adding_winter("2027-03-10", "2027-03-14"))
+    secretary.send(adding_winter("2027-11-01", "2028-02-29"))
     excuse("ann", "2027-03-02", "2027-03-04")
     excuse("ann", "2027-10-25", "2027-10-26")
     signed_in("ann").send(scenes.asking("2027-03-16", "2027-03-17"))  // Nobody answers this one.

@@ -9,10 +9,9 @@ import ./inspections
 import ./letters
 import ./main { play }
 import ./people
-import ./reports
 import ./scene_accounts { id_of, signed_in }
 import ./scene_mail { answer_for, pass_time }
-import ./scenes { between, open_site, recording, withdrawing }
+import ./scenes { between, open_site, recording, shown, withdrawing }
 import ./time_off
 
 // ## Order
@@ -125,7 +124,7 @@ type Spells = List<Spell> where 1 <= it.size <= 4
 
 // `number` rises each time, which makes each letter's words its own.
 fn make(change: Change, id: Str, number: Int) {
-  report = signed_in("sec").send(Server.reports.one(id))
+  report = shown(id)
   match change {
     :next_step => {
       last_day = max(report.today, report.status.warning?.deadline else report.today)

@@ -9,7 +9,9 @@ import ./plots
 import ./reset
 import ./scene_accounts { id_of, invited, signed_in }
 import ./scene_mail { answer_for, pass_time, subjects_for, upgrade_with_waiting }
-import ./scenes { asking, between, date, deciding, new_tenant, open_site, warn, withdrawing }
+import ./scenes {
+  asking, between, date, deciding, give_final_notice, new_tenant, open_site, warn, withdrawing,
+}
 import ./time_off
 
 test "a warning is mailed to its tenant alone, even after an outage and a restart" with scenarios {
@@ -130,7 +132,7 @@ test "nobody is emailed when a plot goes to the committee, or when its tenancy i
     with scenarios {
   play(() => {
     ann = open_site().ann
-    for day in ["2027-03-01", "2027-03-16", "2027-04-14"] { warn(ann, day) }
+    give_final_notice(ann)
     scenes.excuse("ann", "2027-05-13", "2027-08-31")
     wait(1m)
 

@@ -9,8 +9,9 @@ import ./reports
 import ./scene_accounts { signed_in }
 import ./scene_mail { mail_from }
 import ./scenes {
-  agree, agreeing, between, board_row, dates_of, inspect, issuing, offer, open_site, proposal,
-  put_ann_on_a_plan, refusal, set_pass_mark, shown, skip_to, warn,
+  adding_winter, agree, agreeing, between, board_row, dates_of, give_final_notice, inspect, issuing,
+  offer, open_site, proposal, put_ann_on_a_plan, refusal, send_to_committee, set_pass_mark, shown,
+  skip_to, warn,
 }
 import ./site_rules
 import ../share/dates
@@ -95,7 +96,7 @@ test "a raised mark waits for the end of a plan" with scenarios {
 test "a plan holds off the committee for as long as it's kept" with scenarios {
   play(() => {
     bo = open_site().bo
-    for day in ["2027-03-01", "2027-03-16", "2027-04-14"] { warn(bo, day) }
+    give_final_notice(bo)
     expect outcome_of(bo, "2027-05-13", 40) == (:gives_grounds, :for_the_committee)
     agree(bo, [(60, 14), (75, 28)])
     expect dates_of(bo) == [on("2027-05-27"), on("2027-06-10")]
@@ -264,7 +265,7 @@ const too_soon = "That would bring forward a deadline that a tenant has already 
 test "a winter moves a plan's dates later, and can't then be removed" with scenarios {
   play(() => {
     (ann, secretary) = (put_ann_on_a_plan(), signed_in("sec"))
-    secretary.send(Server.site_rules.add_winter(between("2027-04-10", "2027-04-19")))
+    secretary.send(adding_winter("2027-04-10", "2027-04-19"))
     expect dates_of(ann) == [on("2027-03-31"), on("2027-05-10"), on("2027-06-09")]
     expect refusal(secretary, removing_winter()) == too_soon
 
@@ -291,7 +292,7 @@ test "a changed winter brings no target forward, even if the last one stays put"
 test "a target isn't brought forward while a mistaken pass hides it" with scenarios {
   play(() => {
     ann = put_ann_on_a_plan()
-    signed_in("sec").send(Server.site_rules.add_winter(between("2027-05-10", "2027-05-19")))
+    signed_in("sec").send(adding_winter("2027-05-10", "2027-05-19"))
     inspect(ann, "2027-03-02", 75)
     expect refusal(signed_in("sec"), removing_winter()) == too_soon
     skip_to("2027-03-03")
@@ -305,7 +306,7 @@ test "a late winter puts a failure on track, and its tenant is told that the ste
     ann = put_ann_on_a_plan()
     inspect(ann, "2027-04-01", 20)
     signed_in("olive").send(issuing(ann))
-    adding = Server.site_rules.add_winter(between("2027-03-10", "2027-03-11"))
+    adding = adding_winter("2027-03-10", "2027-03-11")
     expect mail_from(() => signed_in("sec").send(adding)) == [
       "ann|Friendly word about plot 1 no longer counts|The friendly word of 1 April 2027 about plot 1 no longer counts. The plot now has no warning. Its plan goes on, so sign in to see the targets and their dates.|https://app.example",
     ]
@@ -320,16 +321,14 @@ test "a secretary can move their own targets with a winter, but can't undo a ste
   play(() => {
     (_, sams) = (open_site(), scenes.new_tenant("sam", "5", :secretary))
     agree(sams)
-    signed_in("sam").send(Server.site_rules.add_winter(between("2027-05-10", "2027-05-11")))
+    signed_in("sam").send(adding_winter("2027-05-10", "2027-05-11"))
     expect refusal(signed_in("sam"), Server.plots.end_tenancy(sams))
       == "Your plot has a plan, so another secretary has to end this tenancy."
 
     inspect(sams, "2027-04-01", 20)
     if each(true, false) { signed_in("olive").send(issuing(sams)) }
-    expect refusal(
-      signed_in("sam"),
-      Server.site_rules.add_winter(between("2027-03-10", "2027-03-11")),
-    ).starts_with("That would undo a step against your own plot")
+    expect refusal(signed_in("sam"), adding_winter("2027-03-10", "2027-03-11"))
+      .starts_with("That would undo a step against your own plot")
     expect dates_of(sams) == [on("2027-03-31"), on("2027-04-30"), on("2027-06-01")]
   })
 }
@@ -452,8 +451,7 @@ test "the form says what a plan does to the committee's case and the warning"
     with scenarios, test_tabs {
   play(() => {
     bo = open_site().bo
-    for day in ["2027-03-01", "2027-03-16", "2027-04-14"] { warn(bo, day) }
-    inspect(bo, "2027-05-13", 40)
+    send_to_committee(bo)
     expect open_form(bo).texts(css(".consequences")) == [
       "It lasts until the plot passes, and can't be taken back. Its days are all counted from tomorrow. They can be raised up to the first target's date, but never lowered. The plot will no longer be for the committee. The final notice stays, with its deadline. bo will be emailed the targets.",
     ]

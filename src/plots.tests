@@ -6,7 +6,10 @@ import ../share/dates { date_of }
 import ./main { play }
 import ./people
 import ./scene_accounts { invited, signed_in }
-import ./scenes { asking, board_row, date, deciding, inspect, new_tenant, open_site, refusal, warn }
+import ./scenes {
+  asking, board_row, date, deciding, give_final_notice, inspect, new_tenant, open_site, refusal,
+  send_to_committee, warn,
+}
 import ./time_off
 
 test "the secretary adds plots, each of them once" with scenarios, test_tabs {
@@ -120,7 +123,7 @@ test "a plot has one tenant at a time" with scenarios {
 test "a secretary can't be rid of their own warning by ending their tenancy" with scenarios {
   play(() => {
     (_, sams) = (open_site(), new_tenant("sam", "5", :secretary))
-    for day in ["2027-03-01", "2027-03-16", "2027-04-14"] { warn(sams, day) }
+    give_final_notice(sams)
     ending = Server.plots.end_tenancy(sams)
     expect refusal(signed_in("sam"), ending)
       == "Your plot fell short at its last inspection, so another secretary has to end this tenancy."
@@ -148,11 +151,6 @@ test "a secretary gives up their own plot, unless it has failed and not passed s
 // ## A request that's waiting
 
 const decide_first = "ann has asked for time that would change where plot 1 stands. Decide their request under Time off first."
-
-fn send_to_committee(tenancy_id: Str) {
-  for day in ["2027-03-01", "2027-03-16", "2027-04-14"] { warn(tenancy_id, day) }
-  inspect(tenancy_id, "2027-05-13", 40)
-}
 
 test "a tenancy isn't ended until a request that would undo the committee's case is decided"
     with scenarios {

@@ -6,7 +6,8 @@ import ./main { play }
 import ./plots
 import ./scene_accounts { invited, signed_in }
 import ./scenes {
-  between, date, excuse, inspect, issuing, open_site, put_ann_on_a_plan, skip_to, warn,
+  adding_winter, between, date, excuse, inspect, issuing, open_site, put_ann_on_a_plan, skip_to,
+  warn,
 }
 import ./site_rules
 
@@ -104,7 +105,7 @@ test "a new tenant starts afresh, and the old one keeps their own history" with 
 test "a tenant's calendar shows which days counted, across a winter" with scenarios, test_tabs {
   play(() => {
     ann = open_site().ann
-    signed_in("sec").send(Server.site_rules.add_winter(between("2027-11-01", "2028-02-29")))
+    signed_in("sec").send(adding_winter("2027-11-01", "2028-02-29"))
     warn(ann, "2027-10-22")
     excuse("ann", "2027-10-25", "2027-10-27")
     excuse("ann", "2028-02-20", "2028-03-02")
@@ -232,7 +233,7 @@ test "a history keeps the standard of its day, and shows what a late winter set 
     for day in ["2027-03-01", "2027-03-16"] { warn(ann, day) }
     (secretary, stricter) = (signed_in("sec"), Policy { pass_mark: 90, friendly_word_days: 1 })
     _ = secretary.send(Server.site_rules.set_standard(Edit.of(Policy {}, stricter)))
-    secretary.send(Server.site_rules.add_winter(between("2026-12-01", "2027-03-03")))
+    secretary.send(adding_winter("2026-12-01", "2027-03-03"))
 
     tab = signed_in("ann").open_tab("/")
     expect tab.texts(css(".timeline .badge"))

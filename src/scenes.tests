@@ -98,9 +98,17 @@ pub fn warn(tenancy_id: Str, day: Str) {
   signed_in("olive").send(issuing(tenancy_id))
 }
 
-pub fn offer(tenancy_id: Str) -> Offer? {
-  signed_in("sec").send(Server.reports.one(tenancy_id)).offer
+// Each step is issued on the first day that it can be, so the last one's deadline is 12 May.
+pub fn give_final_notice(tenancy_id: Str) {
+  for day in ["2027-03-01", "2027-03-16", "2027-04-14"] { warn(tenancy_id, day) }
 }
+
+pub fn send_to_committee(tenancy_id: Str) {
+  give_final_notice(tenancy_id)
+  inspect(tenancy_id, "2027-05-13", 40)
+}
+
+pub fn offer(tenancy_id: Str) -> Offer? { shown(tenancy_id).offer }
 
 // Each target is a percentage and its growing days.
 const suggested: [(Percent, GraceDays)] = [(25, 30), (50, 60), (75, 90)]
@@ -127,9 +135,7 @@ pub fn dates_of(tenancy_id: Str) -> List<Day> {
   plan.targets.map(target => target.date)
 }
 
-pub fn correctable(tenancy_id: Str) -> Correctable? {
-  signed_in("sec").send(Server.reports.one(tenancy_id)).correctable
-}
+pub fn correctable(tenancy_id: Str) -> Correctable? { shown(tenancy_id).correctable }
 
 // The call that a form which is opened now would send.
 pub fn correcting(tenancy_id: Str, days: [GraceDays]) -> ExportCall<()> {
@@ -156,6 +162,10 @@ pub fn withdrawing(tenancy_id: Str, day: Str, cultivated: Percent) -> ExportCall
   findings = Findings { cultivated }
   seen = inspections.Recorded { tenancy_id, made_on: date(day).day_number(), findings }
   Server.inspections.withdraw(Seen.of(seen), "Wrong plot")
+}
+
+pub fn adding_winter(first: Str, last: Str) -> ExportCall<()> {
+  Server.site_rules.add_winter(between(first, last))
 }
 
 pub fn set_pass_mark(pass_mark: Percent) {

@@ -5,7 +5,7 @@ import ./main { play }
 import ./plots
 import ./scene_accounts { signed_in }
 import ./scene_mail { mail_from }
-import ./scenes { between, inspect, open_site, warn, withdrawing }
+import ./scenes { adding_winter, between, inspect, open_site, warn, withdrawing }
 import ./site_rules
 
 fn first_notice_gone(deadline: Str) -> List<Text> {
@@ -59,7 +59,7 @@ test "a tenant with two plots gets one email for each notice that a winter sets 
       for id in ids { warn(id, day) }
     }
 
-    adding = Server.site_rules.add_winter(between("2027-03-02", "2027-03-04"))
+    adding = adding_winter("2027-03-02", "2027-03-04")
     expect mail_from(() => signed_in("sec").send(adding)) == [
       "ann|First notice about plot 1 no longer counts|The first notice of 16 March 2027 about plot 1 no longer counts. The friendly word of 1 March 2027 stands, with the deadline 18 March 2027.|https://app.example",
       "ann|First notice about plot 5 no longer counts|The first notice of 16 March 2027 about plot 5 no longer counts. The friendly word of 1 March 2027 stands, with the deadline 18 March 2027.|https://app.example",
@@ -81,14 +81,14 @@ test "nothing is mailed if the warning stands, comes back, or belongs to an ende
   play(() => {
     (ann, secretary) = (give_ann_a_first_notice(), signed_in("sec"))
     mail = mail_from(() => {
-      secretary.send(Server.site_rules.add_winter(between("2027-03-20", "2027-03-21")))
+      secretary.send(adding_winter("2027-03-20", "2027-03-21"))
       for cultivated in [40, 80] {
         inspect(ann, "2027-03-17", cultivated)
         secretary.send(withdrawing(ann, "2027-03-17", cultivated))
       }
 
       secretary.send(Server.plots.end_tenancy(ann))
-      secretary.send(Server.site_rules.add_winter(between("2027-03-10", "2027-03-11")))
+      secretary.send(adding_winter("2027-03-10", "2027-03-11"))
     })
 
     expect mail.is_empty()
@@ -100,7 +100,7 @@ test "a withdrawal and a winter break at once send one email between them" with 
     ann = give_ann_a_first_notice()
     sent = [
       signed_in("olive").new_call(withdrawing(ann, "2027-03-16", 40)),
-      signed_in("sec").new_call(Server.site_rules.add_winter(between("2027-03-10", "2027-03-11"))),
+      signed_in("sec").new_call(adding_winter("2027-03-10", "2027-03-11")),
     ]
 
     first = each(0, 1)

@@ -6,7 +6,7 @@ import ./account { joined }
 import ./main { play }
 import ./scene_accounts { invited, signed_in }
 import ./scene_mail { mail_from }
-import ./scenes { between, board_row, inspect, open_site, refusal, warn }
+import ./scenes { adding_winter, between, board_row, inspect, open_site, refusal, warn }
 import ./inspections
 import ./plots
 import ./status { Stage }
@@ -161,7 +161,7 @@ test "a winter can push a deadline back, but can't then be changed to bring it f
 test "a deadline isn't brought forward while a mistaken pass hides it" with scenarios {
   play(() => {
     ann = open_site().ann
-    signed_in("sec").send(Server.site_rules.add_winter(between("2027-11-01", "2028-02-29")))
+    signed_in("sec").send(adding_winter("2027-11-01", "2028-02-29"))
     warn(ann, "2027-10-25")
     inspect(ann, "2027-10-26", 80)
 
@@ -179,17 +179,13 @@ test "a winter that's entered late sets aside a notice that counted its days" wi
     ann = open_site().ann
     for day in ["2027-10-25", "2027-11-20"] { warn(ann, day) }
     expect not signed_in("val").send(Server.inspections.round()).is_winter
-    signed_in("sec").send(Server.site_rules.add_winter(between("2027-11-01", "2028-02-29")))
+    signed_in("sec").send(adding_winter("2027-11-01", "2028-02-29"))
     expect board_row(ann).warning == :friendly_word and board_row(ann).deadline == on("2028-03-08")
     expect signed_in("val").send(Server.inspections.round()).is_winter
   })
 }
 
 const own_case = "That would undo a step against your own plot, so another secretary has to make this change. Or you can start the break today."
-
-fn adding_winter(first: Str, last: Str) -> calls.ExportCall<()> {
-  Server.site_rules.add_winter(between(first, last))
-}
 
 // Sam is a second secretary. Returns the later of their two tenancies.
 fn sams_tenancy() -> Text {

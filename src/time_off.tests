@@ -8,7 +8,7 @@ import ./plots
 import ./scene_accounts { id_of, invited, signed_in }
 import ./scenes {
   asking, between, board_row, date, deciding, excuse, inspect, new_tenant, open_site, proposal,
-  put_ann_on_a_plan, refusal, warn,
+  put_ann_on_a_plan, refusal, send_to_committee, warn,
 }
 
 test "only approved days move a deadline, and only that tenant's" with scenarios {
@@ -339,8 +339,7 @@ test "everyone is told when a request would undo the committee's case, with a pl
     with scenarios, test_tabs {
   play(() => {
     bo = open_site().bo
-    for day in ["2027-03-01", "2027-03-16", "2027-04-14"] { warn(bo, day) }
-    inspect(bo, "2027-05-13", 40)
+    send_to_committee(bo)
     undone = "Plot 2 would no longer be for the committee."
     if each(false, true) {
       scenes.agree(bo, [(75, 14)])
@@ -374,8 +373,7 @@ test "officers are told if a waiting request would undo the committee's case"
     with scenarios, test_tabs {
   play(() => {
     (_, cys) = (open_site(), new_tenant("cy", "5", each(:tenant, :officer)))
-    for day in ["2027-03-01", "2027-03-16", "2027-04-14"] { warn(cys, day) }
-    inspect(cys, "2027-05-13", 40)
+    send_to_committee(cys)
     signed_in("cy").send(asking("2027-06-01", "2027-06-02"))
     expect times_flagged("olive", cys) == [0, 0]
 

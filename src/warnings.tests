@@ -8,7 +8,7 @@ import ./main { play }
 import ./plots
 import ./scene_accounts { signed_in }
 import ./scenes {
-  between, inspect, issuing, open_site, proposal, recording, refusal, skip_to, warn,
+  adding_winter, between, inspect, issuing, open_site, proposal, recording, refusal, skip_to, warn,
 }
 import ./site_rules
 
@@ -234,9 +234,9 @@ test "the board counts the plots that are on a plan, and gives each plan's next 
 test "the board asks for a winter break until one lies ahead" with scenarios, test_tabs {
   play(() => {
     secretary = signed_in("sec")
-    secretary.send(Server.site_rules.add_winter(between("2026-11-01", "2027-02-28")))
+    secretary.send(adding_winter("2026-11-01", "2027-02-28"))
     expect secretary.open_tab("/notices").is_visible("sets the next winter break")
-    secretary.send(Server.site_rules.add_winter(between("2027-11-01", "2028-02-29")))
+    secretary.send(adding_winter("2027-11-01", "2028-02-29"))
     expect not secretary.open_tab("/notices").is_visible("sets the next winter break")
     for (day, is_set) in [("2028-02-29", true), ("2028-03-01", false)] {
       skip_to(day)
