@@ -9,8 +9,8 @@ import ./reports
 import ./scene_accounts { id_of, signed_in }
 import ./scene_mail { mail_from }
 import ./scenes {
-  adding_winter, agree, between, board_row, correctable, correcting, dates_of, excuse, inspect,
-  issuing, open_site, refusal, set_pass_mark, shown, skip_to, warn,
+  adding_winter, agree, board_row, correctable, correcting, dates_of, excuse, inspect, issuing,
+  open_site, refusal, set_pass_mark, shown, skip_to, warn,
 }
 import ./site_rules
 import ./time_off

@@ -1,6 +1,6 @@
-import ../share/calendar { Day, GraceDays, Period }
-import ../share/findings { Findings, Percent }
-import ./history { Correction, Withdrawal }
+import ../share/calendar { Day, Period }
+import ../share/findings { Percent }
+import ./history { Withdrawal }
 import ./sample_entries { correction_on, inspection_on, plan_on }
 import ./withdrawals
 

@@ -7,8 +7,7 @@ import ./plots
 import ./scene_accounts { signed_in }
 import ./scene_mail { mail_from }
 import ./scenes {
-  adding_winter, between, excuse, inspect, issuing, open_site, put_ann_on_a_plan, refusal, skip_to,
-  warn,
+  adding_winter, excuse, inspect, issuing, open_site, put_ann_on_a_plan, refusal, skip_to, warn,
 }
 import ./site_rules
 

@@ -1,7 +1,6 @@
 import tasks
 import server/scenarios {
-  Behavior, Checkpoint, PeerResponse, TestClient, checkpoint, kill, last_as_reply, set_peer, start,
-  wait,
+  Checkpoint, TestClient, checkpoint, kill, last_as_reply, set_peer, start, wait,
 }
 import ./main { play, scene_settings, upgrade }
 import ./people

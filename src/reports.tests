@@ -6,8 +6,7 @@ import ./main { play }
 import ./plots
 import ./scene_accounts { invited, signed_in }
 import ./scenes {
-  adding_winter, between, date, excuse, inspect, issuing, open_site, put_ann_on_a_plan, skip_to,
-  warn,
+  adding_winter, date, excuse, inspect, issuing, open_site, put_ann_on_a_plan, skip_to, warn,
 }
 import ./site_rules
 

@@ -1,6 +1,6 @@
 import calls { Edit }
 import tasks
-import server/scenarios { checkpoint, wait }
+import server/scenarios
 import ./main { play }
 import ./plots
 import ./scene_accounts { signed_in }

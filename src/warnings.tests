@@ -8,7 +8,7 @@ import ./main { play }
 import ./plots
 import ./scene_accounts { signed_in }
 import ./scenes {
-  adding_winter, between, inspect, issuing, open_site, proposal, recording, refusal, skip_to, warn,
+  adding_winter, inspect, issuing, open_site, proposal, recording, refusal, skip_to, warn,
 }
 import ./site_rules
 
