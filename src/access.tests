@@ -3,7 +3,6 @@ import server/access_test { Customer }
 import server/scenarios { TestClient, anonymous }
 import server/two_worlds
 import ../share/findings { Findings }
-import ./account { joined }
 import ./corrections { Correctable }
 import ./inspections
 import ./main { play }
@@ -48,8 +47,8 @@ const refused_to_tenants: List<Text> = [
 
 // This is called for each of two tenants, on one server.
 fn set_up_tenant(name: Str) -> Customer {
-  ((tenant, tenant_id), signed_out, secretary) =
-    (invited(name), joined("old-{name}"), signed_in("sec"))
+  ((tenant, tenant_id), (signed_out, _), secretary) =
+    (invited(name), invited("old-{name}"), signed_in("sec"))
   expect signed_out.post("/_calls/sign_out", "").status() == 204
   ((volunteer, _), (officer, _)) =
     (invited("vol-{name}", :volunteer), invited("off-{name}", :officer))

@@ -1,11 +1,9 @@
-// Joining, signing in, and a user's own account.
+// Signing in, and a user's own account. People only get one by being invited, in people.stet.
 import calls
 import server/backend { Now, Password, Session, User }
 import ../share/calendar { Day }
 import ../share/dates { time_to_ask_the_day }
-import ../share/joining { anyone_may_join }
 import ./access { Duty }
-import ./account_mail
 import ./state { database, State }
 import ./today { today }
 
@@ -32,12 +30,10 @@ export query settled_day(_user: User, now: Now) -> Day? {
   if today(now - time_to_ask_the_day) == today(now) { today(now) } else { none }
 }
 
-// The page calls this twice: the first call mails a code, and the second brings it. Without that, a
-// stranger could take someone's address, and be given their records by staff who go by it. The
-// function that's passed last runs in the transaction that adds the user. It can refuse them or
-// save rows.
+// The page never calls this, since the secretary knows who rents a plot, and invites each of them.
+// It's only here to tell a direct caller so.
 export mutation join(
-  edit session: Session,
+  edit _session: Session,
   name: UserName,
   email: Text,
   password: Password,
@@ -45,11 +41,8 @@ export mutation join(
 ) by anyone {
   safe to repeat
 
-  if not anyone_may_join { fail calls.forbidden("You need an invitation to join.") }
-  account_mail.check_can_send()
-  backend.sign_up_with_code(edit session, email, password, code, database, (draft, user) => {
-    draft.state.names.insert(user.id, name)
-  })
+  _ = (name, email, password, code)  // A caller sends these by name, so they keep their names.
+  fail calls.forbidden("You need an invitation to join.")
 }
 
 export mutation sign_in(edit session: Session, email: Text, password: Password) by anyone {

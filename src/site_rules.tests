@@ -2,7 +2,6 @@ import tasks
 import test_tabs { css }
 import server/scenarios
 import ../share/calendar { on }
-import ./account { joined }
 import ./main { play }
 import ./scene_accounts { invited, signed_in }
 import ./scene_mail { mail_from }
@@ -22,7 +21,7 @@ test "the secretary sets the standard, and a tenant can only read it" with scena
     office.type("Growing days after a final notice", "40")
     office.click("Save")
 
-    tab = joined("ann").open_tab("/rules")
+    tab = invited("ann").0.open_tab("/rules")
     expect tab.is_visible("A plot passes when at least 60% of it is cultivated.")
     expect tab.texts(css(".step-cards b"))
       == ["14 growing days", "28 growing days", "40 growing days"]
