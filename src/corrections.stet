@@ -71,10 +71,7 @@ export mutation correct(
 
   targets = with_days(plan.targets, days)
   correction = Correction { corrected_on: day, officer_id: user.id, targets }
-  db.add_entry(file.id, file.tenancy, :correction(correction))
-  if letters.plan_letter_for(db, access.case_file(db, user, file.id)) is some(letter) {
-    letters.mail(edit db, edit tx, file, letter)
-  }
+  letters.add_and_mail(edit db, user, edit tx, file, :correction(correction))
 }
 
 fn why_not(file: CaseFile) -> Text {

@@ -7,7 +7,7 @@ import ../share/prose
 import ../share/steps { Step }
 import ./access { CaseFile }
 import ./account { name_of }
-import ./history { Inspection, Plan }
+import ./history { Entry, Inspection, Plan }
 import ./ladder
 import ./outbox { EntryKey }
 import ./state { State }
@@ -32,14 +32,23 @@ export query current_plan(user: User, db: State, id: Text) -> Letter {
     else fail calls.not_found("This plot has no plan now.")
 }
 
-// Emails the letter of the entry that has just been added to this tenancy's history.
-pub fn mail(edit db: State, edit tx: Tx, file: CaseFile, letter: Letter) {
-  entry = EntryKey { tenancy_id: file.id, position: db.entries.count_under(file.id) - 1 }
+// Adds a notice, a plan or a correction to a tenancy's history, and emails its letter to the
+// tenant.
+pub fn add_and_mail(edit db: State, user: User, edit tx: Tx, file: CaseFile, entry: Entry) {
+  require entry is not :inspection(_)
+
+  key = EntryKey { tenancy_id: file.id, position: db.entries.count_under(file.id) }
+  db.add_entry(file.id, file.tenancy, entry)
+
+  // A letter says where the tenancy stands with this entry, which `file` doesn't have.
+  updated = access.case_file(db, user, file.id)
+  found = if entry is :notice(_) { letter_for(db, updated) } else { plan_letter_for(db, updated) }
+  letter = found else return
   text = letter.paragraphs.join("\n\n")
-  db.mailroom.mail_to(edit tx, file.tenancy.tenant_id, letter.subject, text, letter_of: entry)
+  db.mailroom.mail_to(edit tx, file.tenancy.tenant_id, letter.subject, text, letter_of: key)
 }
 
-pub fn letter_for(db: State, file: CaseFile) -> Letter? {
+fn letter_for(db: State, file: CaseFile) -> Letter? {
   // The date that a letter gives is the deadline of the warning that's in force.
   claim if result is some(letter) {
     file.standing().warning is some(warning) and any day: Day {
@@ -50,7 +59,7 @@ pub fn letter_for(db: State, file: CaseFile) -> Letter? {
     }
   }
 
-  // Every warning has one, or `warnings.issue` would mail nothing.
+  // Every warning has one, or `add_and_mail` would mail nothing.
   claim (result is none) == (file.tenancy.ended_on is not none or file.standing().warning is none)
 
   if file.tenancy.ended_on is not none { return none }
@@ -98,8 +107,8 @@ fn about_plan(plan: Plan, failure: Inspection, calendar: Calendar) -> Text {
     + "Catching up and keeping to these targets avoids the next step."
 }
 
-pub fn plan_letter_for(db: State, file: CaseFile) -> Letter? {
-  // Every plan has one, or `plans.agree` and `corrections.correct` would mail nothing.
+fn plan_letter_for(db: State, file: CaseFile) -> Letter? {
+  // Every plan has one, or `add_and_mail` would mail nothing.
   claim (result is none) == (file.tenancy.ended_on is not none or file.standing().plan is none)
 
   // It lists the targets that inspections are held to.

@@ -76,10 +76,7 @@ export mutation agree(
     plan.targets,
     ladder.pass_mark(db.history(file.id, tenant), db.calendar(tenant), db.policy.pass_mark),
   )
-  db.add_entry(file.id, file.tenancy, :plan(plan))
-  if letters.plan_letter_for(db, access.case_file(db, user, file.id)) is some(letter) {
-    letters.mail(edit db, edit tx, file, letter)
-  }
+  letters.add_and_mail(edit db, user, edit tx, file, :plan(plan))
 }
 
 fn why_not(db: State, file: CaseFile) -> Text {

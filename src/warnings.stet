@@ -175,10 +175,7 @@ export mutation issue(
     == notice.pass_mark
   prove notice.grace
     == ladder.grace_for(db.history(file.id, tenant), notice.step, db.policy.grace_for(notice.step))
-  db.add_entry(file.id, file.tenancy, :notice(notice))
-  if letters.letter_for(db, access.case_file(db, user, file.id)) is some(letter) {
-    letters.mail(edit db, edit tx, file, letter)
-  }
+  letters.add_and_mail(edit db, user, edit tx, file, :notice(notice))
 }
 
 fn why_not(db: State, file: CaseFile, step: Step) -> Text {
