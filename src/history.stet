@@ -83,6 +83,10 @@ pub spec fn Plan.is_missed_by(self, inspection: Inspection, calendar: Calendar) 
 // `targets` take the place of the plan's. Their days still count from when it was agreed.
 pub data Correction { corrected_on: Day, officer_id: Text, targets: List<Target> }
 
+pub fn Plan.after(self, correction: Correction) -> Plan {
+  Plan { ..self, targets: correction.targets }
+}
+
 pub type Entry = inspection(Inspection) | notice(Notice) | plan(Plan) | correction(Correction)
 
 // Returns the last inspection that hasn't been withdrawn.

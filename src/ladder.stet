@@ -112,7 +112,7 @@ pub fn Standing.after(take self, entry: Entry, calendar: Calendar) -> Standing {
     // No target has applied by the time of a correction, so there are no grounds to keep.
     (:correction(it), _) if @plan is some(plan) => Standing {
       warning: @warning,
-      plan: Plan { ..plan, targets: it.targets },
+      plan: plan.after(it),
     }
     // It was on track, and still removes the failure before it. Otherwise that failure would revive
     // a step that was set aside, whose deadline could be earlier than the one in force.

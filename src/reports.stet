@@ -7,7 +7,7 @@ import ../share/targets { DatedTarget }
 import ./access { CaseFile }
 import ./account { name_of }
 import ./corrections { Correctable }
-import ./history { Correction, Inspection, Notice, Plan }
+import ./history { Inspection, Notice, Plan }
 import ./inspections { Recorded }
 import ./ladder { Effect, Standing }
 import ./plans { Offer }
@@ -146,13 +146,16 @@ fn events_in(db: State, user: User, file: CaseFile, day: Day) -> List<Event> {
         position,
         day: plan.agreed_on,
         effect,
-        details: plan_details(db, plan, file.calendar),
+        details: plan_details(db, plan, plan.officer_id, file.calendar),
       }
-      :correction(correction) => Event {
-        position,
-        day: correction.corrected_on,
-        effect,
-        details: correction_details(db, correction, standing.plan, file.calendar),
+      :correction(correction) => {
+        plan = standing.plan else panic("only a plan that's in force is corrected")
+        Event {
+          position,
+          day: correction.corrected_on,
+          effect,
+          details: plan_details(db, plan.after(correction), correction.officer_id, file.calendar),
+        }
       }
     })
 
@@ -185,21 +188,9 @@ fn notice_details(db: State, notice: Notice) -> Details {
   :notice(NoticeDetails { step, grace, officer: name_of(db, officer_id), message })
 }
 
-fn plan_details(db: State, plan: Plan, calendar: Calendar) -> Details {
-  :plan(PlanDetails { targets: plan.dated(calendar), officer: name_of(db, plan.officer_id) })
-}
-
-fn correction_details(
-  db: State,
-  correction: Correction,
-  plan: Plan?,
-  calendar: Calendar,
-) -> Details {
-  agreed_on = plan?.agreed_on else panic("only a plan that's in force is corrected")
-  :plan(PlanDetails {
-    targets: correction.targets.map(target => target.dated(agreed_on, calendar)),
-    officer: name_of(db, correction.officer_id),
-  })
+// `officer_id` is whoever agreed it, or whoever corrected it to these targets.
+fn plan_details(db: State, plan: Plan, officer_id: Str, calendar: Calendar) -> Details {
+  :plan(PlanDetails { targets: plan.dated(calendar), officer: name_of(db, officer_id) })
 }
 
 // ## What the claims mean
