@@ -102,7 +102,7 @@ export mutation end_tenancy(user: User, edit db: State, edit tx: Tx, id: Text) {
   file = access.case_file(db, user, id)
   if file.tenancy.ended_on is not none { fail calls.invalid("That tenancy has already ended.") }
   access.check_may_end(user, file)
-  if warnings.has_asked_for_time(db, user, file, today(tx.now)) {
+  if warnings.has_asked_for_time(user, file, today(tx.now)) {
     fail calls.invalid(
       "{name_of(db, file.tenancy.tenant_id)} has asked for time that would change where plot {file.tenancy.plot} stands. Decide their request under Time off first."
     )

@@ -234,7 +234,8 @@ test "ending is refused just while the board says that its tenant has asked for 
     if has_lapsed { scenes.skip_to("2027-07-01") }
 
     secretary = signed_in("sec")
-    has_asked = board_row(ann).is_committee_in_doubt or scenes.proposal(ann)?.is_in_doubt == true
+    has_asked =
+      board_row(ann).has_asked_for_time or scenes.proposal(ann)?.has_asked_for_time == true
     outlooks = secretary.send(Server.time_off.inbox()).waiting.flat_map(it => it.outlooks)
     expect refusal(secretary, Server.plots.end_tenancy(ann))
       == if has_asked { decide_first } else { "It wasn't refused." }

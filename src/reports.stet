@@ -1,4 +1,5 @@
 // One tenancy in full, as its tenant or an officer reads it.
+import json { Json }
 import server/backend { Now, User }
 import ../share/calendar { Calendar, Day, GraceDays }
 import ../share/findings { Findings, Percent }
@@ -54,7 +55,7 @@ pub data Report {
   pass_mark: Percent,    // for the next inspection
   cultivated: Percent?,  // at the latest inspection
   status: Status,
-  is_committee_in_doubt: Bool,
+  has_asked_for_time: Bool,  // beside "For the committee", since a due step has `proposal`
   unsent: List<LetterKind>,
   calendar: Calendar,
   events: List<Event>,
@@ -63,6 +64,9 @@ pub data Report {
   correctable: Correctable?,
   may_excuse: Bool,
 }
+
+// It's sent under its old name, or an upgrade would break the tabs that are open.
+pub Report is Json { has_asked_for_time as "is_committee_in_doubt" }
 
 export query mine(user: User, db: State, now: Now) -> List<Report> {
   claim if succeeds { are_for_tenant(db, user, result) }
@@ -107,7 +111,8 @@ fn report(db: State, user: User, file: CaseFile, day: Day) -> Report {
     pass_mark: ladder.pass_mark(file.history, file.calendar, db.policy.pass_mark),
     cultivated: history.latest_inspection(file.history)?.findings.cultivated,
     status: current,
-    is_committee_in_doubt: warnings.is_committee_in_doubt(user, file, current.stage),
+    has_asked_for_time: current.stage is :for_the_committee
+      and warnings.has_asked_for_time(user, file, day),
     unsent: unsent.letters_for(db, user, file),
     calendar: file.calendar,
     events: events_in(db, user, file, day),

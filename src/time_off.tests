@@ -10,6 +10,8 @@ import ./scenes {
   asking, between, board_row, date, deciding, excuse, inspect, new_tenant, open_site, proposal,
   put_ann_on_a_plan, refusal, send_to_committee, warn,
 }
+import ./warnings
+import ./reports
 
 test "only approved days move a deadline, and only that tenant's" with scenarios {
   play(() => {
@@ -161,23 +163,38 @@ test "an officer is told if only several waiting requests together would change 
     ann = open_site().ann
     warn(ann, "2027-03-01")
     inspect(ann, "2027-03-17", 40)
-    for (day, is_in_doubt) in [("2027-03-02", false), ("2027-03-09", true)] {
+    for (day, has_asked_for_time) in [("2027-03-02", false), ("2027-03-09", true)] {
       signed_in("ann").send(asking(day, day))
-      expect proposal(ann)?.is_in_doubt == is_in_doubt
+      expect proposal(ann)?.has_asked_for_time == has_asked_for_time
     }
   })
 }
 
-test "the committee's case is in doubt if requests together would set an earlier notice aside"
+test "officers are told if requests together would set aside a notice behind the committee's case"
     with scenarios {
   play(() => {
     ann = open_site().ann
     for day in ["2027-03-01", "2027-03-17", "2027-04-15"] { warn(ann, day) }
     inspect(ann, "2027-07-01", 40)
-    for (day, is_in_doubt) in [("2027-03-02", false), ("2027-03-09", true)] {
+    for (day, has_asked_for_time) in [("2027-03-02", false), ("2027-03-09", true)] {
       signed_in("ann").send(asking(day, day))
-      expect board_row(ann).is_committee_in_doubt == is_in_doubt
+      expect board_row(ann).has_asked_for_time == has_asked_for_time
     }
+  })
+}
+
+test "a tab from before an upgrade still finds who has asked for time, by the names that it knows"
+    with scenarios {
+  play(() => {
+    ann = open_site().ann
+    signed_in("ann").send(asking("2027-03-02", "2027-04-30"))
+    send_to_committee(ann)
+    olive = signed_in("olive")
+    expect olive.post_call(Server.warnings.board()).contains(`"is_committee_in_doubt":true`)
+    expect olive.post_call(Server.reports.one(ann)).contains(`"is_committee_in_doubt":true`)
+
+    olive.send(scenes.withdrawing(ann, "2027-04-14", 40))
+    expect olive.post_call(Server.warnings.board()).contains(`"is_in_doubt":true`)
   })
 }
 

@@ -1,6 +1,7 @@
 // The officers' view of the whole site, and issuing the step that a plot is due.
 import calls { Seen }
 import fields
+import json { Json }
 import server/backend { Now, Tx, User }
 import server/private_rows
 import ../share/calendar { Day, GraceDays }
@@ -30,15 +31,19 @@ pub data Proposal {
   cultivated: Percent,
   grace: GraceDays,
   deadline: Day,
-  is_in_doubt: Bool,  // It wouldn't be due if the tenant's waiting requests were approved.
+  has_asked_for_time: Bool,
 }
+
+// It's sent under its old name, here and in BoardRow, or an upgrade would break the tabs that are
+// open.
+pub Proposal is Json { has_asked_for_time as "is_in_doubt" }
 
 pub data BoardRow {
   key tenancy_id: Text,
   plot: Text,
   tenant: Text,
   stage: Stage,
-  is_committee_in_doubt: Bool,
+  has_asked_for_time: Bool,  // beside "For the committee", since a due step has its Proposal
   has_unsent_letter: Bool,
   warning: Step?,
   deadline: Day?,
@@ -48,6 +53,7 @@ pub data BoardRow {
 }
 
 pub BoardRow is fields.Fields
+pub BoardRow is Json { has_asked_for_time as "is_committee_in_doubt" }
 
 // `rows` includes the tenancies that have ended. `offers` are the plans that could be agreed in
 // place of `proposals`.
@@ -91,7 +97,7 @@ fn board_row(db: State, user: User, file: CaseFile, day: Day) -> BoardRow {
     plot: file.tenancy.plot,
     tenant: name_of(db, file.tenancy.tenant_id),
     stage: current.stage,
-    is_committee_in_doubt: is_committee_in_doubt(user, file, current.stage),
+    has_asked_for_time: current.stage is :for_the_committee and has_asked_for_time(user, file, day),
     has_unsent_letter: not unsent.letters_for(db, user, file).is_empty(),
     warning: current.warning?.step,
     deadline: current.warning?.deadline,
@@ -101,18 +107,14 @@ fn board_row(db: State, user: User, file: CaseFile, day: Day) -> BoardRow {
   }
 }
 
-// Whether the board would tell this user "Has asked for time".
-pub fn has_asked_for_time(db: State, user: User, file: CaseFile, day: Day) -> Bool {
-  is_committee_in_doubt(user, file, status_of(file, day).stage)
-    or proposal_for(db, user, file, day)?.is_in_doubt == true
-}
-
-// Whether to tell this user that approving the tenant's waiting requests would undo "For the
-// committee".
-pub fn is_committee_in_doubt(user: User, file: CaseFile, stage: Stage) -> Bool {
-  stage is :for_the_committee
-    and access.oversees(user, file.tenancy)
-    and not file.standing_if_approved().is_for_committee()
+// Whether to tell this user "Has asked for time". That means that approving the tenant's waiting
+// requests would change the step that's due, or undo "For the committee".
+pub fn has_asked_for_time(user: User, file: CaseFile, day: Day) -> Bool {
+  if not access.oversees(user, file.tenancy) or file.tenancy.ended_on is not none { return false }
+  if file.requested.is_empty() { return false }
+  standing = file.standing()
+  if standing.is_for_committee() { return not file.standing_if_approved().is_for_committee() }
+  standing.due(day) is some(step) and file.standing_if_approved().due(day) != step
 }
 
 // Returns the step that this user could issue today.
@@ -140,7 +142,7 @@ pub fn proposal_for(db: State, user: User, file: CaseFile, day: Day) -> Proposal
     cultivated: failure.findings.cultivated,
     grace,
     deadline: file.calendar.deadline(day, grace),
-    is_in_doubt: file.standing_if_approved().due(day) != step,
+    has_asked_for_time: has_asked_for_time(user, file, day),
   }
 }
 

@@ -78,7 +78,7 @@ view DueRow(proposal: Proposal, offers: [Offer]) {
       <a href="/notices/{proposal.tenancy_id}">"Plot {proposal.plot}, {proposal.tenant}"</a>
       <small>"{proposal.cultivated}% cultivated on {short_date(proposal.failed_on)}"</small>
     </div>
-    if proposal.is_in_doubt { <AskedBadge/> }
+    if proposal.has_asked_for_time { <AskedBadge/> }
     for offer in offers if offer.tenancy_id == proposal.tenancy_id { <PlanButton offer={offer}/> }
     <IssueButton proposal={proposal}/>
   </li>
@@ -109,7 +109,7 @@ view BoardTable(rows: List<BoardRow>) {
         "tenant" => "{row.tenant}"
         "stage" => <span class="stage">
           <StageBadge stage={row.stage}/>
-          if row.is_committee_in_doubt { <AskedBadge/> }
+          if row.has_asked_for_time { <AskedBadge/> }
           if row.has_unsent_letter { <UnsentBadge/> }
         </span>
         "warning" => if row.warning is some(step) { <StepBadge step={step}/> }

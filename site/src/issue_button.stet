@@ -30,7 +30,7 @@ pub view IssueButton(proposal: Proposal) {
           "{proposal.tenant} will have {proposal.grace.with_noun("growing day", "growing days")}, until "
           <b>{long_date(proposal.deadline)}</b> "."
         </p>
-        if proposal.is_in_doubt {
+        if proposal.has_asked_for_time {
           <p class="alert warning">
             "They've asked for time. If the secretary agrees, this step will be set aside, so you may want to wait."
           </p>

@@ -21,7 +21,7 @@ pub view PlotReport(report: Report) {
           <b>"{plan.days_left.with_noun("growing day", "growing days")} left"</b>
         </p>
       }
-      if report.is_committee_in_doubt { <p><AskedBadge/></p> }
+      if report.has_asked_for_time { <p><AskedBadge/></p> }
       if report.status.lapsed is some(day) {
         <p class="lapsed">
           "The plot fell short on {long_date(day)}, but that's more than {days_to_issue} days ago, so it's too late to issue a step for it."

@@ -33,6 +33,7 @@ fn tenancy_rules(before: State, after: State, edit tx: Tx) {
 }
 
 // Approving the tenant's waiting requests would undo the committee's case, or the step that's due.
+// This is what checks `warnings.has_asked_for_time`, so the two mustn't be merged.
 fn hangs_on_a_request(before: State, tenancy_id: Str, tenant: Reader, day: Day) -> Bool {
   (entries, days) = (before.history(tenancy_id, tenant), before.calendar(tenant))
   now = ladder.standing(entries, days)
