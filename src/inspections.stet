@@ -15,11 +15,11 @@ import ./withdrawals
 
 const days_to_type_up = 14
 
-// Each withdrawn inspection is kept, so endless corrections would swamp the tenant's page.
+// Each withdrawn inspection is kept, so endless replacements would swamp the tenant's page.
 const most_in_a_day = 20
 
-// An inspection as it's seen by someone who may withdraw it. A correction has the same day, so it
-// takes all of the findings to tell the two apart.
+// An inspection as it's seen by someone who may withdraw it. One that's recorded in its place has
+// the same day, so it takes all of the findings to tell the two apart.
 pub data Recorded { tenancy_id: Text, made_on: Day, findings: Findings }
 
 pub fn Recorded.new(tenancy_id: Str, inspection: Inspection) -> Recorded {

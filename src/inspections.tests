@@ -101,14 +101,14 @@ test "a volunteer is told if their record has been withdrawn, and can't withdraw
   })
 }
 
-type Correction = cultivated(Percent) | concerns(Concerns) | note(Note)
+type Difference = cultivated(Percent) | concerns(Concerns) | note(Note)
 
 test "an old screen withdraws an inspection just if it showed the same findings" (
   first: Findings,
-  correction: Correction,
+  difference: Difference,
 ) with scenarios {
   var second = copy first
-  match correction {
+  match difference {
     :cultivated(percent) => second.cultivated = percent
     :concerns(ticked) => second.concerns = ticked
     :note(text) => second.note = text
@@ -410,7 +410,7 @@ test "an officer withdraws an inspection, which sets its notice aside" with scen
   })
 }
 
-test "an officer who was withdrawing an inspection doesn't withdraw its correction instead"
+test "an officer who was withdrawing an inspection doesn't withdraw its replacement instead"
     with scenarios, test_tabs {
   play(() => {
     (ann, val) = (open_site().ann, signed_in("val"))
