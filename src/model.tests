@@ -1,5 +1,6 @@
-// Plays generated seasons on the real server and on a plain model, which is written from NOTES.md
-// and shares no logic with the server. The scenes try each feature, and this tries them together.
+// Plays generated seasons on the real server and on a plain model, which is written from README.md
+// and NOTES.md, and shares no logic with the server. The scenes try each feature, and this tries
+// them together.
 import calls { Edit, ExportCall, Seen }
 import server/scenarios { TestClient, checkpoint, kill, start, wait }
 import ../share/calendar { GraceDays, on }

@@ -7,7 +7,7 @@ const longest = 184
 const furthest = 366
 
 pub fn check(period: Period, today: Day) {
-  // These are NOTES.md's figures, and not the constants above, so that a slip there is caught.
+  // These are README.md's figures, and not the constants above, so that a slip there is caught.
   claim succeeds
     == (period.first <= period.last < period.first + 184
       and today - 366 <= period.first <= today + 366)
